@@ -1,0 +1,48 @@
+# Notes
+
+## Open questions
+The brief doesn't settle these. Each has the answer that the app gives today.
+
+1. **Which trial is the latest?** The one that was run on the latest day, so a success that's written up late can't hide a failure that came after it. Of trials run on the same day, it's the one that was recorded last.
+2. **May engineers edit their own trials?** The brief only forbids editing a colleague's. They may correct or withdraw their own, but what it said before stays on show, so nobody can erase their own failure either.
+3. **What if a database has several backups from one day?** One whose latest trial worked is enough, even if another copy failed.
+4. **What about a backup that has been deleted, or was recorded by mistake?** It can be retired. It then counts for nothing, and stays in the log with its trials.
+
+## Rules that always hold
+
+### Who may do what
+| | Visitor | Engineer | Lead | Admin |
+|-|-|-|-|-|
+| See the applications, databases, backups and trials | no | yes | yes | yes |
+| Record backups and trials | no | yes | yes | yes |
+| Correct or withdraw a trial | no | their own | their own | their own |
+| Retire a backup | no | one they recorded | any | any |
+| Change the databases, the applications or the time zone | no | no | yes | yes |
+| Invite and disable people | no | no | engineers | anyone else |
+| Give roles | no | no | no | yes |
+
+Nobody gets an account without an invitation.
+
+### Recovery
+- A day counts for an application only if every database that it needs has a backup from that very day whose latest trial worked.
+- An application's recovery day is the latest day that counts. If none does, the app says so, and shows no figure for the work lost.
+- The work lost is the number of days from the recovery day to today.
+- An untested backup could improve the recovery day if it's from a later day, its database isn't yet proven for that day, and every other needed database has a proven or untested backup from that day. No other backup is suggested.
+
+### The log
+- Nobody can edit or withdraw a colleague's trial, not even an admin.
+- No trial is ever deleted, and a correction keeps what the trial said before. So a failure stays visible after a later success.
+- Nobody records a backup or a trial in someone else's name.
+- No backup is deleted, or moved to another day or database.
+- No backup or trial is dated in the future, and no trial is dated before its backup.
+- Every application needs at least one database, and a database can't be removed while it's needed or has backups.
+
+## Other rules
+- "Today" is the day in the team's time zone, which is UTC until a lead chooses another.
+- A lead says how many days of work each application can afford to lose. Losing exactly that many is within the target.
+- Changing what an application needs changes its recovery day at once.
+- No two databases have the same name, nor two applications, whatever their capitals.
+- A backup can't be recorded twice: two of one database and day have to be kept in different places, unless the first is retired.
+- When backups of several databases are recorded together and one is refused, none is saved.
+- Retiring a backup and withdrawing a trial each take a reason, and can't be undone. A retired backup takes no new trials, and a withdrawn trial doesn't count.
+- A backup whose latest trial failed isn't suggested, since it isn't untested. It can still be tried again.
