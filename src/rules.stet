@@ -1,0 +1,23 @@
+// The rules that every change has to follow, whichever mutation makes it. `stet prove` shows that
+// none can break one, and state.tests shows that each rule refuses a bad change.
+part of state
+
+pub State is saved_state.Stored {
+  keeps_members = true
+  keeps_jobs = true
+  staff_role = Role.lead.rank()  // The lowest rank for an export that takes `Staff`.
+
+  fn rules(before: State, after: State, edit tx: saved_state.Tx) {
+    // A new table won't compile until it's listed here.
+    State { names, book } = after
+    Logbook { databases } = book
+    is_lead = tx.role >= Role.lead.rank()
+
+    only_own_name = names.all_changes(before.names, (member_id, _, _) => member_id == tx.user_id)
+    tx.guard_rule("only a lead can set someone else's name", only_own_name or is_lead)
+
+    is_same_setup = databases.all_changes(before.book.databases, (_, _, _) => false)
+    kept_setup = tx.keeps_rule("only a lead can change what's tracked", is_same_setup or is_lead)
+    proved require kept_setup
+  }
+}
