@@ -12,3 +12,7 @@ pub fn State.logbook(self, _user: User) -> read Logbook {
 
 // What's written here still has to pass rules.stet.
 pub fn State.logbook_to_edit(edit self, _user: User) -> edit Logbook { @book }
+
+pub fn Logbook.database(self, id: Str) -> Database {
+  @databases.get(id) else fail calls.not_found("That database has been removed.")
+}

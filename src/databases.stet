@@ -1,5 +1,5 @@
 // The databases that the team backs up. Everyone sees them, and a lead keeps the list.
-import calls
+import calls { Edit, Seen }
 import fields
 import server/backend { Staff, Tx, User }
 import ./records { Database, Description, Name }
@@ -24,6 +24,19 @@ export mutation add(lead: Staff, edit db: State, edit tx: Tx, details: Details) 
   id = tx.new_id()
   save(edit db.logbook_to_edit(User.of_staff(lead)), id, details)
   id
+}
+
+export mutation update(lead: Staff, edit db: State, id: Text, change: Edit<Details>) -> Details {
+  edit book = db.logbook_to_edit(User.of_staff(lead))
+  details = change.over(Listed(id, book.database(id)).details)
+  save(edit book, id, details)
+  details
+}
+
+export mutation remove(lead: Staff, edit db: State, id: Text, seen: Seen<Details>) {
+  edit book = db.logbook_to_edit(User.of_staff(lead))
+  seen.check_unchanged(Listed(id, book.database(id)).details)
+  book.databases.remove(id)
 }
 
 fn save(edit book: Logbook, id: Str, details: Details) {

@@ -42,3 +42,38 @@ test "an engineer can't add a database, and a visitor can't see any" with test_t
     expect anonymous().send(Server.databases.list()) fails e and e.kind is :signed_out
   })
 }
+
+test "a lead renames a database, and then removes it" with test_tabs {
+  play(() => {
+    (lead, _) = invited("lena", :lead)
+    _ = lead.send(Server.databases.add(Details { name: "Asays", description: "" }))
+    tab = lead.open_tab("/")
+    tab.click("Edit Asays")
+    tab.type("Name", "Assays")
+    tab.click("Save")
+    expect tab.texts(css("td strong")) == ["Assays"]
+    tab.click("Remove Assays")
+    tab.click("Remove")
+    expect lead.send(Server.databases.list()).is_empty()
+  })
+}
+
+test "a database isn't edited or removed by an engineer, or from a screen that's out of date" {
+  play(() => {
+    ((lead, _), ann) = (invited("lena", :lead), joined("ann"))
+    (first, second) =
+      (Details { name: "Lab", description: "" }, Details { name: "Assays", description: "" })
+    id = lead.send(Server.databases.add(first))
+    (renaming, removing) = (
+      Server.databases.update(id, Edit.of(first, second)),
+      Server.databases.remove(id, Seen.of(first)),
+    )
+    expect ann.send(renaming) fails e and e.kind is :forbidden
+    expect ann.send(removing) fails e and e.kind is :forbidden
+
+    _ = lead.send(renaming)
+    late = Edit.of(first, Details { name: "Samples", description: "" })
+    expect lead.send(Server.databases.update(id, late)) fails e and e.code == "changed_elsewhere"
+    expect lead.send(removing) fails e and e.code == "changed_elsewhere"
+  })
+}

@@ -3,6 +3,7 @@
 part access
 part rules
 
+import calls
 import server/backend { Staff, User }
 import server/members
 import server/saved_state
