@@ -8,6 +8,7 @@
 h1 { overflow-wrap: anywhere }
 small.below { display: block; color: var(--muted-foreground); font-weight: normal }
 .short-form { max-width: 28rem }
+.choices { display: grid; grid-template-columns: repeat(auto-fill, minmax(11rem, 1fr)); gap: 0.5rem 1rem }
 .me { display: flex; align-items: center; gap: 0.5rem; color: inherit; text-decoration: none }
 
 /* Signing in. The panel beside the form ends in beds of rock. */

@@ -16,3 +16,7 @@ pub fn State.logbook_to_edit(edit self, _user: User) -> edit Logbook { @book }
 pub fn Logbook.database(self, id: Str) -> Database {
   @databases.get(id) else fail calls.not_found("That database has been removed.")
 }
+
+pub fn Logbook.application(self, id: Str) -> Application {
+  @applications.get(id) else fail calls.not_found("That application has been removed.")
+}

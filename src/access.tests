@@ -44,7 +44,11 @@ fn set_up_users(name: Str) -> Customer {
   Customer {
     people: [user],
     staff: [copy admin, copy clerk],  // They may see every user's data.
-    staff_only: ["/_calls/people/*", "/_calls/databases/* except /_calls/databases/list"],
+    staff_only: [
+      "/_calls/people/*",
+      "/_calls/databases/* except /_calls/databases/list",
+      "/_calls/applications/* except /_calls/applications/list /_calls/applications/one",
+    ],
     refused: [(signed_out, "/_calls/account/my_name"), (clerk, only_for_admins)],
     leavers: [(leaver, admin.new_call(Server.people.set_disabled(leaver_id, true)))],
   }

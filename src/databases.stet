@@ -36,6 +36,10 @@ export mutation update(lead: Staff, edit db: State, id: Text, change: Edit<Detai
 export mutation remove(lead: Staff, edit db: State, id: Text, seen: Seen<Details>) {
   edit book = db.logbook_to_edit(User.of_staff(lead))
   seen.check_unchanged(Listed(id, book.database(id)).details)
+  if book.is_needed(id) {
+    fail calls.invalid("An application still needs that database.")
+  }
+
   book.databases.remove(id)
 }
 

@@ -8,7 +8,7 @@ with scenarios
 
 test "a lead adds databases, which everyone sees in the order of their names" with test_tabs {
   play(() => {
-    (tab, engineer) = (invited("lena", :lead).0.open_tab("/"), joined("ann"))
+    (tab, engineer) = (invited("lena", :lead).0.open_tab("/databases"), joined("ann"))
     expect tab.is_visible("A lead hasn't added any databases yet.")
     for name in ["Drill holes", "assays"] {
       tab.click("Add a database")
@@ -16,7 +16,7 @@ test "a lead adds databases, which everyone sees in the order of their names" wi
       tab.click("Add")
     }
 
-    expect engineer.open_tab("/").texts(css("td strong")) == ["assays", "Drill holes"]
+    expect engineer.open_tab("/databases").texts(css("td strong")) == ["assays", "Drill holes"]
   })
 }
 
@@ -24,7 +24,7 @@ test "a second database can't have the first one's name" with test_tabs {
   play(() => {
     (lead, _) = invited("lena", :lead)
     _ = lead.send(Server.databases.add(Details { name: "Assays", description: "" }))
-    tab = lead.open_tab("/")
+    tab = lead.open_tab("/databases")
     tab.click("Add a database")
     tab.type("Name", " ASSAYS")
     tab.click("Add")
@@ -35,7 +35,7 @@ test "a second database can't have the first one's name" with test_tabs {
 test "an engineer can't add a database, and a visitor can't see any" with test_tabs {
   play(() => {
     ann = joined("ann")
-    expect not ann.open_tab("/").is_visible("Add a database")
+    expect not ann.open_tab("/databases").is_visible("Add a database")
     expect ann.send(Server.databases.add(Details { name: "Assays", description: "" })) fails e
       and e.kind is :forbidden
       and e.message == "You don't have permission to do that."
@@ -47,7 +47,7 @@ test "a lead renames a database, and then removes it" with test_tabs {
   play(() => {
     (lead, _) = invited("lena", :lead)
     _ = lead.send(Server.databases.add(Details { name: "Asays", description: "" }))
-    tab = lead.open_tab("/")
+    tab = lead.open_tab("/databases")
     tab.click("Edit Asays")
     tab.type("Name", "Assays")
     tab.click("Save")

@@ -16,3 +16,19 @@ pub DatabaseIndexes is store.Indexes<Text, Database> {
     @name.add_unique(unicode.name_key(database.name))
   }
 }
+
+// The ids of an application's databases. With none, every day would count as a recovery day.
+pub type Needs = List<Text> where not it.is_empty(), "Choose at least one database."
+
+// How many days of work an application can afford to lose.
+pub type Target = Int where it >= 0, "Enter a number of days, from 0 up."
+
+pub data Application { name: Name, description: Description, needs: Needs, target_days: Target }
+
+pub data ApplicationIndexes { name: store.Index<Text> }
+
+pub ApplicationIndexes is store.Indexes<Text, Application> {
+  fn add_keys(edit self, _id: Text, application: Application) {
+    @name.add_unique(unicode.name_key(application.name))
+  }
+}

@@ -8,7 +8,7 @@ import server/backend { Staff, User }
 import server/members
 import server/saved_state
 import server/store
-import ./records { Database, DatabaseIndexes }
+import ./records { Application, ApplicationIndexes, Database, DatabaseIndexes }
 import ./roles { Role }
 
 pub type UserName = Text
@@ -17,9 +17,14 @@ pub type UserName = Text
 // Each table's key is its rows' id.
 pub data Logbook {
   databases: store.Table<Text, Database, store.InMemory, DatabaseIndexes> = store.Table(),
+  applications: store.Table<Text, Application, store.InMemory, ApplicationIndexes> = store.Table(),
 }
 
 pub Logbook is store.Tables
+
+pub fn Logbook.is_needed(self, database_id: Str) -> Bool {
+  @applications.all().values().any(application => application.needs.has(database_id))
+}
 
 pub type State {
   // By user id. Show these to others, and not email addresses.

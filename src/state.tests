@@ -2,10 +2,13 @@
 // would notice if a rule were weakened or removed.
 
 const assays = Database { name: "Assays", description: "" }
+const model = Application { name: "Model", description: "", needs: ["assays"], target_days: 3 }
 
 fn sample_state() -> State {
   var sample = State {}
   sample.book.databases.insert("assays", assays)
+  sample.book.databases.insert("spare", Database { ..assays, name: "Spare" })
+  sample.book.applications.insert("model", model)
   sample
 }
 
@@ -29,4 +32,18 @@ test "only a lead can change the databases" {
   renamed = Database { ..assays, name: "Lab" }
   expect is_allowed("bo", role, it => it.book.databases.put(each("assays", "new"), renamed))
     == (role is :lead)
+}
+
+test "only a lead can change the applications" {
+  role = each(Role.engineer, Role.lead)
+  relaxed = Application { ..model, target_days: 99 }
+  expect is_allowed("bo", role, it => it.book.applications.put("model", relaxed)) == (role is :lead)
+  expect is_allowed("bo", role, it => it.book.applications.remove("model")) == (role is :lead)
+}
+
+test "an application's databases exist, and stay" {
+  broken = Application { ..model, needs: ["assays", "gone"] }
+  expect not is_allowed("lena", :lead, it => it.book.applications.put("model", broken))
+  expect not is_allowed("lena", :lead, it => it.book.databases.remove("assays"))
+  expect is_allowed("lena", :lead, it => it.book.databases.remove("spare"))
 }

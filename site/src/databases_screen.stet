@@ -8,7 +8,7 @@ import ../../src/databases { Listed }
 import ./database_forms { DatabaseEditor, NewDatabase }
 import ./layout { Shell }
 
-view DatabasesScreen() at "/" in Shell {
+view DatabasesScreen() at "/databases" in Shell {
   live all = await Server.databases.list()
   live is_lead = await Server.account.is_lead()
   live table = data_table.table(@all, listed => listed.id, columns(@is_lead))

@@ -49,7 +49,10 @@ pub view Shell(children: view()) in Layout {
     <header>
       <a class="brand" href="/"><Icon name={icons.layers}/>"Restore Log"</a>
       <nav>
-        <a href="/" aria-current={current("")}><Icon name={icons.database}/>"Databases"</a>
+        <a href="/" aria-current={current("")}><Icon name={icons.gauge}/>"Overview"</a>
+        <a href="/databases" aria-current={current("databases")}>
+          <Icon name={icons.database}/>"Databases"
+        </a>
         if @is_lead {
           <a href="/people" aria-current={current("people")}><Icon name={icons.users}/>"People"</a>
         }

@@ -1,0 +1,35 @@
+// The team that most scenes start with.
+import server/scenarios { TestClient }
+import ./account { joined }
+import ./applications
+import ./databases
+import ./people { invited }
+
+// Lena is the lead, and Ann and Bo are engineers. The rest are ids. The application "Resource
+// model" needs "Drill holes" and "Assays", and can afford to lose 3 days. Nothing needs "Surveys".
+pub data Team {
+  lena: TestClient,
+  ann: TestClient,
+  bo: TestClient,
+  holes: Text,
+  assays: Text,
+  surveys: Text,
+  model: Text,
+}
+
+pub fn Team.new() -> Team {
+  (lena, _) = invited("lena", :lead)
+  (holes, assays) = (add_database(lena, "Drill holes"), add_database(lena, "Assays"))
+  surveys = add_database(lena, "Surveys")
+  model = add_application(lena, "Resource model", [holes, assays])
+  Team { lena, ann: joined("ann"), bo: joined("bo"), holes, assays, surveys, model }
+}
+
+pub fn add_database(lead: TestClient, name: Str) -> Text {
+  lead.send(Server.databases.add(databases.Details { name, description: "" }))
+}
+
+pub fn add_application(lead: TestClient, name: Str, needs: [Text], target_days: Int = 3) -> Text {
+  details = applications.Details { name, description: "", needs, target_days }
+  lead.send(Server.applications.add(details))
+}
