@@ -46,6 +46,7 @@ fn set_up_users(name: Str) -> Customer {
     staff: [copy admin, copy clerk],  // They may see every user's data.
     staff_only: [
       "/_calls/people/*",
+      "/_calls/calendar/set_zone",
       "/_calls/databases/* except /_calls/databases/list",
       "/_calls/applications/* except /_calls/applications/list /_calls/applications/one",
     ],

@@ -10,13 +10,14 @@ pub State is saved_state.Stored {
   fn rules(before: State, after: State, edit tx: saved_state.Tx) {
     // A new table won't compile until it's listed here.
     State { names, book } = after
-    Logbook { databases, applications } = book
+    Logbook { time_zone, databases, applications } = book
     is_lead = tx.role >= Role.lead.rank()
 
     only_own_name = names.all_changes(before.names, (member_id, _, _) => member_id == tx.user_id)
     tx.guard_rule("only a lead can set someone else's name", only_own_name or is_lead)
 
-    is_same_setup = databases.all_changes(before.book.databases, (_, _, _) => false)
+    is_same_setup = time_zone == before.book.time_zone
+      and databases.all_changes(before.book.databases, (_, _, _) => false)
       and applications.all_changes(before.book.applications, (_, _, _) => false)
     kept_setup = tx.keeps_rule("only a lead can change what's tracked", is_same_setup or is_lead)
     proved require kept_setup
@@ -24,7 +25,7 @@ pub State is saved_state.Stored {
 
   // A start tests these on all of the saved rows too.
   fn invariants(before: State, after: State, edit checks: saved_state.Checks) {
-    Logbook { databases, applications } = after.book
+    Logbook { databases, applications, .. } = after.book
 
     needs_exist = applications.all_new_values(
       before.book.applications,

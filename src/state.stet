@@ -4,6 +4,8 @@ part access
 part rules
 
 import calls
+import time { Date }
+import tzdata
 import server/backend { Staff, User }
 import server/members
 import server/saved_state
@@ -16,11 +18,18 @@ pub type UserName = Text
 
 // Each table's key is its rows' id.
 pub data Logbook {
+  time_zone: Text = "UTC",
   databases: store.Table<Text, Database, store.InMemory, DatabaseIndexes> = store.Table(),
   applications: store.Table<Text, Application, store.InMemory, ApplicationIndexes> = store.Table(),
 }
 
 pub Logbook is store.Tables
+
+// The whole team goes by one calendar, wherever each of them is.
+pub fn Logbook.today(self, now: Moment) -> Date {
+  zone = tzdata.load(@time_zone) else panic("only a known zone is saved, and IANA drops no name")
+  zone.to_local(now).date
+}
 
 pub fn Logbook.is_needed(self, database_id: Str) -> Bool {
   @applications.all().values().any(application => application.needs.has(database_id))

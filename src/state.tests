@@ -47,3 +47,8 @@ test "an application's databases exist, and stay" {
   expect not is_allowed("lena", :lead, it => it.book.databases.remove("assays"))
   expect is_allowed("lena", :lead, it => it.book.databases.remove("spare"))
 }
+
+test "only a lead can change the time zone" {
+  role = each(Role.engineer, Role.lead)
+  expect is_allowed("bo", role, it => it.book.time_zone = "Asia/Tokyo") == (role is :lead)
+}

@@ -1,0 +1,27 @@
+// Which day it is for the team. At a mine in Perth, a morning's backup is from UTC's tomorrow.
+import calls
+import text_search
+import time { Date }
+import tzdata
+import server/backend { Now, Staff, User }
+import ./state { State }
+
+// An open page asks this every few seconds, since it takes `now`. Queries that do more work leave
+// the time out, and so only run again after a change.
+export query today(user: User, db: State, now: Now) -> Date { db.logbook(user).today(now) }
+
+export query zone(user: User, db: State) -> Text { db.logbook(user).time_zone }
+
+export query find_zones(_user: User, _db: State, search: Text) -> List<Text> {
+  var found = tzdata.names().filter(name => text_search.contains(name, search.replace(" ", "_")))
+  found.truncate(30)
+  found
+}
+
+export mutation set_zone(lead: Staff, edit db: State, zone: Text) {
+  if tzdata.load(zone) is none {
+    fail calls.invalid("There's no such time zone.", field: "zone")
+  }
+
+  db.logbook_to_edit(User.of_staff(lead)).time_zone = zone
+}
