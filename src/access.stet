@@ -20,3 +20,12 @@ pub fn Logbook.database(self, id: Str) -> Database {
 pub fn Logbook.application(self, id: Str) -> Application {
   @applications.get(id) else fail calls.not_found("That application has been removed.")
 }
+
+// For a row that refers to a database, which the invariants then keep from being removed.
+pub fn Logbook.database_name(self, id: Str) -> Text {
+  @databases.get(id)?.name else panic("a database that's in use isn't removed")
+}
+
+pub fn Logbook.backup(self, id: Str) -> Backup {
+  @backups.get(id) else fail calls.not_found("There's no such backup.")
+}

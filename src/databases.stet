@@ -40,6 +40,10 @@ export mutation remove(lead: Staff, edit db: State, id: Text, seen: Seen<Details
     fail calls.invalid("An application still needs that database.")
   }
 
+  if book.has_backups(id) {
+    fail calls.invalid("That database has backups, so it stays in the log.")
+  }
+
   book.databases.remove(id)
 }
 

@@ -1,4 +1,5 @@
 // The rows that the server saves. A form shows the message that follows each `where`.
+import time { Date }
 import unicode
 import server/store
 
@@ -30,5 +31,29 @@ pub data ApplicationIndexes { name: store.Index<Text> }
 pub ApplicationIndexes is store.Indexes<Text, Application> {
   fn add_keys(edit self, _id: Text, application: Application) {
     @name.add_unique(unicode.name_key(application.name))
+  }
+}
+
+pub type Location = Text
+  where not it.is_blank() and it.char_count() <= 200,
+    "Say where it's kept, in up to 200 characters."
+
+// Who did something, and when.
+pub data Stamp { user_id: Text, at: Moment }
+
+// `day` is the day whose work the backup holds.
+pub data Backup { database_id: Text, day: Date, location: Location, recorded: Stamp }
+
+pub data BackupIndexes {
+  day: store.Index<Date>,
+  database: store.Index<Text>,
+  place: store.Index<(Text, Date, Text)>,
+}
+
+pub BackupIndexes is store.Indexes<Text, Backup> {
+  fn add_keys(edit self, _id: Text, backup: Backup) {
+    @day.add(backup.day)
+    @database.add(backup.database_id)
+    @place.add_unique((backup.database_id, backup.day, unicode.name_key(backup.location)))
   }
 }

@@ -4,6 +4,7 @@ import server/http
 import ./account
 import ./account_mail
 import ./applications
+import ./backups
 import ./calendar
 import ./databases
 import ./people
@@ -21,6 +22,7 @@ pub fn config() -> http.Config {
 pub fn add(edit router: backend.Router) {
   account.add_routes(edit router)
   applications.add_routes(edit router)
+  backups.add_routes(edit router)
   calendar.add_routes(edit router)
   databases.add_routes(edit router)
   people.add_routes(edit router)

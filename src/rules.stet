@@ -10,33 +10,55 @@ pub State is saved_state.Stored {
   fn rules(before: State, after: State, edit tx: saved_state.Tx) {
     // A new table won't compile until it's listed here.
     State { names, book } = after
-    Logbook { time_zone, databases, applications } = book
+    Logbook { time_zone, databases, applications, backups } = book
+    was = before.book
+    today = book.today(tx.now)
     is_lead = tx.role >= Role.lead.rank()
 
     only_own_name = names.all_changes(before.names, (member_id, _, _) => member_id == tx.user_id)
     tx.guard_rule("only a lead can set someone else's name", only_own_name or is_lead)
 
-    is_same_setup = time_zone == before.book.time_zone
-      and databases.all_changes(before.book.databases, (_, _, _) => false)
-      and applications.all_changes(before.book.applications, (_, _, _) => false)
+    is_same_setup = time_zone == was.time_zone
+      and databases.all_changes(was.databases, (_, _, _) => false)
+      and applications.all_changes(was.applications, (_, _, _) => false)
     kept_setup = tx.keeps_rule("only a lead can change what's tracked", is_same_setup or is_lead)
     proved require kept_setup
+
+    // ## Backups
+
+    is_recorder = backups.all_new_values(was.backups, it => it.recorded, it => it == stamp(tx))
+    kept_recorder = tx.keeps_rule("a backup is recorded in one's own name", is_recorder)
+    proved require kept_recorder
+
+    is_past = backups.all_new_values(was.backups, it => it.day, day => day <= today)
+    kept_past = tx.keeps_rule("no backup is dated in the future", is_past)
+    proved require kept_past
+
+    backups_stay = backups.all_old_rows(was.backups, _ => false)
+    kept_backups = tx.keeps_rule("no backup is deleted or rewritten", backups_stay)
+    proved require kept_backups
   }
 
   // A start tests these on all of the saved rows too.
   fn invariants(before: State, after: State, edit checks: saved_state.Checks) {
-    Logbook { databases, applications, .. } = after.book
+    Logbook { databases, applications, backups, .. } = after.book
+    was = before.book
 
     needs_exist = applications.all_new_values(
-      before.book.applications,
+      was.applications,
       application => application.needs,
       needs => needs.all(id => databases.has(id)),
     )
     kept_needs = checks.keeps_rule("an application's databases exist", needs_exist)
     proved require kept_needs
 
-    only_unused = databases.all_changes(before.book.databases, (id, _, _) => {
-      databases.has(id) or not after.book.is_needed(id)
+    has_database =
+      backups.all_new_values(was.backups, it => it.database_id, id => databases.has(id))
+    kept_database = checks.keeps_rule("a backup's database exists", has_database)
+    proved require kept_database
+
+    only_unused = databases.all_changes(was.databases, (id, _, _) => {
+      databases.has(id) or not (after.book.is_needed(id) or after.book.has_backups(id))
     })
 
     kept_databases = checks.keeps_rule("a database that's in use isn't removed", only_unused)

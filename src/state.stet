@@ -10,7 +10,9 @@ import server/backend { Staff, User }
 import server/members
 import server/saved_state
 import server/store
-import ./records { Application, ApplicationIndexes, Database, DatabaseIndexes }
+import ./records {
+  Application, ApplicationIndexes, Backup, BackupIndexes, Database, DatabaseIndexes, Stamp,
+}
 import ./roles { Role }
 
 pub type UserName = Text
@@ -21,18 +23,32 @@ pub data Logbook {
   time_zone: Text = "UTC",
   databases: store.Table<Text, Database, store.InMemory, DatabaseIndexes> = store.Table(),
   applications: store.Table<Text, Application, store.InMemory, ApplicationIndexes> = store.Table(),
+  backups: store.Table<Text, Backup, store.InMemory, BackupIndexes> = store.Table(),
 }
 
 pub Logbook is store.Tables
 
 // The whole team goes by one calendar, wherever each of them is.
-pub fn Logbook.today(self, now: Moment) -> Date {
-  zone = tzdata.load(@time_zone) else panic("only a known zone is saved, and IANA drops no name")
+pub fn Logbook.today(self, now: Moment) -> Date { date_in(@time_zone, now) }
+
+fn date_in(time_zone: Str, now: Moment) -> Date {
+  zone = tzdata.load(time_zone) else panic("only a known zone is saved, and IANA drops no name")
   zone.to_local(now).date
 }
 
 pub fn Logbook.is_needed(self, database_id: Str) -> Bool {
   @applications.all().values().any(application => application.needs.has(database_id))
+}
+
+pub fn Logbook.has_backups(self, database_id: Str) -> Bool {
+  @backups.count_by(it => it.database, database_id) > 0
+}
+
+// Marks something as done now, by the person who is making the change.
+pub fn stamp(tx: saved_state.Tx) -> Stamp {
+  claim result.user_id == tx.user_id and result.at == tx.now
+
+  Stamp { user_id: tx.user_id, at: tx.now }
 }
 
 pub type State {

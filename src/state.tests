@@ -4,11 +4,20 @@
 const assays = Database { name: "Assays", description: "" }
 const model = Application { name: "Model", description: "", needs: ["assays"], target_days: 3 }
 
+// Each change is made at the start of January 1, 1970.
+fn day(offset: Int) -> Date { Date.from_day_number(offset) }
+fn by(user_id: Str) -> Stamp { Stamp { user_id, at: Moment.epoch() } }
+
+fn backup_by(user_id: Str, database_id: Str = "assays", offset: Int = -5) -> Backup {
+  Backup { database_id, day: day(offset), location: "NAS of {user_id}", recorded: by(user_id) }
+}
+
 fn sample_state() -> State {
   var sample = State {}
   sample.book.databases.insert("assays", assays)
   sample.book.databases.insert("spare", Database { ..assays, name: "Spare" })
   sample.book.applications.insert("model", model)
+  sample.book.backups.insert("anns", backup_by("ann"))
   sample
 }
 
@@ -51,4 +60,21 @@ test "an application's databases exist, and stay" {
 test "only a lead can change the time zone" {
   role = each(Role.engineer, Role.lead)
   expect is_allowed("bo", role, it => it.book.time_zone = "Asia/Tokyo") == (role is :lead)
+}
+
+test "a backup is recorded in one's own name, of a database that exists, and not in advance" {
+  expect is_allowed("bo", it => it.book.backups.put("new", backup_by("bo", offset: 0)))
+  expect not is_allowed("bo", it => it.book.backups.put("new", backup_by("cy")))
+  expect not is_allowed("bo", it => it.book.backups.put("new", backup_by("bo", "gone")))
+  expect not is_allowed("bo", it => it.book.backups.put("new", backup_by("bo", offset: 1)))
+}
+
+test "no backup is deleted or moved, and its database stays" {
+  expect not is_allowed("ann", :admin, it => it.book.backups.remove("anns"))
+  moved = each(backup_by("ann", "spare"), backup_by("ann", offset: -4))
+  expect not is_allowed("ann", :admin, it => it.book.backups.put("anns", moved))
+  expect not is_allowed("ann", :admin, it => {
+    it.book.applications.remove("model")
+    it.book.databases.remove("assays")
+  })
 }

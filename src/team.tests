@@ -1,7 +1,9 @@
 // The team that most scenes start with.
+import time { Date }
 import server/scenarios { TestClient }
 import ./account { joined }
 import ./applications
+import ./backups { Batch }
 import ./databases
 import ./people { invited }
 
@@ -32,4 +34,18 @@ pub fn add_database(lead: TestClient, name: Str) -> Text {
 pub fn add_application(lead: TestClient, name: Str, needs: [Text], target_days: Int = 3) -> Text {
   details = applications.Details { name, description: "", needs, target_days }
   lead.send(Server.applications.add(details))
+}
+
+// A scene starts on March 1, 2027, which is `february(29)`.
+pub fn february(day: Int) -> Date {
+  Date.of(2027, 1, 31)?.plus_days(day) else panic("that's a date")
+}
+
+pub fn add_backup(
+  engineer: TestClient,
+  database_id: Str,
+  day: Date,
+  location: Str = "NAS",
+) -> Text {
+  engineer.send(Server.backups.record(Batch { day, database_ids: [database_id], location }))[0]
 }

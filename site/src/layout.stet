@@ -50,6 +50,9 @@ pub view Shell(children: view()) in Layout {
       <a class="brand" href="/"><Icon name={icons.layers}/>"Restore Log"</a>
       <nav>
         <a href="/" aria-current={current("")}><Icon name={icons.gauge}/>"Overview"</a>
+        <a href="/backups" aria-current={current("backups")}>
+          <Icon name={icons.archive}/>"Backups"
+        </a>
         <a href="/databases" aria-current={current("databases")}>
           <Icon name={icons.database}/>"Databases"
         </a>

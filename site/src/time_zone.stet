@@ -29,6 +29,7 @@ view ZonePicker(zone: Text, on.close) {
   live found = Server.calendar.find_zones(@search)
 
   <dialog.Dialog aria-label="The team's time zone" on.close={on.close()}>
+    // allow(unchecked-edit): The field starts blank, so it can only send a zone that was chosen.
     <form
       on.submit={
         await Server.calendar.set_zone(form)

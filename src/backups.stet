@@ -1,0 +1,95 @@
+// Recording backups, and finding them again.
+import calls
+import fields
+import text_search
+import time { Date }
+import unicode
+import extra/data_table { Query, ServerPage }
+import server/backend { Tx, User }
+import ./account
+import ./records { Backup, Location }
+import ./state { Logbook, State }
+
+// One night's job usually backs up several databases to the same place.
+pub data Batch { day: Date, database_ids: Chosen, location: Location }
+pub type Chosen = List<Text> where not it.is_empty(), "Choose at least one database."
+
+pub data Listed { key id: Text, database: Text, day: Date, location: Text, recorded_by: Text }
+
+pub Listed is fields.Fields
+
+// Returns the new backups' ids, in the order of their databases.
+export mutation record(user: User, edit db: State, edit tx: Tx, batch: Batch) -> List<Text> {
+  edit book = db.logbook_to_edit(user)
+  Batch { day, database_ids, location } = batch
+  today = book.today(tx.now)
+  if day > today {
+    fail calls.invalid("That day hasn't come yet. Today is {today}.", field: "day")
+  }
+
+  ids = database_ids.map(_ => tx.new_id())
+  recorded = state.stamp(tx)
+  for i, database_id in database_ids {
+    name = book.database(database_id).name
+    (id, backup) = (ids[i], Backup { database_id, day, location, recorded })
+    if book.backups.has_conflict(id, backup) {
+      fail calls.invalid("That backup of {name} is already in the log, so nothing was recorded.")
+    }
+
+    book.backups.insert(id, backup)
+  }
+
+  ids
+}
+
+// The places that the last hundred backups went to, to save typing them again.
+export query recent_locations(user: User, db: State) -> List<Text> {
+  var locations = List<Text>()
+  for row in db.logbook(user).backups.all().reversed().limit(100) {
+    location = unicode.trim(row.value().location)
+    if not locations.has(Text(location)) { locations.push(location) }
+  }
+
+  locations
+}
+
+// Gives the latest day's first, unless the query asks for the earliest.
+export query list(user: User, db: State, query: Query) -> ServerPage<Listed> {
+  book = db.logbook(user)
+  var ids = matching_ids(book, query)
+  if query.order("-day").is_descending { ids.reverse() }
+  page = query.page_of(ids)
+  ServerPage {
+    rows: page.rows.map(id => listed(db, book, id)),
+    total: page.total,
+    query: page.query,
+  }
+}
+
+fn matching_ids(book: Logbook, query: Query) -> List<Text> {
+  (words, database_ids) = (query.search_words(), query.filter_values("database"))
+  var ids = List<Text>()
+  for row in book.backups.all_by(it => it.day) {
+    backup = row.value()
+    if not database_ids.is_empty() and not database_ids.has(backup.database_id) { continue }
+    if words.all(word => mentions(book, backup, word)) { ids.push(row.key()) }
+  }
+
+  ids
+}
+
+fn mentions(book: Logbook, backup: Backup, word: Str) -> Bool {
+  text = "{book.database_name(backup.database_id)} {backup.day} {backup.location}"
+  text_search.contains(text, word)
+}
+
+fn listed(db: State, book: Logbook, id: Str) -> Listed {
+  backup = book.backup(id)
+  Listed {
+    id,
+    database: book.database_name(backup.database_id),
+    day: backup.day,
+    location: backup.location,
+    recorded_by: account.name_of(db, backup.recorded.user_id),
+  }
+}

@@ -1,0 +1,92 @@
+import test_tabs { css, role }
+import server/scenarios
+import ./databases
+import ./main { play }
+import ./team { Team, add_backup, february }
+import ./calendar
+
+with scenarios
+
+test "an engineer records a night's backups together, in a place that was used before"
+    with test_tabs {
+  play(() => {
+    team = Team()
+    tab = team.ann.open_tab("/backups")
+    expect tab.is_visible("No backups have been recorded yet.")
+    _ = add_backup(team.bo, team.holes, february(27), "Perth NAS")
+    tab.click("Record backups")
+    expect tab.value("Day of the backups") == "2027-03-01"
+    tab.click("Record")
+    expect tab.is_visible("Choose at least one database.")
+
+    tab.click("Tick all")
+    tab.click("Surveys")
+    tab.type("Where they're kept", "per")
+    tab.click(role(:option, "Perth NAS"))
+    tab.click("Record")
+    expect tab.is_visible("Recorded 2 backups.")
+    expect tab.texts(css("tbody tr")) == [
+      "Drill holes 2027-03-01 Perth NAS ann",
+      "Assays 2027-03-01 Perth NAS ann",
+      "Drill holes 2027-02-27 Perth NAS bo",
+    ]
+  })
+}
+
+test "a backup can't be from a day that hasn't come in the team's time zone" {
+  play(() => {
+    team = Team()
+    expect add_backup(team.ann, team.holes, february(30)) fails e
+      and e.message == "That day hasn't come yet. Today is 2027-03-01."
+
+    // It's 23:00 on February 28 in Honolulu.
+    team.lena.send(Server.calendar.set_zone("Pacific/Honolulu"))
+    expect add_backup(team.ann, team.holes, february(29)) fails e and e.kind is :invalid
+    _ = add_backup(team.ann, team.holes, february(28))
+  })
+}
+
+test "a batch with a backup that's already in the log is refused whole, but a second copy isn't" {
+  play(() => {
+    team = Team()
+    _ = add_backup(team.ann, team.assays, february(27), "NAS")
+    batch = Batch { day: february(27), database_ids: [team.holes, team.assays], location: "nas " }
+    expect team.bo.send(Server.backups.record(batch)) fails e
+      and e.message == "That backup of Assays is already in the log, so nothing was recorded."
+    expect team.bo.send(Server.backups.list(Query {})).total == 1
+    expect team.bo.send(Server.backups.record(Batch { ..batch, location: "Tape" })).size == 2
+  })
+}
+
+test "a backup's database has to exist, and then stays" {
+  play(() => {
+    team = Team()
+    expect add_backup(team.ann, "gone", february(27)) fails e
+      and e.message == "That database has been removed."
+    _ = add_backup(team.ann, team.surveys, february(27))
+    seen = calls.Seen.of(databases.Details { name: "Surveys", description: "" })
+    expect team.lena.send(Server.databases.remove(team.surveys, seen)) fails e
+      and e.message == "That database has backups, so it stays in the log."
+  })
+}
+
+test "the list goes by the backups' days, and can be searched, filtered and paged" {
+  play(() => {
+    team = Team()
+    middle = add_backup(team.ann, team.holes, february(20), "Tape 7")
+    last = add_backup(team.ann, team.assays, february(25))
+    first = add_backup(team.ann, team.holes, february(3))
+    cases: [(Query, List<Text>)] = [
+      (Query {}, [last, middle, first]),
+      (Query { sort: "day" }, [first, middle, last]),
+      (Query { filter: "database:{team.holes}" }, [middle, first]),
+      (Query { search: "drill tape" }, [middle]),
+      (Query { search: "2027-02-25" }, [last]),
+      (Query { page: 2, page_size: 2 }, [first]),
+    ]
+
+    for (query, ids) in cases {
+      expect team.bo.send(Server.backups.list(query)).rows.map(backup => backup.id) == ids
+    }
+  })
+}
