@@ -3,13 +3,41 @@
 /* Azurite blue, on the warm gray of stone. Green, amber and red are kept for what trials have shown. */
 @palette { color: #27568c; gray: warm }
 
-:root { --radius: 0.5rem }
+:root {
+  --radius: 0.5rem;
+  --proven: light-dark(#186a48, #6fd3a5);
+  --untested: light-dark(#8a5a00, #eebf62);
+  --failed: light-dark(#b3261e, #ff958c);
+}
+
+/* Each of these sets the color that badges, tiles and borders take. */
+.is-proven, .ended-worked { --tone: var(--proven) }
+.is-untested { --tone: var(--untested) }
+.is-failed, .ended-failed { --tone: var(--failed) }
+.badge[class*="is-"] { color: var(--tone); background: color-mix(in srgb, var(--tone) 13%, transparent) }
+.past-failures { margin-inline-start: 0.5rem; color: var(--failed) }
 
 h1 { overflow-wrap: anywhere }
 small.below { display: block; color: var(--muted-foreground); font-weight: normal }
 .short-form { max-width: 28rem }
 .choices { display: grid; grid-template-columns: repeat(auto-fill, minmax(11rem, 1fr)); gap: 0.5rem 1rem }
 .me { display: flex; align-items: center; gap: 0.5rem; color: inherit; text-decoration: none }
+
+.two-columns { display: grid; grid-template-columns: minmax(0, 3fr) minmax(0, 2fr); gap: 2.5rem; align-items: start }
+.two-columns section, .two-columns > div { display: grid; grid-template-columns: minmax(0, 1fr); gap: 0.75rem }
+@media (max-width: 60rem) { .two-columns { grid-template-columns: minmax(0, 1fr) } }
+
+/* A backup and its trials. */
+.facts { display: flex; flex-wrap: wrap; gap: 1rem 3rem; padding-block: 1rem; border-block: 1px solid var(--border) }
+.facts > div { display: grid; gap: 0.25rem; align-content: start }
+.facts dt { color: var(--muted-foreground) }
+.facts dd { margin: 0; overflow-wrap: anywhere }
+.history { display: grid; gap: 1.25rem; margin: 0; padding: 0; list-style: none }
+.history > li { display: grid; gap: 0.375rem; margin: 0; padding-inline-start: 1rem; border-inline-start: 3px solid var(--tone) }
+.notes { white-space: pre-wrap; overflow-wrap: anywhere }
+.outcomes { display: grid; grid-template-columns: 1fr 1fr; gap: 0.75rem }
+.outcomes label { padding: 0.75rem; border: 1px solid var(--border); border-radius: var(--radius) }
+.outcomes label:has(:checked) { border-color: var(--tone); background: color-mix(in srgb, var(--tone) 10%, transparent) }
 
 /* Signing in. The panel beside the form ends in beds of rock. */
 .lobby { display: grid; grid-template-columns: 1fr 1fr; min-height: 100dvh }

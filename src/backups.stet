@@ -8,13 +8,24 @@ import extra/data_table { Query, ServerPage }
 import server/backend { Tx, User }
 import ./account
 import ./records { Backup, Location }
+import ./standing { Standing }
 import ./state { Logbook, State }
+import ./trials { Signature }
 
 // One night's job usually backs up several databases to the same place.
 pub data Batch { day: Date, database_ids: Chosen, location: Location }
 pub type Chosen = List<Text> where not it.is_empty(), "Choose at least one database."
 
-pub data Listed { key id: Text, database: Text, day: Date, location: Text, recorded_by: Text }
+// `failures` includes those that a later success has overtaken.
+pub data Listed {
+  key id: Text,
+  database: Text,
+  day: Date,
+  location: Text,
+  standing: Standing,
+  failures: Int,
+  recorded: Signature,
+}
 
 pub Listed is fields.Fields
 
@@ -53,6 +64,8 @@ export query recent_locations(user: User, db: State) -> List<Text> {
   locations
 }
 
+export query one(user: User, db: State, id: Text) -> Listed { listed(db, db.logbook(user), id) }
+
 // Gives the latest day's first, unless the query asks for the earliest.
 export query list(user: User, db: State, query: Query) -> ServerPage<Listed> {
   book = db.logbook(user)
@@ -68,10 +81,15 @@ export query list(user: User, db: State, query: Query) -> ServerPage<Listed> {
 
 fn matching_ids(book: Logbook, query: Query) -> List<Text> {
   (words, database_ids) = (query.search_words(), query.filter_values("database"))
+  standings = query.filter_values("standing")
   var ids = List<Text>()
   for row in book.backups.all_by(it => it.day) {
     backup = row.value()
     if not database_ids.is_empty() and not database_ids.has(backup.database_id) { continue }
+    if not standings.is_empty() and not standings.has(Standing(book.trials_of(row.key())).name) {
+      continue
+    }
+
     if words.all(word => mentions(book, backup, word)) { ids.push(row.key()) }
   }
 
@@ -84,12 +102,14 @@ fn mentions(book: Logbook, backup: Backup, word: Str) -> Bool {
 }
 
 fn listed(db: State, book: Logbook, id: Str) -> Listed {
-  backup = book.backup(id)
+  (backup, trials) = (book.backup(id), book.trials_of(id))
   Listed {
     id,
     database: book.database_name(backup.database_id),
     day: backup.day,
     location: backup.location,
-    recorded_by: account.name_of(db, backup.recorded.user_id),
+    standing: Standing(trials),
+    failures: trials.count(trial => trial.report.outcome is :failed),
+    recorded: Signature(db, backup.recorded),
   }
 }

@@ -2,7 +2,7 @@ import test_tabs { css, role }
 import server/scenarios
 import ./databases
 import ./main { play }
-import ./team { Team, add_backup, february }
+import ./team { Team, add_backup, add_trial, february }
 import ./calendar
 
 with scenarios
@@ -26,9 +26,9 @@ test "an engineer records a night's backups together, in a place that was used b
     tab.click("Record")
     expect tab.is_visible("Recorded 2 backups.")
     expect tab.texts(css("tbody tr")) == [
-      "Drill holes 2027-03-01 Perth NAS ann",
-      "Assays 2027-03-01 Perth NAS ann",
-      "Drill holes 2027-02-27 Perth NAS bo",
+      "Drill holes Mar 1, 2027 Untested Perth NAS ann",
+      "Assays Mar 1, 2027 Untested Perth NAS ann",
+      "Drill holes Feb 27, 2027 Untested Perth NAS bo",
     ]
   })
 }
@@ -76,10 +76,12 @@ test "the list goes by the backups' days, and can be searched, filtered and page
     middle = add_backup(team.ann, team.holes, february(20), "Tape 7")
     last = add_backup(team.ann, team.assays, february(25))
     first = add_backup(team.ann, team.holes, february(3))
+    _ = add_trial(team.bo, first, :failed)
     cases: [(Query, List<Text>)] = [
       (Query {}, [last, middle, first]),
       (Query { sort: "day" }, [first, middle, last]),
       (Query { filter: "database:{team.holes}" }, [middle, first]),
+      (Query { filter: "standing:untested" }, [last, middle]),
       (Query { search: "drill tape" }, [middle]),
       (Query { search: "2027-02-25" }, [last]),
       (Query { page: 2, page_size: 2 }, [first]),

@@ -57,3 +57,18 @@ pub BackupIndexes is store.Indexes<Text, Backup> {
     @place.add_unique((backup.database_id, backup.day, unicode.name_key(backup.location)))
   }
 }
+
+pub type Outcome = worked | failed
+pub type Notes = Text where it.char_count() <= 2_000, "Keep the notes to 2,000 characters."
+
+// What an engineer says about a trial restore. `tried_on` may be earlier than the day it's
+// recorded.
+pub data Report { outcome: Outcome, tried_on: Date, notes: Notes }
+
+pub data Trial { backup_id: Text, report: Report, recorded: Stamp }
+
+pub data TrialIndexes { backup: store.Index<Text> }
+
+pub TrialIndexes is store.Indexes<Text, Trial> {
+  fn add_keys(edit self, _id: Text, trial: Trial) { @backup.add(trial.backup_id) }
+}

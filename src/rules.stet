@@ -10,7 +10,7 @@ pub State is saved_state.Stored {
   fn rules(before: State, after: State, edit tx: saved_state.Tx) {
     // A new table won't compile until it's listed here.
     State { names, book } = after
-    Logbook { time_zone, databases, applications, backups } = book
+    Logbook { time_zone, databases, applications, backups, trials } = book
     was = before.book
     today = book.today(tx.now)
     is_lead = tx.role >= Role.lead.rank()
@@ -37,11 +37,25 @@ pub State is saved_state.Stored {
     backups_stay = backups.all_old_rows(was.backups, _ => false)
     kept_backups = tx.keeps_rule("no backup is deleted or rewritten", backups_stay)
     proved require kept_backups
+
+    // ## Trials
+
+    is_author = trials.all_new_values(was.trials, it => it.recorded, it => it == stamp(tx))
+    kept_author = tx.keeps_rule("a trial is recorded in one's own name", is_author)
+    proved require kept_author
+
+    was_run = trials.all_new_values(was.trials, it => it.report.tried_on, day => day <= today)
+    kept_was_run = tx.keeps_rule("no trial is dated in the future", was_run)
+    proved require kept_was_run
+
+    trials_stay = trials.all_old_rows(was.trials, _ => false)
+    kept_trials = tx.keeps_rule("no trial is deleted or rewritten", trials_stay)
+    proved require kept_trials
   }
 
   // A start tests these on all of the saved rows too.
   fn invariants(before: State, after: State, edit checks: saved_state.Checks) {
-    Logbook { databases, applications, backups, .. } = after.book
+    Logbook { databases, applications, backups, trials, .. } = after.book
     was = before.book
 
     needs_exist = applications.all_new_values(
@@ -56,6 +70,14 @@ pub State is saved_state.Stored {
       backups.all_new_values(was.backups, it => it.database_id, id => databases.has(id))
     kept_database = checks.keeps_rule("a backup's database exists", has_database)
     proved require kept_database
+
+    follows_backup = trials.all_new_values(
+      was.trials,
+      trial => (trial.backup_id, trial.report.tried_on),
+      ((id, tried_on)) => backups.get(id) is some(backup) and backup.day <= tried_on,
+    )
+    kept_order = checks.keeps_rule("a trial is of a backup that had been made", follows_backup)
+    proved require kept_order
 
     only_unused = databases.all_changes(was.databases, (id, _, _) => {
       databases.has(id) or not (after.book.is_needed(id) or after.book.has_backups(id))

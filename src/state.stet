@@ -11,7 +11,8 @@ import server/members
 import server/saved_state
 import server/store
 import ./records {
-  Application, ApplicationIndexes, Backup, BackupIndexes, Database, DatabaseIndexes, Stamp,
+  Application, ApplicationIndexes, Backup, BackupIndexes, Database, DatabaseIndexes, Stamp, Trial,
+  TrialIndexes,
 }
 import ./roles { Role }
 
@@ -24,6 +25,7 @@ pub data Logbook {
   databases: store.Table<Text, Database, store.InMemory, DatabaseIndexes> = store.Table(),
   applications: store.Table<Text, Application, store.InMemory, ApplicationIndexes> = store.Table(),
   backups: store.Table<Text, Backup, store.InMemory, BackupIndexes> = store.Table(),
+  trials: store.Table<Text, Trial, store.InMemory, TrialIndexes> = store.Table(),
 }
 
 pub Logbook is store.Tables
@@ -42,6 +44,11 @@ pub fn Logbook.is_needed(self, database_id: Str) -> Bool {
 
 pub fn Logbook.has_backups(self, database_id: Str) -> Bool {
   @backups.count_by(it => it.database, database_id) > 0
+}
+
+// Ids sort in the order that they were made, so these are in the order that they were recorded.
+pub fn Logbook.trials_of(self, backup_id: Str) -> List<Trial> {
+  @trials.all_with_key(it => it.backup, backup_id).values()
 }
 
 // Marks something as done now, by the person who is making the change.

@@ -1,5 +1,6 @@
 // These tests break each rule in rules.stet on purpose. The mutations never do, so nothing else
 // would notice if a rule were weakened or removed.
+import ./records { Report }
 
 const assays = Database { name: "Assays", description: "" }
 const model = Application { name: "Model", description: "", needs: ["assays"], target_days: 3 }
@@ -12,12 +13,18 @@ fn backup_by(user_id: Str, database_id: Str = "assays", offset: Int = -5) -> Bac
   Backup { database_id, day: day(offset), location: "NAS of {user_id}", recorded: by(user_id) }
 }
 
+fn failure_by(user_id: Str, backup_id: Str = "anns", offset: Int = -2) -> Trial {
+  report = Report { outcome: :failed, tried_on: day(offset), notes: "" }
+  Trial { backup_id, report, recorded: by(user_id) }
+}
+
 fn sample_state() -> State {
   var sample = State {}
   sample.book.databases.insert("assays", assays)
   sample.book.databases.insert("spare", Database { ..assays, name: "Spare" })
   sample.book.applications.insert("model", model)
   sample.book.backups.insert("anns", backup_by("ann"))
+  sample.book.trials.insert("anns", failure_by("ann"))
   sample
 }
 
@@ -77,4 +84,18 @@ test "no backup is deleted or moved, and its database stays" {
     it.book.applications.remove("model")
     it.book.databases.remove("assays")
   })
+}
+
+test "a trial is recorded in one's own name, between its backup's day and today" {
+  expect is_allowed("bo", it => it.book.trials.put("new", failure_by("bo", offset: each(-5, 0))))
+  expect not is_allowed(
+    "bo",
+    it => it.book.trials.put("new", failure_by("bo", offset: each(-6, 1))),
+  )
+  expect not is_allowed("bo", it => it.book.trials.put("new", failure_by("cy")))
+  expect not is_allowed("bo", it => it.book.trials.put("new", failure_by("bo", "gone")))
+}
+
+test "no trial is deleted" {
+  expect not is_allowed(each("ann", "bo"), :admin, it => it.book.trials.remove("anns"))
 }

@@ -6,6 +6,8 @@ import ./applications
 import ./backups { Batch }
 import ./databases
 import ./people { invited }
+import ./records { Outcome, Report }
+import ./trials
 
 // Lena is the lead, and Ann and Bo are engineers. The rest are ids. The application "Resource
 // model" needs "Drill holes" and "Assays", and can afford to lose 3 days. Nothing needs "Surveys".
@@ -48,4 +50,14 @@ pub fn add_backup(
   location: Str = "NAS",
 ) -> Text {
   engineer.send(Server.backups.record(Batch { day, database_ids: [database_id], location }))[0]
+}
+
+pub fn add_trial(
+  engineer: TestClient,
+  backup_id: Str,
+  outcome: Outcome,
+  tried_on: Date = february(29),
+  notes: Str = "",
+) -> Text {
+  engineer.send(Server.trials.record(backup_id, Report { outcome, tried_on, notes }))
 }

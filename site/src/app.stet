@@ -4,6 +4,7 @@ import site
 import ./layout { Lobby }
 import ./account_screen
 import ./application_screen
+import ./backup_screen
 import ./backups_screen
 import ./databases_screen
 import ./overview_screen

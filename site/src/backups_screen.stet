@@ -1,9 +1,12 @@
 // Every backup in the log, to search and filter.
+import locale
 import extra/data_table { DataTable, FilterOption, Query, column }
 import ../../src/backups
 import ../../src/calendar
 import ../../src/databases
+import ../../src/standing { Standing }
 import ./layout { Shell }
+import ./marks { PastFailures, StandingBadge, word_for }
 import ./record_backups { RecordBackups }
 
 view BackupsScreen(
@@ -50,15 +53,29 @@ view BackupsScreen(
     </hgroup>
     <RecordBackups today={@today}/>
   </header>
-  <DataTable table={@table} label="Backups" empty="No backups have been recorded yet."/>
+  <DataTable table={@table} label="Backups" empty="No backups have been recorded yet.">
+    view cell(backup, field) {
+      match field {
+        "database" => <a class="row-link" href="/backups/{backup.id}">{backup.database}</a>
+        "day" => "{locale.date(backup.day)}"
+        "standing" => {
+          <StandingBadge standing={backup.standing}/>
+          <PastFailures standing={backup.standing} count={backup.failures}/>
+        }
+        else => "{@table.cell_text(backup, field)}"
+      }
+    }
+  </DataTable>
 }
 
 fn columns(choices: [databases.Listed]) -> List<data_table.Column> {
   names = choices.map(database => FilterOption { value: database.id, label: database.details.name })
+  standings = Standing.all.map(it => FilterOption { value: it.name, label: word_for(it) })
   [
     column("database", "Database", sortable: false, options: names),
     column("day", "Day"),
+    column("standing", "Standing", sortable: false, options: standings),
     column("location", "Kept at", sortable: false, cell_class: "wrap"),
-    column("recorded_by", "Recorded by", sortable: false, cell_class: "wide-only"),
+    column("recorded.name", "Recorded by", sortable: false, cell_class: "wide-only"),
   ]
 }

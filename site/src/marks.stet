@@ -1,0 +1,38 @@
+// How standings and outcomes look. Each has its own icon and word, so that none relies on color.
+import icons { Icon }
+import ../../src/records { Outcome }
+import ../../src/standing { Standing }
+
+pub table word_for(standing: Standing) -> Str {
+  :proven   => "Proven"
+  :untested => "Untested"
+  :failed   => "Failed"
+}
+
+pub view StandingIcon(standing: Standing) {
+  match standing {
+    :proven => <Icon name={icons.check}/>
+    :untested => <Icon name={icons.circle_dashed}/>
+    :failed => <Icon name={icons.x}/>
+  }
+}
+
+pub view StandingBadge(standing: Standing) {
+  <span class="badge is-{standing.name}">
+    <StandingIcon standing={standing}/>{word_for(standing)}
+  </span>
+}
+
+pub view OutcomeBadge(outcome: Outcome) {
+  match outcome {
+    :worked => <span class="badge is-proven"><Icon name={icons.check}/>"Worked"</span>
+    :failed => <span class="badge is-failed"><Icon name={icons.x}/>"Failed"</span>
+  }
+}
+
+// Keeps a failure in sight once a backup's standing no longer shows it.
+pub view PastFailures(standing: Standing, count: Int) {
+  if count > 0 and standing is not :failed {
+    <small class="past-failures">{count.with_noun("past failure", "past failures")}</small>
+  }
+}

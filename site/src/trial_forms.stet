@@ -1,0 +1,52 @@
+// The form for recording a trial restore.
+import editing { Draft }
+import time { Date }
+import widgets/toasts
+import ../../src/records { Report }
+import ../../src/trials
+import ./layout { Field }
+
+pub view NewTrial(backup_id: Text, today: Date) {
+  var draft = Draft<Report>.blank().preset((edit new) => new.tried_on.set(today))
+
+  <form
+    class="card"
+    edits={edit @draft}
+    key={backup_id}
+    on.submit={
+      _ = await Server.trials.record(backup_id, form)
+      form.reset()
+      toasts.show("Your trial is in the log.", kind: :success)
+    }
+  >
+    <h2>"Record a trial"</h2>
+    <ReportFields report={edit @draft}/>
+    <button class="primary">"Record trial"</button>
+  </form>
+}
+
+view ReportFields(edit report: Draft<Report>) {
+  <fieldset name="outcome">
+    <legend>"Did the restore work?"</legend>
+    <div class="outcomes">
+      <label class="ended-worked">
+        <input type="radio" value="worked" checked={edit @report.outcome}/>
+        "It worked"
+      </label>
+      <label class="ended-failed">
+        <input type="radio" value="failed" checked={edit @report.outcome}/>
+        "It failed"
+      </label>
+    </div>
+  </fieldset>
+  <Field label="Day of the trial" type="date" value={edit @report.tried_on} required/>
+  <div>
+    <label>
+      "Notes"
+      <textarea
+        value={edit @report.notes}
+        placeholder="What you checked, or what went wrong"
+      ></textarea>
+    </label>
+  </div>
+}
