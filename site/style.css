@@ -34,6 +34,9 @@ small.below { display: block; color: var(--muted-foreground); font-weight: norma
 .facts dd { margin: 0; overflow-wrap: anywhere }
 .history { display: grid; gap: 1.25rem; margin: 0; padding: 0; list-style: none }
 .history > li { display: grid; gap: 0.375rem; margin: 0; padding-inline-start: 1rem; border-inline-start: 3px solid var(--tone) }
+.history > .withdrawn { --tone: var(--border) }
+.withdrawn .summary strong { color: var(--muted-foreground); text-decoration: line-through }
+.amendment { padding: 0.5rem 0.75rem; border-radius: var(--radius); background: var(--muted); overflow-wrap: anywhere }
 .notes { white-space: pre-wrap; overflow-wrap: anywhere }
 .outcomes { display: grid; grid-template-columns: 1fr 1fr; gap: 0.75rem }
 .outcomes label { padding: 0.75rem; border: 1px solid var(--border); border-radius: var(--radius) }

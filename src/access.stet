@@ -29,3 +29,22 @@ pub fn Logbook.database_name(self, id: Str) -> Text {
 pub fn Logbook.backup(self, id: Str) -> Backup {
   @backups.get(id) else fail calls.not_found("There's no such backup.")
 }
+
+// Returns why `user` may not correct or withdraw a trial, or none if they may. The page is told
+// this too, so it offers only what the server would allow.
+pub fn trial_refusal(user: User, trial: Trial) -> Str? {
+  claim (result is none) == (trial.recorded.user_id == user.id and trial.withdrawal is none)
+
+  if trial.recorded.user_id != user.id {
+    return "That's a colleague's trial, which only they can change. You can add one of your own."
+  }
+
+  if trial.withdrawal is not none { return "That trial has been withdrawn." }
+  none
+}
+
+pub fn Logbook.trial_to_change(self, user: User, id: Str) -> Trial {
+  trial = @trials.get(id) else fail calls.not_found("There's no such trial.")
+  if trial_refusal(user, trial) is some(reason) { fail calls.forbidden(reason) }
+  trial
+}

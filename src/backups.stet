@@ -8,15 +8,15 @@ import extra/data_table { Query, ServerPage }
 import server/backend { Tx, User }
 import ./account
 import ./records { Backup, Location }
+import ./signatures { Signature }
 import ./standing { Standing }
 import ./state { Logbook, State }
-import ./trials { Signature }
 
 // One night's job usually backs up several databases to the same place.
 pub data Batch { day: Date, database_ids: Chosen, location: Location }
 pub type Chosen = List<Text> where not it.is_empty(), "Choose at least one database."
 
-// `failures` includes those that a later success has overtaken.
+// `failures` includes those that have since been overtaken, corrected or withdrawn.
 pub data Listed {
   key id: Text,
   database: Text,
@@ -109,7 +109,7 @@ fn listed(db: State, book: Logbook, id: Str) -> Listed {
     day: backup.day,
     location: backup.location,
     standing: Standing(trials),
-    failures: trials.count(trial => trial.report.outcome is :failed),
+    failures: trials.count(trial => trial.ever_failed()),
     recorded: Signature(db, backup.recorded),
   }
 }

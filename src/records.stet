@@ -41,6 +41,12 @@ pub type Location = Text
 // Who did something, and when.
 pub data Stamp { user_id: Text, at: Moment }
 
+pub type Reason = Text
+  where not it.is_blank() and it.char_count() <= 300, "Give a reason, in up to 300 characters."
+
+// Nothing is deleted from the log. A record that shouldn't count any more is given one of these.
+pub data Retraction { reason: Reason, made: Stamp }
+
 // `day` is the day whose work the backup holds.
 pub data Backup { database_id: Text, day: Date, location: Location, recorded: Stamp }
 
@@ -65,7 +71,21 @@ pub type Notes = Text where it.char_count() <= 2_000, "Keep the notes to 2,000 c
 // recorded.
 pub data Report { outcome: Outcome, tried_on: Date, notes: Notes }
 
-pub data Trial { backup_id: Text, report: Report, recorded: Stamp }
+// What a trial said until its author corrected it.
+pub data Correction { was: Report, at: Moment }
+
+pub data Trial {
+  backup_id: Text,
+  report: Report,
+  recorded: Stamp,
+  corrections: List<Correction> = [],  // oldest first
+  withdrawal: Retraction? = none,
+}
+
+// This stays true if the failure is corrected or withdrawn.
+pub fn Trial.ever_failed(self) -> Bool {
+  @report.outcome is :failed or @corrections.any(correction => correction.was.outcome is :failed)
+}
 
 pub data TrialIndexes { backup: store.Index<Text> }
 

@@ -48,8 +48,16 @@ pub State is saved_state.Stored {
     kept_was_run = tx.keeps_rule("no trial is dated in the future", was_run)
     proved require kept_was_run
 
-    trials_stay = trials.all_old_rows(was.trials, _ => false)
-    kept_trials = tx.keeps_rule("no trial is deleted or rewritten", trials_stay)
+    only_own = trials.all_old_rows(was.trials, trial => trial.recorded.user_id == tx.user_id)
+    kept_only_own = tx.keeps_rule("nobody can change a colleague's trial", only_own)
+    proved require kept_only_own
+
+    trials_stay = trials.all_changes(was.trials, (_, old_trial, new_trial) => {
+      earlier = old_trial else return true
+      new_trial is some(later) and keeps_history(earlier, later, tx.now)
+    })
+
+    kept_trials = tx.keeps_rule("a trial stays, with all that it has ever said", trials_stay)
     proved require kept_trials
   }
 
@@ -86,4 +94,19 @@ pub State is saved_state.Stored {
     kept_databases = checks.keeps_rule("a database that's in use isn't removed", only_unused)
     proved require kept_databases
   }
+}
+
+fn keeps_history(earlier: Trial, later: Trial, now: Moment) -> Bool {
+  // So a failure can't be made to vanish, even by its author.
+  claim if result and earlier.ever_failed() { later.ever_failed() }
+
+  var corrections = copy earlier.corrections
+  if later.report != earlier.report {
+    corrections.push(Correction { was: earlier.report, at: now })
+  }
+
+  earlier.withdrawal is none
+    and later.backup_id == earlier.backup_id
+    and later.recorded == earlier.recorded
+    and later.corrections == corrections
 }

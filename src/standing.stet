@@ -4,22 +4,28 @@ import ./records { Trial }
 pub type Standing = proven | untested | failed
 
 // The latest trial is the one that was run on the latest day. Of that day's, it's the last
-// recorded.
+// recorded. Withdrawn trials are passed over.
 spec fn is_latest(trials: [Trial], at: Int) -> Bool {
-  0 <= at < trials.size and every i, other in trials {
-    other.report.tried_on < trials[at].report.tried_on
+  0 <= at < trials.size and trials[at].withdrawal is none and every i, other in trials {
+    other.withdrawal is not none
+      or other.report.tried_on < trials[at].report.tried_on
       or (other.report.tried_on == trials[at].report.tried_on and i <= at)
   }
 }
 
+spec fn none_counts(trials: [Trial]) -> Bool {
+  every trial in trials { trial.withdrawal is not none }
+}
+
 // Returns the position of the trial that decides the backup's standing.
 pub fn latest(trials: [Trial]) -> Size? {
-  claim if result is some(at) { is_latest(trials, at) } else { trials.is_empty() }
+  claim if result is some(at) { is_latest(trials, at) } else { none_counts(trials) }
 
   var found: Size? = none
   for i, trial in trials {
-    invariant if found is some(at) { is_latest(trials[..i], at) } else { i == 0 }
+    invariant if found is some(at) { is_latest(trials[..i], at) } else { none_counts(trials[..i]) }
 
+    if trial.withdrawal is not none { continue }
     if found is some(at) and trial.report.tried_on < trials[at].report.tried_on { continue }
     found = i
   }
@@ -28,7 +34,7 @@ pub fn latest(trials: [Trial]) -> Size? {
 }
 
 pub fn Standing.new(trials: [Trial]) -> Standing {
-  claim (result is :untested) == trials.is_empty()
+  claim (result is :untested) == none_counts(trials)
   claim every i, trial in trials {
     if is_latest(trials, i) {
       result == if trial.report.outcome is :worked { :proven } else { :failed }
@@ -37,7 +43,7 @@ pub fn Standing.new(trials: [Trial]) -> Standing {
 
   // Nobody is told to rely on a backup that has failed, unless it has worked again since.
   claim every failure in trials {
-    if result is :proven and failure.report.outcome is :failed {
+    if result is :proven and failure.report.outcome is :failed and failure.withdrawal is none {
       any success in trials {
         success.report.outcome is :worked and success.report.tried_on >= failure.report.tried_on
       }

@@ -1,4 +1,4 @@
-import ./records { Outcome, Report, Stamp }
+import ./records { Outcome, Report, Retraction, Stamp }
 import ./team { february }
 
 fn trial(outcome: Outcome, day: Int) -> Trial {
@@ -22,4 +22,11 @@ test "a success that's written up late doesn't hide a failure that came after it
 test "of one day's trials, the one that was recorded last decides" {
   expect Standing([trial(:failed, 5), trial(:worked, 5)]) is :proven
   expect Standing([trial(:worked, 5), trial(:failed, 5)]) is :failed
+}
+
+test "a withdrawn trial doesn't count" {
+  mistake = trial(:worked, 9)
+  withdrawn = Trial { ..mistake, withdrawal: Retraction { reason: "Oops", made: mistake.recorded } }
+  expect Standing([withdrawn]) is :untested
+  expect Standing([trial(:failed, 5), withdrawn]) is :failed
 }

@@ -11,8 +11,8 @@ import server/members
 import server/saved_state
 import server/store
 import ./records {
-  Application, ApplicationIndexes, Backup, BackupIndexes, Database, DatabaseIndexes, Stamp, Trial,
-  TrialIndexes,
+  Application, ApplicationIndexes, Backup, BackupIndexes, Correction, Database, DatabaseIndexes,
+  Stamp, Trial, TrialIndexes,
 }
 import ./roles { Role }
 

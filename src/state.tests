@@ -1,6 +1,6 @@
 // These tests break each rule in rules.stet on purpose. The mutations never do, so nothing else
 // would notice if a rule were weakened or removed.
-import ./records { Report }
+import ./records { Report, Retraction }
 
 const assays = Database { name: "Assays", description: "" }
 const model = Application { name: "Model", description: "", needs: ["assays"], target_days: 3 }
@@ -98,4 +98,36 @@ test "a trial is recorded in one's own name, between its backup's day and today"
 
 test "no trial is deleted" {
   expect not is_allowed(each("ann", "bo"), :admin, it => it.book.trials.remove("anns"))
+}
+
+fn retraction_by(user_id: Str) -> Retraction { Retraction { reason: "Oops", made: by(user_id) } }
+
+// Ann's failure, turned into a success in the proper way.
+fn corrected() -> Trial {
+  var trial = failure_by("ann")
+  trial.corrections.push(Correction { was: trial.report, at: Moment.epoch() })
+  trial.report.outcome = :worked
+  trial
+}
+
+test "nobody can change a colleague's trial" {
+  changed = each(corrected(), Trial { ..failure_by("ann"), withdrawal: retraction_by("ann") })
+  expect is_allowed("ann", it => it.book.trials.put("anns", changed))
+  expect not is_allowed("bo", :admin, it => it.book.trials.put("anns", changed))
+}
+
+test "a trial keeps all that it has ever said" {
+  expect not is_allowed("ann", it => it.book.trials.put("anns", Trial {
+    ..corrected(),
+    corrections: [],
+  }))
+
+  expect not is_allowed("ann", it => {
+    it.book.backups.put("other", backup_by("ann", "spare"))
+    it.book.trials.put("anns", failure_by("ann", "other"))
+  })
+
+  withdrawn = Trial { ..failure_by("ann"), withdrawal: retraction_by("ann") }
+  expect not keeps_history(withdrawn, failure_by("ann"), Moment.epoch())
+  expect not keeps_history(corrected(), Trial { ..corrected(), corrections: [] }, Moment.epoch())
 }

@@ -1,33 +1,37 @@
 // Trial restores, and the record of them.
-import calls
-import fields
+import calls { Edit, Seen }
 import time { Date }
 import server/backend { Tx, User }
-import ./account
-import ./records { Backup, Report, Stamp, Trial }
+import ./records { Backup, Correction, Reason, Report, Retraction, Trial }
+import ./signatures { Signature, SignedReason }
 import ./standing
-import ./state { Logbook, State }
+import ./state { State }
 
-// A Stamp as the page shows it.
-pub data Signature { name: Text, at: Moment }
-
-pub Signature is fields.Fields
-
-pub fn Signature.new(db: State, stamp: Stamp) -> Signature {
-  Signature { name: account.name_of(db, stamp.user_id), at: stamp.at }
+pub data ShownTrial {
+  key id: Text,
+  report: Report,
+  recorded: Signature,
+  corrections: List<Correction>,
+  withdrawal: SignedReason?,
+  is_latest: Bool,
+  may_change: Bool,
 }
-
-pub data ShownTrial { key id: Text, report: Report, recorded: Signature, is_latest: Bool }
 
 // Gives every trial of a backup, the latest first.
 export query history(user: User, db: State, backup_id: Text) -> List<ShownTrial> {
-  book = db.logbook(user)
-  rows = book.trials.all_with_key(it => it.backup, backup_id).to_list()
-  latest = standing.latest(book.trials_of(backup_id))
+  rows = db.logbook(user).trials.all_with_key(it => it.backup, backup_id).to_list()
+  latest = standing.latest(rows.map(((_, trial)) => copy trial))
   var shown = List<ShownTrial>()
   for i, (id, trial) in rows {
-    recorded = Signature(db, trial.recorded)
-    shown.push(ShownTrial { id, report: trial.report, recorded, is_latest: i == latest })
+    shown.push(ShownTrial {
+      id,
+      report: trial.report,
+      recorded: Signature(db, trial.recorded),
+      corrections: trial.corrections,
+      withdrawal: trial.withdrawal.map(withdrawal => SignedReason(db, withdrawal)),
+      is_latest: i == latest,
+      may_change: state.trial_refusal(user, trial) is none,
+    })
   }
 
   shown.sorted_by(trial => trial.report.tried_on).reversed()
@@ -45,6 +49,41 @@ export mutation record(
   id = tx.new_id()
   book.trials.insert(id, Trial { backup_id, report, recorded: state.stamp(tx) })
   id
+}
+
+export mutation correct(
+  user: User,
+  edit db: State,
+  edit tx: Tx,
+  id: Text,
+  change: Edit<Report>,
+) -> Report {
+  edit book = db.logbook_to_edit(user)
+  var trial = book.trial_to_change(user, id)
+  report = change.over(trial.report)
+  if report == trial.report { return report }
+
+  check_day(report, book.backup(trial.backup_id), book.today(tx.now))
+  trial.corrections.push(Correction { was: trial.report, at: tx.now })
+  trial.report = report
+  book.trials.put(id, trial)
+  report
+}
+
+// For a trial that was recorded by mistake, as against the wrong backup.
+export mutation withdraw(
+  user: User,
+  edit db: State,
+  edit tx: Tx,
+  id: Text,
+  seen: Seen<Report>,
+  reason: Reason,
+) {
+  edit book = db.logbook_to_edit(user)
+  var trial = book.trial_to_change(user, id)
+  seen.check_unchanged(trial.report)
+  trial.withdrawal = Retraction { reason, made: state.stamp(tx) }
+  book.trials.put(id, trial)
 }
 
 fn check_day(report: Report, backup: Backup, today: Date) {

@@ -1,10 +1,11 @@
-// The form for recording a trial restore.
+// The forms for recording a trial restore, and for correcting one.
 import editing { Draft }
 import time { Date }
+import widgets/dialog
 import widgets/toasts
 import ../../src/records { Report }
 import ../../src/trials
-import ./layout { Field }
+import ./layout { Field, FormButtons }
 
 pub view NewTrial(backup_id: Text, today: Date) {
   var draft = Draft<Report>.blank().preset((edit new) => new.tried_on.set(today))
@@ -23,6 +24,28 @@ pub view NewTrial(backup_id: Text, today: Date) {
     <ReportFields report={edit @draft}/>
     <button class="primary">"Record trial"</button>
   </form>
+}
+
+pub view TrialEditor(id: Text, report: Report, on.close) {
+  var draft = Draft.of(report)
+
+  <dialog.Dialog aria-label="Correct your trial" on.close={on.close()}>
+    <form
+      edits={edit @draft}
+      key={id}
+      on.submit={
+        await Server.trials.correct(id, form)
+        on.close()
+      }
+    >
+      <h2>"Correct your trial"</h2>
+      <p class="muted">
+        "What it says now will stay on show. If you've tried the restore again, record a new trial instead."
+      </p>
+      <ReportFields report={edit @draft}/>
+      <FormButtons submit="Save correction" on.cancel={on.close()}/>
+    </form>
+  </dialog.Dialog>
 }
 
 view ReportFields(edit report: Draft<Report>) {
