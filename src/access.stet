@@ -48,3 +48,20 @@ pub fn Logbook.trial_to_change(self, user: User, id: Str) -> Trial {
   if trial_refusal(user, trial) is some(reason) { fail calls.forbidden(reason) }
   trial
 }
+
+// Returns why `user` may not retire a backup, or none if they may.
+pub fn retirement_refusal(user: User, backup: Backup) -> Str? {
+  claim (result is none)
+    == (backup.retirement is none
+      and (backup.recorded.user_id == user.id or user.role >= Role.lead.rank()))
+
+  if backup.retirement is not none { return "That backup has already been retired." }
+  if backup.recorded.user_id == user.id or user.role >= Role.lead.rank() { return none }
+  "Only a lead, or the person who recorded it, can retire a backup."
+}
+
+pub fn Logbook.backup_to_retire(self, user: User, id: Str) -> Backup {
+  backup = @backup(id)
+  if retirement_refusal(user, backup) is some(reason) { fail calls.forbidden(reason) }
+  backup
+}

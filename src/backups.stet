@@ -1,5 +1,5 @@
 // Recording backups, and finding them again.
-import calls
+import calls { Seen }
 import fields
 import text_search
 import time { Date }
@@ -7,8 +7,8 @@ import unicode
 import extra/data_table { Query, ServerPage }
 import server/backend { Tx, User }
 import ./account
-import ./records { Backup, Location }
-import ./signatures { Signature }
+import ./records { Backup, Location, Reason, Retraction }
+import ./signatures { Signature, SignedReason }
 import ./standing { Standing }
 import ./state { Logbook, State }
 
@@ -28,6 +28,13 @@ pub data Listed {
 }
 
 pub Listed is fields.Fields
+
+pub data InFull {
+  backup: Listed,
+  retirement: SignedReason?,
+  copies: List<Listed>,
+  may_retire: Bool,
+}
 
 // Returns the new backups' ids, in the order of their databases.
 export mutation record(user: User, edit db: State, edit tx: Tx, batch: Batch) -> List<Text> {
@@ -53,6 +60,23 @@ export mutation record(user: User, edit db: State, edit tx: Tx, batch: Batch) ->
   ids
 }
 
+// For a backup that no longer exists, or never did. `seen` keeps someone from retiring one that a
+// colleague has only just proven.
+export mutation retire(
+  user: User,
+  edit db: State,
+  edit tx: Tx,
+  id: Text,
+  seen: Seen<Standing>,
+  reason: Reason,
+) {
+  edit book = db.logbook_to_edit(user)
+  var backup = book.backup_to_retire(user, id)
+  seen.check_unchanged(Standing(backup, book.trials_of(id)))
+  backup.retirement = Retraction { reason, made: state.stamp(tx) }
+  book.backups.put(id, backup)
+}
+
 // The places that the last hundred backups went to, to save typing them again.
 export query recent_locations(user: User, db: State) -> List<Text> {
   var locations = List<Text>()
@@ -64,7 +88,24 @@ export query recent_locations(user: User, db: State) -> List<Text> {
   locations
 }
 
-export query one(user: User, db: State, id: Text) -> Listed { listed(db, db.logbook(user), id) }
+// `copies` has the database's other backups from the same day.
+export query one(user: User, db: State, id: Text) -> InFull {
+  book = db.logbook(user)
+  backup = book.backup(id)
+  var copies = List<Listed>()
+  for row in book.backups.all_with_key(it => it.day, backup.day) {
+    if row.key() != id and row.value().database_id == backup.database_id {
+      copies.push(listed(db, book, row.key()))
+    }
+  }
+
+  InFull {
+    backup: listed(db, book, id),
+    retirement: backup.retirement.map(retirement => SignedReason(db, retirement)),
+    copies,
+    may_retire: state.retirement_refusal(user, backup) is none,
+  }
+}
 
 // Gives the latest day's first, unless the query asks for the earliest.
 export query list(user: User, db: State, query: Query) -> ServerPage<Listed> {
@@ -86,7 +127,8 @@ fn matching_ids(book: Logbook, query: Query) -> List<Text> {
   for row in book.backups.all_by(it => it.day) {
     backup = row.value()
     if not database_ids.is_empty() and not database_ids.has(backup.database_id) { continue }
-    if not standings.is_empty() and not standings.has(Standing(book.trials_of(row.key())).name) {
+    if not standings.is_empty()
+        and not standings.has(Standing(backup, book.trials_of(row.key())).name) {
       continue
     }
 
@@ -108,7 +150,7 @@ fn listed(db: State, book: Logbook, id: Str) -> Listed {
     database: book.database_name(backup.database_id),
     day: backup.day,
     location: backup.location,
-    standing: Standing(trials),
+    standing: Standing(backup, trials),
     failures: trials.count(trial => trial.ever_failed()),
     recorded: Signature(db, backup.recorded),
   }

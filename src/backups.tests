@@ -64,7 +64,7 @@ test "a backup's database has to exist, and then stays" {
     expect add_backup(team.ann, "gone", february(27)) fails e
       and e.message == "That database has been removed."
     _ = add_backup(team.ann, team.surveys, february(27))
-    seen = calls.Seen.of(databases.Details { name: "Surveys", description: "" })
+    seen = Seen.of(databases.Details { name: "Surveys", description: "" })
     expect team.lena.send(Server.databases.remove(team.surveys, seen)) fails e
       and e.message == "That database has backups, so it stays in the log."
   })
@@ -90,5 +90,44 @@ test "the list goes by the backups' days, and can be searched, filtered and page
     for (query, ids) in cases {
       expect team.bo.send(Server.backups.list(query)).rows.map(backup => backup.id) == ids
     }
+  })
+}
+
+test "a retired backup keeps its trials, takes no more, and can be recorded afresh" with test_tabs {
+  play(() => {
+    team = Team()
+    backup = add_backup(team.ann, team.assays, february(25))
+    _ = (add_trial(team.bo, backup, :failed), add_backup(team.ann, team.holes, february(25)))
+    tab = team.ann.open_tab("/backups/{backup}")
+    tab.click("Retire")
+    tab.type("Reason", "The disk died")
+    tab.click("Retire it")
+    expect tab.is_visible(
+      "Retired by ann on Mar 1, 2027, 9:00 AM, so it counts for nothing: The disk died"
+    )
+    expect tab.texts(css(".history .summary")) == ["Failed Mar 1, 2027, by bo Latest"]
+    expect not tab.is_visible("Record trial") and not tab.is_visible("Retire")
+    expect add_trial(team.bo, backup, :worked) fails e
+      and e.message == "This backup has been retired, so it takes no more trials."
+
+    tab.visit("/backups/{add_backup(team.ann, team.assays, february(25))}")
+    expect tab.texts(css(".facts dd")) == ["Untested", "NAS", "NAS Retired"]
+  })
+}
+
+test "only its recorder or a lead retires a backup, once, and knowing its standing" with test_tabs {
+  play(() => {
+    team = Team()
+    backup = add_backup(team.ann, team.assays, february(25))
+    unaware = Server.backups.retire(backup, Seen.of(Standing.untested), "Expired")
+    expect not team.bo.open_tab("/backups/{backup}").is_visible("Retire")
+    expect team.bo.send(unaware) fails e
+      and e.message == "Only a lead, or the person who recorded it, can retire a backup."
+
+    _ = add_trial(team.bo, backup, :worked)
+    expect team.lena.send(unaware) fails e and e.code == "changed_elsewhere"
+    aware = Server.backups.retire(backup, Seen.of(Standing.proven), "Expired")
+    team.lena.send(aware)
+    expect team.ann.send(aware) fails e and e.message == "That backup has already been retired."
   })
 }

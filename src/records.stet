@@ -48,7 +48,13 @@ pub type Reason = Text
 pub data Retraction { reason: Reason, made: Stamp }
 
 // `day` is the day whose work the backup holds.
-pub data Backup { database_id: Text, day: Date, location: Location, recorded: Stamp }
+pub data Backup {
+  database_id: Text,
+  day: Date,
+  location: Location,
+  recorded: Stamp,
+  retirement: Retraction? = none,
+}
 
 pub data BackupIndexes {
   day: store.Index<Date>,
@@ -60,6 +66,9 @@ pub BackupIndexes is store.Indexes<Text, Backup> {
   fn add_keys(edit self, _id: Text, backup: Backup) {
     @day.add(backup.day)
     @database.add(backup.database_id)
+
+    // A retired backup makes way for a new record of the same one.
+    if backup.retirement is not none { return }
     @place.add_unique((backup.database_id, backup.day, unicode.name_key(backup.location)))
   }
 }

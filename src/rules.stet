@@ -34,7 +34,16 @@ pub State is saved_state.Stored {
     kept_past = tx.keeps_rule("no backup is dated in the future", is_past)
     proved require kept_past
 
-    backups_stay = backups.all_old_rows(was.backups, _ => false)
+    may_retire =
+      backups.all_old_rows(was.backups, it => is_lead or it.recorded.user_id == tx.user_id)
+    kept_may_retire = tx.keeps_rule("only its recorder or a lead can retire a backup", may_retire)
+    proved require kept_may_retire
+
+    backups_stay = backups.all_changes(was.backups, (_, old_backup, new_backup) => {
+      earlier = old_backup else return true
+      new_backup is some(later) and only_retires(earlier, later, stamp(tx))
+    })
+
     kept_backups = tx.keeps_rule("no backup is deleted or rewritten", backups_stay)
     proved require kept_backups
 
@@ -94,6 +103,10 @@ pub State is saved_state.Stored {
     kept_databases = checks.keeps_rule("a database that's in use isn't removed", only_unused)
     proved require kept_databases
   }
+}
+
+fn only_retires(earlier: Backup, later: Backup, made: Stamp) -> Bool {
+  later.retirement?.made == made and Backup { ..later, retirement: none } == earlier
 }
 
 fn keeps_history(earlier: Trial, later: Trial, now: Moment) -> Bool {

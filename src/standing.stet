@@ -1,7 +1,7 @@
 // What a backup's trials say about it. Trials are given in the order that they were recorded.
-import ./records { Trial }
+import ./records { Backup, Trial }
 
-pub type Standing = proven | untested | failed
+pub type Standing = proven | untested | failed | retired
 
 // The latest trial is the one that was run on the latest day. Of that day's, it's the last
 // recorded. Withdrawn trials are passed over.
@@ -33,10 +33,11 @@ pub fn latest(trials: [Trial]) -> Size? {
   found
 }
 
-pub fn Standing.new(trials: [Trial]) -> Standing {
-  claim (result is :untested) == none_counts(trials)
+pub fn Standing.new(backup: Backup, trials: [Trial]) -> Standing {
+  claim (result is :retired) == (backup.retirement is not none)
+  claim (result is :untested) == (backup.retirement is none and none_counts(trials))
   claim every i, trial in trials {
-    if is_latest(trials, i) {
+    if backup.retirement is none and is_latest(trials, i) {
       result == if trial.report.outcome is :worked { :proven } else { :failed }
     }
   }
@@ -50,6 +51,7 @@ pub fn Standing.new(trials: [Trial]) -> Standing {
     }
   }
 
+  if backup.retirement is not none { return :retired }
   at = latest(trials) else return :untested
   if trials[at].report.outcome is :worked { :proven } else { :failed }
 }

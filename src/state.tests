@@ -131,3 +131,13 @@ test "a trial keeps all that it has ever said" {
   expect not keeps_history(withdrawn, failure_by("ann"), Moment.epoch())
   expect not keeps_history(corrected(), Trial { ..corrected(), corrections: [] }, Moment.epoch())
 }
+
+test "only its recorder or a lead can retire a backup, in their own name" {
+  by_ann = Backup { ..backup_by("ann"), retirement: retraction_by("ann") }
+  by_bo = Backup { ..backup_by("ann"), retirement: retraction_by("bo") }
+  expect is_allowed("ann", it => it.book.backups.put("anns", by_ann))
+  expect is_allowed("bo", :lead, it => it.book.backups.put("anns", by_bo))
+  expect not is_allowed("bo", it => it.book.backups.put("anns", by_bo))
+  expect not is_allowed("bo", :lead, it => it.book.backups.put("anns", by_ann))
+  expect not only_retires(by_ann, each(by_bo, backup_by("ann")), by("bo"))
+}

@@ -45,7 +45,12 @@ export mutation record(
   report: Report,
 ) -> Text {
   edit book = db.logbook_to_edit(user)
-  check_day(report, book.backup(backup_id), book.today(tx.now))
+  backup = book.backup(backup_id)
+  if backup.retirement is not none {
+    fail calls.invalid("This backup has been retired, so it takes no more trials.")
+  }
+
+  check_day(report, backup, book.today(tx.now))
   id = tx.new_id()
   book.trials.insert(id, Trial { backup_id, report, recorded: state.stamp(tx) })
   id

@@ -1,26 +1,49 @@
 // One backup, with every trial of it and a form for the next.
+import calls
 import locale
-import ../../src/backups
+import ../../src/backups { InFull, Listed }
 import ../../src/calendar
 import ../../src/trials
 import ./layout { Shell }
 import ./marks { PastFailures, StandingBadge }
+import ./reason_dialog { ReasonDialog }
 import ./trial_forms { NewTrial }
 import ./trial_history { TrialHistory }
 
 view BackupScreen(id: Text) at "/backups/{id}" in Shell {
-  live backup = await Server.backups.one(id)
+  live found = await Server.backups.one(id)
   live history = await Server.trials.history(id)
   live today = await Server.calendar.today()
+  live backup = @found.backup
   live name = "{@backup.database}, {locale.date(@backup.day)}"
 
   <title>{@name}</title>
   <header>
     <hgroup>
       <h1>{@name}</h1>
-      <p>"Recorded by {@backup.recorded.name} on {locale.date_time(@backup.recorded.at)}"</p>
+      <p>"Backup recorded by {@backup.recorded.name} on {locale.date_time(@backup.recorded.at)}"</p>
     </hgroup>
+    if @found.may_retire { <Retire backup={@backup}/> }
   </header>
+  <Facts found={@found}/>
+  <div class="two-columns">
+    <section>
+      <h2>"Trial restores"</h2>
+      <TrialHistory history={@history}/>
+    </section>
+    if @found.retirement is some(retirement) {
+      <p class="alert">
+        "Retired by {retirement.signature.name} on {locale.date_time(retirement.signature.at)}, so it counts for nothing: {retirement.reason}"
+      </p>
+    } else {
+      <NewTrial backup_id={id} today={@today}/>
+    }
+  </div>
+}
+
+view Facts(found: InFull) {
+  live backup = found.backup
+
   <dl class="facts">
     <div>
       <dt>"Standing"</dt>
@@ -29,13 +52,35 @@ view BackupScreen(id: Text) at "/backups/{id}" in Shell {
         <PastFailures standing={@backup.standing} count={@backup.failures}/>
       </dd>
     </div>
-    <div><dt>"Kept at"</dt><dd><code>{@backup.location}</code></dd></div>
+    <div><dt>"Kept at"</dt><dd>{@backup.location}</dd></div>
+    if not found.copies.is_empty() {
+      <div>
+        <dt>"Other copies from that day"</dt>
+        for other in found.copies {
+          <dd class="copy">
+            <a href="/backups/{other.id}">{other.location}</a>
+            " "
+            <StandingBadge standing={other.standing}/>
+          </dd>
+        }
+      </div>
+    }
   </dl>
-  <div class="two-columns">
-    <section>
-      <h2>"Trial restores"</h2>
-      <TrialHistory history={@history}/>
-    </section>
-    <NewTrial backup_id={id} today={@today}/>
-  </div>
+}
+
+view Retire(backup: Listed) {
+  live decision = calls.deciding_on(backup.standing)
+  var is_asking = false
+
+  <button on.click={@is_asking = true}>"Retire"</button>
+  if @is_asking {
+    <ReasonDialog
+      title="Retire this backup?"
+      verb="Retire it"
+      on.confirm={await Server.backups.retire(backup.id, @decision.seen, value)}
+      on.close={@is_asking = false}
+    >
+      "Do this if it has been deleted, or was recorded by mistake. It will stay in the log with its trials, but won't count toward any recovery day. This can't be undone."
+    </ReasonDialog>
+  }
 }

@@ -7,6 +7,7 @@ pub table word_for(standing: Standing) -> Str {
   :proven   => "Proven"
   :untested => "Untested"
   :failed   => "Failed"
+  :retired  => "Retired"
 }
 
 pub view StandingIcon(standing: Standing) {
@@ -14,6 +15,7 @@ pub view StandingIcon(standing: Standing) {
     :proven => <Icon name={icons.check}/>
     :untested => <Icon name={icons.circle_dashed}/>
     :failed => <Icon name={icons.x}/>
+    :retired => <Icon name={icons.archive}/>
   }
 }
 
