@@ -1,0 +1,117 @@
+// The day to which an application can be recovered, and the backups that could improve on it.
+// The spec functions say what those mean, and the code is proved to agree with them.
+import time { Date }
+import ./records { Needs }
+import ./standing { Standing }
+
+// What's known about one backup. A list of these may be in any order.
+pub data Evidence { id: Text, database_id: Text, day: Date, standing: Standing }
+
+spec fn has_backup(backups: [Evidence], database_id: Str, day: Date, standing: Standing) -> Bool {
+  any backup in backups {
+    backup.database_id == database_id and backup.day == day and backup.standing == standing
+  }
+}
+
+// A day counts only if every needed database has a proven backup from that day.
+spec fn counts(needs: [Text], backups: [Evidence], day: Date) -> Bool {
+  every id in needs { has_backup(backups, id, day, :proven) }
+}
+
+// Whether trying the day's untested backups could be enough to make it count.
+spec fn could_count(needs: [Text], backups: [Evidence], day: Date) -> Bool {
+  every id in needs {
+    has_backup(backups, id, day, :proven) or has_backup(backups, id, day, :untested)
+  }
+}
+
+spec fn could_improve(needs: [Text], backups: [Evidence], backup: Evidence) -> Bool {
+  backup.standing is :untested
+    and needs.has(backup.database_id)
+    and not has_backup(backups, backup.database_id, backup.day, :proven)
+    and could_count(needs, backups, backup.day)
+    and every day: Date {
+      if counts(needs, backups, day) { day < backup.day }
+    }
+}
+
+// Returns the latest day that counts, or none if no day does.
+pub fn recovery_day(needs: Needs, backups: [Evidence]) -> Date? {
+  claim if result is some(day) { counts(needs, backups, day) }
+  claim every day: Date {
+    if counts(needs, backups, day) { result is some(best) and day <= best }
+  }
+
+  proven = slots(backups, :proven)
+  var latest: Date? = none
+  for i, backup in backups {
+    invariant if latest is some(day) { counts(needs, backups, day) }
+    invariant every earlier in backups[..i] {
+      if counts(needs, backups, earlier.day) { latest is some(day) and earlier.day <= day }
+    }
+
+    if latest is some(day) and backup.day <= day { continue }
+    if needs.all(id => proven.has((id, backup.day))) { latest = backup.day }
+  }
+
+  // Something is always needed, so a day that counts is the day of some backup.
+  prove every day: Date {
+    if counts(needs, backups, day) { has_backup(backups, needs[0], day, :proven) }
+  }
+
+  latest
+}
+
+// Returns the untested backups that could move the recovery day forward.
+pub fn worth_testing(needs: Needs, backups: [Evidence]) -> List<Evidence> {
+  claim result == backups.filter(backup => could_improve(needs, backups, backup))
+
+  (proven, untested) = (slots(backups, :proven), slots(backups, :untested))
+  current = recovery_day(needs, backups)
+  backups.filter(backup => {
+    if current is some(day) and backup.day <= day { return false }
+    backup.standing is :untested
+      and needs.has(backup.database_id)
+      and not proven.has((backup.database_id, backup.day))
+      and needs.all(id => proven.has((id, backup.day)) or untested.has((id, backup.day)))
+  })
+}
+
+// Returns each database and day that has a backup with this standing.
+fn slots(backups: [Evidence], standing: Standing) -> Set<(Text, Date)> {
+  claim every id: Text {
+    every day: Date {
+      result.has((id, day)) == has_backup(backups, id, day, standing)
+    }
+  }
+
+  var found = Set<(Text, Date)>()
+  for backup in backups {
+    if backup.standing == standing { found.add((backup.database_id, backup.day)) }
+  }
+
+  found
+}
+
+// Nobody is sent on a pointless errand. If the backups that are suggested for a day all turn out to
+// work, and nothing else changes, the application can be recovered to a day that it couldn't
+// before.
+pub proof fn suggestions_pay_off(
+  needs: Needs,
+  before: [Evidence],
+  after: [Evidence],
+  chosen: Evidence,
+) {
+  require could_improve(needs, before, chosen)
+  require after.size == before.size
+  require every i, backup in before {
+    after[i]
+      == if backup.day == chosen.day and could_improve(needs, before, backup) {
+        Evidence { ..backup, standing: :proven }
+      } else {
+        backup
+      }
+  }
+
+  claim counts(needs, after, chosen.day) and not counts(needs, before, chosen.day)
+}
