@@ -43,6 +43,13 @@ small.below { display: block; color: var(--muted-foreground); font-weight: norma
 .outcomes label { padding: 0.75rem; border: 1px solid var(--border); border-radius: var(--radius) }
 .outcomes label:has(:checked) { border-color: var(--tone); background: color-mix(in srgb, var(--tone) 10%, transparent) }
 
+/* An application. */
+.chance { display: grid; gap: 0.25rem; padding: 0.875rem 1rem }
+.copies { margin: 0.25rem 0 0; padding: 0; list-style: none }
+.copies li { display: flex; justify-content: space-between; gap: 1rem; margin: 0; padding-block: 0.375rem; border-top: 1px solid var(--border) }
+.copies strong { flex: none; max-width: 55%; font-weight: 500 }
+.copies span { text-align: end; overflow-wrap: anywhere }
+
 /* Signing in. The panel beside the form ends in beds of rock. */
 .lobby { display: grid; grid-template-columns: 1fr 1fr; min-height: 100dvh }
 .lobby > aside {

@@ -18,10 +18,6 @@ export query list(user: User, db: State) -> List<Listed> {
   by_name.map(row => Listed { id: row.key(), details: Details(row.value()) })
 }
 
-export query one(user: User, db: State, id: Text) -> Details {
-  Details(db.logbook(user).application(id))
-}
-
 export mutation add(lead: Staff, edit db: State, edit tx: Tx, details: Details) -> Text {
   id = tx.new_id()
   save(edit db.logbook_to_edit(User.of_staff(lead)), id, details)

@@ -2,6 +2,7 @@ import test_tabs { css }
 import server/scenarios
 import ./databases
 import ./main { play }
+import ./outlook
 import ./team { Team, add_application }
 
 with scenarios
@@ -19,13 +20,13 @@ test "a lead lists an application's databases, changes them, and removes it" wit
     expect tab.texts(css("h1")) == ["Pit planner"]
 
     id = Text(tab.address().cut_last('/').1 else "")
-    expect team.ann.send(Server.applications.one(id)).needs == [team.surveys]
+    expect team.ann.send(Server.outlook.of(id)).details.needs == [team.surveys]
     tab.click("Edit")
     tab.click("Surveys")
     tab.click("Assays")
     tab.type("Days of work it can afford to lose", "0")
     tab.click("Save")
-    expect team.ann.send(Server.applications.one(id))
+    expect team.ann.send(Server.outlook.of(id)).details
       == Details { name: "Pit planner", description: "", needs: [team.assays], target_days: 0 }
 
     tab.click("Remove")
@@ -63,7 +64,7 @@ test "an engineer isn't offered changes to applications, and is refused them" wi
     tab = ann.open_tab("/applications/{model}")
     expect not tab.is_visible("Edit") and not tab.is_visible("Remove")
 
-    saved = ann.send(Server.applications.one(model))
+    saved = ann.send(Server.outlook.of(model)).details
     change = Edit.of(saved, Details { ..saved, needs: [holes] })
     expect add_application(ann, "Maps", [holes]) fails e and e.kind is :forbidden
     expect ann.send(Server.applications.update(model, change)) fails e and e.kind is :forbidden
@@ -75,7 +76,7 @@ test "an engineer isn't offered changes to applications, and is refused them" wi
 test "a lead can't undo or remove another's change without having seen it" {
   play(() => {
     Team { lena, model, holes, .. } = Team()
-    saved = lena.send(Server.applications.one(model))
+    saved = lena.send(Server.outlook.of(model)).details
     _ = lena.send(Server.applications.update(model, Edit.of(saved, Details {
       ..saved,
       needs: [holes],

@@ -143,7 +143,7 @@ fn mentions(book: Logbook, backup: Backup, word: Str) -> Bool {
   text_search.contains(text, word)
 }
 
-fn listed(db: State, book: Logbook, id: Str) -> Listed {
+pub fn listed(db: State, book: Logbook, id: Str) -> Listed {
   (backup, trials) = (book.backup(id), book.trials_of(id))
   Listed {
     id,

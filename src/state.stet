@@ -46,6 +46,12 @@ pub fn Logbook.has_backups(self, database_id: Str) -> Bool {
   @backups.count_by(it => it.database, database_id) > 0
 }
 
+// Returns each database's id and name, in the order of the names.
+pub fn Logbook.named(self, database_ids: [Text]) -> List<(Text, Text)> {
+  all = @databases.all_by(it => it.name).map(row => (row.key(), Text(row.value().name)))
+  all.filter(((id, _)) => database_ids.has(id))
+}
+
 // Ids sort in the order that they were made, so these are in the order that they were recorded.
 pub fn Logbook.trials_of(self, backup_id: Str) -> List<Trial> {
   @trials.all_with_key(it => it.backup, backup_id).values()

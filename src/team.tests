@@ -61,3 +61,36 @@ pub fn add_trial(
 ) -> Text {
   engineer.send(Server.trials.record(backup_id, Report { outcome, tried_on, notes }))
 }
+
+// Records a backup, and a trial of it that was run on the same day.
+pub fn add_tested(
+  engineer: TestClient,
+  database_id: Str,
+  day: Int,
+  outcome: Outcome,
+  location: Str = "NAS",
+) -> Text {
+  id = add_backup(engineer, database_id, february(day), location)
+  _ = add_trial(engineer, id, outcome, february(day))
+  id
+}
+
+// Gives the resource model a history in which each day goes differently:
+//
+//     February   Drill holes          Assays
+//     28         proven               no backup
+//     27         untested             untested, in two places
+//     26         untested             failed
+//     25         proven               untested
+//     23         proven, and failed   proven
+//     20         untested             untested
+pub fn Team.add_history(self) {
+  _ = add_tested(@ann, @holes, 28, :worked)
+  for id in [@holes, @assays, @surveys] { _ = add_backup(@ann, id, february(27)) }
+  _ = add_backup(@ann, @assays, february(27), "Tape")
+  _ = (add_backup(@ann, @holes, february(26)), add_tested(@bo, @assays, 26, :failed))
+  _ = (add_tested(@ann, @holes, 25, :worked), add_backup(@ann, @assays, february(25)))
+  _ = (add_tested(@ann, @holes, 23, :failed), add_tested(@ann, @holes, 23, :worked, "Tape"))
+  _ = add_tested(@bo, @assays, 23, :worked)
+  for id in [@holes, @assays] { _ = add_backup(@ann, id, february(20)) }
+}

@@ -1,16 +1,22 @@
-// One application.
+// One application: how far it can be recovered, and how to improve on that.
 import calls
 import icons { Icon }
 import router
 import widgets/dialog
 import ../../src/account
 import ../../src/applications { Details }
+import ../../src/calendar
+import ../../src/outlook
 import ./application_forms { ApplicationEditor }
 import ./layout { Shell }
+import ./outlook_parts { Chances, Figures, RestoreSet }
+import ./record_backups { RecordBackups }
 
 view ApplicationScreen(id: Text) at "/applications/{id}" in Shell {
-  live details = await Server.applications.one(id)
+  live found = await Server.outlook.of(id)
+  live today = await Server.calendar.today()
   live is_lead = await Server.account.is_lead()
+  live details = @found.details
 
   <title>{@details.name}</title>
   <header>
@@ -18,8 +24,14 @@ view ApplicationScreen(id: Text) at "/applications/{id}" in Shell {
       <h1>{@details.name}</h1>
       <p>{@details.description}</p>
     </hgroup>
-    if @is_lead { <LeadActions id={id} details={@details}/> }
+    <div class="row">
+      if @is_lead { <LeadActions id={id} details={@details}/> }
+      <RecordBackups today={@today} ticked={@details.needs}/>
+    </div>
   </header>
+  <Figures outlook={@found} today={@today}/>
+  <Chances outlook={@found} today={@today}/>
+  <RestoreSet outlook={@found}/>
 }
 
 view LeadActions(id: Text, details: Details) {
@@ -37,10 +49,8 @@ view LeadActions(id: Text, details: Details) {
     }
   }
 
-  <div class="row">
-    <button on.click={@is_editing = true}><Icon name={icons.pencil}/>"Edit"</button>
-    <button class="ghost" on.click={remove()}>"Remove"</button>
-  </div>
+  <button class="ghost" on.click={remove()}>"Remove"</button>
+  <button on.click={@is_editing = true}><Icon name={icons.pencil}/>"Edit"</button>
   if @is_editing {
     <ApplicationEditor id={id} details={details} on.close={@is_editing = false}/>
   }

@@ -1,5 +1,6 @@
 // How standings and outcomes look. Each has its own icon and word, so that none relies on color.
 import icons { Icon }
+import ../../share/loss { Health }
 import ../../src/records { Outcome }
 import ../../src/standing { Standing }
 
@@ -40,3 +41,17 @@ pub view PastFailures(standing: Standing, count: Int) {
     </small>
   }
 }
+
+pub view HealthBadge(health: Health) {
+  match health {
+    :within_target => <span class="badge is-proven">
+      <Icon name={icons.shield_check}/>"Within target"
+    </span>
+    :over_target => <span class="badge is-untested">
+      <Icon name={icons.triangle_alert}/>"Over target"
+    </span>
+    :unproven => <span class="badge is-failed"><Icon name={icons.shield_x}/>"Not proven"</span>
+  }
+}
+
+pub fn days(count: Int) -> Text { count.with_noun("day", "days") }

@@ -1,0 +1,62 @@
+// Where one application stands: its recovery day, what to restore, and what to test next.
+import time { Date }
+import server/backend { User }
+import ./applications { Details }
+import ./backups { Listed }
+import ./evidence
+import ./recovery { Evidence }
+import ./state { Logbook, State }
+
+// One database's backups from one day. Any one of them will do.
+pub data Copies { key database: Text, backups: List<Listed> }
+
+// A day that would count if one trial worked for each of `to_test`.
+pub data Chance { key day: Date, to_test: List<Copies> }
+
+// `chances` has the latest first, and leaves out the `earlier_chances` that come after those.
+pub data Outlook {
+  details: Details,
+  recovery_day: Date?,
+  to_restore: List<Copies>,
+  chances: List<Chance>,
+  earlier_chances: Int,
+}
+
+const max_chances = 30
+
+export query of(user: User, db: State, application_id: Text) -> Outlook {
+  book = db.logbook(user)
+  application = book.application(application_id)
+  known = evidence.for_databases(book, application.needs)
+  recovery_day = recovery.recovery_day(application.needs, known)
+  proven = known.filter(backup => backup.day == recovery_day and backup.standing is :proven)
+
+  suggested = recovery.worth_testing(application.needs, known)
+  var days = days_of(suggested)
+  earlier_chances = max(0, days.size - max_chances)
+  days.truncate(max_chances)
+  chances = days.map(day => Chance {
+    day,
+    to_test: by_database(db, book, suggested.filter(backup => backup.day == day)),
+  })
+
+  to_restore = by_database(db, book, proven)
+  Outlook { details: Details(application), recovery_day, to_restore, chances, earlier_chances }
+}
+
+// Gives each day once, the latest first.
+fn days_of(found: [Evidence]) -> List<Date> {
+  var days = List<Date>()
+  for day in found.map(backup => backup.day).sorted().reversed() {
+    if days.last() != day { days.push(day) }
+  }
+
+  days
+}
+
+pub fn by_database(db: State, book: Logbook, found: [Evidence]) -> List<Copies> {
+  book.named(found.map(backup => copy backup.database_id)).map(((id, name)) => {
+    own = found.filter(backup => backup.database_id == id)
+    Copies { database: name, backups: own.map(backup => backups.listed(db, book, backup.id)) }
+  })
+}
