@@ -16,7 +16,7 @@
 .is-untested { --tone: var(--untested) }
 .is-failed, .ended-failed { --tone: var(--failed) }
 .badge[class*="is-"] { color: var(--tone); background: color-mix(in srgb, var(--tone) 13%, transparent) }
-.past-failures { margin-inline-start: 0.5rem; color: var(--failed) }
+.past-failures { display: inline-block; margin-inline-start: 0.5rem; white-space: nowrap; color: var(--failed) }
 
 h1 { overflow-wrap: anywhere }
 small.below { display: block; color: var(--muted-foreground); font-weight: normal }
@@ -24,7 +24,8 @@ small.below { display: block; color: var(--muted-foreground); font-weight: norma
 .choices { display: grid; grid-template-columns: repeat(auto-fill, minmax(11rem, 1fr)); gap: 0.5rem 1rem }
 .me { display: flex; align-items: center; gap: 0.5rem; color: inherit; text-decoration: none }
 
-.two-columns { display: grid; grid-template-columns: minmax(0, 3fr) minmax(0, 2fr); gap: 2.5rem; align-items: start }
+.two-columns { display: grid; grid-template-columns: minmax(0, 3fr) minmax(0, 2fr); gap: 2.5rem; align-items: start; margin-top: 2rem }
+.two-columns :is(section, .card) > * { margin-block: 0 }
 .two-columns section, .two-columns > div { display: grid; grid-template-columns: minmax(0, 1fr); gap: 0.75rem }
 @media (max-width: 60rem) { .two-columns { grid-template-columns: minmax(0, 1fr) } }
 
@@ -32,8 +33,9 @@ small.below { display: block; color: var(--muted-foreground); font-weight: norma
 .facts { display: flex; flex-wrap: wrap; gap: 1rem 3rem; padding-block: 1rem; border-block: 1px solid var(--border) }
 .facts > div { display: grid; gap: 0.25rem; align-content: start }
 .facts dt { color: var(--muted-foreground) }
-.facts dd { margin: 0; overflow-wrap: anywhere }
+.facts dd { display: flex; flex-wrap: wrap; align-items: center; gap: 0.25rem; margin: 0; overflow-wrap: anywhere }
 .history { display: grid; gap: 1.25rem; margin: 0; padding: 0; list-style: none }
+.history > li > * { margin: 0 }
 .history > li { display: grid; gap: 0.375rem; margin: 0; padding-inline-start: 1rem; border-inline-start: 3px solid var(--tone) }
 .history > .withdrawn { --tone: var(--border) }
 .withdrawn .summary strong { color: var(--muted-foreground); text-decoration: line-through }
@@ -44,11 +46,38 @@ small.below { display: block; color: var(--muted-foreground); font-weight: norma
 .outcomes label:has(:checked) { border-color: var(--tone); background: color-mix(in srgb, var(--tone) 10%, transparent) }
 
 /* An application. */
-.chance { display: grid; gap: 0.25rem; padding: 0.875rem 1rem }
+.chance, .restore-set { padding: 0.875rem 1rem }
+.chance { display: grid; gap: 0.25rem }
+.restore-set { border-radius: var(--radius); background: color-mix(in srgb, var(--proven) 10%, var(--background)) }
 .copies { margin: 0.25rem 0 0; padding: 0; list-style: none }
 .copies li { display: flex; justify-content: space-between; gap: 1rem; margin: 0; padding-block: 0.375rem; border-top: 1px solid var(--border) }
 .copies strong { flex: none; max-width: 55%; font-weight: 500 }
 .copies span { text-align: end; overflow-wrap: anywhere }
+
+.two-columns > .beside { gap: 2rem }
+.day-log th { white-space: normal; vertical-align: bottom }
+.day-log :is(tr, td) { height: auto }
+.day-log td { padding-block: 3px; border-color: transparent }
+.day-log .tile-cell { width: 50%; padding-inline: 3px }
+.day-log tr:has(.recovery-day) { --row-background: color-mix(in srgb, var(--proven) 14%, var(--background)) }
+.weekday { display: inline-block; width: 2.25em; color: var(--muted-foreground) }
+.verdict { color: var(--tone, var(--muted-foreground)) }
+.tile {
+  display: grid; place-items: center; min-width: 2.5rem; height: 1.875rem; border-radius: 0.25rem;
+  color: var(--tone); background: color-mix(in srgb, var(--tone) 18%, var(--background));
+}
+.tile.is-proven, .tile.is-failed { color: var(--background); background: var(--tone) }
+.tile.is-missing { background: repeating-linear-gradient(135deg, var(--border) 0 1px, transparent 1px 6px) }
+a.tile:hover { outline: 2px solid var(--foreground) }
+@media (max-width: 40rem) {
+  .day-log th:not(:first-child, :last-child) > * { max-height: 6rem; margin-inline: auto; writing-mode: vertical-rl; rotate: 180deg }
+  .day-log .tile { min-width: 1.5rem }
+  .weekday { display: none }
+  .stats dt + dd { font-size: 1.375rem }
+}
+.legend { display: flex; flex-wrap: wrap; gap: 0.5rem 1.25rem; color: var(--muted-foreground) }
+.legend > span { display: flex; align-items: center; gap: 0.375rem }
+.legend .tile { min-width: 1.25rem; height: 1.25rem }
 
 /* Signing in. The panel beside the form ends in beds of rock. */
 .lobby { display: grid; grid-template-columns: 1fr 1fr; min-height: 100dvh }

@@ -1,4 +1,5 @@
 // Reads the logbook into the plain values that recovery.stet works on.
+import time { Date }
 import ./records { Backup }
 import ./recovery { Evidence }
 import ./standing { Standing }
@@ -13,6 +14,10 @@ pub fn for_databases(book: Logbook, database_ids: [Text]) -> List<Evidence> {
   }
 
   found
+}
+
+pub fn for_day(book: Logbook, day: Date) -> List<Evidence> {
+  book.backups.all_with_key(it => it.day, day).map(row => weigh(book, row.key(), row.value()))
 }
 
 fn weigh(book: Logbook, id: Str, backup: Backup) -> Evidence {

@@ -7,6 +7,7 @@ import ./applications
 import ./backups
 import ./calendar
 import ./databases
+import ./day_log
 import ./outlook
 import ./people
 import ./reset
@@ -27,6 +28,7 @@ pub fn add(edit router: backend.Router) {
   backups.add_routes(edit router)
   calendar.add_routes(edit router)
   databases.add_routes(edit router)
+  day_log.add_routes(edit router)
   outlook.add_routes(edit router)
   people.add_routes(edit router)
   reset.add_routes(edit router)

@@ -1,6 +1,7 @@
 // What a backup's trials say about it. Trials are given in the order that they were recorded.
 import ./records { Backup, Trial }
 
+// The most useful comes first.
 pub type Standing = proven | untested | failed | retired
 
 // The latest trial is the one that was run on the latest day. Of that day's, it's the last

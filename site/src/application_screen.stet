@@ -2,18 +2,22 @@
 import calls
 import icons { Icon }
 import router
+import time { Date }
 import widgets/dialog
 import ../../src/account
 import ../../src/applications { Details }
 import ../../src/calendar
+import ../../src/day_log
 import ../../src/outlook
 import ./application_forms { ApplicationEditor }
+import ./day_log_table { DayLogTable }
 import ./layout { Shell }
 import ./outlook_parts { Chances, Figures, RestoreSet }
 import ./record_backups { RecordBackups }
 
-view ApplicationScreen(id: Text) at "/applications/{id}" in Shell {
+view ApplicationScreen(id: Text, until: Date? = none) at "/applications/{id}" in Shell {
   live found = await Server.outlook.of(id)
+  live log = await Server.day_log.of(id, until)
   live today = await Server.calendar.today()
   live is_lead = await Server.account.is_lead()
   live details = @found.details
@@ -30,8 +34,13 @@ view ApplicationScreen(id: Text) at "/applications/{id}" in Shell {
     </div>
   </header>
   <Figures outlook={@found} today={@today}/>
-  <Chances outlook={@found} today={@today}/>
-  <RestoreSet outlook={@found}/>
+  <div class="two-columns">
+    <DayLogTable id={id} log={@log} recovery_day={@found.recovery_day}/>
+    <div class="beside">
+      <RestoreSet outlook={@found}/>
+      <Chances outlook={@found} today={@today}/>
+    </div>
+  </div>
 }
 
 view LeadActions(id: Text, details: Details) {

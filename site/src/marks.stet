@@ -36,6 +36,7 @@ pub view OutcomeBadge(outcome: Outcome) {
 // Keeps a failure in sight once a backup's standing no longer shows it.
 pub view PastFailures(standing: Standing, count: Int) {
   if count > 0 and standing is not :failed {
+    " "
     <small class="past-failures">
       {count.with_noun("failure on record", "failures on record")}
     </small>
