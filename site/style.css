@@ -16,7 +16,7 @@
 .is-untested { --tone: var(--untested) }
 .is-failed, .ended-failed { --tone: var(--failed) }
 .badge[class*="is-"] { color: var(--tone); background: color-mix(in srgb, var(--tone) 13%, transparent) }
-.past-failures { display: inline-block; margin-inline-start: 0.5rem; white-space: nowrap; color: var(--failed) }
+.past-failures { display: inline-block; margin-inline-start: 0.25rem; white-space: nowrap; color: var(--failed) }
 
 h1 { overflow-wrap: anywhere }
 small.below { display: block; color: var(--muted-foreground); font-weight: normal }
@@ -58,7 +58,9 @@ small.below { display: block; color: var(--muted-foreground); font-weight: norma
 .day-log th { white-space: normal; vertical-align: bottom }
 .day-log :is(tr, td) { height: auto }
 .day-log td { padding-block: 3px; border-color: transparent }
-.day-log .tile-cell { width: 50%; padding-inline: 3px }
+.day-log td:not(.tile-cell) { width: 1% }
+.day-log .tile-cell { width: 6rem; padding-inline: 3px }
+.day-log th:not(:first-child, :last-child) { padding-inline: 3px; text-align: center }
 .day-log tr:has(.recovery-day) { --row-background: color-mix(in srgb, var(--proven) 14%, var(--background)) }
 .weekday { display: inline-block; width: 2.25em; color: var(--muted-foreground) }
 .verdict { color: var(--tone, var(--muted-foreground)) }
@@ -78,6 +80,26 @@ a.tile:hover { outline: 2px solid var(--foreground) }
 .legend { display: flex; flex-wrap: wrap; gap: 0.5rem 1.25rem; color: var(--muted-foreground) }
 .legend > span { display: flex; align-items: center; gap: 0.375rem }
 .legend .tile { min-width: 1.25rem; height: 1.25rem }
+
+/* The overview. */
+.application { position: relative; display: grid; gap: 0.75rem; padding: 1rem 1.25rem }
+.application:hover { border-color: var(--primary) }
+.application > .row { justify-content: space-between }
+.application h3 { font-size: 1.0625rem; overflow-wrap: anywhere }
+.application h3 a { color: inherit; text-decoration: none }
+.application h3 a::after { content: ""; position: absolute; inset: 0 }
+.application dl { display: grid; grid-template-columns: 3fr 2fr 2fr; gap: 0.75rem }
+.application dt { color: var(--muted-foreground) }
+.application dd { margin: 0; font-size: 1.125rem; font-weight: 600 }
+.strip { position: relative; display: grid; grid-auto-flow: column; grid-auto-columns: minmax(0, 1fr); gap: 3px; text-align: center }
+.strip .tile { min-width: 0; height: 1.5rem }
+.strip small { color: var(--muted-foreground) }
+.test-next li > div { flex: 1; min-width: 0 }
+.test-next small { white-space: normal }
+.first-steps { display: grid; grid-template-columns: repeat(auto-fit, minmax(15rem, 1fr)); gap: 1rem; padding: 0; list-style: none }
+.first-steps li { display: grid; align-content: start; gap: 0.5rem; margin: 0 }
+.first-steps li > * { margin: 0 }
+.first-steps svg { width: 1.75rem; height: 1.75rem; color: var(--primary-text) }
 
 /* Signing in. The panel beside the form ends in beds of rock. */
 .lobby { display: grid; grid-template-columns: 1fr 1fr; min-height: 100dvh }

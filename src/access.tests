@@ -48,7 +48,7 @@ fn set_up_users(name: Str) -> Customer {
       "/_calls/people/*",
       "/_calls/calendar/set_zone",
       "/_calls/databases/* except /_calls/databases/list",
-      "/_calls/applications/* except /_calls/applications/list",
+      "/_calls/applications/*",
     ],
     refused: [(signed_out, "/_calls/account/my_name"), (clerk, only_for_admins)],
     leavers: [(leaver, admin.new_call(Server.people.set_disabled(leaver_id, true)))],

@@ -5,17 +5,10 @@ import ./records { Application, Description, Name, Needs, Target }
 import ./state { Logbook, State }
 
 pub data Details { name: Name, description: Description, needs: Needs, target_days: Target = 7 }
-pub data Listed { key id: Text, details: Details }
 
 pub fn Details.new(saved: Application) -> Details {
   Application { name, description, needs, target_days } = saved
   Details { name, description, needs, target_days }
-}
-
-// Gives them in the order of their names.
-export query list(user: User, db: State) -> List<Listed> {
-  by_name = db.logbook(user).applications.all_by(it => it.name)
-  by_name.map(row => Listed { id: row.key(), details: Details(row.value()) })
 }
 
 export mutation add(lead: Staff, edit db: State, edit tx: Tx, details: Details) -> Text {

@@ -39,6 +39,17 @@ export query of(user: User, db: State, now: Now, application_id: Text, until: Da
   }
 }
 
+pub data Strip { key application_id: Text, days: List<Day> }
+
+// Gives every application's most recent days, the earliest first.
+export query strips(user: User, db: State, now: Now) -> List<Strip> {
+  book = db.logbook(user)
+  today = book.today(now)
+  book.applications.all().map(row => {
+    Strip { application_id: row.key(), days: days_up_to(book, row.value().needs, today).reversed() }
+  })
+}
+
 fn days_up_to(book: Logbook, database_ids: [Text], last: Date) -> List<Day> {
   var days = List<Day>()
   for back in 0..days_shown {

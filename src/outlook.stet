@@ -4,6 +4,7 @@ import server/backend { User }
 import ./applications { Details }
 import ./backups { Listed }
 import ./evidence
+import ./records { Application }
 import ./recovery { Evidence }
 import ./state { Logbook, State }
 
@@ -24,9 +25,21 @@ pub data Outlook {
 
 const max_chances = 30
 
+pub data Named { key id: Text, outlook: Outlook }
+
 export query of(user: User, db: State, application_id: Text) -> Outlook {
   book = db.logbook(user)
-  application = book.application(application_id)
+  Outlook(db, book, book.application(application_id))
+}
+
+// Gives them in the order of their names.
+export query all(user: User, db: State) -> List<Named> {
+  book = db.logbook(user)
+  by_name = book.applications.all_by(it => it.name).to_list()
+  by_name.map(((id, application)) => Named { id, outlook: Outlook(db, book, application) })
+}
+
+fn Outlook.new(db: State, book: Logbook, application: Application) -> Outlook {
   known = evidence.for_databases(book, application.needs)
   recovery_day = recovery.recovery_day(application.needs, known)
   proven = known.filter(backup => backup.day == recovery_day and backup.standing is :proven)
@@ -54,7 +67,7 @@ fn days_of(found: [Evidence]) -> List<Date> {
   days
 }
 
-pub fn by_database(db: State, book: Logbook, found: [Evidence]) -> List<Copies> {
+fn by_database(db: State, book: Logbook, found: [Evidence]) -> List<Copies> {
   book.named(found.map(backup => copy backup.database_id)).map(((id, name)) => {
     own = found.filter(backup => backup.database_id == id)
     Copies { database: name, backups: own.map(backup => backups.listed(db, book, backup.id)) }

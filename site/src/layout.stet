@@ -51,7 +51,9 @@ pub view Shell(children: view()) in Layout {
     <header>
       <a class="brand" href="/"><Icon name={icons.layers}/>"Restore Log"</a>
       <nav>
-        <a href="/" aria-current={current("")}><Icon name={icons.gauge}/>"Overview"</a>
+        <a href="/" aria-current={current("") else current("applications")}>
+          <Icon name={icons.gauge}/>"Overview"
+        </a>
         <a href="/backups" aria-current={current("backups")}>
           <Icon name={icons.archive}/>"Backups"
         </a>

@@ -1,0 +1,84 @@
+// The first screen, which draws on outlook.stet and day_log.stet.
+import test_tabs { css, role }
+import server/scenarios
+import ./account { joined }
+import ./main { play }
+import ./team { Team, add_application, add_backup, add_tested, february }
+
+with scenarios
+
+test "the overview puts first the applications that need attention" with test_tabs {
+  play(() => {
+    team = Team()
+    team.add_history()
+    _ = add_application(team.lena, "Core logger", [team.holes], target_days: 1)
+    _ = add_application(team.lena, "Survey map", [team.surveys, team.holes])
+    tab = team.bo.open_tab("/")
+    expect tab.texts(css("h1")) == ["2 applications need attention"]
+    expect tab.texts(css(".application > .row"))
+      == ["Survey map Not proven", "Resource model Over target", "Core logger Within target"]
+    expect tab.texts(css(".application dd")).chunks(3).map(figures => figures.join(" | ")) == [
+      "None yet | Unknown | 3 days",
+      "Feb 23, 2027 | 6 days | 3 days",
+      "Feb 28, 2027 | 1 day | 1 day",
+    ]
+  })
+}
+
+test "an application's strip has its last two weeks, ending today" with test_tabs {
+  play(() => {
+    team = Team()
+    team.add_history()
+    tab = team.bo.open_tab("/")
+    expect tab.texts(css(".strip small")).join(" ") == "16 17 18 19 20 21 22 23 24 25 26 27 28 1"
+    expect tab.count(css(".strip .is-proven")) == 1 and tab.count(css(".strip .is-untested")) == 3
+    for day in [
+      "Feb 23: Proven",
+      "Feb 26: Trial failed",
+      "Feb 27: Not fully tested",
+      "Feb 28: Backup missing",
+    ] {
+      expect tab.is_visible(role(:img, day))
+    }
+  })
+}
+
+test "the trials to do next are each application's latest and quickest, merged" with test_tabs {
+  play(() => {
+    team = Team()
+    team.add_history()
+    _ = add_application(team.lena, "Survey map", [team.surveys, team.holes])
+
+    // This day is neither the latest nor the quickest.
+    for id in [team.holes, team.assays] { _ = add_backup(team.ann, id, february(24)) }
+    tab = team.bo.open_tab("/")
+    expect tab.texts(css(".test-next li > div")) == [
+      "Assays, Feb 25 Would prove that day for Resource model",
+      "Drill holes, Feb 27 One of 2 trials for Resource model One of 2 trials for Survey map",
+      "Assays, Feb 27 One of 2 trials for Resource model",
+      "Surveys, Feb 27 One of 2 trials for Survey map",
+    ]
+    tab.click("Record a trial of Assays, Feb 25")
+    expect tab.texts(css("h1")) == ["Assays, Feb 25, 2027"]
+  })
+}
+
+test "the overview says so when all is well" with test_tabs {
+  play(() => {
+    team = Team()
+    expect team.bo.open_tab("/").texts(css("h1")) == ["1 application needs attention"]
+    for id in [team.holes, team.assays] { _ = add_tested(team.ann, id, 29, :worked) }
+    tab = team.bo.open_tab("/")
+    expect tab.texts(css("h1")) == ["Every application is within its target"]
+    expect tab.is_visible("0 days")
+      and tab.is_visible("No untested backup could improve a recovery day.")
+  })
+}
+
+test "a new log explains how to begin" with test_tabs {
+  play(() => {
+    tab = joined("ann").open_tab("/")
+    expect tab.texts(css("h1")) == ["Nothing is tracked yet"]
+      and tab.is_visible("List the databases")
+  })
+}
