@@ -12,6 +12,7 @@ import ./outlook
 import ./people
 import ./reset
 import ./state { database }
+import ./trial_log
 import ./trials
 
 // To keep one user from filling the server, add `calls_per_tenant` (`stet doc OVERLOAD`).
@@ -32,6 +33,7 @@ pub fn add(edit router: backend.Router) {
   outlook.add_routes(edit router)
   people.add_routes(edit router)
   reset.add_routes(edit router)
+  trial_log.add_routes(edit router)
   trials.add_routes(edit router)
   backend.add_sign_out(edit router, database)
   router.background(() => account_mail.send_codes(database))

@@ -11,6 +11,7 @@ import ./overview_screen
 import ./people_screen
 import ./reset_screens
 import ./sign_in { SignInForm }
+import ./trials_screen
 
 const config = site.Config {}
 

@@ -57,6 +57,9 @@ pub view Shell(children: view()) in Layout {
         <a href="/backups" aria-current={current("backups")}>
           <Icon name={icons.archive}/>"Backups"
         </a>
+        <a href="/trials" aria-current={current("trials")}>
+          <Icon name={icons.flask_conical}/>"Trials"
+        </a>
         <a href="/databases" aria-current={current("databases")}>
           <Icon name={icons.database}/>"Databases"
         </a>

@@ -1,0 +1,69 @@
+// Every trial of every backup, the last recorded first.
+import fields
+import text_search
+import time { Date }
+import extra/data_table { Query, ServerPage }
+import server/backend { User }
+import ./account
+import ./records { Outcome, Trial }
+import ./standing { Standing }
+import ./state { Logbook, State }
+
+// `standing` is the backup's, as it is now.
+pub data Entry {
+  key id: Text,
+  backup_id: Text,
+  database: Text,
+  backup_day: Date,
+  standing: Standing,
+  outcome: Outcome,
+  tried_on: Date,
+  engineer: Text,
+  notes: Text,
+  is_corrected: Bool,
+  is_withdrawn: Bool,
+}
+
+pub Entry is fields.Fields
+
+export query list(user: User, db: State, query: Query) -> ServerPage<Entry> {
+  book = db.logbook(user)
+  (words, outcomes) = (query.search_words(), query.filter_values("outcome"))
+  var found = List<Entry>()
+  for row in book.trials.all().reversed() {
+    trial = row.value()
+    if not has_outcome(trial, outcomes) { continue }
+    entry = Entry(db, book, row.key(), trial)
+    if words.all(word => entry.mentions(word)) { found.push(entry) }
+  }
+
+  query.page_of(found)
+}
+
+// A search for failures also finds one that has been corrected to a success.
+fn has_outcome(trial: Trial, wanted: [Text]) -> Bool {
+  wanted.is_empty()
+    or wanted.has(trial.report.outcome.name)
+    or (wanted.has(Outcome.failed.name) and trial.ever_failed())
+}
+
+fn Entry.new(db: State, book: Logbook, id: Str, trial: Trial) -> Entry {
+  backup = book.backup(trial.backup_id)
+  Entry {
+    id,
+    backup_id: trial.backup_id,
+    database: book.database_name(backup.database_id),
+    backup_day: backup.day,
+    standing: Standing(backup, book.trials_of(trial.backup_id)),
+    outcome: trial.report.outcome,
+    tried_on: trial.report.tried_on,
+    engineer: account.name_of(db, trial.recorded.user_id),
+    notes: trial.report.notes,
+    is_corrected: not trial.corrections.is_empty(),
+    is_withdrawn: trial.withdrawal is not none,
+  }
+}
+
+fn Entry.mentions(self, word: Str) -> Bool {
+  text_search.contains("{@database} {@backup_day} {@tried_on} {@engineer} {@notes}", word)
+}
