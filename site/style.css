@@ -54,7 +54,7 @@ small.below { display: block; color: var(--muted-foreground); font-weight: norma
 .copies strong { flex: none; max-width: 55%; font-weight: 500 }
 .copies span { text-align: end; overflow-wrap: anywhere }
 
-.two-columns > .beside { gap: 2rem }
+.two-columns > .sections { gap: 2rem }
 .day-log th { white-space: normal; vertical-align: bottom }
 .day-log :is(tr, td) { height: auto }
 .day-log td { padding-block: 3px; border-color: transparent }

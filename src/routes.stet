@@ -5,6 +5,7 @@ import ./account
 import ./account_mail
 import ./applications
 import ./backups
+import ./bearing
 import ./calendar
 import ./databases
 import ./day_log
@@ -27,6 +28,7 @@ pub fn add(edit router: backend.Router) {
   account.add_routes(edit router)
   applications.add_routes(edit router)
   backups.add_routes(edit router)
+  bearing.add_routes(edit router)
   calendar.add_routes(edit router)
   databases.add_routes(edit router)
   day_log.add_routes(edit router)

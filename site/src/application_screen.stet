@@ -36,7 +36,7 @@ view ApplicationScreen(id: Text, until: Date? = none) at "/applications/{id}" in
   <Figures outlook={@found} today={@today}/>
   <div class="two-columns">
     <DayLogTable id={id} log={@log} recovery_day={@found.recovery_day}/>
-    <div class="beside">
+    <div class="sections">
       <RestoreSet outlook={@found}/>
       <Chances outlook={@found} today={@today}/>
     </div>

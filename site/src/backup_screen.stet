@@ -2,6 +2,7 @@
 import calls
 import locale
 import ../../src/backups { InFull, Listed }
+import ../../src/bearing { Bearing }
 import ../../src/calendar
 import ../../src/trials
 import ./layout { Shell }
@@ -13,6 +14,7 @@ import ./trial_history { TrialHistory }
 view BackupScreen(id: Text) at "/backups/{id}" in Shell {
   live found = await Server.backups.one(id)
   live history = await Server.trials.history(id)
+  live bearings = await Server.bearing.of(id)
   live today = await Server.calendar.today()
   live backup = @found.backup
   live name = "{@backup.database}, {locale.date(@backup.day)}"
@@ -27,10 +29,13 @@ view BackupScreen(id: Text) at "/backups/{id}" in Shell {
   </header>
   <Facts found={@found}/>
   <div class="two-columns">
-    <section>
-      <h2>"Trial restores"</h2>
-      <TrialHistory history={@history}/>
-    </section>
+    <div class="sections">
+      <section>
+        <h2>"Trial restores"</h2>
+        <TrialHistory history={@history}/>
+      </section>
+      if not @bearings.is_empty() { <Bearings all={@bearings}/> }
+    </div>
     if @found.retirement is some(retirement) {
       <p class="alert">
         "Retired by {retirement.signature.name} on {locale.date_time(retirement.signature.at)}, so it counts for nothing: {retirement.reason}"
@@ -66,6 +71,33 @@ view Facts(found: InFull) {
       </div>
     }
   </dl>
+}
+
+view Bearings(all: List<Bearing>) {
+  <section class="bearings">
+    <h2>"Applications that need this database"</h2>
+    <ul class="list">
+      for it in all {
+        <li>
+          <div>
+            <a href="/applications/{it.application_id}">{it.application}</a>
+            <small>
+              if it.recovery_day is some(day) {
+                "Recovers to {locale.date(day)}"
+              } else {
+                "No recovery day yet"
+              }
+            </small>
+          </div>
+          match it.part {
+            :relied_on => <span class="badge is-proven">"Rests on this backup"</span>
+            :could_improve => <span class="badge is-untested">"This backup could improve it"</span>
+            :no_part => {}
+          }
+        </li>
+      }
+    </ul>
+  </section>
 }
 
 view Retire(backup: Listed) {
