@@ -47,7 +47,7 @@ fn set_up_users(name: Str) -> Customer {
     staff_only: [
       "/_calls/people/*",
       "/_calls/calendar/set_zone",
-      "/_calls/databases/* except /_calls/databases/list",
+      "/_calls/databases/* except /_calls/databases/list /_calls/databases/summaries",
       "/_calls/applications/*",
     ],
     refused: [(signed_out, "/_calls/account/my_name"), (clerk, only_for_admins)],

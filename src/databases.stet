@@ -1,15 +1,26 @@
 // The databases that the team backs up. Everyone sees them, and a lead keeps the list.
 import calls { Edit, Seen }
 import fields
+import time { Date }
 import server/backend { Staff, Tx, User }
+import ./evidence
 import ./records { Database, Description, Name }
 import ./state { Logbook, State }
 
 pub data Details { name: Name, description: Description }
 pub data Listed { key id: Text, details: Details }
 
+pub data Summary {
+  key id: Text,
+  details: Details,
+  needed_by: List<Text>,
+  latest_backup: Date?,
+  latest_proven: Date?,
+  is_in_use: Bool,
+}
+
 pub Details is fields.Fields
-pub Listed is fields.Fields
+pub Summary is fields.Fields
 
 fn Listed.new(id: Str, saved: Database) -> Listed {
   Listed { id, details: Details { name: saved.name, description: saved.description } }
@@ -18,6 +29,23 @@ fn Listed.new(id: Str, saved: Database) -> Listed {
 // Gives them in the order of their names.
 export query list(user: User, db: State) -> List<Listed> {
   db.logbook(user).databases.all_by(it => it.name).map(row => Listed(row.key(), row.value()))
+}
+
+export query summaries(user: User, db: State) -> List<Summary> {
+  book = db.logbook(user)
+  applications = book.applications.all_by(it => it.name).values()
+  book.databases.all_by(it => it.name).map(row => {
+    Listed { id, details } = Listed(row.key(), row.value())
+    kept = evidence.for_databases(book, [id]).filter(backup => backup.standing is not :retired)
+    Summary {
+      id,
+      details,
+      needed_by: applications.filter(it => it.needs.has(id)).map(it => Text(it.name)),
+      latest_backup: kept.map(backup => backup.day).max(),
+      latest_proven: kept.filter(backup => backup.standing is :proven).map(it => it.day).max(),
+      is_in_use: book.is_needed(id) or book.has_backups(id),
+    }
+  })
 }
 
 export mutation add(lead: Staff, edit db: State, edit tx: Tx, details: Details) -> Text {

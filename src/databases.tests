@@ -3,6 +3,9 @@ import server/scenarios { anonymous }
 import ./account { joined }
 import ./main { play }
 import ./people { invited }
+import ./standing { Standing }
+import ./team { Team, add_tested }
+import ./backups
 
 with scenarios
 
@@ -75,5 +78,27 @@ test "a database isn't edited or removed by an engineer, or from a screen that's
     late = Edit.of(first, Details { name: "Samples", description: "" })
     expect lead.send(Server.databases.update(id, late)) fails e and e.code == "changed_elsewhere"
     expect lead.send(removing) fails e and e.code == "changed_elsewhere"
+  })
+}
+
+test "each database shows what needs it, and its latest backups that are still kept"
+    with test_tabs {
+  play(() => {
+    team = Team()
+    tab = team.lena.open_tab("/databases")
+    expect tab.is_visible("Remove Surveys") and not tab.is_visible("Remove Assays")
+
+    team.add_history()
+    gone = add_tested(team.ann, team.assays, 29, :worked)
+    team.ann.send(Server.backups.retire(gone, Seen.of(Standing.proven), "Deleted"))
+    tab.reload()
+    expect tab.texts(css("tbody tr")) == [
+      "Assays Resource model Feb 27, 2027 Feb 23, 2027",
+      "Drill holes Resource model Feb 28, 2027 Feb 28, 2027",
+      "Surveys Nothing Feb 27, 2027 None",
+    ]
+    expect not tab.is_visible("Remove Surveys")
+    tab.click("Surveys")
+    expect tab.texts(css("tbody tr")) == ["Surveys Feb 27, 2027 Untested NAS ann"]
   })
 }

@@ -1,7 +1,7 @@
 // The dialogs in which a lead adds a database or changes one.
 import editing { Draft }
 import widgets/dialog
-import ../../src/databases { Details, Listed }
+import ../../src/databases { Details, Summary }
 import ./layout { Field, FormButtons }
 
 pub view NewDatabase(on.close) {
@@ -23,7 +23,7 @@ pub view NewDatabase(on.close) {
   </dialog.Dialog>
 }
 
-pub view DatabaseEditor(database: Listed, on.close) {
+pub view DatabaseEditor(database: Summary, on.close) {
   var draft = Draft.of(database.details)
 
   <dialog.Dialog aria-label="Edit a database" on.close={on.close()}>
