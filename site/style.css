@@ -20,8 +20,8 @@
 
 h1 { overflow-wrap: anywhere }
 small.below { display: block; color: var(--muted-foreground); font-weight: normal }
-.short-form { max-width: 28rem }
 .choices { display: grid; grid-template-columns: repeat(auto-fill, minmax(11rem, 1fr)); gap: 0.5rem 1rem }
+.list > li { column-gap: 0.75rem }
 .me { display: flex; align-items: center; gap: 0.5rem; color: inherit; text-decoration: none }
 
 .two-columns { display: grid; grid-template-columns: minmax(0, 3fr) minmax(0, 2fr); gap: 2.5rem; align-items: start; margin-top: 2rem }
@@ -40,6 +40,7 @@ small.below { display: block; color: var(--muted-foreground); font-weight: norma
 .history > .withdrawn { --tone: var(--border) }
 .withdrawn .summary strong { color: var(--muted-foreground); text-decoration: line-through }
 .amendment { padding: 0.5rem 0.75rem; border-radius: var(--radius); background: var(--muted); overflow-wrap: anywhere }
+.amendment p { margin: 0 }
 .notes { white-space: pre-wrap; overflow-wrap: anywhere }
 .outcomes { display: grid; grid-template-columns: 1fr 1fr; gap: 0.75rem }
 .outcomes label { padding: 0.75rem; border: 1px solid var(--border); border-radius: var(--radius) }
@@ -108,7 +109,7 @@ a.tile:hover { outline: 2px solid var(--foreground) }
   background: linear-gradient(172deg, #1b3557 0 62%, #35597f 62.1% 67%, #d9b679 67.1% 69%,
     #a9622f 69.1% 77%, #2f8567 77.1% 78.5%, #7d4328 78.6% 88%, #43302a 88.1%);
 }
-.lobby > aside p { max-width: 28rem }
+.lobby > aside p { max-width: 28rem; margin: 0 }
 .lobby-name { display: flex; align-items: center; gap: 0.5rem; font-weight: 600 }
 .lobby-motto { font-size: 2.5rem; font-weight: 700; line-height: 1.1 }
 .lobby > main { place-self: center; width: 100%; max-width: 27rem; padding: 1.5rem }

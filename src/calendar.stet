@@ -14,7 +14,7 @@ export query zone(user: User, db: State) -> Text { db.logbook(user).time_zone }
 
 export query find_zones(_user: User, _db: State, search: Text) -> List<Text> {
   var found = tzdata.names().filter(name => text_search.contains(name, search.replace(" ", "_")))
-  found.truncate(30)
+  found.truncate(8)
   found
 }
 

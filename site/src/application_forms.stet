@@ -59,6 +59,7 @@ view ApplicationFields(edit details: Draft<Details>) {
         </label>
       }
     </div>
+    if @choices?.size == 0 { <a href="/databases">"Add the databases first."</a> }
   </fieldset>
   <Field
     label="Days of work it can afford to lose"

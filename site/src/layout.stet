@@ -26,7 +26,10 @@ pub view Layout(children: view()) {
 }
 
 // Goes around the screens that a visitor can see.
-pub view Lobby(children: view()) in Layout {
+pub view VisitorLayout(children: view()) in Layout { <Lobby>children()</Lobby> }
+
+// The error screen, which has the sign-in form, only gets the outermost layout, so it draws this.
+pub view Lobby(children: view()) {
   <div class="lobby">
     <aside>
       <p class="lobby-name"><Icon name={icons.layers}/>"Restore Log"</p>

@@ -62,7 +62,13 @@ view ReportFields(edit report: Draft<Report>) {
       </label>
     </div>
   </fieldset>
-  <Field label="Day of the trial" type="date" value={edit @report.tried_on} required/>
+  <Field
+    label="Day of the trial"
+    hint="The latest trial decides. Of one day's, that's the last recorded."
+    type="date"
+    value={edit @report.tried_on}
+    required
+  />
   <div>
     <label>
       "Notes"

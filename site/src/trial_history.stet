@@ -1,5 +1,6 @@
 // Every trial of one backup, the latest first.
 import calls
+import icons { Icon }
 import locale
 import ../../src/records { Correction }
 import ../../src/signatures { SignedReason }
@@ -66,10 +67,10 @@ view AuthorActions(trial: ShownTrial) {
 
   <div class="row end">
     <button class="ghost small" aria-label="Correct {@name}" on.click={@open = :correcting}>
-      "Correct"
+      <Icon name={icons.pencil}/>"Correct"
     </button>
     <button class="ghost small" aria-label="Withdraw {@name}" on.click={@open = :withdrawing}>
-      "Withdraw"
+      <Icon name={icons.undo_2}/>"Withdraw"
     </button>
   </div>
   if @open is :correcting {
