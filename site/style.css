@@ -71,6 +71,11 @@ small.below { display: block; color: var(--muted-foreground); font-weight: norma
 }
 .tile.is-proven, .tile.is-failed { color: var(--background); background: var(--tone) }
 .tile.is-missing { background: repeating-linear-gradient(135deg, var(--border) 0 1px, transparent 1px 6px) }
+.tile.flagged { position: relative }
+.tile.flagged::after {
+  content: ""; position: absolute; inset: -3px -3px auto auto; width: 0.8rem; height: 0.8rem;
+  border: 2px solid var(--background); border-radius: 50%; background: var(--failed);
+}
 a.tile:hover { outline: 2px solid var(--foreground) }
 @media (max-width: 40rem) {
   .day-log th:not(:first-child, :last-child) > * { max-height: 6rem; margin-inline: auto; writing-mode: vertical-rl; rotate: 180deg }

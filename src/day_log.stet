@@ -11,8 +11,8 @@ import ./state { Logbook, State }
 // What keeps a day from counting, if anything. Where several things do, the last one here wins.
 pub type Verdict = proven | untested | failed | incomplete
 
-// A database's most useful backup from one day, if it has any.
-pub data Cell { backup_id: Text, standing: Standing }
+// A database's most useful backup from one day, if it has any. `has_failure` is about all of them.
+pub data Cell { backup_id: Text, standing: Standing, has_failure: Bool }
 
 pub data Day { key day: Date, cells: List<Cell?>, verdict: Verdict }
 
@@ -55,7 +55,7 @@ fn days_up_to(book: Logbook, database_ids: [Text], last: Date) -> List<Day> {
   for back in 0..days_shown {
     day = last.plus_days(-back) else break
     known = evidence.for_day(book, day)
-    cells = database_ids.map(id => best_of(known, id))
+    cells = database_ids.map(id => best_of(book, known, id))
     days.push(Day {
       day,
       cells,
@@ -66,10 +66,11 @@ fn days_up_to(book: Logbook, database_ids: [Text], last: Date) -> List<Day> {
   days
 }
 
-fn best_of(known: [Evidence], database_id: Str) -> Cell? {
+fn best_of(book: Logbook, known: [Evidence], database_id: Str) -> Cell? {
   copies = known.filter(backup => backup.database_id == database_id)
   best = try copies.min_by(backup => Int(backup.standing))
-  Cell { backup_id: best.id, standing: best.standing }
+  has_failure = copies.any(backup => book.trials_of(backup.id).any(trial => trial.ever_failed()))
+  Cell { backup_id: best.id, standing: best.standing, has_failure }
 }
 
 fn verdict_on(cell: Cell?) -> Verdict {

@@ -26,6 +26,7 @@ test "each day says what keeps it from counting" with test_tabs {
 
     for tile in [
       role(:img, "Assays, Feb 28, 2027: No backup"),
+      "Assays, Feb 23, 2027: Proven",
       "Assays, Feb 26, 2027: Failed",
       "Drill holes, Feb 26, 2027: Untested",
     ] {
@@ -33,7 +34,7 @@ test "each day says what keeps it from counting" with test_tabs {
     }
 
     // Of a database's copies, the tile leads to the one that works.
-    tab.click("Drill holes, Feb 23, 2027: Proven")
+    tab.click("Drill holes, Feb 23, 2027: Proven, with a failure on record")
     expect tab.texts(css(".facts dd")) == ["Proven", "Tape", "NAS Failed"]
   })
 }

@@ -46,9 +46,11 @@ fn columns(databases: [Text]) -> List<data_table.Column> {
 
 view Tile(cell: Cell?, name: Str) {
   if cell is some(found) {
-    label = "{name}: {word_for(found.standing)}"
+    is_flagged = found.has_failure and found.standing is not :failed
+    label = "{name}: {word_for(found.standing)}{if is_flagged { ", with a failure on record" } else { "" }}"
     <a
       class="tile is-{found.standing.name}"
+      class.flagged={is_flagged}
       href="/backups/{found.backup_id}"
       aria-label={label}
       data-tip={label}
@@ -106,5 +108,6 @@ view Legend() {
       </span>
     }
     <span><span class="tile is-missing"></span>"No backup"</span>
+    <span><span class="tile is-proven flagged"></span>"Failure on record"</span>
   </p>
 }
