@@ -1,13 +1,13 @@
 // Recording backups, and finding them again.
 import calls { Seen }
 import fields
-import text_search
 import time { Date }
 import unicode
 import extra/data_table { Query, ServerPage }
 import server/backend { Tx, User }
 import ./account
 import ./records { Backup, Location, Reason, Retraction }
+import ./search
 import ./signatures { Signature, SignedReason }
 import ./standing { Standing }
 import ./state { Logbook, State }
@@ -132,15 +132,17 @@ fn matching_ids(book: Logbook, query: Query) -> List<Text> {
       continue
     }
 
-    if words.all(word => mentions(book, backup, word)) { ids.push(row.key()) }
+    if words.is_empty()
+        or search.finds(
+          words,
+          "{book.database_name(backup.database_id)} {backup.location}",
+          backup.day,
+        ) {
+      ids.push(row.key())
+    }
   }
 
   ids
-}
-
-fn mentions(book: Logbook, backup: Backup, word: Str) -> Bool {
-  text = "{book.database_name(backup.database_id)} {backup.day} {backup.location}"
-  text_search.contains(text, word)
 }
 
 pub fn listed(db: State, book: Logbook, id: Str) -> Listed {

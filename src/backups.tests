@@ -83,6 +83,7 @@ test "the list goes by the backups' days, and can be searched, filtered and page
       (Query { filter: "database:{team.holes}" }, [middle, first]),
       (Query { filter: "standing:untested" }, [last, middle]),
       (Query { search: "drill tape" }, [middle]),
+      (Query { search: "Feb 20" }, [middle]),
       (Query { search: "2027-02-25" }, [last]),
       (Query { page: 2, page_size: 2 }, [first]),
     ]

@@ -1,11 +1,11 @@
 // Every trial of every backup, the last recorded first.
 import fields
-import text_search
 import time { Date }
 import extra/data_table { Query, ServerPage }
 import server/backend { User }
 import ./account
 import ./records { Outcome, Trial }
+import ./search
 import ./standing { Standing }
 import ./state { Logbook, State }
 
@@ -34,7 +34,10 @@ export query list(user: User, db: State, query: Query) -> ServerPage<Entry> {
     trial = row.value()
     if not has_outcome(trial, outcomes) { continue }
     entry = Entry(db, book, row.key(), trial)
-    if words.all(word => entry.mentions(word)) { found.push(entry) }
+    text = "{entry.database} {entry.engineer} {entry.notes}"
+    if search.finds(words, text, entry.backup_day) or search.finds(words, text, entry.tried_on) {
+      found.push(entry)
+    }
   }
 
   query.page_of(found)
@@ -62,8 +65,4 @@ fn Entry.new(db: State, book: Logbook, id: Str, trial: Trial) -> Entry {
     is_corrected: not trial.corrections.is_empty(),
     is_withdrawn: trial.withdrawal is not none,
   }
-}
-
-fn Entry.mentions(self, word: Str) -> Bool {
-  text_search.contains("{@database} {@backup_day} {@tried_on} {@engineer} {@notes}", word)
 }
