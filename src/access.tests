@@ -4,6 +4,7 @@ import server/two_worlds
 import ./account { joined, signed_in }
 import ./main { play }
 import ./people { invited }
+import ./team { add_application, add_database, add_tested }
 
 // The whole team shares one log. This finds each export by itself, and fails if it shows the log to
 // a visitor, or if a role can use more than it should.
@@ -34,23 +35,30 @@ const only_for_admins = """
   /_calls/people/set_disabled
   """
 
+const only_for_leads: List<Text> = [
+  "/_calls/people/*",
+  "/_calls/applications/*",
+  "/_calls/calendar/set_zone",
+  "/_calls/databases/* except /_calls/databases/list /_calls/databases/summaries",
+]
+
 // This is called for each of two users, on one server. If the test can't make an export work, it
 // prints a line to add here, and a release waits for that.
 fn set_up_users(name: Str) -> Customer {
   (user, signed_out, admin) = (joined(name), joined("old-{name}"), signed_in("admin"))
   expect signed_out.post("/_calls/sign_out", "").status() == 204
-  ((clerk, _), (leaver, leaver_id)) =
-    (invited("clerk-{name}", :lead), invited("left-{name}", :lead))
+  ((lead, _), (leaver, leaver_id)) = (invited("lead-{name}", :lead), invited("left-{name}", :lead))
+  admin.send(Server.people.set_disabled(leaver_id, true))
+
+  database_id = add_database(lead, "Assays of {name}")
+  _ = add_application(lead, "Model of {name}", [database_id])
+  _ = add_tested(user, database_id, 25, :worked, "NAS of {name}")
+
+  for_members = "/_calls/* except /_calls/account/join /_calls/account/sign_in /_calls/reset/* /_calls/session /_calls/sign_out"
   Customer {
     people: [user],
-    staff: [copy admin, copy clerk],  // They may see every user's data.
-    staff_only: [
-      "/_calls/people/*",
-      "/_calls/calendar/set_zone",
-      "/_calls/databases/* except /_calls/databases/list /_calls/databases/summaries",
-      "/_calls/applications/*",
-    ],
-    refused: [(signed_out, "/_calls/account/my_name"), (clerk, only_for_admins)],
-    leavers: [(leaver, admin.new_call(Server.people.set_disabled(leaver_id, true)))],
+    staff: [copy admin, copy lead],
+    staff_only: only_for_leads,
+    refused: [(signed_out, for_members), (leaver, for_members), (lead, only_for_admins)],
   }
 }

@@ -1,0 +1,82 @@
+// The proofs begin with a list of backups. This covers the way there and back: it sends generated
+// histories through the real server, and compares what it reports with a plain model of the brief.
+import calls { Edit, Seen }
+import time
+import server/scenarios
+import ./backups
+import ./day_log
+import ./main { play }
+import ./outlook
+import ./records { Outcome, Report }
+import ./team { Team, add_backup, add_trial, february }
+import ./trials
+
+// There are few days and databases, so that backups and trials often coincide.
+type Few = Int where 0 <= it <= 2
+type Change = no_change | flipped | withdrawn
+data PlannedTrial { outcome: Outcome, delay: Few, change: Change }
+
+// Databases 0 and 1 are the ones that are needed.
+data PlannedBackup { database: Few, day: Few, trials: [PlannedTrial?; 3], is_retired: Bool }
+type History = [PlannedBackup?; 14]
+
+fn opposite(outcome: Outcome) -> Outcome {
+  if outcome is :worked { :failed } else { :worked }
+}
+
+fn last_outcome(backup: PlannedBackup) -> Outcome? {
+  counted = backup.trials.filter_map(it => it).filter(trial => trial.change is not :withdrawn)
+  last = try counted.sorted_by(trial => trial.delay).last()
+  if last.change is :flipped { opposite(last.outcome) } else { last.outcome }
+}
+
+fn has(kept: [PlannedBackup], database: Int, day: Int, outcome: Outcome?) -> Bool {
+  kept.any(it => it.database == database and it.day == day and last_outcome(it) == outcome)
+}
+
+fn enter(team: Team, backup: PlannedBackup, location: Str) {
+  database_id = copy [team.holes, team.assays, team.surveys][backup.database]
+  id = add_backup(team.ann, database_id, february(20 + backup.day), location)
+  for trial in backup.trials.filter_map(it => it) {
+    report = Report { outcome: trial.outcome, tried_on: february(25 + trial.delay), notes: "" }
+    trial_id = team.bo.send(Server.trials.record(id, report))
+    flip = Edit.of(report, Report { ..report, outcome: opposite(trial.outcome) })
+    match trial.change {
+      :no_change => {}
+      :flipped => _ = team.bo.send(Server.trials.correct(trial_id, flip))
+      :withdrawn => team.bo.send(Server.trials.withdraw(trial_id, Seen.of(report), "Oops"))
+    }
+  }
+
+  if backup.is_retired {
+    seen = Seen.of(team.ann.send(Server.backups.one(id)).backup.standing)
+    team.ann.send(Server.backups.retire(id, seen, "Expired"))
+  }
+}
+
+test "the server reports what a plain model would" (history: History) with scenarios {
+  set_time_limit(5m)
+  planned = history.filter_map(it => it)
+  kept = planned.filter(backup => not backup.is_retired)
+  proven_days = [0, 1, 2].filter(day => [0, 1].all(it => has(kept, it, day, :worked)))
+
+  var chances = List<(time.Date, Int)>()
+  for day in reverse (proven_days.max() else -1) + 1..3 {
+    unproven = [0, 1].filter(it => not has(kept, it, day, :worked))
+    if unproven.all(it => has(kept, it, day, none)) {
+      chances.push((february(20 + day), unproven.size))
+    }
+  }
+
+  play(() => {
+    team = Team()
+    for i, backup in planned { enter(team, backup, "Tape {i}") }
+    found = team.lena.send(Server.outlook.of(team.model))
+    expect found.recovery_day == proven_days.max().map(day => february(20 + day))
+    expect found.chances.map(chance => (chance.day, chance.to_test.size)) == chances
+
+    days = team.lena.send(Server.day_log.of(team.model, none)).days
+    expect days.filter(row => row.verdict is :proven).map(row => row.day.day - 20).reversed()
+      == proven_days
+  })
+}

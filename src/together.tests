@@ -1,0 +1,161 @@
+// What happens between people, and when the network or the server lets them down.
+import calls { Edit, Seen }
+import tasks
+import test_tabs { css }
+import server/scenarios { anonymous, kill, start, wait }
+import ./backups { Batch }
+import ./databases
+import ./main { play }
+import ./outlook
+import ./people { invited }
+import ./records { Report }
+import ./standing { Standing }
+import ./team { Team, add_backup, add_tested, add_trial, february }
+import ./trials
+import ./account
+
+with scenarios
+
+const success = Report { outcome: :worked, tried_on: february(29), notes: "" }
+const failure = Report { ..success, outcome: :failed }
+
+test "two trials that are recorded at once are both kept, and the one shown as latest decides" {
+  play(() => {
+    team = Team()
+    _ = add_tested(team.ann, team.holes, 25, :worked)
+    backup = add_backup(team.ann, team.assays, february(25))
+    senders = [(team.ann, success), (team.bo, failure)]
+    _ = simulate(only: [], () => tasks.map_index(2, i => {
+      senders[i].0.post_call(Server.trials.record(backup, senders[i].1))
+    }))
+
+    [latest, other] = team.lena.send(Server.trials.history(backup)) else panic("two were sent")
+    expect latest.is_latest and latest.report.outcome != other.report.outcome
+    expect (team.lena.send(Server.outlook.of(team.model)).recovery_day == february(25))
+      == (latest.report.outcome is :worked)
+  })
+}
+
+test "of three people who record the same backups at once, just one succeeds" {
+  play(() => {
+    team = Team()
+    batch = Batch { day: february(29), database_ids: [team.holes, team.assays], location: "NAS" }
+    everyone = [team.ann, team.bo, team.lena]
+    replies = simulate(only: [], () => {
+      tasks.map_index(3, i => everyone[i].post_call(Server.backups.record(batch)))
+    })
+
+    expect replies.count(reply => reply.status() == 200) == 1
+    expect team.ann.send(Server.outlook.of(team.model)).chances[0].to_test
+        .map(it => it.backups.size)
+      == [1, 1]
+  })
+}
+
+test "a database is either removed or backed up, when both are tried at once" {
+  play(() => {
+    team = Team()
+    seen = Seen.of(databases.Details { name: "Surveys", description: "" })
+    batch = Batch { day: february(29), database_ids: [team.surveys], location: "NAS" }
+    requests = [
+      team.lena.new_call(Server.databases.remove(team.surveys, seen)),
+      team.ann.new_call(Server.backups.record(batch)),
+    ]
+    replies = simulate(only: [], () => tasks.map_index(2, i => requests[i].send()))
+    expect replies.count(reply => reply.status() < 300) == 1
+    expect replies.all(reply => reply.status() < 500)
+  })
+}
+
+test "an engineer is told if the backup is retired while their trial is on its way" with test_tabs {
+  play(() => {
+    team = Team()
+    backup = add_backup(team.ann, team.assays, february(25))
+    tab = team.bo.open_tab("/backups/{backup}")
+    tab.click("It worked")
+    tab.set_network(:late_request(3s))
+    tab.click("Record trial")
+    team.lena.send(Server.backups.retire(backup, Seen.of(Standing.untested), "Expired"))
+    wait(10s)
+    expect tab.has_text(css("body"), "This backup has been retired, so it takes no more trials.")
+    expect team.bo.send(Server.trials.history(backup)).is_empty()
+  })
+}
+
+test "a trial is recorded once, whatever the network does" with test_tabs {
+  play(() => {
+    team = Team()
+    tab = team.bo.open_tab("/backups/{add_backup(team.ann, team.assays, february(25))}")
+    tab.click("It failed")
+    tab.type("Notes", "Truncated")
+    tab.set_network(each(:lost_request(1), :lost_reply(1), :repeat(5s)))
+    tab.click("Record trial")
+    wait(45s)
+    expect tab.texts(css(".history .notes")) == ["Truncated"]
+    expect tab.value("Notes") == "" and not tab.is_checked("It failed")
+  })
+}
+
+test "the log, and the order of one day's trials, last through restarts" {
+  play(() => {
+    team = Team()
+    team.add_history()
+    backup = add_backup(team.ann, team.assays, february(28))
+    corrected = add_trial(team.ann, backup, :failed)
+    _ = team.ann.send(Server.trials.correct(corrected, Edit.of(failure, success)))
+    before = team.bo.send(Server.outlook.all())
+    expect before[0].outlook.recovery_day == february(28)
+    kill()
+    start([])
+    expect team.bo.send(Server.outlook.all()) == before
+
+    // This is sent again after a crash, as a page would if the reply were lost.
+    same_call = team.bo.with_header("idempotency-key", "k1")
+    id = add_trial(same_call, backup, :failed)
+    kill()
+    start([])
+    expect add_trial(same_call, backup, :failed) == id
+    expect team.bo.send(Server.trials.history(backup)).map(it => it.corrections.size) == [0, 1]
+    expect team.bo.send(Server.outlook.of(team.model)).recovery_day == february(23)
+  })
+}
+
+test "someone who has left is shut out, and their trials still count, under their name" {
+  play(() => {
+    (team, (cy, cy_id)) = (Team(), invited("cy"))
+    _ = add_tested(cy, team.holes, 25, :worked)
+    backup = add_tested(cy, team.assays, 25, :worked)
+    team.lena.send(Server.people.set_disabled(cy_id, true))
+    expect add_trial(cy, backup, :failed) fails e and e.kind is :signed_out
+    expect team.lena.send(
+      Server.people.invite("Somebody else", "cy@example.com", :engineer)
+    ) fails _
+    expect team.lena.send(Server.people.withdraw(cy_id)) fails _
+    expect team.ann.send(Server.trials.history(backup))[0].recorded.name == "cy"
+    expect team.ann.send(Server.outlook.of(team.model)).recovery_day == february(25)
+  })
+}
+
+test "a stranger gets the sign-in form at every address, and can't join" with test_tabs {
+  play(() => {
+    team = Team()
+    backup = add_tested(team.ann, team.assays, 25, :worked)
+    tab = anonymous().open_tab("/")
+    addresses: [Text] = [
+      "/backups",
+      "/trials",
+      "/databases",
+      "/backups/{backup}",
+      "/applications/{team.model}",
+    ]
+    for address in addresses {
+      tab.visit(address)
+      expect tab.is_visible("Sign in") and not tab.received_text().contains("Assays")
+    }
+
+    expect add_trial(anonymous(), backup, :failed) fails e and e.kind is :signed_out
+    expect anonymous()
+        .send(Server.account.join("Mal", "mal@example.com", "a-password", none)) fails e
+      and e.message == "You need an invitation to join."
+  })
+}
