@@ -38,11 +38,21 @@ fn date_in(time_zone: Str, now: Moment) -> Date {
   zone.to_local(now).date
 }
 
+// The invariants and the code both call this and `has_backups`, so only their claims would notice a
+// mistake in them.
 pub fn Logbook.is_needed(self, database_id: Str) -> Bool {
+  claim result == any id: Text {
+    @applications.row(id) is some(row) and row.needs.has(database_id)
+  }
+
   @applications.all().values().any(application => application.needs.has(database_id))
 }
 
 pub fn Logbook.has_backups(self, database_id: Str) -> Bool {
+  claim every id: Text {
+    if @backups.row(id)?.database_id == database_id { result }
+  }
+
   @backups.count_by(it => it.database, database_id) > 0
 }
 
