@@ -14,8 +14,7 @@ test "each route refuses those who may not use it" with scenarios {
 }
 
 // The test above lets a `:shared` route send anything. This one plays a scene twice, changing only
-// a secret, and fails if any route then sends an outsider something different. Copy it for each
-// thing that your app hides, such as a private title or a bid.
+// a secret, and fails if any route then sends an outsider something different.
 test "only leads can tell what an engineer's email address is" with scenarios {
   set_time_limit(5m)
   two_worlds.run(play, worlds => {
@@ -42,6 +41,11 @@ const only_for_leads: List<Text> = [
   "/_calls/databases/* except /_calls/databases/list /_calls/databases/summaries",
 ]
 
+const only_for_the_team = """
+  /_calls/* except /_calls/account/join /_calls/account/sign_in /_calls/reset/* /_calls/session
+  /_calls/sign_out
+  """
+
 // This is called for each of two users, on one server. If the test can't make an export work, it
 // prints a line to add here, and a release waits for that.
 fn set_up_users(name: Str) -> Customer {
@@ -54,11 +58,14 @@ fn set_up_users(name: Str) -> Customer {
   _ = add_application(lead, "Model of {name}", [database_id])
   _ = add_tested(user, database_id, 25, :worked, "NAS of {name}")
 
-  for_members = "/_calls/* except /_calls/account/join /_calls/account/sign_in /_calls/reset/* /_calls/session /_calls/sign_out"
   Customer {
     people: [user],
     staff: [copy admin, copy lead],
     staff_only: only_for_leads,
-    refused: [(signed_out, for_members), (leaver, for_members), (lead, only_for_admins)],
+    refused: [
+      (signed_out, only_for_the_team),
+      (leaver, only_for_the_team),
+      (lead, only_for_admins),
+    ],
   }
 }

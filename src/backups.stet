@@ -45,6 +45,7 @@ export mutation record(user: User, edit db: State, edit tx: Tx, batch: Batch) ->
     fail calls.invalid("That day hasn't come yet. Today is {today}.", field: "day")
   }
 
+  // With `tx` kept out of the loop, the prover can see that the date stays the same.
   ids = database_ids.map(_ => tx.new_id())
   recorded = state.stamp(tx)
   for i, database_id in database_ids {
@@ -132,14 +133,8 @@ fn matching_ids(book: Logbook, query: Query) -> List<Text> {
       continue
     }
 
-    if words.is_empty()
-        or search.finds(
-          words,
-          "{book.database_name(backup.database_id)} {backup.location}",
-          backup.day,
-        ) {
-      ids.push(row.key())
-    }
+    text = "{book.database_name(backup.database_id)} {backup.location}"
+    if search.finds(words, text, backup.day) { ids.push(row.key()) }
   }
 
   ids
