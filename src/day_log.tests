@@ -1,7 +1,11 @@
+import calls { Edit, Seen }
 import test_tabs { css, role }
 import server/scenarios
+import ./backups
 import ./main { play }
-import ./team { Team, february }
+import ./records { Report }
+import ./team { Team, add_backup, add_trial, february }
+import ./trials
 
 with scenarios
 
@@ -53,7 +57,27 @@ test "the log pages through the days with no gap, and stops at today" with test_
     tab.click("Later")
     expect tab.is_visible("Up to Mar 1, 2027")
 
+    expect team.bo.send(Server.day_log.of(team.model, february(1))).later == february(15)
     oldest = team.bo.send(Server.day_log.of(team.model, Date.of(0, 1, 2)))
     expect oldest.days.size == 2 and oldest.earlier is none
+  })
+}
+
+test "a retired backup leaves a gap, and a corrected failure is still flagged" with test_tabs {
+  play(() => {
+    team = Team()
+    retired = add_backup(team.ann, team.holes, february(29))
+    team.ann.send(Server.backups.retire(retired, Seen.of(Standing.untested), "Deleted"))
+    id = add_trial(team.ann, add_backup(team.ann, team.assays, february(29)), :failed)
+    failure = Report { outcome: :failed, tried_on: february(29), notes: "" }
+    _ = team.ann.send(Server.trials.correct(id, Edit.of(failure, Report {
+      ..failure,
+      outcome: :worked,
+    })))
+
+    tab = team.bo.open_tab("/applications/{team.model}")
+    expect tab.texts(css(".day-log tbody tr"))[0] == "Mon Mar 1 Backup missing"
+    expect tab.is_visible("Drill holes, Mar 1, 2027: Retired")
+    expect tab.is_visible("Assays, Mar 1, 2027: Proven, with a failure on record")
   })
 }

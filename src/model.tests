@@ -8,13 +8,14 @@ import ./day_log
 import ./main { play }
 import ./outlook
 import ./records { Outcome, Report }
+import ./standing { Standing }
 import ./team { Team, add_backup, add_trial, february }
 import ./trials
 
 // There are few days and databases, so that backups and trials often coincide.
 type Few = Int where 0 <= it <= 2
 type Change = no_change | flipped | withdrawn
-data PlannedTrial { outcome: Outcome, delay: Few, change: Change }
+data PlannedTrial { outcome: Outcome, is_delayed: Bool, change: Change }
 
 // Databases 0 and 1 are the ones that are needed.
 data PlannedBackup { database: Few, day: Few, trials: [PlannedTrial?; 3], is_retired: Bool }
@@ -26,7 +27,7 @@ fn opposite(outcome: Outcome) -> Outcome {
 
 fn last_outcome(backup: PlannedBackup) -> Outcome? {
   counted = backup.trials.filter_map(it => it).filter(trial => trial.change is not :withdrawn)
-  last = try counted.sorted_by(trial => trial.delay).last()
+  last = try counted.sorted_by(trial => trial.is_delayed).last()
   if last.change is :flipped { opposite(last.outcome) } else { last.outcome }
 }
 
@@ -34,11 +35,20 @@ fn has(kept: [PlannedBackup], database: Int, day: Int, outcome: Outcome?) -> Boo
   kept.any(it => it.database == database and it.day == day and last_outcome(it) == outcome)
 }
 
+fn best_standing(planned: [PlannedBackup], database: Int, day: Int) -> Standing? {
+  kept = planned.filter(backup => not backup.is_retired)
+  if has(kept, database, day, :worked) { return :proven }
+  if has(kept, database, day, none) { return :untested }
+  if has(kept, database, day, :failed) { return :failed }
+  if planned.any(it => it.database == database and it.day == day) { :retired } else { none }
+}
+
 fn enter(team: Team, backup: PlannedBackup, location: Str) {
   database_id = copy [team.holes, team.assays, team.surveys][backup.database]
   id = add_backup(team.ann, database_id, february(20 + backup.day), location)
   for trial in backup.trials.filter_map(it => it) {
-    report = Report { outcome: trial.outcome, tried_on: february(25 + trial.delay), notes: "" }
+    tried_on = february(if trial.is_delayed { 26 } else { 25 })
+    report = Report { outcome: trial.outcome, tried_on, notes: "" }
     trial_id = team.bo.send(Server.trials.record(id, report))
     flip = Edit.of(report, Report { ..report, outcome: opposite(trial.outcome) })
     match trial.change {
@@ -78,5 +88,11 @@ test "the server reports what a plain model would" (history: History) with scena
     days = team.lena.send(Server.day_log.of(team.model, none)).days
     expect days.filter(row => row.verdict is :proven).map(row => row.day.day - 20).reversed()
       == proven_days
+
+    // The columns go by name, so Assays comes first.
+    for row in days.filter(it => 20 <= it.day.day <= 22) {
+      expect row.cells.map(cell => cell?.standing)
+        == [1, 0].map(it => best_standing(planned, it, row.day.day - 20))
+    }
   })
 }

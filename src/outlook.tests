@@ -2,7 +2,7 @@ import calls { Edit }
 import test_tabs { BrowserTab, css }
 import server/scenarios { becomes_true, wait }
 import ./main { play }
-import ./team { Team, add_backup, add_tested, february }
+import ./team { Team, add_backup, add_tested, add_trial, february }
 
 with scenarios
 
@@ -105,5 +105,18 @@ test "a long run of untested days is shown a few at a time" with test_tabs {
     expect tab.texts(css(".chance h3")) == ["Mar 1, 2027", "Feb 28, 2027", "Feb 27, 2027"]
     tab.click("Show 27 earlier days")
     expect tab.count(css(".chance")) == 30 and tab.is_visible("The day-by-day log has 2 more.")
+  })
+}
+
+test "of one day's trials the last recorded decides, but one from an earlier day doesn't" {
+  play(() => {
+    team = Team()
+    _ = add_tested(team.ann, team.holes, 20, :worked)
+    backup = add_tested(team.ann, team.assays, 20, :worked)
+    _ = add_trial(team.bo, backup, :failed, february(25))
+    _ = add_trial(team.ann, backup, :worked, february(24))
+    expect team.bo.send(Server.outlook.of(team.model)).recovery_day is none
+    _ = add_trial(team.ann, backup, :worked, february(25))
+    expect team.bo.send(Server.outlook.of(team.model)).recovery_day == february(20)
   })
 }

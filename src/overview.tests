@@ -82,3 +82,17 @@ test "a new log explains how to begin" with test_tabs {
       and tab.is_visible("List the databases")
   })
 }
+
+test "of trials that are otherwise as useful, the later day's comes first" with test_tabs {
+  play(() => {
+    team = Team()
+    _ = add_application(team.lena, "Core logger", [team.holes])
+    _ = add_application(team.lena, "Survey map", [team.surveys])
+    _ = (
+      add_backup(team.ann, team.holes, february(20)),
+      add_backup(team.ann, team.surveys, february(27)),
+    )
+    expect team.bo.open_tab("/").texts(css(".test-next strong"))
+      == ["Surveys, Feb 27", "Drill holes, Feb 20"]
+  })
+}

@@ -39,5 +39,11 @@ test "the log has every trial, and finds every failure whatever became of it" wi
     expect tab.texts(css("tbody tr")) == rows[1..]
     tab.visit("/trials?search=checksum")
     expect tab.texts(css("tbody tr")) == rows[3..]
+
+    // The first is the day of two trials, and the second that of a backup.
+    tab.visit("/trials?search=feb+26")
+    expect tab.texts(css("tbody tr")) == rows[1..3]
+    tab.visit("/trials?search=feb+27")
+    expect tab.texts(css("tbody tr")) == rows[..1]
   })
 }
