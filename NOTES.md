@@ -45,4 +45,9 @@ Nobody gets an account without an invitation.
 - A backup can't be recorded twice: two of one database and day have to be kept in different places, unless the first is retired.
 - When backups of several databases are recorded together and one is refused, none is saved.
 - Retiring a backup and withdrawing a trial each take a reason, and can't be undone. A retired backup takes no new trials, and a withdrawn trial doesn't count.
+- An application lists its 30 latest days that untested backups could prove. Earlier ones are marked in its day-by-day log.
+- "Test next" takes two of those days for each application: the latest, and the one that needs the fewest trials. Trials that are closest to proving a day come first, and then those that help more applications.
+- A trial that has ever said it failed is a "failure on record", even once it's corrected or withdrawn.
+- Someone who has been disabled keeps their name on their trials, which still count. Nobody can correct those.
+- The time at which something was recorded is shown in the reader's own time zone.
 - A backup whose latest trial failed isn't suggested, since it isn't untested. It can still be tried again.
