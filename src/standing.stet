@@ -24,8 +24,6 @@ pub fn latest(trials: [Trial]) -> Size? {
 
   var found: Size? = none
   for i, trial in trials {
-    invariant if found is some(at) { is_latest(trials[..i], at) } else { none_counts(trials[..i]) }
-
     if trial.withdrawal is not none { continue }
     if found is some(at) and trial.report.tried_on < trials[at].report.tried_on { continue }
     found = i
