@@ -32,7 +32,9 @@ Nobody gets an account without an invitation.
 ### The log
 - Nobody can edit or withdraw a colleague's trial, not even an admin.
 - No trial is ever deleted, and a correction keeps what the trial said before. So a failure stays visible after a later success.
-- Nobody records a backup or a trial in someone else's name.
+- Nobody records or retires a backup, or records or withdraws a trial, in someone else's name.
+- A new backup isn't retired, and a new trial has no corrections and isn't withdrawn.
+- A retired backup takes no new trials.
 - No backup is deleted, or moved to another day or database.
 - No backup or trial is dated in the future, and no trial is dated before its backup.
 - Every application needs at least one database, and a database can't be removed while it's needed or has backups.
@@ -44,7 +46,7 @@ Nobody gets an account without an invitation.
 - No two databases have the same name, nor two applications, whatever their capitals.
 - A backup can't be recorded twice: two of one database and day have to be kept in different places, unless the first is retired.
 - When backups of several databases are recorded together and one is refused, none is saved.
-- Retiring a backup and withdrawing a trial each take a reason, and can't be undone. A retired backup takes no new trials, and a withdrawn trial doesn't count.
+- Retiring a backup and withdrawing a trial each take a reason, and can't be undone. A withdrawn trial doesn't count.
 - An application lists its 30 latest days that untested backups could prove. Earlier ones are marked in its day-by-day log.
 - "Test next" takes two of those days for each application: the latest, and the one that needs the fewest trials. Trials that are closest to proving a day come first, and then those that help more applications.
 - A trial that has ever said it failed is a "failure on record", even once it's corrected or withdrawn.

@@ -34,6 +34,13 @@ pub State is saved_state.Stored {
     kept_past = tx.keeps_rule("no backup is dated in the future", is_past)
     proved require kept_past
 
+    starts_kept = backups.all_changes(was.backups, (_, old_backup, new_backup) => {
+      old_backup is not none or new_backup?.retirement is none
+    })
+
+    kept_new_backups = tx.keeps_rule("a new backup isn't retired", starts_kept)
+    proved require kept_new_backups
+
     may_retire =
       backups.all_old_rows(was.backups, it => is_lead or it.recorded.user_id == tx.user_id)
     kept_may_retire = tx.keeps_rule("only its recorder or a lead can retire a backup", may_retire)
@@ -56,6 +63,30 @@ pub State is saved_state.Stored {
     was_run = trials.all_new_values(was.trials, it => it.report.tried_on, day => day <= today)
     kept_was_run = tx.keeps_rule("no trial is dated in the future", was_run)
     proved require kept_was_run
+
+    starts_plain = trials.all_changes(was.trials, (_, old_trial, new_trial) => {
+      added = new_trial else return true
+      old_trial is not none or (added.corrections.is_empty() and added.withdrawal is none)
+    })
+
+    kept_new_trials = tx.keeps_rule("a new trial isn't corrected or withdrawn", starts_plain)
+    proved require kept_new_trials
+
+    is_open = trials.all_new_values(
+      was.trials,
+      trial => trial.backup_id,
+      id => backups.get(id)?.retirement is none,
+    )
+    kept_open = tx.keeps_rule("a retired backup takes no new trials", is_open)
+    proved require kept_open
+
+    is_withdrawer = trials.all_new_values(
+      was.trials,
+      trial => trial.withdrawal?.made,
+      made => made is none or made == stamp(tx),
+    )
+    kept_withdrawer = tx.keeps_rule("a trial is withdrawn in one's own name", is_withdrawer)
+    proved require kept_withdrawer
 
     only_own = trials.all_old_rows(was.trials, trial => trial.recorded.user_id == tx.user_id)
     kept_only_own = tx.keeps_rule("nobody can change a colleague's trial", only_own)

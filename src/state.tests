@@ -25,16 +25,26 @@ fn sample_state() -> State {
   sample.book.applications.insert("model", model)
   sample.book.backups.insert("anns", backup_by("ann"))
   sample.book.trials.insert("anns", failure_by("ann"))
+  sample.book.backups.insert("retired", Backup {
+    ..backup_by("di"),
+    retirement: retraction_by("di"),
+  })
+
+  sample.book.trials.insert("dis", failure_by("di", "retired"))
   sample
 }
 
-// Returns whether the rules let `user_id` make this edit to the sample.
-fn is_allowed(user_id: Str, role: Role = :engineer, make_edit: fn(edit State)) -> Bool {
+// Returns the name of the rule that `user_id` would break by making this edit to the sample.
+fn broken_by(user_id: Str, role: Role = :engineer, make_edit: fn(edit State)) -> Text? {
   before = sample_state()
   var after = copy before, tx = saved_state.fake_tx(user_id, Moment.epoch(), role.rank())
   make_edit(edit after)
   saved_state.run_rules(before, after, edit tx)
-  tx.broken_rule is none
+  tx.broken_rule.map(broken => "{broken.text()}")
+}
+
+fn is_allowed(user_id: Str, role: Role = :engineer, make_edit: fn(edit State)) -> Bool {
+  broken_by(user_id, role, make_edit) is none
 }
 
 test "only a lead can set someone else's name" {
@@ -114,6 +124,10 @@ test "nobody can change a colleague's trial" {
   changed = each(corrected(), Trial { ..failure_by("ann"), withdrawal: retraction_by("ann") })
   expect is_allowed("ann", it => it.book.trials.put("anns", changed))
   expect not is_allowed("bo", :admin, it => it.book.trials.put("anns", changed))
+
+  withdrawn_by_bo = Trial { ..failure_by("ann"), withdrawal: retraction_by("bo") }
+  expect broken_by("bo", :admin, it => it.book.trials.put("anns", withdrawn_by_bo))
+    == "nobody can change a colleague's trial"
 }
 
 test "a trial keeps all that it has ever said" {
@@ -140,4 +154,30 @@ test "only its recorder or a lead can retire a backup, in their own name" {
   expect not is_allowed("bo", it => it.book.backups.put("anns", by_bo))
   expect not is_allowed("bo", :lead, it => it.book.backups.put("anns", by_ann))
   expect not only_retires(by_ann, each(by_bo, backup_by("ann")), by("bo"))
+}
+
+test "a trial is withdrawn in its author's name, at the time of the change" {
+  backdated = Retraction { reason: "Oops", made: Stamp { ..by("ann"), at: Moment.epoch() - 1h } }
+  withdrawn = Trial { ..failure_by("ann"), withdrawal: each(retraction_by("bo"), backdated) }
+  expect broken_by("ann", :admin, it => it.book.trials.put("anns", withdrawn))
+    == "a trial is withdrawn in one's own name"
+}
+
+test "a new backup starts with no retirement" {
+  retired = Backup { ..backup_by("bo"), retirement: retraction_by(each("bo", "cy")) }
+  expect broken_by("bo", :admin, it => it.book.backups.put("new", retired))
+    == "a new backup isn't retired"
+}
+
+test "a new trial starts with no corrections or withdrawal" {
+  added = each(corrected(), Trial { ..failure_by("ann"), withdrawal: retraction_by("ann") })
+  expect broken_by("ann", :admin, it => it.book.trials.put("new", added))
+    == "a new trial isn't corrected or withdrawn"
+}
+
+test "a retired backup takes no new trials, but an author can still withdraw one that it has" {
+  expect broken_by("di", :admin, it => it.book.trials.put("new", failure_by("di", "retired")))
+    == "a retired backup takes no new trials"
+  withdrawn = Trial { ..failure_by("di", "retired"), withdrawal: retraction_by("di") }
+  expect is_allowed("di", it => it.book.trials.put("dis", withdrawn))
 }
