@@ -14,7 +14,9 @@ Open http://127.0.0.1:8081 and sign in with those. Add the databases, then an ap
 
 `stet prove` shows these for every mutation, including any that's added later. They take Stet's store on trust.
 - Nobody can change a colleague's trial. No trial is deleted, and a correction keeps what it said before.
-- Backups and trials are recorded in one's own name. None is dated after today, and no trial before its backup. Working out today's date from the time zone is only tested.
+- A new backup isn't retired, a new trial has no corrections and isn't withdrawn, and a retired backup takes no new trials.
+- Only a lead or an admin can set or remove someone else's name.
+- Backups are recorded and retired, and trials recorded and withdrawn, in one's own name. None is dated after today, and no trial before its backup. Working out today's date from the time zone is only tested.
 - No backup is deleted or rewritten, and only its recorder or a lead can retire it.
 - Only a lead or an admin can change the databases, the applications or the time zone. A database that's needed, or has backups, isn't removed.
 
