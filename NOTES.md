@@ -7,6 +7,7 @@ The brief doesn't settle these. Each has the answer that the app gives today.
 2. **May engineers edit their own trials?** The brief only forbids editing a colleague's. They may correct or withdraw their own, but what it said before stays on show, so nobody can erase their own failure either.
 3. **What if a database has several backups from one day?** One whose latest trial worked is enough, even if another copy failed.
 4. **What about a backup that has been deleted, or was recorded by mistake?** It can be retired. It then counts for nothing, and stays in the log with its trials.
+5. **What if a lead moves the time zone west, to where it's still yesterday?** That's refused while the log has a backup or a trial from a day that hasn't begun there. The lead can make the move once it has.
 
 ## Rules that always hold
 
@@ -36,7 +37,7 @@ Nobody gets an account without an invitation.
 - A new backup isn't retired, and a new trial has no corrections and isn't withdrawn.
 - A retired backup takes no new trials.
 - No backup is deleted, or moved to another day or database.
-- No backup or trial is dated in the future, and no trial is dated before its backup.
+- No backup or trial is dated in the future, even after a change of time zone, and no trial is dated before its backup.
 - Every application needs at least one database, and a database can't be removed while it's needed or has backups.
 
 ## Other rules

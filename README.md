@@ -16,7 +16,8 @@ Open http://127.0.0.1:8081 and sign in with those. Add the databases, then an ap
 - Nobody can change a colleague's trial. No trial is deleted, and a correction keeps what it said before.
 - A new backup isn't retired, a new trial has no corrections and isn't withdrawn, and a retired backup takes no new trials.
 - Only a lead or an admin can set or remove someone else's name.
-- Backups are recorded and retired, and trials recorded and withdrawn, in one's own name. None is dated after today, and no trial before its backup. Working out today's date from the time zone is only tested.
+- Backups are recorded and retired, and trials recorded and withdrawn, in one's own name. No trial is dated before its backup.
+- No change dates a backup or a trial after today, or moves to a time zone where one would be. Working out today's date from the zone is only tested, and nothing stops the server's clock from being set back.
 - No backup is deleted or rewritten, and only its recorder or a lead can retire it.
 - Only a lead or an admin can change the databases, the applications or the time zone. A database that's needed, or has backups, isn't removed.
 

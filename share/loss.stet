@@ -1,7 +1,7 @@
 // How much work would be lost, and whether an application can afford that.
 import time { Date }
 
-// The recovery day is only after today if a lead has just moved the time zone west.
+// The recovery day is only after today if the server's clock has gone back.
 pub fn days_lost(recovery_day: Date, today: Date) -> Int {
   claim result == max(0, today.day_number() - recovery_day.day_number())
 

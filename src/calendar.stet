@@ -3,7 +3,7 @@ import calls
 import text_search
 import time { Date }
 import tzdata
-import server/backend { Now, Staff, User }
+import server/backend { Now, Staff, Tx, User }
 import ./state { State }
 
 // An open page asks this every few seconds, since it takes `now`. Queries that do more work leave
@@ -18,10 +18,18 @@ export query find_zones(_user: User, _db: State, search: Text) -> List<Text> {
   found
 }
 
-export mutation set_zone(lead: Staff, edit db: State, zone: Text) {
+export mutation set_zone(lead: Staff, edit db: State, edit tx: Tx, zone: Text) {
   if tzdata.load(zone) is none {
     fail calls.invalid("There's no such time zone.", field: "zone")
   }
 
-  db.logbook_to_edit(User.of_staff(lead)).time_zone = zone
+  edit book = db.logbook_to_edit(User.of_staff(lead))
+  book.time_zone = zone
+  day = book.today(tx.now)
+  if not book.ends_by(day) {
+    fail calls.invalid(
+      "It's still {day} there, and the log has entries from a later day. Try again once that zone has caught up.",
+      field: "zone",
+    )
+  }
 }

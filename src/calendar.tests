@@ -1,7 +1,8 @@
 import test_tabs { css, role }
 import server/scenarios { wait }
 import ./main { play }
-import ./team { Team }
+import ./outlook
+import ./team { Team, add_tested, add_trial, february }
 
 with scenarios
 
@@ -32,5 +33,45 @@ test "only a lead sets the time zone, and only to a real one" {
     expect team.ann.send(Server.calendar.set_zone("Asia/Tokyo")) fails e and e.kind is :forbidden
     expect team.lena.send(Server.calendar.set_zone("Mars/Olympus")) fails e
       and e.message == "There's no such time zone."
+  })
+}
+
+test "the zone can't move west while that would put a backup in the future" with test_tabs {
+  play(() => {
+    team = Team()
+    team.lena.send(Server.calendar.set_zone("Pacific/Kiritimati"))
+    _ = add_tested(team.ann, team.holes, 29, :worked)
+    backup = add_tested(team.ann, team.assays, 29, :worked)
+
+    // It's 23:00 on March 1 in Kiritimati, and 22:00 on February 28 in Pago Pago.
+    tab = team.lena.open_tab("/")
+    tab.click("Change the time zone, Pacific/Kiritimati")
+    tab.type("Time zone", "pago")
+    tab.click(role(:option, "Pacific/Pago_Pago"))
+    tab.click("Save")
+    expect tab.is_visible(
+      "It's still 2027-02-28 there, and the log has entries from a later day. Try again once that zone has caught up."
+    )
+    tab.close()
+    expect team.bo.send(Server.calendar.today()) == february(29)
+
+    wait(2h)
+    team.lena.send(Server.calendar.set_zone("Pacific/Pago_Pago"))
+    expect team.bo.send(Server.outlook.of(team.model)).recovery_day == february(29)
+    _ = add_trial(team.bo, backup, :failed, team.bo.send(Server.calendar.today()))
+    expect team.bo.send(Server.outlook.of(team.model)).recovery_day is none
+  })
+}
+
+test "nor while that would put a success in the future, where no failure could overtake it" {
+  play(() => {
+    team = Team()
+    backup = add_tested(team.ann, team.assays, 28, :worked)
+    team.lena.send(Server.calendar.set_zone("Pacific/Honolulu"))
+    team.lena.send(Server.calendar.set_zone("UTC"))
+    _ = add_trial(team.ann, backup, :worked, february(29))
+    expect team.lena.send(Server.calendar.set_zone("Pacific/Honolulu")) fails e
+      and e.kind is :invalid
+    expect team.lena.send(Server.calendar.zone()) == "UTC"
   })
 }

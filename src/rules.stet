@@ -25,6 +25,12 @@ pub State is saved_state.Stored {
     kept_setup = tx.keeps_rule("only a lead can change what's tracked", is_same_setup or is_lead)
     proved require kept_setup
 
+    // Moving west can turn today into yesterday. A success that was left in the future couldn't be
+    // overtaken by any failure.
+    has_caught_up = time_zone == was.time_zone or book.ends_by(today)
+    kept_zone = tx.keeps_rule("a change of zone leaves nothing in the future", has_caught_up)
+    proved require kept_zone
+
     // ## Backups
 
     is_recorder = backups.all_new_values(was.backups, it => it.recorded, it => it == stamp(tx))

@@ -38,6 +38,17 @@ fn date_in(time_zone: Str, now: Moment) -> Date {
   zone.to_local(now).date
 }
 
+// Returns whether no backup or trial is dated after `day`. This reads the whole log.
+pub fn Logbook.ends_by(self, day: Date) -> Bool {
+  claim result == every id: Text {
+    (if @backups.row(id) is some(backup) { backup.day <= day })
+      and (if @trials.row(id) is some(trial) { trial.report.tried_on <= day })
+  }
+
+  @backups.all().values().all(backup => backup.day <= day)
+    and @trials.all().values().all(trial => trial.report.tried_on <= day)
+}
+
 // The invariants and the code both call this and `has_backups`, so only their claims would notice a
 // mistake in them.
 pub fn Logbook.is_needed(self, database_id: Str) -> Bool {

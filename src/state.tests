@@ -34,9 +34,13 @@ fn sample_state() -> State {
   sample
 }
 
-// Returns the name of the rule that `user_id` would break by making this edit to the sample.
-fn broken_by(user_id: Str, role: Role = :engineer, make_edit: fn(edit State)) -> Text? {
-  before = sample_state()
+// Returns the name of the rule that `user_id` would break by making this edit.
+fn broken_by(
+  user_id: Str,
+  role: Role,
+  before: State = sample_state(),
+  make_edit: fn(edit State),
+) -> Text? {
   var after = copy before, tx = saved_state.fake_tx(user_id, Moment.epoch(), role.rank())
   make_edit(edit after)
   saved_state.run_rules(before, after, edit tx)
@@ -77,6 +81,20 @@ test "an application's databases exist, and stay" {
 test "only a lead can change the time zone" {
   role = each(Role.engineer, Role.lead)
   expect is_allowed("bo", role, it => it.book.time_zone = "Asia/Tokyo") == (role is :lead)
+}
+
+test "a change of zone can't leave a backup or a trial in the future" {
+  // It's still December 31 in Honolulu.
+  offset = each(-1, 0)
+  var before = sample_state()
+  if each(true, false) {
+    before.book.backups.put("new", backup_by("bo", offset: offset))
+  } else {
+    before.book.trials.put("new", failure_by("bo", offset: offset))
+  }
+
+  broken = broken_by("lena", :lead, before, it => it.book.time_zone = "Pacific/Honolulu")
+  expect broken == if offset == 0 { "a change of zone leaves nothing in the future" } else { none }
 }
 
 test "a backup is recorded in one's own name, of a database that exists, and not in advance" {
