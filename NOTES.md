@@ -6,8 +6,9 @@ The brief doesn't settle these. Each has the answer that the app gives today.
 1. **Which trial is the latest?** The one that was run on the latest day, so a success that's written up late can't hide a failure that came after it. Of trials run on the same day, it's the one that was recorded last.
 2. **May engineers edit their own trials?** The brief only forbids editing a colleague's. They may correct or withdraw their own, but what it said before stays on show, so nobody can erase their own failure either.
 3. **What if a database has several backups from one day?** One whose latest trial worked is enough, even if another copy failed.
-4. **What about a backup that has been deleted, or was recorded by mistake?** It can be retired. It then counts for nothing, and stays in the log with its trials.
-5. **What if a lead moves the time zone west, to where it's still yesterday?** That's refused while the log has a backup or a trial from a day that hasn't begun there. The lead can make the move once it has.
+4. **What about a backup that has been deleted, or was recorded by mistake?** It can be retired. It then proves nothing, and stays in the log with its trials.
+5. **What if a retired backup is recorded again?** With the same database, day and place, it's taken for the same backup. It inherits the failures of its retired records, but not their successes, so it has to work again, on or after the day of the last failure. Under another place's name it's taken for another copy, and inherits nothing. The day's tile then still flags the failure.
+6. **What if a lead moves the time zone west, to where it's still yesterday?** That's refused while the log has a backup or a trial from a day that hasn't begun there. The lead can make the move once it has.
 
 ## Rules that always hold
 
@@ -33,6 +34,7 @@ Nobody gets an account without an invitation.
 ### The log
 - Nobody can edit or withdraw a colleague's trial, not even an admin.
 - No trial is ever deleted, and a correction keeps what the trial said before. So a failure stays visible after a later success.
+- Retiring a backup and recording it again doesn't shed a failure. That stays on its record, and counts as one of its trials.
 - Nobody records or retires a backup, or records or withdraws a trial, in someone else's name.
 - A new backup isn't retired, and a new trial has no corrections and isn't withdrawn.
 - A retired backup takes no new trials.

@@ -6,6 +6,7 @@ import unicode
 import extra/data_table { Query, ServerPage }
 import server/backend { Tx, User }
 import ./account
+import ./evidence
 import ./records { Backup, Location, Reason, Retraction }
 import ./search
 import ./signatures { Signature, SignedReason }
@@ -16,7 +17,8 @@ import ./state { Logbook, State }
 pub data Batch { day: Date, database_ids: Chosen, location: Location }
 pub type Chosen = List<Text> where not it.is_empty(), "Choose at least one database."
 
-// `failures` includes those that have since been overtaken, corrected or withdrawn.
+// `failures` includes those that have since been overtaken, corrected or withdrawn, and those
+// that it inherits from its retired records.
 pub data Listed {
   key id: Text,
   database: Text,
@@ -73,7 +75,7 @@ export mutation retire(
 ) {
   edit book = db.logbook_to_edit(user)
   var backup = book.backup_to_retire(user, id)
-  seen.check_unchanged(Standing(backup, book.trials_of(id)))
+  seen.check_unchanged(evidence.standing_of(book, id, backup))
   backup.retirement = Retraction { reason, made: state.stamp(tx) }
   book.backups.put(id, backup)
 }
@@ -129,7 +131,7 @@ fn matching_ids(book: Logbook, query: Query) -> List<Text> {
     backup = row.value()
     if not database_ids.is_empty() and not database_ids.has(backup.database_id) { continue }
     if not standings.is_empty()
-        and not standings.has(Standing(backup, book.trials_of(row.key())).name) {
+        and not standings.has(evidence.standing_of(book, row.key(), backup).name) {
       continue
     }
 
@@ -141,14 +143,14 @@ fn matching_ids(book: Logbook, query: Query) -> List<Text> {
 }
 
 pub fn listed(db: State, book: Logbook, id: Str) -> Listed {
-  (backup, trials) = (book.backup(id), book.trials_of(id))
+  backup = book.backup(id)
   Listed {
     id,
     database: book.database_name(backup.database_id),
     day: backup.day,
     location: backup.location,
-    standing: Standing(backup, trials),
-    failures: trials.count(trial => trial.ever_failed()),
+    standing: evidence.standing_of(book, id, backup),
+    failures: evidence.failures_of(book, id, backup),
     recorded: Signature(db, backup.recorded),
   }
 }

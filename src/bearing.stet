@@ -4,7 +4,6 @@ import server/backend { User }
 import ./evidence
 import ./records { Application }
 import ./recovery
-import ./standing { Standing }
 import ./state { State }
 
 pub type Part =
@@ -17,7 +16,7 @@ pub data Bearing { key application_id: Text, application: Text, recovery_day: Da
 export query of(user: User, db: State, backup_id: Text) -> List<Bearing> {
   book = db.logbook(user)
   backup = book.backup(backup_id)
-  is_proven = Standing(backup, book.trials_of(backup_id)) is :proven
+  is_proven = evidence.standing_of(book, backup_id, backup) is :proven
   var found = List<Bearing>()
   for row in book.applications.all_by(it => it.name) {
     Application { name, needs, .. } = row.value()

@@ -69,7 +69,8 @@ fn days_up_to(book: Logbook, database_ids: [Text], last: Date) -> List<Day> {
 fn best_of(book: Logbook, known: [Evidence], database_id: Str) -> Cell? {
   copies = known.filter(backup => backup.database_id == database_id)
   best = try copies.min_by(backup => Int(backup.standing))
-  has_failure = copies.any(backup => book.trials_of(backup.id).any(trial => trial.ever_failed()))
+  has_failure =
+    copies.any(backup => book.trials_of(backup.id).any(((_, trial)) => trial.ever_failed()))
   Cell { backup_id: best.id, standing: best.standing, has_failure }
 }
 

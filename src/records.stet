@@ -56,10 +56,20 @@ pub data Backup {
   retirement: Retraction? = none,
 }
 
+// Returns whether this is the same backup as a retired one, recorded afresh.
+pub fn Backup.replaces(self, earlier: Backup) -> Bool {
+  @retirement is none
+    and earlier.retirement is not none
+    and @database_id == earlier.database_id
+    and @day == earlier.day
+    and unicode.name_key(@location) == unicode.name_key(earlier.location)
+}
+
 pub data BackupIndexes {
   day: store.Index<Date>,
   database: store.Index<Text>,
   place: store.Index<(Text, Date, Text)>,
+  retired: store.Index<Date>,
 }
 
 pub BackupIndexes is store.Indexes<Text, Backup> {
@@ -68,8 +78,11 @@ pub BackupIndexes is store.Indexes<Text, Backup> {
     @database.add(backup.database_id)
 
     // A retired backup makes way for a new record of the same one.
-    if backup.retirement is not none { return }
-    @place.add_unique((backup.database_id, backup.day, unicode.name_key(backup.location)))
+    if backup.retirement is none {
+      @place.add_unique((backup.database_id, backup.day, unicode.name_key(backup.location)))
+    } else {
+      @retired.add(backup.day)
+    }
   }
 }
 

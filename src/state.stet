@@ -73,9 +73,9 @@ pub fn Logbook.named(self, database_ids: [Text]) -> List<(Text, Text)> {
   all.filter(((id, _)) => database_ids.has(id))
 }
 
-// Ids sort in the order that they were made, so these are in the order that they were recorded.
-pub fn Logbook.trials_of(self, backup_id: Str) -> List<Trial> {
-  @trials.all_with_key(it => it.backup, backup_id).values()
+// Returns a backup's own trials, each with its id.
+pub fn Logbook.trials_of(self, backup_id: Str) -> List<(Text, Trial)> {
+  @trials.all_with_key(it => it.backup, backup_id).to_list()
 }
 
 // Marks something as done now, by the person who is making the change.

@@ -1,4 +1,5 @@
 // The team that most scenes start with.
+import calls { Seen }
 import time { Date }
 import server/scenarios { TestClient }
 import ./account { joined }
@@ -73,6 +74,11 @@ pub fn add_tested(
   id = add_backup(engineer, database_id, february(day), location)
   _ = add_trial(engineer, id, outcome, february(day))
   id
+}
+
+pub fn retire(engineer: TestClient, backup_id: Str) {
+  seen = Seen.of(engineer.send(Server.backups.one(backup_id)).backup.standing)
+  engineer.send(Server.backups.retire(backup_id, seen, "Expired"))
 }
 
 // Gives the resource model a history in which each day goes differently:

@@ -4,6 +4,7 @@ import time { Date }
 import extra/data_table { Query, ServerPage }
 import server/backend { User }
 import ./account
+import ./evidence
 import ./records { Outcome, Trial }
 import ./search
 import ./standing { Standing }
@@ -57,7 +58,7 @@ fn Entry.new(db: State, book: Logbook, id: Str, trial: Trial) -> Entry {
     backup_id: trial.backup_id,
     database: book.database_name(backup.database_id),
     backup_day: backup.day,
-    standing: Standing(backup, book.trials_of(trial.backup_id)),
+    standing: evidence.standing_of(book, trial.backup_id, backup),
     outcome: trial.report.outcome,
     tried_on: trial.report.tried_on,
     engineer: account.name_of(db, trial.recorded.user_id),

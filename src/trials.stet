@@ -2,6 +2,7 @@
 import calls { Edit, Seen }
 import time { Date }
 import server/backend { Tx, User }
+import ./evidence
 import ./records { Backup, Correction, Reason, Report, Retraction, Trial }
 import ./signatures { Signature, SignedReason }
 import ./standing
@@ -14,22 +15,26 @@ pub data ShownTrial {
   corrections: List<Correction>,
   withdrawal: SignedReason?,
   is_latest: Bool,
+  is_inherited: Bool,
   may_change: Bool,
 }
 
-// Gives every trial of a backup, the latest first.
+// Gives every trial on a backup's record, the latest first.
 export query history(user: User, db: State, backup_id: Text) -> List<ShownTrial> {
-  rows = db.logbook(user).trials.all_with_key(it => it.backup, backup_id).to_list()
-  latest = standing.latest(rows.map(((_, trial)) => copy trial))
+  book = db.logbook(user)
+  backup = book.backup(backup_id)
+  weighed = evidence.trials_to_weigh(book, backup_id, backup)
+  latest = standing.latest(weighed.map(((_, trial)) => copy trial)).map(at => copy weighed[at].0)
   var shown = List<ShownTrial>()
-  for i, (id, trial) in rows {
+  for (id, trial) in evidence.trials_on_record(book, backup_id, backup) {
     shown.push(ShownTrial {
       id,
       report: trial.report,
       recorded: Signature(db, trial.recorded),
       corrections: trial.corrections,
       withdrawal: trial.withdrawal.map(withdrawal => SignedReason(db, withdrawal)),
-      is_latest: i == latest,
+      is_latest: id == latest,
+      is_inherited: trial.backup_id != backup_id,
       may_change: state.trial_refusal(user, trial) is none,
     })
   }

@@ -112,7 +112,7 @@ view Retire(backup: Listed) {
       on.confirm={await Server.backups.retire(backup.id, @decision.seen, value)}
       on.close={@is_asking = false}
     >
-      "Do this if it has been deleted, or was recorded by mistake. It will stay in the log with its trials, but won't count toward any recovery day. This can't be undone."
+      "Do this if it has been deleted, or was recorded by mistake. It will stay in the log with its trials, but won't count toward any recovery day. If it's recorded again, its failures go with it. This can't be undone."
     </ReasonDialog>
   }
 }

@@ -31,6 +31,9 @@ view TrialEntry(trial: ShownTrial) {
       if trial.may_change { <AuthorActions trial={trial}/> }
     </div>
     if not @report.notes.is_blank() { <p class="notes">{@report.notes}</p> }
+    if trial.is_inherited {
+      <p class="amendment">"From an earlier record of this backup, now retired."</p>
+    }
     if trial.withdrawal is some(withdrawal) { <Withdrawal withdrawal={withdrawal}/> }
     for i, correction in trial.corrections.reversed() key i {
       <EarlierVersion correction={correction}/>

@@ -1,0 +1,96 @@
+// What a backup that's recorded afresh owes to the trials of its retired records.
+import calls { Edit, Seen }
+import test_tabs { css }
+import server/scenarios { TestClient }
+import ./backups
+import ./day_log
+import ./main { play }
+import ./outlook
+import ./records { Report }
+import ./team { Team, add_backup, add_tested, add_trial, february, retire }
+import ./trials
+
+with scenarios
+
+// Gives a backup's standing, and how many failures it has on record.
+fn marks(reader: TestClient, id: Str) -> (Standing, Int) {
+  listed = reader.send(Server.backups.one(id)).backup
+  (listed.standing, listed.failures)
+}
+
+test "a colleague's failure can't be shed by retiring the backup and recording it again"
+    with test_tabs {
+  play(() => {
+    Team { ann, bo, holes, assays, model, .. } = Team()
+    _ = add_tested(ann, holes, 25, :worked)
+    first = add_backup(ann, assays, february(25), "NAS")
+    _ = add_trial(bo, first, :failed, february(29), "Truncated")
+    retire(ann, first)
+    second = add_backup(ann, assays, february(25), "nas ")
+    _ = add_trial(ann, second, :worked, february(28))
+    expect bo.send(Server.outlook.of(model)).recovery_day is none
+    expect bo.send(Server.day_log.of(model, february(25))).days[0].verdict is :failed
+
+    tab = ann.open_tab("/backups/{second}")
+    expect tab.texts(css(".history .summary"))
+      == ["Failed Mar 1, 2027, by bo Latest", "Worked Feb 28, 2027, by ann"]
+    expect tab.texts(css(".amendment")) == ["From an earlier record of this backup, now retired."]
+    expect tab.is_visible("Truncated")
+
+    // A success that really is later proves it, and the failure stays in sight.
+    tab.click("It worked")
+    tab.click("Record trial")
+    tab.visit("/applications/{model}")
+    expect tab.texts(css(".restore-set li"))
+      == ["Assays nas 1 failure on record", "Drill holes NAS"]
+  })
+}
+
+test "failures are inherited through any number of retirements, and successes never are" {
+  play(() => {
+    Team { ann, bo, assays, .. } = Team()
+    retire(ann, add_tested(ann, assays, 25, :worked))
+    second = add_backup(ann, assays, february(25))
+    expect marks(bo, second) == (:untested, 0)
+
+    _ = (add_trial(bo, second, :failed, february(26)), add_trial(ann, second, :worked))
+    retire(ann, second)
+    retire(ann, add_backup(ann, assays, february(25)))
+    expect marks(bo, add_backup(ann, assays, february(25))) == (:failed, 1)
+  })
+}
+
+test "a backup of another place, day or database inherits nothing" {
+  play(() => {
+    Team { ann, bo, holes, assays, .. } = Team()
+    tape = add_tested(ann, assays, 25, :worked, "Tape")
+    failed = add_backup(ann, assays, february(25))
+    _ = add_trial(bo, failed, :failed)
+    retire(ann, failed)
+    expect marks(bo, tape) == (:proven, 0)
+    expect marks(bo, add_backup(ann, assays, february(26))) == (:untested, 0)
+    expect marks(bo, add_backup(ann, holes, february(25))) == (:untested, 0)
+  })
+}
+
+test "an inherited failure that its author takes back stays on record, and decides nothing" {
+  play(() => {
+    Team { ann, bo, assays, .. } = Team()
+    first = add_backup(ann, assays, february(25))
+    id = add_trial(bo, first, :failed)
+    retire(ann, first)
+    second = add_backup(ann, assays, february(25))
+    failure = Report { outcome: :failed, tried_on: february(29), notes: "" }
+    if each(true, false) {
+      bo.send(Server.trials.withdraw(id, Seen.of(failure), "It was Surveys"))
+    } else {
+      _ = bo.send(Server.trials.correct(id, Edit.of(failure, Report {
+        ..failure,
+        outcome: :worked,
+      })))
+    }
+
+    expect marks(ann, second) == (:untested, 1)
+    expect ann.send(Server.trials.history(second)).map(it => (it.id, it.is_latest)) == [(id, false)]
+  })
+}
