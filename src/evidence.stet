@@ -1,5 +1,6 @@
 // Reads the logbook into the plain values that recovery.stet works on.
 import time { Date }
+import ./brief
 import ./records { Backup, Trial }
 import ./recovery { Evidence }
 import ./standing { Standing }
@@ -26,35 +27,75 @@ fn weigh(book: Logbook, id: Str, backup: Backup) -> Evidence {
 }
 
 pub fn standing_of(book: Logbook, id: Str, backup: Backup) -> Standing {
+  claim result == brief.standing(book, id, backup)
+
   Standing(backup, trials_to_weigh(book, id, backup).map(((_, trial)) => copy trial))
 }
 
 pub fn failures_of(book: Logbook, id: Str, backup: Backup) -> Int {
+  claim (result > 0) == any trial_id: Text {
+    book.trials.row(trial_id) is some(trial)
+      and brief.is_on_record(book, id, backup, trial)
+      and brief.is_failure(trial)
+  }
+
   trials_on_record(book, id, backup).count(((_, trial)) => trial.ever_failed())
 }
 
 // An inherited failure that has been corrected to a success stays on record, but proves nothing.
 pub fn trials_to_weigh(book: Logbook, id: Str, backup: Backup) -> List<(Text, Trial)> {
+  claim book.are_trials(result, trial => brief.bears_on(book, id, backup, trial))
+  claim state.is_in_order(result)
+
   all = trials_on_record(book, id, backup)
   all.filter(((_, trial)) => trial.backup_id == id or trial.report.outcome is :failed)
 }
 
-// Returns a backup's own trials, and the failures that it inherits from its retired records. Ids
-// sort in the order that they were made, so these are in the order that they were recorded.
+// Returns a backup's own trials, and the failures that it inherits from its retired records.
 pub fn trials_on_record(book: Logbook, id: Str, backup: Backup) -> List<(Text, Trial)> {
+  claim book.are_trials(result, trial => brief.is_on_record(book, id, backup, trial))
+  claim state.is_in_order(result)
+
   var found = book.trials_of(id)
 
   // Most have nothing to inherit, and it's quicker to count an index's rows than to walk them.
-  if backup.retirement is not none or book.backups.count_by(it => it.retired, backup.day) == 0 {
-    return found
+  if backup.retirement is none and book.backups.count_by(it => it.retired, backup.day) > 0 {
+    found.append(inherited_by(book, backup))
+    found.sort_by(((trial_id, _)) => trial_id[..])
   }
 
-  for row in book.backups.all_with_key(it => it.retired, backup.day) {
-    if backup.replaces(row.value()) {
-      found.append(book.trials_of(row.key()).filter(((_, trial)) => trial.ever_failed()))
+  found
+}
+
+fn inherited_by(book: Logbook, backup: Backup) -> List<(Text, Trial)> {
+  claim book.are_trials(
+    result,
+    trial => brief.is_of_earlier_record(book, backup, trial) and brief.is_failure(trial),
+  )
+
+  retired = book.backups.all_with_key(it => it.retired, backup.day).to_list()
+  var found = List<(Text, Trial)>()
+  for done, (id, other) in retired {
+    invariant every (key, trial) in found {
+      book.trials.row(key) == trial and brief.is_of_earlier_record(book, backup, trial)
+    }
+
+    invariant every key: Text {
+      if book.trials.row(key) is some(trial)
+          and brief.is_of_earlier_record(book, backup, trial)
+          and retired[..done].any(row => row.0 == trial.backup_id) {
+        found.any(row => row.0 == key)
+      }
+    }
+
+    if backup.replaces(other) { found.append(book.trials_of(id)) }
+  }
+
+  prove every key: Text {
+    if book.trials.row(key) is some(trial) and brief.is_of_earlier_record(book, backup, trial) {
+      retired.any(row => row.0 == trial.backup_id)
     }
   }
 
-  found.sort_by(((trial_id, _)) => trial_id[..])
-  found
+  found.filter(((_, trial)) => trial.ever_failed())
 }

@@ -60,9 +60,7 @@ pub fn Logbook.is_needed(self, database_id: Str) -> Bool {
 }
 
 pub fn Logbook.has_backups(self, database_id: Str) -> Bool {
-  claim every id: Text {
-    if @backups.row(id)?.database_id == database_id { result }
-  }
+  claim result == any id: Text { @backups.row(id)?.database_id == database_id }
 
   @backups.count_by(it => it.database, database_id) > 0
 }
@@ -73,8 +71,25 @@ pub fn Logbook.named(self, database_ids: [Text]) -> List<(Text, Text)> {
   all.filter(((id, _)) => database_ids.has(id))
 }
 
+// Whether `found` has every saved trial that's wanted, and no others.
+pub spec fn Logbook.are_trials(self, found: [(Text, Trial)], is_wanted: fn(Trial) -> Bool) -> Bool {
+  (every (id, trial) in found { @trials.row(id) == trial and is_wanted(trial) })
+    and every id: Text {
+      if @trials.row(id) is some(trial) and is_wanted(trial) { found.any(row => row.0 == id) }
+    }
+}
+
+// Ids sort in the order that they were made, so this is the order in which they were recorded.
+pub spec fn is_in_order(trials: [(Text, Trial)]) -> Bool {
+  every j in 0..trials.size {
+    every i in 0..j { trials[i].0 <= trials[j].0 }
+  }
+}
+
 // Returns a backup's own trials, each with its id.
 pub fn Logbook.trials_of(self, backup_id: Str) -> List<(Text, Trial)> {
+  claim @are_trials(result, trial => trial.backup_id == backup_id) and is_in_order(result)
+
   @trials.all_with_key(it => it.backup, backup_id).to_list()
 }
 

@@ -1,0 +1,84 @@
+// What the brief and NOTES.md say, in terms of the rows that are saved. None of this runs. The
+// queries are proved to agree with it, so it's written plainly, and uses none of their code.
+import unicode
+import ./records { Backup, Trial }
+import ./standing { Standing }
+import ./state { Logbook }
+
+// ## A backup and its trials
+
+pub spec fn is_failure(trial: Trial) -> Bool {
+  trial.report.outcome is :failed
+    or any correction in trial.corrections { correction.was.outcome is :failed }
+}
+
+// Whether the trial was of a retired record, of which `backup` is a fresh one.
+pub spec fn is_of_earlier_record(book: Logbook, backup: Backup, trial: Trial) -> Bool {
+  backup.retirement is none
+    and book.backups.row(trial.backup_id) is some(earlier)
+    and earlier.retirement is not none
+    and earlier.database_id == backup.database_id
+    and earlier.day == backup.day
+    and unicode.name_key(earlier.location) == unicode.name_key(backup.location)
+}
+
+pub spec fn is_on_record(book: Logbook, id: Str, backup: Backup, trial: Trial) -> Bool {
+  trial.backup_id == id or (is_of_earlier_record(book, backup, trial) and is_failure(trial))
+}
+
+// Whether the trial says something about the backup, unless it has been withdrawn.
+pub spec fn bears_on(book: Logbook, id: Str, backup: Backup, trial: Trial) -> Bool {
+  trial.backup_id == id
+    or (is_of_earlier_record(book, backup, trial) and trial.report.outcome is :failed)
+}
+
+pub spec fn has_say(book: Logbook, id: Str, backup: Backup, trial_id: Text) -> Bool {
+  book.trials.row(trial_id) is some(trial)
+    and trial.withdrawal is none
+    and bears_on(book, id, backup, trial)
+}
+
+// Of one day's trials, the one with the greatest id was recorded last.
+pub spec fn is_latest(book: Logbook, id: Str, backup: Backup, trial_id: Text) -> Bool {
+  has_say(book, id, backup, trial_id) and every other_id: Text {
+    if has_say(book, id, backup, other_id)
+        and book.trials.row(other_id) is some(other)
+        and book.trials.row(trial_id) is some(trial) {
+      other.report.tried_on < trial.report.tried_on
+        or (other.report.tried_on == trial.report.tried_on and other_id <= trial_id)
+    }
+  }
+}
+
+pub spec fn standing(book: Logbook, id: Str, backup: Backup) -> Standing {
+  if backup.retirement is not none { return :retired }
+  is_tried = any trial_id: Text { has_say(book, id, backup, trial_id) }
+  has_worked = any trial_id: Text {
+    is_latest(book, id, backup, trial_id) and book.trials.row(trial_id)?.report.outcome == :worked
+  }
+
+  if has_worked { :proven } else if is_tried { :failed } else { :untested }
+}
+
+// Nobody is told to rely on a backup that has failed, under this record or an earlier one, unless
+// this record of it has worked since.
+pub proof fn no_failure_is_shed(
+  book: Logbook,
+  id: Str,
+  backup: Backup,
+  failure_id: Text,
+  failure: Trial,
+) {
+  require book.trials.row(failure_id) == failure
+  require failure.report.outcome is :failed and failure.withdrawal is none
+  require failure.backup_id == id or is_of_earlier_record(book, backup, failure)
+  require standing(book, id, backup) is :proven
+
+  claim any success_id: Text {
+    book.trials.row(success_id) is some(success)
+      and success.backup_id == id
+      and success.report.outcome is :worked
+      and success.withdrawal is none
+      and success.report.tried_on >= failure.report.tried_on
+  }
+}
