@@ -1,5 +1,6 @@
 // What the brief and NOTES.md say, in terms of the rows that are saved. None of this runs. The
 // queries are proved to agree with it, so it's written plainly, and uses none of their code.
+import time { Date }
 import unicode
 import ./records { Backup, Trial }
 import ./standing { Standing }
@@ -51,6 +52,7 @@ pub spec fn is_latest(book: Logbook, id: Str, backup: Backup, trial_id: Text) ->
 }
 
 pub spec fn standing(book: Logbook, id: Str, backup: Backup) -> Standing {
+  opaque
   if backup.retirement is not none { return :retired }
   is_tried = any trial_id: Text { has_say(book, id, backup, trial_id) }
   has_worked = any trial_id: Text {
@@ -81,4 +83,47 @@ pub proof fn no_failure_is_shed(
       and success.withdrawal is none
       and success.report.tried_on >= failure.report.tried_on
   }
+}
+
+// ## An application
+
+pub spec fn has_backup(book: Logbook, database_id: Str, day: Date, wanted: Standing) -> Bool {
+  any id: Text {
+    book.backups.row(id) is some(backup)
+      and backup.database_id == database_id
+      and backup.day == day
+      and standing(book, id, backup) == wanted
+  }
+}
+
+// A day counts only if every needed database has a backup from that day whose latest trial worked.
+pub spec fn counts(book: Logbook, needs: [Text], day: Date) -> Bool {
+  every database_id in needs { has_backup(book, database_id, day, :proven) }
+}
+
+// Whether `found` is the latest day that counts, or is none because no day does.
+pub spec fn is_recovery_day(book: Logbook, needs: [Text], found: Date?) -> Bool {
+  (if found is some(day) { counts(book, needs, day) }) and every day: Date {
+    if counts(book, needs, day) { found is some(latest) and day <= latest }
+  }
+}
+
+pub spec fn is_to_restore(book: Logbook, needs: [Text], recovery_day: Date?, id: Text) -> Bool {
+  book.backups.row(id) is some(backup)
+    and needs.has(backup.database_id)
+    and backup.day == recovery_day
+    and standing(book, id, backup) is :proven
+}
+
+pub spec fn could_improve(book: Logbook, needs: [Text], id: Text) -> Bool {
+  book.backups.row(id) is some(backup)
+    and needs.has(backup.database_id)
+    and standing(book, id, backup) is :untested
+    and not has_backup(book, backup.database_id, backup.day, :proven)
+    and (every other in needs {
+      has_backup(book, other, backup.day, :proven) or has_backup(book, other, backup.day, :untested)
+    })
+    and every day: Date {
+      if counts(book, needs, day) { day < backup.day }
+    }
 }

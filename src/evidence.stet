@@ -6,22 +6,85 @@ import ./recovery { Evidence }
 import ./standing { Standing }
 import ./state { Logbook }
 
-pub fn for_databases(book: Logbook, database_ids: [Text]) -> List<Evidence> {
-  var found = List<Evidence>()
-  for database_id in database_ids {
-    for row in book.backups.all_with_key(it => it.database, database_id) {
-      found.push(weigh(book, row.key(), row.value()))
+// Whether `known` says what the log does of every saved backup that's wanted, and of no others.
+pub spec fn describes(book: Logbook, known: [Evidence], is_wanted: fn(Backup) -> Bool) -> Bool {
+  (every it in known {
+    is_true(book, it) and book.backups.row(it.id) is some(backup) and is_wanted(backup)
+  })
+    and every id: Text {
+      if book.backups.row(id) is some(backup) and is_wanted(backup) { known.any(it => it.id == id) }
     }
+}
+
+pub spec fn is_true(book: Logbook, it: Evidence) -> Bool {
+  book.backups.row(it.id) is some(backup)
+    and it.database_id == backup.database_id
+    and it.day == backup.day
+    and it.standing == brief.standing(book, it.id, backup)
+}
+
+// So what recovery.stet proves of the evidence is true of the log.
+pub proof fn stands_for_log(book: Logbook, needs: [Text], known: [Evidence]) {
+  require describes(book, known, backup => needs.has(backup.database_id))
+
+  claim every day: Date {
+    recovery.counts(needs, known, day) == brief.counts(book, needs, day)
+  }
+
+  claim every it in known {
+    recovery.could_improve(needs, known, it) == brief.could_improve(book, needs, it.id)
+  }
+
+  prove every database_id in needs {
+    every day: Date {
+      every standing: Standing {
+        recovery.has_backup(known, database_id, day, standing)
+          == brief.has_backup(book, database_id, day, standing)
+      }
+    }
+  }
+
+  prove every day: Date {
+    recovery.counts(needs, known, day) == brief.counts(book, needs, day)
+  }
+}
+
+pub fn for_databases(book: Logbook, database_ids: [Text]) -> List<Evidence> {
+  claim describes(book, result, backup => database_ids.has(backup.database_id))
+
+  database_ids.flat_map(id => for_database(book, id))
+}
+
+fn for_database(book: Logbook, database_id: Str) -> List<Evidence> {
+  claim describes(book, result, backup => backup.database_id == database_id)
+
+  var found = List<Evidence>()
+  for row in book.backups.all_with_key(it => it.database, database_id) {
+    invariant every it in found { is_true(book, it) and it.database_id == database_id }
+    invariant every id: Text {
+      if book.backups.row(id)?.database_id == database_id and _rest.rows_left().get(id) is none {
+        found.any(it => it.id == id)
+      }
+    }
+
+    id = row.key()
+    found.push(row.read(backup => weigh(book, id, backup)))
   }
 
   found
 }
 
 pub fn for_day(book: Logbook, day: Date) -> List<Evidence> {
-  book.backups.all_with_key(it => it.day, day).map(row => weigh(book, row.key(), row.value()))
+  claim describes(book, result, backup => backup.day == day)
+
+  rows = book.backups.all_with_key(it => it.day, day).to_list()
+  rows.map(((id, backup)) => weigh(book, id, backup))
 }
 
 fn weigh(book: Logbook, id: Str, backup: Backup) -> Evidence {
+  claim result.id == id and result.database_id == backup.database_id and result.day == backup.day
+  claim result.standing == brief.standing(book, id, backup)
+
   standing = standing_of(book, id, backup)
   Evidence { id, database_id: backup.database_id, day: backup.day, standing }
 }

@@ -7,14 +7,19 @@ import ./standing { Standing }
 // What's known about one backup. A list of these may be in any order.
 pub data Evidence { id: Text, database_id: Text, day: Date, standing: Standing }
 
-spec fn has_backup(backups: [Evidence], database_id: Str, day: Date, standing: Standing) -> Bool {
+pub spec fn has_backup(
+  backups: [Evidence],
+  database_id: Str,
+  day: Date,
+  standing: Standing,
+) -> Bool {
   any backup in backups {
     backup.database_id == database_id and backup.day == day and backup.standing == standing
   }
 }
 
 // A day counts only if every needed database has a proven backup from that day.
-spec fn counts(needs: [Text], backups: [Evidence], day: Date) -> Bool {
+pub spec fn counts(needs: [Text], backups: [Evidence], day: Date) -> Bool {
   every id in needs { has_backup(backups, id, day, :proven) }
 }
 
@@ -25,7 +30,7 @@ spec fn could_count(needs: [Text], backups: [Evidence], day: Date) -> Bool {
   }
 }
 
-spec fn could_improve(needs: [Text], backups: [Evidence], backup: Evidence) -> Bool {
+pub spec fn could_improve(needs: [Text], backups: [Evidence], backup: Evidence) -> Bool {
   backup.standing is :untested
     and needs.has(backup.database_id)
     and not has_backup(backups, backup.database_id, backup.day, :proven)
