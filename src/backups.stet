@@ -6,6 +6,7 @@ import unicode
 import extra/data_table { Query, ServerPage }
 import server/backend { Tx, User }
 import ./account
+import ./brief
 import ./evidence
 import ./records { Backup, Location, Reason, Retraction }
 import ./search
@@ -142,7 +143,19 @@ fn matching_ids(book: Logbook, query: Query) -> List<Text> {
   ids
 }
 
+// Whether this says what the log does.
+pub spec fn Listed.is_true(self, book: Logbook) -> Bool {
+  book.backups.row(@id) is some(backup)
+    and book.databases.row(backup.database_id)?.name == @database
+    and @day == backup.day
+    and @location == backup.location
+    and @standing == brief.standing(book, @id, backup)
+    and (@failures > 0) == brief.has_failure(book, @id, backup)
+}
+
 pub fn listed(db: State, book: Logbook, id: Str) -> Listed {
+  claim if succeeds { result.id == id and result.is_true(book) }
+
   backup = book.backup(id)
   Listed {
     id,

@@ -51,6 +51,15 @@ pub spec fn is_latest(book: Logbook, id: Str, backup: Backup, trial_id: Text) ->
   }
 }
 
+pub spec fn has_failure(book: Logbook, id: Str, backup: Backup) -> Bool {
+  opaque
+  any trial_id: Text {
+    book.trials.row(trial_id) is some(trial)
+      and is_on_record(book, id, backup, trial)
+      and is_failure(trial)
+  }
+}
+
 pub spec fn standing(book: Logbook, id: Str, backup: Backup) -> Standing {
   opaque
   if backup.retirement is not none { return :retired }

@@ -96,11 +96,7 @@ pub fn standing_of(book: Logbook, id: Str, backup: Backup) -> Standing {
 }
 
 pub fn failures_of(book: Logbook, id: Str, backup: Backup) -> Int {
-  claim (result > 0) == any trial_id: Text {
-    book.trials.row(trial_id) is some(trial)
-      and brief.is_on_record(book, id, backup, trial)
-      and brief.is_failure(trial)
-  }
+  claim (result > 0) == brief.has_failure(book, id, backup)
 
   trials_on_record(book, id, backup).count(((_, trial)) => trial.ever_failed())
 }

@@ -3,6 +3,7 @@ import time { Date }
 import server/backend { User }
 import ./applications { Details }
 import ./backups { Listed }
+import ./brief
 import ./evidence
 import ./records { Application }
 import ./recovery { Evidence }
@@ -27,20 +28,65 @@ const max_chances = 30
 
 pub data Named { key id: Text, outlook: Outlook }
 
+spec fn lists(all: [Copies], id: Text) -> Bool {
+  any copies in all { copies.backups.any(backup => backup.id == id) }
+}
+
+// Whether each backup is shown as the log has it, under its own database's name.
+spec fn are_true(all: [Copies], book: Logbook) -> Bool {
+  every copies in all {
+    not copies.backups.is_empty() and every backup in copies.backups {
+      backup.is_true(book) and backup.database == copies.database
+    }
+  }
+}
+
+spec fn Outlook.is_right(self, book: Logbook, application: Application) -> Bool {
+  needs = application.needs
+  @details.name == application.name
+    and @details.target_days == application.target_days
+    and brief.is_recovery_day(book, needs, @recovery_day)
+    and are_true(@to_restore, book)
+    and every id: Text {
+      lists(@to_restore, id) == brief.is_to_restore(book, needs, @recovery_day, id)
+    }
+}
+
 export query of(user: User, db: State, application_id: Text) -> Outlook {
+  claim if succeeds {
+    db.logbook(user).applications.row(application_id) is some(application)
+      and result.is_right(db.logbook(user), application)
+  }
+
   book = db.logbook(user)
   Outlook(db, book, book.application(application_id))
 }
 
 // Gives them in the order of their names.
 export query all(user: User, db: State) -> List<Named> {
+  claim if succeeds {
+    every named in result {
+      db.logbook(user).applications.row(named.id) is some(application)
+        and named.outlook.is_right(db.logbook(user), application)
+    }
+  }
+
+  claim every id: Text {
+    if succeeds and db.logbook(user).applications.row(id) is not none {
+      result.any(named => named.id == id)
+    }
+  }
+
   book = db.logbook(user)
   by_name = book.applications.all_by(it => it.name).to_list()
   by_name.map(((id, application)) => Named { id, outlook: Outlook(db, book, application) })
 }
 
 fn Outlook.new(db: State, book: Logbook, application: Application) -> Outlook {
+  claim if succeeds { result.is_right(book, application) }
+
   known = evidence.for_databases(book, application.needs)
+  proof evidence.stands_for_log(book, application.needs, known)
   recovery_day = recovery.recovery_day(application.needs, known)
   proven = known.filter(backup => backup.day == recovery_day and backup.standing is :proven)
 
@@ -68,6 +114,12 @@ fn days_of(found: [Evidence]) -> List<Date> {
 }
 
 fn by_database(db: State, book: Logbook, found: [Evidence]) -> List<Copies> {
+  proved require every it in found { evidence.is_true(book, it) }
+  claim if succeeds { are_true(result, book) }
+  claim every id: Text {
+    if succeeds { lists(result, id) == found.any(it => it.id == id) }
+  }
+
   book.named(found.map(backup => copy backup.database_id)).map(((id, name)) => {
     own = found.filter(backup => backup.database_id == id)
     Copies { database: name, backups: own.map(backup => backups.listed(db, book, backup.id)) }

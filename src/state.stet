@@ -67,7 +67,15 @@ pub fn Logbook.has_backups(self, database_id: Str) -> Bool {
 
 // Returns each database's id and name, in the order of the names.
 pub fn Logbook.named(self, database_ids: [Text]) -> List<(Text, Text)> {
-  all = @databases.all_by(it => it.name).map(row => (row.key(), Text(row.value().name)))
+  claim every (id, name) in result { database_ids.has(id) and @databases.row(id)?.name == name }
+  claim every id in database_ids { result.any(it => it.0 == id) }
+
+  // A day would seem to count if a database that it needs were left out.
+  if not database_ids.all(id => @databases.has(id)) {
+    panic("a database that's in use isn't removed")
+  }
+
+  all = @databases.all_by(it => it.name).to_list().map(((id, row)) => (copy id, Text(row.name)))
   all.filter(((id, _)) => database_ids.has(id))
 }
 
