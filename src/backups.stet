@@ -154,6 +154,7 @@ pub spec fn Listed.is_true(self, book: Logbook) -> Bool {
 }
 
 pub fn listed(db: State, book: Logbook, id: Str) -> Listed {
+  claim succeeds == (book.backups.row(id) is not none)
   claim if succeeds { result.id == id and result.is_true(book) }
 
   backup = book.backup(id)

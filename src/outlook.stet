@@ -41,18 +41,44 @@ spec fn are_true(all: [Copies], book: Logbook) -> Bool {
   }
 }
 
-spec fn Outlook.is_right(self, book: Logbook, application: Application) -> Bool {
-  needs = application.needs
-  @details.name == application.name
-    and @details.target_days == application.target_days
-    and brief.is_recovery_day(book, needs, @recovery_day)
-    and are_true(@to_restore, book)
+spec fn restores_right(book: Logbook, needs: [Text], day: Date?, to_restore: [Copies]) -> Bool {
+  opaque
+  brief.is_recovery_day(book, needs, day) and are_true(to_restore, book) and every id: Text {
+    lists(to_restore, id) == brief.is_to_restore(book, needs, day, id)
+  }
+}
+
+// Whether it has just those of its day's backups that could improve the recovery day.
+spec fn Chance.is_right(self, book: Logbook, needs: [Text]) -> Bool {
+  opaque
+  not @to_test.is_empty() and are_true(@to_test, book) and every id: Text {
+    lists(@to_test, id)
+      == (brief.could_improve(book, needs, id) and book.backups.row(id)?.day == @day)
+  }
+}
+
+// A day is only left out if there are 30 later ones, and the page is then told that there's more.
+spec fn suggests_right(book: Logbook, needs: [Text], chances: [Chance], earlier: Int) -> Bool {
+  opaque
+  (every chance in chances { chance.is_right(book, needs) })
+    and (every i in 1..chances.size { chances[i].day < chances[i - 1].day })
     and every id: Text {
-      lists(@to_restore, id) == brief.is_to_restore(book, needs, @recovery_day, id)
+      if brief.could_improve(book, needs, id) and book.backups.row(id) is some(backup) {
+        chances.any(chance => chance.day == backup.day)
+          or (earlier > 0 and chances.size == 30 and backup.day < chances[29].day)
+      }
     }
 }
 
+spec fn Outlook.is_right(self, book: Logbook, application: Application) -> Bool {
+  @details.name == application.name
+    and @details.target_days == application.target_days
+    and restores_right(book, application.needs, @recovery_day, @to_restore)
+    and suggests_right(book, application.needs, @chances, @earlier_chances)
+}
+
 export query of(user: User, db: State, application_id: Text) -> Outlook {
+  claim succeeds == (db.logbook(user).applications.row(application_id) is not none)
   claim if succeeds {
     db.logbook(user).applications.row(application_id) is some(application)
       and result.is_right(db.logbook(user), application)
@@ -64,6 +90,7 @@ export query of(user: User, db: State, application_id: Text) -> Outlook {
 
 // Gives them in the order of their names.
 export query all(user: User, db: State) -> List<Named> {
+  claim succeeds
   claim if succeeds {
     every named in result {
       db.logbook(user).applications.row(named.id) is some(application)
@@ -83,30 +110,86 @@ export query all(user: User, db: State) -> List<Named> {
 }
 
 fn Outlook.new(db: State, book: Logbook, application: Application) -> Outlook {
+  claim succeeds
   claim if succeeds { result.is_right(book, application) }
 
-  known = evidence.for_databases(book, application.needs)
-  proof evidence.stands_for_log(book, application.needs, known)
-  recovery_day = recovery.recovery_day(application.needs, known)
+  needs = application.needs
+  known = evidence.for_databases(book, needs)
+  proof evidence.stands_for_log(book, needs, known)
+  recovery_day = recovery.recovery_day(needs, known)
   proven = known.filter(backup => backup.day == recovery_day and backup.standing is :proven)
-
-  suggested = recovery.worth_testing(application.needs, known)
-  var days = days_of(suggested)
-  earlier_chances = max(0, days.size - max_chances)
-  days.truncate(max_chances)
-  chances = days.map(day => Chance {
-    day,
-    to_test: by_database(db, book, suggested.filter(backup => backup.day == day)),
-  })
-
   to_restore = by_database(db, book, proven)
+  prove restores_right(book, needs, recovery_day, to_restore)
+
+  (chances, earlier_chances) = chances_among(db, book, needs, recovery.worth_testing(needs, known))
   Outlook { details: Details(application), recovery_day, to_restore, chances, earlier_chances }
+}
+
+// Returns the latest chances, and how many it left out.
+fn chances_among(
+  db: State,
+  book: Logbook,
+  needs: [Text],
+  suggested: [Evidence],
+) -> (List<Chance>, Int) {
+  proved require are_suggestions(book, needs, suggested)
+  claim succeeds
+  claim if succeeds { suggests_right(book, needs, result.0, result.1) }
+
+  days = days_of(suggested)
+  shown = min(days.size, max_chances)
+  chances = days[..shown].map(day => chance_on(db, book, needs, suggested, day))
+  prove every i in 0..shown { chances[i].day == days[i] }
+  prove every id: Text {
+    if brief.could_improve(book, needs, id) and book.backups.row(id) is some(backup) {
+      days.has(backup.day)
+    }
+  }
+
+  (chances, days.size - shown)
+}
+
+spec fn are_suggestions(book: Logbook, needs: [Text], found: [Evidence]) -> Bool {
+  (every it in found {
+    evidence.is_true(book, it) and brief.could_improve(book, needs, it.id)
+  })
+    and every id: Text {
+      if brief.could_improve(book, needs, id) { found.any(it => it.id == id) }
+    }
+}
+
+fn chance_on(db: State, book: Logbook, needs: [Text], suggested: [Evidence], day: Date) -> Chance {
+  proved require are_suggestions(book, needs, suggested) and suggested.any(it => it.day == day)
+  claim succeeds
+  claim if succeeds { result.day == day and result.is_right(book, needs) }
+
+  Chance { day, to_test: by_database(db, book, suggested.filter(backup => backup.day == day)) }
 }
 
 // Gives each day once, the latest first.
 fn days_of(found: [Evidence]) -> List<Date> {
+  claim every day in result { found.any(it => it.day == day) }
+  claim every it in found { result.has(it.day) }
+  claim every j in 0..result.size {
+    every i in 0..j { result[j] < result[i] }
+  }
+
+  all = found.map(backup => backup.day).sorted().reversed()
+  prove every j in 0..all.size {
+    every i in 0..j { all[j] <= all[i] }
+  }
+
+  prove every day in all { found.any(it => it.day == day) }
+  prove every it in found { all.has(it.day) }
   var days = List<Date>()
-  for day in found.map(backup => backup.day).sorted().reversed() {
+  for done, day in all {
+    invariant every kept in days { all.has(kept) }
+    invariant every i in 0..done { days.has(all[i]) }
+    invariant if done == 0 { days.is_empty() } else { days.last() == all[done - 1] }
+    invariant every j in 0..days.size {
+      every i in 0..j { days[j] < days[i] }
+    }
+
     if days.last() != day { days.push(day) }
   }
 
@@ -115,13 +198,43 @@ fn days_of(found: [Evidence]) -> List<Date> {
 
 fn by_database(db: State, book: Logbook, found: [Evidence]) -> List<Copies> {
   proved require every it in found { evidence.is_true(book, it) }
+  claim succeeds
   claim if succeeds { are_true(result, book) }
   claim every id: Text {
     if succeeds { lists(result, id) == found.any(it => it.id == id) }
   }
 
-  book.named(found.map(backup => copy backup.database_id)).map(((id, name)) => {
-    own = found.filter(backup => backup.database_id == id)
-    Copies { database: name, backups: own.map(backup => backups.listed(db, book, backup.id)) }
+  databases = book.named(found.map(backup => copy backup.database_id))
+  all = databases.map(((id, name)) => Copies {
+    database: name,
+    backups: listed_of(db, book, found, id),
   })
+
+  prove every it in found { databases.any(database => database.0 == it.database_id) }
+  prove every i, database in databases {
+    every it in found {
+      if it.database_id == database.0 { all[i].backups.any(backup => backup.id == it.id) }
+    }
+  }
+
+  all
+}
+
+fn listed_of(db: State, book: Logbook, found: [Evidence], database_id: Str) -> List<Listed> {
+  proved require every it in found { evidence.is_true(book, it) }
+  claim succeeds
+  claim if succeeds {
+    every backup in result {
+      backup.is_true(book) and found.any(it => it.id == backup.id and it.database_id == database_id)
+    }
+  }
+
+  claim if succeeds {
+    every it in found {
+      if it.database_id == database_id { result.any(backup => backup.id == it.id) }
+    }
+  }
+
+  own = found.filter(backup => backup.database_id == database_id)
+  own.map(backup => backups.listed(db, book, backup.id))
 }
