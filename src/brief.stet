@@ -105,9 +105,27 @@ pub spec fn has_backup(book: Logbook, database_id: Str, day: Date, wanted: Stand
   }
 }
 
+// Whether any of the database's backups from that day, wherever it's kept, has ever failed.
+pub spec fn has_failure_from(book: Logbook, database_id: Str, day: Date) -> Bool {
+  any trial_id: Text {
+    book.trials.row(trial_id) is some(trial)
+      and is_failure(trial)
+      and book.backups.row(trial.backup_id) is some(backup)
+      and backup.database_id == database_id
+      and backup.day == day
+  }
+}
+
 // A day counts only if every needed database has a backup from that day whose latest trial worked.
 pub spec fn counts(book: Logbook, needs: [Text], day: Date) -> Bool {
   every database_id in needs { has_backup(book, database_id, day, :proven) }
+}
+
+// Whether trying the day's untested backups could be enough to make it count.
+pub spec fn could_count(book: Logbook, needs: [Text], day: Date) -> Bool {
+  every database_id in needs {
+    has_backup(book, database_id, day, :proven) or has_backup(book, database_id, day, :untested)
+  }
 }
 
 // Whether `found` is the latest day that counts, or is none because no day does.
@@ -129,9 +147,7 @@ pub spec fn could_improve(book: Logbook, needs: [Text], id: Text) -> Bool {
     and needs.has(backup.database_id)
     and standing(book, id, backup) is :untested
     and not has_backup(book, backup.database_id, backup.day, :proven)
-    and (every other in needs {
-      has_backup(book, other, backup.day, :proven) or has_backup(book, other, backup.day, :untested)
-    })
+    and could_count(book, needs, backup.day)
     and every day: Date {
       if counts(book, needs, day) { day < backup.day }
     }

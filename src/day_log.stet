@@ -3,6 +3,7 @@
 import fields
 import time { Date }
 import server/backend { Now, User }
+import ./brief
 import ./evidence
 import ./recovery { Evidence }
 import ./standing { Standing }
@@ -25,8 +26,40 @@ pub data DayLog { databases: List<Text>, days: List<Day>, earlier: Date?, later:
 
 const days_shown = 14
 
+// The verdict is worked out apart from the recovery day, and has to go by the same rule.
+spec fn Day.is_right(self, book: Logbook, needs: [Text]) -> Bool {
+  (@verdict is :proven) == brief.counts(book, needs, @day)
+    and (@verdict is :proven | :untested) == brief.could_count(book, needs, @day)
+}
+
+spec fn Day.has_cells(self, book: Logbook, database_ids: [Text]) -> Bool {
+  @cells.size == database_ids.size
+    and every i, id in database_ids { is_right(book, id, @day, @cells[i]) }
+}
+
+spec fn is_right(book: Logbook, database_id: Str, day: Date, cell: Cell?) -> Bool {
+  is_best(book, database_id, day, cell)
+    and (cell?.has_failure == true) == brief.has_failure_from(book, database_id, day)
+}
+
 // Gives the latest day first.
 export query of(user: User, db: State, now: Now, application_id: Text, until: Date?) -> DayLog {
+  claim if succeeds {
+    db.logbook(user).applications.row(application_id) is some(application)
+      and every row in result.days { row.is_right(db.logbook(user), application.needs) }
+  }
+
+  claim if succeeds {
+    every row in result.days {
+      row.cells.size == result.databases.size and every i, name in result.databases {
+        any id: Text {
+          db.logbook(user).databases.row(id)?.name == name
+            and is_right(db.logbook(user), id, row.day, row.cells[i])
+        }
+      }
+    }
+  }
+
   book = db.logbook(user)
   databases = book.named(book.application(application_id).needs)
   today = book.today(now)
@@ -43,30 +76,75 @@ pub data Strip { key application_id: Text, days: List<Day> }
 
 // Gives every application's most recent days, the earliest first.
 export query strips(user: User, db: State, now: Now) -> List<Strip> {
+  claim succeeds and every strip in result {
+    db.logbook(user).applications.row(strip.application_id) is some(application)
+      and every row in strip.days { row.is_right(db.logbook(user), application.needs) }
+  }
+
   book = db.logbook(user)
   today = book.today(now)
-  book.applications.all().map(row => {
-    Strip { application_id: row.key(), days: days_up_to(book, row.value().needs, today).reversed() }
+  book.applications.all().to_list().map(((id, application)) => {
+    Strip { application_id: id, days: days_up_to(book, application.needs, today).reversed() }
   })
 }
 
 fn days_up_to(book: Logbook, database_ids: [Text], last: Date) -> List<Day> {
+  proved require not database_ids.is_empty()
+  claim every row in result {
+    row.is_right(book, database_ids) and row.has_cells(book, database_ids)
+  }
+
   var days = List<Day>()
   for back in 0..days_shown {
+    invariant every row in days {
+      row.is_right(book, database_ids) and row.has_cells(book, database_ids)
+    }
+
     day = last.plus_days(-back) else break
-    known = evidence.for_day(book, day)
-    cells = database_ids.map(id => best_of(book, known, id))
-    days.push(Day {
-      day,
-      cells,
-      verdict: cells.map(verdict_on).max_by(it => Int(it)) else :incomplete,
-    })
+    days.push(Day(book, database_ids, day))
   }
 
   days
 }
 
-fn best_of(book: Logbook, known: [Evidence], database_id: Str) -> Cell? {
+fn Day.new(book: Logbook, database_ids: [Text], day: Date) -> Day {
+  proved require not database_ids.is_empty()
+  claim result.day == day and result.is_right(book, database_ids)
+  claim result.has_cells(book, database_ids)
+
+  known = evidence.for_day(book, day)
+  cells = database_ids.map(id => best_of(book, known, id, day))
+  prove every i, id in database_ids { is_best(book, id, day, cells[i]) }
+  verdicts = cells.map(verdict_on)
+  prove every i, id in database_ids {
+    (verdicts[i] is :proven) == brief.has_backup(book, id, day, :proven)
+      and (verdicts[i] is :proven | :untested)
+        == (brief.has_backup(book, id, day, :proven) or brief.has_backup(book, id, day, :untested))
+  }
+
+  Day { day, cells, verdict: verdicts.max_by(it => Int(it)) else :incomplete }
+}
+
+// Whether the cell leads to a backup of that database and day, and none of the others stands
+// better.
+spec fn is_best(book: Logbook, database_id: Str, day: Date, cell: Cell?) -> Bool {
+  (if cell is some(best) {
+    book.backups.row(best.backup_id) is some(backup)
+      and backup.database_id == database_id
+      and backup.day == day
+      and best.standing == brief.standing(book, best.backup_id, backup)
+  })
+    and every standing: Standing {
+      if brief.has_backup(book, database_id, day, standing) {
+        cell is some(best) and Int(best.standing) <= Int(standing)
+      }
+    }
+}
+
+fn best_of(book: Logbook, known: [Evidence], database_id: Str, day: Date) -> Cell? {
+  proved require evidence.describes(book, known, backup => backup.day == day)
+  claim is_right(book, database_id, day, result)
+
   copies = known.filter(backup => backup.database_id == database_id)
   best = try copies.min_by(backup => Int(backup.standing))
   has_failure =
