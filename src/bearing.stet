@@ -1,10 +1,11 @@
 // What one backup means for each application that needs its database.
 import time { Date }
 import server/backend { User }
+import ./brief
 import ./evidence
-import ./records { Application }
+import ./records { Application, Backup }
 import ./recovery
-import ./state { State }
+import ./state { Logbook, State }
 
 pub type Part =
   | relied_on  // The recovery day rests on it, or on it and another good copy.
@@ -13,26 +14,49 @@ pub type Part =
 
 pub data Bearing { key application_id: Text, application: Text, recovery_day: Date?, part: Part }
 
-export query of(user: User, db: State, backup_id: Text) -> List<Bearing> {
-  book = db.logbook(user)
-  backup = book.backup(backup_id)
-  is_proven = evidence.standing_of(book, backup_id, backup) is :proven
-  var found = List<Bearing>()
-  for row in book.applications.all_by(it => it.name) {
-    Application { name, needs, .. } = row.value()
-    if not needs.has(backup.database_id) { continue }
-    known = evidence.for_databases(book, needs)
-    recovery_day = recovery.recovery_day(needs, known)
-    part: Part = if is_proven and backup.day == recovery_day {
-      :relied_on
-    } else if recovery.worth_testing(needs, known).any(it => it.id == backup_id) {
-      :could_improve
-    } else {
-      :no_part
-    }
+spec fn Bearing.is_right(self, book: Logbook, backup_id: Text) -> Bool {
+  book.applications.row(@application_id) is some(application)
+    and brief.is_recovery_day(book, application.needs, @recovery_day)
+    and (@part is :relied_on)
+      == brief.is_to_restore(book, application.needs, @recovery_day, backup_id)
+    and (@part is :could_improve) == brief.could_improve(book, application.needs, backup_id)
+}
 
-    found.push(Bearing { application_id: row.key(), application: name, recovery_day, part })
+export query of(user: User, db: State, backup_id: Text) -> List<Bearing> {
+  claim if succeeds {
+    every bearing in result { bearing.is_right(db.logbook(user), backup_id) }
   }
 
-  found
+  book = db.logbook(user)
+  backup = book.backup(backup_id)
+  all = book.applications.all_by(it => it.name).to_list()
+  needing = all.filter(((_, application)) => application.needs.has(backup.database_id))
+  needing.map(((id, application)) => Bearing(book, id, application, backup_id, backup))
+}
+
+fn Bearing.new(
+  book: Logbook,
+  application_id: Str,
+  application: Application,
+  backup_id: Str,
+  backup: Backup,
+) -> Bearing {
+  proved require book.applications.row(application_id) == application
+  proved require book.backups.row(backup_id) == backup and application.needs.has(backup.database_id)
+  claim result.is_right(book, backup_id)
+
+  Application { name, needs, .. } = application
+  known = evidence.for_databases(book, needs)
+  proof evidence.stands_for_log(book, needs, known)
+  recovery_day = recovery.recovery_day(needs, known)
+  is_proven = evidence.standing_of(book, backup_id, backup) is :proven
+  part: Part = if is_proven and backup.day == recovery_day {
+    :relied_on
+  } else if recovery.worth_testing(needs, known).any(it => it.id == backup_id) {
+    :could_improve
+  } else {
+    :no_part
+  }
+
+  Bearing { application_id, application: name, recovery_day, part }
 }

@@ -2,6 +2,7 @@
 import calls { Edit, Seen }
 import time { Date }
 import server/backend { Tx, User }
+import ./brief
 import ./evidence
 import ./records { Backup, Correction, Reason, Report, Retraction, Trial }
 import ./signatures { Signature, SignedReason }
@@ -21,13 +22,24 @@ pub data ShownTrial {
 
 // Gives every trial on a backup's record, the latest first.
 export query history(user: User, db: State, backup_id: Text) -> List<ShownTrial> {
+  // A failure stays visible, whatever has happened since.
+  claim every id: Text {
+    if succeeds
+        and db.logbook(user).trials.row(id) is some(trial)
+        and db.logbook(user).backups.row(backup_id) is some(backup)
+        and brief.is_on_record(db.logbook(user), backup_id, backup, trial) {
+      any shown in result {
+        shown.id == id and shown.report == trial.report and shown.corrections == trial.corrections
+      }
+    }
+  }
+
   book = db.logbook(user)
   backup = book.backup(backup_id)
   weighed = evidence.trials_to_weigh(book, backup_id, backup)
   latest = standing.latest(weighed.map(((_, trial)) => copy trial)).map(at => copy weighed[at].0)
-  var shown = List<ShownTrial>()
-  for (id, trial) in evidence.trials_on_record(book, backup_id, backup) {
-    shown.push(ShownTrial {
+  shown = evidence.trials_on_record(book, backup_id, backup).map(((id, trial)) => {
+    ShownTrial {
       id,
       report: trial.report,
       recorded: Signature(db, trial.recorded),
@@ -36,8 +48,8 @@ export query history(user: User, db: State, backup_id: Text) -> List<ShownTrial>
       is_latest: id == latest,
       is_inherited: trial.backup_id != backup_id,
       may_change: state.trial_refusal(user, trial) is none,
-    })
-  }
+    }
+  })
 
   shown.sorted_by(trial => trial.report.tried_on).reversed()
 }
