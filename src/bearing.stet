@@ -4,7 +4,7 @@ import server/backend { User }
 import ./brief
 import ./evidence
 import ./records { Application, Backup }
-import ./recovery
+import ./recovery { Evidence }
 import ./state { Logbook, State }
 
 pub type Part =
@@ -31,7 +31,11 @@ export query of(user: User, db: State, backup_id: Text) -> List<Bearing> {
   backup = book.backup(backup_id)
   all = book.applications.all_by(it => it.name).to_list()
   needing = all.filter(((_, application)) => application.needs.has(backup.database_id))
-  needing.map(((id, application)) => Bearing(book, id, application, backup_id, backup))
+  known = evidence.for_applications(book, needing)
+  List.filled_by(
+    needing.size,
+    i => Bearing(book, needing[i].0, needing[i].1, backup_id, backup, known[i]),
+  )
 }
 
 fn Bearing.new(
@@ -40,13 +44,14 @@ fn Bearing.new(
   application: Application,
   backup_id: Str,
   backup: Backup,
+  known: [Evidence],
 ) -> Bearing {
   proved require book.applications.row(application_id) == application
   proved require book.backups.row(backup_id) == backup and application.needs.has(backup.database_id)
+  proved require evidence.describes(book, known, it => application.needs.has(it.database_id))
   claim result.is_right(book, backup_id)
 
   Application { name, needs, .. } = application
-  known = evidence.for_databases(book, needs)
   proof evidence.stands_for_log(book, needs, known)
   recovery_day = recovery.recovery_day(needs, known)
   is_proven = evidence.standing_of(book, backup_id, backup) is :proven

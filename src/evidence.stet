@@ -1,7 +1,7 @@
 // Reads the logbook into the plain values that recovery.stet works on.
 import time { Date }
 import ./brief
-import ./records { Backup, Trial }
+import ./records { Application, Backup, Trial }
 import ./recovery { Evidence }
 import ./standing { Standing }
 import ./state { Logbook }
@@ -53,6 +53,24 @@ pub fn for_databases(book: Logbook, database_ids: [Text]) -> List<Evidence> {
   claim describes(book, result, backup => database_ids.has(backup.database_id))
 
   database_ids.flat_map(id => for_database(book, id))
+}
+
+// Gives each application's evidence. A database that several of them need is only read once.
+pub fn for_applications(
+  book: Logbook,
+  applications: [(Text, Application)],
+) -> List<List<Evidence>> {
+  claim result.size == applications.size and every i, (_, application) in applications {
+    describes(book, result[i], backup => application.needs.has(backup.database_id))
+  }
+
+  needed = book.named(applications.flat_map(((_, it)) => copy it.needs)).map(((id, _)) => copy id)
+  prove every (_, application) in applications {
+    every id in application.needs { needed.has(id) }
+  }
+
+  known = for_databases(book, needed)
+  applications.map(((_, application)) => known.filter(it => application.needs.has(it.database_id)))
 }
 
 fn for_database(book: Logbook, database_id: Str) -> List<Evidence> {

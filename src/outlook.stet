@@ -85,7 +85,8 @@ export query of(user: User, db: State, application_id: Text) -> Outlook {
   }
 
   book = db.logbook(user)
-  Outlook(db, book, book.application(application_id))
+  application = book.application(application_id)
+  Outlook(db, book, application, evidence.for_databases(book, application.needs))
 }
 
 // Gives them in the order of their names.
@@ -106,15 +107,19 @@ export query all(user: User, db: State) -> List<Named> {
 
   book = db.logbook(user)
   by_name = book.applications.all_by(it => it.name).to_list()
-  by_name.map(((id, application)) => Named { id, outlook: Outlook(db, book, application) })
+  known = evidence.for_applications(book, by_name)
+  List.filled_by(by_name.size, i => Named {
+    id: by_name[i].0,
+    outlook: Outlook(db, book, by_name[i].1, known[i]),
+  })
 }
 
-fn Outlook.new(db: State, book: Logbook, application: Application) -> Outlook {
+fn Outlook.new(db: State, book: Logbook, application: Application, known: [Evidence]) -> Outlook {
+  proved require evidence.describes(book, known, it => application.needs.has(it.database_id))
   claim succeeds
   claim if succeeds { result.is_right(book, application) }
 
   needs = application.needs
-  known = evidence.for_databases(book, needs)
   proof evidence.stands_for_log(book, needs, known)
   recovery_day = recovery.recovery_day(needs, known)
   proven = known.filter(backup => backup.day == recovery_day and backup.standing is :proven)
