@@ -1,0 +1,282 @@
+// Three people use the real server for a few days, and it's compared with a plain model of
+// NOTES.md. Unlike model.tests, the steps come in any order, some are refused, and the
+// applications' needs, the time zone and the day all change on the way.
+import calls { Edit, Seen }
+import random
+import server/scenarios { TestClient, wait }
+import ./applications { Details }
+import ./backups
+import ./calendar
+import ./databases
+import ./day_log { Verdict }
+import ./main { play }
+import ./outlook { Copies }
+import ./records { Outcome, Report }
+import ./standing { Standing }
+import ./team { Team, add_application, add_backup, add_trial, february }
+import ./trials
+
+// ## The model
+
+// A day is a day of February, and a person is a position in `people`.
+data Kept { id: Text, database: Text, day: Int, place: Text, by: Int, is_retired: Bool = false }
+
+data Tried {
+  id: Text,
+  of: Kept,
+  by: Int,
+  outcome: Outcome,
+  day: Int,
+  has_failed: Bool,
+  is_withdrawn: Bool = false,
+}
+
+data Model {
+  needs: Map<Text, List<Text>>,  // by the application's id
+  backups: List<Kept> = [],
+  trials: List<Tried> = [],
+  utc_hour: Int = 29 * 24 + 9,
+  zone_hours: Int = 0,
+}
+
+const lead = 0
+
+fn Model.today(self) -> Int { (@utc_hour + @zone_hours) / 24 }
+
+fn is_same(a: Kept, b: Kept) -> Bool {
+  (a.database, a.day, a.place) == (b.database, b.day, b.place)
+}
+
+fn Model.on_record(self, backup: Kept) -> List<Tried> {
+  @trials.filter(it => {
+    it.of.id == backup.id or (not backup.is_retired and is_same(it.of, backup) and it.has_failed)
+  })
+}
+
+fn Model.standing(self, backup: Kept) -> Standing {
+  if backup.is_retired { return :retired }
+  counted = @on_record(backup).filter(it => {
+    not it.is_withdrawn and (it.of.id == backup.id or it.outcome is :failed)
+  })
+
+  latest = counted.sorted_by(it => it.day).last() else return :untested
+  if latest.outcome is :worked { :proven } else { :failed }
+}
+
+fn Model.find(self, database: Str, day: Int, standing: Standing) -> List<Kept> {
+  @backups.filter(it => it.database == database and it.day == day and @standing(it) == standing)
+}
+
+fn Model.verdict(self, needs: [Text], day: Int) -> Verdict {
+  var left: List<Text> = copy needs
+  for (standing, verdict) in [
+    (Standing.proven, Verdict.proven),
+    (:untested, :untested),
+    (:failed, :failed),
+  ] {
+    left.retain(id => @find(id, day, standing).is_empty())
+    if left.is_empty() { return verdict }
+  }
+
+  :incomplete
+}
+
+// ## The steps
+
+type Step = record | try_out | correct | withdraw | retire | change_needs | move_zone | wait
+
+table Step.weight(self) -> Int {
+  :record             => 8
+  :try_out            => 9
+  :correct or :retire => 3
+  _                   => 1
+}
+
+const zones: List<(Text, Int)> = [
+  ("UTC", 0), ("Pacific/Kiritimati", 14), ("Pacific/Pago_Pago", -11),
+]
+
+fn report_of(outcome: Outcome, day: Int) -> Report {
+  Report { outcome, tried_on: february(day), notes: "" }
+}
+
+fn Model.take_step(edit self, team: Team, edit rng: random.Rng) {
+  steps = Step.all.flat_map(step => List.filled(step.weight(), step))
+  (step, by) = (steps[rng.below(steps.size)], rng.below(3))
+  person = copy [team.lena, team.ann, team.bo][by]
+  databases: List<Text> = [team.holes, team.assays, team.surveys]
+  outcome: Outcome = if rng.below(3) == 0 { :failed } else { :worked }
+  day = @today() + 1 - rng.below(5)
+  match step {
+    :record => {
+      place = if rng.below(4) == 0 { "Tape" } else { "NAS" }
+      @record(person, Kept { id: "", database: databases[rng.below(3)], day, place, by })
+    }
+    :try_out | :retire if @backups.is_empty() => {}
+    :try_out => @try_out(person, by, copy @backups[rng.below(@backups.size)], outcome, day)
+    :retire => @retire(person, by, rng.below(@backups.size))
+    :correct | :withdraw if @trials.is_empty() => {}
+    :correct => @correct(person, by, rng.below(@trials.size), outcome, day)
+    :withdraw => @withdraw(person, by, rng.below(@trials.size))
+    :change_needs => {
+      id = copy @needs.keys()[rng.below(@needs.size)]
+      left_out = [rng.below(3), rng.below(4)].filter_map(i => copy databases.get(i))
+      @change_needs(team.lena, id, databases.filter(it => not left_out.has(it)))
+    }
+    :move_zone => @move_zone(team.lena, zones[rng.below(zones.size)])
+    :wait => {
+      wait(5h)
+      @utc_hour += 5
+    }
+  }
+}
+
+fn Model.record(edit self, person: TestClient, backup: Kept) {
+  is_new = not @backups.any(it => is_same(it, backup) and not it.is_retired)
+  is_valid = is_new and backup.day <= @today()
+  id = add_backup(person, backup.database, february(backup.day), backup.place) catch e {
+    expect not is_valid and e.kind is :invalid
+    return
+  }
+
+  expect is_valid
+  @backups.push(Kept { ..backup, id })
+}
+
+fn Model.try_out(edit self, person: TestClient, by: Int, of: Kept, outcome: Outcome, day: Int) {
+  is_valid = not of.is_retired and of.day <= day <= @today()
+  id = add_trial(person, of.id, outcome, february(day)) catch e {
+    expect not is_valid and e.kind is :invalid
+    return
+  }
+
+  expect is_valid
+  @trials.push(Tried { id, of, by, outcome, day, has_failed: outcome is :failed })
+}
+
+fn Model.retire(edit self, person: TestClient, by: Int, at: Int) {
+  backup = copy @backups[at]
+  is_valid = not backup.is_retired and (by == backup.by or by == lead)
+  person.send(Server.backups.retire(backup.id, Seen.of(@standing(backup)), "Gone")) catch e {
+    expect not is_valid and e.kind is :forbidden
+    return
+  }
+
+  expect is_valid
+  @backups[at].is_retired = true
+}
+
+fn Model.correct(edit self, person: TestClient, by: Int, at: Int, outcome: Outcome, day: Int) {
+  trial = copy @trials[at]
+  may_change = by == trial.by and not trial.is_withdrawn
+  is_valid = may_change and trial.of.day <= day <= @today()
+  change = Edit.of(report_of(trial.outcome, trial.day), report_of(outcome, day))
+  _ = person.send(Server.trials.correct(trial.id, change)) catch e {
+    expect not is_valid and e.kind == if may_change { :invalid } else { :forbidden }
+    return
+  }
+
+  expect is_valid
+  @trials[at] = Tried { ..trial, outcome, day, has_failed: trial.has_failed or outcome is :failed }
+}
+
+fn Model.withdraw(edit self, person: TestClient, by: Int, at: Int) {
+  trial = copy @trials[at]
+  is_valid = by == trial.by and not trial.is_withdrawn
+  seen = Seen.of(report_of(trial.outcome, trial.day))
+  person.send(Server.trials.withdraw(trial.id, seen, "Oops")) catch e {
+    expect not is_valid and e.kind is :forbidden
+    return
+  }
+
+  expect is_valid
+  @trials[at].is_withdrawn = true
+}
+
+fn Model.change_needs(edit self, person: TestClient, id: Str, needs: [Text]) {
+  was = person.send(Server.outlook.of(id)).details
+  _ = person.send(Server.applications.update(id, Edit.of(was, Details { ..was, needs })))
+  @needs[id] = needs
+}
+
+fn Model.move_zone(edit self, person: TestClient, zone: (Text, Int)) {
+  today = (@utc_hour + zone.1) / 24
+  is_valid = @backups.all(it => it.day <= today) and @trials.all(it => it.day <= today)
+  person.send(Server.calendar.set_zone(zone.0)) catch e {
+    expect not is_valid and e.kind is :invalid
+    return
+  }
+
+  expect is_valid
+  @zone_hours = zone.1
+}
+
+// ## The comparison
+
+// Gives each backup's id and its number of failures on record.
+fn shown(all: [Copies]) -> List<(Text, Int)> {
+  all.flat_map(copies => copies.backups.map(it => (copy it.id, it.failures))).sorted()
+}
+
+fn Model.expected(self, needs: [Text], day: Int, standing: Standing) -> List<(Text, Int)> {
+  found = needs.flat_map(id => @find(id, day, standing))
+  found.map(it => (copy it.id, @on_record(it).count(trial => trial.has_failed))).sorted()
+}
+
+fn Model.compare(self, reader: TestClient) {
+  expect reader.send(Server.calendar.today()) == february(@today())
+  days = List.filled_by(14, back => @today() - back)
+  (outlooks, strips) = (reader.send(Server.outlook.all()), reader.send(Server.day_log.strips()))
+  expect outlooks.size == @needs.size and strips.size == @needs.size
+  for id, needs in @needs {
+    verdicts = days.map(day => (february(day), @verdict(needs, day)))
+    strip = strips.first_where(it => it.application_id == id) else panic("each has a strip")
+    for rows in [strip.days.reversed(), reader.send(Server.day_log.of(id, none)).days] {
+      expect rows.map(row => (row.day, row.verdict)) == verdicts
+    }
+
+    found = outlooks.first_where(it => it.id == id)?.outlook else panic("each has an outlook")
+    best = days.first_where(day => @verdict(needs, day) is :proven) else 0
+    expect found.recovery_day == if best == 0 { none } else { february(best) }
+    expect shown(found.to_restore) == @expected(needs, best, :proven)
+
+    open_days = days.filter(day => day > best and @verdict(needs, day) is :untested)
+    expect found.chances.map(it => (it.day, shown(it.to_test))) == open_days.map(day => {
+      unproven = needs.filter(database => @find(database, day, :proven).is_empty())
+      (february(day), @expected(unproven, day, :untested))
+    })
+  }
+
+  for summary in reader.send(Server.databases.summaries()) {
+    kept = @backups.filter(it => it.database == summary.id and not it.is_retired)
+    expect summary.latest_backup == kept.map(it => february(it.day)).max()
+    expect summary.latest_proven
+      == kept.filter(it => @standing(it) is :proven).map(it => february(it.day)).max()
+  }
+}
+
+test "the server agrees with a plain model through a long run" (seed: u32) with scenarios {
+  set_time_limit(5m)
+  play(() => {
+    team = Team()
+    var model = Model { needs: Map() }, rng = random.new(seed)
+    model.needs[team.model] = [team.holes, team.assays]
+    others: [List<Text>] = [[team.assays], [team.surveys, team.holes, team.assays]]
+    for i, needs in others {
+      model.needs[add_application(team.lena, "App {i}", needs)] = needs
+    }
+
+    for _ in 0..20 {
+      for _ in 0..10 { model.take_step(team, edit rng) }
+      model.compare(team.bo)
+    }
+
+    for backup in model.backups {
+      history = team.ann.send(Server.trials.history(backup.id))
+      expect history.map(it => (it.id, it.report)).reversed()
+        == model.on_record(backup)
+          .sorted_by(it => it.day)
+          .map(it => (it.id, report_of(it.outcome, it.day)))
+    }
+  })
+}
