@@ -1,5 +1,6 @@
 import test_tabs { open_tab }
 import server/scenarios { TestClient, anonymous, checkpoint }
+import ./account
 import ./account { mailed_code, signed_in }
 import ./main { play }
 import ./people
@@ -56,5 +57,37 @@ test "an admin can disable another, even the first, but not themselves" with sce
     ann.send(Server.people.set_disabled(id_of(ann, "admin"), true))
     expect first.send(Server.people.list()) fails e and e.kind is :signed_out
     expect ann.send(Server.people.set_disabled(ann_id, true)) fails e and e.kind is :forbidden
+  })
+}
+
+test "a lead invites, disables and enables an engineer, and can withdraw an invitation"
+    with scenarios {
+  play(() => {
+    ((lena, _), (_, bo_id)) = (invited("lena", :lead), invited("bo"))
+    lena.send(Server.people.set_disabled(bo_id, true))
+    expect anonymous().send(Server.account.sign_in("bo@example.com", "a-password")) fails _
+    lena.send(Server.people.set_disabled(bo_id, false))
+    expect signed_in("bo").send(Server.account.my_name()) == "bo"
+    expect lena.send(Server.people.set_role(bo_id, :lead)) fails e and e.kind is :forbidden
+
+    since = checkpoint()
+    lena.send(Server.people.invite("cy", "cy@example.com", :engineer))
+    code = mailed_code("cy", since)
+    lena.send(Server.people.withdraw(id_of(lena, "cy")))
+    expect anonymous().send(Server.reset.set_password(code, "a-password")) fails _
+    expect lena.send(Server.people.list()).map(it => it.name).sorted() == ["Admin", "bo", "lena"]
+  })
+}
+
+test "a lead can't take over an invitation to an equal or an admin, or rename an engineer"
+    with scenarios {
+  play(() => {
+    ((lena, _), _, admin) = (invited("lena", :lead), invited("bo"), signed_in("admin"))
+    admin.send(Server.people.invite("cy", "cy@example.com", each(Role.lead, Role.admin)))
+    before = admin.send(Server.people.list())
+    expect lena.send(Server.people.invite("Mal", "cy@example.com", :engineer)) fails _
+    expect lena.send(Server.people.withdraw(id_of(admin, "cy"))) fails e and e.kind is :forbidden
+    expect lena.send(Server.people.invite("Mal", "bo@example.com", :engineer)) fails _
+    expect admin.send(Server.people.list()) == before
   })
 }

@@ -4,6 +4,7 @@ import tasks
 import test_tabs { css }
 import server/scenarios { anonymous, kill, start, wait }
 import ./backups { Batch }
+import ./calendar
 import ./databases
 import ./main { play }
 import ./outlook
@@ -64,6 +65,39 @@ test "a database is either removed or backed up, when both are tried at once" {
     replies = simulate(only: [], () => tasks.map_index(2, i => requests[i].send()))
     expect replies.count(reply => reply.status() < 300) == 1
     expect replies.all(reply => reply.status() < 500)
+  })
+}
+
+test "either the zone moves west or today's backup is recorded, when both are tried at once" {
+  play(() => {
+    team = Team()
+    batch = Batch { day: february(29), database_ids: [team.holes], location: "NAS" }
+    requests = [
+      team.lena.new_call(Server.calendar.set_zone("Pacific/Honolulu")),
+      team.ann.new_call(Server.backups.record(batch)),
+    ]
+    replies = simulate(only: [], () => tasks.map_index(2, i => requests[i].send()))
+    has_moved = team.bo.send(Server.calendar.today()) == february(28)
+    expect replies.map(reply => reply.status() < 300) == [has_moved, not has_moved]
+    expect replies.all(reply => reply.status() < 500)
+    expect team.bo.send(Server.databases.summaries()).all(it => it.latest_backup is none)
+      == has_moved
+  })
+}
+
+test "a backup isn't retired over a failure that's recorded at the same moment" {
+  play(() => {
+    team = Team()
+    backup = add_backup(team.ann, team.assays, february(25))
+    requests = [
+      team.ann.new_call(Server.backups.retire(backup, Seen.of(Standing.untested), "Expired")),
+      team.bo.new_call(Server.trials.record(backup, failure)),
+    ]
+    replies = simulate(only: [], () => tasks.map_index(2, i => requests[i].send()))
+    found = team.lena.send(Server.backups.one(backup)).backup
+    is_retired = replies[0].status() < 300
+    expect (replies[1].status() < 300) != is_retired and replies.all(reply => reply.status() < 500)
+    expect (found.standing, found.failures) == if is_retired { (:retired, 0) } else { (:failed, 1) }
   })
 }
 
