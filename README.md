@@ -12,34 +12,49 @@ Open http://127.0.0.1:8081 and sign in with those. Add the databases, then an ap
 
 ## What's proved
 
-`stet prove` shows these for every mutation, including any that's added later. They take Stet's store on trust.
-- Nobody can change a colleague's trial. No trial is deleted, and a correction keeps what it said before.
-- A new backup isn't retired, a new trial has no corrections and isn't withdrawn, and a retired backup takes no new trials.
-- Only a lead or an admin can set or remove someone else's name.
-- Backups are recorded and retired, and trials recorded and withdrawn, in one's own name. No trial is dated before its backup.
-- No change dates a backup or a trial after today, or moves to a time zone where one would be. Working out today's date from the zone is only tested, and nothing stops the server's clock from being set back.
-- No backup is deleted or rewritten, and only its recorder or a lead can retire it.
-- Only a lead or an admin can change the databases, the applications or the time zone. A database that's needed, or has backups, isn't removed.
+The proofs take Stet's store on trust, and say nothing of a call that panics.
 
-It shows these for every list of trials or backups that the calculation could be given. Reading those lists from the store, and putting the answers on the screen, are only tested.
-- A backup is proven exactly when it isn't retired and its latest trial that hasn't been withdrawn worked.
-- The recovery day is the latest day on which every needed database has a proven backup, and there's none only if no day has that.
-- The backups that are found worth testing are exactly those that could improve it. If all of those from one day work, that day counts. Grouping them by day, and picking from them for "Test next", are only tested.
-- The work lost is the number of days since the recovery day, and an application is within its target exactly when it has a recovery day and can afford that many.
+### How the log may change
+`stet prove` shows these for every mutation, including any that's added later. They're about changes, and not about rows that an earlier release saved.
+- Nobody can change a colleague's trial. No trial is deleted, and a correction keeps what it said before.
+- Backups are recorded and retired, and trials recorded and withdrawn, in one's own name.
+- A new backup isn't retired, a new trial has no corrections and isn't withdrawn, and a retired backup takes no new trials.
+- No change dates a backup or a trial after today, or moves to a time zone where one would be. No trial is dated before its backup. Working out today's date from the zone is only tested, and nothing stops the server's clock from being set back.
+- No backup is deleted or rewritten, and only its recorder or a lead can retire it.
+- Only a lead or an admin can change the databases, the applications or the time zone, or set or remove someone else's name. A database that's needed, or has backups, isn't removed.
+
+### What the server sends
+It shows these for any saved log. src/brief.stet says what each term means. The proofs end at a query's result, so putting that on the screen is only tested.
+- A backup is proven exactly when it isn't retired and its latest trial that hasn't been withdrawn worked. That includes the failures of its retired records, so recording it afresh at the same place sheds none. One day's trials go by their ids. That a later trial gets a later id, and which spellings are the same place, are only tested.
+- The recovery day is the latest day on which every needed database has a proven backup, and there's none only if no day has that. The overview has every application.
+- The backups to restore are exactly the needed databases' proven ones from that day. Each has its own database, day and place, and is marked exactly when it has a failure on record. How many failures is only tested.
+- The suggested backups are exactly those that could improve the recovery day, under their own days, the latest first. A day is only left out if there are 30 later ones. If all of a day's suggestions come to be proven, that day counts.
+- In the day-by-day log and the strips, a day is proven exactly when it counts, and untested exactly when trials of untested backups could make it count. Each tile of the log leads to its database's best backup from that day, and is flagged exactly when one of that day's copies has failed. Which days are shown, and whether any other day is called failed or missing, are only tested.
+- A backup's history has every trial on its record, with what it says and what it said before. Where its screen names an application, it's right about the recovery day, and about whether that rests on the backup or could be improved by it.
+
+The page works out the loss, with code that's proved too. The work lost is the number of days since the recovery day, and an application is within its target exactly when it has a recovery day and can afford that many.
+
+## What's checked at run time
+
+- The store refuses a second database or application of the same name, and a backup that's in the log twice.
+- The rules on how the log may change are also checked on every change. When a release changes the invariants, it checks them on all of the saved rows before it starts.
+- A query panics, and gives no answer, if a database that it needs isn't in the log.
 
 ## What's only tested
 
 - That the mutations accept what they should and save what was sent, and what their refusals say.
 - That visitors and people who have left see nothing, and that engineers don't see email addresses. The whole team shares the log, so its rows have no owners and don't use `Private`. It's one private field, which src/access.stet hands out only for a signed-in user.
-- Every screen, including the day-by-day log and the searches. Generated histories also go through the real server, and are compared with a plain model.
+- Who may invite and disable people, and give roles.
+- Every screen, "Test next", the order of a backup's history and its "Latest" mark, the searches, and each database's latest backups.
+- Two plain models, against the real server. src/model.tests tries generated histories of one application. src/long_run.tests has three people and three applications, and runs 200 steps in which backups are recorded afresh, calls are refused, and the needs, the zone and the day change.
 - People acting at once, screens that are out of date, lost replies and restarts.
-- Five years of nightly backups of twelve databases (test/five_years.py), where the slowest answer took about an eighth of a second. The overview rereads the history after each change, so that grows with the log.
+- Five years of nightly backups of twelve databases (test/five_years.py), where the slowest answer took under a tenth of a second. The overview rereads the history after each change, so that grows with the log.
 
 The gate is `stet prove --thorough`, and then `stet test --thorough --scripts`.
 
 ## Reading the code
 
-Start with src/records.stet and src/rules.stet, which say what's saved and how it may change. src/standing.stet and src/recovery.stet are the calculation. Most other files in src/ export what the screens in site/src/ call.
+Start with src/records.stet and src/rules.stet, which say what's saved and how it may change. src/brief.stet says what the answers should be. src/standing.stet and src/recovery.stet are the calculation, and src/evidence.stet feeds it from the log. Most other files in src/ export what the screens in site/src/ call.
 
 The page uses Stet's look, data tables, dialogs, toasts, tooltips and comboboxes. Databases are picked with checkboxes and not a MultiSelect, since there are few of them and a lead needs to see which were left out. The two-week strips are drawn by hand, as there's no part for charts.
 

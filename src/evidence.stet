@@ -44,6 +44,7 @@ pub proof fn stands_for_log(book: Logbook, needs: [Text], known: [Evidence]) {
     }
   }
 
+  // The second claim rests on the first.
   prove every day: Date {
     recovery.counts(needs, known, day) == brief.counts(book, needs, day)
   }

@@ -1,5 +1,5 @@
-// The proofs begin with a list of backups. This covers the way there and back: it sends generated
-// histories through the real server, and compares what it reports with a plain model of the brief.
+// The proofs begin with the saved rows. This covers the way there too: it sends generated histories
+// through the real server, and compares what it reports with a plain model of the brief.
 import calls { Edit, Seen }
 import time
 import server/scenarios
