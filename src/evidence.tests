@@ -46,6 +46,18 @@ test "a colleague's failure can't be shed by retiring the backup and recording i
   })
 }
 
+test "nor by typing its place with a second space, which the page doesn't show" {
+  play(() => {
+    Team { ann, bo, assays, .. } = Team()
+    first = add_backup(ann, assays, february(25), "Perth NAS")
+    _ = add_trial(bo, first, :failed, february(29))
+    retire(ann, first)
+    second = add_backup(ann, assays, february(25), "Perth  NAS")
+    _ = add_trial(ann, second, :worked, february(28))
+    expect marks(bo, second) == (:failed, 1)
+  })
+}
+
 test "failures are inherited through any number of retirements, and successes never are" {
   play(() => {
     Team { ann, bo, assays, .. } = Team()
