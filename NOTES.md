@@ -46,7 +46,7 @@ Nobody gets an account without an invitation.
 - "Today" is the day in the team's time zone, which is UTC until a lead chooses another.
 - A lead says how many days of work each application can afford to lose. Losing exactly that many is within the target.
 - Changing what an application needs changes its recovery day at once.
-- No two databases have the same name, nor two applications, whatever their capitals.
+- No two databases have the same name, nor two applications. Names and places are the same if they differ only in capitals, or in what a page doesn't show, such as a second space or a soft hyphen.
 - A backup can't be recorded twice: two of one database and day have to be kept in different places, unless the first is retired.
 - When backups of several databases are recorded together and one is refused, none is saved.
 - Retiring a backup and withdrawing a trial each take a reason, and can't be undone. A withdrawn trial doesn't count.

@@ -36,7 +36,7 @@ The page works out the loss, with code that's proved too. The work lost is the n
 
 ## What's checked at run time
 
-- The store refuses a second database or application of the same name, and a backup that's in the log twice.
+- The store refuses a second database or application of the same name, and a backup that's in the log twice, whatever the capitals. Refusing one that differs only in its spacing or in invisible characters is up to the mutations, and is only tested.
 - The rules on how the log may change are also checked on every change. When a release changes the invariants, it checks them on all of the saved rows before it starts.
 - A query panics, and gives no answer, if a database that it needs isn't in the log.
 

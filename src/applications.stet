@@ -1,7 +1,7 @@
 // The applications, and which databases each one needs. A lead keeps the list.
 import calls { Edit, Seen }
 import server/backend { Staff, Tx, User }
-import ./records { Application, Description, Name, Needs, Target }
+import ./records { Application, Description, Name, Needs, Target, reading_of }
 import ./state { Logbook, State }
 
 pub data Details { name: Name, description: Description, needs: Needs, target_days: Target = 7 }
@@ -39,10 +39,10 @@ fn save(edit book: Logbook, id: Str, details: Details) {
 
   if Set.of(needs).size < needs.size { fail calls.invalid("Choose each database only once.") }
 
-  application = Application { name, description, needs, target_days }
-  if book.applications.has_conflict(id, application) {
+  others = book.applications.all().to_list().filter(((other_id, _)) => other_id != id)
+  if others.any(((_, other)) => reading_of(other.name) == reading_of(name)) {
     fail calls.invalid("Another application has that name.", field: "name")
   }
 
-  book.applications.put(id, application)
+  book.applications.put(id, Application { name, description, needs, target_days })
 }

@@ -54,7 +54,7 @@ export mutation record(user: User, edit db: State, edit tx: Tx, batch: Batch) ->
   for i, database_id in database_ids {
     name = book.database(database_id).name
     (id, backup) = (ids[i], Backup { database_id, day, location, recorded })
-    if book.backups.has_conflict(id, backup) {
+    if is_in_log(book, backup) {
       fail calls.invalid("That backup of {name} is already in the log, so nothing was recorded.")
     }
 
@@ -62,6 +62,11 @@ export mutation record(user: User, edit db: State, edit tx: Tx, batch: Batch) ->
   }
 
   ids
+}
+
+fn is_in_log(book: Logbook, backup: Backup) -> Bool {
+  same_day = book.backups.all_with_key(it => it.day, backup.day).values()
+  same_day.any(other => other.retirement is none and other.is_same_as(backup))
 }
 
 // For a backup that no longer exists, or never did. `seen` keeps someone from retiring one that a

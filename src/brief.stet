@@ -1,7 +1,7 @@
 // What the brief and NOTES.md say, in terms of the rows that are saved. None of this runs. The
-// queries are proved to agree with it, so it's written plainly, and uses none of their code.
+// queries are proved to agree with it, so it's written plainly. The only code of theirs that it uses
+// is `reading_of`, which spelling.tests covers.
 import time { Date }
-import unicode
 import ./records { Backup, Trial }
 import ./standing { Standing }
 import ./state { Logbook }
@@ -20,7 +20,12 @@ pub spec fn is_of_earlier_record(book: Logbook, backup: Backup, trial: Trial) ->
     and earlier.retirement is not none
     and earlier.database_id == backup.database_id
     and earlier.day == backup.day
-    and unicode.name_key(earlier.location) == unicode.name_key(backup.location)
+    and is_same_place(earlier.location, backup.location)
+}
+
+spec fn is_same_place(one: Str, other: Str) -> Bool {
+  opaque
+  records.reading_of(one) == records.reading_of(other)
 }
 
 pub spec fn is_on_record(book: Logbook, id: Str, backup: Backup, trial: Trial) -> Bool {

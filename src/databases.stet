@@ -4,7 +4,7 @@ import fields
 import time { Date }
 import server/backend { Staff, Tx, User }
 import ./evidence
-import ./records { Database, Description, Name }
+import ./records { Database, Description, Name, reading_of }
 import ./state { Logbook, State }
 
 pub data Details { name: Name, description: Description }
@@ -77,7 +77,8 @@ export mutation remove(lead: Staff, edit db: State, id: Text, seen: Seen<Details
 
 fn save(edit book: Logbook, id: Str, details: Details) {
   database = Database { name: details.name, description: details.description }
-  if book.databases.has_conflict(id, database) {
+  others = book.databases.all().to_list().filter(((other_id, _)) => other_id != id)
+  if others.any(((_, other)) => reading_of(other.name) == reading_of(database.name)) {
     fail calls.invalid("Another database has that name.", field: "name")
   }
 

@@ -166,7 +166,7 @@ fn inherited_by(book: Logbook, backup: Backup) -> List<(Text, Trial)> {
       }
     }
 
-    if backup.replaces(other) { found.append(book.trials_of(id)) }
+    if backup.retirement is none and backup.is_same_as(other) { found.append(book.trials_of(id)) }
   }
 
   prove every key: Text {

@@ -6,6 +6,16 @@ import server/store
 pub type Name = Text
   where not it.is_blank() and it.char_count() <= 60, "Enter a name of up to 60 characters."
 
+// Names and places are compared by this. It ignores capitals, and whatever a page doesn't show, such
+// as a second space or a soft hyphen.
+//
+// The unique indexes below go by the stricter `name_key`, so that a log that already has two such
+// names still opens. The mutations refuse any more.
+pub fn reading_of(name: Str) -> Text {
+  visible = unicode.split_where(name, unicode.is_default_ignorable).join("")
+  unicode.name_key(unicode.words(visible).join(" "))
+}
+
 pub type Description = Text where it.char_count() <= 300, "Keep this to 300 characters."
 
 pub data Database { name: Name, description: Description }
@@ -56,13 +66,11 @@ pub data Backup {
   retirement: Retraction? = none,
 }
 
-// Returns whether this is the same backup as a retired one, recorded afresh.
-pub fn Backup.replaces(self, earlier: Backup) -> Bool {
-  @retirement is none
-    and earlier.retirement is not none
-    and @database_id == earlier.database_id
-    and @day == earlier.day
-    and unicode.name_key(@location) == unicode.name_key(earlier.location)
+// Returns whether the two are records of one backup.
+pub fn Backup.is_same_as(self, other: Backup) -> Bool {
+  @database_id == other.database_id
+    and @day == other.day
+    and reading_of(@location) == reading_of(other.location)
 }
 
 pub data BackupIndexes {
