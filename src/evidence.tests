@@ -85,6 +85,26 @@ test "a backup of another place, day or database inherits nothing" {
   })
 }
 
+test "whoever restores a backup is told that a copy under another name has failed" with test_tabs {
+  play(() => {
+    Team { ann, bo, holes, assays, model, .. } = Team()
+    _ = add_tested(ann, holes, 25, :worked)
+    first = add_backup(ann, assays, february(25), "NAS")
+    _ = add_trial(bo, first, :failed, february(29))
+    retire(ann, first)
+    second = add_backup(ann, assays, february(25), "The NAS")
+    tab = bo.open_tab("/applications/{model}")
+    expect tab.texts(css(".chance li")) == ["Assays The NAS another copy has a failure on record"]
+
+    _ = add_trial(ann, second, :worked, february(28))
+    tab.reload()
+    expect tab.texts(css(".restore-set li"))
+      == ["Assays The NAS another copy has a failure on record", "Drill holes NAS"]
+    tab.visit("/backups/{second}")
+    expect tab.texts(css(".copy")) == ["NAS Retired 1 failure on record"]
+  })
+}
+
 test "an inherited failure that its author takes back stays on record, and decides nothing" {
   play(() => {
     Team { ann, bo, assays, .. } = Team()
