@@ -1,6 +1,6 @@
 // What the brief and NOTES.md say, in terms of the rows that are saved. None of this runs. The
-// queries are proved to agree with it, so it's written plainly. The only code of theirs that it uses
-// is `reading_of`, which spelling.tests covers.
+// queries are proved to agree with it, so it's written plainly. The only code of theirs that it
+// uses is `reading_of`, which spelling.tests covers.
 import time { Date }
 import ./records { Backup, Trial }
 import ./standing { Standing }

@@ -9,8 +9,9 @@ import ./records { Application }
 import ./recovery { Evidence }
 import ./state { Logbook, State }
 
-// One database's backups from one day. Any one of them will do.
-pub data Copies { key database: Text, backups: List<Listed> }
+// One database's backups from one day. Any one of them will do. `has_failure` is about all of that
+// day's, including those that aren't listed, since two places' names may mean the same place.
+pub data Copies { key database: Text, backups: List<Listed>, has_failure: Bool }
 
 // A day that would count if one trial worked for each of `to_test`.
 pub data Chance { key day: Date, to_test: List<Copies> }
@@ -32,11 +33,15 @@ spec fn lists(all: [Copies], id: Text) -> Bool {
   any copies in all { copies.backups.any(backup => backup.id == id) }
 }
 
-// Whether each backup is shown as the log has it, under its own database's name.
+// Whether each backup is shown as the log has it, under its own database's name, and with a warning
+// exactly if that database's backups from that day have ever failed.
 spec fn are_true(all: [Copies], book: Logbook) -> Bool {
   every copies in all {
     not copies.backups.is_empty() and every backup in copies.backups {
-      backup.is_true(book) and backup.database == copies.database
+      backup.is_true(book)
+        and backup.database == copies.database
+        and book.backups.row(backup.id) is some(saved)
+        and copies.has_failure == brief.has_failure_from(book, saved.database_id, saved.day)
     }
   }
 }
@@ -213,6 +218,7 @@ fn by_database(db: State, book: Logbook, found: [Evidence]) -> List<Copies> {
   all = databases.map(((id, name)) => Copies {
     database: name,
     backups: listed_of(db, book, found, id),
+    has_failure: listed_of(db, book, found, id).any(backup => backup.failures > 0),
   })
 
   prove every it in found { databases.any(database => database.0 == it.database_id) }

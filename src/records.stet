@@ -6,8 +6,8 @@ import server/store
 pub type Name = Text
   where not it.is_blank() and it.char_count() <= 60, "Enter a name of up to 60 characters."
 
-// Names and places are compared by this. It ignores capitals, and whatever a page doesn't show, such
-// as a second space or a soft hyphen.
+// Names and places are compared by this. It ignores capitals, and whatever a page doesn't show,
+// such as a second space or a soft hyphen.
 //
 // The unique indexes below go by the stricter `name_key`, so that a log that already has two such
 // names still opens. The mutations refuse any more.
