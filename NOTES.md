@@ -7,7 +7,7 @@ The brief doesn't settle these. Each has the answer that the app gives today.
 2. **May engineers edit their own trials?** The brief only forbids editing a colleague's. They may correct or withdraw their own, but what it said before stays on show, so nobody can erase their own failure either.
 3. **What if a database has several backups from one day?** One whose latest trial worked is enough, even if another copy failed.
 4. **What about a backup that has been deleted, or was recorded by mistake?** It can be retired. It then proves nothing, and stays in the log with its trials.
-5. **What if a retired backup is recorded again?** With the same database, day and place, it's taken for the same backup. It inherits the failures of its retired records, but not their successes, so it has to work again, on or after the day of the last failure. Under another place's name it's taken for another copy, and inherits nothing. The day's tile then still flags the failure.
+5. **What if a retired backup is recorded again?** With the same database, day and place, it's taken for the same backup. It inherits the failures of its retired records, but not their successes, so it has to work again, on or after the day of the last failure. Under another place's name it's taken for another copy, and inherits nothing. The day's tile, the backups to restore or test, and the backup's own screen then all say that another copy has a failure on record.
 6. **What if a lead moves the time zone west, to where it's still yesterday?** That's refused while the log has a backup or a trial from a day that hasn't begun there. The lead can make the move once it has.
 
 ## Rules that always hold

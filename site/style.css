@@ -16,7 +16,7 @@
 .is-untested { --tone: var(--untested) }
 .is-failed, .ended-failed { --tone: var(--failed) }
 .badge[class*="is-"] { color: var(--tone); background: color-mix(in srgb, var(--tone) 13%, transparent) }
-.past-failures { display: inline-block; margin-inline-start: 0.25rem; white-space: nowrap; color: var(--failed) }
+.past-failures { display: inline-block; margin-inline-start: 0.25rem; color: var(--failed) }
 
 h1 { overflow-wrap: anywhere }
 small.below { display: block; color: var(--muted-foreground); font-weight: normal }

@@ -147,8 +147,7 @@ fn best_of(book: Logbook, known: [Evidence], database_id: Str, day: Date) -> Cel
 
   copies = known.filter(backup => backup.database_id == database_id)
   best = try copies.min_by(backup => Int(backup.standing))
-  has_failure =
-    copies.any(backup => book.trials_of(backup.id).any(((_, trial)) => trial.ever_failed()))
+  has_failure = evidence.has_failure_from(book, database_id, day)
   Cell { backup_id: best.id, standing: best.standing, has_failure }
 }
 

@@ -120,6 +120,15 @@ pub fn failures_of(book: Logbook, id: Str, backup: Backup) -> Int {
   trials_on_record(book, id, backup).count(((_, trial)) => trial.ever_failed())
 }
 
+// This goes by the database and the day alone, so no choice of a place's name can hide a failure.
+pub fn has_failure_from(book: Logbook, database_id: Str, day: Date) -> Bool {
+  claim result == brief.has_failure_from(book, database_id, day)
+
+  book.backups.all_with_key(it => it.day, day).to_list().any(((id, backup)) => {
+    backup.database_id == database_id and book.trials_of(id).any(((_, it)) => it.ever_failed())
+  })
+}
+
 // An inherited failure that has been corrected to a success stays on record, but proves nothing.
 pub fn trials_to_weigh(book: Logbook, id: Str, backup: Backup) -> List<(Text, Trial)> {
   claim book.are_trials(result, trial => brief.bears_on(book, id, backup, trial))

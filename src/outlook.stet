@@ -128,7 +128,12 @@ fn Outlook.new(db: State, book: Logbook, application: Application, known: [Evide
   proof evidence.stands_for_log(book, needs, known)
   recovery_day = recovery.recovery_day(needs, known)
   proven = known.filter(backup => backup.day == recovery_day and backup.standing is :proven)
-  to_restore = by_database(db, book, proven)
+  to_restore: List<Copies> = if recovery_day is some(day) {
+    by_database(db, book, day, proven)
+  } else {
+    []
+  }
+
   prove restores_right(book, needs, recovery_day, to_restore)
 
   (chances, earlier_chances) = chances_among(db, book, needs, recovery.worth_testing(needs, known))
@@ -173,7 +178,7 @@ fn chance_on(db: State, book: Logbook, needs: [Text], suggested: [Evidence], day
   claim succeeds
   claim if succeeds { result.day == day and result.is_right(book, needs) }
 
-  Chance { day, to_test: by_database(db, book, suggested.filter(backup => backup.day == day)) }
+  Chance { day, to_test: by_database(db, book, day, suggested.filter(backup => backup.day == day)) }
 }
 
 // Gives each day once, the latest first.
@@ -206,8 +211,8 @@ fn days_of(found: [Evidence]) -> List<Date> {
   days
 }
 
-fn by_database(db: State, book: Logbook, found: [Evidence]) -> List<Copies> {
-  proved require every it in found { evidence.is_true(book, it) }
+fn by_database(db: State, book: Logbook, day: Date, found: [Evidence]) -> List<Copies> {
+  proved require every it in found { evidence.is_true(book, it) and it.day == day }
   claim succeeds
   claim if succeeds { are_true(result, book) }
   claim every id: Text {
@@ -218,7 +223,7 @@ fn by_database(db: State, book: Logbook, found: [Evidence]) -> List<Copies> {
   all = databases.map(((id, name)) => Copies {
     database: name,
     backups: listed_of(db, book, found, id),
-    has_failure: listed_of(db, book, found, id).any(backup => backup.failures > 0),
+    has_failure: evidence.has_failure_from(book, id, day),
   })
 
   prove every it in found { databases.any(database => database.0 == it.database_id) }

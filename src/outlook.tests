@@ -26,7 +26,8 @@ test "an application shows its recovery day, the work lost, and what could impro
       "Feb 27, 2027 If 2 trials work, 2 days would be lost. Assays NAS or Tape Drill holes NAS",
       "Feb 25, 2027 If 1 trial works, 4 days would be lost. Assays NAS",
     ]
-    expect tab.texts(css(".restore-set li")) == ["Assays NAS", "Drill holes Tape"]
+    expect tab.texts(css(".restore-set li"))
+      == ["Assays NAS", "Drill holes Tape another copy has a failure on record"]
   })
 }
 

@@ -66,6 +66,7 @@ view Facts(found: InFull) {
             <a href="/backups/{other.id}">{other.location}</a>
             " "
             <StandingBadge standing={other.standing}/>
+            <PastFailures standing={other.standing} count={other.failures}/>
           </dd>
         }
       </div>

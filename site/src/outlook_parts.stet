@@ -106,6 +106,10 @@ pub view CopyList(all: List<Copies>) {
             </a>
             <PastFailures standing={backup.standing} count={backup.failures}/>
           }
+          if copies.has_failure and copies.backups.all(backup => backup.failures == 0) {
+            " "
+            <small class="past-failures">"another copy has a failure on record"</small>
+          }
         </span>
       </li>
     }
