@@ -1,5 +1,5 @@
 import test_tabs { css, role }
-import server/scenarios { wait }
+import server/scenarios { move_clock, wait }
 import ./main { play }
 import ./outlook
 import ./team { Team, add_tested, add_trial, february }
@@ -73,5 +73,21 @@ test "nor while that would put a success in the future, where no failure could o
     expect team.lena.send(Server.calendar.set_zone("Pacific/Honolulu")) fails e
       and e.kind is :invalid
     expect team.lena.send(Server.calendar.zone()) == "UTC"
+  })
+}
+
+test "a recovery day that a fast clock left in the future isn't taken for no loss" with test_tabs {
+  play(() => {
+    team = Team()
+    move_clock(48h)
+    for id in [team.holes, team.assays] { _ = add_tested(team.ann, id, 31, :worked) }
+    move_clock(-48h)
+
+    tab = team.bo.open_tab("/")
+    expect tab.texts(css("h1")) == ["1 application needs attention"]
+    expect tab.texts(css(".application dd")) == ["Mar 3, 2027", "Unknown", "3 days"]
+    tab.click("Resource model")
+    expect tab.texts(css(".stats dd"))
+      == ["Mar 3, 2027", "Dated in the future", "Unknown", "It can afford 3 days"]
   })
 }
