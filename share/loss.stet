@@ -16,6 +16,9 @@ pub fn Health.new(recovery_day: Date?, today: Date, target_days: Int) -> Health 
   claim (result is :within_target)
     == (recovery_day is some(proven) and days_lost(proven, today) <= target_days)
 
+  // Nobody is reassured by backups that can't have been made yet.
+  claim if result is :within_target { recovery_day is some(proven) and proven <= today }
+
   day = recovery_day else return :unproven
   if days_lost(day, today) <= target_days { :within_target } else { :over_target }
 }
