@@ -28,7 +28,7 @@ Nobody gets an account without an invitation.
 ### Recovery
 - A day counts for an application only if every database that it needs has a backup from that very day whose latest trial worked.
 - An application's recovery day is the latest day that counts. If none does, the app says so, and shows no figure for the work lost.
-- The work lost is the number of days from the recovery day to today.
+- The work lost is the number of days from the recovery day to today. If a wrong clock has left that day in the future, the loss is unknown, and the application needs attention.
 - An untested backup could improve the recovery day if it's from a later day, its database isn't yet proven for that day, and every other needed database has a proven or untested backup from that day. No other backup is suggested.
 
 ### The log
@@ -39,7 +39,7 @@ Nobody gets an account without an invitation.
 - A new backup isn't retired, and a new trial has no corrections and isn't withdrawn.
 - A retired backup takes no new trials.
 - No backup is deleted, or moved to another day or database.
-- No backup or trial is dated in the future, even after a change of time zone, and no trial is dated before its backup.
+- No backup or trial is given a day that hasn't come by the server's clock, or left in the future by a change of time zone, and no trial is dated before its backup.
 - Every application needs at least one database, and a database can't be removed while it's needed or has backups.
 
 ## Other rules

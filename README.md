@@ -32,7 +32,7 @@ It shows these for any saved log. src/brief.stet says what each term means. The 
 - In the day-by-day log and the strips, a day is proven exactly when it counts, and untested exactly when trials of untested backups could make it count. Each tile of the log leads to its database's best backup from that day, and is flagged exactly when one of that day's copies has failed. Which days are shown, and whether any other day is called failed or missing, are only tested.
 - A backup's history has every trial on its record, with what it says and what it said before. Where its screen names an application, it's right about the recovery day, and about whether that rests on the backup or could be improved by it.
 
-The page works out the loss, with code that's proved too. The work lost is the number of days since the recovery day, and an application is within its target exactly when it has a recovery day and can afford that many.
+The page works out the loss, with code that's proved too. The work lost is the number of days since the recovery day, or unknown if that day is in the future. An application is within its target exactly when it has a recovery day that has come, and can afford that many.
 
 ## What's checked at run time
 

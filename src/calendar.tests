@@ -2,7 +2,7 @@ import test_tabs { css, role }
 import server/scenarios { move_clock, wait }
 import ./main { play }
 import ./outlook
-import ./team { Team, add_tested, add_trial, february }
+import ./team { Team, add_backup, add_tested, add_trial, february }
 
 with scenarios
 
@@ -89,5 +89,19 @@ test "a recovery day that a fast clock left in the future isn't taken for no los
     tab.click("Resource model")
     expect tab.texts(css(".stats dd"))
       == ["Mar 3, 2027", "Dated in the future", "Unknown", "It can afford 3 days"]
+    expect tab.has_text(css(".chances"), "Check the server's clock")
+  })
+}
+
+test "no gain is promised from untested backups that a fast clock left in the future"
+    with test_tabs {
+  play(() => {
+    team = Team()
+    move_clock(48h)
+    for id in [team.holes, team.assays] { _ = add_backup(team.ann, id, february(31)) }
+    move_clock(-48h)
+    expect team.bo.open_tab("/applications/{team.model}").texts(css(".chance p")) == [
+      "That day hasn't come yet. Check the server's clock, and if it's right, retire that day's backups.",
+    ]
   })
 }

@@ -1,10 +1,10 @@
 // One application on the overview.
 import locale
 import time { Date }
-import ../../share/loss { Health, days_lost }
+import ../../share/loss { Health }
 import ../../src/day_log { Day, Verdict }
 import ../../src/outlook { Outlook }
-import ./marks { HealthBadge, StandingIcon, days }
+import ./marks { HealthBadge, StandingIcon, days, work_lost }
 
 pub view ApplicationCard(id: Text, outlook: Outlook, strip: List<Day>, today: Date) {
   live details = outlook.details
@@ -17,11 +17,10 @@ pub view ApplicationCard(id: Text, outlook: Outlook, strip: List<Day>, today: Da
     <dl>
       if outlook.recovery_day is some(day) {
         <div><dt>"Recovers to"</dt><dd>{locale.date(day)}</dd></div>
-        <div><dt>"Would lose"</dt><dd>{days(days_lost(day, today))}</dd></div>
       } else {
         <div><dt>"Recovers to"</dt><dd>"None yet"</dd></div>
-        <div><dt>"Would lose"</dt><dd>"Unknown"</dd></div>
       }
+      <div><dt>"Would lose"</dt><dd>{work_lost(outlook.recovery_day, today)}</dd></div>
       <div><dt>"Can afford"</dt><dd>{days(@details.target_days)}</dd></div>
     </dl>
     <div class="strip">

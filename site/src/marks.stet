@@ -1,6 +1,7 @@
 // How standings and outcomes look. Each has its own icon and word, so that none relies on color.
 import icons { Icon }
-import ../../share/loss { Health }
+import time { Date }
+import ../../share/loss { Health, days_lost }
 import ../../src/records { Outcome }
 import ../../src/standing { Standing }
 
@@ -51,8 +52,15 @@ pub view HealthBadge(health: Health) {
     :over_target => <span class="badge is-untested">
       <Icon name={icons.triangle_alert}/>"Over target"
     </span>
+    :in_future => <span class="badge is-failed">
+      <Icon name={icons.triangle_alert}/>"Dated in the future"
+    </span>
     :unproven => <span class="badge is-failed"><Icon name={icons.shield_x}/>"Not proven"</span>
   }
 }
 
 pub fn days(count: Int) -> Text { count.with_noun("day", "days") }
+
+pub fn work_lost(recovery_day: Date?, today: Date) -> Text {
+  if recovery_day is some(day) and days_lost(day, today) is some(lost) { days(lost) } else { "Unknown" }
+}

@@ -3,7 +3,7 @@ import locale
 import time { Date }
 import ../../share/loss { Health, days_lost }
 import ../../src/outlook { Chance, Copies, Outlook }
-import ./marks { HealthBadge, PastFailures, days }
+import ./marks { HealthBadge, PastFailures, days, work_lost }
 
 pub view Figures(outlook: Outlook, today: Date) {
   live target = outlook.details.target_days
@@ -20,11 +20,7 @@ pub view Figures(outlook: Outlook, today: Date) {
     </div>
     <div>
       <dt>"Work that would be lost"</dt>
-      if outlook.recovery_day is some(day) {
-        <dd>{days(days_lost(day, today))}</dd>
-      } else {
-        <dd>"Unknown"</dd>
-      }
+      <dd>{work_lost(outlook.recovery_day, today)}</dd>
       <dd>"It can afford {days(@target)}"</dd>
     </div>
     if outlook.chances.first() is some(best) {
@@ -43,6 +39,9 @@ fn if_they_work(trials: Int) -> Text {
 
 const chances_at_first = 3
 
+const clock_advice =
+  "That day hasn't come yet. Check the server's clock, and if it's right, retire that day's backups."
+
 pub view Chances(outlook: Outlook, today: Date) {
   var is_expanded = false
   live hidden = if @is_expanded { 0 } else { max(0, outlook.chances.size - chances_at_first) }
@@ -51,8 +50,10 @@ pub view Chances(outlook: Outlook, today: Date) {
     <h2>"Untested backups that could improve it"</h2>
     if outlook.chances.is_empty() {
       <p class="empty">
-        if outlook.recovery_day is some(day) and day >= today {
+        if outlook.recovery_day == today {
           "It's proven up to today, so there's nothing to gain."
+        } else if outlook.recovery_day is some(day) and day > today {
+          {clock_advice}
         } else {
           "None could. It takes a newer set of backups, or another try at one that failed."
         }
@@ -75,7 +76,11 @@ view ChanceCard(chance: Chance, today: Date) {
   <div class="card chance">
     <h3>{locale.date(chance.day)}</h3>
     <p class="muted">
-      "{if_they_work(chance.to_test.size)}, {days(days_lost(chance.day, today))} would be lost."
+      if days_lost(chance.day, today) is some(lost) {
+        "{if_they_work(chance.to_test.size)}, {days(lost)} would be lost."
+      } else {
+        {clock_advice}
+      }
     </p>
     <CopyList all={chance.to_test}/>
   </div>
