@@ -137,3 +137,23 @@ test "a change to a trial is refused if it's out of date, misdated or too late" 
       and e.message == "That trial has been withdrawn."
   })
 }
+
+test "a trial takes 20 corrections, and can then still be withdrawn and recorded again" {
+  play(() => {
+    Team { ann, assays, .. } = Team()
+    backup = add_backup(ann, assays, february(25))
+    id = add_trial(ann, backup, :worked)
+    var report = Report { outcome: :worked, tried_on: february(29), notes: "" }
+    for i in 0..20 {
+      report =
+        ann.send(Server.trials.correct(id, Edit.of(report, Report { ..report, notes: "{i}" })))
+    }
+
+    one_more = Edit.of(report, Report { ..report, outcome: :failed })
+    expect ann.send(Server.trials.correct(id, one_more)) fails e
+      and e.message == "A trial can only be corrected 20 times. Withdraw it, and record a new one."
+    ann.send(Server.trials.withdraw(id, Seen.of(report), "It didn't work after all"))
+    _ = add_trial(ann, backup, :failed)
+    expect ann.send(Server.trials.history(backup)).map(it => it.corrections.size) == [0, 20]
+  })
+}
