@@ -104,6 +104,9 @@ pub data Report { outcome: Outcome, tried_on: Date, notes: Notes }
 // What a trial said until its author corrected it.
 pub data Correction { was: Report, at: Moment }
 
+// Each correction saves all of the earlier ones again, so with no limit they could fill the disk.
+pub const max_corrections = 20
+
 pub data Trial {
   backup_id: Text,
   report: Report,

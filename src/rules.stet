@@ -106,6 +106,14 @@ pub State is saved_state.Stored {
 
     kept_trials = tx.keeps_rule("a trial stays, with all that it has ever said", trials_stay)
     proved require kept_trials
+
+    stays_small = trials.all_new_values(
+      was.trials,
+      trial => trial.corrections.size,
+      count => count <= records.max_corrections,
+    )
+    kept_small = tx.keeps_rule("a trial doesn't grow without limit", stays_small)
+    proved require kept_small
   }
 
   // A start tests these on all of the saved rows too.

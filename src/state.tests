@@ -164,6 +164,20 @@ test "a trial keeps all that it has ever said" {
   expect not keeps_history(corrected(), Trial { ..corrected(), corrections: [] }, Moment.epoch())
 }
 
+test "a trial gets no more than 20 corrections, but an older one with more can be withdrawn" {
+  count = each(19, 20, 30)
+  correction = Correction { was: failure_by("ann").report, at: Moment.epoch() }
+  trial = Trial { ..failure_by("ann"), corrections: List.filled(count, correction) }
+  var before = sample_state()
+  before.book.trials.put("anns", trial)
+
+  once_more = Trial { ..corrected(), corrections: List.filled(count + 1, correction) }
+  expect broken_by("ann", :engineer, before, it => it.book.trials.put("anns", once_more))
+    == if count < 20 { none } else { "a trial doesn't grow without limit" }
+  withdrawn = Trial { ..trial, withdrawal: retraction_by("ann") }
+  expect broken_by("ann", :engineer, before, it => it.book.trials.put("anns", withdrawn)) is none
+}
+
 test "only its recorder or a lead can retire a backup, in their own name" {
   by_ann = Backup { ..backup_by("ann"), retirement: retraction_by("ann") }
   by_bo = Backup { ..backup_by("ann"), retirement: retraction_by("bo") }
