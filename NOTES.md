@@ -49,6 +49,7 @@ Nobody gets an account without an invitation.
 - No two databases have the same name, nor two applications. Names and places are the same if they differ only in capitals, or in what a page doesn't show, such as a second space or a soft hyphen.
 - A backup can't be recorded twice: two of one database and day have to be kept in different places, unless the first is retired.
 - When backups of several databases are recorded together and one is refused, none is saved.
+- A trial can be corrected 20 times. After that its author can still withdraw it, and record another.
 - Retiring a backup and withdrawing a trial each take a reason, and can't be undone. A withdrawn trial doesn't count.
 - An application lists its 30 latest days that untested backups could prove. Earlier ones are marked in its day-by-day log.
 - "Test next" takes two of those days for each application: the latest, and the one that needs the fewest trials. Trials that are closest to proving a day come first, and then those that help more applications.

@@ -16,7 +16,7 @@ The proofs take Stet's store on trust, and say nothing of a call that panics.
 
 ### How the log may change
 `stet prove` shows these for every mutation, including any that's added later. They're about changes, and not about rows that an earlier release saved.
-- Nobody can change a colleague's trial. No trial is deleted, and a correction keeps what it said before.
+- Nobody can change a colleague's trial. No trial is deleted, and a correction keeps what it said before. No change takes a trial past 20 corrections.
 - Backups are recorded and retired, and trials recorded and withdrawn, in one's own name.
 - A new backup isn't retired, a new trial has no corrections and isn't withdrawn, and a retired backup takes no new trials.
 - No change dates a backup or a trial after today, or moves to a time zone where one would be. No trial is dated before its backup. Working out today's date from the zone is only tested, and nothing stops the server's clock from being set back.

@@ -4,7 +4,7 @@ import time { Date }
 import server/backend { Tx, User }
 import ./brief
 import ./evidence
-import ./records { Backup, Correction, Reason, Report, Retraction, Trial }
+import ./records { Backup, Correction, Reason, Report, Retraction, Trial, max_corrections }
 import ./signatures { Signature, SignedReason }
 import ./standing
 import ./state { State }
@@ -84,6 +84,11 @@ export mutation correct(
   var trial = book.trial_to_change(user, id)
   report = change.over(trial.report)
   if report == trial.report { return report }
+  if trial.corrections.size >= max_corrections {
+    fail calls.invalid(
+      "A trial can only be corrected {max_corrections} times. Withdraw it, and record a new one."
+    )
+  }
 
   check_day(report, book.backup(trial.backup_id), book.today(tx.now))
   trial.corrections.push(Correction { was: trial.report, at: tx.now })
