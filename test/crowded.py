@@ -1,8 +1,63 @@
 #!/usr/bin/env python3
-"""Piles rows onto one backup and one day, and checks that the screens still open."""
+"""Piles up rows in each way that an engineer can, and checks that every screen still opens.
+
+Each pile is large enough that work which grows with its square takes too long.
+"""
 from served import call, running, timed
 
-DATABASES, PLACES, TRIALS = 12, 500, 8_000
+DATABASES, PLACES, RECORDS, TRIALS = 12, 500, 2_000, 8_000
+
+
+def record(database_ids, location):
+    return call("backups/record", batch={"day": day, "database_ids": database_ids, "location": location})
+
+
+def fail(backup):
+    call("trials/record", backup_id=backup, report={"outcome": "failed", "tried_on": day, "notes": ""})
+
+
+def retire(backup, standing):
+    call("backups/retire", id=backup, seen=standing, reason="Expired")
+
+
+# Each of these returns a backup from its pile, and how many failures that has on record.
+
+
+def trials_of_one_backup():
+    [backup] = record(ids[:1], "NAS")
+    for _ in range(TRIALS):
+        fail(backup)
+    return backup, TRIALS
+
+
+def records_of_one_backup():
+    for _ in range(RECORDS):
+        [backup] = record(ids[1:2], "NAS")
+        fail(backup)
+        retire(backup, "failed")
+    return record(ids[1:2], "NAS")[0], RECORDS
+
+
+def copies_from_one_day():
+    for place in range(PLACES):
+        kept, gone = record(ids, f"Tape {place}"), record(ids, f"Old tape {place}")
+        fail(kept[0])
+        for backup in gone:
+            retire(backup, "untested")
+    return kept[0], 1
+
+
+def read_everything(backup, failures):
+    assert timed("backups/one", id=backup)["backup"]["failures"] == failures
+    assert len(timed("trials/history", backup_id=backup)) == failures
+    timed("bearing/of", backup_id=backup)
+    timed("outlook/of", application_id=application)
+    timed("day_log/of", application_id=application, until=None)
+    for path in ["outlook/all", "day_log/strips", "databases/summaries", "backups/recent_locations"]:
+        timed(path)
+    timed("backups/list", query={"filter": "standing:failed", "page_size": 1_000})
+    timed("trial_log/list", query={"page_size": 1_000})
+
 
 with running() as today:
     day = str(today)
@@ -10,15 +65,8 @@ with running() as today:
         call("databases/add", details={"name": f"Database {i}", "description": ""})
         for i in range(DATABASES)
     ]
-    call("applications/add", details={"name": "App", "description": "", "needs": ids, "target_days": 7})
-
-    [backup] = call("backups/record", batch={"day": day, "database_ids": ids[:1], "location": "NAS"})
-    for _ in range(TRIALS):
-        call("trials/record", backup_id=backup, report={"outcome": "failed", "tried_on": day, "notes": ""})
-    assert timed("trial_log/list", query={})["total"] == TRIALS
-
-    for place in range(PLACES):
-        backups = call("backups/record", batch={"day": day, "database_ids": ids, "location": f"Tape {place}"})
-        for id in backups if place % 2 else []:
-            call("backups/retire", id=id, seen="untested", reason="Expired")
-    assert len(timed("outlook/all")) == 1
+    details = {"name": "App", "description": "", "needs": ids, "target_days": 7}
+    application = call("applications/add", details=details)
+    for pile in [trials_of_one_backup, records_of_one_backup, copies_from_one_day]:
+        print(pile.__name__)
+        read_everything(*pile())
