@@ -65,8 +65,10 @@ export mutation record(user: User, edit db: State, edit tx: Tx, batch: Batch) ->
 }
 
 fn is_in_log(book: Logbook, backup: Backup) -> Bool {
-  same_day = book.backups.all_with_key(it => it.day, backup.day).values()
-  same_day.any(other => other.retirement is none and other.is_same_as(backup))
+  book.backups
+    .all_with_key(it => it.identity, backup.identity())
+    .values()
+    .any(it => it.retirement is none)
 }
 
 // For a backup that no longer exists, or never did. `seen` keeps someone from retiring one that a

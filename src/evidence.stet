@@ -160,9 +160,9 @@ fn inherited_by(book: Logbook, backup: Backup) -> List<(Text, Trial)> {
     trial => brief.is_of_earlier_record(book, backup, trial) and brief.is_failure(trial),
   )
 
-  retired = book.backups.all_with_key(it => it.retired, backup.day).to_list()
+  same = book.backups.all_with_key(it => it.identity, backup.identity()).to_list()
   var found = List<(Text, Trial)>()
-  for done, (id, other) in retired {
+  for done, (id, other) in same {
     invariant every (key, trial) in found {
       book.trials.row(key) == trial and brief.is_of_earlier_record(book, backup, trial)
     }
@@ -170,17 +170,19 @@ fn inherited_by(book: Logbook, backup: Backup) -> List<(Text, Trial)> {
     invariant every key: Text {
       if book.trials.row(key) is some(trial)
           and brief.is_of_earlier_record(book, backup, trial)
-          and retired[..done].any(row => row.0 == trial.backup_id) {
+          and same[..done].any(row => row.0 == trial.backup_id) {
         found.any(row => row.0 == key)
       }
     }
 
-    if backup.retirement is none and backup.is_same_as(other) { found.append(book.trials_of(id)) }
+    if backup.retirement is none and other.retirement is not none {
+      found.append(book.trials_of(id))
+    }
   }
 
   prove every key: Text {
     if book.trials.row(key) is some(trial) and brief.is_of_earlier_record(book, backup, trial) {
-      retired.any(row => row.0 == trial.backup_id)
+      same.any(row => row.0 == trial.backup_id)
     }
   }
 

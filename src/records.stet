@@ -66,16 +66,15 @@ pub data Backup {
   retirement: Retraction? = none,
 }
 
-// Returns whether the two are records of one backup.
-pub fn Backup.is_same_as(self, other: Backup) -> Bool {
-  @database_id == other.database_id
-    and @day == other.day
-    and reading_of(@location) == reading_of(other.location)
-}
+// Two records with the same identity are of one backup.
+pub type Identity = (Text, Date, Text)
+
+pub fn Backup.identity(self) -> Identity { (@database_id, @day, reading_of(@location)) }
 
 pub data BackupIndexes {
   day: store.Index<Date>,
   database: store.Index<Text>,
+  identity: store.Index<Identity>,
   place: store.Index<(Text, Date, Text)>,
   retired: store.Index<Date>,
 }
@@ -84,6 +83,7 @@ pub BackupIndexes is store.Indexes<Text, Backup> {
   fn add_keys(edit self, _id: Text, backup: Backup) {
     @day.add(backup.day)
     @database.add(backup.database_id)
+    @identity.add(backup.identity())
 
     // A retired backup makes way for a new record of the same one.
     if backup.retirement is none {

@@ -5,7 +5,7 @@ import extra/data_table { Query, ServerPage }
 import server/backend { User }
 import ./account
 import ./evidence
-import ./records { Outcome, Trial }
+import ./records { Backup, Outcome, Trial }
 import ./search
 import ./standing { Standing }
 import ./state { Logbook, State }
@@ -31,10 +31,15 @@ export query list(user: User, db: State, query: Query) -> ServerPage<Entry> {
   book = db.logbook(user)
   (words, outcomes) = (query.search_words(), query.filter_values("outcome"))
   var found = List<Entry>()
+
+  // Working out a standing reads all of its backup's trials, so it's only done once for each.
+  var standings = Map<Text, Standing>()
   for row in book.trials.all().reversed() {
     trial = row.value()
     if not has_outcome(trial, outcomes) { continue }
-    entry = Entry(db, book, row.key(), trial)
+    (id, backup) = (trial.backup_id, book.backup(trial.backup_id))
+    if not standings.has(id) { standings[id] = evidence.standing_of(book, id, backup) }
+    entry = Entry(db, book, row.key(), trial, backup, standings[id])
     text = "{entry.database} {entry.engineer} {entry.notes}"
     if search.finds(words, text, entry.backup_day) or search.finds(words, text, entry.tried_on) {
       found.push(entry)
@@ -51,14 +56,20 @@ fn has_outcome(trial: Trial, wanted: [Text]) -> Bool {
     or (wanted.has(Outcome.failed.name) and trial.ever_failed())
 }
 
-fn Entry.new(db: State, book: Logbook, id: Str, trial: Trial) -> Entry {
-  backup = book.backup(trial.backup_id)
+fn Entry.new(
+  db: State,
+  book: Logbook,
+  id: Str,
+  trial: Trial,
+  backup: Backup,
+  standing: Standing,
+) -> Entry {
   Entry {
     id,
     backup_id: trial.backup_id,
     database: book.database_name(backup.database_id),
     backup_day: backup.day,
-    standing: evidence.standing_of(book, trial.backup_id, backup),
+    standing,
     outcome: trial.report.outcome,
     tried_on: trial.report.tried_on,
     engineer: account.name_of(db, trial.recorded.user_id),
