@@ -35,3 +35,6 @@ with running() as today:
     assert {it["part"] for it in timed("bearing/of", backup_id=backup)} == {"could_improve"}
     assert timed("backups/list", query={"search": "nas"})["total"] == DAYS * DATABASES
     assert timed("trial_log/list", query={})["total"] == len(range(10, DAYS, 30)) * DATABASES
+
+    commas = " ".join("," * count for count in range(1, 500))
+    assert timed("backups/list", query={"search": commas})["total"] == DAYS * DATABASES
