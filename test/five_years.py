@@ -24,6 +24,18 @@ def fill(today):
     return backups[5]
 
 
+def largest_queries():
+    """Makes each part of a table's query as large as a request allows, and says if every row fits."""
+    yield {"search": " ".join("," * count for count in range(1, 1_900))}, True
+    yield {"search": " ".join(f"word{i}" for i in range(150_000))}, False
+    yield {"search": "é" * 300_000}, False
+    yield {"search": " ".join("," * (90_000 + i) + "x" for i in range(20))}, False
+    for field in ["database", "standing", "outcome"]:
+        yield {"filter": ",".join(f"{field}:{i}" for i in range(100_000))}, field == "outcome"
+    yield {"sort": ",".join(f"field{i}" for i in range(100_000))}, True
+    yield {"page": 2**62, "page_size": 2**62}, True
+
+
 with running() as today:
     backup = fill(today)
 
@@ -36,5 +48,6 @@ with running() as today:
     assert timed("backups/list", query={"search": "nas"})["total"] == DAYS * DATABASES
     assert timed("trial_log/list", query={})["total"] == len(range(10, DAYS, 30)) * DATABASES
 
-    commas = " ".join("," * count for count in range(1, 500))
-    assert timed("backups/list", query={"search": commas})["total"] == DAYS * DATABASES
+    for query, finds_all in largest_queries():
+        assert timed("backups/list", query=query)["total"] == DAYS * DATABASES * finds_all
+        timed("trial_log/list", query=query)
