@@ -55,5 +55,6 @@ Nobody gets an account without an invitation.
 - "Test next" takes two of those days for each application: the latest, and the one that needs the fewest trials. Trials that are closest to proving a day come first, and then those that help more applications.
 - A trial that has ever said it failed is a "failure on record", even once it's corrected or withdrawn.
 - Someone who has been disabled keeps their name on their trials, which still count. Nobody can correct those.
+- A search goes by its first 20 words. A filter is refused if it's over 50 KB, which is more than a thousand databases.
 - The time at which something was recorded is shown in the reader's own time zone.
 - A backup whose latest trial failed isn't suggested, since it isn't untested. It can still be tried again.

@@ -120,6 +120,7 @@ export query one(user: User, db: State, id: Text) -> InFull {
 
 // Gives the latest day's first, unless the query asks for the earliest.
 export query list(user: User, db: State, query: Query) -> ServerPage<Listed> {
+  search.check_size(query)
   book = db.logbook(user)
   var ids = matching_ids(book, query)
   if query.order("-day").is_descending { ids.reverse() }
@@ -132,7 +133,7 @@ export query list(user: User, db: State, query: Query) -> ServerPage<Listed> {
 }
 
 fn matching_ids(book: Logbook, query: Query) -> List<Text> {
-  (words, database_ids) = (query.search_words(), query.filter_values("database"))
+  (words, database_ids) = (search.words_of(query), query.filter_values("database"))
   standings = query.filter_values("standing")
   var ids = List<Text>()
   for row in book.backups.all_by(it => it.day) {

@@ -1,11 +1,39 @@
 // Matching the words of a search against a row of the log.
+import calls
 import text_search
 import time { Date }
+import unicode
 import zone
+import extra/data_table { Query }
 
-// `words` are in lower case, as a table's query gives them.
+const max_words = 20
+const longest_day_word = 20
+
+// This is room to tick over a thousand databases.
+const max_choice_bytes = 50_000
+
+// The time that it takes to read a filter grows with the square of its length.
+pub fn check_size(query: Query) {
+  if query.filter.size + query.sort.size > max_choice_bytes {
+    fail calls.invalid("That's too many filters.")
+  }
+}
+
+// Every word is tried on every row, so there's a limit. Leaving some out can only find more rows.
+pub fn words_of(query: Query) -> List<Text> {
+  var typed = unicode.words(query.search)
+  typed.truncate(max_words)
+  Query { search: typed.join(" ") }.search_words()
+}
+
+// `words` come from `words_of`, so they're in lower case and have no accents.
 pub fn finds(words: [Text], text: Str, day: Date) -> Bool {
-  words.all(word => text_search.contains(text, word) or names_day(word.replace(",", ""), day))
+  if words.is_empty() { return true }
+  folded = text_search.fold(text)
+  words.all(word => {
+    folded.contains(word)
+      or (word.size <= longest_day_word and names_day(word.replace(",", ""), day))
+  })
 }
 
 // People type a day as the page shows it, as in "Feb 27, 2027", or as 2027-02-27.
@@ -20,4 +48,11 @@ test "a day is found as it's shown, and not by a part of its year" {
   expect finds(["assay", "feb", "3,", "2027"], "Assays", day)
   expect finds([each("2027-02", "2027-02-03", "february")], "Assays", day)
   expect not finds(["assay", each("27", "mar", "2027-03")], "Assays", day)
+}
+
+test "a search goes by its first 20 words, whatever the row's capitals and accents" {
+  day = Date.of(2027, 2, 3) else never
+  count = each(19, 20)
+  words = words_of(Query { search: "{"Depot ".repeat(count)}tape" })
+  expect finds(words, "DÉPÔT", day) == (count == 20)
 }

@@ -28,8 +28,9 @@ pub data Entry {
 pub Entry is fields.Fields
 
 export query list(user: User, db: State, query: Query) -> ServerPage<Entry> {
+  search.check_size(query)
   book = db.logbook(user)
-  (words, outcomes) = (query.search_words(), query.filter_values("outcome"))
+  (words, outcomes) = (search.words_of(query), query.filter_values("outcome"))
   var found = List<Entry>()
 
   // Working out a standing reads all of its backup's trials, so it's only done once for each.

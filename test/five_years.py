@@ -25,14 +25,14 @@ def fill(today):
 
 
 def largest_queries():
-    """Makes each part of a table's query as large as a request allows, and says if every row fits."""
+    """Makes each part of a table's query about as large as is allowed, and says if every row fits."""
     yield {"search": " ".join("," * count for count in range(1, 1_900))}, True
     yield {"search": " ".join(f"word{i}" for i in range(150_000))}, False
     yield {"search": "é" * 300_000}, False
     yield {"search": " ".join("," * (90_000 + i) + "x" for i in range(20))}, False
     for field in ["database", "standing", "outcome"]:
-        yield {"filter": ",".join(f"{field}:{i}" for i in range(100_000))}, field == "outcome"
-    yield {"sort": ",".join(f"field{i}" for i in range(100_000))}, True
+        yield {"filter": ",".join(f"{field}:{i}" for i in range(3_600))}, field == "outcome"
+    yield {"sort": ",".join(f"field{i}" for i in range(5_000))}, True
     yield {"page": 2**62, "page_size": 2**62}, True
 
 
@@ -51,3 +51,12 @@ with running() as today:
     for query, finds_all in largest_queries():
         assert timed("backups/list", query=query)["total"] == DAYS * DATABASES * finds_all
         timed("trial_log/list", query=query)
+
+    for query in [{"filter": "database:1," * 100_000}, {"sort": "day," * 100_000}]:
+        for path in ["backups/list", "trial_log/list"]:
+            assert timed(path, status=400, query=query)["message"] == "That's too many filters."
+
+    # A thousand databases can all be ticked.
+    ids = [it["id"] for it in call("databases/list")] + [f"{i:032}" for i in range(1_000)]
+    ticked = ",".join(f"database:{id}" for id in ids)
+    assert timed("backups/list", query={"filter": ticked})["total"] == DAYS * DATABASES

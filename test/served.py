@@ -6,7 +6,7 @@ MAX_SECONDS = 5  # An answer takes well under a second. This leaves room for a b
 connection, cookie = None, ""
 
 
-def call(path, **arguments):
+def call(path, status=200, **arguments):
     global cookie
     headers = {
         "content-type": "application/json",
@@ -17,7 +17,7 @@ def call(path, **arguments):
     connection.request("POST", f"/_calls/{path}", json.dumps(arguments), headers)
     reply = connection.getresponse()
     body = reply.read()
-    assert reply.status == 200, (path, reply.status, body)
+    assert reply.status == status, (path, reply.status, body)
     cookie = (reply.getheader("set-cookie") or cookie).split(";")[0]
     return json.loads(body)
 
