@@ -29,8 +29,8 @@ It shows these for any saved log. src/brief.stet says what each term means. The 
 - The recovery day is the latest day on which every needed database has a proven backup, and there's none only if no day has that. The overview has every application.
 - The backups to restore are exactly the needed databases' proven ones from that day. Each has its own database, day and place, and is marked exactly when it has a failure on record. How many failures is only tested. A database's backups to restore or test are also flagged exactly when any copy from that day has ever failed, even a retired one.
 - The suggested backups are exactly those that could improve the recovery day, under their own days, the latest first. A day is only left out if there are 30 later ones. If all of a day's suggestions come to be proven, that day counts.
-- In the day-by-day log and the strips, a day is proven exactly when it counts, and untested exactly when trials of untested backups could make it count. Each tile of the log leads to its database's best backup from that day, and is flagged exactly when one of that day's copies has failed. Which days are shown, and whether any other day is called failed or missing, are only tested.
-- A backup's history has every trial on its record, with what it says and what it said before. Where its screen names an application, it's right about the recovery day, and about whether that rests on the backup or could be improved by it.
+- In the day-by-day log and the strips, a day is proven exactly when it counts, and untested exactly when trials of untested backups could make it count. Each tile of the log leads to its database's best backup from that day, and is flagged exactly when one of that day's copies has failed. Every application has a strip. Which days and columns are shown, and whether any other day is called failed or missing, are only tested.
+- A backup's history has every trial on its record, with what it says, what it said before and whether it's withdrawn. Its screen has every application that needs its database, and is right about each one's recovery day, and about whether that rests on the backup or could be improved by it.
 
 The page works out the loss, with code that's proved too. The work lost is the number of days since the recovery day, or unknown if that day is in the future. An application is within its target exactly when it has a recovery day that has come, and can afford that many.
 

@@ -23,8 +23,19 @@ spec fn Bearing.is_right(self, book: Logbook, backup_id: Text) -> Bool {
 }
 
 export query of(user: User, db: State, backup_id: Text) -> List<Bearing> {
+  claim succeeds == (db.logbook(user).backups.row(backup_id) is not none)
   claim if succeeds {
     every bearing in result { bearing.is_right(db.logbook(user), backup_id) }
+  }
+
+  // Whoever is about to retire a backup sees every application that could rest on it.
+  claim every id: Text {
+    if succeeds
+        and db.logbook(user).backups.row(backup_id) is some(backup)
+        and db.logbook(user).applications.row(id) is some(application)
+        and application.needs.has(backup.database_id) {
+      result.any(bearing => bearing.application_id == id)
+    }
   }
 
   book = db.logbook(user)
@@ -49,7 +60,7 @@ fn Bearing.new(
   proved require book.applications.row(application_id) == application
   proved require book.backups.row(backup_id) == backup and application.needs.has(backup.database_id)
   proved require evidence.describes(book, known, it => application.needs.has(it.database_id))
-  claim result.is_right(book, backup_id)
+  claim result.application_id == application_id and result.is_right(book, backup_id)
 
   Application { name, needs, .. } = application
   proof evidence.stands_for_log(book, needs, known)

@@ -44,6 +44,7 @@ spec fn is_right(book: Logbook, database_id: Str, day: Date, cell: Cell?) -> Boo
 
 // Gives the latest day first.
 export query of(user: User, db: State, now: Now, application_id: Text, until: Date?) -> DayLog {
+  claim succeeds == (db.logbook(user).applications.row(application_id) is not none)
   claim if succeeds {
     db.logbook(user).applications.row(application_id) is some(application)
       and every row in result.days { row.is_right(db.logbook(user), application.needs) }
@@ -79,6 +80,12 @@ export query strips(user: User, db: State, now: Now) -> List<Strip> {
   claim succeeds and every strip in result {
     db.logbook(user).applications.row(strip.application_id) is some(application)
       and every row in strip.days { row.is_right(db.logbook(user), application.needs) }
+  }
+
+  claim every id: Text {
+    if succeeds and db.logbook(user).applications.row(id) is not none {
+      result.any(strip => strip.application_id == id)
+    }
   }
 
   book = db.logbook(user)

@@ -22,6 +22,8 @@ pub data ShownTrial {
 
 // Gives every trial on a backup's record, the latest first.
 export query history(user: User, db: State, backup_id: Text) -> List<ShownTrial> {
+  claim succeeds == (db.logbook(user).backups.row(backup_id) is not none)
+
   // A failure stays visible, whatever has happened since.
   claim every id: Text {
     if succeeds
@@ -29,7 +31,10 @@ export query history(user: User, db: State, backup_id: Text) -> List<ShownTrial>
         and db.logbook(user).backups.row(backup_id) is some(backup)
         and brief.is_on_record(db.logbook(user), backup_id, backup, trial) {
       any shown in result {
-        shown.id == id and shown.report == trial.report and shown.corrections == trial.corrections
+        shown.id == id
+          and shown.report == trial.report
+          and shown.corrections == trial.corrections
+          and (shown.withdrawal is none) == (trial.withdrawal is none)
       }
     }
   }

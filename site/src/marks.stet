@@ -62,5 +62,9 @@ pub view HealthBadge(health: Health) {
 pub fn days(count: Int) -> Text { count.with_noun("day", "days") }
 
 pub fn work_lost(recovery_day: Date?, today: Date) -> Text {
-  if recovery_day is some(day) and days_lost(day, today) is some(lost) { days(lost) } else { "Unknown" }
+  if recovery_day is some(day) and days_lost(day, today) is some(lost) {
+    days(lost)
+  } else {
+    "Unknown"
+  }
 }

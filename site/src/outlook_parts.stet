@@ -39,8 +39,7 @@ fn if_they_work(trials: Int) -> Text {
 
 const chances_at_first = 3
 
-const clock_advice =
-  "That day hasn't come yet. Check the server's clock, and if it's right, retire that day's backups."
+const clock_advice = "That day hasn't come yet. Check the server's clock, and if it's right, retire that day's backups."
 
 pub view Chances(outlook: Outlook, today: Date) {
   var is_expanded = false
