@@ -1,8 +1,9 @@
 import test_tabs { css, role }
-import server/scenarios { move_clock, wait }
+import server/scenarios { kill, move_clock, start, wait }
+import ./backups
 import ./main { play }
 import ./outlook
-import ./team { Team, add_backup, add_tested, add_trial, february }
+import ./team { Team, add_backup, add_tested, add_trial, february, retire }
 
 with scenarios
 
@@ -103,5 +104,35 @@ test "no gain is promised from untested backups that a fast clock left in the fu
     expect team.bo.open_tab("/applications/{team.model}").texts(css(".chance p")) == [
       "That day hasn't come yet. Check the server's clock, and if it's right, retire that day's backups.",
     ]
+  })
+}
+
+test "of one day's trials the last recorded decides, even if the clock went back between them" {
+  play(() => {
+    team = Team()
+    backup = add_backup(team.ann, team.assays, february(25))
+    move_clock(2h)
+    _ = add_trial(team.ann, backup, :worked)
+    kill()
+    move_clock(-2h)
+    start([])
+    _ = add_trial(team.bo, backup, :failed)
+    expect team.bo.send(Server.backups.one(backup)).backup.standing is :failed
+  })
+}
+
+test "a lead can be rid of a success that a fast clock left in the future, and keep the failure" {
+  play(() => {
+    team = Team()
+    backup = add_backup(team.ann, team.assays, february(25))
+    move_clock(48h)
+    _ = add_trial(team.ann, backup, :worked, february(31))
+    move_clock(-48h)
+    _ = add_trial(team.bo, backup, :failed)
+    expect team.bo.send(Server.backups.one(backup)).backup.failures == 1
+
+    retire(team.lena, backup)
+    afresh = add_backup(team.lena, team.assays, february(25))
+    expect team.bo.send(Server.backups.one(afresh)).backup.standing is :failed
   })
 }

@@ -14,6 +14,7 @@ import ./standing { Standing }
 import ./team { Team, add_backup, add_tested, add_trial, february }
 import ./trials
 import ./account
+import ./people
 
 with scenarios
 
@@ -98,6 +99,24 @@ test "a backup isn't retired over a failure that's recorded at the same moment" 
     is_retired = replies[0].status() < 300
     expect (replies[1].status() < 300) != is_retired and replies.all(reply => reply.status() < 500)
     expect (found.standing, found.failures) == if is_retired { (:retired, 0) } else { (:failed, 1) }
+  })
+}
+
+test "of two admins who disable or demote each other at once, one is left" {
+  play(() => {
+    ((ann, ann_id), (bo, bo_id)) = (invited("ann", :admin), invited("bo", :admin))
+    is_disabling = each(true, false)
+    requests = [(ann, bo_id), (bo, ann_id)].map(((admin, other)) => {
+      if is_disabling {
+        admin.new_call(Server.people.set_disabled(other, true))
+      } else {
+        admin.new_call(Server.people.set_role(other, :lead))
+      }
+    })
+
+    replies = simulate(only: [], () => tasks.map_index(2, i => requests[i].send()))
+    expect replies.count(reply => reply.status() < 300) == 1
+    expect replies.all(reply => reply.status() < 500)
   })
 }
 
