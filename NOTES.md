@@ -3,12 +3,14 @@
 ## Open questions
 The brief doesn't settle these. Each has the answer that the app gives today.
 
-1. **Which trial is the latest?** The one that was run on the latest day, so a success that's written up late can't hide a failure that came after it. Of trials run on the same day, it's the one that was recorded last.
-2. **May engineers edit their own trials?** The brief only forbids editing a colleague's. They may correct or withdraw their own, but what it said before stays on show, so nobody can erase their own failure either.
+1. **Which trial is the latest?** The one that was run on the latest day, so a success that's written up late can't hide a failure from a later day. Of trials run on the same day, it's the one that was recorded last. So a morning's success that's written up next week does overtake that afternoon's failure. Should a trial say its time, or should a failure win unless the success was recorded on the day?
+2. **May engineers edit their own trials?** The brief only forbids editing a colleague's. They may correct or withdraw their own, but what it said before stays on show, so nobody can erase their own failure either. A correction may move an old success to a day after a colleague's failure, even a day after the success was first recorded, and the backup is then proven again. Should that take a new trial? A trial can be corrected 20 times, so that it can't fill the disk. Is that enough?
 3. **What if a database has several backups from one day?** One whose latest trial worked is enough, even if another copy failed.
 4. **What about a backup that has been deleted, or was recorded by mistake?** It can be retired. It then proves nothing, and stays in the log with its trials.
-5. **What if a retired backup is recorded again?** With the same database, day and place, it's taken for the same backup. It inherits the failures of its retired records, but not their successes, so it has to work again, on or after the day of the last failure. Under another place's name it's taken for another copy, and inherits nothing. The day's tile, the backups to restore or test, and the backup's own screen then all say that another copy has a failure on record.
+5. **What if a retired backup is recorded again?** With the same database, day and place, it's taken for the same backup. It inherits the failures of its retired records, but not their successes, so it has to work again, on or after the day of the last failure. Under another place's name it's taken for another copy, and inherits nothing. The day's tile, the backups to restore or test, and the backup's own screen then all show that there's a failure on record, but the day can still count on an earlier success. Should a failure on any retired copy count against all of that day's?
 6. **What if a lead moves the time zone west, to where it's still yesterday?** That's refused while the log has a backup or a trial from a day that hasn't begun there. The lead can make the move once it has.
+7. **What if the server's clock ran fast, and has been put right?** A success that was dated in the future stays the latest trial until that day comes, so a failure that's recorded now is shown but doesn't decide. Its author can correct it, or a lead can retire the backup and record it again. The time zone can't be changed until the log's last day has come. Should a success from the future not count until then?
+8. **May two people have the same name?** Yes. A trial shows only its author's name, so a lead could invite a second "Ann" whose trials look like the first's. Should an invitation be refused if its name is taken?
 
 ## Rules that always hold
 
@@ -35,11 +37,11 @@ Nobody gets an account without an invitation.
 - Nobody can edit or withdraw a colleague's trial, not even an admin.
 - No trial is ever deleted, and a correction keeps what the trial said before. So a failure stays visible after a later success.
 - Retiring a backup and recording it again doesn't shed a failure. That stays on its record, and counts as one of its trials.
-- Nobody records or retires a backup, or records or withdraws a trial, in someone else's name.
+- Nobody records or retires a backup, or records or withdraws a trial, under someone else's account.
 - A new backup isn't retired, and a new trial has no corrections and isn't withdrawn.
 - A retired backup takes no new trials.
 - No backup is deleted, or moved to another day or database.
-- No backup or trial is given a day that hasn't come by the server's clock, or left in the future by a change of time zone, and no trial is dated before its backup.
+- No backup or trial is given a day that hasn't come by the server's clock, or left in the future by a change of time zone. No trial is dated before its backup.
 - Every application needs at least one database, and a database can't be removed while it's needed or has backups.
 
 ## Other rules
@@ -49,7 +51,7 @@ Nobody gets an account without an invitation.
 - No two databases have the same name, nor two applications. Names and places are the same if they differ only in capitals, or in what a page doesn't show, such as a second space or a soft hyphen.
 - A backup can't be recorded twice: two of one database and day have to be kept in different places, unless the first is retired.
 - When backups of several databases are recorded together and one is refused, none is saved.
-- A trial can be corrected 20 times. After that its author can still withdraw it, and record another.
+- Once a trial has had its 20 corrections, its author can still withdraw it, and record another.
 - Retiring a backup and withdrawing a trial each take a reason, and can't be undone. A withdrawn trial doesn't count.
 - An application lists its 30 latest days that untested backups could prove. Earlier ones are marked in its day-by-day log.
 - "Test next" takes two of those days for each application: the latest, and the one that needs the fewest trials. Trials that are closest to proving a day come first, and then those that help more applications.

@@ -17,7 +17,7 @@ The proofs take Stet's store on trust, and say nothing of a call that panics.
 ### How the log may change
 `stet prove` shows these for every mutation, including any that's added later. They're about changes, and not about rows that an earlier release saved.
 - Nobody can change a colleague's trial. No trial is deleted, and a correction keeps what it said before. No change takes a trial past 20 corrections.
-- Backups are recorded and retired, and trials recorded and withdrawn, in one's own name.
+- Backups are recorded and retired, and trials recorded and withdrawn, under one's own account. Two accounts may have the same name.
 - A new backup isn't retired, a new trial has no corrections and isn't withdrawn, and a retired backup takes no new trials.
 - No change dates a backup or a trial after today, or moves to a time zone where one would be. No trial is dated before its backup. Working out today's date from the zone is only tested, and nothing stops the server's clock from being set back.
 - No backup is deleted or rewritten, and only its recorder or a lead can retire it.
@@ -25,7 +25,7 @@ The proofs take Stet's store on trust, and say nothing of a call that panics.
 
 ### What the server sends
 It shows these for any saved log. src/brief.stet says what each term means. The proofs end at a query's result, so putting that on the screen is only tested.
-- A backup is proven exactly when it isn't retired and its latest trial that hasn't been withdrawn worked. That includes the failures of its retired records, so recording it afresh at the same place sheds none. One day's trials go by their ids. That a later trial gets a later id, and which spellings are the same place, are only tested.
+- A backup is proven exactly when it isn't retired and its latest trial that hasn't been withdrawn worked. That includes the failures of its retired records, so recording it afresh at the same place sheds none. The latest goes by the day that each trial gives, which its author may correct, and one day's trials go by their ids. That a later trial gets a later id, and which spellings are the same place, are only tested.
 - The recovery day is the latest day on which every needed database has a proven backup, and there's none only if no day has that. The overview has every application.
 - The backups to restore are exactly the needed databases' proven ones from that day. Each has its own database, day and place, and is marked exactly when it has a failure on record. How many failures is only tested. A database's backups to restore or test are also flagged exactly when any copy from that day has ever failed, even a retired one.
 - The suggested backups are exactly those that could improve the recovery day, under their own days, the latest first. A day is only left out if there are 30 later ones. If all of a day's suggestions come to be proven, that day counts.
@@ -47,8 +47,9 @@ The page works out the loss, with code that's proved too. The work lost is the n
 - Who may invite and disable people, and give roles.
 - Every screen, "Test next", the order of a backup's history and its "Latest" mark, the searches, and each database's latest backups.
 - Two plain models, against the real server. src/model.tests tries generated histories of one application. src/long_run.tests has three people and three applications, and runs 200 steps in which backups are recorded afresh, calls are refused, and the needs, the zone and the day change.
-- People acting at once, screens that are out of date, lost replies and restarts.
+- People acting at once, screens that are out of date, lost replies, restarts and a clock that goes back. The gate tries only about ten orders of each race, so run `stet test --for 2m src/together.tests` after changing one.
 - Five years of nightly backups of twelve databases (test/five_years.py), where the slowest answer took under a tenth of a second. The overview rereads the history after each change, so that grows with the log.
+- The largest searches and filters on that log, and thousands of trials or copies of one backup (test/crowded.py). Nothing limits how many backups or trials someone may record.
 
 The gate is `stet prove --thorough`, and then `stet test --thorough --scripts`.
 
