@@ -52,6 +52,8 @@ export mutation record(user: User, edit db: State, edit tx: Tx, batch: Batch) ->
   ids = database_ids.map(_ => tx.new_id())
   recorded = state.stamp(tx)
   for i, database_id in database_ids {
+    invariant day <= book.today(tx.now)
+
     name = book.database(database_id).name
     (id, backup) = (ids[i], Backup { database_id, day, location, recorded })
     if is_in_log(book, backup) {
