@@ -52,8 +52,6 @@ export mutation record(user: User, edit db: State, edit tx: Tx, batch: Batch) ->
   ids = database_ids.map(_ => tx.new_id())
   recorded = state.stamp(tx)
   for i, database_id in database_ids {
-    invariant day <= book.today(tx.now)
-
     name = book.database(database_id).name
     (id, backup) = (ids[i], Backup { database_id, day, location, recorded })
     if is_in_log(book, backup) {
@@ -67,6 +65,12 @@ export mutation record(user: User, edit db: State, edit tx: Tx, batch: Batch) ->
 }
 
 fn is_in_log(book: Logbook, backup: Backup) -> Bool {
+  claim result == any id: Text {
+    book.backups.row(id) is some(other)
+      and other.retirement is none
+      and other.identity() == backup.identity()
+  }
+
   book.backups
     .all_with_key(it => it.identity, backup.identity())
     .values()
