@@ -39,6 +39,7 @@ Nobody gets an account without an invitation.
 - Retiring a backup and recording it again doesn't shed a failure. That stays on its record, and counts as one of its trials.
 - Nobody records or retires a backup, or records or withdraws a trial, under someone else's account.
 - A new backup isn't retired, and a new trial has no corrections and isn't withdrawn.
+- A trial's day of recording is the team's day when it was first recorded, and never changes.
 - A retired backup takes no new trials.
 - No backup is deleted, or moved to another day or database.
 - No backup or trial is given a day that hasn't come by the server's clock, or left in the future by a change of time zone. No trial is dated before its backup.

@@ -107,13 +107,45 @@ pub data Correction { was: Report, at: Moment }
 // Each correction saves all of the earlier ones again, so with no limit they could fill the disk.
 pub const max_corrections = 20
 
+// `recorded_on` was the team's day when it was first recorded. That's saved, and not worked out
+// from the stamp, since the time zone may change.
 pub data Trial {
   backup_id: Text,
   report: Report,
   recorded: Stamp,
+  recorded_on: Date,
   corrections: List<Correction> = [],  // oldest first
   withdrawal: Retraction? = none,
 }
+
+pub Trial is store.Row {
+  version = 2
+
+  // The zone at the time wasn't saved, so this goes by UTC. A team that's east of there may have
+  // been a day ahead, and it shows if the trial first gave that day.
+  fn upgrade(take old: TrialV1) -> Trial {
+    first_given = old.corrections.first()?.was.tried_on else old.report.tried_on
+    Trial {
+      backup_id: old.backup_id,
+      report: old.report,
+      recorded: old.recorded,
+      recorded_on: max(time.date(old.recorded.at), first_given),
+      corrections: old.corrections,
+      withdrawal: old.withdrawal,
+    }
+  }
+}
+
+// A trial as it was saved before it had a day of recording.
+data TrialV1 {
+  backup_id: Text,
+  report: Report,
+  recorded: Stamp,
+  corrections: List<Correction> = [],
+  withdrawal: Retraction? = none,
+}
+
+pub TrialV1 is store.Row
 
 // This stays true if the failure is corrected or withdrawn.
 pub fn Trial.ever_failed(self) -> Bool {

@@ -67,6 +67,10 @@ pub State is saved_state.Stored {
     kept_author = tx.keeps_rule("a trial is recorded in one's own name", is_author)
     proved require kept_author
 
+    is_today = trials.all_new_values(was.trials, it => it.recorded_on, day => day == today)
+    kept_today = tx.keeps_rule("a trial's day of recording is the team's day", is_today)
+    proved require kept_today
+
     was_run = trials.all_new_values(was.trials, it => it.report.tried_on, day => day <= today)
     kept_was_run = tx.keeps_rule("no trial is dated in the future", was_run)
     proved require kept_was_run
@@ -167,5 +171,6 @@ fn keeps_history(earlier: Trial, later: Trial, now: Moment) -> Bool {
   earlier.withdrawal is none
     and later.backup_id == earlier.backup_id
     and later.recorded == earlier.recorded
+    and later.recorded_on == earlier.recorded_on
     and later.corrections == corrections
 }

@@ -10,6 +10,7 @@ fn trial(outcome: Outcome, day: Int) -> Trial {
     backup_id: "backup",
     report: Report { outcome, tried_on: february(day), notes: "" },
     recorded: by_ann,
+    recorded_on: february(day),
   }
 }
 

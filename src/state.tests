@@ -15,7 +15,7 @@ fn backup_by(user_id: Str, database_id: Str = "assays", offset: Int = -5) -> Bac
 
 fn failure_by(user_id: Str, backup_id: Str = "anns", offset: Int = -2) -> Trial {
   report = Report { outcome: :failed, tried_on: day(offset), notes: "" }
-  Trial { backup_id, report, recorded: by(user_id) }
+  Trial { backup_id, report, recorded: by(user_id), recorded_on: day(0) }
 }
 
 fn sample_state() -> State {
@@ -122,6 +122,19 @@ test "a trial is recorded in one's own name, between its backup's day and today"
   )
   expect not is_allowed("bo", it => it.book.trials.put("new", failure_by("cy")))
   expect not is_allowed("bo", it => it.book.trials.put("new", failure_by("bo", "gone")))
+}
+
+test "a trial's day of recording is the team's day at the time, and stays" {
+  var before = sample_state()
+  before.book.time_zone = "Pacific/Honolulu"  // where it's still December 31
+  offset = each(-2, -1, 0)
+  added = Trial { ..failure_by("bo"), recorded_on: day(offset) }
+  expect broken_by("bo", :admin, before, it => it.book.trials.put("new", added))
+    == if offset == -1 { none } else { "a trial's day of recording is the team's day" }
+
+  redated = Trial { ..failure_by("ann"), recorded_on: day(-1) }
+  expect broken_by("ann", :admin, before, it => it.book.trials.put("anns", redated))
+    == "a trial stays, with all that it has ever said"
 }
 
 test "no trial is deleted" {

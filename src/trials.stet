@@ -72,9 +72,10 @@ export mutation record(
     fail calls.invalid("This backup has been retired, so it takes no more trials.")
   }
 
-  check_day(report, backup, book.today(tx.now))
+  today = book.today(tx.now)
+  check_day(report, backup, today)
   id = tx.new_id()
-  book.trials.insert(id, Trial { backup_id, report, recorded: state.stamp(tx) })
+  book.trials.insert(id, Trial { backup_id, report, recorded: state.stamp(tx), recorded_on: today })
   id
 }
 
