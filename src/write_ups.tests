@@ -1,0 +1,135 @@
+// How the day on which a trial was written up bears on what it can prove.
+import calls { Edit, Seen }
+import test_tabs { css }
+import time { Date }
+import server/scenarios { kill, start, wait }
+import ./backups
+import ./calendar
+import ./main { play }
+import ./outlook
+import ./records { Report }
+import ./standing { Standing }
+import ./team { Team, add_backup, add_tested, add_trial, february, retire }
+import ./trials
+
+with scenarios
+
+fn march(day: Int) -> Date { february(28 + day) }
+
+const success = Report { outcome: :worked, tried_on: march(1), notes: "" }
+
+// Gives the untested backup of Assays on which February 27 depends.
+fn set_up(team: Team) -> Text {
+  _ = add_tested(team.ann, team.holes, 27, :worked)
+  add_backup(team.ann, team.assays, february(27))
+}
+
+fn standing_of(team: Team, backup: Str) -> Standing {
+  team.lena.send(Server.backups.one(backup)).backup.standing
+}
+
+test "a success that's written up late doesn't overtake that day's failure" with test_tabs {
+  play(() => {
+    team = Team()
+    backup = set_up(team)
+    _ = add_trial(team.bo, backup, :failed, march(1))
+    wait(48h)
+    _ = add_trial(team.ann, backup, :worked, march(1))
+    tab = team.ann.open_tab("/backups/{backup}")
+    expect tab.texts(css(".facts dd"))[0] == "Failed"
+    expect tab.texts(css(".history .summary"))
+      == ["Failed Mar 1, 2027, by bo Latest", "Worked Mar 1, 2027, by ann"]
+    expect tab.texts(css(".ended-worked .amendment")) == [
+      "This wasn't written up until Mar 3, 2027, so it counts as earlier than the failure on the day it was run. It takes a new trial to prove this backup.",
+    ]
+    expect team.bo.send(Server.outlook.of(team.model)).recovery_day is none
+
+    tab.click("It worked")
+    tab.type("Day of the trial", "2027-03-02")
+    tab.click("Record trial")
+    expect tab.texts(css(".facts dd"))[0] == "Proven 1 failure on record"
+    expect tab.texts(css(".history .summary")) == [
+      "Worked Mar 2, 2027, by ann Latest",
+      "Failed Mar 1, 2027, by bo",
+      "Worked Mar 1, 2027, by ann",
+    ]
+    expect tab.count(css(".amendment")) == 0
+    expect team.bo.send(Server.outlook.of(team.model)).recovery_day == february(27)
+  })
+}
+
+test "a success that was recorded on its day stays on time, until a later failure overtakes it" {
+  play(() => {
+    team = Team()
+    backup = set_up(team)
+    _ = add_trial(team.bo, backup, :failed, march(1))
+    id = add_trial(team.ann, backup, :worked, march(1))
+    expect standing_of(team, backup) is :proven
+
+    wait(48h)
+    noted = Report { ..success, notes: "Row counts match" }
+    _ = team.ann.send(Server.trials.correct(id, Edit.of(success, noted)))
+    expect standing_of(team, backup) is :proven
+    _ = add_trial(team.bo, backup, :failed, march(1))
+    expect standing_of(team, backup) is :failed
+  })
+}
+
+test "a late success loses to a failure that's as late, and counts once that's withdrawn" {
+  play(() => {
+    team = Team()
+    backup = set_up(team)
+    wait(48h)
+    id = add_trial(team.bo, backup, :failed, march(1))
+    _ = add_trial(team.ann, backup, :worked, march(1))
+    expect standing_of(team, backup) is :failed
+
+    failure = Report { ..success, outcome: :failed }
+    team.bo.send(Server.trials.withdraw(id, Seen.of(failure), "It was Surveys"))
+    listed = team.lena.send(Server.backups.one(backup)).backup
+    expect listed.standing is :proven and listed.failures == 1
+  })
+}
+
+test "a late success loses to an inherited failure" {
+  play(() => {
+    team = Team()
+    backup = set_up(team)
+    _ = add_trial(team.bo, backup, :failed, march(1))
+    wait(48h)
+    retire(team.lena, backup)
+    afresh = add_backup(team.lena, team.assays, february(27))
+    _ = add_trial(team.ann, afresh, :worked, march(1))
+    expect standing_of(team, afresh) is :failed
+  })
+}
+
+test "a change of time zone doesn't change the day on which a trial was recorded" {
+  play(() => {
+    team = Team()
+    backup = set_up(team)
+    wait(14h)  // to 23:00, which is 07:00 on March 2 in Perth
+    _ = add_trial(team.bo, backup, :failed, march(1))
+    _ = add_trial(team.ann, backup, :worked, march(1))
+    wait(34h)
+    team.lena.send(Server.calendar.set_zone("Australia/Perth"))
+    expect standing_of(team, backup) is :proven
+    kill()
+    start([])
+    expect standing_of(team, backup) is :proven
+  })
+}
+
+test "a success is late by the team's day, even if it's still on time in UTC" {
+  play(() => {
+    team = Team()
+    backup = set_up(team)
+    team.lena.send(Server.calendar.set_zone("Australia/Perth"))
+    _ = add_trial(team.bo, backup, :failed, march(1))
+    wait(14h)
+    _ = add_trial(team.ann, backup, :worked, march(1))
+    expect standing_of(team, backup) is :failed
+    team.lena.send(Server.calendar.set_zone("UTC"))
+    expect standing_of(team, backup) is :failed
+  })
+}
