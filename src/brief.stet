@@ -44,14 +44,28 @@ pub spec fn has_say(book: Logbook, id: Str, backup: Backup, trial_id: Text) -> B
     and bears_on(book, id, backup, trial)
 }
 
-// Of one day's trials, the one with the greatest id was recorded last.
+pub spec fn is_late_success(trial: Trial) -> Bool {
+  trial.report.outcome is :worked and trial.report.tried_on < trial.recorded_on
+}
+
+// Of one day's trials, the successes that were written up late count as the earliest. Otherwise
+// they go in the order of recording, which is that of their ids.
+spec fn is_no_later(id: Text, trial: Trial, other_id: Text, other: Trial) -> Bool {
+  if trial.report.tried_on != other.report.tried_on {
+    trial.report.tried_on < other.report.tried_on
+  } else if is_late_success(trial) != is_late_success(other) {
+    is_late_success(trial)
+  } else {
+    id <= other_id
+  }
+}
+
 pub spec fn is_latest(book: Logbook, id: Str, backup: Backup, trial_id: Text) -> Bool {
   has_say(book, id, backup, trial_id) and every other_id: Text {
     if has_say(book, id, backup, other_id)
         and book.trials.row(other_id) is some(other)
         and book.trials.row(trial_id) is some(trial) {
-      other.report.tried_on < trial.report.tried_on
-        or (other.report.tried_on == trial.report.tried_on and other_id <= trial_id)
+      is_no_later(other_id, other, trial_id, trial)
     }
   }
 }
@@ -77,7 +91,8 @@ pub spec fn standing(book: Logbook, id: Str, backup: Backup) -> Standing {
 }
 
 // Nobody is told to rely on a backup that has failed, under this record or an earlier one, unless
-// this record of it has worked since.
+// the log shows that this record of it has worked since. That takes a success from a later day, or
+// one that was recorded after the failure and before their day was over.
 pub proof fn no_failure_is_shed(
   book: Logbook,
   id: Str,
@@ -95,7 +110,10 @@ pub proof fn no_failure_is_shed(
       and success.backup_id == id
       and success.report.outcome is :worked
       and success.withdrawal is none
-      and success.report.tried_on >= failure.report.tried_on
+      and (success.report.tried_on > failure.report.tried_on
+        or (success.report.tried_on == failure.report.tried_on
+          and success_id > failure_id
+          and success.recorded_on <= failure.report.tried_on))
   }
 }
 

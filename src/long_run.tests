@@ -27,6 +27,7 @@ data Tried {
   by: Int,
   outcome: Outcome,
   day: Int,
+  recorded_on: Int,
   has_failed: Bool,
   is_withdrawn: Bool = false,
 }
@@ -53,13 +54,19 @@ fn Model.on_record(self, backup: Kept) -> List<Tried> {
   })
 }
 
+// Gives the earliest first. The trials come in the order that they were recorded.
+fn in_order(trials: [Tried]) -> List<Tried> {
+  late = trials.filter(it => it.outcome is :worked and it.day < it.recorded_on)
+  (late + trials.filter(it => not late.has(it))).sorted_by(it => it.day)
+}
+
 fn Model.standing(self, backup: Kept) -> Standing {
   if backup.is_retired { return :retired }
   counted = @on_record(backup).filter(it => {
     not it.is_withdrawn and (it.of.id == backup.id or it.outcome is :failed)
   })
 
-  latest = counted.sorted_by(it => it.day).last() else return :untested
+  latest = in_order(counted).last() else return :untested
   if latest.outcome is :worked { :proven } else { :failed }
 }
 
@@ -151,7 +158,15 @@ fn Model.try_out(edit self, person: TestClient, by: Int, of: Kept, outcome: Outc
   }
 
   expect is_valid
-  @trials.push(Tried { id, of, by, outcome, day, has_failed: outcome is :failed })
+  @trials.push(Tried {
+    id,
+    of,
+    by,
+    outcome,
+    day,
+    recorded_on: @today(),
+    has_failed: outcome is :failed,
+  })
 }
 
 fn Model.retire(edit self, person: TestClient, by: Int, at: Int) {
@@ -274,9 +289,7 @@ test "the server agrees with a plain model through a long run" (seed: u32) with 
     for backup in model.backups {
       history = team.ann.send(Server.trials.history(backup.id))
       expect history.map(it => (it.id, it.report)).reversed()
-        == model.on_record(backup)
-          .sorted_by(it => it.day)
-          .map(it => (it.id, report_of(it.outcome, it.day)))
+        == in_order(model.on_record(backup)).map(it => (it.id, report_of(it.outcome, it.day)))
     }
   })
 }

@@ -15,7 +15,9 @@ import ./trials
 // There are few days and databases, so that backups and trials often coincide.
 type Few = Int where 0 <= it <= 2
 type Change = no_change | flipped | withdrawn
-data PlannedTrial { outcome: Outcome, is_delayed: Bool, change: Change }
+
+// A trial that wasn't run today is written up late.
+data PlannedTrial { outcome: Outcome, is_today: Bool, change: Change }
 
 // Databases 0 and 1 are the ones that are needed.
 data PlannedBackup { database: Few, day: Few, trials: [PlannedTrial?; 3], is_retired: Bool }
@@ -25,10 +27,15 @@ fn opposite(outcome: Outcome) -> Outcome {
   if outcome is :worked { :failed } else { :worked }
 }
 
+fn outcome_of(trial: PlannedTrial) -> Outcome {
+  if trial.change is :flipped { opposite(trial.outcome) } else { trial.outcome }
+}
+
 fn last_outcome(backup: PlannedBackup) -> Outcome? {
   counted = backup.trials.filter_map(it => it).filter(trial => trial.change is not :withdrawn)
-  last = try counted.sorted_by(trial => trial.is_delayed).last()
-  if last.change is :flipped { opposite(last.outcome) } else { last.outcome }
+  if counted.last_where(trial => trial.is_today) is some(last) { return outcome_of(last) }
+  if counted.is_empty() { return none }
+  if counted.any(trial => outcome_of(trial) is :failed) { :failed } else { :worked }
 }
 
 fn has(kept: [PlannedBackup], database: Int, day: Int, outcome: Outcome?) -> Bool {
@@ -47,7 +54,7 @@ fn enter(team: Team, backup: PlannedBackup, location: Str) {
   database_id = copy [team.holes, team.assays, team.surveys][backup.database]
   id = add_backup(team.ann, database_id, february(20 + backup.day), location)
   for trial in backup.trials.filter_map(it => it) {
-    tried_on = february(if trial.is_delayed { 26 } else { 25 })
+    tried_on = february(if trial.is_today { 29 } else { 25 })
     report = Report { outcome: trial.outcome, tried_on, notes: "" }
     trial_id = team.bo.send(Server.trials.record(id, report))
     flip = Edit.of(report, Report { ..report, outcome: opposite(trial.outcome) })

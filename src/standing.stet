@@ -42,10 +42,13 @@ pub fn Standing.new(backup: Backup, trials: [Trial]) -> Standing {
   }
 
   // Nobody is told to rely on a backup that has failed, unless it has worked again since.
-  claim every failure in trials {
+  claim every i, failure in trials {
+    day = failure.report.tried_on
     if result is :proven and failure.report.outcome is :failed and failure.withdrawal is none {
-      any success in trials {
-        success.report.outcome is :worked and success.report.tried_on >= failure.report.tried_on
+      any j, success in trials {
+        success.report.outcome is :worked
+          and (success.report.tried_on > day
+            or (success.report.tried_on == day and j > i and success.recorded_on <= day))
       }
     }
   }
