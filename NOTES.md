@@ -3,7 +3,6 @@
 ## Open questions
 The brief doesn't settle these. Each has the answer that the app gives today.
 
-1. **Which trial is the latest?** The one that was run on the latest day, so a success that's written up late can't hide a failure from a later day. Of trials run on the same day, it's the one that was recorded last. So a morning's success that's written up next week does overtake that afternoon's failure. Should a trial say its time, or should a failure win unless the success was recorded on the day?
 2. **May engineers edit their own trials?** The brief only forbids editing a colleague's. They may correct or withdraw their own, but what it said before stays on show, so nobody can erase their own failure either. A correction may move an old success to a day after a colleague's failure, even a day after the success was first recorded, and the backup is then proven again. Should that take a new trial? A trial can be corrected 20 times, so that it can't fill the disk. Is that enough?
 3. **What if a database has several backups from one day?** One whose latest trial worked is enough, even if another copy failed.
 4. **What about a backup that has been deleted, or was recorded by mistake?** It can be retired. It then proves nothing, and stays in the log with its trials.
@@ -29,6 +28,9 @@ Nobody gets an account without an invitation.
 
 ### Recovery
 - A day counts for an application only if every database that it needs has a backup from that very day whose latest trial worked.
+- A failure is only overtaken by a success from a later day, or one from its day that was recorded after it and not written up late. A success is *written up late* if the day it was run, as it now reads, is before its day of recording.
+- So the latest trial is one from the latest day. Of that day's, successes that were written up late count as the earliest, and otherwise the order of recording decides. Inherited failures count here too.
+- A change of time zone changes no backup's standing.
 - An application's recovery day is the latest day that counts. If none does, the app says so, and shows no figure for the work lost.
 - The work lost is the number of days from the recovery day to today. If a wrong clock has left that day in the future, the loss is unknown, and the application needs attention.
 - An untested backup could improve the recovery day if it's from a later day, its database isn't yet proven for that day, and every other needed database has a proven or untested backup from that day. No other backup is suggested.
@@ -60,4 +62,5 @@ Nobody gets an account without an invitation.
 - Someone who has been disabled keeps their name on their trials, which still count. Nobody can correct those.
 - A search goes by its first 20 words. A filter is refused if it's over 50 KB, which is more than a thousand databases.
 - The time at which something was recorded is shown in the reader's own time zone.
+- A backup's history is in the same order that decides its latest trial. While a failure decides, each late success from that day says why it lost, and that it takes a new trial to prove the backup. A withdrawn trial or a retired backup doesn't say that.
 - A backup whose latest trial failed isn't suggested, since it isn't untested. It can still be tried again.

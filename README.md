@@ -2,6 +2,8 @@
 
 A geology application draws on several databases, which only agree if they're restored to the same day. Here a lead lists the ones that each application needs, and engineers record backups and trial restores. The app shows each application's latest proven recovery day, the days of work that would be lost, and the untested backups that could improve on that. It's a log: it doesn't make or restore backups itself.
 
+The log doesn't know a trial's hour, so a success that's written up after the day it was run counts as that day's earliest trial. A success that really did follow that day's failure, but was written up late, has to be run again.
+
 [NOTES.md](NOTES.md) has the rules, and the questions that the brief left open.
 
 ## Starting it
@@ -30,12 +32,13 @@ The proofs take Stet's store on trust, and say nothing of a call that panics.
 
 ### What the server sends
 It shows these for any saved log. src/brief.stet says what each term means. The proofs end at a query's result, so putting that on the screen is only tested.
-- A backup is proven exactly when it isn't retired and its latest trial that hasn't been withdrawn worked. That includes the failures of its retired records, so recording it afresh at the same place sheds none. The latest goes by the day that each trial gives, which its author may correct, and one day's trials go by their ids. That a later trial gets a later id, and which spellings are the same place, are only tested.
+- A backup is proven exactly when it isn't retired and its latest trial that hasn't been withdrawn worked. That includes the failures of its retired records, so recording it afresh at the same place sheds none. The latest goes by the day that each trial gives, which its author may correct. Of one day's trials, successes that were written up late come first, and otherwise they go by their ids. That a later trial gets a later id, and which spellings are the same place, are only tested.
+- So a failure is only overtaken by a success from a later day, or one from its day that has a later id and wasn't written up late. No backup's standing depends on the time zone.
 - The recovery day is the latest day on which every needed database has a proven backup, and there's none only if no day has that. The overview has every application.
 - The backups to restore are exactly the needed databases' proven ones from that day. Each has its own database, day and place, and is marked exactly when it has a failure on record. How many failures is only tested. A database's backups to restore or test are also flagged exactly when any copy from that day has ever failed, even a retired one.
 - The suggested backups are exactly those that could improve the recovery day, under their own days, the latest first. A day is only left out if there are 30 later ones. If all of a day's suggestions come to be proven, that day counts.
 - In the day-by-day log and the strips, a day is proven exactly when it counts, and untested exactly when trials of untested backups could make it count. Each tile of the log leads to its database's best backup from that day, and is flagged exactly when one of that day's copies has failed. Every application has a strip. Which days and columns are shown, and whether any other day is called failed or missing, are only tested.
-- A backup's history has every trial on its record, with what it says, what it said before and whether it's withdrawn. Its screen has every application that needs its database, and is right about each one's recovery day, and about whether that rests on the backup or could be improved by it.
+- A backup's history has every trial on its record, with what it says, what it said before, whether it's withdrawn and whether it's the latest. Its screen has every application that needs its database, and is right about each one's recovery day, and about whether that rests on the backup or could be improved by it.
 
 The page works out the loss, with code that's proved too. The work lost is the number of days since the recovery day, or unknown if that day is in the future. An application is within its target exactly when it has a recovery day that has come, and can afford that many.
 
@@ -50,7 +53,7 @@ The page works out the loss, with code that's proved too. The work lost is the n
 - That the mutations accept what they should and save what was sent, and what their refusals say.
 - That visitors and people who have left see nothing, and that engineers don't see email addresses. The whole team shares the log, so its rows have no owners and don't use `Private`. It's one private field, which src/access.stet hands out only for a signed-in user.
 - Who may invite and disable people, and give roles.
-- Every screen, "Test next", the order of a backup's history and its "Latest" mark, the searches, and each database's latest backups.
+- Every screen, "Test next", the order of a backup's history and its note on a late success, the searches, and each database's latest backups.
 - Two plain models, against the real server. src/model.tests tries generated histories of one application. src/long_run.tests has three people and three applications, and runs 200 steps in which backups are recorded afresh, calls are refused, and the needs, the zone and the day change.
 - People acting at once, screens that are out of date, lost replies, restarts and a clock that goes back. The gate tries only about ten orders of each race, so run `stet test --for 2m src/together.tests` after changing one.
 - Five years of nightly backups of twelve databases (test/five_years.py), where the slowest answer took under a tenth of a second. The overview rereads the history after each change, so that grows with the log.

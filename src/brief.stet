@@ -117,6 +117,10 @@ pub proof fn no_failure_is_shed(
   }
 }
 
+pub proof fn zone_changes_no_standing(book: Logbook, time_zone: Text, id: Str, backup: Backup) {
+  claim standing(Logbook { ..book, time_zone }, id, backup) == standing(book, id, backup)
+}
+
 // ## An application
 
 pub spec fn has_backup(book: Logbook, database_id: Str, day: Date, wanted: Standing) -> Bool {

@@ -111,7 +111,19 @@ fn weigh(book: Logbook, id: Str, backup: Backup) -> Evidence {
 pub fn standing_of(book: Logbook, id: Str, backup: Backup) -> Standing {
   claim result == brief.standing(book, id, backup)
 
-  Standing(backup, trials_to_weigh(book, id, backup).map(((_, trial)) => copy trial))
+  weighed = trials_to_weigh(book, id, backup)
+  trials = weighed.map(((_, trial)) => copy trial)
+
+  // The list and the log agree on which trial is the latest.
+  spec found = standing.latest(trials)
+  prove if found is some(at) { brief.is_latest(book, id, backup, weighed[at].0) }
+  prove every trial_id: Text {
+    if brief.is_latest(book, id, backup, trial_id) {
+      found is some(at) and weighed[at].0 == trial_id
+    }
+  }
+
+  Standing(backup, trials)
 }
 
 pub fn failures_of(book: Logbook, id: Str, backup: Backup) -> Int {

@@ -109,7 +109,7 @@ test "a long run of untested days is shown a few at a time" with test_tabs {
   })
 }
 
-test "of one day's trials the last recorded decides, but one from an earlier day doesn't" {
+test "of one day's trials the last recorded decides, unless it's a late success" {
   play(() => {
     team = Team()
     _ = add_tested(team.ann, team.holes, 20, :worked)
@@ -118,6 +118,9 @@ test "of one day's trials the last recorded decides, but one from an earlier day
     _ = add_trial(team.ann, backup, :worked, february(24))
     expect team.bo.send(Server.outlook.of(team.model)).recovery_day is none
     _ = add_trial(team.ann, backup, :worked, february(25))
+    expect team.bo.send(Server.outlook.of(team.model)).recovery_day is none
+    _ = add_trial(team.bo, backup, :failed, february(29))
+    _ = add_trial(team.ann, backup, :worked, february(29))
     expect team.bo.send(Server.outlook.of(team.model)).recovery_day == february(20)
   })
 }

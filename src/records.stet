@@ -152,6 +152,16 @@ pub fn Trial.ever_failed(self) -> Bool {
   @report.outcome is :failed or @corrections.any(correction => correction.was.outcome is :failed)
 }
 
+pub fn Trial.is_late_success(self) -> Bool {
+  @report.outcome is :worked and @report.tried_on < @recorded_on
+}
+
+// Trials are taken to have been run in this order, and those that tie in the order of recording.
+// The log has no hours, so a success that's written up late may have been its day's first trial.
+pub fn Trial.rank(self) -> (Date, Int) {
+  (@report.tried_on, if @is_late_success() { 0 } else { 1 })
+}
+
 pub data TrialIndexes { backup: store.Index<Text> }
 
 pub TrialIndexes is store.Indexes<Text, Trial> {

@@ -4,13 +4,12 @@ import ./records { Backup, Trial }
 // The most useful comes first.
 pub type Standing = proven | untested | failed | retired
 
-// The latest trial is the one that was run on the latest day. Of that day's, it's the last
-// recorded. Withdrawn trials are passed over.
+// The latest trial is the last recorded of those that rank highest. Withdrawn ones are passed over.
 spec fn is_latest(trials: [Trial], at: Int) -> Bool {
   0 <= at < trials.size and trials[at].withdrawal is none and every i, other in trials {
     other.withdrawal is not none
-      or other.report.tried_on < trials[at].report.tried_on
-      or (other.report.tried_on == trials[at].report.tried_on and i <= at)
+      or other.rank() < trials[at].rank()
+      or (other.rank() == trials[at].rank() and i <= at)
   }
 }
 
@@ -25,7 +24,7 @@ pub fn latest(trials: [Trial]) -> Size? {
   var found: Size? = none
   for i, trial in trials {
     if trial.withdrawal is not none { continue }
-    if found is some(at) and trial.report.tried_on < trials[at].report.tried_on { continue }
+    if found is some(at) and trial.rank() < trials[at].rank() { continue }
     found = i
   }
 

@@ -29,6 +29,15 @@ test "of one day's trials, the one that was recorded last decides" {
   expect Standing(backup, [trial(:worked, 5), trial(:failed, 5)]) is :failed
 }
 
+test "of one day's trials, a success that's written up late counts as the earliest" {
+  late = Trial { ..trial(:worked, 5), recorded_on: february(6) }
+  failure = Trial { ..trial(:failed, 5), recorded_on: february(each(5, 6)) }
+  expect Standing(backup, [failure, late]) is :failed
+  expect Standing(backup, [late, failure]) is :failed
+  expect Standing(backup, [trial(:failed, 4), late]) is :proven
+  expect latest([trial(:worked, 5), late]) == 0 and latest([late, late]) == 1
+}
+
 test "a withdrawn trial doesn't count" {
   withdrawn = Trial { ..trial(:worked, 9), withdrawal: oops }
   expect Standing(backup, [withdrawn]) is :untested

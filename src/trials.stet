@@ -9,13 +9,16 @@ import ./signatures { Signature, SignedReason }
 import ./standing
 import ./state { State }
 
+// `is_too_late` marks a success that was written up late, while a failure from its own day decides.
 pub data ShownTrial {
   key id: Text,
   report: Report,
   recorded: Signature,
+  recorded_on: Date,
   corrections: List<Correction>,
   withdrawal: SignedReason?,
   is_latest: Bool,
+  is_too_late: Bool,
   is_inherited: Bool,
   may_change: Bool,
 }
@@ -35,6 +38,7 @@ export query history(user: User, db: State, backup_id: Text) -> List<ShownTrial>
           and shown.report == trial.report
           and shown.corrections == trial.corrections
           and (shown.withdrawal is none) == (trial.withdrawal is none)
+          and shown.is_latest == brief.is_latest(db.logbook(user), backup_id, backup, id)
       }
     }
   }
@@ -42,21 +46,28 @@ export query history(user: User, db: State, backup_id: Text) -> List<ShownTrial>
   book = db.logbook(user)
   backup = book.backup(backup_id)
   weighed = evidence.trials_to_weigh(book, backup_id, backup)
-  latest = standing.latest(weighed.map(((_, trial)) => copy trial)).map(at => copy weighed[at].0)
-  shown = evidence.trials_on_record(book, backup_id, backup).map(((id, trial)) => {
+  latest = standing.latest(weighed.map(((_, trial)) => copy trial)).map(at => copy weighed[at])
+  all = evidence.trials_on_record(book, backup_id, backup)
+  all.sorted_by(((_, trial)) => trial.rank()).reversed().map(((id, trial)) => {
+    could_prove =
+      backup.retirement is none and trial.backup_id == backup_id and trial.withdrawal is none
     ShownTrial {
       id,
       report: trial.report,
       recorded: Signature(db, trial.recorded),
+      recorded_on: trial.recorded_on,
       corrections: trial.corrections,
       withdrawal: trial.withdrawal.map(withdrawal => SignedReason(db, withdrawal)),
-      is_latest: id == latest,
+      is_latest: id == latest?.0,
+      is_too_late: could_prove and latest is some((_, it)) and is_too_late(trial, it.report),
       is_inherited: trial.backup_id != backup_id,
       may_change: state.trial_refusal(user, trial) is none,
     }
   })
+}
 
-  shown.sorted_by(trial => trial.report.tried_on).reversed()
+fn is_too_late(trial: Trial, latest: Report) -> Bool {
+  trial.is_late_success() and latest.outcome is :failed and latest.tried_on == trial.report.tried_on
 }
 
 export mutation record(

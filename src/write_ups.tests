@@ -104,6 +104,25 @@ test "a late success loses to an inherited failure" {
   })
 }
 
+test "a new trial is only asked for beside a late success that would otherwise count" {
+  play(() => {
+    team = Team()
+    backup = set_up(team)
+    _ = add_trial(team.ann, backup, :worked, march(1))
+    _ = add_trial(team.bo, backup, :failed, march(1))
+    wait(48h)
+    _ = add_trial(team.ann, backup, :worked, february(28))
+    late = add_trial(team.ann, backup, :worked, march(1))
+    withdrawn = add_trial(team.ann, backup, :worked, march(1))
+    team.ann.send(Server.trials.withdraw(withdrawn, Seen.of(success), "Entered twice"))
+    history = Server.trials.history(backup)
+    expect team.bo.send(history).filter(it => it.is_too_late).map(it => it.id) == [late]
+
+    retire(team.lena, backup)
+    expect not team.bo.send(history).any(it => it.is_too_late)
+  })
+}
+
 test "a change of time zone doesn't change the day on which a trial was recorded" {
   play(() => {
     team = Team()

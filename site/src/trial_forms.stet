@@ -64,7 +64,7 @@ view ReportFields(edit report: Draft<Report>) {
   </fieldset>
   <Field
     label="Day of the trial"
-    hint="The latest trial decides. Of one day's, that's the last recorded."
+    hint="The latest trial decides. A success that's written up late can't overtake a failure from its own day."
     type="date"
     value={edit @report.tried_on}
     required

@@ -31,6 +31,11 @@ view TrialEntry(trial: ShownTrial) {
       if trial.may_change { <AuthorActions trial={trial}/> }
     </div>
     if not @report.notes.is_blank() { <p class="notes">{@report.notes}</p> }
+    if trial.is_too_late {
+      <p class="amendment">
+        "This wasn't written up until {locale.date(trial.recorded_on)}, so it counts as earlier than the failure on the day it was run. It takes a new trial to prove this backup."
+      </p>
+    }
     if trial.is_inherited {
       <p class="amendment">"From an earlier record of this backup, now retired."</p>
     }
