@@ -17,6 +17,7 @@ with scenarios
 fn march(day: Int) -> Date { february(28 + day) }
 
 const success = Report { outcome: :worked, tried_on: march(1), notes: "" }
+const not_after_march_1 = "This trial was first recorded on 2027-03-01, so it wasn't run after that. If you've tried the restore again, record a new trial."
 
 // Gives the untested backup of Assays on which February 27 depends.
 fn set_up(team: Team) -> Text {
@@ -129,13 +130,17 @@ test "a change of time zone doesn't change the day on which a trial was recorded
     backup = set_up(team)
     wait(14h)  // to 23:00, which is 07:00 on March 2 in Perth
     _ = add_trial(team.bo, backup, :failed, march(1))
-    _ = add_trial(team.ann, backup, :worked, march(1))
+    id = add_trial(team.ann, backup, :worked, march(1))
     wait(34h)
     team.lena.send(Server.calendar.set_zone("Australia/Perth"))
     expect standing_of(team, backup) is :proven
     kill()
     start([])
     expect standing_of(team, backup) is :proven
+
+    moved = Edit.of(success, Report { ..success, tried_on: march(2) })
+    expect team.ann.send(Server.trials.correct(id, moved)) fails e
+      and e.message == not_after_march_1
   })
 }
 
@@ -149,6 +154,34 @@ test "a success is late by the team's day, even if it's still on time in UTC" {
     _ = add_trial(team.ann, backup, :worked, march(1))
     expect standing_of(team, backup) is :failed
     team.lena.send(Server.calendar.set_zone("UTC"))
+    expect standing_of(team, backup) is :failed
+  })
+}
+
+test "a correction can't move a trial past the day on which it was first recorded" with test_tabs {
+  play(() => {
+    team = Team()
+    backup = set_up(team)
+    _ = add_trial(team.ann, backup, :worked, february(28))
+    wait(24h)
+    _ = add_trial(team.bo, backup, :failed, march(2))
+    wait(24h)
+    tab = team.ann.open_tab("/backups/{backup}")
+    tab.click("Correct your trial of Feb 28, 2027")
+    day_field = css("dialog [type=date]")
+    for day in [march(3), march(2)] {
+      tab.type(day_field, "{day}")
+      tab.click("Save correction")
+      expect tab.texts(css("dialog .field-error")) == [not_after_march_1]
+      expect tab.attribute(day_field, "aria-invalid") == "true"
+      expect team.ann.send(Server.trials.history(backup)).all(it => it.corrections.is_empty())
+      expect standing_of(team, backup) is :failed
+    }
+
+    tab.type(day_field, "2027-03-01")
+    tab.click("Save correction")
+    expect tab.texts(css(".history .summary"))
+      == ["Failed Mar 2, 2027, by bo Latest", "Worked Mar 1, 2027, by ann"]
     expect standing_of(team, backup) is :failed
   })
 }
