@@ -184,7 +184,7 @@ fn Model.retire(edit self, person: TestClient, by: Int, at: Int) {
 fn Model.correct(edit self, person: TestClient, by: Int, at: Int, outcome: Outcome, day: Int) {
   trial = copy @trials[at]
   may_change = by == trial.by and not trial.is_withdrawn
-  is_valid = may_change and trial.of.day <= day <= @today()
+  is_valid = may_change and trial.of.day <= day <= min(@today(), trial.recorded_on)
   change = Edit.of(report_of(trial.outcome, trial.day), report_of(outcome, day))
   _ = person.send(Server.trials.correct(trial.id, change)) catch e {
     expect not is_valid and e.kind == if may_change { :invalid } else { :forbidden }

@@ -75,6 +75,15 @@ pub State is saved_state.Stored {
     kept_was_run = tx.keeps_rule("no trial is dated in the future", was_run)
     proved require kept_was_run
 
+    // This isn't an invariant, since an earlier release let a correction break it.
+    ran_first = trials.all_new_values(
+      was.trials,
+      trial => (trial.report.tried_on, trial.recorded_on),
+      ((tried_on, recorded_on)) => tried_on <= recorded_on,
+    )
+    kept_ran_first = tx.keeps_rule("no trial is dated after it was first recorded", ran_first)
+    proved require kept_ran_first
+
     starts_plain = trials.all_changes(was.trials, (_, old_trial, new_trial) => {
       added = new_trial else return true
       old_trial is not none or (added.corrections.is_empty() and added.withdrawal is none)

@@ -177,6 +177,22 @@ test "a trial keeps all that it has ever said" {
   expect not keeps_history(corrected(), Trial { ..corrected(), corrections: [] }, Moment.epoch())
 }
 
+test "no change dates a trial after it was first recorded, but one that's so dated can stay there" {
+  (from, to) = (each(-4, -1), each(-4, -3, -2, -1))
+  trial = Trial { ..failure_by("ann", offset: from), recorded_on: day(-3) }
+  var before = sample_state()
+  before.book.trials.put("anns", trial)
+
+  moved = Trial {
+    ..trial,
+    report: Report { ..trial.report, tried_on: day(to), notes: "Slow" },
+    corrections: [Correction { was: trial.report, at: Moment.epoch() }],
+  }
+
+  expect broken_by("ann", :admin, before, it => it.book.trials.put("anns", moved))
+    == if to <= -3 or to == from { none } else { "no trial is dated after it was first recorded" }
+}
+
 test "a trial gets no more than 20 corrections, but an older one with more can be withdrawn" {
   count = each(19, 20, 30)
   correction = Correction { was: failure_by("ann").report, at: Moment.epoch() }
