@@ -3,7 +3,6 @@
 ## Open questions
 The brief doesn't settle these. Each has the answer that the app gives today.
 
-2. **May engineers edit their own trials?** The brief only forbids editing a colleague's. They may correct or withdraw their own, but what it said before stays on show, so nobody can erase their own failure either. A correction may move an old success to a day after a colleague's failure, even a day after the success was first recorded, and the backup is then proven again. Should that take a new trial? A trial can be corrected 20 times, so that it can't fill the disk. Is that enough?
 3. **What if a database has several backups from one day?** One whose latest trial worked is enough, even if another copy failed.
 4. **What about a backup that has been deleted, or was recorded by mistake?** It can be retired. It then proves nothing, and stays in the log with its trials.
 5. **What if a retired backup is recorded again?** With the same database, day and place, it's taken for the same backup. It inherits the failures of its retired records, but not their successes, so it has to work again, on or after the day of the last failure. Under another place's name it's taken for another copy, and inherits nothing. The day's tile, the backups to restore or test, and the backup's own screen then all show that there's a failure on record, but the day can still count on an earlier success. Should a failure on any retired copy count against all of that day's?
@@ -42,6 +41,7 @@ Nobody gets an account without an invitation.
 - Nobody records or retires a backup, or records or withdraws a trial, under someone else's account.
 - A new backup isn't retired, and a new trial has no corrections and isn't withdrawn.
 - A trial's day of recording is the team's day when it was first recorded, and never changes.
+- No change dates a trial after the day it was first recorded. A correction that leaves the day alone isn't refused for that.
 - A retired backup takes no new trials.
 - No backup is deleted, or moved to another day or database.
 - No backup or trial is given a day that hasn't come by the server's clock, or left in the future by a change of time zone. No trial is dated before its backup.
@@ -54,7 +54,7 @@ Nobody gets an account without an invitation.
 - No two databases have the same name, nor two applications. Names and places are the same if they differ only in capitals, or in what a page doesn't show, such as a second space or a soft hyphen.
 - A backup can't be recorded twice: two of one database and day have to be kept in different places, unless the first is retired.
 - When backups of several databases are recorded together and one is refused, none is saved.
-- Once a trial has had its 20 corrections, its author can still withdraw it, and record another.
+- A trial's author may correct it 20 times, or withdraw it. Once it has had its 20 corrections, they can still withdraw it, and record another.
 - Retiring a backup and withdrawing a trial each take a reason, and can't be undone. A withdrawn trial doesn't count.
 - An application lists its 30 latest days that untested backups could prove. Earlier ones are marked in its day-by-day log.
 - "Test next" takes two of those days for each application: the latest, and the one that needs the fewest trials. Trials that are closest to proving a day come first, and then those that help more applications.

@@ -14,7 +14,7 @@ Open http://127.0.0.1:8081 and sign in with those. Add the databases, then an ap
 
 ## Data from earlier releases
 
-A trial that an earlier release saved counts as recorded on the day that it was saved in UTC, or on the day that it first gave if that's later. An earlier release can't open the data once this one has, so take a backup before you upgrade.
+A trial that an earlier release saved counts as recorded on the day that it was saved in UTC, or on the day that it first gave if that's later. One that had already been corrected to a still later day keeps that day. An earlier release can't open the data once this one has, so take a backup before you upgrade.
 
 ## What's proved
 
@@ -24,7 +24,7 @@ The proofs take Stet's store on trust, and say nothing of a call that panics.
 `stet prove` shows these for every mutation, including any that's added later. They're about changes, and not about rows that an earlier release saved.
 - Nobody can change a colleague's trial. No trial is deleted, and a correction keeps what it said before. No change takes a trial past 20 corrections.
 - Backups are recorded and retired, and trials recorded and withdrawn, under one's own account. Two accounts may have the same name.
-- A trial's day of recording is the team's day when it's first recorded, and nothing changes it.
+- A trial's day of recording is the team's day when it's first recorded, and nothing changes it. No change dates a trial after that day.
 - A new backup isn't retired, a new trial has no corrections and isn't withdrawn, and a retired backup takes no new trials.
 - No change dates a backup or a trial after today, or moves to a time zone where one would be. No trial is dated before its backup. Working out today's date from the zone is only tested, and nothing stops the server's clock from being set back.
 - No backup is deleted or rewritten, and only its recorder or a lead can retire it.

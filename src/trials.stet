@@ -108,6 +108,7 @@ export mutation correct(
   }
 
   check_day(report, book.backup(trial.backup_id), book.today(tx.now))
+  check_move(trial, report.tried_on)
   trial.corrections.push(Correction { was: trial.report, at: tx.now })
   trial.report = report
   book.trials.put(id, trial)
@@ -139,5 +140,18 @@ fn check_day(report: Report, backup: Backup, today: Date) {
 
   if report.tried_on < backup.day {
     fail calls.invalid("This backup wasn't made until {backup.day}.", field: "tried_on")
+  }
+}
+
+// An earlier release may have moved a trial too far, and its notes or outcome can still be put
+// right.
+fn check_move(trial: Trial, day: Date) {
+  claim succeeds == (day == trial.report.tried_on or day <= trial.recorded_on)
+
+  if day != trial.report.tried_on and day > trial.recorded_on {
+    fail calls.invalid(
+      "This trial was first recorded on {trial.recorded_on}, so it wasn't run after that. If you've tried the restore again, record a new trial.",
+      field: "tried_on",
+    )
   }
 }
