@@ -1,5 +1,5 @@
-import test_tabs { open_tab }
-import server/scenarios { TestClient, anonymous, checkpoint }
+import test_tabs { css, open_tab }
+import server/scenarios { TestClient, anonymous, checkpoint, start, wait }
 import ./account
 import ./account { mailed_code, signed_in }
 import ./main { play }
@@ -89,5 +89,55 @@ test "a lead can't take over an invitation to an equal or an admin, or rename an
     expect lena.send(Server.people.withdraw(id_of(admin, "cy"))) fails e and e.kind is :forbidden
     expect lena.send(Server.people.invite("Mal", "bo@example.com", :engineer)) fails _
     expect admin.send(Server.people.list()) == before
+  })
+}
+
+const name_is_taken = "Someone else has that name."
+
+test "a second Ann isn't invited, even once the first is disabled" with scenarios, test_tabs {
+  play(() => {
+    ((lena, _), (_, ann_id)) = (invited("lena", :lead), invited("ann"))
+    lena.send(Server.people.set_disabled(ann_id, each(false, true)))
+    (before, since) = (lena.send(Server.people.list()), checkpoint())
+    tab = lena.open_tab("/people")
+    tab.type("Their name", each("Ann", " ANN "))
+    tab.type("Their email", "other@example.com")
+    tab.click("Invite")
+    expect tab.texts(css(".field-error")) == [name_is_taken]
+    expect tab.attribute("Their name", "aria-invalid") == "true"
+    wait(1m)
+    expect since.outgoing_calls("MAIL").is_empty() and lena.send(Server.people.list()) == before
+  })
+}
+
+test "an invitation holds its name until it's withdrawn, and can be sent again" with scenarios {
+  play(() => {
+    ((lena, _), _) = (invited("lena", :lead), invited("ann"))
+    for _ in 0..2 {
+      since = checkpoint()
+      lena.send(Server.people.invite("Ann K", "annk@example.com", :engineer))
+      expect not mailed_code("annk", since).is_empty()
+    }
+
+    // Sending it again is no way to take a name.
+    expect lena.send(Server.people.invite("Ann", "annk@example.com", :engineer)) fails e
+      and e.message == name_is_taken
+
+    another = Server.people.invite("ann  k", "other@example.com", :engineer)
+    expect lena.send(another) fails e and e.message == name_is_taken
+    lena.send(Server.people.withdraw(id_of(lena, "annk")))
+    lena.send(another)
+    expect lena.send(Server.people.list()).map(it => it.name).sorted()
+      == ["Admin", "ann", "ann  k", "lena"]
+  })
+}
+
+test "each admin who's added from the settings gets the first name that's free" with scenarios {
+  play(() => {
+    signed_in("admin").send(Server.people.invite("admin  3", "cy@example.com", :engineer))
+    for (address, name) in [("second", "Admin 2"), ("third", "Admin 4"), ("second", "Admin 2")] {
+      start(["ADMIN_EMAIL={address}@example.com"])
+      expect signed_in(address).send(Server.account.my_name()) == name
+    }
   })
 }

@@ -120,6 +120,20 @@ test "of two admins who disable or demote each other at once, one is left" {
   })
 }
 
+test "of two people who invite the same name at once, just one succeeds" {
+  play(() => {
+    ((lena, _), admin) = (invited("lena", :lead), account.signed_in("admin"))
+    requests = [
+      lena.new_call(Server.people.invite("Cy", "cy@example.com", :engineer)),
+      admin.new_call(Server.people.invite("Cy", "cyril@example.com", :engineer)),
+    ]
+    replies = simulate(only: [], () => tasks.map_index(2, i => requests[i].send()))
+    expect replies.count(reply => reply.status() < 300) == 1
+    expect replies.count(reply => reply.contains("Someone else has that name.")) == 1
+    expect admin.send(Server.people.list()).map(it => it.name).sorted() == ["Admin", "Cy", "lena"]
+  })
+}
+
 test "an engineer is told if the backup is retired while their trial is on its way" with test_tabs {
   play(() => {
     team = Team()
