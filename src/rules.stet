@@ -19,6 +19,15 @@ pub State is saved_state.Stored {
     kept_names = tx.keeps_rule("only a lead can set someone else's name", only_own_name or is_lead)
     proved require kept_names
 
+    // This isn't an invariant, since an earlier release let two people have one name.
+    is_unshared = names.all_new_values(
+      before.names,
+      name => records.reading_of(name),
+      reading => names.count_by(it => it.reading, reading) == 1,
+    )
+    kept_unshared = tx.keeps_rule("nobody is given another person's name", is_unshared)
+    proved require kept_unshared
+
     is_same_setup = time_zone == was.time_zone
       and databases.all_changes(was.databases, (_, _, _) => false)
       and applications.all_changes(was.applications, (_, _, _) => false)

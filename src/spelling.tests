@@ -2,9 +2,10 @@
 import calls { CallError }
 import random
 import unicode
-import server/scenarios
+import server/scenarios { TestClient }
 import ./backups
 import ./main { play }
+import ./people
 import ./team { Team, add_application, add_backup, add_database, add_tested, february, retire }
 
 with scenarios
@@ -28,7 +29,7 @@ fn typed(words: [Text], edit rng: random.Rng) -> Text {
   text
 }
 
-fn is_refused(call: fn() -> Text fails CallError) -> Bool {
+fn is_refused<T>(call: fn() -> T fails CallError) -> Bool {
   _ = call() catch e {
     expect e.kind is :invalid
     return true
@@ -37,7 +38,11 @@ fn is_refused(call: fn() -> Text fails CallError) -> Bool {
   false
 }
 
-test "what reads the same is the same database, application or place" (seed: u32) {
+fn invite(lead: TestClient, name: Str, mailbox: Str) {
+  lead.send(Server.people.invite(name, "{mailbox}@example.com", :engineer))
+}
+
+test "what reads the same is the same database, application, place or person" (seed: u32) {
   set_time_limit(2m)
   play(() => {
     Team { lena, ann, bo, assays, .. } = Team()
@@ -52,6 +57,9 @@ test "what reads the same is the same database, application or place" (seed: u32
       _ = (add_database(lena, first), add_application(lena, first, [assays]))
       expect is_refused(() => add_database(lena, second)) == is_same
       expect is_refused(() => add_application(lena, second, [assays])) == is_same
+
+      invite(lena, first, "first-{round}")
+      expect is_refused(() => invite(lena, second, "second-{round}")) == is_same
 
       _ = add_backup(ann, assays, february(24), first)
       expect is_refused(() => add_backup(bo, assays, february(24), second)) == is_same

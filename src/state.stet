@@ -19,6 +19,13 @@ import ./roles { Role }
 pub type UserName = Text
   where not it.is_blank() and it.char_count() <= 100, "Enter a name of up to 100 characters."
 
+pub data NameIndexes { reading: store.Index<Text> }
+
+// This isn't unique, so that data which already has two people of one name still opens.
+pub NameIndexes is store.Indexes<Text, UserName> {
+  fn add_keys(edit self, _id: Text, name: UserName) { @reading.add(records.reading_of(name)) }
+}
+
 // Each table's key is its rows' id.
 pub data Logbook {
   time_zone: Text = "UTC",
@@ -110,7 +117,7 @@ pub fn stamp(tx: saved_state.Tx) -> Stamp {
 
 pub type State {
   // By user id. Show these to others, and not email addresses.
-  pub names: store.Table<Text, UserName> = store.Table(),
+  pub names: store.Table<Text, UserName, store.InMemory, NameIndexes> = store.Table(),
 
   // This is private, so that other modules have to ask access.stet for it.
   book: Logbook = Logbook {},

@@ -57,6 +57,20 @@ test "only a lead can set someone else's name" {
   expect is_allowed("bo", :lead, it => it.names.put("ann", "Ann"))
 }
 
+test "nobody is given another person's name, but two who already share one can keep it" {
+  var before = sample_state()
+  for (id, name) in [("ann", "Ann"), ("twin", "Ann"), ("bo", "Bo")] { before.names.put(id, name) }
+  shared = "nobody is given another person's name"
+  taker = each("bo", "new")
+  expect broken_by("lena", :admin, before, it => it.names.put(taker, " ANN\u{ad}")) == shared
+  expect broken_by("lena", :admin, before, it => it.names.put(taker, "Ann K")) is none
+  expect broken_by("lena", :admin, before, it => it.names.put("twin", "ann")) is none
+  expect broken_by("lena", :admin, before, it => {
+    it.names.put(taker, "Cy")
+    it.names.put("other", "Cy")
+  }) == shared
+}
+
 test "only a lead can change the databases" {
   role = each(Role.engineer, Role.lead)
   renamed = Database { ..assays, name: "Lab" }
