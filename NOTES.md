@@ -8,7 +8,6 @@ The brief doesn't settle these. Each has the answer that the app gives today.
 5. **What if a retired backup is recorded again?** With the same database, day and place, it's taken for the same backup. It inherits the failures of its retired records, but not their successes, so it has to work again, on or after the day of the last failure. Under another place's name it's taken for another copy, and inherits nothing. The day's tile, the backups to restore or test, and the backup's own screen then all show that there's a failure on record, but the day can still count on an earlier success. Should a failure on any retired copy count against all of that day's?
 6. **What if a lead moves the time zone west, to where it's still yesterday?** That's refused while the log has a backup or a trial from a day that hasn't begun there. The lead can make the move once it has.
 7. **What if the server's clock ran fast, and has been put right?** A success that was dated in the future stays the latest trial until that day comes, so a failure that's recorded now is shown but doesn't decide. Its author can correct it, or a lead can retire the backup and record it again. The time zone can't be changed until the log's last day has come. Should a success from the future not count until then?
-8. **May two people have the same name?** Yes. A trial shows only its author's name, so a lead could invite a second "Ann" whose trials look like the first's. Should an invitation be refused if its name is taken?
 
 ## Rules that always hold
 
@@ -23,7 +22,7 @@ The brief doesn't settle these. Each has the answer that the app gives today.
 | Invite and disable people | no | no | engineers | anyone else |
 | Give roles | no | no | no | yes |
 
-Nobody gets an account without an invitation.
+Nobody gets an account without an invitation. No change gives someone another person's name.
 
 ### Recovery
 - A day counts for an application only if every database that it needs has a backup from that very day whose latest trial worked.
@@ -52,6 +51,8 @@ Nobody gets an account without an invitation.
 - A lead says how many days of work each application can afford to lose. Losing exactly that many is within the target.
 - Changing what an application needs changes its recovery day at once.
 - No two databases have the same name, nor two applications. Names and places are the same if they differ only in capitals, or in what a page doesn't show, such as a second space or a soft hyphen.
+- An invitation is refused if someone else has its name, compared in the same way. People who are disabled, or who haven't accepted, hold their names. Withdrawing an invitation frees its name, and it can be sent again to the same address. Two people who already shared a name keep it.
+- An admin who's added from the server's settings is called "Admin", or else the first that's free of "Admin 2", "Admin 3" and so on.
 - A backup can't be recorded twice: two of one database and day have to be kept in different places, unless the first is retired.
 - When backups of several databases are recorded together and one is refused, none is saved.
 - A trial's author may correct it 20 times, or withdraw it. Once it has had its 20 corrections, they can still withdraw it, and record another.

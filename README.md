@@ -14,7 +14,7 @@ Open http://127.0.0.1:8081 and sign in with those. Add the databases, then an ap
 
 ## Data from earlier releases
 
-A trial that an earlier release saved counts as recorded on the day that it was saved in UTC, or on the day that it first gave if that's later. One that had already been corrected to a still later day keeps that day. An earlier release can't open the data once this one has, so take a backup before you upgrade.
+A trial that an earlier release saved counts as recorded on the day that it was saved in UTC, or on the day that it first gave if that's later. One that had already been corrected to a still later day keeps that day, and two people who already had one name keep it. An earlier release can't open the data once this one has, so take a backup before you upgrade.
 
 ## What's proved
 
@@ -23,7 +23,8 @@ The proofs take Stet's store on trust, and say nothing of a call that panics.
 ### How the log may change
 `stet prove` shows these for every mutation, including any that's added later. They're about changes, and not about rows that an earlier release saved.
 - Nobody can change a colleague's trial. No trial is deleted, and a correction keeps what it said before. No change takes a trial past 20 corrections.
-- Backups are recorded and retired, and trials recorded and withdrawn, under one's own account. Two accounts may have the same name.
+- Backups are recorded and retired, and trials recorded and withdrawn, under one's own account.
+- No change gives someone a name that reads the same as another person's. Which spellings read the same is only tested.
 - A trial's day of recording is the team's day when it's first recorded, and nothing changes it. No change dates a trial after that day.
 - A new backup isn't retired, a new trial has no corrections and isn't withdrawn, and a retired backup takes no new trials.
 - No change dates a backup or a trial after today, or moves to a time zone where one would be. No trial is dated before its backup. Working out today's date from the zone is only tested, and nothing stops the server's clock from being set back.
@@ -74,5 +75,5 @@ For a hosting service, run `stet release --verify --target x86_64-linux-gnu` and
 - HOST=0.0.0.0 serves other machines, and PORT is 8080 by default. HOSTS lists the names that people call it by, separated by commas, such as notes.example.com or a router's nas.lan or nas.fritz.box. The server refuses any other, apart from an address or a local name such as localhost.
 - STET_BEHIND_PROXY=https says that a proxy in front of it handles TLS. With no proxy, as on a local network, set it to `none`. Passwords and cookies then travel unencrypted.
 - DATA is the folder that it saves in, which has to be on a disk that lasts. After the first start, set DATA_THERE=1, so that it won't start empty if that disk is missing. Back it up with `out/backup --from FOLDER --to NEW_FOLDER`, and never with cp.
-- ADMIN_EMAIL and ADMIN_PASSWORD add an admin. Use an address that's yours, since its mail can reset the password. If no admin can sign in, a new address adds another.
+- ADMIN_EMAIL and ADMIN_PASSWORD add an admin. Use an address that's yours, since its mail can reset the password. If no admin can sign in, a new address adds another, who is called "Admin 2" or the next that's free.
 - SMTP is the mail relay's HOST:PORT, and SMTP_LOGIN is user:password@HOST if it needs a login. MAIL_FROM is the sender's address, and SITE_URL is where a mail's links lead.

@@ -1,14 +1,37 @@
 // Joining, signing in, and a user's own account.
 import calls
+import error
 import server/backend { Password, Session, User }
 import ../share/joining { anyone_may_join }
 import ./account_mail
+import ./records { reading_of }
 import ./roles { Role }
 import ./state { database, State }
 
 pub type UserName = state.UserName
 
 pub fn name_of(db: State, user_id: Str) -> Text { db.names.get(user_id) else "" }
+
+pub fn is_name_taken(db: State, name: Str) -> Bool {
+  claim result == any id: Text {
+    db.names.row(id) is some(other) and reading_of(other) == reading_of(name)
+  }
+
+  db.names.count_by(it => it.reading, reading_of(name)) > 0
+}
+
+// Someone can always keep the name that they have, even if an earlier release let them share it.
+pub fn set_name(edit db: State, user_id: Str, name: UserName) {
+  claim if not is_name_taken(old db, name) { succeeds }
+  claim if succeeds { db.names.row(user_id) == name }
+
+  is_theirs = db.names.get(user_id) is some(own) and reading_of(own) == reading_of(name)
+  if not is_theirs and is_name_taken(db, name) {
+    fail error.with_field(error.bad_request("Someone else has that name."), "name")
+  }
+
+  db.names.put(user_id, name)
+}
 
 export query my_name(user: User, db: State) -> Text { name_of(db, user.id) }
 
@@ -31,7 +54,7 @@ export mutation join(
   if not anyone_may_join { fail calls.forbidden("You need an invitation to join.") }
   account_mail.check_can_send()
   backend.sign_up_with_code(edit session, email, password, code, database, (draft, user) => {
-    draft.state.names.insert(user.id, name)
+    set_name(edit draft.state, user.id, name)
   })
 }
 
