@@ -56,6 +56,7 @@ The page works out the loss, with code that's proved too. The work lost is the n
 - Who may invite and disable people, and give roles.
 - Every screen, "Test next", the order of a backup's history and its note on a late success, the searches, and each database's latest backups.
 - Two plain models, against the real server. src/model.tests tries generated histories of one application. src/long_run.tests has three people and three applications, and runs 200 steps in which backups are recorded afresh, calls are refused, and the needs, the zone and the day change.
+- That data from the release before this one opens, and the day of recording that its trials are given (src/earlier_release.tests and src/records.tests).
 - People acting at once, screens that are out of date, lost replies, restarts and a clock that goes back. The gate tries only about ten orders of each race, so run `stet test --for 2m src/together.tests` after changing one.
 - Five years of nightly backups of twelve databases (test/five_years.py), where the slowest answer took under a tenth of a second. The overview rereads the history after each change, so that grows with the log.
 - The largest searches and filters on that log, and thousands of trials or copies of one backup (test/crowded.py). Nothing limits how many backups or trials someone may record.
