@@ -1,13 +1,10 @@
 # Notes
 
 ## Open questions
-The brief doesn't settle these. Each has the answer that the app gives today.
+Each has the answer that the app gives today.
 
-3. **What if a database has several backups from one day?** One whose latest trial worked is enough, even if another copy failed.
-4. **What about a backup that has been deleted, or was recorded by mistake?** It can be retired. It then proves nothing, and stays in the log with its trials.
-5. **What if a retired backup is recorded again?** With the same database, day and place, it's taken for the same backup. It inherits the failures of its retired records, but not their successes, so it has to work again, on or after the day of the last failure. Under another place's name it's taken for another copy, and inherits nothing. The day's tile, the backups to restore or test, and the backup's own screen then all show that there's a failure on record, but the day can still count on an earlier success. Should a failure on any retired copy count against all of that day's?
-6. **What if a lead moves the time zone west, to where it's still yesterday?** That's refused while the log has a backup or a trial from a day that hasn't begun there. The lead can make the move once it has.
-7. **What if the server's clock ran fast, and has been put right?** A success that was dated in the future stays the latest trial until that day comes, so a failure that's recorded now is shown but doesn't decide. Its author can correct it, or a lead can retire the backup and record it again. The time zone can't be changed until the log's last day has come. Should a success from the future not count until then?
+1. **Should a correction be able to overtake a colleague's failure at all?** Within a trial's day of recording, it still can, with no new restore. Say that Bo's trial failed on March 1. If Ann records a success on March 3, dated March 1, it loses, but she can correct its day to March 2. And if she recorded a failure after his on March 1, she can correct it to a success a week later, which isn't "written up late". Either proves the backup, and what her trial said before stays on show.
+2. **What about two people who already share a name?** They keep it, and their trials still look alike, since nobody who has accepted an invitation can be renamed. Should a lead be able to rename one?
 
 ## Rules that always hold
 
@@ -25,7 +22,7 @@ The brief doesn't settle these. Each has the answer that the app gives today.
 Nobody gets an account without an invitation. No change gives someone another person's name.
 
 ### Recovery
-- A day counts for an application only if every database that it needs has a backup from that very day whose latest trial worked.
+- A day counts for an application only if every database that it needs has a backup from that very day whose latest trial worked. One such copy is enough, even if another failed.
 - A failure is only overtaken by a success from a later day, or one from its day that was recorded after it and not written up late. A success is *written up late* if the day it was run, as it now reads, is before its day of recording.
 - So the latest trial is one from the latest day. Of that day's, successes that were written up late count as the earliest, and otherwise the order of recording decides. Inherited failures count here too.
 - A change of time zone changes no backup's standing.
@@ -36,7 +33,8 @@ Nobody gets an account without an invitation. No change gives someone another pe
 ### The log
 - Nobody can edit or withdraw a colleague's trial, not even an admin.
 - No trial is ever deleted, and a correction keeps what the trial said before. So a failure stays visible after a later success.
-- Retiring a backup and recording it again doesn't shed a failure. That stays on its record, and counts as one of its trials.
+- A backup that has been deleted, or was recorded by mistake, can be retired. It then proves nothing, and stays in the log with its trials.
+- Retiring a backup and recording it again doesn't shed a failure. With the same database, day and place it's the same backup, and the failures of its retired records count among its trials. Their successes don't.
 - Nobody records or retires a backup, or records or withdraws a trial, under someone else's account.
 - A new backup isn't retired, and a new trial has no corrections and isn't withdrawn.
 - A trial's day of recording is the team's day when it was first recorded, and never changes.
@@ -48,12 +46,15 @@ Nobody gets an account without an invitation. No change gives someone another pe
 
 ## Other rules
 - "Today" is the day in the team's time zone, which is UTC until a lead chooses another.
+- A move west waits: it's refused while the log has a backup or a trial from a day that hasn't begun there.
+- A success that a fast clock dated in the future stands until it's corrected or withdrawn, or its backup is retired. A failure from an earlier day is shown, but doesn't decide. The time zone can't be changed until the log's last day has come.
 - A lead says how many days of work each application can afford to lose. Losing exactly that many is within the target.
 - Changing what an application needs changes its recovery day at once.
 - No two databases have the same name, nor two applications. Names and places are the same if they differ only in capitals, or in what a page doesn't show, such as a second space or a soft hyphen.
 - An invitation is refused if someone else has its name, compared in the same way. People who are disabled, or who haven't accepted, hold their names. Withdrawing an invitation frees its name, and it can be sent again to the same address. Two people who already shared a name keep it.
 - An admin who's added from the server's settings is called "Admin", or else the first that's free of "Admin 2", "Admin 3" and so on.
 - A backup can't be recorded twice: two of one database and day have to be kept in different places, unless the first is retired.
+- A backup at another place is another copy, and inherits nothing. If a copy from that day has failed, even a retired one, the day's tile, the backups to restore or test, and the backup's own screen all flag it.
 - When backups of several databases are recorded together and one is refused, none is saved.
 - A trial's author may correct it 20 times, or withdraw it. Once it has had its 20 corrections, they can still withdraw it, and record another.
 - Retiring a backup and withdrawing a trial each take a reason, and can't be undone. A withdrawn trial doesn't count.

@@ -4,7 +4,7 @@ A geology application draws on several databases, which only agree if they're re
 
 The log doesn't know a trial's hour, so a success that's written up after the day it was run counts as that day's earliest trial. A success that really did follow that day's failure, but was written up late, has to be run again.
 
-[NOTES.md](NOTES.md) has the rules, and the questions that the brief left open.
+[NOTES.md](NOTES.md) has the rules, and the questions that are still open.
 
 ## Starting it
 
