@@ -14,7 +14,7 @@ Open http://127.0.0.1:8081 and sign in with those. Add the databases, then an ap
 
 ## Data from earlier releases
 
-A trial that an earlier release saved counts as recorded on the day that it was saved in UTC, or on the day that it first gave if that's later. One that had already been corrected to a still later day keeps that day, and two people who already had one name keep it. An earlier release can't open the data once this one has, so take a backup before you upgrade.
+A trial that an earlier release saved counts as recorded on the day that it was saved in UTC, or on the day that it first gave if that's later. One that had already been corrected to a still later day keeps that day, and two people who already had one name keep it. Late write-ups that are already saved follow the rule above, so a recovery day may go back when you upgrade. An earlier release can't open the data once this one has saved a trial, so take a backup before you upgrade.
 
 ## What's proved
 
