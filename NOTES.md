@@ -3,39 +3,46 @@
 ## Open questions
 Each has the answer that the app gives today.
 
-1. **Should a correction be able to overtake a colleague's failure at all?** Within a trial's day of recording, it still can, with no new restore. Say that Bo's trial failed on March 1. If Ann records a success on March 3, dated March 1, it loses, but she can correct its day to March 2. And if she recorded a failure after his on March 1, she can correct it to a success a week later, which isn't "written up late". Either proves the backup, and what her trial said before stays on show.
-2. **What about two people who already share a name?** They keep it, and their trials still look alike, since nobody who has accepted an invitation can be renamed. Should a lead be able to rename one?
+1. **Should a retired backup hold up a move west?** It does, if it has expired and the move would undo that, though it would count for nothing either way. The wait ends once that zone has caught up.
 
 ## Rules that always hold
 
 ### Who may do what
 | | Visitor | Engineer | Lead | Admin |
 |-|-|-|-|-|
-| See the applications, databases, backups and trials | no | yes | yes | yes |
+| See the applications, databases, places, backups and trials | no | yes | yes | yes |
 | Record backups and trials | no | yes | yes | yes |
 | Correct or withdraw a trial | no | their own | their own | their own |
 | Retire a backup | no | one they recorded | any | any |
-| Change the databases, the applications or the time zone | no | no | yes | yes |
+| Change the databases, the applications, the periods or the time zone | no | no | yes | yes |
 | Invite and disable people | no | no | engineers | anyone else |
 | Give roles | no | no | no | yes |
 
-Nobody gets an account without an invitation. No change gives someone another person's name.
+Nobody gets an account without an invitation. No change gives someone another person's name, and nobody who has accepted an invitation is renamed.
 
 ### Recovery
-- A day counts for an application only if every database that it needs has a backup from that very day whose latest trial worked. One such copy is enough, even if another failed.
+- A day counts for an application only if every database that it needs has a backup from that very day that hasn't expired, and whose latest trial worked. One such copy is enough, even if another failed.
 - A failure is only overtaken by a success from a later day, or one from its day that was recorded after it and not written up late. A success is *written up late* if the day it was run, as it now reads, is before its day of recording.
 - So the latest trial is one from the latest day. Of that day's, successes that were written up late count as the earliest, and otherwise the order of recording decides. Inherited failures count here too.
-- A change of time zone changes no backup's standing.
+- A change of time zone changes no backup's standing, except that a move east may expire one.
 - An application's recovery day is the latest day that counts. If none does, the app says so, and shows no figure for the work lost.
 - The work lost is the number of days from the recovery day to today. If a wrong clock has left that day in the future, the loss is unknown, and the application needs attention.
 - An untested backup could improve the recovery day if it's from a later day, its database isn't yet proven for that day, and every other needed database has a proven or untested backup from that day. No other backup is suggested.
+
+### Expiry
+- A backup's *last day* is its own day plus its place's period, and with no period it has none. It's *expired* once the team's today is after that.
+- No expired backup makes a day count, or is offered to restore or test. Nor is it a database's latest or latest proven backup.
+- No change makes an expired record count again, or hides its failures. It keeps its last day whatever becomes of the period, and no change of zone brings it back.
+- Setting, changing or clearing a period applies to later backups, and to all in the log that haven't expired, even retired ones.
+- No backup is recorded that would already be expired, and an expired one takes no new trials. Its old ones can still be corrected or withdrawn.
+- If nothing changes, a recovery day counts through exactly the day shown, and then falls back to the one shown. Of a database's proven copies, the longest kept decides. If no day is shown, it never stops counting.
 
 ### The log
 - Nobody can edit or withdraw a colleague's trial, not even an admin.
 - No trial is ever deleted, and a correction keeps what the trial said before. So a failure stays visible after a later success.
 - A backup that has been deleted, or was recorded by mistake, can be retired. It then proves nothing, and stays in the log with its trials.
 - Retiring a backup and recording it again doesn't shed a failure. With the same database, day and place it's the same backup, and the failures of its retired records count among its trials. Their successes don't.
-- Nobody records or retires a backup, or records or withdraws a trial, under someone else's account.
+- Nobody records or retires a backup, records or withdraws a trial, or changes a period, under someone else's account.
 - A new backup isn't retired, and a new trial has no corrections and isn't withdrawn.
 - A trial's day of recording is the team's day when it was first recorded, and never changes.
 - No change dates a trial after the day it was first recorded. A correction that leaves the day alone isn't refused for that.
@@ -46,16 +53,23 @@ Nobody gets an account without an invitation. No change gives someone another pe
 
 ## Other rules
 - "Today" is the day in the team's time zone, which is UTC until a lead chooses another.
-- A move west waits: it's refused while the log has a backup or a trial from a day that hasn't begun there.
+- A move west waits: it's refused while the log has a backup or a trial from a day that hasn't begun there, or an expired backup whose last day hasn't ended there.
 - A success that a fast clock dated in the future stands until it's corrected or withdrawn, or its backup is retired. A failure from an earlier day is shown, but doesn't decide. The time zone can't be changed until the log's last day has come.
 - A lead says how many days of work each application can afford to lose. Losing exactly that many is within the target.
+- An application is "Expiring", and needs attention, if its recovery day stops counting at most 3 days from today. That mark goes beside the one for its target. The overview counts it once, and puts it before those that need no attention.
 - Changing what an application needs changes its recovery day at once.
+- A period is a whole number of days from 1 to 36,500. A place starts with none, and can only be given one once it has a backup. "Places" lists every place that has one, even if it's retired or expired, as that place was first spelled.
+- Before a period is saved, the lead is told how many backups would expire at once, not counting retired ones, and how each recovery day would change. If that or the period changes in the meantime, nothing is saved until they've seen it. Saving the period that a place already has isn't shown as a change.
+- An expired backup is marked "Expired", unless it's retired. So is its tile, if no other copy is still kept, and that day then has a backup missing. Its failures still show, and flag that day's other copies.
+- Recording an expired backup again means retiring it first. The new record goes by the place's present period.
+- A backup's last day, or that it has none, is on its screen and wherever it's offered to restore or test. "Test next" gives that of the copy that it leads to.
 - No two databases have the same name, nor two applications. Names and places are the same if they differ only in capitals, or in what a page doesn't show, such as a second space or a soft hyphen.
 - An invitation is refused if someone else has its name, compared in the same way. People who are disabled, or who haven't accepted, hold their names. Withdrawing an invitation frees its name, and it can be sent again to the same address. Two people who already shared a name keep it.
 - An admin who's added from the server's settings is called "Admin", or else the first that's free of "Admin 2", "Admin 3" and so on.
 - A backup can't be recorded twice: two of one database and day have to be kept in different places, unless the first is retired.
 - A backup at another place is another copy, and inherits nothing. If a copy from that day has failed, even a retired one, the day's tile, the backups to restore or test, and the backup's own screen all flag it.
 - When backups of several databases are recorded together and one is refused, none is saved.
+- Within a trial's day of recording, a correction may overtake a colleague's failure with no new restore: a success can be moved to a later day, and a failure can become a success. What the trial said before stays on show.
 - A trial's author may correct it 20 times, or withdraw it. Once it has had its 20 corrections, they can still withdraw it, and record another.
 - Retiring a backup and withdrawing a trial each take a reason, and can't be undone. A withdrawn trial doesn't count.
 - An application lists its 30 latest days that untested backups could prove. Earlier ones are marked in its day-by-day log.
@@ -64,5 +78,5 @@ Nobody gets an account without an invitation. No change gives someone another pe
 - Someone who has been disabled keeps their name on their trials, which still count. Nobody can correct those.
 - A search goes by its first 20 words. A filter is refused if it's over 50 KB, which is more than a thousand databases.
 - The time at which something was recorded is shown in the reader's own time zone.
-- A backup's history is in the same order that decides its latest trial. While a failure decides, each late success from that day says why it lost, and that it takes a new trial to prove the backup. A withdrawn trial or a retired backup doesn't say that.
+- A backup's history is in the same order that decides its latest trial. While a failure decides, each late success from that day says why it lost, and that it takes a new trial to prove the backup. A withdrawn trial, or a retired or expired backup, doesn't say that.
 - A backup whose latest trial failed isn't suggested, since it isn't untested. It can still be tried again.
