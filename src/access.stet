@@ -30,6 +30,13 @@ pub fn Logbook.backup(self, id: Str) -> Backup {
   @backups.get(id) else fail calls.not_found("There's no such backup.")
 }
 
+// A place goes by the spelling of its first backup.
+pub fn Logbook.place_name(self, id: Str) -> Text {
+  first = @backups.all_with_key(it => it.kept_at, id).limit(1).values().first()
+    else fail calls.not_found("No backup is kept there.")
+  unicode.trim(first.location)
+}
+
 // Returns why `user` may not correct or withdraw a trial, or none if they may. The page is told
 // this too, so it offers only what the server would allow.
 pub fn trial_refusal(user: User, trial: Trial) -> Str? {

@@ -4,7 +4,7 @@ import server/two_worlds
 import ./account { joined, signed_in }
 import ./main { play }
 import ./people { invited }
-import ./team { add_application, add_database, add_tested }
+import ./team { add_application, add_database, add_tested, set_period }
 
 // The whole team shares one log. This finds each export by itself, and fails if it shows the log to
 // a visitor, or if a role can use more than it should.
@@ -38,6 +38,7 @@ const only_for_leads: List<Text> = [
   "/_calls/people/*",
   "/_calls/applications/*",
   "/_calls/calendar/set_zone",
+  "/_calls/places/* except /_calls/places/list",
   "/_calls/databases/* except /_calls/databases/list /_calls/databases/summaries",
 ]
 
@@ -57,6 +58,7 @@ fn set_up_users(name: Str) -> Customer {
   database_id = add_database(lead, "Assays of {name}")
   _ = add_application(lead, "Model of {name}", [database_id])
   _ = add_tested(user, database_id, 25, :worked, "NAS of {name}")
+  set_period(lead, "NAS of {name}", 30)
 
   Customer {
     people: [user],

@@ -57,6 +57,12 @@ pub type Reason = Text
 // Nothing is deleted from the log. A record that shouldn't count any more is given one of these.
 pub data Retraction { reason: Reason, made: Stamp }
 
+// How many days a place keeps a backup for.
+pub type Period = Int where 1 <= it <= 36_500, "Enter a whole number of days, from 1 to 36,500."
+
+// A place only has one of these once a lead has given it a period.
+pub data Place { period: Period?, changed: Stamp }
+
 // `day` is the day whose work the backup holds.
 pub data Backup {
   database_id: Text,
@@ -75,6 +81,7 @@ pub data BackupIndexes {
   day: store.Index<Date>,
   database: store.Index<Text>,
   identity: store.Index<Identity>,
+  kept_at: store.Index<Text>,
   place: store.Index<(Text, Date, Text)>,
   retired: store.Index<Date>,
 }
@@ -84,6 +91,7 @@ pub BackupIndexes is store.Indexes<Text, Backup> {
     @day.add(backup.day)
     @database.add(backup.database_id)
     @identity.add(backup.identity())
+    @kept_at.add(reading_of(backup.location))
 
     // A retired backup makes way for a new record of the same one.
     if backup.retirement is none {

@@ -11,6 +11,7 @@ import ./databases
 import ./day_log
 import ./outlook
 import ./people
+import ./places
 import ./reset
 import ./state { database }
 import ./trial_log
@@ -34,6 +35,7 @@ pub fn add(edit router: backend.Router) {
   day_log.add_routes(edit router)
   outlook.add_routes(edit router)
   people.add_routes(edit router)
+  places.add_routes(edit router)
   reset.add_routes(edit router)
   trial_log.add_routes(edit router)
   trials.add_routes(edit router)

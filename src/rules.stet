@@ -10,7 +10,7 @@ pub State is saved_state.Stored {
   fn rules(before: State, after: State, edit tx: saved_state.Tx) {
     // A new table won't compile until it's listed here.
     State { names, book } = after
-    Logbook { time_zone, databases, applications, backups, trials } = book
+    Logbook { time_zone, databases, applications, places, backups, trials } = book
     was = before.book
     today = book.today(tx.now)
     is_lead = tx.role >= Role.lead.rank()
@@ -31,8 +31,13 @@ pub State is saved_state.Stored {
     is_same_setup = time_zone == was.time_zone
       and databases.all_changes(was.databases, (_, _, _) => false)
       and applications.all_changes(was.applications, (_, _, _) => false)
+      and places.all_changes(was.places, (_, _, _) => false)
     kept_setup = tx.keeps_rule("only a lead can change what's tracked", is_same_setup or is_lead)
     proved require kept_setup
+
+    is_signed = places.all_changes(was.places, (_, _, place) => place?.changed == stamp(tx))
+    kept_signed = tx.keeps_rule("a period is changed in one's own name", is_signed)
+    proved require kept_signed
 
     // Moving west can turn today into yesterday. A success that was left in the future couldn't be
     // overtaken by any failure.

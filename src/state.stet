@@ -6,13 +6,14 @@ part rules
 import calls
 import time { Date }
 import tzdata
+import unicode
 import server/backend { Staff, User }
 import server/members
 import server/saved_state
 import server/store
 import ./records {
   Application, ApplicationIndexes, Backup, BackupIndexes, Correction, Database, DatabaseIndexes,
-  Stamp, Trial, TrialIndexes,
+  Place, Stamp, Trial, TrialIndexes,
 }
 import ./roles { Role }
 
@@ -26,11 +27,12 @@ pub NameIndexes is store.Indexes<Text, UserName> {
   fn add_keys(edit self, _id: Text, name: UserName) { @reading.add(records.reading_of(name)) }
 }
 
-// Each table's key is its rows' id.
+// Each table's key is its rows' id. A place's id is the `reading_of` its name.
 pub data Logbook {
   time_zone: Text = "UTC",
   databases: store.Table<Text, Database, store.InMemory, DatabaseIndexes> = store.Table(),
   applications: store.Table<Text, Application, store.InMemory, ApplicationIndexes> = store.Table(),
+  places: store.Table<Text, Place> = store.Table(),
   backups: store.Table<Text, Backup, store.InMemory, BackupIndexes> = store.Table(),
   trials: store.Table<Text, Trial, store.InMemory, TrialIndexes> = store.Table(),
 }

@@ -92,6 +92,18 @@ test "an application's databases exist, and stay" {
   expect is_allowed("lena", :lead, it => it.book.databases.remove("spare"))
 }
 
+test "only a lead can change a period, in their own name" {
+  (role, name) = (each(Role.engineer, Role.lead), each("bo", "cy"))
+  place = Place { period: 7, changed: by(name) }
+  expect is_allowed("bo", role, it => it.book.places.put("tape", place))
+    == (role is :lead and name == "bo")
+
+  var before = sample_state()
+  before.book.places.put("tape", place)
+  expect broken_by("bo", :lead, before, it => it.book.places.remove("tape"))
+    == "a period is changed in one's own name"
+}
+
 test "only a lead can change the time zone" {
   role = each(Role.engineer, Role.lead)
   expect is_allowed("bo", role, it => it.book.time_zone = "Asia/Tokyo") == (role is :lead)

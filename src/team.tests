@@ -7,7 +7,8 @@ import ./applications
 import ./backups { Batch }
 import ./databases
 import ./people { invited }
-import ./records { Outcome, Report }
+import ./places
+import ./records { Outcome, Period, Report, reading_of }
 import ./trials
 
 // Lena is the lead, and Ann and Bo are engineers. The rest are ids. The application "Resource
@@ -22,11 +23,11 @@ pub data Team {
   model: Text,
 }
 
-pub fn Team.new() -> Team {
+pub fn Team.new(target_days: Int = 3) -> Team {
   (lena, _) = invited("lena", :lead)
   (holes, assays) = (add_database(lena, "Drill holes"), add_database(lena, "Assays"))
   surveys = add_database(lena, "Surveys")
-  model = add_application(lena, "Resource model", [holes, assays])
+  model = add_application(lena, "Resource model", [holes, assays], target_days)
   Team { lena, ann: joined("ann"), bo: joined("bo"), holes, assays, surveys, model }
 }
 
@@ -79,6 +80,25 @@ pub fn add_tested(
 pub fn retire(engineer: TestClient, backup_id: Str) {
   seen = Seen.of(engineer.send(Server.backups.one(backup_id)).backup.standing)
   engineer.send(Server.backups.retire(backup_id, seen, "Expired"))
+}
+
+pub fn set_period(lead: TestClient, place: Str, period: Period?) {
+  lead.send(Server.places.set_period(reading_of(place), period))
+}
+
+// The resource model can afford to lose 30 days here, and both of its databases have these:
+//
+//     February 24   untested, at NAS
+//     February 22   proven, at NAS
+//     February 10   proven, at Tape
+pub fn with_nas_and_tape() -> Team {
+  team = Team(target_days: 30)
+  for id in [team.holes, team.assays] {
+    _ = (add_tested(team.ann, id, 10, :worked, "Tape"), add_tested(team.ann, id, 22, :worked))
+    _ = add_backup(team.ann, id, february(24))
+  }
+
+  team
 }
 
 // Gives the resource model a history in which each day goes differently:

@@ -212,6 +212,7 @@ test "a stranger gets the sign-in form at every address, and can't join" with te
       "/backups",
       "/trials",
       "/databases",
+      "/places",
       "/backups/{backup}",
       "/applications/{team.model}",
     ]

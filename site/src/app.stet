@@ -9,6 +9,7 @@ import ./backups_screen
 import ./databases_screen
 import ./overview_screen
 import ./people_screen
+import ./places_screen
 import ./reset_screens
 import ./sign_in { SignInForm }
 import ./trials_screen

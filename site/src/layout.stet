@@ -66,6 +66,9 @@ pub view Shell(children: view()) in Layout {
         <a href="/databases" aria-current={current("databases")}>
           <Icon name={icons.database}/>"Databases"
         </a>
+        <a href="/places" aria-current={current("places")}>
+          <Icon name={icons.hard_drive}/>"Places"
+        </a>
         if @is_lead {
           <a href="/people" aria-current={current("people")}><Icon name={icons.users}/>"People"</a>
         }

@@ -1,0 +1,38 @@
+// The places that backups are kept in, and for how long. Everyone sees them, and a lead sets the
+// periods.
+import fields
+import server/backend { Staff, Tx, User }
+import ./records { Period, Place, reading_of }
+import ./signatures { Signature }
+import ./state { Logbook, State }
+
+pub data Listed { key id: Text, name: Text, period: Period?, changed: Signature? }
+
+pub Listed is fields.Fields
+
+// Gives each place that has a backup, in the order of their names.
+export query list(user: User, db: State) -> List<Listed> {
+  book = db.logbook(user)
+  var found = List<Listed>()
+  while place_after(book, found.last()?.id) is some(id) {
+    saved = book.places.get(id)
+    changed = saved.map(place => Signature(db, place.changed))
+    found.push(Listed { id, name: book.place_name(id), period: saved?.period, changed })
+  }
+
+  found
+}
+
+// This skips the rest of a place's backups without reading them.
+fn place_after(book: Logbook, id: Text?) -> Text? {
+  next = try book.backups.all_by(it => it.kept_at).after(id).limit(1).values().first()
+  reading_of(next.location)
+}
+
+export mutation set_period(lead: Staff, edit db: State, edit tx: Tx, id: Text, period: Period?) {
+  edit book = db.logbook_to_edit(User.of_staff(lead))
+  _ = book.place_name(id)
+  if period != book.places.get(id)?.period {
+    book.places.put(id, Place { period, changed: state.stamp(tx) })
+  }
+}

@@ -1,0 +1,85 @@
+import test_tabs { BrowserTab, css }
+import server/scenarios { TestClient, wait }
+import ./account { signed_in }
+import ./main { play }
+import ./team { Team, add_backup, february, retire, set_period, with_nas_and_tape }
+
+with scenarios
+
+const field = "Days that a backup is kept"
+
+fn rows(tab: BrowserTab) -> List<Text> { tab.texts(css("tbody tr")) }
+
+fn periods(reader: TestClient) -> List<(Text, Period?)> {
+  reader.send(Server.places.list()).map(place => (copy place.name, place.period))
+}
+
+test "everyone sees the places, and a lead sets and clears a period" with test_tabs {
+  play(() => {
+    team = with_nas_and_tape()
+    anns = team.ann.open_tab("/")
+    anns.click("Places")
+    expect rows(anns) == ["NAS None Never", "Tape None Never"]
+    expect not anns.is_visible("Change the period of NAS")
+    expect set_period(team.ann, "NAS", 11) fails e and e.kind is :forbidden
+
+    tab = team.lena.open_tab("/places")
+    tab.click("Change the period of NAS")
+    tab.type(field, "11")
+    tab.click("Save")
+    wait(1s)
+    expect rows(anns) == ["NAS 11 days By lena on Mar 1, 2027, 9:00 AM", "Tape None Never"]
+
+    tab.click("Change the period of NAS")
+    expect tab.value(field) == "11"
+    tab.type(field, "")
+    tab.click("Save")
+    expect rows(tab)[0] == "NAS None By lena on Mar 1, 2027, 9:00 AM"
+  })
+}
+
+test "a period is a whole number of days from 1 to 36,500" with test_tabs {
+  play(() => {
+    team = with_nas_and_tape()
+    tab = team.lena.open_tab("/places")
+    tab.click("Change the period of NAS")
+    for wrong in ["0", "2.5", "36501", "36,501", "-1"] {
+      tab.type(field, wrong)
+      tab.click("Save")
+      expect tab.attribute(field, "aria-invalid") == "true"
+    }
+
+    expect tab.is_visible("Enter a whole number of days, from 1 to 36,500.")
+    expect periods(team.bo) == [("NAS", none), ("Tape", none)]
+    set_period(team.lena, "NAS", 1)
+    set_period(signed_in("admin"), "Tape", 36_500)
+    expect periods(team.bo) == [("NAS", 1), ("Tape", 36_500)]
+  })
+}
+
+test "each place that has a backup is listed once, as it was first spelled" with test_tabs {
+  play(() => {
+    team = Team()
+    expect team.bo.open_tab("/places").is_visible("No backups have been recorded yet.")
+    expect set_period(team.lena, "NAS", 7) fails e and e.message == "No backup is kept there."
+
+    // One of these reads as nothing, and one as the start of another.
+    longest = "\u{fdfa}".repeat(200)
+    for i, place in [" Perth NAS", "perth  n\u{ad}as", "Perth", "\u{ad}", longest[..]] {
+      retire(team.ann, add_backup(team.ann, team.holes, february(20 + i), place))
+      set_period(team.lena, place, Period.of(30 + i))
+    }
+
+    expect periods(team.bo) == [("\u{ad}", 33), ("Perth", 32), ("Perth NAS", 31), (longest, 34)]
+  })
+}
+
+test "saving the period that a place already has isn't shown as a change" {
+  play(() => {
+    team = with_nas_and_tape()
+    set_period(team.lena, "NAS", 11)
+    set_period(signed_in("admin"), "NAS", 11)
+    set_period(signed_in("admin"), "Tape", none)
+    expect team.bo.send(Server.places.list()).map(it => copy it.changed?.name) == ["lena", none]
+  })
+}
