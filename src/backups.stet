@@ -25,6 +25,7 @@ pub data Listed {
   database: Text,
   day: Date,
   location: Text,
+  last_day: Date?,
   standing: Standing,
   failures: Int,
   recorded: Signature,
@@ -48,12 +49,21 @@ export mutation record(user: User, edit db: State, edit tx: Tx, batch: Batch) ->
     fail calls.invalid("That day hasn't come yet. Today is {today}.", field: "day")
   }
 
+  period = book.period_at(location)
+  last_day = records.last_day_of(day, period)
+  if period is some(days) and last_day is some(last) and last < today {
+    fail calls.invalid(
+      "That place keeps backups for {days.with_noun("day", "days")}, so one from that day has already expired.",
+      field: "day",
+    )
+  }
+
   // With `tx` kept out of the loop, the prover can see that the date stays the same.
   ids = database_ids.map(_ => tx.new_id())
   recorded = state.stamp(tx)
   for i, database_id in database_ids {
     name = book.database(database_id).name
-    (id, backup) = (ids[i], Backup { database_id, day, location, recorded })
+    (id, backup) = (ids[i], Backup { database_id, day, location, recorded, last_day })
     if is_in_log(book, backup) {
       fail calls.invalid("That backup of {name} is already in the log, so nothing was recorded.")
     }
@@ -163,6 +173,7 @@ pub spec fn Listed.is_true(self, book: Logbook) -> Bool {
     and book.databases.row(backup.database_id)?.name == @database
     and @day == backup.day
     and @location == backup.location
+    and @last_day == backup.last_day
     and @standing == brief.standing(book, @id, backup)
     and (@failures > 0) == brief.has_failure(book, @id, backup)
 }
@@ -177,6 +188,7 @@ pub fn listed(db: State, book: Logbook, id: Str) -> Listed {
     database: book.database_name(backup.database_id),
     day: backup.day,
     location: backup.location,
+    last_day: backup.last_day,
     standing: evidence.standing_of(book, id, backup),
     failures: evidence.failures_of(book, id, backup),
     recorded: Signature(db, backup.recorded),

@@ -12,8 +12,10 @@ import ./account { mailed_code, signed_in }
 import ./backups { Listed }
 import ./main { play_on }
 import ./people
+import ./places
 import ./records { Report }
 import ./reset
+import ./team { set_period }
 import ./trials
 
 with scenarios
@@ -68,5 +70,17 @@ test "two people of one name keep it, even when they're invited again, but get n
     expect admin.send(Server.people.invite("Ann", "ann3@example.com", :engineer)) fails e
       and e.message == "Someone else has that name."
     expect admin.send(Server.people.list()).map(it => it.name).sorted() == ["Admin", "Ann", "Ann"]
+  })
+}
+
+test "an earlier release's places have no period until a lead gives them one" {
+  play(() => {
+    admin = returning_admin()
+    expect admin.send(Server.places.list()).map(it => (copy it.name, it.period))
+      == [("Late", none), ("Moved", none), ("On time", none)]
+    expect backups_of(admin).all(it => it.last_day is none)
+    set_period(admin, "Moved", 90)
+    expect backups_of(admin).map(it => it.last_day)
+      == [backups_of(admin)[0].day.plus_days(90), none, none]
   })
 }

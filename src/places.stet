@@ -2,7 +2,7 @@
 // periods.
 import fields
 import server/backend { Staff, Tx, User }
-import ./records { Period, Place, reading_of }
+import ./records { Backup, Period, Place, last_day_of, reading_of }
 import ./signatures { Signature }
 import ./state { Logbook, State }
 
@@ -34,5 +34,12 @@ export mutation set_period(lead: Staff, edit db: State, edit tx: Tx, id: Text, p
   _ = book.place_name(id)
   if period != book.places.get(id)?.period {
     book.places.put(id, Place { period, changed: state.stamp(tx) })
+  }
+
+  today = book.today(tx.now)
+  for (backup_id, backup) in book.backups.all_with_key(it => it.kept_at, id).to_list() {
+    // One that has expired is gone, and a longer period can't bring it back.
+    if backup.is_expired(today) { continue }
+    book.backups.put(backup_id, Backup { ..backup, last_day: last_day_of(backup.day, period) })
   }
 }

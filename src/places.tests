@@ -1,6 +1,9 @@
 import test_tabs { BrowserTab, css }
-import server/scenarios { TestClient, wait }
+import time { Date }
+import extra/data_table { Query }
+import server/scenarios { TestClient, kill, start, wait }
 import ./account { signed_in }
+import ./backups
 import ./main { play }
 import ./team { Team, add_backup, february, retire, set_period, with_nas_and_tape }
 
@@ -12,6 +15,12 @@ fn rows(tab: BrowserTab) -> List<Text> { tab.texts(css("tbody tr")) }
 
 fn periods(reader: TestClient) -> List<(Text, Period?)> {
   reader.send(Server.places.list()).map(place => (copy place.name, place.period))
+}
+
+// Gives the last days of a day's backups, in the order that they were recorded.
+fn last_days(reader: TestClient, day: Int) -> List<Date?> {
+  rows = reader.send(Server.backups.list(Query { sort: "day" })).rows
+  rows.filter(it => it.day == february(day)).map(it => it.last_day)
 }
 
 test "everyone sees the places, and a lead sets and clears a period" with test_tabs {
@@ -81,5 +90,56 @@ test "saving the period that a place already has isn't shown as a change" {
     set_period(signed_in("admin"), "NAS", 11)
     set_period(signed_in("admin"), "Tape", none)
     expect team.bo.send(Server.places.list()).map(it => copy it.changed?.name) == ["lena", none]
+  })
+}
+
+test "a backup that has expired keeps its last day, and the others follow the period" {
+  play(() => {
+    team = with_nas_and_tape()
+    set_period(team.lena, "NAS", 6)
+    set_period(team.lena, "NAS", 30)
+    expect last_days(team.bo, 22) == [february(28), february(28)]
+    expect last_days(team.bo, 24) == [Date.of(2027, 3, 26), Date.of(2027, 3, 26)]
+
+    set_period(team.lena, "NAS", none)
+    for _ in 0..2 {
+      expect last_days(team.bo, 22) == [february(28), february(28)]
+      expect last_days(team.bo, 24) == [none, none] and last_days(team.bo, 10) == [none, none]
+      kill()
+      start([])
+    }
+  })
+}
+
+test "a backup can still be given longer on its last day, even if it's retired" {
+  play(() => {
+    team = with_nas_and_tape()
+    retire(team.ann, add_backup(team.ann, team.surveys, february(22)))
+    set_period(team.lena, "NAS", 7)
+    set_period(team.lena, "NAS", 8)
+    expect last_days(team.bo, 22) == [february(30), february(30), february(30)]
+  })
+}
+
+test "a backup that would already be expired is refused at its day" with test_tabs {
+  play(() => {
+    team = with_nas_and_tape()
+    set_period(team.lena, "NAS", 7)
+    tab = team.ann.open_tab("/backups")
+    tab.click("Record backups")
+    tab.type("Day of the backups", "2027-02-21")
+    tab.click("Assays")
+    tab.type("Where they're kept", " nas ")
+    tab.click("Record")
+    expect tab.attribute("Day of the backups", "aria-invalid") == "true"
+    expect tab.is_visible(
+      "That place keeps backups for 7 days, so one from that day has already expired."
+    )
+
+    _ = add_backup(team.ann, team.surveys, february(22), " nas ")
+    expect last_days(team.bo, 22) == [february(29), february(29), february(29)]
+    expect periods(team.bo) == [("NAS", 7), ("Tape", none)]
+    _ = add_backup(team.ann, team.assays, february(21), "Tape")
+    expect last_days(team.bo, 21) == [none]
   })
 }

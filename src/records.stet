@@ -63,14 +63,33 @@ pub type Period = Int where 1 <= it <= 36_500, "Enter a whole number of days, fr
 // A place only has one of these once a lead has given it a period.
 pub data Place { period: Period?, changed: Stamp }
 
-// `day` is the day whose work the backup holds.
+pub const end_of_calendar = Date.of(9999, 12, 31) else never
+
+// A day past the end of the calendar would never come, so that gives none too.
+pub fn last_day_of(day: Date, period: Period?) -> Date? {
+  claim if result is some(last) {
+    period is some(days) and last.day_number() == day.day_number() + days
+  }
+
+  claim if result is none and period is some(days) {
+    day.day_number() + days > end_of_calendar.day_number()
+  }
+
+  day.plus_days(try period)
+}
+
+// `day` is the day whose work the backup holds. `last_day` follows its place's period until it
+// expires, and then stays as it is.
 pub data Backup {
   database_id: Text,
   day: Date,
   location: Location,
   recorded: Stamp,
   retirement: Retraction? = none,
+  last_day: Date? = none,
 }
+
+pub fn Backup.is_expired(self, today: Date) -> Bool { @last_day is some(last) and last < today }
 
 // Two records with the same identity are of one backup.
 pub type Identity = (Text, Date, Text)

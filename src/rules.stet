@@ -69,11 +69,40 @@ pub State is saved_state.Stored {
 
     backups_stay = backups.all_changes(was.backups, (_, old_backup, new_backup) => {
       earlier = old_backup else return true
-      new_backup is some(later) and only_retires(earlier, later, stamp(tx))
+      later = new_backup else return false
+      only_retires(earlier, later, stamp(tx))
+        or Backup { ..earlier, last_day: later.last_day } == later
     })
 
     kept_backups = tx.keeps_rule("no backup is deleted or rewritten", backups_stay)
     proved require kept_backups
+
+    // ## Expiry
+
+    follows_period = backups.all_new_values(
+      was.backups,
+      backup => (backup.day, backup.location, backup.last_day),
+      ((day, location, last_day)) => last_day == records.last_day_of(day, book.period_at(location)),
+    )
+    kept_period = tx.keeps_rule("a last day goes by its place's period", follows_period)
+    proved require kept_period
+
+    starts_unexpired = backups.all_changes(was.backups, (_, old_backup, new_backup) => {
+      added = new_backup else return true
+      old_backup is not none or not added.is_expired(today)
+    })
+
+    kept_unexpired = tx.keeps_rule("a new backup hasn't expired", starts_unexpired)
+    proved require kept_unexpired
+
+    today_before = was.today(tx.now)
+    stays_gone = backups.all_changes(was.backups, (_, old_backup, new_backup) => {
+      earlier = old_backup else return true
+      not earlier.is_expired(today_before) or new_backup?.last_day == earlier.last_day
+    })
+
+    kept_gone = tx.keeps_rule("an expired backup keeps its last day", stays_gone)
+    proved require kept_gone
 
     // ## Trials
 

@@ -13,7 +13,7 @@ import server/saved_state
 import server/store
 import ./records {
   Application, ApplicationIndexes, Backup, BackupIndexes, Correction, Database, DatabaseIndexes,
-  Place, Stamp, Trial, TrialIndexes,
+  Period, Place, Stamp, Trial, TrialIndexes,
 }
 import ./roles { Role }
 
@@ -56,6 +56,10 @@ pub fn Logbook.ends_by(self, day: Date) -> Bool {
 
   @backups.all().values().all(backup => backup.day <= day)
     and @trials.all().values().all(trial => trial.report.tried_on <= day)
+}
+
+pub fn Logbook.period_at(self, location: Str) -> Period? {
+  @places.get(records.reading_of(location))?.period
 }
 
 // The invariants and the code both call this and `has_backups`, so only their claims would notice a

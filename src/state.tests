@@ -256,6 +256,47 @@ test "a new backup starts with no retirement" {
     == "a new backup isn't retired"
 }
 
+// Ann's backup is five days old, and her NAS has this period.
+fn with_period(period: Period?) -> State {
+  var sample = sample_state()
+  sample.book.places.put("nas of ann", Place { period, changed: by("di") })
+  sample.book.backups.put("anns", Backup {
+    ..backup_by("ann"),
+    last_day: period.map(it => day(it - 5)),
+  })
+
+  sample
+}
+
+test "a backup's last day is its day plus its place's period" {
+  last_day: Date? = each(none, some(day(1)), some(day(2)))
+  changed = Backup { ..backup_by("ann", offset: each(-5, -4)), last_day }
+  id = if changed.day == day(-5) { "anns" } else { "new" }
+  expect broken_by("ann", :admin, with_period(6), it => it.book.backups.put(id, changed))
+    == if last_day == changed.day.plus_days(6) {
+      none
+    } else {
+      "a last day goes by its place's period"
+    }
+}
+
+test "a new backup hasn't expired" {
+  offset = each(-7, -6)
+  added = Backup { ..backup_by("ann", offset: offset), last_day: day(offset + 6) }
+  expect broken_by("ann", :admin, with_period(6), it => it.book.backups.put("new", added))
+    == if offset == -6 { none } else { "a new backup hasn't expired" }
+}
+
+test "an expired backup keeps its last day, whatever becomes of the period" {
+  was: Period = each(4, 5)
+  period: Period? = each(none, some(1), some(30))
+  changed = Backup { ..backup_by("ann"), last_day: records.last_day_of(day(-5), period) }
+  expect broken_by("lena", :lead, with_period(was), it => {
+    it.book.places.put("nas of ann", Place { period, changed: by("lena") })
+    it.book.backups.put("anns", changed)
+  }) == if was == 5 { none } else { "an expired backup keeps its last day" }
+}
+
 test "a new trial starts with no corrections or withdrawal" {
   added = each(corrected(), Trial { ..failure_by("ann"), withdrawal: retraction_by("ann") })
   expect broken_by("ann", :admin, it => it.book.trials.put("new", added))
