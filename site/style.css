@@ -12,7 +12,7 @@
 
 /* Each of these sets the color that badges, tiles and borders take. */
 .is-proven, .ended-worked { --tone: var(--proven) }
-.is-retired { --tone: var(--muted-foreground) }
+.is-expired, .is-retired { --tone: var(--muted-foreground) }
 .is-untested { --tone: var(--untested) }
 .is-failed, .ended-failed { --tone: var(--failed) }
 .badge[class*="is-"] { color: var(--tone); background: color-mix(in srgb, var(--tone) 13%, transparent) }

@@ -4,7 +4,7 @@ import fields
 import time { Date }
 import unicode
 import extra/data_table { Query, ServerPage }
-import server/backend { Tx, User }
+import server/backend { Now, Tx, User }
 import ./account
 import ./brief
 import ./evidence
@@ -99,7 +99,7 @@ export mutation retire(
 ) {
   edit book = db.logbook_to_edit(user)
   var backup = book.backup_to_retire(user, id)
-  seen.check_unchanged(evidence.standing_of(book, id, backup))
+  seen.check_unchanged(evidence.standing_of(book, book.today(tx.now), id, backup))
   backup.retirement = Retraction { reason, made: state.stamp(tx) }
   book.backups.put(id, backup)
 }
@@ -116,18 +116,19 @@ export query recent_locations(user: User, db: State) -> List<Text> {
 }
 
 // `copies` has the database's other backups from the same day.
-export query one(user: User, db: State, id: Text) -> InFull {
+export query one(user: User, db: State, now: Now, id: Text) -> InFull {
   book = db.logbook(user)
+  today = book.today(now)
   backup = book.backup(id)
   var copies = List<Listed>()
   for row in book.backups.all_with_key(it => it.day, backup.day) {
     if row.key() != id and row.value().database_id == backup.database_id {
-      copies.push(listed(db, book, row.key()))
+      copies.push(listed(db, book, today, row.key()))
     }
   }
 
   InFull {
-    backup: listed(db, book, id),
+    backup: listed(db, book, today, id),
     retirement: backup.retirement.map(retirement => SignedReason(db, retirement)),
     copies,
     may_retire: state.retirement_refusal(user, backup) is none,
@@ -135,20 +136,21 @@ export query one(user: User, db: State, id: Text) -> InFull {
 }
 
 // Gives the latest day's first, unless the query asks for the earliest.
-export query list(user: User, db: State, query: Query) -> ServerPage<Listed> {
+export query list(user: User, db: State, now: Now, query: Query) -> ServerPage<Listed> {
   search.check_size(query)
   book = db.logbook(user)
-  var ids = matching_ids(book, query)
+  today = book.today(now)
+  var ids = matching_ids(book, today, query)
   if query.order("-day").is_descending { ids.reverse() }
   page = query.page_of(ids)
   ServerPage {
-    rows: page.rows.map(id => listed(db, book, id)),
+    rows: page.rows.map(id => listed(db, book, today, id)),
     total: page.total,
     query: page.query,
   }
 }
 
-fn matching_ids(book: Logbook, query: Query) -> List<Text> {
+fn matching_ids(book: Logbook, today: Date, query: Query) -> List<Text> {
   (words, database_ids) = (search.words_of(query), query.filter_values("database"))
   standings = query.filter_values("standing")
   var ids = List<Text>()
@@ -156,7 +158,7 @@ fn matching_ids(book: Logbook, query: Query) -> List<Text> {
     backup = row.value()
     if not database_ids.is_empty() and not database_ids.has(backup.database_id) { continue }
     if not standings.is_empty()
-        and not standings.has(evidence.standing_of(book, row.key(), backup).name) {
+        and not standings.has(evidence.standing_of(book, today, row.key(), backup).name) {
       continue
     }
 
@@ -168,19 +170,19 @@ fn matching_ids(book: Logbook, query: Query) -> List<Text> {
 }
 
 // Whether this says what the log does.
-pub spec fn Listed.is_true(self, book: Logbook) -> Bool {
+pub spec fn Listed.is_true(self, book: Logbook, today: Date) -> Bool {
   book.backups.row(@id) is some(backup)
     and book.databases.row(backup.database_id)?.name == @database
     and @day == backup.day
     and @location == backup.location
     and @last_day == backup.last_day
-    and @standing == brief.standing(book, @id, backup)
+    and @standing == brief.standing(book, today, @id, backup)
     and (@failures > 0) == brief.has_failure(book, @id, backup)
 }
 
-pub fn listed(db: State, book: Logbook, id: Str) -> Listed {
+pub fn listed(db: State, book: Logbook, today: Date, id: Str) -> Listed {
   claim succeeds == (book.backups.row(id) is not none)
-  claim if succeeds { result.id == id and result.is_true(book) }
+  claim if succeeds { result.id == id and result.is_true(book, today) }
 
   backup = book.backup(id)
   Listed {
@@ -189,7 +191,7 @@ pub fn listed(db: State, book: Logbook, id: Str) -> Listed {
     day: backup.day,
     location: backup.location,
     last_day: backup.last_day,
-    standing: evidence.standing_of(book, id, backup),
+    standing: evidence.standing_of(book, today, id, backup),
     failures: evidence.failures_of(book, id, backup),
     recorded: Signature(db, backup.recorded),
   }

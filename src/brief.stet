@@ -79,9 +79,14 @@ pub spec fn has_failure(book: Logbook, id: Str, backup: Backup) -> Bool {
   }
 }
 
-pub spec fn standing(book: Logbook, id: Str, backup: Backup) -> Standing {
+pub spec fn is_expired(backup: Backup, today: Date) -> Bool {
+  backup.last_day is some(last) and today > last
+}
+
+pub spec fn standing(book: Logbook, today: Date, id: Str, backup: Backup) -> Standing {
   opaque
   if backup.retirement is not none { return :retired }
+  if is_expired(backup, today) { return :expired }
   is_tried = any trial_id: Text { has_say(book, id, backup, trial_id) }
   has_worked = any trial_id: Text {
     is_latest(book, id, backup, trial_id) and book.trials.row(trial_id)?.report.outcome == :worked
@@ -95,6 +100,7 @@ pub spec fn standing(book: Logbook, id: Str, backup: Backup) -> Standing {
 // one that was recorded after the failure and before their day was over.
 pub proof fn no_failure_is_shed(
   book: Logbook,
+  today: Date,
   id: Str,
   backup: Backup,
   failure_id: Text,
@@ -103,7 +109,7 @@ pub proof fn no_failure_is_shed(
   require book.trials.row(failure_id) == failure
   require failure.report.outcome is :failed and failure.withdrawal is none
   require failure.backup_id == id or is_of_earlier_record(book, backup, failure)
-  require standing(book, id, backup) is :proven
+  require standing(book, today, id, backup) is :proven
 
   claim any success_id: Text {
     book.trials.row(success_id) is some(success)
@@ -117,18 +123,36 @@ pub proof fn no_failure_is_shed(
   }
 }
 
-pub proof fn zone_changes_no_standing(book: Logbook, time_zone: Text, id: Str, backup: Backup) {
-  claim standing(Logbook { ..book, time_zone }, id, backup) == standing(book, id, backup)
+// A change of zone may change the day, and all that a later day can do to a backup is expire it.
+pub proof fn zone_can_only_expire(
+  book: Logbook,
+  time_zone: Text,
+  today: Date,
+  today_there: Date,
+  id: Str,
+  backup: Backup,
+) {
+  spec there = standing(Logbook { ..book, time_zone }, today_there, id, backup)
+
+  require if is_expired(backup, today) { is_expired(backup, today_there) }
+
+  claim there == standing(book, today, id, backup) or (there is :expired and today_there > today)
 }
 
 // ## An application
 
-pub spec fn has_backup(book: Logbook, database_id: Str, day: Date, wanted: Standing) -> Bool {
+pub spec fn has_backup(
+  book: Logbook,
+  today: Date,
+  database_id: Str,
+  day: Date,
+  wanted: Standing,
+) -> Bool {
   any id: Text {
     book.backups.row(id) is some(backup)
       and backup.database_id == database_id
       and backup.day == day
-      and standing(book, id, backup) == wanted
+      and standing(book, today, id, backup) == wanted
   }
 }
 
@@ -144,38 +168,45 @@ pub spec fn has_failure_from(book: Logbook, database_id: Str, day: Date) -> Bool
 }
 
 // A day counts only if every needed database has a backup from that day whose latest trial worked.
-pub spec fn counts(book: Logbook, needs: [Text], day: Date) -> Bool {
-  every database_id in needs { has_backup(book, database_id, day, :proven) }
+pub spec fn counts(book: Logbook, today: Date, needs: [Text], day: Date) -> Bool {
+  every database_id in needs { has_backup(book, today, database_id, day, :proven) }
 }
 
 // Whether trying the day's untested backups could be enough to make it count.
-pub spec fn could_count(book: Logbook, needs: [Text], day: Date) -> Bool {
+pub spec fn could_count(book: Logbook, today: Date, needs: [Text], day: Date) -> Bool {
   every database_id in needs {
-    has_backup(book, database_id, day, :proven) or has_backup(book, database_id, day, :untested)
+    has_backup(book, today, database_id, day, :proven)
+      or has_backup(book, today, database_id, day, :untested)
   }
 }
 
 // Whether `found` is the latest day that counts, or is none because no day does.
-pub spec fn is_recovery_day(book: Logbook, needs: [Text], found: Date?) -> Bool {
-  (if found is some(day) { counts(book, needs, day) }) and every day: Date {
-    if counts(book, needs, day) { found is some(latest) and day <= latest }
+pub spec fn is_recovery_day(book: Logbook, today: Date, needs: [Text], found: Date?) -> Bool {
+  (if found is some(day) { counts(book, today, needs, day) }) and every day: Date {
+    if counts(book, today, needs, day) { found is some(latest) and day <= latest }
   }
 }
 
-pub spec fn is_to_restore(book: Logbook, needs: [Text], recovery_day: Date?, id: Text) -> Bool {
+pub spec fn is_to_restore(
+  book: Logbook,
+  today: Date,
+  needs: [Text],
+  recovery_day: Date?,
+  id: Text,
+) -> Bool {
   book.backups.row(id) is some(backup)
     and needs.has(backup.database_id)
     and backup.day == recovery_day
-    and standing(book, id, backup) is :proven
+    and standing(book, today, id, backup) is :proven
 }
 
-pub spec fn could_improve(book: Logbook, needs: [Text], id: Text) -> Bool {
+pub spec fn could_improve(book: Logbook, today: Date, needs: [Text], id: Text) -> Bool {
   book.backups.row(id) is some(backup)
     and needs.has(backup.database_id)
-    and standing(book, id, backup) is :untested
-    and not has_backup(book, backup.database_id, backup.day, :proven)
-    and could_count(book, needs, backup.day)
+    and standing(book, today, id, backup) is :untested
+    and not has_backup(book, today, backup.database_id, backup.day, :proven)
+    and could_count(book, today, needs, backup.day)
     and every day: Date {
-      if counts(book, needs, day) { day < backup.day }
+      if counts(book, today, needs, day) { day < backup.day }
     }
 }

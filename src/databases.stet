@@ -2,7 +2,7 @@
 import calls { Edit, Seen }
 import fields
 import time { Date }
-import server/backend { Staff, Tx, User }
+import server/backend { Now, Staff, Tx, User }
 import ./evidence
 import ./records { Database, Description, Name, reading_of }
 import ./state { Logbook, State }
@@ -31,12 +31,14 @@ export query list(user: User, db: State) -> List<Listed> {
   db.logbook(user).databases.all_by(it => it.name).map(row => Listed(row.key(), row.value()))
 }
 
-export query summaries(user: User, db: State) -> List<Summary> {
+export query summaries(user: User, db: State, now: Now) -> List<Summary> {
   book = db.logbook(user)
+  today = book.today(now)
   applications = book.applications.all_by(it => it.name).values()
   book.databases.all_by(it => it.name).map(row => {
     Listed { id, details } = Listed(row.key(), row.value())
-    kept = evidence.for_databases(book, [id]).filter(backup => backup.standing is not :retired)
+    kept = evidence.for_databases(book, today, [id])
+      .filter(it => it.standing is not (:expired | :retired))
     Summary {
       id,
       details,

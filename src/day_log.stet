@@ -27,18 +27,18 @@ pub data DayLog { databases: List<Text>, days: List<Day>, earlier: Date?, later:
 const days_shown = 14
 
 // The verdict is worked out apart from the recovery day, and has to go by the same rule.
-spec fn Day.is_right(self, book: Logbook, needs: [Text]) -> Bool {
-  (@verdict is :proven) == brief.counts(book, needs, @day)
-    and (@verdict is :proven | :untested) == brief.could_count(book, needs, @day)
+spec fn Day.is_right(self, book: Logbook, today: Date, needs: [Text]) -> Bool {
+  (@verdict is :proven) == brief.counts(book, today, needs, @day)
+    and (@verdict is :proven | :untested) == brief.could_count(book, today, needs, @day)
 }
 
-spec fn Day.has_cells(self, book: Logbook, database_ids: [Text]) -> Bool {
+spec fn Day.has_cells(self, book: Logbook, today: Date, database_ids: [Text]) -> Bool {
   @cells.size == database_ids.size
-    and every i, id in database_ids { is_right(book, id, @day, @cells[i]) }
+    and every i, id in database_ids { is_right(book, today, id, @day, @cells[i]) }
 }
 
-spec fn is_right(book: Logbook, database_id: Str, day: Date, cell: Cell?) -> Bool {
-  is_best(book, database_id, day, cell)
+spec fn is_right(book: Logbook, today: Date, database_id: Str, day: Date, cell: Cell?) -> Bool {
+  is_best(book, today, database_id, day, cell)
     and (cell?.has_failure == true) == brief.has_failure_from(book, database_id, day)
 }
 
@@ -47,7 +47,9 @@ export query of(user: User, db: State, now: Now, application_id: Text, until: Da
   claim succeeds == (db.logbook(user).applications.row(application_id) is not none)
   claim if succeeds {
     db.logbook(user).applications.row(application_id) is some(application)
-      and every row in result.days { row.is_right(db.logbook(user), application.needs) }
+      and every row in result.days {
+        row.is_right(db.logbook(user), db.logbook(user).today(now), application.needs)
+      }
   }
 
   claim if succeeds {
@@ -55,7 +57,7 @@ export query of(user: User, db: State, now: Now, application_id: Text, until: Da
       row.cells.size == result.databases.size and every i, name in result.databases {
         any id: Text {
           db.logbook(user).databases.row(id)?.name == name
-            and is_right(db.logbook(user), id, row.day, row.cells[i])
+            and is_right(db.logbook(user), db.logbook(user).today(now), id, row.day, row.cells[i])
         }
       }
     }
@@ -67,7 +69,7 @@ export query of(user: User, db: State, now: Now, application_id: Text, until: Da
   last = min(until else today, today)
   DayLog {
     databases: databases.map(((_, name)) => copy name),
-    days: days_up_to(book, databases.map(((id, _)) => copy id), last),
+    days: days_up_to(book, today, databases.map(((id, _)) => copy id), last),
     earlier: last.plus_days(-days_shown),
     later: if last < today { last.plus_days(days_shown) else today } else { none },
   }
@@ -79,7 +81,9 @@ pub data Strip { key application_id: Text, days: List<Day> }
 export query strips(user: User, db: State, now: Now) -> List<Strip> {
   claim succeeds and every strip in result {
     db.logbook(user).applications.row(strip.application_id) is some(application)
-      and every row in strip.days { row.is_right(db.logbook(user), application.needs) }
+      and every row in strip.days {
+        row.is_right(db.logbook(user), db.logbook(user).today(now), application.needs)
+      }
   }
 
   claim every id: Text {
@@ -91,42 +95,43 @@ export query strips(user: User, db: State, now: Now) -> List<Strip> {
   book = db.logbook(user)
   today = book.today(now)
   book.applications.all().to_list().map(((id, application)) => {
-    Strip { application_id: id, days: days_up_to(book, application.needs, today).reversed() }
+    Strip { application_id: id, days: days_up_to(book, today, application.needs, today).reversed() }
   })
 }
 
-fn days_up_to(book: Logbook, database_ids: [Text], last: Date) -> List<Day> {
+fn days_up_to(book: Logbook, today: Date, database_ids: [Text], last: Date) -> List<Day> {
   proved require not database_ids.is_empty()
   claim every row in result {
-    row.is_right(book, database_ids) and row.has_cells(book, database_ids)
+    row.is_right(book, today, database_ids) and row.has_cells(book, today, database_ids)
   }
 
   var days = List<Day>()
   for back in 0..days_shown {
     invariant every row in days {
-      row.is_right(book, database_ids) and row.has_cells(book, database_ids)
+      row.is_right(book, today, database_ids) and row.has_cells(book, today, database_ids)
     }
 
     day = last.plus_days(-back) else break
-    days.push(Day(book, database_ids, day))
+    days.push(Day(book, today, database_ids, day))
   }
 
   days
 }
 
-fn Day.new(book: Logbook, database_ids: [Text], day: Date) -> Day {
+fn Day.new(book: Logbook, today: Date, database_ids: [Text], day: Date) -> Day {
   proved require not database_ids.is_empty()
-  claim result.day == day and result.is_right(book, database_ids)
-  claim result.has_cells(book, database_ids)
+  claim result.day == day and result.is_right(book, today, database_ids)
+  claim result.has_cells(book, today, database_ids)
 
-  known = evidence.for_day(book, day)
-  cells = database_ids.map(id => best_of(book, known, id, day))
-  prove every i, id in database_ids { is_best(book, id, day, cells[i]) }
+  known = evidence.for_day(book, today, day)
+  cells = database_ids.map(id => best_of(book, today, known, id, day))
+  prove every i, id in database_ids { is_best(book, today, id, day, cells[i]) }
   verdicts = cells.map(verdict_on)
   prove every i, id in database_ids {
-    (verdicts[i] is :proven) == brief.has_backup(book, id, day, :proven)
+    (verdicts[i] is :proven) == brief.has_backup(book, today, id, day, :proven)
       and (verdicts[i] is :proven | :untested)
-        == (brief.has_backup(book, id, day, :proven) or brief.has_backup(book, id, day, :untested))
+        == (brief.has_backup(book, today, id, day, :proven)
+          or brief.has_backup(book, today, id, day, :untested))
   }
 
   Day { day, cells, verdict: verdicts.max_by(it => Int(it)) else :incomplete }
@@ -134,23 +139,23 @@ fn Day.new(book: Logbook, database_ids: [Text], day: Date) -> Day {
 
 // Whether the cell leads to a backup of that database and day, and none of the others stands
 // better.
-spec fn is_best(book: Logbook, database_id: Str, day: Date, cell: Cell?) -> Bool {
+spec fn is_best(book: Logbook, today: Date, database_id: Str, day: Date, cell: Cell?) -> Bool {
   (if cell is some(best) {
     book.backups.row(best.backup_id) is some(backup)
       and backup.database_id == database_id
       and backup.day == day
-      and best.standing == brief.standing(book, best.backup_id, backup)
+      and best.standing == brief.standing(book, today, best.backup_id, backup)
   })
     and every standing: Standing {
-      if brief.has_backup(book, database_id, day, standing) {
+      if brief.has_backup(book, today, database_id, day, standing) {
         cell is some(best) and Int(best.standing) <= Int(standing)
       }
     }
 }
 
-fn best_of(book: Logbook, known: [Evidence], database_id: Str, day: Date) -> Cell? {
-  proved require evidence.describes(book, known, backup => backup.day == day)
-  claim is_right(book, database_id, day, result)
+fn best_of(book: Logbook, today: Date, known: [Evidence], database_id: Str, day: Date) -> Cell? {
+  proved require evidence.describes(book, today, known, backup => backup.day == day)
+  claim is_right(book, today, database_id, day, result)
 
   copies = known.filter(backup => backup.database_id == database_id)
   best = try copies.min_by(backup => Int(backup.standing))
@@ -163,6 +168,6 @@ fn verdict_on(cell: Cell?) -> Verdict {
     some(:proven) => :proven
     some(:untested) => :untested
     some(:failed) => :failed
-    some(:retired) | none => :incomplete
+    some(:expired) | some(:retired) | none => :incomplete
   }
 }

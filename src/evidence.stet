@@ -7,62 +7,68 @@ import ./standing { Standing }
 import ./state { Logbook }
 
 // Whether `known` says what the log does of every saved backup that's wanted, and of no others.
-pub spec fn describes(book: Logbook, known: [Evidence], is_wanted: fn(Backup) -> Bool) -> Bool {
+pub spec fn describes(
+  book: Logbook,
+  today: Date,
+  known: [Evidence],
+  is_wanted: fn(Backup) -> Bool,
+) -> Bool {
   (every it in known {
-    is_true(book, it) and book.backups.row(it.id) is some(backup) and is_wanted(backup)
+    is_true(book, today, it) and book.backups.row(it.id) is some(backup) and is_wanted(backup)
   })
     and every id: Text {
       if book.backups.row(id) is some(backup) and is_wanted(backup) { known.any(it => it.id == id) }
     }
 }
 
-pub spec fn is_true(book: Logbook, it: Evidence) -> Bool {
+pub spec fn is_true(book: Logbook, today: Date, it: Evidence) -> Bool {
   book.backups.row(it.id) is some(backup)
     and it.database_id == backup.database_id
     and it.day == backup.day
-    and it.standing == brief.standing(book, it.id, backup)
+    and it.standing == brief.standing(book, today, it.id, backup)
 }
 
 // So what recovery.stet proves of the evidence is true of the log.
-pub proof fn stands_for_log(book: Logbook, needs: [Text], known: [Evidence]) {
-  require describes(book, known, backup => needs.has(backup.database_id))
+pub proof fn stands_for_log(book: Logbook, today: Date, needs: [Text], known: [Evidence]) {
+  require describes(book, today, known, backup => needs.has(backup.database_id))
 
   claim every day: Date {
-    recovery.counts(needs, known, day) == brief.counts(book, needs, day)
+    recovery.counts(needs, known, day) == brief.counts(book, today, needs, day)
   }
 
   claim every it in known {
-    recovery.could_improve(needs, known, it) == brief.could_improve(book, needs, it.id)
+    recovery.could_improve(needs, known, it) == brief.could_improve(book, today, needs, it.id)
   }
 
   prove every database_id in needs {
     every day: Date {
       every standing: Standing {
         recovery.has_backup(known, database_id, day, standing)
-          == brief.has_backup(book, database_id, day, standing)
+          == brief.has_backup(book, today, database_id, day, standing)
       }
     }
   }
 
   // The second claim rests on the first.
   prove every day: Date {
-    recovery.counts(needs, known, day) == brief.counts(book, needs, day)
+    recovery.counts(needs, known, day) == brief.counts(book, today, needs, day)
   }
 }
 
-pub fn for_databases(book: Logbook, database_ids: [Text]) -> List<Evidence> {
-  claim describes(book, result, backup => database_ids.has(backup.database_id))
+pub fn for_databases(book: Logbook, today: Date, database_ids: [Text]) -> List<Evidence> {
+  claim describes(book, today, result, backup => database_ids.has(backup.database_id))
 
-  database_ids.flat_map(id => for_database(book, id))
+  database_ids.flat_map(id => for_database(book, today, id))
 }
 
 // Gives each application's evidence. A database that several of them need is only read once.
 pub fn for_applications(
   book: Logbook,
+  today: Date,
   applications: [(Text, Application)],
 ) -> List<List<Evidence>> {
   claim result.size == applications.size and every i, (_, application) in applications {
-    describes(book, result[i], backup => application.needs.has(backup.database_id))
+    describes(book, today, result[i], backup => application.needs.has(backup.database_id))
   }
 
   needed = book.named(applications.flat_map(((_, it)) => copy it.needs)).map(((id, _)) => copy id)
@@ -70,16 +76,16 @@ pub fn for_applications(
     every id in application.needs { needed.has(id) }
   }
 
-  known = for_databases(book, needed)
+  known = for_databases(book, today, needed)
   applications.map(((_, application)) => known.filter(it => application.needs.has(it.database_id)))
 }
 
-fn for_database(book: Logbook, database_id: Str) -> List<Evidence> {
-  claim describes(book, result, backup => backup.database_id == database_id)
+fn for_database(book: Logbook, today: Date, database_id: Str) -> List<Evidence> {
+  claim describes(book, today, result, backup => backup.database_id == database_id)
 
   var found = List<Evidence>()
   for row in book.backups.all_with_key(it => it.database, database_id) {
-    invariant every it in found { is_true(book, it) and it.database_id == database_id }
+    invariant every it in found { is_true(book, today, it) and it.database_id == database_id }
     invariant every id: Text {
       if book.backups.row(id)?.database_id == database_id and _rest.rows_left().get(id) is none {
         found.any(it => it.id == id)
@@ -87,29 +93,29 @@ fn for_database(book: Logbook, database_id: Str) -> List<Evidence> {
     }
 
     id = row.key()
-    found.push(row.read(backup => weigh(book, id, backup)))
+    found.push(row.read(backup => weigh(book, today, id, backup)))
   }
 
   found
 }
 
-pub fn for_day(book: Logbook, day: Date) -> List<Evidence> {
-  claim describes(book, result, backup => backup.day == day)
+pub fn for_day(book: Logbook, today: Date, day: Date) -> List<Evidence> {
+  claim describes(book, today, result, backup => backup.day == day)
 
   rows = book.backups.all_with_key(it => it.day, day).to_list()
-  rows.map(((id, backup)) => weigh(book, id, backup))
+  rows.map(((id, backup)) => weigh(book, today, id, backup))
 }
 
-fn weigh(book: Logbook, id: Str, backup: Backup) -> Evidence {
+fn weigh(book: Logbook, today: Date, id: Str, backup: Backup) -> Evidence {
   claim result.id == id and result.database_id == backup.database_id and result.day == backup.day
-  claim result.standing == brief.standing(book, id, backup)
+  claim result.standing == brief.standing(book, today, id, backup)
 
-  standing = standing_of(book, id, backup)
+  standing = standing_of(book, today, id, backup)
   Evidence { id, database_id: backup.database_id, day: backup.day, standing }
 }
 
-pub fn standing_of(book: Logbook, id: Str, backup: Backup) -> Standing {
-  claim result == brief.standing(book, id, backup)
+pub fn standing_of(book: Logbook, today: Date, id: Str, backup: Backup) -> Standing {
+  claim result == brief.standing(book, today, id, backup)
 
   weighed = trials_to_weigh(book, id, backup)
   trials = weighed.map(((_, trial)) => copy trial)
@@ -123,7 +129,7 @@ pub fn standing_of(book: Logbook, id: Str, backup: Backup) -> Standing {
     }
   }
 
-  Standing(backup, trials)
+  Standing(backup, trials, today)
 }
 
 pub fn failures_of(book: Logbook, id: Str, backup: Backup) -> Int {

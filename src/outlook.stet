@@ -1,6 +1,6 @@
 // Where one application stands: its recovery day, what to restore, and what to test next.
 import time { Date }
-import server/backend { User }
+import server/backend { Now, User }
 import ./applications { Details }
 import ./backups { Listed }
 import ./brief
@@ -35,10 +35,10 @@ spec fn lists(all: [Copies], id: Text) -> Bool {
 
 // Whether each backup is shown as the log has it, under its own database's name, and with a warning
 // exactly if that database's backups from that day have ever failed.
-spec fn are_true(all: [Copies], book: Logbook) -> Bool {
+spec fn are_true(all: [Copies], book: Logbook, today: Date) -> Bool {
   every copies in all {
     not copies.backups.is_empty() and every backup in copies.backups {
-      backup.is_true(book)
+      backup.is_true(book, today)
         and backup.database == copies.database
         and book.backups.row(backup.id) is some(saved)
         and copies.has_failure == brief.has_failure_from(book, saved.database_id, saved.day)
@@ -46,61 +46,76 @@ spec fn are_true(all: [Copies], book: Logbook) -> Bool {
   }
 }
 
-spec fn restores_right(book: Logbook, needs: [Text], day: Date?, to_restore: [Copies]) -> Bool {
+spec fn restores_right(
+  book: Logbook,
+  today: Date,
+  needs: [Text],
+  day: Date?,
+  to_restore: [Copies],
+) -> Bool {
   opaque
-  brief.is_recovery_day(book, needs, day) and are_true(to_restore, book) and every id: Text {
-    lists(to_restore, id) == brief.is_to_restore(book, needs, day, id)
-  }
+  brief.is_recovery_day(book, today, needs, day)
+    and are_true(to_restore, book, today)
+    and every id: Text {
+      lists(to_restore, id) == brief.is_to_restore(book, today, needs, day, id)
+    }
 }
 
 // Whether it has just those of its day's backups that could improve the recovery day.
-spec fn Chance.is_right(self, book: Logbook, needs: [Text]) -> Bool {
+spec fn Chance.is_right(self, book: Logbook, today: Date, needs: [Text]) -> Bool {
   opaque
-  not @to_test.is_empty() and are_true(@to_test, book) and every id: Text {
+  not @to_test.is_empty() and are_true(@to_test, book, today) and every id: Text {
     lists(@to_test, id)
-      == (brief.could_improve(book, needs, id) and book.backups.row(id)?.day == @day)
+      == (brief.could_improve(book, today, needs, id) and book.backups.row(id)?.day == @day)
   }
 }
 
 // A day is only left out if there are 30 later ones, and the page is then told that there's more.
-spec fn suggests_right(book: Logbook, needs: [Text], chances: [Chance], earlier: Int) -> Bool {
+spec fn suggests_right(
+  book: Logbook,
+  today: Date,
+  needs: [Text],
+  chances: [Chance],
+  earlier: Int,
+) -> Bool {
   opaque
-  (every chance in chances { chance.is_right(book, needs) })
+  (every chance in chances { chance.is_right(book, today, needs) })
     and (every i in 1..chances.size { chances[i].day < chances[i - 1].day })
     and every id: Text {
-      if brief.could_improve(book, needs, id) and book.backups.row(id) is some(backup) {
+      if brief.could_improve(book, today, needs, id) and book.backups.row(id) is some(backup) {
         chances.any(chance => chance.day == backup.day)
           or (earlier > 0 and chances.size == 30 and backup.day < chances[29].day)
       }
     }
 }
 
-spec fn Outlook.is_right(self, book: Logbook, application: Application) -> Bool {
+spec fn Outlook.is_right(self, book: Logbook, today: Date, application: Application) -> Bool {
   @details.name == application.name
     and @details.target_days == application.target_days
-    and restores_right(book, application.needs, @recovery_day, @to_restore)
-    and suggests_right(book, application.needs, @chances, @earlier_chances)
+    and restores_right(book, today, application.needs, @recovery_day, @to_restore)
+    and suggests_right(book, today, application.needs, @chances, @earlier_chances)
 }
 
-export query of(user: User, db: State, application_id: Text) -> Outlook {
+export query of(user: User, db: State, now: Now, application_id: Text) -> Outlook {
   claim succeeds == (db.logbook(user).applications.row(application_id) is not none)
   claim if succeeds {
     db.logbook(user).applications.row(application_id) is some(application)
-      and result.is_right(db.logbook(user), application)
+      and result.is_right(db.logbook(user), db.logbook(user).today(now), application)
   }
 
   book = db.logbook(user)
+  today = book.today(now)
   application = book.application(application_id)
-  Outlook(db, book, application, evidence.for_databases(book, application.needs))
+  Outlook(db, book, today, application, evidence.for_databases(book, today, application.needs))
 }
 
 // Gives them in the order of their names.
-export query all(user: User, db: State) -> List<Named> {
+export query all(user: User, db: State, now: Now) -> List<Named> {
   claim succeeds
   claim if succeeds {
     every named in result {
       db.logbook(user).applications.row(named.id) is some(application)
-        and named.outlook.is_right(db.logbook(user), application)
+        and named.outlook.is_right(db.logbook(user), db.logbook(user).today(now), application)
     }
   }
 
@@ -111,32 +126,40 @@ export query all(user: User, db: State) -> List<Named> {
   }
 
   book = db.logbook(user)
+  today = book.today(now)
   by_name = book.applications.all_by(it => it.name).to_list()
-  known = evidence.for_applications(book, by_name)
+  known = evidence.for_applications(book, today, by_name)
   List.filled_by(by_name.size, i => Named {
     id: by_name[i].0,
-    outlook: Outlook(db, book, by_name[i].1, known[i]),
+    outlook: Outlook(db, book, today, by_name[i].1, known[i]),
   })
 }
 
-fn Outlook.new(db: State, book: Logbook, application: Application, known: [Evidence]) -> Outlook {
-  proved require evidence.describes(book, known, it => application.needs.has(it.database_id))
+fn Outlook.new(
+  db: State,
+  book: Logbook,
+  today: Date,
+  application: Application,
+  known: [Evidence],
+) -> Outlook {
+  proved require evidence.describes(book, today, known, it => application.needs.has(it.database_id))
   claim succeeds
-  claim if succeeds { result.is_right(book, application) }
+  claim if succeeds { result.is_right(book, today, application) }
 
   needs = application.needs
-  proof evidence.stands_for_log(book, needs, known)
+  proof evidence.stands_for_log(book, today, needs, known)
   recovery_day = recovery.recovery_day(needs, known)
   proven = known.filter(backup => backup.day == recovery_day and backup.standing is :proven)
   to_restore: List<Copies> = if recovery_day is some(day) {
-    by_database(db, book, day, proven)
+    by_database(db, book, today, day, proven)
   } else {
     []
   }
 
-  prove restores_right(book, needs, recovery_day, to_restore)
+  prove restores_right(book, today, needs, recovery_day, to_restore)
 
-  (chances, earlier_chances) = chances_among(db, book, needs, recovery.worth_testing(needs, known))
+  (chances, earlier_chances) =
+    chances_among(db, book, today, needs, recovery.worth_testing(needs, known))
   Outlook { details: Details(application), recovery_day, to_restore, chances, earlier_chances }
 }
 
@@ -144,19 +167,20 @@ fn Outlook.new(db: State, book: Logbook, application: Application, known: [Evide
 fn chances_among(
   db: State,
   book: Logbook,
+  today: Date,
   needs: [Text],
   suggested: [Evidence],
 ) -> (List<Chance>, Int) {
-  proved require are_suggestions(book, needs, suggested)
+  proved require are_suggestions(book, today, needs, suggested)
   claim succeeds
-  claim if succeeds { suggests_right(book, needs, result.0, result.1) }
+  claim if succeeds { suggests_right(book, today, needs, result.0, result.1) }
 
   days = days_of(suggested)
   shown = min(days.size, max_chances)
-  chances = days[..shown].map(day => chance_on(db, book, needs, suggested, day))
+  chances = days[..shown].map(day => chance_on(db, book, today, needs, suggested, day))
   prove every i in 0..shown { chances[i].day == days[i] }
   prove every id: Text {
-    if brief.could_improve(book, needs, id) and book.backups.row(id) is some(backup) {
+    if brief.could_improve(book, today, needs, id) and book.backups.row(id) is some(backup) {
       days.has(backup.day)
     }
   }
@@ -164,21 +188,32 @@ fn chances_among(
   (chances, days.size - shown)
 }
 
-spec fn are_suggestions(book: Logbook, needs: [Text], found: [Evidence]) -> Bool {
+spec fn are_suggestions(book: Logbook, today: Date, needs: [Text], found: [Evidence]) -> Bool {
   (every it in found {
-    evidence.is_true(book, it) and brief.could_improve(book, needs, it.id)
+    evidence.is_true(book, today, it) and brief.could_improve(book, today, needs, it.id)
   })
     and every id: Text {
-      if brief.could_improve(book, needs, id) { found.any(it => it.id == id) }
+      if brief.could_improve(book, today, needs, id) { found.any(it => it.id == id) }
     }
 }
 
-fn chance_on(db: State, book: Logbook, needs: [Text], suggested: [Evidence], day: Date) -> Chance {
-  proved require are_suggestions(book, needs, suggested) and suggested.any(it => it.day == day)
+fn chance_on(
+  db: State,
+  book: Logbook,
+  today: Date,
+  needs: [Text],
+  suggested: [Evidence],
+  day: Date,
+) -> Chance {
+  proved require are_suggestions(book, today, needs, suggested)
+    and suggested.any(it => it.day == day)
   claim succeeds
-  claim if succeeds { result.day == day and result.is_right(book, needs) }
+  claim if succeeds { result.day == day and result.is_right(book, today, needs) }
 
-  Chance { day, to_test: by_database(db, book, day, suggested.filter(backup => backup.day == day)) }
+  Chance {
+    day,
+    to_test: by_database(db, book, today, day, suggested.filter(backup => backup.day == day)),
+  }
 }
 
 // Gives each day once, the latest first.
@@ -211,10 +246,16 @@ fn days_of(found: [Evidence]) -> List<Date> {
   days
 }
 
-fn by_database(db: State, book: Logbook, day: Date, found: [Evidence]) -> List<Copies> {
-  proved require every it in found { evidence.is_true(book, it) and it.day == day }
+fn by_database(
+  db: State,
+  book: Logbook,
+  today: Date,
+  day: Date,
+  found: [Evidence],
+) -> List<Copies> {
+  proved require every it in found { evidence.is_true(book, today, it) and it.day == day }
   claim succeeds
-  claim if succeeds { are_true(result, book) }
+  claim if succeeds { are_true(result, book, today) }
   claim every id: Text {
     if succeeds { lists(result, id) == found.any(it => it.id == id) }
   }
@@ -222,7 +263,7 @@ fn by_database(db: State, book: Logbook, day: Date, found: [Evidence]) -> List<C
   databases = book.named(found.map(backup => copy backup.database_id))
   all = databases.map(((id, name)) => Copies {
     database: name,
-    backups: listed_of(db, book, found, id),
+    backups: listed_of(db, book, today, found, id),
     has_failure: evidence.has_failure_from(book, id, day),
   })
 
@@ -236,12 +277,19 @@ fn by_database(db: State, book: Logbook, day: Date, found: [Evidence]) -> List<C
   all
 }
 
-fn listed_of(db: State, book: Logbook, found: [Evidence], database_id: Str) -> List<Listed> {
-  proved require every it in found { evidence.is_true(book, it) }
+fn listed_of(
+  db: State,
+  book: Logbook,
+  today: Date,
+  found: [Evidence],
+  database_id: Str,
+) -> List<Listed> {
+  proved require every it in found { evidence.is_true(book, today, it) }
   claim succeeds
   claim if succeeds {
     every backup in result {
-      backup.is_true(book) and found.any(it => it.id == backup.id and it.database_id == database_id)
+      backup.is_true(book, today)
+        and found.any(it => it.id == backup.id and it.database_id == database_id)
     }
   }
 
@@ -252,5 +300,5 @@ fn listed_of(db: State, book: Logbook, found: [Evidence], database_id: Str) -> L
   }
 
   own = found.filter(backup => backup.database_id == database_id)
-  own.map(backup => backups.listed(db, book, backup.id))
+  own.map(backup => backups.listed(db, book, today, backup.id))
 }

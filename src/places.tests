@@ -5,7 +5,7 @@ import server/scenarios { TestClient, kill, start, wait }
 import ./account { signed_in }
 import ./backups
 import ./main { play }
-import ./team { Team, add_backup, february, retire, set_period, with_nas_and_tape }
+import ./team { Team, add_backup, february, march, retire, set_period, with_nas_and_tape }
 
 with scenarios
 
@@ -99,7 +99,7 @@ test "a backup that has expired keeps its last day, and the others follow the pe
     set_period(team.lena, "NAS", 6)
     set_period(team.lena, "NAS", 30)
     expect last_days(team.bo, 22) == [february(28), february(28)]
-    expect last_days(team.bo, 24) == [Date.of(2027, 3, 26), Date.of(2027, 3, 26)]
+    expect last_days(team.bo, 24) == [march(26), march(26)]
 
     set_period(team.lena, "NAS", none)
     for _ in 0..2 {
@@ -117,7 +117,7 @@ test "a backup can still be given longer on its last day, even if it's retired" 
     retire(team.ann, add_backup(team.ann, team.surveys, february(22)))
     set_period(team.lena, "NAS", 7)
     set_period(team.lena, "NAS", 8)
-    expect last_days(team.bo, 22) == [february(30), february(30), february(30)]
+    expect last_days(team.bo, 22) == [march(2), march(2), march(2)]
   })
 }
 
@@ -137,7 +137,7 @@ test "a backup that would already be expired is refused at its day" with test_ta
     )
 
     _ = add_backup(team.ann, team.surveys, february(22), " nas ")
-    expect last_days(team.bo, 22) == [february(29), february(29), february(29)]
+    expect last_days(team.bo, 22) == [march(1), march(1), march(1)]
     expect periods(team.bo) == [("NAS", 7), ("Tape", none)]
     _ = add_backup(team.ann, team.assays, february(21), "Tape")
     expect last_days(team.bo, 21) == [none]

@@ -16,7 +16,7 @@ test "proven backups from different days don't make a recovery day" {
 test "the latest day that counts wins, whatever the order" {
   backups = [
     backup("holes", 5, :proven),
-    backup("assays", 9, each(:untested, :failed, :retired)),
+    backup("assays", 9, each(:untested, :failed, :expired, :retired)),
     backup("holes", 2, :proven),
     backup("assays", 5, :proven),
     backup("holes", 9, :proven),

@@ -143,6 +143,14 @@ pub State is saved_state.Stored {
     kept_open = tx.keeps_rule("a retired backup takes no new trials", is_open)
     proved require kept_open
 
+    is_still_kept = trials.all_new_values(
+      was.trials,
+      trial => trial.backup_id,
+      id => backups.get(id)?.is_expired(today) != true,
+    )
+    kept_still = tx.keeps_rule("an expired backup takes no new trials", is_still_kept)
+    proved require kept_still
+
     is_withdrawer = trials.all_new_values(
       was.trials,
       trial => trial.withdrawal?.made,

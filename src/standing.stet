@@ -1,8 +1,9 @@
 // What a backup's trials say about it. Trials are given in the order that they were recorded.
+import time { Date }
 import ./records { Backup, Trial }
 
 // The most useful comes first.
-pub type Standing = proven | untested | failed | retired
+pub type Standing = proven | untested | failed | expired | retired
 
 // The latest trial is the last recorded of those that rank highest. Withdrawn ones are passed over.
 spec fn is_latest(trials: [Trial], at: Int) -> Bool {
@@ -31,11 +32,13 @@ pub fn latest(trials: [Trial]) -> Size? {
   found
 }
 
-pub fn Standing.new(backup: Backup, trials: [Trial]) -> Standing {
+pub fn Standing.new(backup: Backup, trials: [Trial], today: Date) -> Standing {
+  spec is_kept = backup.retirement is none and not backup.is_expired(today)
   claim (result is :retired) == (backup.retirement is not none)
-  claim (result is :untested) == (backup.retirement is none and none_counts(trials))
+  claim (result is :expired) == (backup.retirement is none and not is_kept)
+  claim (result is :untested) == (is_kept and none_counts(trials))
   claim every i, trial in trials {
-    if backup.retirement is none and is_latest(trials, i) {
+    if is_kept and is_latest(trials, i) {
       result == if trial.report.outcome is :worked { :proven } else { :failed }
     }
   }
@@ -53,6 +56,7 @@ pub fn Standing.new(backup: Backup, trials: [Trial]) -> Standing {
   }
 
   if backup.retirement is not none { return :retired }
+  if backup.is_expired(today) { return :expired }
   at = latest(trials) else return :untested
   if trials[at].report.outcome is :worked { :proven } else { :failed }
 }

@@ -297,6 +297,22 @@ test "an expired backup keeps its last day, whatever becomes of the period" {
   }) == if was == 5 { none } else { "an expired backup keeps its last day" }
 }
 
+test "an expired backup takes no new trials, but an author can still correct one that it has" {
+  period: Period = each(4, 5)
+  expect broken_by(
+    "bo",
+    :admin,
+    with_period(period),
+    it => it.book.trials.put("new", failure_by("bo")),
+  ) == if period == 5 { none } else { "an expired backup takes no new trials" }
+  expect broken_by(
+    "ann",
+    :admin,
+    with_period(period),
+    it => it.book.trials.put("anns", corrected()),
+  ) is none
+}
+
 test "a new trial starts with no corrections or withdrawal" {
   added = each(corrected(), Trial { ..failure_by("ann"), withdrawal: retraction_by("ann") })
   expect broken_by("ann", :admin, it => it.book.trials.put("new", added))

@@ -1,6 +1,7 @@
 // The team that most scenes start with.
 import calls { Seen }
 import time { Date }
+import extra/data_table { Query }
 import server/scenarios { TestClient }
 import ./account { joined }
 import ./applications
@@ -80,6 +81,15 @@ pub fn add_tested(
 pub fn retire(engineer: TestClient, backup_id: Str) {
   seen = Seen.of(engineer.send(Server.backups.one(backup_id)).backup.standing)
   engineer.send(Server.backups.retire(backup_id, seen, "Expired"))
+}
+
+pub fn march(day: Int) -> Date { february(28 + day) }
+
+// Gives the id of a backup that isn't retired.
+pub fn find_backup(reader: TestClient, database: Str, day: Int, location: Str = "NAS") -> Text {
+  rows =
+    reader.send(Server.backups.list(Query { search: "{database} {location} {february(day)}" })).rows
+  rows.first_where(it => it.standing is not :retired)?.id else panic("that has been recorded")
 }
 
 pub fn set_period(lead: TestClient, place: Str, period: Period?) {

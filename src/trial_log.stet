@@ -2,7 +2,7 @@
 import fields
 import time { Date }
 import extra/data_table { Query, ServerPage }
-import server/backend { User }
+import server/backend { Now, User }
 import ./account
 import ./evidence
 import ./records { Backup, Outcome, Trial }
@@ -27,9 +27,10 @@ pub data Entry {
 
 pub Entry is fields.Fields
 
-export query list(user: User, db: State, query: Query) -> ServerPage<Entry> {
+export query list(user: User, db: State, now: Now, query: Query) -> ServerPage<Entry> {
   search.check_size(query)
   book = db.logbook(user)
+  today = book.today(now)
   (words, outcomes) = (search.words_of(query), query.filter_values("outcome"))
   var found = List<Entry>()
 
@@ -39,7 +40,10 @@ export query list(user: User, db: State, query: Query) -> ServerPage<Entry> {
     trial = row.value()
     if not has_outcome(trial, outcomes) { continue }
     (id, backup) = (trial.backup_id, book.backup(trial.backup_id))
-    if not standings.has(id) { standings[id] = evidence.standing_of(book, id, backup) }
+    if not standings.has(id) {
+      standings[id] = evidence.standing_of(book, today, id, backup)
+    }
+
     entry = Entry(db, book, row.key(), trial, backup, standings[id])
     text = "{entry.database} {entry.engineer} {entry.notes}"
     if search.finds(words, text, entry.backup_day) or search.finds(words, text, entry.tried_on) {

@@ -84,6 +84,10 @@ export mutation record(
   }
 
   today = book.today(tx.now)
+  if backup.is_expired(today) {
+    fail calls.invalid("This backup has expired, so it takes no more trials.")
+  }
+
   check_day(report, backup, today)
   id = tx.new_id()
   book.trials.insert(id, Trial { backup_id, report, recorded: state.stamp(tx), recorded_on: today })

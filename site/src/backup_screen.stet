@@ -32,13 +32,17 @@ view BackupScreen(id: Text) at "/backups/{id}" in Shell {
     <div class="sections">
       <section>
         <h2>"Trial restores"</h2>
-        <TrialHistory history={@history}/>
+        <TrialHistory history={@history} is_expired={@backup.standing is :expired}/>
       </section>
       if not @bearings.is_empty() { <Bearings all={@bearings}/> }
     </div>
     if @found.retirement is some(retirement) {
       <p class="alert">
         "Retired by {retirement.signature.name} on {locale.date_time(retirement.signature.at)}, so it counts for nothing: {retirement.reason}"
+      </p>
+    } else if @backup.standing is :expired {
+      <p class="alert">
+        "This backup has expired, so it counts for nothing and takes no new trials."
       </p>
     } else {
       <NewTrial backup_id={id} today={@today}/>

@@ -9,6 +9,7 @@ pub table word_for(standing: Standing) -> Str {
   :proven   => "Proven"
   :untested => "Untested"
   :failed   => "Failed"
+  :expired  => "Expired"
   :retired  => "Retired"
 }
 
@@ -17,6 +18,7 @@ pub view StandingIcon(standing: Standing) {
     :proven => <Icon name={icons.check}/>
     :untested => <Icon name={icons.circle_dashed}/>
     :failed => <Icon name={icons.x}/>
+    :expired => <Icon name={icons.calendar_x}/>
     :retired => <Icon name={icons.archive}/>
   }
 }

@@ -9,16 +9,16 @@ import ./marks { OutcomeBadge }
 import ./reason_dialog { ReasonDialog }
 import ./trial_forms { TrialEditor }
 
-pub view TrialHistory(history: List<ShownTrial>) {
+pub view TrialHistory(history: List<ShownTrial>, is_expired: Bool) {
   if history.is_empty() {
     <p class="empty">"Nobody has tried to restore this backup yet."</p>
   }
   <ol class="history">
-    for trial in history { <TrialEntry trial={trial}/> }
+    for trial in history { <TrialEntry trial={trial} is_expired={is_expired}/> }
   </ol>
 }
 
-view TrialEntry(trial: ShownTrial) {
+view TrialEntry(trial: ShownTrial, is_expired: Bool) {
   live report = trial.report
 
   <li class="ended-{@report.outcome.name}" class.withdrawn={trial.withdrawal is not none}>
@@ -31,7 +31,7 @@ view TrialEntry(trial: ShownTrial) {
       if trial.may_change { <AuthorActions trial={trial}/> }
     </div>
     if not @report.notes.is_blank() { <p class="notes">{@report.notes}</p> }
-    if trial.is_too_late {
+    if trial.is_too_late and not is_expired {
       <p class="amendment">
         "This wasn't written up until {locale.date(trial.recorded_on)}, so it counts as earlier than the failure on the day it was run. It takes a new trial to prove this backup."
       </p>
