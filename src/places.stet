@@ -29,17 +29,24 @@ fn place_after(book: Logbook, id: Text?) -> Text? {
   reading_of(next.location)
 }
 
-export mutation set_period(lead: Staff, edit db: State, edit tx: Tx, id: Text, period: Period?) {
+// The server's log shows any parameter that's called `id`, and shouldn't say where backups are.
+export mutation set_period(
+  lead: Staff,
+  edit db: State,
+  edit tx: Tx,
+  place_id: Text,
+  period: Period?,
+) {
   edit book = db.logbook_to_edit(User.of_staff(lead))
-  _ = book.place_name(id)
-  if period != book.places.get(id)?.period {
-    book.places.put(id, Place { period, changed: state.stamp(tx) })
+  _ = book.place_name(place_id)
+  if period != book.places.get(place_id)?.period {
+    book.places.put(place_id, Place { period, changed: state.stamp(tx) })
   }
 
   today = book.today(tx.now)
-  for (backup_id, backup) in book.backups.all_with_key(it => it.kept_at, id).to_list() {
+  for (id, backup) in book.backups.all_with_key(it => it.kept_at, place_id).to_list() {
     // One that has expired is gone, and a longer period can't bring it back.
     if backup.is_expired(today) { continue }
-    book.backups.put(backup_id, Backup { ..backup, last_day: last_day_of(backup.day, period) })
+    book.backups.put(id, Backup { ..backup, last_day: last_day_of(backup.day, period) })
   }
 }

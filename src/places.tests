@@ -1,7 +1,7 @@
 import test_tabs { BrowserTab, css }
 import time { Date }
 import extra/data_table { Query }
-import server/scenarios { TestClient, kill, start, wait }
+import server/scenarios { TestClient, checkpoint, kill, start, wait }
 import ./account { signed_in }
 import ./backups
 import ./main { play }
@@ -141,5 +141,16 @@ test "a backup that would already be expired is refused at its day" with test_ta
     expect periods(team.bo) == [("NAS", 7), ("Tape", none)]
     _ = add_backup(team.ann, team.assays, february(21), "Tape")
     expect last_days(team.bo, 21) == [none]
+  })
+}
+
+test "the server's log doesn't say where backups are kept" {
+  play(() => {
+    team = Team()
+    since = checkpoint()
+    _ = add_backup(team.ann, team.holes, february(22), "vault seven")
+    set_period(team.lena, "vault seven", 7)
+    wait(5s)
+    expect since.was_logged("/_calls/places/set_period") and not since.was_logged("vault")
   })
 }
