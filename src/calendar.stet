@@ -24,11 +24,19 @@ export mutation set_zone(lead: Staff, edit db: State, edit tx: Tx, zone: Text) {
   }
 
   edit book = db.logbook_to_edit(User.of_staff(lead))
+  today = book.today(tx.now)
   book.time_zone = zone
   day = book.today(tx.now)
   if not book.ends_by(day) {
     fail calls.invalid(
       "It's still {day} there, and the log has entries from a later day. Try again once that zone has caught up.",
+      field: "zone",
+    )
+  }
+
+  if book.would_revive(today, day) {
+    fail calls.invalid(
+      "It's still {day} there, so a backup that has expired would come back. Try again once that zone has caught up.",
       field: "zone",
     )
   }

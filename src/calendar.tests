@@ -3,7 +3,9 @@ import server/scenarios { kill, move_clock, start, wait }
 import ./backups
 import ./main { play }
 import ./outlook
-import ./team { Team, add_backup, add_tested, add_trial, february, retire }
+import ./team {
+  Team, add_backup, add_tested, add_trial, february, retire, set_period, with_nas_and_tape,
+}
 
 with scenarios
 
@@ -74,6 +76,24 @@ test "nor while that would put a success in the future, where no failure could o
     expect team.lena.send(Server.calendar.set_zone("Pacific/Honolulu")) fails e
       and e.kind is :invalid
     expect team.lena.send(Server.calendar.zone()) == "UTC"
+  })
+}
+
+test "a move east may expire a backup, and the move back waits until it's expired there too" {
+  play(() => {
+    team = with_nas_and_tape()
+    set_period(team.lena, "NAS", 7)
+    move_clock(11h)
+    expect team.bo.send(Server.outlook.of(team.model)).recovery_day == february(22)
+    team.lena.send(Server.calendar.set_zone("Australia/Perth"))
+    expect team.bo.send(Server.outlook.of(team.model)).recovery_day == february(10)
+    expect team.lena.send(Server.calendar.set_zone("UTC")) fails e
+      and e.message
+        == "It's still 2027-03-01 there, so a backup that has expired would come back. Try again once that zone has caught up."
+
+    move_clock(4h + 30m)
+    team.lena.send(Server.calendar.set_zone("UTC"))
+    expect team.bo.send(Server.outlook.of(team.model)).recovery_day == february(10)
   })
 }
 

@@ -104,6 +104,10 @@ pub State is saved_state.Stored {
     kept_gone = tx.keeps_rule("an expired backup keeps its last day", stays_gone)
     proved require kept_gone
 
+    none_revived = time_zone == was.time_zone or not was.would_revive(today_before, today)
+    kept_revived = tx.keeps_rule("a change of zone brings no expired backup back", none_revived)
+    proved require kept_revived
+
     // ## Trials
 
     is_author = trials.all_new_values(was.trials, it => it.recorded, it => it == stamp(tx))

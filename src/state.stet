@@ -58,6 +58,15 @@ pub fn Logbook.ends_by(self, day: Date) -> Bool {
     and @trials.all().values().all(trial => trial.report.tried_on <= day)
 }
 
+// Returns whether a backup that has expired by `today` hadn't on `day`. This reads the whole log.
+pub fn Logbook.would_revive(self, today: Date, day: Date) -> Bool {
+  claim result == any id: Text {
+    @backups.row(id)?.last_day is some(last) and day <= last < today
+  }
+
+  @backups.all().values().any(backup => backup.is_expired(today) and not backup.is_expired(day))
+}
+
 pub fn Logbook.period_at(self, location: Str) -> Period? {
   @places.get(records.reading_of(location))?.period
 }

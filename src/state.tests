@@ -297,6 +297,13 @@ test "an expired backup keeps its last day, whatever becomes of the period" {
   }) == if was == 5 { none } else { "an expired backup keeps its last day" }
 }
 
+test "a change of zone brings no expired backup back" {
+  // It's still December 31 in Honolulu, which is the backup's last day if the period is 4.
+  period: Period = each(3, 4, 5)
+  expect broken_by("lena", :lead, with_period(period), it => it.book.time_zone = "Pacific/Honolulu")
+    == if period == 4 { "a change of zone brings no expired backup back" } else { none }
+}
+
 test "an expired backup takes no new trials, but an author can still correct one that it has" {
   period: Period = each(4, 5)
   expect broken_by(
