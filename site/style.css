@@ -53,6 +53,7 @@ small.below { display: block; color: var(--muted-foreground); font-weight: norma
 .copies { margin: 0.25rem 0 0; padding: 0; list-style: none }
 .copies li { display: flex; justify-content: space-between; gap: 1rem; margin: 0; padding-block: 0.375rem; border-top: 1px solid var(--border) }
 .copies strong { flex: none; max-width: 55%; font-weight: 500 }
+.last-day { display: inline-block; color: var(--muted-foreground) }
 .copies span { text-align: end; overflow-wrap: anywhere }
 
 .two-columns > .sections { gap: 2rem }
@@ -101,7 +102,7 @@ a.tile:hover { outline: 2px solid var(--foreground) }
 .strip .tile { min-width: 0; height: 1.5rem }
 .strip small { color: var(--muted-foreground) }
 .test-next li > div { flex: 1; min-width: 0 }
-.test-next small { white-space: normal }
+.test-next small { white-space: normal; overflow-wrap: anywhere }
 .first-steps { display: grid; grid-template-columns: repeat(auto-fit, minmax(15rem, 1fr)); gap: 1rem; padding: 0; list-style: none }
 .first-steps li { display: grid; align-content: start; gap: 0.5rem; margin: 0 }
 .first-steps li > * { margin: 0 }

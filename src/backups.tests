@@ -112,7 +112,8 @@ test "a retired backup keeps its trials, takes no more, and can be recorded afre
       and e.message == "This backup has been retired, so it takes no more trials."
 
     tab.visit("/backups/{add_backup(team.ann, team.assays, february(25))}")
-    expect tab.texts(css(".facts dd")) == ["Failed", "NAS", "NAS Retired 1 failure on record"]
+    expect tab.texts(css(".facts dd"))
+      == ["Failed", "NAS", "None", "NAS Retired 1 failure on record"]
   })
 }
 

@@ -39,7 +39,7 @@ test "each day says what keeps it from counting" with test_tabs {
 
     // Of a database's copies, the tile leads to the one that works.
     tab.click("Drill holes, Feb 23, 2027: Proven, with a failure on record")
-    expect tab.texts(css(".facts dd")) == ["Proven", "Tape", "NAS Failed"]
+    expect tab.texts(css(".facts dd")) == ["Proven", "Tape", "None", "NAS Failed"]
   })
 }
 

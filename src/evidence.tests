@@ -42,7 +42,7 @@ test "a colleague's failure can't be shed by retiring the backup and recording i
     tab.click("Record trial")
     tab.visit("/applications/{model}")
     expect tab.texts(css(".restore-set li"))
-      == ["Assays nas 1 failure on record", "Drill holes NAS"]
+      == ["Assays nas (no last day) 1 failure on record", "Drill holes NAS (no last day)"]
   })
 }
 
@@ -94,12 +94,15 @@ test "whoever restores a backup is told that a copy under another name has faile
     retire(ann, first)
     second = add_backup(ann, assays, february(25), "The NAS")
     tab = bo.open_tab("/applications/{model}")
-    expect tab.texts(css(".chance li")) == ["Assays The NAS another copy has a failure on record"]
+    expect tab.texts(css(".chance li"))
+      == ["Assays The NAS (no last day) another copy has a failure on record"]
 
     _ = add_trial(ann, second, :worked, february(28))
     tab.reload()
-    expect tab.texts(css(".restore-set li"))
-      == ["Assays The NAS another copy has a failure on record", "Drill holes NAS"]
+    expect tab.texts(css(".restore-set li")) == [
+      "Assays The NAS (no last day) another copy has a failure on record",
+      "Drill holes NAS (no last day)",
+    ]
     tab.visit("/backups/{second}")
     expect tab.texts(css(".copy")) == ["NAS Retired 1 failure on record"]
   })

@@ -163,3 +163,23 @@ test "a late success doesn't ask for a new trial of a backup that has expired" w
     expect tab.has_text(css(".history"), "It takes a new trial") == (period == 5)
   })
 }
+
+test "a backup's last day is shown on its screen, and wherever it's offered" with test_tabs {
+  play(() => {
+    team = with_nas_and_tape()
+    set_period(team.lena, "NAS", 7)
+    move_clock(24h)
+    tab = team.bo.open_tab("/applications/{team.model}")
+    expect tab.texts(css(".restore-set li"))
+      == ["Assays Tape (no last day)", "Drill holes Tape (no last day)"]
+    expect tab.texts(css(".chance li"))
+      == ["Assays NAS (last day Mar 3, 2027)", "Drill holes NAS (last day Mar 3, 2027)"]
+    tab.click("Overview")
+    expect tab.texts(css(".test-next li > div")) == [
+      "Assays, Feb 24 At NAS (last day Mar 3, 2027) One of 2 trials for Resource model",
+      "Drill holes, Feb 24 At NAS (last day Mar 3, 2027) One of 2 trials for Resource model",
+    ]
+    tab.click("Record a trial of Assays, Feb 24")
+    expect tab.texts(css(".facts dd")) == ["Untested", "NAS", "Mar 3, 2027"]
+  })
+}

@@ -23,11 +23,13 @@ test "an application shows its recovery day, the work lost, and what could impro
       "If 2 trials work",
     ]
     expect tab.texts(css(".chance")) == [
-      "Feb 27, 2027 If 2 trials work, 2 days would be lost. Assays NAS or Tape Drill holes NAS",
-      "Feb 25, 2027 If 1 trial works, 4 days would be lost. Assays NAS",
+      "Feb 27, 2027 If 2 trials work, 2 days would be lost. Assays NAS (no last day) or Tape (no last day) Drill holes NAS (no last day)",
+      "Feb 25, 2027 If 1 trial works, 4 days would be lost. Assays NAS (no last day)",
     ]
-    expect tab.texts(css(".restore-set li"))
-      == ["Assays NAS", "Drill holes Tape another copy has a failure on record"]
+    expect tab.texts(css(".restore-set li")) == [
+      "Assays NAS (no last day)",
+      "Drill holes Tape (no last day) another copy has a failure on record",
+    ]
   })
 }
 

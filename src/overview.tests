@@ -53,10 +53,10 @@ test "the trials to do next are each application's latest and quickest, merged" 
     for id in [team.holes, team.assays] { _ = add_backup(team.ann, id, february(24)) }
     tab = team.bo.open_tab("/")
     expect tab.texts(css(".test-next li > div")) == [
-      "Assays, Feb 25 Would prove that day for Resource model",
-      "Drill holes, Feb 27 One of 2 trials for Resource model One of 2 trials for Survey map",
-      "Assays, Feb 27 One of 2 trials for Resource model",
-      "Surveys, Feb 27 One of 2 trials for Survey map",
+      "Assays, Feb 25 At NAS (no last day) Would prove that day for Resource model",
+      "Drill holes, Feb 27 At NAS (no last day) One of 2 trials for Resource model One of 2 trials for Survey map",
+      "Assays, Feb 27 At NAS (no last day) One of 2 trials for Resource model",
+      "Surveys, Feb 27 At NAS (no last day) One of 2 trials for Survey map",
     ]
     tab.click("Record a trial of Assays, Feb 25")
     expect tab.texts(css("h1")) == ["Assays, Feb 25, 2027"]

@@ -62,6 +62,9 @@ view Facts(found: InFull) {
       </dd>
     </div>
     <div><dt>"Kept at"</dt><dd>{@backup.location}</dd></div>
+    <div>
+      <dt>"Last day"</dt><dd>{@backup.last_day.map(day => locale.date(day)) else "None"}</dd>
+    </div>
     if not found.copies.is_empty() {
       <div>
         <dt>"Other copies from that day"</dt>

@@ -1,5 +1,6 @@
 // How standings and outcomes look. Each has its own icon and word, so that none relies on color.
 import icons { Icon }
+import locale
 import time { Date }
 import ../../share/loss { Health, days_lost }
 import ../../src/records { Outcome }
@@ -62,6 +63,10 @@ pub view HealthBadge(health: Health) {
 }
 
 pub fn days(count: Int) -> Text { count.with_noun("day", "days") }
+
+pub fn describe_last_day(last_day: Date?) -> Text {
+  if last_day is some(day) { "last day {locale.date(day)}" } else { "no last day" }
+}
 
 pub fn work_lost(recovery_day: Date?, today: Date) -> Text {
   if recovery_day is some(day) and days_lost(day, today) is some(lost) {

@@ -3,7 +3,7 @@ import locale
 import time { Date }
 import ../../share/loss { Health, days_lost }
 import ../../src/outlook { Chance, Copies, Outlook }
-import ./marks { HealthBadge, PastFailures, days, work_lost }
+import ./marks { HealthBadge, PastFailures, days, describe_last_day, work_lost }
 
 pub view Figures(outlook: Outlook, today: Date) {
   live target = outlook.details.target_days
@@ -108,6 +108,8 @@ pub view CopyList(all: List<Copies>) {
             >
               {backup.location}
             </a>
+            " "
+            <small class="last-day">"({describe_last_day(backup.last_day)})"</small>
             <PastFailures standing={backup.standing} count={backup.failures}/>
           }
           if copies.has_failure and copies.backups.all(backup => backup.failures == 0) {

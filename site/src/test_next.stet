@@ -2,6 +2,7 @@
 import locale
 import time { Date }
 import ../../src/outlook { Chance, Copies, Named }
+import ./marks { describe_last_day }
 
 // One database and day to try, and what that would do for each application.
 data Errand { day: Date, copies: Copies, gains: List<Gain> = [] }
@@ -52,13 +53,17 @@ pub view TestNext(all: List<Named>) {
 
 view ErrandRow(errand: Errand) {
   live name = "{errand.copies.database}, {locale.date(errand.day, :month_and_day)}"
+  live offered = errand.copies.backups.first()
 
   <li>
     <div>
       <strong>{@name}</strong>
+      if @offered is some(backup) {
+        <small>"At {backup.location} ({describe_last_day(backup.last_day)})"</small>
+      }
       for gain in errand.gains key gain.application { <small>{describe(gain)}</small> }
     </div>
-    if errand.copies.backups.first() is some(backup) {
+    if @offered is some(backup) {
       <a class="button small" href="/backups/{backup.id}" aria-label="Record a trial of {@name}">
         "Record trial"
       </a>
