@@ -29,6 +29,15 @@ pub fn Health.new(recovery_day: Date?, today: Date, target_days: Int) -> Health 
   if lost <= target_days { :within_target } else { :over_target }
 }
 
+const days_of_warning = 3
+
+// `last_day` is the last on which the recovery day counts, or none if it never stops.
+pub fn is_expiring(last_day: Date?, today: Date) -> Bool {
+  claim result == (last_day is some(last) and last.day_number() <= today.day_number() + 3)
+
+  last_day is some(last) and time.days_between(today, last) <= days_of_warning
+}
+
 test "the days lost are counted across a leap day, and are never negative" {
   (february, march) = (Date.of(2028, 2, 27) else never, Date.of(2028, 3, 1) else never)
   expect days_lost(february, march) == 3 and days_lost(march, february) is none

@@ -17,6 +17,9 @@
 .is-failed, .ended-failed { --tone: var(--failed) }
 .badge[class*="is-"] { color: var(--tone); background: color-mix(in srgb, var(--tone) 13%, transparent) }
 .past-failures { display: inline-block; margin-inline-start: 0.25rem; color: var(--failed) }
+.health { display: inline-flex; flex-wrap: wrap; gap: 0.375rem }
+.lapse { color: var(--muted-foreground) }
+.lapse.soon { color: var(--untested); font-weight: 500 }
 
 h1 { overflow-wrap: anywhere }
 small.below { display: block; color: var(--muted-foreground); font-weight: normal }

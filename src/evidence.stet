@@ -25,6 +25,7 @@ pub spec fn is_true(book: Logbook, today: Date, it: Evidence) -> Bool {
   book.backups.row(it.id) is some(backup)
     and it.database_id == backup.database_id
     and it.day == backup.day
+    and it.last_day == backup.last_day
     and it.standing == brief.standing(book, today, it.id, backup)
 }
 
@@ -109,9 +110,16 @@ pub fn for_day(book: Logbook, today: Date, day: Date) -> List<Evidence> {
 fn weigh(book: Logbook, today: Date, id: Str, backup: Backup) -> Evidence {
   claim result.id == id and result.database_id == backup.database_id and result.day == backup.day
   claim result.standing == brief.standing(book, today, id, backup)
+  claim result.last_day == backup.last_day
 
   standing = standing_of(book, today, id, backup)
-  Evidence { id, database_id: backup.database_id, day: backup.day, standing }
+  Evidence {
+    id,
+    database_id: backup.database_id,
+    day: backup.day,
+    standing,
+    last_day: backup.last_day,
+  }
 }
 
 pub fn standing_of(book: Logbook, today: Date, id: Str, backup: Backup) -> Standing {

@@ -6,7 +6,7 @@ import ./backups { Listed }
 import ./brief
 import ./evidence
 import ./records { Application }
-import ./recovery { Evidence }
+import ./recovery { Evidence, Lapse }
 import ./state { Logbook, State }
 
 // One database's backups from one day. Any one of them will do. `has_failure` is about all of that
@@ -20,6 +20,7 @@ pub data Chance { key day: Date, to_test: List<Copies> }
 pub data Outlook {
   details: Details,
   recovery_day: Date?,
+  lapse: Lapse?,
   to_restore: List<Copies>,
   chances: List<Chance>,
   earlier_chances: Int,
@@ -160,7 +161,15 @@ fn Outlook.new(
 
   (chances, earlier_chances) =
     chances_among(db, book, today, needs, recovery.worth_testing(needs, known))
-  Outlook { details: Details(application), recovery_day, to_restore, chances, earlier_chances }
+  lapse = if recovery_day is some(day) { recovery.lapse_of(needs, known, day) } else { none }
+  Outlook {
+    details: Details(application),
+    recovery_day,
+    lapse,
+    to_restore,
+    chances,
+    earlier_chances,
+  }
 }
 
 // Returns the latest chances, and how many it left out.

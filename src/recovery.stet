@@ -1,11 +1,16 @@
 // The day to which an application can be recovered, and the backups that could improve on it.
 // The spec functions say what those mean, and the code is proved to agree with them.
 import time { Date }
-import ./records { Needs }
+import ./records { Needs, end_of_calendar }
 import ./standing { Standing }
 
 // What's known about one backup. A list of these may be in any order.
-pub data Evidence { id: Text, database_id: Text, day: Date, standing: Standing }
+pub data Evidence { id: Text, database_id: Text, day: Date, standing: Standing, last_day: Date? }
+
+pub fn Evidence.kept_through(self) -> Date { @last_day else end_of_calendar }
+
+// A recovery day counts through `last_day`, and on the day after it falls back.
+pub data Lapse { last_day: Date, falls_back_to: Date? }
 
 pub spec fn has_backup(
   backups: [Evidence],
@@ -65,6 +70,23 @@ pub fn recovery_day(needs: Needs, backups: [Evidence]) -> Date? {
   }
 
   latest
+}
+
+// Returns when the recovery day, `day`, will stop counting, or none if it never will.
+pub fn lapse_of(needs: Needs, backups: [Evidence], day: Date) -> Lapse? {
+  proved require counts(needs, backups, day)
+
+  copies = backups.filter(backup => backup.standing is :proven and backup.day == day)
+  last_day = needs.map(id => longest_kept(copies, id)).min() else never
+  if last_day == end_of_calendar { return none }
+  left = backups.filter(backup => backup.standing is :proven and backup.kept_through() > last_day)
+  Lapse { last_day, falls_back_to: recovery_day(needs, left) }
+}
+
+fn longest_kept(copies: [Evidence], database_id: Str) -> Date {
+  proved require copies.any(it => it.database_id == database_id)
+
+  copies.filter(it => it.database_id == database_id).map(it => it.kept_through()).max() else never
 }
 
 // Returns the untested backups that could move the recovery day forward.

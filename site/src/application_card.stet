@@ -1,10 +1,9 @@
 // One application on the overview.
 import locale
 import time { Date }
-import ../../share/loss { Health }
 import ../../src/day_log { Day, Verdict }
 import ../../src/outlook { Outlook }
-import ./marks { HealthBadge, StandingIcon, days, work_lost }
+import ./marks { HealthBadges, LapseWarning, StandingIcon, days, work_lost }
 
 pub view ApplicationCard(id: Text, outlook: Outlook, strip: List<Day>, today: Date) {
   live details = outlook.details
@@ -12,7 +11,7 @@ pub view ApplicationCard(id: Text, outlook: Outlook, strip: List<Day>, today: Da
   <article class="card application">
     <div class="row">
       <h3><a href="/applications/{id}">{@details.name}</a></h3>
-      <HealthBadge health={Health(outlook.recovery_day, today, @details.target_days)}/>
+      <HealthBadges outlook={outlook} today={today}/>
     </div>
     <dl>
       if outlook.recovery_day is some(day) {
@@ -23,6 +22,7 @@ pub view ApplicationCard(id: Text, outlook: Outlook, strip: List<Day>, today: Da
       <div><dt>"Would lose"</dt><dd>{work_lost(outlook.recovery_day, today)}</dd></div>
       <div><dt>"Can afford"</dt><dd>{days(@details.target_days)}</dd></div>
     </dl>
+    <LapseWarning lapse={outlook.lapse} today={today}/>
     <div class="strip">
       for row in strip {
         label = "{locale.date(row.day, :month_and_day)}: {meaning(row.verdict)}"

@@ -2,8 +2,10 @@
 import icons { Icon }
 import locale
 import time { Date }
-import ../../share/loss { Health, days_lost }
+import ../../share/loss { Health, days_lost, is_expiring }
+import ../../src/outlook { Outlook }
 import ../../src/records { Outcome }
+import ../../src/recovery { Lapse }
 import ../../src/standing { Standing }
 
 pub table word_for(standing: Standing) -> Str {
@@ -47,7 +49,30 @@ pub view PastFailures(standing: Standing, count: Int) {
   }
 }
 
-pub view HealthBadge(health: Health) {
+pub view HealthBadges(outlook: Outlook, today: Date) {
+  <span class="health">
+    <HealthBadge health={Health(outlook.recovery_day, today, outlook.details.target_days)}/>
+    if is_expiring(outlook.lapse?.last_day, today) {
+      " "
+      <span class="badge is-untested"><Icon name={icons.hourglass}/>"Expiring"</span>
+    }
+  </span>
+}
+
+pub view LapseWarning(lapse: Lapse?, today: Date) {
+  if lapse is some(Lapse { last_day, falls_back_to }) {
+    <p class="lapse" class.soon={is_expiring(last_day, today)}>
+      "If nothing more is recorded, this recovery day counts until {locale.date(last_day)}. "
+      if falls_back_to is some(day) {
+        "It then falls back to {locale.date(day)}."
+      } else {
+        "There's then no day to fall back to."
+      }
+    </p>
+  }
+}
+
+view HealthBadge(health: Health) {
   match health {
     :within_target => <span class="badge is-proven">
       <Icon name={icons.shield_check}/>"Within target"

@@ -1,9 +1,9 @@
 // The parts of an application's screen that say where it stands.
 import locale
 import time { Date }
-import ../../share/loss { Health, days_lost }
+import ../../share/loss { days_lost }
 import ../../src/outlook { Chance, Copies, Outlook }
-import ./marks { HealthBadge, PastFailures, days, describe_last_day, work_lost }
+import ./marks { HealthBadges, LapseWarning, PastFailures, days, describe_last_day, work_lost }
 
 pub view Figures(outlook: Outlook, today: Date) {
   live target = outlook.details.target_days
@@ -16,7 +16,7 @@ pub view Figures(outlook: Outlook, today: Date) {
       } else {
         <dd>"None yet"</dd>
       }
-      <dd><HealthBadge health={Health(outlook.recovery_day, today, @target)}/></dd>
+      <dd><HealthBadges outlook={outlook} today={today}/></dd>
     </div>
     <div>
       <dt>"Work that would be lost"</dt>
@@ -31,6 +31,7 @@ pub view Figures(outlook: Outlook, today: Date) {
       </div>
     }
   </dl>
+  <LapseWarning lapse={outlook.lapse} today={today}/>
 }
 
 fn if_they_work(trials: Int) -> Text {

@@ -1,7 +1,7 @@
 // The first screen: where every application stands, and what to test next.
 import icons { Icon }
 import time { Date }
-import ../../share/loss { Health }
+import ../../share/loss { Health, is_expiring }
 import ../../src/account
 import ../../src/calendar
 import ../../src/day_log
@@ -40,7 +40,9 @@ view OverviewScreen() at "/" in Shell {
     <div class="two-columns">
       <section>
         <h2>"Applications"</h2>
-        for named in @all.sorted_by(it => Int(health_of(it, @today))) {
+        for named in @all.sorted_by(
+          it => (Int(health_of(it, @today)), not needs_attention(it, @today))
+        ) {
           days = @strips.first_where(strip => strip.application_id == named.id)?.days else []
           <ApplicationCard id={named.id} outlook={named.outlook} strip={days} today={@today}/>
         }
@@ -56,9 +58,13 @@ fn health_of(named: Named, today: Date) -> Health {
   Health(named.outlook.recovery_day, today, named.outlook.details.target_days)
 }
 
+fn needs_attention(named: Named, today: Date) -> Bool {
+  health_of(named, today) is not :within_target or is_expiring(named.outlook.lapse?.last_day, today)
+}
+
 fn headline(all: [Named], today: Date) -> Text {
   if all.is_empty() { return "Nothing is tracked yet" }
-  match all.count(named => health_of(named, today) is not :within_target) {
+  match all.count(named => needs_attention(named, today)) {
     0 => "Every application is within its target"
     1 => "1 application needs attention"
     count => "{count} applications need attention"
