@@ -30,11 +30,13 @@ test "everyone sees the places, and a lead sets and clears a period" with test_t
     anns.click("Places")
     expect rows(anns) == ["NAS None Never", "Tape None Never"]
     expect not anns.is_visible("Change the period of NAS")
-    expect set_period(team.ann, "NAS", 11) fails e and e.kind is :forbidden
+    seen = Seen.of(team.lena.send(Server.places.effect_of("nas", 11)))
+    expect team.ann.send(Server.places.set_period("nas", 11, seen)) fails e and e.kind is :forbidden
 
     tab = team.lena.open_tab("/places")
     tab.click("Change the period of NAS")
     tab.type(field, "11")
+    tab.click("Continue")
     tab.click("Save")
     wait(1s)
     expect rows(anns) == ["NAS 11 days By lena on Mar 1, 2027, 9:00 AM", "Tape None Never"]
@@ -42,6 +44,7 @@ test "everyone sees the places, and a lead sets and clears a period" with test_t
     tab.click("Change the period of NAS")
     expect tab.value(field) == "11"
     tab.type(field, "")
+    tab.click("Continue")
     tab.click("Save")
     expect rows(tab)[0] == "NAS None By lena on Mar 1, 2027, 9:00 AM"
   })
@@ -54,7 +57,7 @@ test "a period is a whole number of days from 1 to 36,500" with test_tabs {
     tab.click("Change the period of NAS")
     for wrong in ["0", "2.5", "36501", "36,501", "-1"] {
       tab.type(field, wrong)
-      tab.click("Save")
+      tab.click("Continue")
       expect tab.attribute(field, "aria-invalid") == "true"
     }
 

@@ -93,7 +93,8 @@ pub fn find_backup(reader: TestClient, database: Str, day: Int, location: Str = 
 }
 
 pub fn set_period(lead: TestClient, place: Str, period: Period?) {
-  lead.send(Server.places.set_period(reading_of(place), period))
+  seen = Seen.of(lead.send(Server.places.effect_of(reading_of(place), period)))
+  lead.send(Server.places.set_period(reading_of(place), period, seen))
 }
 
 // The resource model can afford to lose 30 days here, and both of its databases have these:
