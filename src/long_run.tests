@@ -1,8 +1,9 @@
 // Three people use the real server for a few days, and it's compared with a plain model of
 // NOTES.md. Unlike model.tests, the steps come in any order, some are refused, and the
-// applications' needs, the time zone and the day all change on the way.
+// applications' needs, the periods, the time zone and the day all change on the way.
 import calls { Edit, Seen }
 import random
+import time { Date }
 import server/scenarios { TestClient, wait }
 import ./applications { Details }
 import ./backups
@@ -11,7 +12,9 @@ import ./databases
 import ./day_log { Verdict }
 import ./main { play }
 import ./outlook { Copies }
-import ./records { Outcome, Report }
+import ./places
+import ./records { Outcome, Period, Report, reading_of }
+import ./recovery { Lapse }
 import ./standing { Standing }
 import ./team { Team, add_application, add_backup, add_trial, february }
 import ./trials
@@ -19,7 +22,15 @@ import ./trials
 // ## The model
 
 // A day is a day of February, and a person is a position in `people`.
-data Kept { id: Text, database: Text, day: Int, place: Text, by: Int, is_retired: Bool = false }
+data Kept {
+  id: Text,
+  database: Text,
+  day: Int,
+  place: Text,
+  by: Int,
+  is_retired: Bool = false,
+  last_day: Int? = none,
+}
 
 data Tried {
   id: Text,
@@ -33,7 +44,8 @@ data Tried {
 }
 
 data Model {
-  needs: Map<Text, List<Text>>,  // by the application's id
+  needs: Map<Text, List<Text>>,         // by the application's id
+  periods: Map<Text, Period?> = Map(),  // by the place
   backups: List<Kept> = [],
   trials: List<Tried> = [],
   utc_hour: Int = 29 * 24 + 9,
@@ -43,6 +55,15 @@ data Model {
 const lead = 0
 
 fn Model.today(self) -> Int { (@utc_hour + @zone_hours) / 24 }
+
+fn Model.is_expired(self, backup: Kept) -> Bool {
+  backup.last_day is some(last) and @today() > last
+}
+
+fn Model.with_last_day(self, backup: Kept) -> Kept {
+  period = @periods.get(backup.place) else none
+  Kept { ..backup, last_day: period.map(days => backup.day + days) }
+}
 
 fn is_same(a: Kept, b: Kept) -> Bool {
   (a.database, a.day, a.place) == (b.database, b.day, b.place)
@@ -62,6 +83,7 @@ fn in_order(trials: [Tried]) -> List<Tried> {
 
 fn Model.standing(self, backup: Kept) -> Standing {
   if backup.is_retired { return :retired }
+  if @is_expired(backup) { return :expired }
   counted = @on_record(backup).filter(it => {
     not it.is_withdrawn and (it.of.id == backup.id or it.outcome is :failed)
   })
@@ -88,9 +110,36 @@ fn Model.verdict(self, needs: [Text], day: Int) -> Verdict {
   :incomplete
 }
 
+fn Model.recovery_day(self, needs: [Text]) -> Date? {
+  days = @backups.map(it => it.day).filter(day => @verdict(needs, day) is :proven)
+  days.max().map(day => february(day))
+}
+
+// Lets the days pass until the recovery day changes. No period is as long as a week.
+fn Model.lapse(self, needs: [Text]) -> Lapse? {
+  var later = copy self
+  for _ in 0..7 {
+    last_day = february(later.today())
+    later.utc_hour += 24
+    falls_back_to = later.recovery_day(needs)
+    if falls_back_to != @recovery_day(needs) { return Lapse { last_day, falls_back_to } }
+  }
+
+  none
+}
+
 // ## The steps
 
-type Step = record | try_out | correct | withdraw | retire | change_needs | move_zone | wait
+type Step =
+  | record
+  | try_out
+  | correct
+  | withdraw
+  | retire
+  | change_needs
+  | set_period
+  | move_zone
+  | wait
 
 table Step.weight(self) -> Int {
   :record             => 8
@@ -117,7 +166,8 @@ fn Model.take_step(edit self, team: Team, edit rng: random.Rng) {
   match step {
     :record => {
       place = if rng.below(4) == 0 { "Tape" } else { "NAS" }
-      @record(person, Kept { id: "", database: databases[rng.below(3)], day, place, by })
+      backup = @with_last_day(Kept { id: "", database: databases[rng.below(3)], day, place, by })
+      @record(person, backup)
     }
     :try_out | :retire if @backups.is_empty() => {}
     :try_out => @try_out(person, by, copy @backups[rng.below(@backups.size)], outcome, day)
@@ -130,6 +180,12 @@ fn Model.take_step(edit self, team: Team, edit rng: random.Rng) {
       left_out = [rng.below(3), rng.below(4)].filter_map(i => copy databases.get(i))
       @change_needs(team.lena, id, databases.filter(it => not left_out.has(it)))
     }
+    :set_period => {
+      place = if rng.below(3) == 0 { "Tape" } else { "NAS" }
+      if @backups.any(it => it.place == place) {
+        @set_period(team.lena, place, Period.of(rng.below(6)))
+      }
+    }
     :move_zone => @move_zone(team.lena, zones[rng.below(zones.size)])
     :wait => {
       wait(5h)
@@ -140,7 +196,7 @@ fn Model.take_step(edit self, team: Team, edit rng: random.Rng) {
 
 fn Model.record(edit self, person: TestClient, backup: Kept) {
   is_new = not @backups.any(it => is_same(it, backup) and not it.is_retired)
-  is_valid = is_new and backup.day <= @today()
+  is_valid = is_new and backup.day <= @today() and not @is_expired(backup)
   id = add_backup(person, backup.database, february(backup.day), backup.place) catch e {
     expect not is_valid and e.kind is :invalid
     return
@@ -151,7 +207,7 @@ fn Model.record(edit self, person: TestClient, backup: Kept) {
 }
 
 fn Model.try_out(edit self, person: TestClient, by: Int, of: Kept, outcome: Outcome, day: Int) {
-  is_valid = not of.is_retired and of.day <= day <= @today()
+  is_valid = not of.is_retired and not @is_expired(of) and of.day <= day <= @today()
   id = add_trial(person, of.id, outcome, february(day)) catch e {
     expect not is_valid and e.kind is :invalid
     return
@@ -214,9 +270,30 @@ fn Model.change_needs(edit self, person: TestClient, id: Str, needs: [Text]) {
   @needs[id] = needs
 }
 
+// What the lead is told beforehand has to be what then happens.
+fn Model.set_period(edit self, person: TestClient, place: Str, period: Period?) {
+  told = person.send(Server.places.effect_of(reading_of(place), period))
+  person.send(Server.places.set_period(reading_of(place), period, Seen.of(told)))
+
+  before = copy self
+  @periods[place] = period
+  @backups = before.backups.map(it => if @is_expired(it) { copy it } else { @with_last_day(it) })
+
+  expect told.expiring
+    == @backups.count(it => @standing(it) is :expired)
+      - before.backups.count(it => before.standing(it) is :expired)
+  days = @needs.map((id, needs) => (copy id, before.recovery_day(needs), @recovery_day(needs)))
+  expect told.moves
+      .map(it => (copy it.application_id, it.before, it.after))
+      .sorted_by(it => copy it.0)
+    == days.filter(it => it.1 != it.2).sorted_by(it => copy it.0)
+}
+
 fn Model.move_zone(edit self, person: TestClient, zone: (Text, Int)) {
   today = (@utc_hour + zone.1) / 24
-  is_valid = @backups.all(it => it.day <= today) and @trials.all(it => it.day <= today)
+  is_valid = @backups.all(it => it.day <= today)
+    and @trials.all(it => it.day <= today)
+    and @backups.filter(it => @is_expired(it)).all(it => it.last_day is some(last) and today > last)
   person.send(Server.calendar.set_zone(zone.0)) catch e {
     expect not is_valid and e.kind is :invalid
     return
@@ -253,6 +330,7 @@ fn Model.compare(self, reader: TestClient) {
     found = outlooks.first_where(it => it.id == id)?.outlook else panic("each has an outlook")
     best = days.first_where(day => @verdict(needs, day) is :proven) else 0
     expect found.recovery_day == if best == 0 { none } else { february(best) }
+    expect found.lapse == @lapse(needs)
     expect shown(found.to_restore) == @expected(needs, best, :proven)
 
     open_days = days.filter(day => day > best and @verdict(needs, day) is :untested)
@@ -263,7 +341,8 @@ fn Model.compare(self, reader: TestClient) {
   }
 
   for summary in reader.send(Server.databases.summaries()) {
-    kept = @backups.filter(it => it.database == summary.id and not it.is_retired)
+    kept =
+      @backups.filter(it => it.database == summary.id and not it.is_retired and not @is_expired(it))
     expect summary.latest_backup == kept.map(it => february(it.day)).max()
     expect summary.latest_proven
       == kept.filter(it => @standing(it) is :proven).map(it => february(it.day)).max()
@@ -287,6 +366,9 @@ test "the server agrees with a plain model through a long run" (seed: u32) with 
     }
 
     for backup in model.backups {
+      listed = team.ann.send(Server.backups.one(backup.id)).backup
+      expect listed.standing == model.standing(backup)
+      expect listed.last_day == backup.last_day.map(day => february(day))
       history = team.ann.send(Server.trials.history(backup.id))
       expect history.map(it => (it.id, it.report)).reversed()
         == in_order(model.on_record(backup)).map(it => (it.id, report_of(it.outcome, it.day)))

@@ -9,9 +9,10 @@ import ./databases
 import ./main { play }
 import ./outlook
 import ./people { invited }
-import ./records { Report }
+import ./places
+import ./records { Period, Report }
 import ./standing { Standing }
-import ./team { Team, add_backup, add_tested, add_trial, february }
+import ./team { Team, add_backup, add_tested, add_trial, february, with_nas_and_tape }
 import ./trials
 import ./account
 import ./people
@@ -99,6 +100,40 @@ test "a backup isn't retired over a failure that's recorded at the same moment" 
     is_retired = replies[0].status() < 300
     expect (replies[1].status() < 300) != is_retired and replies.all(reply => reply.status() < 500)
     expect (found.standing, found.failures) == if is_retired { (:retired, 0) } else { (:failed, 1) }
+  })
+}
+
+test "either a period is saved or a backup that it would expire is recorded, when both are tried at once" {
+  play(() => {
+    team = with_nas_and_tape()
+    seen = Seen.of(team.lena.send(Server.places.effect_of("nas", 7)))
+    batch = Batch { day: february(21), database_ids: [team.holes], location: "NAS" }
+    requests = [
+      team.lena.new_call(Server.places.set_period("nas", 7, seen)),
+      team.ann.new_call(Server.backups.record(batch)),
+    ]
+    replies = simulate(only: [], () => tasks.map_index(2, i => requests[i].send()))
+    has_period = team.bo.send(Server.places.list())[0].period == 7
+    expect replies.map(reply => reply.status() < 300) == [has_period, not has_period]
+    expect replies.all(reply => reply.status() < 500)
+  })
+}
+
+test "of two leads who change a period at once, just one succeeds" {
+  play(() => {
+    team = with_nas_and_tape()
+    periods: [Period] = [20, 30]
+    leads = [team.lena, account.signed_in("admin")]
+    requests = List.filled_by(2, i => {
+      seen = Seen.of(leads[i].send(Server.places.effect_of("nas", periods[i])))
+      leads[i].new_call(Server.places.set_period("nas", periods[i], seen))
+    })
+
+    replies = simulate(only: [], () => tasks.map_index(2, i => requests[i].send()))
+    saved = team.bo.send(Server.places.list())[0].period
+    expect replies.map(reply => reply.status() < 300) == periods.map(period => period == saved)
+    expect team.bo.send(Server.outlook.of(team.model)).lapse?.last_day
+      == february(22 + (saved else panic("one was saved")))
   })
 }
 
