@@ -55,6 +55,9 @@ def read_everything(backup, failures):
     timed("day_log/of", application_id=application, until=None)
     for path in ["outlook/all", "day_log/strips", "databases/summaries", "backups/recent_locations"]:
         timed(path)
+    timed("places/list")
+    effect = timed("places/effect_of", place_id="nas", period=30)
+    timed("places/set_period", place_id="nas", period=30, seen=effect)
     timed("backups/list", query={"filter": "standing:failed", "page_size": 1_000})
     timed("trial_log/list", query={"page_size": 1_000})
 

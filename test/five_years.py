@@ -60,3 +60,15 @@ with running() as today:
     ids = [it["id"] for it in call("databases/list")] + [f"{i:032}" for i in range(1_000)]
     ticked = ",".join(f"database:{id}" for id in ids)
     assert timed("backups/list", query={"filter": ticked})["total"] == DAYS * DATABASES
+
+    # The longest period rewrites every backup. After the other, only one proven day is left.
+    assert [it["name"] for it in timed("places/list")] == ["NAS"]
+    for period, expiring in [(36_500, 0), (30, (DAYS - 31) * DATABASES)]:
+        effect = timed("places/effect_of", place_id="nas", period=period)
+        assert (effect["expiring"], effect["moves"]) == (expiring, [])
+        timed("places/set_period", place_id="nas", period=period, seen=effect)
+        lapses = [named["outlook"]["lapse"] for named in timed("outlook/all")]
+        last_day = str(today + datetime.timedelta(period - 10))
+        assert lapses == [{"last_day": last_day}] * APPLICATIONS  # with no day to fall back to
+
+    timed("calendar/set_zone", zone="Pacific/Kiritimati")
