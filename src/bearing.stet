@@ -63,7 +63,7 @@ fn Bearing.new(
 ) -> Bearing {
   proved require book.applications.row(application_id) == application
   proved require book.backups.row(backup_id) == backup and application.needs.has(backup.database_id)
-  proved require evidence.describes(book, today, known, it => application.needs.has(it.database_id))
+  proved require evidence.covers(book, today, known, application.needs)
   claim result.application_id == application_id and result.is_right(book, today, backup_id)
 
   Application { name, needs, .. } = application

@@ -6,8 +6,7 @@ import tzdata
 import server/backend { Now, Staff, Tx, User }
 import ./state { State }
 
-// An open page asks this every few seconds, since it takes `now`. Queries that do more work leave
-// the time out, and so only run again after a change.
+// An open page asks this every few seconds, since it takes `now`.
 export query today(user: User, db: State, now: Now) -> Date { db.logbook(user).today(now) }
 
 export query zone(user: User, db: State) -> Text { db.logbook(user).time_zone }

@@ -37,8 +37,8 @@ export query summaries(user: User, db: State, now: Now) -> List<Summary> {
   applications = book.applications.all_by(it => it.name).values()
   book.databases.all_by(it => it.name).map(row => {
     Listed { id, details } = Listed(row.key(), row.value())
-    kept = evidence.for_databases(book, today, [id])
-      .filter(it => it.standing is not (:expired | :retired))
+    kept =
+      evidence.for_databases(book, today, [id]).filter(backup => backup.standing is not :retired)
     Summary {
       id,
       details,

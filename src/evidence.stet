@@ -1,7 +1,7 @@
 // Reads the logbook into the plain values that recovery.stet works on.
 import time { Date }
 import ./brief
-import ./records { Application, Backup, Trial }
+import ./records { Application, Backup, Trial, end_of_calendar }
 import ./recovery { Evidence }
 import ./standing { Standing }
 import ./state { Logbook }
@@ -21,6 +21,17 @@ pub spec fn describes(
     }
 }
 
+// Whether it has every backup of those databases that hasn't expired. Open pages ask for this every
+// two seconds, so it leaves out the others, which pile up and have no bearing on recovery.
+pub spec fn covers(book: Logbook, today: Date, known: [Evidence], database_ids: [Text]) -> Bool {
+  describes(
+    book,
+    today,
+    known,
+    it => database_ids.has(it.database_id) and not brief.is_expired(it, today),
+  )
+}
+
 pub spec fn is_true(book: Logbook, today: Date, it: Evidence) -> Bool {
   book.backups.row(it.id) is some(backup)
     and it.database_id == backup.database_id
@@ -31,7 +42,7 @@ pub spec fn is_true(book: Logbook, today: Date, it: Evidence) -> Bool {
 
 // So what recovery.stet proves of the evidence is true of the log.
 pub proof fn stands_for_log(book: Logbook, today: Date, needs: [Text], known: [Evidence]) {
-  require describes(book, today, known, backup => needs.has(backup.database_id))
+  require covers(book, today, known, needs)
 
   claim every day: Date {
     recovery.counts(needs, known, day) == brief.counts(book, today, needs, day)
@@ -44,8 +55,10 @@ pub proof fn stands_for_log(book: Logbook, today: Date, needs: [Text], known: [E
   prove every database_id in needs {
     every day: Date {
       every standing: Standing {
-        recovery.has_backup(known, database_id, day, standing)
-          == brief.has_backup(book, today, database_id, day, standing)
+        if standing is :proven | :untested {
+          recovery.has_backup(known, database_id, day, standing)
+            == brief.has_backup(book, today, database_id, day, standing)
+        }
       }
     }
   }
@@ -57,7 +70,7 @@ pub proof fn stands_for_log(book: Logbook, today: Date, needs: [Text], known: [E
 }
 
 pub fn for_databases(book: Logbook, today: Date, database_ids: [Text]) -> List<Evidence> {
-  claim describes(book, today, result, backup => database_ids.has(backup.database_id))
+  claim covers(book, today, result, database_ids)
 
   database_ids.flat_map(id => for_database(book, today, id))
 }
@@ -69,7 +82,7 @@ pub fn for_applications(
   applications: [(Text, Application)],
 ) -> List<List<Evidence>> {
   claim result.size == applications.size and every i, (_, application) in applications {
-    describes(book, today, result[i], backup => application.needs.has(backup.database_id))
+    covers(book, today, result[i], application.needs)
   }
 
   needed = book.named(applications.flat_map(((_, it)) => copy it.needs)).map(((id, _)) => copy id)
@@ -82,22 +95,13 @@ pub fn for_applications(
 }
 
 fn for_database(book: Logbook, today: Date, database_id: Str) -> List<Evidence> {
-  claim describes(book, today, result, backup => backup.database_id == database_id)
+  claim covers(book, today, result, [database_id])
 
-  var found = List<Evidence>()
-  for row in book.backups.all_with_key(it => it.database, database_id) {
-    invariant every it in found { is_true(book, today, it) and it.database_id == database_id }
-    invariant every id: Text {
-      if book.backups.row(id)?.database_id == database_id and _rest.rows_left().get(id) is none {
-        found.any(it => it.id == id)
-      }
-    }
-
-    id = row.key()
-    found.push(row.read(backup => weigh(book, today, id, backup)))
-  }
-
-  found
+  kept = book.backups
+    .all_by(it => it.kept_through)
+    .from((database_id, today))
+    .through((database_id, end_of_calendar))
+  kept.to_list().map(((id, backup)) => weigh(book, today, id, backup))
 }
 
 pub fn for_day(book: Logbook, today: Date, day: Date) -> List<Evidence> {

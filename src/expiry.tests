@@ -183,3 +183,14 @@ test "a backup's last day is shown on its screen, and wherever it's offered" wit
     expect tab.texts(css(".facts dd")) == ["Untested", "NAS", "Mar 3, 2027"]
   })
 }
+
+test "a database's copies are offered in the order of recording, whatever their last days"
+    with test_tabs {
+  play(() => {
+    team = with_nas_and_tape()
+    _ = add_backup(team.ann, team.assays, february(24), "Cloud")
+    set_period(team.lena, "Cloud", 7)
+    expect team.bo.open_tab("/applications/{team.model}").texts(css(".chance li"))[0]
+      == "Assays NAS (no last day) or Cloud (last day Mar 3, 2027)"
+  })
+}

@@ -143,7 +143,7 @@ fn Outlook.new(
   application: Application,
   known: [Evidence],
 ) -> Outlook {
-  proved require evidence.describes(book, today, known, it => application.needs.has(it.database_id))
+  proved require evidence.covers(book, today, known, application.needs)
   claim succeeds
   claim if succeeds { result.is_right(book, today, application) }
 
@@ -308,6 +308,6 @@ fn listed_of(
     }
   }
 
-  own = found.filter(backup => backup.database_id == database_id)
+  own = found.filter(backup => backup.database_id == database_id).sorted_by(it => it.id[..])
   own.map(backup => backups.listed(db, book, today, backup.id))
 }

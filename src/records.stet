@@ -101,6 +101,7 @@ pub data BackupIndexes {
   database: store.Index<Text>,
   identity: store.Index<Identity>,
   kept_at: store.Index<Text>,
+  kept_through: store.Index<(Text, Date)>,
   place: store.Index<(Text, Date, Text)>,
   retired: store.Index<Date>,
 }
@@ -111,6 +112,7 @@ pub BackupIndexes is store.Indexes<Text, Backup> {
     @database.add(backup.database_id)
     @identity.add(backup.identity())
     @kept_at.add(reading_of(backup.location))
+    @kept_through.add((backup.database_id, backup.last_day else end_of_calendar))
 
     // A retired backup makes way for a new record of the same one.
     if backup.retirement is none {
