@@ -3,6 +3,7 @@
 // uses is `reading_of`, which spelling.tests covers.
 import time { Date }
 import ./records { Backup, Trial }
+import ./recovery { Lapse }
 import ./standing { Standing }
 import ./state { Logbook }
 
@@ -187,6 +188,36 @@ pub spec fn is_recovery_day(book: Logbook, today: Date, needs: [Text], found: Da
   }
 }
 
+// Whether, if the log stays as it is, `found` is the recovery day from today through the lapse's
+// last day, or for ever if there's no lapse, and on the day after that the earlier day that's
+// given.
+pub spec fn is_lapse(
+  book: Logbook,
+  today: Date,
+  needs: [Text],
+  found: Date?,
+  lapse: Lapse?,
+) -> Bool {
+  opaque
+  (every later: Date {
+    if today <= later and (if lapse is some(it) { later <= it.last_day }) {
+      is_recovery_day(book, later, needs, found)
+    }
+  })
+    and if lapse is some(it) {
+      today <= it.last_day
+        and found is some(day)
+        and every later: Date {
+          if later > it.last_day { not counts(book, later, needs, day) }
+        }
+        and every next: Date {
+          if next.day_number() == it.last_day.day_number() + 1 {
+            is_recovery_day(book, next, needs, it.falls_back_to)
+          }
+        }
+    }
+}
+
 pub spec fn is_to_restore(
   book: Logbook,
   today: Date,
@@ -209,4 +240,24 @@ pub spec fn could_improve(book: Logbook, today: Date, needs: [Text], id: Text) -
     and every day: Date {
       if counts(book, today, needs, day) { day < backup.day }
     }
+}
+
+// Nobody is sent to a backup that its place has deleted, and no day counts on the strength of one.
+pub proof fn nothing_rests_on_expired(book: Logbook, today: Date, needs: [Text], day: Date) {
+  claim every id: Text {
+    if book.backups.row(id)?.last_day is some(last) and last < today {
+      not is_to_restore(book, today, needs, day, id) and not could_improve(book, today, needs, id)
+    }
+  }
+
+  claim every database_id in needs {
+    if counts(book, today, needs, day) {
+      any id: Text {
+        book.backups.row(id) is some(backup)
+          and backup.database_id == database_id
+          and backup.day == day
+          and if backup.last_day is some(last) { today <= last }
+      }
+    }
+  }
 }

@@ -1,7 +1,7 @@
 // Reads the logbook into the plain values that recovery.stet works on.
 import time { Date }
 import ./brief
-import ./records { Application, Backup, Trial, end_of_calendar }
+import ./records { Application, Backup, Trial }
 import ./recovery { Evidence }
 import ./standing { Standing }
 import ./state { Logbook }
@@ -69,6 +69,19 @@ pub proof fn stands_for_log(book: Logbook, today: Date, needs: [Text], known: [E
   }
 }
 
+// And today's evidence tells which days will count later, if the log stays as it is.
+pub proof fn foretells_log(book: Logbook, today: Date, needs: [Text], known: [Evidence]) {
+  require covers(book, today, known, needs)
+
+  claim every later: Date {
+    every day: Date {
+      if today <= later {
+        recovery.still_counts(needs, known, day, later) == brief.counts(book, later, needs, day)
+      }
+    }
+  }
+}
+
 pub fn for_databases(book: Logbook, today: Date, database_ids: [Text]) -> List<Evidence> {
   claim covers(book, today, result, database_ids)
 
@@ -97,11 +110,45 @@ pub fn for_applications(
 fn for_database(book: Logbook, today: Date, database_id: Str) -> List<Evidence> {
   claim covers(book, today, result, [database_id])
 
-  kept = book.backups
-    .all_by(it => it.kept_through)
-    .from((database_id, today))
-    .through((database_id, end_of_calendar))
-  kept.to_list().map(((id, backup)) => weigh(book, today, id, backup))
+  unexpired(book, today, database_id).map(((id, backup)) => weigh(book, today, id, backup))
+}
+
+fn unexpired(book: Logbook, today: Date, database_id: Text) -> List<(Text, Backup)> {
+  claim every (id, backup) in result {
+    book.backups.row(id) == backup
+      and backup.database_id == database_id
+      and not brief.is_expired(backup, today)
+  }
+
+  claim every id: Text {
+    if book.backups.row(id) is some(backup)
+        and backup.database_id == database_id
+        and not brief.is_expired(backup, today) {
+      result.any(row => row.0 == id)
+    }
+  }
+
+  first = (copy database_id, Int(today.day_number()))
+  rows = book.backups.all_by(it => it.kept_through).under(database_id).from(first).to_list()
+
+  // The walk has the rows under each key in its range, and each backup is under its own key.
+  prove every key: (Text, Int) {
+    every id: Text {
+      if key.0 == database_id
+          and key.1 >= first.1
+          and book.backups.rows_with(it => it.kept_through, key).has(id) {
+        rows.any(row => row.0 == id)
+      }
+    }
+  }
+
+  prove every id: Text {
+    if book.backups.row(id) is some(backup) {
+      book.backups.rows_with(it => it.kept_through, backup.expiry_key()).has(id)
+    }
+  }
+
+  rows
 }
 
 pub fn for_day(book: Logbook, today: Date, day: Date) -> List<Evidence> {

@@ -5,7 +5,7 @@ import ./applications { Details }
 import ./backups { Listed }
 import ./brief
 import ./evidence
-import ./records { Application }
+import ./records { Application, Needs }
 import ./recovery { Evidence, Lapse }
 import ./state { Logbook, State }
 
@@ -94,6 +94,7 @@ spec fn Outlook.is_right(self, book: Logbook, today: Date, application: Applicat
   @details.name == application.name
     and @details.target_days == application.target_days
     and restores_right(book, today, application.needs, @recovery_day, @to_restore)
+    and brief.is_lapse(book, today, application.needs, @recovery_day, @lapse)
     and suggests_right(book, today, application.needs, @chances, @earlier_chances)
 }
 
@@ -161,7 +162,7 @@ fn Outlook.new(
 
   (chances, earlier_chances) =
     chances_among(db, book, today, needs, recovery.worth_testing(needs, known))
-  lapse = if recovery_day is some(day) { recovery.lapse_of(needs, known, day) } else { none }
+  lapse = lapse_among(book, today, needs, known, recovery_day)
   Outlook {
     details: Details(application),
     recovery_day,
@@ -170,6 +171,21 @@ fn Outlook.new(
     chances,
     earlier_chances,
   }
+}
+
+fn lapse_among(
+  book: Logbook,
+  today: Date,
+  needs: Needs,
+  known: [Evidence],
+  recovery_day: Date?,
+) -> Lapse? {
+  proved require evidence.covers(book, today, known, needs)
+  proved require brief.is_recovery_day(book, today, needs, recovery_day)
+  claim brief.is_lapse(book, today, needs, recovery_day, result)
+
+  proof evidence.foretells_log(book, today, needs, known)
+  recovery.lapse_of(needs, known, try recovery_day)
 }
 
 // Returns the latest chances, and how many it left out.

@@ -96,12 +96,17 @@ pub type Identity = (Text, Date, Text)
 
 pub fn Backup.identity(self) -> Identity { (@database_id, @day, reading_of(@location)) }
 
+// This has a day's number, since a proof doesn't know how an index orders dates.
+pub fn Backup.expiry_key(self) -> (Text, Int) {
+  (@database_id, (@last_day else end_of_calendar).day_number())
+}
+
 pub data BackupIndexes {
   day: store.Index<Date>,
   database: store.Index<Text>,
   identity: store.Index<Identity>,
   kept_at: store.Index<Text>,
-  kept_through: store.Index<(Text, Date)>,
+  kept_through: store.Index<(Text, Int)>,
   place: store.Index<(Text, Date, Text)>,
   retired: store.Index<Date>,
 }
@@ -112,7 +117,7 @@ pub BackupIndexes is store.Indexes<Text, Backup> {
     @database.add(backup.database_id)
     @identity.add(backup.identity())
     @kept_at.add(reading_of(backup.location))
-    @kept_through.add((backup.database_id, backup.last_day else end_of_calendar))
+    @kept_through.add(backup.expiry_key())
 
     // A retired backup makes way for a new record of the same one.
     if backup.retirement is none {

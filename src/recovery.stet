@@ -28,6 +28,18 @@ pub spec fn counts(needs: [Text], backups: [Evidence], day: Date) -> Bool {
   every id in needs { has_backup(backups, id, day, :proven) }
 }
 
+// Whether the day will still count on `date`, when some of these backups may have expired.
+pub spec fn still_counts(needs: [Text], backups: [Evidence], day: Date, date: Date) -> Bool {
+  every id in needs {
+    any backup in backups {
+      backup.database_id == id
+        and backup.day == day
+        and backup.standing is :proven
+        and if backup.last_day is some(last) { date <= last }
+    }
+  }
+}
+
 // Whether trying the day's untested backups could be enough to make it count.
 spec fn could_count(needs: [Text], backups: [Evidence], day: Date) -> Bool {
   every id in needs {
@@ -75,16 +87,57 @@ pub fn recovery_day(needs: Needs, backups: [Evidence]) -> Date? {
 // Returns when the recovery day, `day`, will stop counting, or none if it never will.
 pub fn lapse_of(needs: Needs, backups: [Evidence], day: Date) -> Lapse? {
   proved require counts(needs, backups, day)
+  claim every date: Date {
+    still_counts(needs, backups, day, date) == if result is some(lapse) { date <= lapse.last_day }
+  }
+
+  claim every next: Date {
+    if result is some(lapse) and next.day_number() == lapse.last_day.day_number() + 1 {
+      (if lapse.falls_back_to is some(best) { still_counts(needs, backups, best, next) })
+        and every other: Date {
+          if still_counts(needs, backups, other, next) {
+            lapse.falls_back_to is some(best) and other <= best
+          }
+        }
+    }
+  }
 
   copies = backups.filter(backup => backup.standing is :proven and backup.day == day)
-  last_day = needs.map(id => longest_kept(copies, id)).min() else never
+  ends = needs.map(id => longest_kept(copies, id))
+  last_day = ends.min() else never
+  prove every date: Date {
+    every i, id in needs { still_counts([id], backups, day, date) == (date <= ends[i]) }
+  }
+
+  prove every date: Date {
+    still_counts(needs, backups, day, date) == (date <= last_day)
+  }
+
   if last_day == end_of_calendar { return none }
   left = backups.filter(backup => backup.standing is :proven and backup.kept_through() > last_day)
+  spec next = last_day.plus_days(1) else last_day
+  prove next.day_number() == last_day.day_number() + 1
+  prove every date: Date {
+    if date.day_number() == next.day_number() { date == next }
+  }
+
+  prove every backup in backups {
+    (backup.kept_through() > last_day) == if backup.last_day is some(last) { next <= last }
+  }
+
+  prove every other: Date {
+    counts(needs, left, other) == still_counts(needs, backups, other, next)
+  }
+
   Lapse { last_day, falls_back_to: recovery_day(needs, left) }
 }
 
 fn longest_kept(copies: [Evidence], database_id: Str) -> Date {
   proved require copies.any(it => it.database_id == database_id)
+  claim copies.any(it => it.database_id == database_id and it.kept_through() == result)
+  claim every it in copies {
+    if it.database_id == database_id { it.kept_through() <= result }
+  }
 
   copies.filter(it => it.database_id == database_id).map(it => it.kept_through()).max() else never
 }
