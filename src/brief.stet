@@ -2,7 +2,7 @@
 // queries are proved to agree with it, so it's written plainly. The only code of theirs that it
 // uses is `reading_of`, which spelling.tests covers.
 import time { Date }
-import ./records { Backup, Trial }
+import ./records { Backup, Period, Trial }
 import ./recovery { Lapse }
 import ./standing { Standing }
 import ./state { Logbook }
@@ -258,6 +258,114 @@ pub proof fn nothing_rests_on_expired(book: Logbook, today: Date, needs: [Text],
           and backup.day == day
           and if backup.last_day is some(last) { today <= last }
       }
+    }
+  }
+}
+
+// ## A new period
+
+pub spec fn is_kept_at(backup: Backup, place_id: Str) -> Bool {
+  records.reading_of(backup.location) == place_id
+}
+
+pub spec fn with_period(backup: Backup, today: Date, place_id: Str, period: Period?) -> Backup {
+  if is_expired(backup, today) or not is_kept_at(backup, place_id) { return backup }
+  Backup { ..backup, last_day: records.last_day_of(backup.day, period) }
+}
+
+// Whether `after` has the backups of `before`, once that place has been given that period.
+pub spec fn follows_period(
+  before: Logbook,
+  after: Logbook,
+  today: Date,
+  place_id: Str,
+  period: Period?,
+) -> Bool {
+  every id: Text {
+    after.backups.row(id)
+      == before.backups.row(id).map(it => with_period(it, today, place_id, period))
+  }
+}
+
+// Whether a backup that still counts for something would be expired under that period.
+pub spec fn would_expire(backup: Backup, today: Date, place_id: Str, period: Period?) -> Bool {
+  is_kept_at(backup, place_id)
+    and backup.retirement is none
+    and not is_expired(backup, today)
+    and period is some(days)
+    and backup.day.day_number() + days < today.day_number()
+}
+
+pub spec fn would_be_proven(
+  book: Logbook,
+  today: Date,
+  database_id: Str,
+  day: Date,
+  place_id: Str,
+  period: Period?,
+) -> Bool {
+  any id: Text {
+    book.backups.row(id) is some(backup)
+      and backup.database_id == database_id
+      and backup.day == day
+      and standing(book, today, id, backup) is :proven
+      and not would_expire(backup, today, place_id, period)
+  }
+}
+
+pub spec fn would_count(
+  book: Logbook,
+  today: Date,
+  needs: [Text],
+  day: Date,
+  place_id: Str,
+  period: Period?,
+) -> Bool {
+  every database_id in needs {
+    would_be_proven(book, today, database_id, day, place_id, period)
+  }
+}
+
+pub spec fn would_recover_to(
+  book: Logbook,
+  today: Date,
+  needs: [Text],
+  found: Date?,
+  place_id: Str,
+  period: Period?,
+) -> Bool {
+  (if found is some(day) { would_count(book, today, needs, day, place_id, period) })
+    and every day: Date {
+      if would_count(book, today, needs, day, place_id, period) {
+        found is some(latest) and day <= latest
+      }
+    }
+}
+
+// What a lead is told beforehand is what happens.
+pub proof fn effect_comes_true(
+  before: Logbook,
+  after: Logbook,
+  today: Date,
+  needs: [Text],
+  place_id: Str,
+  period: Period?,
+) {
+  require follows_period(before, after, today, place_id, period)
+  require every id: Text { after.trials.row(id) == before.trials.row(id) }
+
+  claim every day: Date {
+    counts(after, today, needs, day) == would_count(before, today, needs, day, place_id, period)
+  }
+
+  prove every id: Text {
+    if before.backups.row(id) is some(was) and after.backups.row(id) is some(backup) {
+      standing(after, today, id, backup)
+        == if would_expire(was, today, place_id, period) {
+          :expired
+        } else {
+          standing(before, today, id, was)
+        }
     }
   }
 }

@@ -2,7 +2,9 @@
 // periods.
 import calls { Seen }
 import fields
+import time { Date }
 import server/backend { Now, Staff, Tx, User }
+import ./brief
 import ./effect { Effect }
 import ./records { Backup, Period, Place, last_day_of, reading_of }
 import ./signatures { Signature }
@@ -51,6 +53,14 @@ export mutation set_period(
   period: Period?,
   seen: Seen<Effect>,
 ) {
+  claim if succeeds {
+    user = User.of_staff(lead)
+    (before, after) = ((old db).logbook(user), db.logbook(user))
+    after.places.row(place_id)?.period == period
+      and identical(after.trials, before.trials)
+      and brief.follows_period(before, after, before.today(old tx.now), place_id, period)
+  }
+
   edit book = db.logbook_to_edit(User.of_staff(lead))
   _ = book.place_name(place_id)
   today = book.today(tx.now)
@@ -59,7 +69,24 @@ export mutation set_period(
     book.places.put(place_id, Place { period, changed: state.stamp(tx) })
   }
 
-  for (id, backup) in book.backups.all_with_key(it => it.kept_at, place_id).to_list() {
+  apply(edit book, today, place_id, period)
+}
+
+fn apply(edit book: Logbook, today: Date, place_id: Str, period: Period?) {
+  claim brief.follows_period(old book, book, today, place_id, period)
+
+  spec before = book
+  kept_there = book.backups_at(place_id)
+  for done, (id, backup) in kept_there {
+    invariant every key: Text {
+      book.backups.row(key)
+        == if kept_there[..done].any(row => row.0 == key) {
+          before.backups.row(key).map(it => brief.with_period(it, today, place_id, period))
+        } else {
+          before.backups.row(key)
+        }
+    }
+
     // One that has expired is gone, and a longer period can't bring it back.
     if backup.is_expired(today) { continue }
     book.backups.put(id, Backup { ..backup, last_day: last_day_of(backup.day, period) })

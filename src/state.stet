@@ -11,6 +11,7 @@ import server/backend { Staff, User }
 import server/members
 import server/saved_state
 import server/store
+import ./brief
 import ./records {
   Application, ApplicationIndexes, Backup, BackupIndexes, Correction, Database, DatabaseIndexes,
   Period, Place, Stamp, Trial, TrialIndexes,
@@ -65,6 +66,21 @@ pub fn Logbook.would_revive(self, today: Date, day: Date) -> Bool {
   }
 
   @backups.all().values().any(backup => backup.is_expired(today) and not backup.is_expired(day))
+}
+
+// Returns every record of a backup at that place, each with its id.
+pub fn Logbook.backups_at(self, place_id: Str) -> List<(Text, Backup)> {
+  claim every (id, backup) in result {
+    @backups.row(id) == backup and brief.is_kept_at(backup, place_id)
+  }
+
+  claim every id: Text {
+    if @backups.row(id) is some(backup) and brief.is_kept_at(backup, place_id) {
+      result.any(row => row.0 == id)
+    }
+  }
+
+  @backups.all_with_key(it => it.kept_at, place_id).to_list()
 }
 
 pub fn Logbook.period_at(self, location: Str) -> Period? {
