@@ -19,9 +19,11 @@
 .past-failures { display: inline-block; margin-inline-start: 0.25rem; color: var(--failed) }
 .health { display: inline-flex; flex-wrap: wrap; gap: 0.375rem }
 .lapse { color: var(--muted-foreground) }
+.lapse span { display: inline-block }
 .lapse.soon { color: var(--untested); font-weight: 500 }
 
-h1 { overflow-wrap: anywhere }
+h1, dialog h2 { overflow-wrap: anywhere }
+.effect p { margin: 0 }
 small.below { display: block; color: var(--muted-foreground); font-weight: normal }
 .choices { display: grid; grid-template-columns: repeat(auto-fill, minmax(11rem, 1fr)); gap: 0.5rem 1rem }
 .list > li { column-gap: 0.75rem }

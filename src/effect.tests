@@ -95,3 +95,15 @@ test "if the day turns while a lead is deciding, they see the new effect before 
     expect team.bo.send(Server.places.list())[0].period == 7
   })
 }
+
+test "pressing twice doesn't save a period before its effect has been read" with test_tabs {
+  play(() => {
+    team = with_nas_and_tape()
+    tab = team.lena.open_tab("/places")
+    tab.click("Change the period of NAS")
+    tab.type("Days that a backup is kept", "6")
+    tab.double_click("Continue")
+    expect tab.is_visible("Change NAS from no period to 6 days?") and tab.is_focused("Cancel")
+    expect team.bo.send(Server.places.list())[0].period is none
+  })
+}

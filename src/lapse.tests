@@ -9,7 +9,7 @@ with scenarios
 fn warnings(tab: BrowserTab) -> List<Text> { tab.texts(css(".lapse")) }
 
 fn counts_until(day: Str, then: Str) -> Text {
-  "If nothing more is recorded, this recovery day counts until {day}, 2027. {then}"
+  "If nothing more is recorded, the recovery day counts until {day}, 2027. {then}"
 }
 
 const to_tape = "It then falls back to Feb 10, 2027."

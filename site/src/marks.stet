@@ -62,12 +62,14 @@ pub view HealthBadges(outlook: Outlook, today: Date) {
 pub view LapseWarning(lapse: Lapse?, today: Date) {
   if lapse is some(Lapse { last_day, falls_back_to }) {
     <p class="lapse" class.soon={is_expiring(last_day, today)}>
-      "If nothing more is recorded, this recovery day counts until {locale.date(last_day)}. "
-      if falls_back_to is some(day) {
-        "It then falls back to {locale.date(day)}."
-      } else {
-        "There's then no day to fall back to."
-      }
+      "If nothing more is recorded, the recovery day counts until {locale.date(last_day)}. "
+      <span>
+        if falls_back_to is some(day) {
+          "It then falls back to {locale.date(day)}."
+        } else {
+          "There's then no day to fall back to."
+        }
+      </span>
     </p>
   }
 }
