@@ -96,14 +96,15 @@ test "if the day turns while a lead is deciding, they see the new effect before 
   })
 }
 
-test "pressing twice doesn't save a period before its effect has been read" with test_tabs {
+test "a second Enter doesn't save a period before its effect has been read" with test_tabs {
   play(() => {
     team = with_nas_and_tape()
     tab = team.lena.open_tab("/places")
     tab.click("Change the period of NAS")
     tab.type("Days that a backup is kept", "6")
-    tab.double_click("Continue")
+    tab.press_in("Days that a backup is kept", "enter")
     expect tab.is_visible("Change NAS from no period to 6 days?") and tab.is_focused("Cancel")
+    tab.press("enter")
     expect team.bo.send(Server.places.list())[0].period is none
   })
 }
