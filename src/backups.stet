@@ -8,7 +8,7 @@ import server/backend { Now, Tx, User }
 import ./account
 import ./brief
 import ./evidence
-import ./records { Backup, Location, Reason, Retraction }
+import ./records { Backup, Location, Period, Reason, Retraction, Stamp }
 import ./search
 import ./signatures { Signature, SignedReason }
 import ./standing { Standing }
@@ -49,18 +49,30 @@ export mutation record(user: User, edit db: State, edit tx: Tx, batch: Batch) ->
     fail calls.invalid("That day hasn't come yet. Today is {today}.", field: "day")
   }
 
-  period = book.period_at(location)
-  last_day = records.last_day_of(day, period)
-  if period is some(days) and last_day is some(last) and last < today {
-    fail calls.invalid(
-      "That place keeps backups for {days.with_noun("day", "days")}, so one from that day has already expired.",
-      field: "day",
-    )
+  last_day = check_last_day(day, book.period_at(location), today)
+  ids = database_ids.map(_ => tx.new_id())
+  add_all(edit book, ids, batch, state.stamp(tx), last_day)
+  ids
+}
+
+// The proofs of the rules go by these claims.
+fn add_all(edit book: Logbook, ids: [Text], batch: Batch, recorded: Stamp, last_day: Date?) {
+  claim identical(book, Logbook { ..old book, backups: book.backups })
+  claim every id: Text {
+    book.backups.row(id) == (old book).backups.row(id)
+      or ((old book).backups.row(id) is none
+        and book.backups.row(id) is some(added)
+        and book.databases.has(added.database_id)
+        and added == Backup {
+          database_id: added.database_id,
+          day: batch.day,
+          location: batch.location,
+          recorded,
+          last_day,
+        })
   }
 
-  // With `tx` kept out of the loop, the prover can see that the date stays the same.
-  ids = database_ids.map(_ => tx.new_id())
-  recorded = state.stamp(tx)
+  Batch { day, database_ids, location } = batch
   for i, database_id in database_ids {
     name = book.database(database_id).name
     (id, backup) = (ids[i], Backup { database_id, day, location, recorded, last_day })
@@ -70,8 +82,22 @@ export mutation record(user: User, edit db: State, edit tx: Tx, batch: Batch) ->
 
     book.backups.insert(id, backup)
   }
+}
 
-  ids
+// Returns the last day of a new backup, and refuses one that would already be expired.
+fn check_last_day(day: Date, period: Period?, today: Date) -> Date? {
+  claim fails == (records.last_day_of(day, period) is some(last) and last < today)
+  claim if succeeds { result == records.last_day_of(day, period) }
+
+  last_day = records.last_day_of(day, period)
+  if period is some(days) and last_day is some(last) and last < today {
+    fail calls.invalid(
+      "That place keeps backups for {days.with_noun("day", "days")}, so one from that day has already expired.",
+      field: "day",
+    )
+  }
+
+  last_day
 }
 
 fn is_in_log(book: Logbook, backup: Backup) -> Bool {
