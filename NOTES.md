@@ -3,7 +3,8 @@
 ## Open questions
 Each has the answer that the app gives today.
 
-1. **Should a retired backup hold up a move west?** It does, if it has expired and the move would undo that, though it would count for nothing either way. The wait ends once that zone has caught up.
+1. **Should correcting an expired backup's place bring it back?** It doesn't. The ticket has its last day go by the new place's period, but no change may make an expired record count again. So its place is corrected, and it keeps its last day. If it does still exist, it has to be retired and recorded again.
+2. **Should a correction leave a failure behind?** It doesn't, or correcting, retiring and recording again could shed a colleague's failure. The cost is that a different backup, at a place that was entered by mistake, may inherit one and need a new trial.
 
 ## Rules that always hold
 
@@ -13,7 +14,7 @@ Each has the answer that the app gives today.
 | See the applications, databases, places, backups and trials | no | yes | yes | yes |
 | Record backups and trials | no | yes | yes | yes |
 | Correct or withdraw a trial | no | their own | their own | their own |
-| Retire a backup | no | one they recorded | any | any |
+| Retire a backup, or correct its place | no | one they recorded | any | any |
 | Change the databases, the applications, the periods or the time zone | no | no | yes | yes |
 | Invite and disable people | no | no | engineers | anyone else |
 | Give roles | no | no | no | yes |
@@ -32,7 +33,7 @@ Nobody gets an account without an invitation. No change gives someone another pe
 ### Expiry
 - A backup's *last day* is its own day plus its place's period, and with no period it has none. It's *expired* once the team's today is after that.
 - No expired backup makes a day count, or is offered to restore or test. Nor is it a database's latest or latest proven backup.
-- No change makes an expired record count again, or hides its failures. It keeps its last day whatever becomes of the period, and no change of zone brings it back.
+- No change makes an expired record count again, or hides its failures. It keeps its last day whatever becomes of the period or of its place, and no change of zone brings it back, even if it's retired.
 - Setting, changing or clearing a period applies to later backups, and to all in the log that haven't expired, even retired ones.
 - No backup is recorded that would already be expired, and an expired one takes no new trials. Its old ones can still be corrected or withdrawn.
 - If nothing changes, a recovery day counts through exactly the day shown, and then falls back to the one shown. Of a database's proven copies, the longest kept decides. If no day is shown, it never stops counting.
@@ -42,8 +43,8 @@ Nobody gets an account without an invitation. No change gives someone another pe
 - No trial is ever deleted, and a correction keeps what the trial said before. So a failure stays visible after a later success.
 - A backup that has been deleted, or was recorded by mistake, can be retired. It then proves nothing, and stays in the log with its trials.
 - Retiring a backup and recording it again doesn't shed a failure. With the same database, day and place it's the same backup, and the failures of its retired records count among its trials. Their successes don't.
-- Nobody records or retires a backup, records or withdraws a trial, or changes a period, under someone else's account.
-- A new backup isn't retired, and a new trial has no corrections and isn't withdrawn.
+- Nobody records, corrects or retires a backup, records or withdraws a trial, or changes a period, under someone else's account.
+- A new backup isn't retired or corrected, and a new trial has no corrections and isn't withdrawn.
 - A trial's day of recording is the team's day when it was first recorded, and never changes.
 - No change dates a trial after the day it was first recorded. A correction that leaves the day alone isn't refused for that.
 - A retired backup takes no new trials.
@@ -51,14 +52,22 @@ Nobody gets an account without an invitation. No change gives someone another pe
 - No backup or trial is given a day that hasn't come by the server's clock, or left in the future by a change of time zone. No trial is dated before its backup.
 - Every application needs at least one database, and a database can't be removed while it's needed or has backups.
 
+### Correcting a place
+- Every place that a backup had before stays on show, with who changed it and when.
+- A correction changes no trial, and never a backup's database, day or recorder. A retired backup can't be corrected.
+- The backup's last day then goes by the new place's period, unless it had already expired.
+- A correction sheds no failure. The backup keeps those that it had inherited, and inherits those of the retired records at its new place.
+- If it has a failure on record when it's corrected, each record that has failed is from then on a record of that database and day at both places. So once that's retired, a backup at either place inherits its failures.
+
 ## Other rules
 - "Today" is the day in the team's time zone, which is UTC until a lead chooses another.
-- A move west waits: it's refused while the log has a backup or a trial from a day that hasn't begun there, or an expired backup whose last day hasn't ended there.
+- A move west waits: it's refused while the log has a backup or a trial from a day that hasn't begun there, or an expired backup whose last day hasn't ended there, even a retired one.
 - A success that a fast clock dated in the future stands until it's corrected or withdrawn, or its backup is retired. A failure from an earlier day is shown, but doesn't decide. The time zone can't be changed until the log's last day has come.
 - A lead says how many days of work each application can afford to lose. Losing exactly that many is within the target.
 - An application is "Expiring", and needs attention, if its recovery day stops counting at most 3 days from today. That mark goes beside the one for its target. The overview counts it once, and puts it before those that need no attention.
 - Changing what an application needs changes its recovery day at once.
-- A period is a whole number of days from 1 to 36,500. A place starts with none, and can only be given one once it has a backup. "Places" lists every place that has one, even if it's retired or expired, as that place was first spelled.
+- A period is a whole number of days from 1 to 36,500. A place starts with none, and can only be given one while it's listed.
+- "Places" lists every place that has a period or a backup, even a retired or expired one. A place is spelled as it now is on the backup that has been there longest, or if it has none, as it was on the last to leave.
 - Before a period is saved, the lead is told how many backups would expire at once, not counting retired ones, and how each recovery day would change. If that or the period changes in the meantime, nothing is saved until they've seen it. Saving the period that a place already has isn't shown as a change.
 - An expired backup is marked "Expired", unless it's retired. So is its tile, if no other copy is still kept, and that day then has a backup missing. Its failures still show, and flag that day's other copies.
 - Recording an expired backup again means retiring it first. The new record goes by the place's present period.
@@ -67,7 +76,9 @@ Nobody gets an account without an invitation. No change gives someone another pe
 - An invitation is refused if someone else has its name, compared in the same way. People who are disabled, or who haven't accepted, hold their names. Withdrawing an invitation frees its name, and it can be sent again to the same address. Two people who already shared a name keep it.
 - An admin who's added from the server's settings is called "Admin", or else the first that's free of "Admin 2", "Admin 3" and so on.
 - A backup can't be recorded twice: two of one database and day have to be kept in different places, unless the first is retired.
-- A backup at another place is another copy, and inherits nothing. If a copy from that day has failed, even a retired one, the day's tile, the backups to restore or test, and the backup's own screen all flag it.
+- A correction is refused at the field if that database has another backup from that day there, unless that one is retired. If it would expire the backup at once, the person is told first, and can cancel.
+- A backup's place can be corrected 20 times, and it can still be retired after that. A change of spelling counts. Saving exactly the same text changes nothing, and isn't refused at the limit.
+- A backup at another place is another copy, and inherits nothing unless a correction has linked the two. If a copy from that day has failed, even a retired one, the day's tile, the backups to restore or test, and the backup's own screen all flag it.
 - When backups of several databases are recorded together and one is refused, none is saved.
 - Within a trial's day of recording, a correction may overtake a colleague's failure with no new restore: a success can be moved to a later day, and a failure can become a success. What the trial said before stays on show.
 - A trial's author may correct it 20 times, or withdraw it. Once it has had its 20 corrections, they can still withdraw it, and record another.
