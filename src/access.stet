@@ -67,6 +67,23 @@ pub fn retirement_refusal(user: User, backup: Backup) -> Str? {
   "Only a lead, or the person who recorded it, can retire a backup."
 }
 
+// Returns why `user` may not correct a backup's place, or none if they may.
+pub fn correction_refusal(user: User, backup: Backup) -> Str? {
+  claim (result is none)
+    == (backup.retirement is none
+      and (backup.recorded.user_id == user.id or user.role >= Role.lead.rank()))
+
+  if backup.retirement is not none { return "A retired backup can't be corrected." }
+  if backup.recorded.user_id == user.id or user.role >= Role.lead.rank() { return none }
+  "Only a lead, or the person who recorded it, can correct a backup's place."
+}
+
+pub fn Logbook.backup_to_correct(self, user: User, id: Str) -> Backup {
+  backup = @backup(id)
+  if correction_refusal(user, backup) is some(reason) { fail calls.forbidden(reason) }
+  backup
+}
+
 pub fn Logbook.backup_to_retire(self, user: User, id: Str) -> Backup {
   backup = @backup(id)
   if retirement_refusal(user, backup) is some(reason) { fail calls.forbidden(reason) }

@@ -1,5 +1,5 @@
-// Recording backups, and finding them again.
-import calls { Seen }
+// Recording backups, correcting their places, and finding them again.
+import calls { Edit, Seen }
 import fields
 import time { Date }
 import unicode
@@ -8,7 +8,9 @@ import server/backend { Now, Tx, User }
 import ./account
 import ./brief
 import ./evidence
-import ./records { Backup, Location, Period, Reason, Retraction, Stamp }
+import ./records {
+  Backup, Location, Period, PlaceCorrection, Reason, Retraction, Stamp, max_corrections,
+}
 import ./search
 import ./signatures { Signature, SignedReason }
 import ./standing { Standing }
@@ -33,10 +35,14 @@ pub data Listed {
 
 pub Listed is fields.Fields
 
+pub data ShownCorrection { was: Text, signature: Signature }
+
 pub data InFull {
   backup: Listed,
+  corrections: List<ShownCorrection>,  // oldest first
   retirement: SignedReason?,
   copies: List<Listed>,
+  may_correct: Bool,
   may_retire: Bool,
 }
 
@@ -113,6 +119,62 @@ fn is_in_log(book: Logbook, backup: Backup) -> Bool {
     .any(it => it.retirement is none)
 }
 
+pub data Whereabouts { location: Location }
+
+// A correction that would expire the backup at once can't be undone. So it's refused, with the code
+// "would_expire", until it's sent with `may_expire`.
+export mutation correct_place(
+  user: User,
+  edit db: State,
+  edit tx: Tx,
+  id: Text,
+  may_expire: Bool,
+  change: Edit<Whereabouts>,
+) -> Whereabouts {
+  edit book = db.logbook_to_edit(user)
+  backup = book.backup_to_correct(user, id)
+  Whereabouts { location } = change.over(Whereabouts { location: backup.location })
+  if location == backup.location { return Whereabouts { location } }
+  if backup.corrections.size >= max_corrections {
+    fail calls.invalid(
+      "A backup's place can only be corrected {max_corrections} times. Retire it, and record it again."
+    )
+  }
+
+  var corrected = Backup { ..backup, location }
+  corrected.corrections.push(PlaceCorrection { was: backup.location, made: state.stamp(tx) })
+  check_free(book, id, corrected)
+
+  // One that has expired keeps its last day, since nothing may bring it back.
+  today = book.today(tx.now)
+  if not backup.is_expired(today) {
+    corrected.last_day = records.last_day_of(backup.day, book.period_at(location))
+    if corrected.is_expired(today) and not may_expire {
+      fail calls.invalid("This backup would expire at once there.").with_code("would_expire")
+    }
+  }
+
+  book.backups.put(id, corrected)
+  Whereabouts { location }
+}
+
+fn check_free(book: Logbook, id: Str, backup: Backup) {
+  claim fails == any other_id: Text {
+    other_id != id
+      and book.backups.row(other_id) is some(other)
+      and other.retirement is none
+      and other.identity() == backup.identity()
+  }
+
+  same = book.backups.all_with_key(it => it.identity, backup.identity()).to_list()
+  if same.any(((other_id, other)) => other_id != id and other.retirement is none) {
+    fail calls.invalid(
+      "This database already has another backup from that day there.",
+      field: "location",
+    )
+  }
+}
+
 // For a backup that no longer exists, or never did. `seen` keeps someone from retiring one that a
 // colleague has only just proven.
 export mutation retire(
@@ -155,8 +217,13 @@ export query one(user: User, db: State, now: Now, id: Text) -> InFull {
 
   InFull {
     backup: listed(db, book, today, id),
+    corrections: backup.corrections.map(it => ShownCorrection {
+      was: it.was,
+      signature: Signature(db, it.made),
+    }),
     retirement: backup.retirement.map(retirement => SignedReason(db, retirement)),
     copies,
+    may_correct: state.correction_refusal(user, backup) is none,
     may_retire: state.retirement_refusal(user, backup) is none,
   }
 }

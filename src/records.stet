@@ -78,6 +78,9 @@ pub fn last_day_of(day: Date, period: Period?) -> Date? {
   day.plus_days(try period)
 }
 
+// Where a backup was said to be kept until its place was corrected.
+pub data PlaceCorrection { was: Location, made: Stamp }
+
 // `day` is the day whose work the backup holds. `last_day` follows its place's period until it
 // expires, and then stays as it is.
 pub data Backup {
@@ -87,6 +90,7 @@ pub data Backup {
   recorded: Stamp,
   retirement: Retraction? = none,
   last_day: Date? = none,
+  corrections: List<PlaceCorrection> = [],  // oldest first
 }
 
 pub fn Backup.is_expired(self, today: Date) -> Bool { @last_day is some(last) and last < today }
@@ -139,6 +143,7 @@ pub data Report { outcome: Outcome, tried_on: Date, notes: Notes }
 pub data Correction { was: Report, at: Moment }
 
 // Each correction saves all of the earlier ones again, so with no limit they could fill the disk.
+// This goes for a backup's place too.
 pub const max_corrections = 20
 
 // `recorded_on` was the team's day when it was first recorded. That's saved, and not worked out

@@ -56,34 +56,60 @@ pub State is saved_state.Stored {
     proved require kept_past
 
     starts_kept = backups.all_changes(was.backups, (_, old_backup, new_backup) => {
-      old_backup is not none or new_backup?.retirement is none
+      added = new_backup else return true
+      old_backup is not none or (added.retirement is none and added.corrections.is_empty())
     })
 
-    kept_new_backups = tx.keeps_rule("a new backup isn't retired", starts_kept)
+    kept_new_backups = tx.keeps_rule("a new backup isn't retired or corrected", starts_kept)
     proved require kept_new_backups
 
-    may_retire =
+    may_change =
       backups.all_old_rows(was.backups, it => is_lead or it.recorded.user_id == tx.user_id)
-    kept_may_retire = tx.keeps_rule("only its recorder or a lead can retire a backup", may_retire)
-    proved require kept_may_retire
+    kept_may_change = tx.keeps_rule("only its recorder or a lead can change a backup", may_change)
+    proved require kept_may_change
 
     backups_stay = backups.all_changes(was.backups, (_, old_backup, new_backup) => {
       earlier = old_backup else return true
       later = new_backup else return false
       only_retires(earlier, later, stamp(tx))
+        or only_corrects(earlier, later, stamp(tx))
         or Backup { ..earlier, last_day: later.last_day } == later
     })
 
     kept_backups = tx.keeps_rule("no backup is deleted or rewritten", backups_stay)
     proved require kept_backups
 
+    is_within_limit = backups.all_new_values(
+      was.backups,
+      backup => backup.corrections.size,
+      count => count <= records.max_corrections,
+    )
+    kept_limit = tx.keeps_rule("a backup doesn't grow without limit", is_within_limit)
+    proved require kept_limit
+
+    leaves_trials = trials.all_changes(was.trials, (_, _, _) => false)
+      or backups.all_changes(was.backups, (_, old_backup, new_backup) => {
+        old_backup is none or new_backup?.location == old_backup?.location
+      })
+
+    kept_apart = tx.keeps_rule("correcting a place changes no trial", leaves_trials)
+    proved require kept_apart
+
     // ## Expiry
 
-    follows_period = backups.all_new_values(
-      was.backups,
-      backup => (backup.day, backup.location, backup.last_day),
-      ((day, location, last_day)) => last_day == records.last_day_of(day, book.period_at(location)),
-    )
+    // One that has expired is left to the rule that it keeps its last day, even at another place.
+    today_before = was.today(tx.now)
+    follows_period = backups.all_changes(was.backups, (_, old_backup, new_backup) => {
+      later = new_backup else return true
+      if old_backup is some(earlier)
+          and earlier.last_day == later.last_day
+          and (earlier.location == later.location or earlier.is_expired(today_before)) {
+        return true
+      }
+
+      later.last_day == records.last_day_of(later.day, book.period_at(later.location))
+    })
+
     kept_period = tx.keeps_rule("a last day goes by its place's period", follows_period)
     proved require kept_period
 
@@ -95,7 +121,6 @@ pub State is saved_state.Stored {
     kept_unexpired = tx.keeps_rule("a new backup hasn't expired", starts_unexpired)
     proved require kept_unexpired
 
-    today_before = was.today(tx.now)
     stays_gone = backups.all_changes(was.backups, (_, old_backup, new_backup) => {
       earlier = old_backup else return true
       not earlier.is_expired(today_before) or new_backup?.last_day == earlier.last_day
@@ -221,6 +246,15 @@ pub State is saved_state.Stored {
 
 fn only_retires(earlier: Backup, later: Backup, made: Stamp) -> Bool {
   later.retirement?.made == made and Backup { ..later, retirement: none } == earlier
+}
+
+fn only_corrects(earlier: Backup, later: Backup, made: Stamp) -> Bool {
+  var corrections = copy earlier.corrections
+  corrections.push(PlaceCorrection { was: earlier.location, made })
+  earlier.retirement is none
+    and later.location != earlier.location
+    and later
+      == Backup { ..earlier, location: later.location, last_day: later.last_day, corrections }
 }
 
 fn keeps_history(earlier: Trial, later: Trial, now: Moment) -> Bool {

@@ -14,7 +14,7 @@ import server/store
 import ./brief
 import ./records {
   Application, ApplicationIndexes, Backup, BackupIndexes, Correction, Database, DatabaseIndexes,
-  Period, Place, Stamp, Trial, TrialIndexes,
+  Period, Place, PlaceCorrection, Stamp, Trial, TrialIndexes,
 }
 import ./roles { Role }
 

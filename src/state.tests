@@ -253,7 +253,65 @@ test "a trial is withdrawn in its author's name, at the time of the change" {
 test "a new backup starts with no retirement" {
   retired = Backup { ..backup_by("bo"), retirement: retraction_by(each("bo", "cy")) }
   expect broken_by("bo", :admin, it => it.book.backups.put("new", retired))
-    == "a new backup isn't retired"
+    == "a new backup isn't retired or corrected"
+}
+
+fn moved(backup: Backup, location: Str, user_id: Str = "ann") -> Backup {
+  var corrections = copy backup.corrections
+  corrections.push(PlaceCorrection { was: backup.location, made: by(user_id) })
+  Backup { ..backup, location, corrections }
+}
+
+test "only its recorder or a lead can correct a backup's place, in their own name" {
+  (user_id, role, name) = (each("ann", "bo"), each(Role.engineer, Role.lead), each("ann", "bo"))
+  changed = moved(backup_by("ann"), "Tape", name)
+  expect is_allowed(user_id, role, it => it.book.backups.put("anns", changed))
+    == (name == user_id and (user_id == "ann" or role is :lead))
+}
+
+test "a correction keeps each earlier place, and the backup's database, day and recorder" {
+  once = moved(backup_by("ann"), "Tape")
+  var before = sample_state()
+  before.book.backups.put("anns", once)
+  twice = moved(once, "Cloud")
+  expect broken_by("ann", :admin, before, it => it.book.backups.put("anns", twice)) is none
+
+  wrong = each(
+    Backup { ..once, location: "Cloud" },
+    Backup { ..once, corrections: [] },
+    moved(once, "Tape"),
+    moved(Backup { ..once, corrections: [] }, "Cloud"),
+    moved(Backup { ..once, location: "Disk" }, "Cloud"),
+    Backup { ..twice, database_id: "spare" },
+    Backup { ..twice, day: day(-4) },
+    Backup { ..twice, recorded: by("lena") },
+  )
+  expect broken_by("ann", :admin, before, it => it.book.backups.put("anns", wrong)) is not none
+  expect not only_corrects(once, wrong, by("ann"))
+}
+
+test "neither a retired backup nor a new one is corrected" {
+  retired = Backup { ..backup_by("di"), retirement: retraction_by("di") }
+  expect broken_by("di", :admin, it => it.book.backups.put("retired", moved(retired, "Tape", "di")))
+    == "no backup is deleted or rewritten"
+  expect broken_by("ann", :admin, it => it.book.backups.put("new", moved(backup_by("ann"), "Tape")))
+    == "a new backup isn't retired or corrected"
+}
+
+test "a backup's place gets no more than 20 corrections" {
+  count = each(19, 20)
+  var before = sample_state(), backup = backup_by("ann")
+  for i in 0..count { backup = moved(backup, "Tape {i}") }
+  before.book.backups.put("anns", backup)
+  expect broken_by("ann", :admin, before, it => it.book.backups.put("anns", moved(backup, "Disk")))
+    == if count < 20 { none } else { "a backup doesn't grow without limit" }
+}
+
+test "correcting a place changes no trial" {
+  expect broken_by("ann", :admin, it => {
+    it.book.backups.put("anns", moved(backup_by("ann"), "Tape"))
+    it.book.trials.put("anns", corrected())
+  }) == "correcting a place changes no trial"
 }
 
 // Ann's backup is five days old, and her NAS has this period.
@@ -295,6 +353,18 @@ test "an expired backup keeps its last day, whatever becomes of the period" {
     it.book.places.put("nas of ann", Place { period, changed: by("lena") })
     it.book.backups.put("anns", changed)
   }) == if was == 5 { none } else { "an expired backup keeps its last day" }
+}
+
+test "a corrected backup's last day goes by its new place, unless it has expired" {
+  period: Period = each(4, 5)
+  last_day: Date? = each(none, some(day(period - 5)))
+  changed = Backup { ..moved(backup_by("ann"), "Tape"), last_day }
+  expect broken_by("ann", :admin, with_period(period), it => it.book.backups.put("anns", changed))
+    == match (period, last_day) {
+      (4, none) => "an expired backup keeps its last day"
+      (5, some(_)) => "a last day goes by its place's period"
+      else => none
+    }
 }
 
 test "a change of zone brings no expired backup back" {

@@ -1,11 +1,11 @@
 // The team that most scenes start with.
-import calls { Seen }
+import calls { Edit, Seen }
 import time { Date }
 import extra/data_table { Query }
 import server/scenarios { TestClient }
 import ./account { joined }
 import ./applications
-import ./backups { Batch }
+import ./backups { Batch, Whereabouts }
 import ./databases
 import ./people { invited }
 import ./places
@@ -83,6 +83,20 @@ pub fn retire(engineer: TestClient, backup_id: Str) {
   engineer.send(Server.backups.retire(backup_id, seen, "Expired"))
 }
 
+pub fn correct_place(
+  engineer: TestClient,
+  backup_id: Str,
+  location: Str,
+  may_expire: Bool = false,
+) {
+  was = engineer.send(Server.backups.one(backup_id)).backup.location
+  _ = engineer.send(Server.backups.correct_place(backup_id, may_expire, moving(was, location)))
+}
+
+pub fn moving(from: Str, to: Str) -> Edit<Whereabouts> {
+  Edit.of(Whereabouts { location: from }, Whereabouts { location: to })
+}
+
 pub fn march(day: Int) -> Date { february(28 + day) }
 
 // Gives the id of a backup that isn't retired.
@@ -109,6 +123,21 @@ pub fn with_nas_and_tape() -> Team {
     _ = add_backup(team.ann, id, february(24))
   }
 
+  team
+}
+
+// As above, but NAS keeps backups for 14 days, there are none from February 24, and Assays of
+// February 22 was recorded at "NSA".
+pub fn with_a_slip() -> Team {
+  team = Team(target_days: 30)
+  for (id, place) in [(team.holes, "NAS"), (team.assays, "NSA")] {
+    _ = (
+      add_tested(team.ann, id, 10, :worked, "Tape"),
+      add_tested(team.ann, id, 22, :worked, place),
+    )
+  }
+
+  set_period(team.lena, "NAS", 14)
   team
 }
 
