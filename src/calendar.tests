@@ -97,6 +97,18 @@ test "a move east may expire a backup, and the move back waits until it's expire
   })
 }
 
+test "a retired backup that has expired holds up a move west too" {
+  play(() => {
+    team = Team()
+    retire(team.ann, add_backup(team.ann, team.assays, february(22)))
+    set_period(team.lena, "NAS", 6)
+    expect team.lena.send(Server.calendar.set_zone("Pacific/Honolulu")) fails e
+      and e.message.contains("a backup that has expired would come back")
+    move_clock(1h)
+    team.lena.send(Server.calendar.set_zone("Pacific/Honolulu"))
+  })
+}
+
 test "a recovery day that a fast clock left in the future isn't taken for no loss" with test_tabs {
   play(() => {
     team = Team()
