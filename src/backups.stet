@@ -154,8 +154,20 @@ export mutation correct_place(
     }
   }
 
+  link_failures(edit book, id, backup, corrected, state.stamp(tx))
   book.backups.put(id, corrected)
   Whereabouts { location }
+}
+
+// Otherwise a backup would shed the failures that it has inherited, and one that has failed could
+// be moved aside, retired and recorded afresh.
+fn link_failures(edit book: Logbook, id: Str, backup: Backup, corrected: Backup, made: Stamp) {
+  failures = evidence.trials_on_record(book, id, backup).filter(((_, it)) => it.ever_failed())
+  for (_, failure) in failures {
+    for link in [backup.link_to(failure.backup_id), corrected.link_to(failure.backup_id)] {
+      if not book.links.has(link) { book.links.insert(link, made) }
+    }
+  }
 }
 
 fn check_free(book: Logbook, id: Str, backup: Backup) {

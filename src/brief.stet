@@ -14,14 +14,21 @@ pub spec fn is_failure(trial: Trial) -> Bool {
     or any correction in trial.corrections { correction.was.outcome is :failed }
 }
 
-// Whether the trial was of a retired record, of which `backup` is a fresh one.
+// Whether the trial was of a retired record, of which `backup` is a fresh one. That's so if it's at
+// the same place, or a correction has linked it there.
 pub spec fn is_of_earlier_record(book: Logbook, backup: Backup, trial: Trial) -> Bool {
   backup.retirement is none
     and book.backups.row(trial.backup_id) is some(earlier)
     and earlier.retirement is not none
     and earlier.database_id == backup.database_id
     and earlier.day == backup.day
-    and is_same_place(earlier.location, backup.location)
+    and (is_same_place(earlier.location, backup.location)
+      or is_linked(book, trial.backup_id, backup.database_id, backup.day, backup.location))
+}
+
+spec fn is_linked(book: Logbook, id: Text, database_id: Text, day: Date, place: Str) -> Bool {
+  opaque
+  book.links.row((database_id, day, records.reading_of(place), id)) is not none
 }
 
 spec fn is_same_place(one: Str, other: Str) -> Bool {
@@ -353,6 +360,7 @@ pub proof fn effect_comes_true(
 ) {
   require follows_period(before, after, today, place_id, period)
   require every id: Text { after.trials.row(id) == before.trials.row(id) }
+  require identical(after.links, before.links)
 
   claim every day: Date {
     counts(after, today, needs, day) == would_count(before, today, needs, day, place_id, period)

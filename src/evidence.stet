@@ -237,7 +237,7 @@ fn inherited_by(book: Logbook, backup: Backup) -> List<(Text, Trial)> {
     trial => brief.is_of_earlier_record(book, backup, trial) and brief.is_failure(trial),
   )
 
-  same = book.backups.all_with_key(it => it.identity, backup.identity()).to_list()
+  same = records_of(book, backup)
   var found = List<(Text, Trial)>()
   for done, (id, other) in same {
     invariant every (key, trial) in found {
@@ -264,4 +264,17 @@ fn inherited_by(book: Logbook, backup: Backup) -> List<(Text, Trial)> {
   }
 
   found.filter(((_, trial)) => trial.ever_failed())
+}
+
+// Returns the records of that database and day which are at the backup's place or are linked to it,
+// each once.
+fn records_of(book: Logbook, backup: Backup) -> List<(Text, Backup)> {
+  kept_there = book.backups.all_with_key(it => it.identity, backup.identity()).to_list()
+  links = book.links.all_with_key(it => it.identity, backup.identity()).keys()
+  linked = book.backups.get_all(links.map(link => copy link.3))
+  kept_there + linked.filter(((_, it)) => {
+    it.database_id == backup.database_id
+      and it.day == backup.day
+      and it.identity() != backup.identity()
+  })
 }

@@ -7,7 +7,7 @@ import ./day_log
 import ./main { play }
 import ./outlook
 import ./records { Report }
-import ./team { Team, add_backup, add_tested, add_trial, february, retire }
+import ./team { Team, add_backup, add_tested, add_trial, correct_place, february, retire }
 import ./trials
 
 with scenarios
@@ -127,5 +127,67 @@ test "an inherited failure that its author takes back stays on record, and decid
 
     expect marks(ann, second) == (:untested, 1)
     expect ann.send(Server.trials.history(second)).map(it => (it.id, it.is_latest)) == [(id, false)]
+  })
+}
+
+test "a correction keeps an inherited failure, and so does recording the backup again after it" {
+  play(() => {
+    Team { ann, bo, assays, .. } = Team()
+    first = add_backup(ann, assays, february(25))
+    failure = add_trial(bo, first, :failed)
+    retire(ann, first)
+    second = add_tested(ann, assays, 25, :worked)
+
+    longest = "\u{fdfa}".repeat(200)
+    for place in ["nas", "Cloud", "NAS", "Tape", longest[..]] {
+      correct_place(ann, second, place)
+      expect marks(bo, second) == (:failed, 1)
+    }
+
+    retire(ann, second)
+    third = add_tested(ann, assays, 25, :worked, longest)
+    expect marks(bo, third) == (:failed, 1)
+    expect bo.send(Server.trials.history(third))[0].id == failure
+    _ = add_trial(ann, third, :worked)
+    expect marks(bo, third) == (:proven, 1)
+  })
+}
+
+test "a failure can't be shed by moving its backup aside, retiring it and recording it again" {
+  play(() => {
+    Team { ann, bo, assays, .. } = Team()
+    first = add_backup(ann, assays, february(25))
+    _ = add_trial(bo, first, :failed)
+    correct_place(ann, first, "Bin")
+    expect marks(bo, first) == (:failed, 1)
+    retire(ann, first)
+    expect marks(bo, add_tested(ann, assays, 25, :worked, each("NAS", "Bin"))) == (:failed, 1)
+    expect marks(bo, add_backup(ann, assays, february(25), "Tape")) == (:untested, 0)
+    expect marks(bo, add_backup(ann, assays, february(26))) == (:untested, 0)
+  })
+}
+
+test "a backup inherits the failures of the retired records at the place that it's corrected to" {
+  play(() => {
+    Team { ann, bo, assays, .. } = Team()
+    first = add_backup(ann, assays, february(25))
+    _ = add_trial(bo, first, :failed)
+    retire(ann, first)
+    second = add_tested(ann, assays, 25, :worked, "NSA")
+    correct_place(ann, second, "NAS")
+    expect marks(bo, second) == (:failed, 1)
+  })
+}
+
+test "a backup that was moved before anything failed shares no failures with its old place" {
+  play(() => {
+    Team { ann, bo, assays, .. } = Team()
+    tape = add_tested(ann, assays, 25, :worked, "NAS")
+    correct_place(ann, tape, "Tape")
+    nas = add_tested(ann, assays, 25, :worked, "NAS")
+    (broken, sound) = each((tape, nas), (nas, tape))
+    _ = add_trial(bo, broken, :failed)
+    retire(ann, broken)
+    expect marks(bo, sound) == (:proven, 0)
   })
 }

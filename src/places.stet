@@ -58,6 +58,7 @@ export mutation set_period(
     (before, after) = ((old db).logbook(user), db.logbook(user))
     after.places.row(place_id)?.period == period
       and identical(after.trials, before.trials)
+      and identical(after.links, before.links)
       and brief.follows_period(before, after, before.today(old tx.now), place_id, period)
   }
 

@@ -105,6 +105,21 @@ pub fn Backup.expiry_key(self) -> (Text, Int) {
   (@database_id, (@last_day else end_of_calendar).day_number())
 }
 
+// An identity, and then the id of a record that has failed. A correction links each such record to
+// the place before and the place after. Once it's retired, a backup at either inherits from it.
+pub type Link = (Text, Date, Text, Text)
+
+pub fn Backup.link_to(self, record_id: Str) -> Link {
+  (@database_id, @day, reading_of(@location), record_id)
+}
+
+pub data LinkIndexes { identity: store.Index<Identity> }
+
+// A link's row says who made it.
+pub LinkIndexes is store.Indexes<Link, Stamp> {
+  fn add_keys(edit self, link: Link, _made: Stamp) { @identity.add((link.0, link.1, link.2)) }
+}
+
 pub data BackupIndexes {
   day: store.Index<Date>,
   database: store.Index<Text>,

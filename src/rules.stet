@@ -10,7 +10,7 @@ pub State is saved_state.Stored {
   fn rules(before: State, after: State, edit tx: saved_state.Tx) {
     // A new table won't compile until it's listed here.
     State { names, book } = after
-    Logbook { time_zone, databases, applications, places, backups, trials } = book
+    Logbook { time_zone, databases, applications, places, backups, links, trials } = book
     was = before.book
     today = book.today(tx.now)
     is_lead = tx.role >= Role.lead.rank()
@@ -94,6 +94,10 @@ pub State is saved_state.Stored {
 
     kept_apart = tx.keeps_rule("correcting a place changes no trial", leaves_trials)
     proved require kept_apart
+
+    links_stay = links.all_changes(was.links, (_, old_link, _) => old_link is none)
+    kept_links = tx.keeps_rule("a failure stays linked to its places", links_stay)
+    proved require kept_links
 
     // ## Expiry
 

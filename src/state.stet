@@ -14,7 +14,7 @@ import server/store
 import ./brief
 import ./records {
   Application, ApplicationIndexes, Backup, BackupIndexes, Correction, Database, DatabaseIndexes,
-  Period, Place, PlaceCorrection, Stamp, Trial, TrialIndexes,
+  Link, LinkIndexes, Period, Place, PlaceCorrection, Stamp, Trial, TrialIndexes,
 }
 import ./roles { Role }
 
@@ -28,13 +28,14 @@ pub NameIndexes is store.Indexes<Text, UserName> {
   fn add_keys(edit self, _id: Text, name: UserName) { @reading.add(records.reading_of(name)) }
 }
 
-// Each table's key is its rows' id. A place's id is the `reading_of` its name.
+// Each table's key is its rows' id, apart from a link's. A place's id is the `reading_of` its name.
 pub data Logbook {
   time_zone: Text = "UTC",
   databases: store.Table<Text, Database, store.InMemory, DatabaseIndexes> = store.Table(),
   applications: store.Table<Text, Application, store.InMemory, ApplicationIndexes> = store.Table(),
   places: store.Table<Text, Place> = store.Table(),
   backups: store.Table<Text, Backup, store.InMemory, BackupIndexes> = store.Table(),
+  links: store.Table<Link, Stamp, store.InMemory, LinkIndexes> = store.Table(),
   trials: store.Table<Text, Trial, store.InMemory, TrialIndexes> = store.Table(),
 }
 

@@ -314,6 +314,14 @@ test "correcting a place changes no trial" {
   }) == "correcting a place changes no trial"
 }
 
+test "a failure stays linked to its places" {
+  link = backup_by("ann").link_to("retired")
+  var before = sample_state()
+  before.book.links.put(link, by("ann"))
+  expect broken_by("ann", :admin, before, it => it.book.links.remove(link))
+    == "a failure stays linked to its places"
+}
+
 // Ann's backup is five days old, and her NAS has this period.
 fn with_period(period: Period?) -> State {
   var sample = sample_state()
