@@ -67,7 +67,7 @@ Nobody gets an account without an invitation. No change gives someone another pe
 - An application is "Expiring", and needs attention, if its recovery day stops counting at most 3 days from today. That mark goes beside the one for its target. The overview counts it once, and puts it before those that need no attention.
 - Changing what an application needs changes its recovery day at once.
 - A period is a whole number of days from 1 to 36,500. A place starts with none, and can only be given one while it's listed.
-- "Places" lists every place that has a period or a backup, even a retired or expired one. A place is spelled as it now is on the backup that has been there longest, or if it has none, as it was on the last to leave.
+- "Places" lists every place that has a period or a backup, even a retired or expired one. A place keeps its first spelling as backups come and go, unless that's corrected on the first recorded of those that are there.
 - Before a period is saved, the lead is told how many backups would expire at once, not counting retired ones, and how each recovery day would change. If that or the period changes in the meantime, nothing is saved until they've seen it. Saving the period that a place already has isn't shown as a change.
 - An expired backup is marked "Expired", unless it's retired. So is its tile, if no other copy is still kept, and that day then has a backup missing. Its failures still show, and flag that day's other copies.
 - Recording an expired backup again means retiring it first. The new record goes by the place's present period.

@@ -155,6 +155,7 @@ export mutation correct_place(
   }
 
   link_failures(edit book, id, backup, corrected, state.stamp(tx))
+  save_spellings(edit book, id, backup.location, location)
   book.backups.put(id, corrected)
   Whereabouts { location }
 }
@@ -167,6 +168,18 @@ fn link_failures(edit book: Logbook, id: Str, backup: Backup, corrected: Backup,
     for link in [backup.link_to(failure.backup_id), corrected.link_to(failure.backup_id)] {
       if not book.links.has(link) { book.links.insert(link, made) }
     }
+  }
+}
+
+// A place isn't respelled by a backup that comes or goes, and may still be listed once all have
+// gone. Correcting the spelling on its first backup does respell it.
+fn save_spellings(edit book: Logbook, id: Str, was: Str, location: Str) {
+  (from, to) = (records.reading_of(was), records.reading_of(location))
+  book.spellings.put(from, book.place_name(from))
+  if book.listed_name(to) is some(name) and book.first_backup_at(to)?.0 != id {
+    book.spellings.put(to, name)
+  } else {
+    book.spellings.put(to, unicode.trim(location))
   }
 }
 

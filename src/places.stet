@@ -14,17 +14,20 @@ pub data Listed { key id: Text, name: Text, period: Period?, changed: Signature?
 
 pub Listed is fields.Fields
 
-// Gives each place that has a backup, in the order of their names.
+// Gives each place that has a backup or a period, in the order of their names.
 export query list(user: User, db: State) -> List<Listed> {
   book = db.logbook(user)
-  var found = List<Listed>()
-  while place_after(book, found.last()?.id) is some(id) {
-    saved = book.places.get(id)
-    changed = saved.map(place => Signature(db, place.changed))
-    found.push(Listed { id, name: book.place_name(id), period: saved?.period, changed })
+  var ids = List<Text>()
+  while place_after(book, ids.last()) is some(id) { ids.push(id) }
+  for (id, place) in book.places.all().to_list() {
+    if place.period is not none and book.first_backup_at(id) is none { ids.push(id) }
   }
 
-  found
+  ids.sorted().map(id => {
+    saved = book.places.get(id)
+    changed = saved.map(place => Signature(db, place.changed))
+    Listed { id, name: book.place_name(id), period: saved?.period, changed }
+  })
 }
 
 // This skips the rest of a place's backups without reading them.

@@ -5,7 +5,11 @@ import server/scenarios { TestClient, checkpoint, kill, start, wait }
 import ./account { signed_in }
 import ./backups
 import ./main { play }
-import ./team { Team, add_backup, february, march, retire, set_period, with_nas_and_tape }
+import ./outlook
+import ./team {
+  Team, add_backup, correct_place, february, find_backup, march, retire, set_period, with_a_slip,
+  with_nas_and_tape,
+}
 
 with scenarios
 
@@ -83,6 +87,53 @@ test "each place that has a backup is listed once, as it was first spelled" with
     }
 
     expect periods(team.bo) == [("\u{ad}", 33), ("Perth", 32), ("Perth NAS", 31), (longest, 34)]
+  })
+}
+
+test "a place that's left with no backups is only listed while it has a period" with test_tabs {
+  play(() => {
+    team = with_a_slip()
+    id = find_backup(team.bo, "Drill holes", 22)
+    correct_place(team.ann, id, "Cloud")
+    backup = team.bo.send(Server.backups.one(id)).backup
+    expect backup.standing is :proven and backup.last_day is none
+    overview = team.bo.send(Server.outlook.of(team.model))
+    expect overview.recovery_day == february(22) and overview.lapse is none
+    kill()
+    start([])
+    expect periods(team.bo) == [("Cloud", none), ("NAS", 14), ("NSA", none), ("Tape", none)]
+
+    tab = team.lena.open_tab("/places")
+    for (typed, listed) in [("20", 4), ("", 3)] {
+      expect rows(tab)[1].starts_with("NAS")
+      tab.click("Change the period of NAS")
+      tab.type(field, typed)
+      tab.click("Continue")
+      tab.click("Save")
+      expect rows(tab).size == listed and not tab.is_visible("Save")
+    }
+
+    expect rows(tab) == ["Cloud None Never", "NSA None Never", "Tape None Never"]
+    expect set_period(team.lena, "NAS", 7) fails e and e.message == "No backup is kept there."
+  })
+}
+
+test "a place is only respelled by correcting the spelling on its first backup" {
+  play(() => {
+    team = Team()
+    older = add_backup(team.ann, team.holes, february(20), "NSA")
+    newer = add_backup(team.ann, team.holes, february(21), "NAS")
+    steps: [(Text, Text, List<Text>)] = [
+      (older, " nas ", ["NAS"]),
+      (newer, "nAs", ["NAS"]),
+      (older, " Nas", ["Nas"]),
+      (older, " nsa", ["Nas", "nsa"]),
+    ]
+
+    for (id, place, names) in steps {
+      correct_place(team.ann, id, place)
+      expect periods(team.bo).map(it => copy it.0) == names
+    }
   })
 }
 

@@ -10,7 +10,8 @@ pub State is saved_state.Stored {
   fn rules(before: State, after: State, edit tx: saved_state.Tx) {
     // A new table won't compile until it's listed here.
     State { names, book } = after
-    Logbook { time_zone, databases, applications, places, backups, links, trials } = book
+    Logbook { time_zone, databases, applications, places, spellings: _, backups, links, trials } =
+      book
     was = before.book
     today = book.today(tx.now)
     is_lead = tx.role >= Role.lead.rank()

@@ -34,6 +34,8 @@ pub data Logbook {
   databases: store.Table<Text, Database, store.InMemory, DatabaseIndexes> = store.Table(),
   applications: store.Table<Text, Application, store.InMemory, ApplicationIndexes> = store.Table(),
   places: store.Table<Text, Place> = store.Table(),
+  // of the places that corrections have touched
+  spellings: store.Table<Text, Text> = store.Table(),
   backups: store.Table<Text, Backup, store.InMemory, BackupIndexes> = store.Table(),
   links: store.Table<Link, Stamp, store.InMemory, LinkIndexes> = store.Table(),
   trials: store.Table<Text, Trial, store.InMemory, TrialIndexes> = store.Table(),
