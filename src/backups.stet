@@ -121,8 +121,17 @@ fn is_in_log(book: Logbook, backup: Backup) -> Bool {
 
 pub data Whereabouts { location: Location }
 
-// A correction that would expire the backup at once can't be undone. So it's refused, with the code
-// "would_expire", until it's sent with `may_expire`.
+// Whether that correction would expire the backup at once. It's refused if the correction would be.
+export query would_expire(user: User, db: State, now: Now, id: Text, to: Whereabouts) -> Bool {
+  book = db.logbook(user)
+  today = book.today(now)
+  backup = book.backup_to_correct(user, id)
+  to.location != backup.location
+    and moved(book, today, id, backup, to.location).is_expired(today)
+    and not backup.is_expired(today)
+}
+
+// Expiry can't be undone, so `may_expire` says that the person has been told, and has accepted it.
 export mutation correct_place(
   user: User,
   edit db: State,
@@ -132,32 +141,37 @@ export mutation correct_place(
   change: Edit<Whereabouts>,
 ) -> Whereabouts {
   edit book = db.logbook_to_edit(user)
+  today = book.today(tx.now)
   backup = book.backup_to_correct(user, id)
   Whereabouts { location } = change.over(Whereabouts { location: backup.location })
   if location == backup.location { return Whereabouts { location } }
+
+  var corrected = moved(book, today, id, backup, location)
+  if corrected.is_expired(today) and not backup.is_expired(today) and not may_expire {
+    fail calls.invalid("This backup would now expire at once there, so nothing was saved.")
+  }
+
+  corrected.corrections.push(PlaceCorrection { was: backup.location, made: state.stamp(tx) })
+  link_failures(edit book, id, backup, corrected, state.stamp(tx))
+  save_spellings(edit book, id, backup.location, location)
+  book.backups.put(id, corrected)
+  Whereabouts { location }
+}
+
+// Returns the backup as it would be at that place, or refuses the correction.
+fn moved(book: Logbook, today: Date, id: Str, backup: Backup, location: Location) -> Backup {
   if backup.corrections.size >= max_corrections {
     fail calls.invalid(
       "A backup's place can only be corrected {max_corrections} times. Retire it, and record it again."
     )
   }
 
-  var corrected = Backup { ..backup, location }
-  corrected.corrections.push(PlaceCorrection { was: backup.location, made: state.stamp(tx) })
-  check_free(book, id, corrected)
+  there = Backup { ..backup, location }
+  check_free(book, id, there)
 
   // One that has expired keeps its last day, since nothing may bring it back.
-  today = book.today(tx.now)
-  if not backup.is_expired(today) {
-    corrected.last_day = records.last_day_of(backup.day, book.period_at(location))
-    if corrected.is_expired(today) and not may_expire {
-      fail calls.invalid("This backup would expire at once there.").with_code("would_expire")
-    }
-  }
-
-  link_failures(edit book, id, backup, corrected, state.stamp(tx))
-  save_spellings(edit book, id, backup.location, location)
-  book.backups.put(id, corrected)
-  Whereabouts { location }
+  if backup.is_expired(today) { return there }
+  Backup { ..there, last_day: records.last_day_of(backup.day, book.period_at(location)) }
 }
 
 // Otherwise a backup would shed the failures that it has inherited, and one that has failed could

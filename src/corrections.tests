@@ -1,9 +1,12 @@
 // Correcting a backup's place.
-import server/scenarios { TestClient, anonymous, checkpoint, move_clock, wait }
+import test_tabs { BrowserTab, css, role }
+import server/scenarios { TestClient, anonymous, checkpoint, kill, move_clock, start, wait }
 import ./account { signed_in }
 import ./backups { InFull }
 import ./main { play }
 import ./outlook
+import ./trials
+import ./recovery { Lapse }
 import ./team {
   add_backup, add_trial, correct_place, february, find_backup, march, moving, retire, set_period,
   with_a_slip,
@@ -12,6 +15,168 @@ import ./team {
 with scenarios
 
 fn found(reader: TestClient, id: Str) -> InFull { reader.send(Server.backups.one(id)) }
+
+const field = "Where it's kept"
+
+fn submit(tab: BrowserTab, place: Str) {
+  if not tab.is_visible("Save correction") { tab.click("Correct place") }
+  tab.type(field, place)
+  tab.press_in(field, "enter")
+}
+
+fn facts(tab: BrowserTab) -> List<Text> { tab.texts(css(".facts dd")) }
+
+fn listed_corrections(tab: BrowserTab) -> List<Text> { tab.texts(css(".corrections p")) }
+
+test "a corrected backup is at its new place everywhere, with the same trial" with test_tabs {
+  play(() => {
+    team = with_a_slip()
+    id = find_backup(team.bo, "Assays", 22, "NSA")
+    history = team.bo.send(Server.trials.history(id))
+    tab = team.ann.open_tab("/backups/{id}")
+    tab.click("Correct place")
+    expect tab.value(field) == "NSA"
+    tab.type(field, "na")
+    tab.click(role(:option, "NAS"))
+    tab.click("Save correction")
+    expect not tab.is_visible("Save correction")
+
+    for _ in 0..2 {
+      expect facts(tab) == ["Proven", "NAS", "Mar 8, 2027"]
+      expect listed_corrections(tab) == ["Changed from “NSA” by ann on Mar 1, 2027, 9:00 AM"]
+      expect team.bo.send(Server.trials.history(id)) == history
+      tab.visit("/applications/{team.model}")
+      expect tab.texts(css(".restore-set li"))
+        == ["Assays NAS (last day Mar 8, 2027)", "Drill holes NAS (last day Mar 8, 2027)"]
+      for (search, count) in [("NSA", 0), ("NAS", 2)] {
+        tab.visit("/backups?search={search}")
+        expect tab.count(css("tbody .badge")) == count
+      }
+
+      tab.visit("/places")
+      expect tab.texts(css("tbody strong")) == ["NAS", "Tape"]
+      kill()
+      start([])
+      tab.visit("/backups/{id}")
+    }
+  })
+}
+
+test "only its recorder and the leads are offered a correction, until it's retired" with test_tabs {
+  play(() => {
+    team = with_a_slip()
+    address = "/backups/{find_backup(team.bo, "Assays", 22, "NSA")}"
+    expect not team.bo.open_tab(address).is_visible("Correct place")
+    tab = team.lena.open_tab(address)
+    submit(tab, "NAS")
+    expect listed_corrections(tab) == ["Changed from “NSA” by lena on Mar 1, 2027, 9:00 AM"]
+    expect tab.is_visible("Backup recorded by ann on Mar 1, 2027, 9:00 AM")
+
+    retired = find_backup(team.bo, "Drill holes", 10, "Tape")
+    retire(team.ann, retired)
+    for person in [team.ann, team.lena] {
+      expect not person.open_tab("/backups/{retired}").is_visible("Correct place")
+    }
+  })
+}
+
+test "someone is told that a backup would expire at once, and can cancel" with test_tabs {
+  play(() => {
+    team = with_a_slip()
+    id = find_backup(team.bo, "Assays", 10, "Tape")
+    before = found(team.bo, id)
+    tab = team.ann.open_tab("/backups/{id}")
+    submit(tab, "NAS")
+    expect tab.is_visible("This backup would expire at once")
+
+    // So a second Enter doesn't save it unread.
+    expect tab.is_focused("Cancel")
+    tab.click("Cancel")
+    expect found(team.bo, id) == before and tab.value(field) == "NAS"
+    tab.click("Cancel")
+    expect facts(tab) == ["Proven", "Tape", "None"]
+
+    submit(tab, "NAS")
+    tab.click("Save anyway")
+    expect facts(tab) == ["Expired", "NAS", "Feb 24, 2027"] and not tab.is_visible(field)
+    expect not tab.screen().contains("may not have been saved")
+    overview = team.bo.send(Server.outlook.of(team.model))
+    expect overview.recovery_day == february(22)
+    expect overview.lapse == Lapse { last_day: march(8), falls_back_to: none }
+
+    tab.click("Correct place")
+    expect tab.has_text(css("dialog[open]"), "stays expired wherever it's kept")
+    submit(tab, "Tape")
+    expect facts(tab) == ["Expired", "Tape", "Feb 24, 2027"]
+  })
+}
+
+test "a colleague's correction isn't overwritten by one that waited at the warning" with test_tabs {
+  play(() => {
+    team = with_a_slip()
+    id = find_backup(team.bo, "Assays", 10, "Tape")
+    tab = team.ann.open_tab("/backups/{id}")
+    submit(tab, "NAS")
+    correct_place(team.lena, id, "Cloud")
+    wait(each(0s, 5s))
+    tab.click("Save anyway")
+    expect found(team.bo, id).backup.location == "Cloud"
+    expect tab.value(field) == "NAS" and tab.has_text(css("dialog[open]"), "Cloud")
+  })
+}
+
+test "a blank is refused at the field, and so is another copy's place until that's retired"
+    with test_tabs {
+  play(() => {
+    team = with_a_slip()
+    untried = add_backup(team.ann, team.assays, february(22), "NAS")
+    tab = team.ann.open_tab("/backups/{find_backup(team.bo, "Assays", 22, "NSA")}")
+    for (typed, message) in [
+      (" nas ", "This database already has another backup from that day there."),
+      (" ", "Say where it's kept, in up to 200 characters."),
+    ] {
+      submit(tab, typed)
+      expect tab.attribute(field, "aria-invalid") == "true"
+      expect tab.texts(css(".field-error")) == [message]
+    }
+
+    tab.click("Cancel")
+    expect listed_corrections(tab).is_empty()
+    retire(team.ann, untried)
+    submit(tab, "NAS")
+    expect facts(tab) == ["Proven", "NAS", "Mar 8, 2027", "NAS Retired"]
+  })
+}
+
+test "a spelling is a correction, the same text isn't, and there can be 20" with test_tabs {
+  play(() => {
+    team = with_a_slip()
+    tab = team.ann.open_tab("/backups/{find_backup(team.bo, "Drill holes", 22)}")
+    for _ in 0..2 {
+      submit(tab, "nas")
+      expect facts(tab) == ["Proven", "nas", "Mar 8, 2027"] and listed_corrections(tab).size == 1
+    }
+
+    spellings = ["NAS", "nas"]
+    for i in 0..19 { submit(tab, spellings[i % 2]) }
+    all = List.filled_by(
+      20,
+      i => "Changed from “{spellings[i % 2]}” by ann on Mar 1, 2027, 9:00 AM",
+    )
+    expect listed_corrections(tab) == all.reversed()
+
+    submit(tab, "nas")
+    expect tab.is_visible(
+      "A backup's place can only be corrected 20 times. Retire it, and record it again."
+    )
+    submit(tab, "NAS")
+    expect not tab.is_visible("Save correction")
+    tab.click("Retire")
+    tab.type("Reason", "Too many slips")
+    tab.click("Retire it")
+    expect facts(tab) == ["Retired", "NAS", "Mar 8, 2027"] and listed_corrections(tab).size == 20
+  })
+}
 
 test "only its recorder, a lead or an admin corrects a place, under their own name" {
   play(() => {
@@ -46,7 +211,8 @@ test "a correction only expires a backup once that has been accepted, and not on
 
     move_clock(15h)
     before = found(team.bo, id)
-    expect correct_place(team.ann, id, "NAS") fails e and e.code == "would_expire"
+    expect correct_place(team.ann, id, "NAS") fails e
+      and e.message == "This backup would now expire at once there, so nothing was saved."
     expect found(team.bo, id) == before
     correct_place(team.ann, id, "NAS", may_expire: true)
     expect found(team.bo, id).backup.standing is :expired

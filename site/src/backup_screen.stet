@@ -1,12 +1,13 @@
 // One backup, with every trial of it and a form for the next.
 import calls
 import locale
-import ../../src/backups { InFull, Listed }
+import ../../src/backups { InFull, Listed, ShownCorrection }
 import ../../src/bearing { Bearing }
 import ../../src/calendar
 import ../../src/trials
 import ./layout { Shell }
 import ./marks { PastFailures, StandingBadge }
+import ./place_editor { CorrectPlace }
 import ./reason_dialog { ReasonDialog }
 import ./trial_forms { NewTrial }
 import ./trial_history { TrialHistory }
@@ -25,6 +26,7 @@ view BackupScreen(id: Text) at "/backups/{id}" in Shell {
       <h1>{@name}</h1>
       <p>"Backup recorded by {@backup.recorded.name} on {locale.date_time(@backup.recorded.at)}"</p>
     </hgroup>
+    if @found.may_correct { <CorrectPlace backup={@backup}/> }
     if @found.may_retire { <Retire backup={@backup}/> }
   </header>
   <Facts found={@found}/>
@@ -34,6 +36,7 @@ view BackupScreen(id: Text) at "/backups/{id}" in Shell {
         <h2>"Trial restores"</h2>
         <TrialHistory history={@history} is_expired={@backup.standing is :expired}/>
       </section>
+      if not @found.corrections.is_empty() { <Corrections all={@found.corrections}/> }
       if not @bearings.is_empty() { <Bearings all={@bearings}/> }
     </div>
     if @found.retirement is some(retirement) {
@@ -79,6 +82,17 @@ view Facts(found: InFull) {
       </div>
     }
   </dl>
+}
+
+view Corrections(all: List<ShownCorrection>) {
+  <section class="corrections">
+    <h2>"Corrections of its place"</h2>
+    for i, it in all.reversed() key i {
+      <p class="amendment">
+        "Changed from “{it.was}” by {it.signature.name} on {locale.date_time(it.signature.at)}"
+      </p>
+    }
+  </section>
 }
 
 view Bearings(all: List<Bearing>) {

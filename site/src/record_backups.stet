@@ -8,6 +8,7 @@ import widgets/dialog
 import widgets/toasts
 import ../../src/backups { Batch, Chosen }
 import ../../src/databases
+import ../../src/records { Location }
 import ./layout { Field, FormButtons }
 
 // `ticked` has the ids of the databases that the form starts with.
@@ -42,7 +43,7 @@ view BatchForm(today: Date, ticked: List<Text>, on.close) {
     <h2>"Record backups"</h2>
     <Field label="Day of the backups" type="date" value={edit @draft.day} required/>
     <DatabaseChoices batch={edit @draft}/>
-    <LocationField batch={edit @draft}/>
+    <LocationField label="Where they're kept" place={edit @draft.location}/>
     <FormButtons submit="Record" on.cancel={on.close()}/>
   </form>
 }
@@ -72,21 +73,21 @@ view DatabaseChoices(edit batch: Draft<Batch>) {
   </fieldset>
 }
 
-view LocationField(edit batch: Draft<Batch>) {
+pub view LocationField(label: Str, edit place: Draft<Location>) {
   live recent = Server.backups.recent_locations()
-  live typed = @batch.location.text()
+  live typed = @place.text()
 
   <div>
     <label>
-      "Where they're kept"
+      {label}
       <combobox.Combobox
         text={@typed}
         options={(@recent else []).filter(location => text_search.contains(location, @typed))}
         no_options=""
         placeholder="A server, a bucket or a tape"
-        form-part={edit @batch.location}
-        on.input={editing.enter(edit @batch.location, value)}
-        on.pick={editing.enter(edit @batch.location, value)}
+        form-part={edit @place}
+        on.input={editing.enter(edit @place, value)}
+        on.pick={editing.enter(edit @place, value)}
       >
         view row(location) { {location} }
       </combobox.Combobox>
