@@ -15,7 +15,7 @@ import ./people
 import ./places
 import ./records { Report }
 import ./reset
-import ./team { set_period }
+import ./team { correct_place, set_period }
 import ./trials
 
 with scenarios
@@ -82,5 +82,19 @@ test "an earlier release's places have no period until a lead gives them one" {
     set_period(admin, "Moved", 90)
     expect backups_of(admin).map(it => it.last_day)
       == [backups_of(admin)[0].day.plus_days(90), none, none]
+  })
+}
+
+test "an earlier release's backups have no corrections, and can be given one" {
+  play(() => {
+    admin = returning_admin()
+    id = copy backups_of(admin)[2].id
+    expect admin.send(Server.backups.one(id)).corrections.is_empty()
+    correct_place(admin, id, "Tape")
+    kill()
+    start([])
+    found = admin.send(Server.backups.one(id))
+    expect found.corrections.map(it => copy it.was) == ["Late"] and found.backup.standing is :failed
+    expect admin.send(Server.places.list()).map(it => copy it.name) == ["Moved", "On time", "Tape"]
   })
 }

@@ -269,12 +269,11 @@ fn inherited_by(book: Logbook, backup: Backup) -> List<(Text, Trial)> {
 // Returns the records of that database and day which are at the backup's place or are linked to it,
 // each once.
 fn records_of(book: Logbook, backup: Backup) -> List<(Text, Backup)> {
-  kept_there = book.backups.all_with_key(it => it.identity, backup.identity()).to_list()
-  links = book.links.all_with_key(it => it.identity, backup.identity()).keys()
+  identity = backup.identity()
+  kept_there = book.backups.all_with_key(it => it.identity, identity).to_list()
+  links = book.links.all_with_key(it => it.identity, identity).keys()
   linked = book.backups.get_all(links.map(link => copy link.3))
   kept_there + linked.filter(((_, it)) => {
-    it.database_id == backup.database_id
-      and it.day == backup.day
-      and it.identity() != backup.identity()
+    it.database_id == backup.database_id and it.day == backup.day and it.identity() != identity
   })
 }

@@ -1,12 +1,13 @@
 // Three people use the real server for a few days, and it's compared with a plain model of
 // NOTES.md. Unlike model.tests, the steps come in any order, some are refused, and the
-// applications' needs, the periods, the time zone and the day all change on the way.
+// applications' needs, the backups' places, the periods, the time zone and the day all change on
+// the way.
 import calls { Edit, Seen }
 import random
 import time { Date }
 import server/scenarios { TestClient, wait }
 import ./applications { Details }
-import ./backups
+import ./backups { Whereabouts }
 import ./calendar
 import ./databases
 import ./day_log { Verdict }
@@ -16,7 +17,7 @@ import ./places
 import ./records { Outcome, Period, Report, reading_of }
 import ./recovery { Lapse }
 import ./standing { Standing }
-import ./team { Team, add_application, add_backup, add_trial, february }
+import ./team { Team, add_application, add_backup, add_trial, february, moving }
 import ./trials
 
 // ## The model
@@ -30,6 +31,8 @@ data Kept {
   by: Int,
   is_retired: Bool = false,
   last_day: Int? = none,
+  places_before: List<Text> = [],
+  linked_to: List<Text> = [],  // places
 }
 
 data Tried {
@@ -65,13 +68,23 @@ fn Model.with_last_day(self, backup: Kept) -> Kept {
   Kept { ..backup, last_day: period.map(days => backup.day + days) }
 }
 
+fn Model.is_listed(self, place: Str) -> Bool {
+  @backups.any(it => it.place == place) or (@periods.get(place) else none) is not none
+}
+
 fn is_same(a: Kept, b: Kept) -> Bool {
   (a.database, a.day, a.place) == (b.database, b.day, b.place)
 }
 
 fn Model.on_record(self, backup: Kept) -> List<Tried> {
+  earlier = @backups.filter(it => {
+    places: List<Text> = [it.place]
+    it.is_retired and (places + it.linked_to).any(place => is_same(Kept { ..it, place }, backup))
+  })
+
   @trials.filter(it => {
-    it.of.id == backup.id or (not backup.is_retired and is_same(it.of, backup) and it.has_failed)
+    is_inherited = it.has_failed and earlier.any(record => record.id == it.of.id)
+    it.of.id == backup.id or (not backup.is_retired and is_inherited)
   })
 }
 
@@ -136,6 +149,7 @@ type Step =
   | correct
   | withdraw
   | retire
+  | correct_place
   | change_needs
   | set_period
   | move_zone
@@ -145,6 +159,7 @@ table Step.weight(self) -> Int {
   :record             => 8
   :try_out            => 9
   :correct or :retire => 3
+  :correct_place      => 5
   _                   => 1
 }
 
@@ -169,9 +184,12 @@ fn Model.take_step(edit self, team: Team, edit rng: random.Rng) {
       backup = @with_last_day(Kept { id: "", database: databases[rng.below(3)], day, place, by })
       @record(person, backup)
     }
-    :try_out | :retire if @backups.is_empty() => {}
+    :try_out | :retire | :correct_place if @backups.is_empty() => {}
     :try_out => @try_out(person, by, copy @backups[rng.below(@backups.size)], outcome, day)
     :retire => @retire(person, by, rng.below(@backups.size))
+    :correct_place => {
+      @correct_place(person, by, rng.below(@backups.size), ["NAS", "Tape", "Cloud"][rng.below(3)])
+    }
     :correct | :withdraw if @trials.is_empty() => {}
     :correct => @correct(person, by, rng.below(@trials.size), outcome, day)
     :withdraw => @withdraw(person, by, rng.below(@trials.size))
@@ -182,9 +200,7 @@ fn Model.take_step(edit self, team: Team, edit rng: random.Rng) {
     }
     :set_period => {
       place = if rng.below(3) == 0 { "Tape" } else { "NAS" }
-      if @backups.any(it => it.place == place) {
-        @set_period(team.lena, place, Period.of(rng.below(6)))
-      }
+      if @is_listed(place) { @set_period(team.lena, place, Period.of(rng.below(6))) }
     }
     :move_zone => @move_zone(team.lena, zones[rng.below(zones.size)])
     :wait => {
@@ -235,6 +251,38 @@ fn Model.retire(edit self, person: TestClient, by: Int, at: Int) {
 
   expect is_valid
   @backups[at].is_retired = true
+}
+
+// What the person is told beforehand has to be what then happens.
+fn Model.correct_place(edit self, person: TestClient, by: Int, at: Int, place: Str) {
+  backup = copy @backups[at]
+  may_change = not backup.is_retired and (by == backup.by or by == lead)
+  there = Kept { ..backup, place }
+  is_taken = @backups.any(it => it.id != backup.id and is_same(it, there) and not it.is_retired)
+  told = person.send(Server.backups.would_expire(backup.id, Whereabouts {
+    location: place,
+  })) catch e {
+    expect (is_taken or not may_change) and e.kind == if may_change { :invalid } else { :forbidden }
+    expect person.send(
+      Server.backups.correct_place(backup.id, true, moving(backup.place, place))
+    ) fails again and again.message == e.message
+    return
+  }
+
+  expect may_change and not is_taken
+  _ = person.send(Server.backups.correct_place(backup.id, told, moving(backup.place, place)))
+  if place != backup.place {
+    failures = @on_record(backup).filter(it => it.has_failed)
+    @backups[at] = if @is_expired(backup) { there } else { @with_last_day(there) }
+    @backups[at].places_before.push(backup.place)
+    for edit record in @backups {
+      if failures.any(it => it.of.id == record.id) {
+        record.linked_to.extend([backup.place, place])
+      }
+    }
+  }
+
+  expect told == (@is_expired(@backups[at]) and not @is_expired(backup))
 }
 
 fn Model.correct(edit self, person: TestClient, by: Int, at: Int, outcome: Outcome, day: Int) {
@@ -340,6 +388,10 @@ fn Model.compare(self, reader: TestClient) {
     })
   }
 
+  names: List<Text> = ["Cloud", "NAS", "Tape"]
+  expect reader.send(Server.places.list()).map(it => copy it.name)
+    == names.filter(it => @is_listed(it))
+
   for summary in reader.send(Server.databases.summaries()) {
     kept =
       @backups.filter(it => it.database == summary.id and not it.is_retired and not @is_expired(it))
@@ -366,7 +418,10 @@ test "the server agrees with a plain model through a long run" (seed: u32) with 
     }
 
     for backup in model.backups {
-      listed = team.ann.send(Server.backups.one(backup.id)).backup
+      found = team.ann.send(Server.backups.one(backup.id))
+      listed = found.backup
+      expect listed.location == backup.place
+      expect found.corrections.map(it => copy it.was) == backup.places_before
       expect listed.standing == model.standing(backup)
       expect listed.last_day == backup.last_day.map(day => february(day))
       history = team.ann.send(Server.trials.history(backup.id))

@@ -12,7 +12,10 @@ import ./people { invited }
 import ./places
 import ./records { Period, Report }
 import ./standing { Standing }
-import ./team { Team, add_backup, add_tested, add_trial, february, with_nas_and_tape }
+import ./team {
+  Team, add_backup, add_tested, add_trial, february, find_backup, moving, with_a_slip,
+  with_nas_and_tape,
+}
 import ./trials
 import ./account
 import ./people
@@ -134,6 +137,43 @@ test "of two leads who change a period at once, just one succeeds" {
     expect replies.map(reply => reply.status() < 300) == periods.map(period => period == saved)
     expect team.bo.send(Server.outlook.of(team.model)).lapse?.last_day
       == february(22 + (saved else panic("one was saved")))
+  })
+}
+
+test "of two corrections of one backup and a new record, all at once, one place gets one backup" {
+  play(() => {
+    team = Team()
+    id = add_backup(team.ann, team.assays, february(22), "NSA")
+    batch = Batch { day: february(22), database_ids: [team.assays], location: "nas" }
+    requests = [
+      team.ann.new_call(Server.backups.correct_place(id, false, moving("NSA", "NAS"))),
+      team.lena.new_call(Server.backups.correct_place(id, false, moving("NSA", "Tape"))),
+      team.bo.new_call(Server.backups.record(batch)),
+    ]
+    replies = simulate(only: [], () => tasks.map_index(3, i => requests[i].send()))
+    found = team.bo.send(Server.backups.one(id))
+    is_at_nas = found.backup.location == "NAS"
+    expect replies.map(reply => reply.status() < 300) == [is_at_nas, not is_at_nas, not is_at_nas]
+    expect replies.all(reply => reply.status() < 500)
+    expect found.corrections.map(it => "{it.signature.name}: {it.was}")
+      == [if is_at_nas { "ann: NSA" } else { "lena: NSA" }]
+  })
+}
+
+test "a correction and a period that are saved at once don't expire a backup unannounced" {
+  play(() => {
+    team = with_a_slip()
+    id = find_backup(team.bo, "Assays", 22, "NSA")
+    seen = Seen.of(team.lena.send(Server.places.effect_of("nas", 6)))
+    requests = [
+      team.lena.new_call(Server.places.set_period("nas", 6, seen)),
+      team.ann.new_call(Server.backups.correct_place(id, false, moving("NSA", "NAS"))),
+    ]
+    replies = simulate(only: [], () => tasks.map_index(2, i => requests[i].send()))
+    backup = team.bo.send(Server.backups.one(id)).backup
+    has_moved = backup.location == "NAS"
+    expect replies.map(reply => reply.status() < 300) == [not has_moved, has_moved]
+    expect replies.all(reply => reply.status() < 500) and backup.standing is :proven
   })
 }
 

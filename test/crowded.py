@@ -47,6 +47,16 @@ def copies_from_one_day():
     return kept[0], 1
 
 
+def correct_place_to_the_limit(backup):
+    """Each correction links the pile's failures to another place, with the longest name."""
+    was = call("backups/one", id=backup)["backup"]["location"]
+    for i in range(20):
+        to = {"location": f"{backup} {i}".ljust(200, "\ufdfa")}
+        assert timed("backups/would_expire", id=backup, to=to) is False
+        change = {"was": {"location": was}, "now": to}
+        was = timed("backups/correct_place", id=backup, may_expire=False, change=change)["location"]
+
+
 def read_everything(backup, failures):
     assert timed("backups/one", id=backup)["backup"]["failures"] == failures
     assert len(timed("trials/history", backup_id=backup)) == failures
@@ -72,4 +82,7 @@ with running() as today:
     application = call("applications/add", details=details)
     for pile in [trials_of_one_backup, records_of_one_backup, copies_from_one_day]:
         print(pile.__name__)
-        read_everything(*pile())
+        backup, failures = pile()
+        read_everything(backup, failures)
+        correct_place_to_the_limit(backup)
+        read_everything(backup, failures)
