@@ -9,7 +9,7 @@ import ./account
 import ./brief
 import ./evidence
 import ./records {
-  Backup, Location, Period, PlaceCorrection, Reason, Retraction, Stamp, max_corrections,
+  Backup, Link, Location, Period, PlaceCorrection, Reason, Retraction, Stamp, max_corrections,
 }
 import ./search
 import ./signatures { Signature, SignedReason }
@@ -140,6 +140,22 @@ export mutation correct_place(
   may_expire: Bool,
   change: Edit<Whereabouts>,
 ) -> Whereabouts {
+  claim if succeeds {
+    (before, after, today) =
+      ((old db).logbook(user), db.logbook(user), (old db).logbook(user).today(old tx.now))
+    before.backups.row(id) is some(was)
+      and after.backups.row(id) is some(backup)
+      and brief.follows_correction(before, after, today, id, result.location)
+      and identical(after.trials, before.trials)
+      and (may_expire or brief.is_expired(was, today) or not brief.is_expired(backup, today))
+      and if was.location == backup.location {
+        identical(after, before)
+      } else {
+        brief.links_failures(before, after, id, was, was.location)
+          and brief.links_failures(before, after, id, was, backup.location)
+      }
+  }
+
   edit book = db.logbook_to_edit(user)
   today = book.today(tx.now)
   backup = book.backup_to_correct(user, id)
@@ -152,7 +168,7 @@ export mutation correct_place(
   }
 
   corrected.corrections.push(PlaceCorrection { was: backup.location, made: state.stamp(tx) })
-  link_failures(edit book, id, backup, corrected, state.stamp(tx))
+  link_failures(edit book, id, backup, location, state.stamp(tx))
   save_spellings(edit book, id, backup.location, location)
   book.backups.put(id, corrected)
   Whereabouts { location }
@@ -176,18 +192,45 @@ fn moved(book: Logbook, today: Date, id: Str, backup: Backup, location: Location
 
 // Otherwise a backup would shed the failures that it has inherited, and one that has failed could
 // be moved aside, retired and recorded afresh.
-fn link_failures(edit book: Logbook, id: Str, backup: Backup, corrected: Backup, made: Stamp) {
-  failures = evidence.trials_on_record(book, id, backup).filter(((_, it)) => it.ever_failed())
-  for (_, failure) in failures {
-    for link in [backup.link_to(failure.backup_id), corrected.link_to(failure.backup_id)] {
-      if not book.links.has(link) { book.links.insert(link, made) }
-    }
+fn link_failures(edit book: Logbook, id: Str, backup: Backup, location: Str, made: Stamp) {
+  claim identical(book, Logbook { ..old book, links: book.links })
+  claim every link: Link {
+    if (old book).links.row(link) is some(row) { book.links.row(link) == row }
   }
+
+  claim brief.links_failures(old book, book, id, backup, backup.location)
+  claim brief.links_failures(old book, book, id, backup, location)
+
+  spec before = book
+  (from, to) = (records.reading_of(backup.location), records.reading_of(location))
+  trials = evidence.trials_on_record(book, id, backup)
+  for done, (_, trial) in trials {
+    invariant every link: Link {
+      if before.links.row(link) is some(row) { book.links.row(link) == row }
+    }
+
+    invariant every (_, it) in trials[..done] {
+      if it.ever_failed() {
+        book.links.row((backup.database_id, backup.day, from, it.backup_id)) is not none
+          and book.links.row((backup.database_id, backup.day, to, it.backup_id)) is not none
+      }
+    }
+
+    if not trial.ever_failed() { continue }
+    add_link(edit book, (backup.database_id, backup.day, from, trial.backup_id), made)
+    add_link(edit book, (backup.database_id, backup.day, to, trial.backup_id), made)
+  }
+}
+
+fn add_link(edit book: Logbook, link: Link, made: Stamp) {
+  if not book.links.has(link) { book.links.insert(link, made) }
 }
 
 // A place isn't respelled by a backup that comes or goes, and may still be listed once all have
 // gone. Correcting the spelling on its first backup does respell it.
 fn save_spellings(edit book: Logbook, id: Str, was: Str, location: Str) {
+  claim identical(book, Logbook { ..old book, spellings: book.spellings })
+
   (from, to) = (records.reading_of(was), records.reading_of(location))
   book.spellings.put(from, book.place_name(from))
   if book.listed_name(to) is some(name) and book.first_backup_at(to)?.0 != id {
@@ -244,6 +287,13 @@ export query recent_locations(user: User, db: State) -> List<Text> {
 
 // `copies` has the database's other backups from the same day.
 export query one(user: User, db: State, now: Now, id: Text) -> InFull {
+  claim if succeeds {
+    db.logbook(user).backups.row(id) is some(backup)
+      and result.backup.location == backup.location
+      and result.corrections.map(it => (it.was[..], it.signature.at))
+        == backup.corrections.map(it => (it.was[..], it.made.at))
+  }
+
   book = db.logbook(user)
   today = book.today(now)
   backup = book.backup(id)

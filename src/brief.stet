@@ -14,16 +14,20 @@ pub spec fn is_failure(trial: Trial) -> Bool {
     or any correction in trial.corrections { correction.was.outcome is :failed }
 }
 
-// Whether the trial was of a retired record, of which `backup` is a fresh one. That's so if it's at
-// the same place, or a correction has linked it there.
+// Whether the trial was of a retired record, of which `backup` is a fresh one.
 pub spec fn is_of_earlier_record(book: Logbook, backup: Backup, trial: Trial) -> Bool {
   backup.retirement is none
     and book.backups.row(trial.backup_id) is some(earlier)
     and earlier.retirement is not none
-    and earlier.database_id == backup.database_id
-    and earlier.day == backup.day
-    and (is_same_place(earlier.location, backup.location)
-      or is_linked(book, trial.backup_id, backup.database_id, backup.day, backup.location))
+    and is_record_of(book, backup, trial.backup_id, earlier)
+}
+
+// A record is of the same backup if it's at the same place, or a correction has linked it there.
+pub spec fn is_record_of(book: Logbook, backup: Backup, id: Text, record: Backup) -> Bool {
+  record.database_id == backup.database_id
+    and record.day == backup.day
+    and (is_same_place(record.location, backup.location)
+      or is_linked(book, id, backup.database_id, backup.day, backup.location))
 }
 
 spec fn is_linked(book: Logbook, id: Text, database_id: Text, day: Date, place: Str) -> Bool {
@@ -367,6 +371,14 @@ pub proof fn effect_comes_true(
   }
 
   prove every id: Text {
+    every trial: Trial {
+      if before.backups.row(id) is some(was) and after.backups.row(id) is some(backup) {
+        bears_on(after, id, backup, trial) == bears_on(before, id, was, trial)
+      }
+    }
+  }
+
+  prove every id: Text {
     if before.backups.row(id) is some(was) and after.backups.row(id) is some(backup) {
       standing(after, today, id, backup)
         == if would_expire(was, today, place_id, period) {
@@ -375,5 +387,76 @@ pub proof fn effect_comes_true(
           standing(before, today, id, was)
         }
     }
+  }
+}
+
+// ## A corrected place
+
+// Whether `after` has the backups of `before`, once that one has been corrected to that place.
+pub spec fn follows_correction(
+  before: Logbook,
+  after: Logbook,
+  today: Date,
+  id: Text,
+  location: Str,
+) -> Bool {
+  before.backups.row(id) is some(was)
+    and after.backups.row(id) is some(backup)
+    and backup.location == location
+    and (backup.database_id, backup.day, backup.recorded)
+      == (was.database_id, was.day, was.recorded)
+    and was.retirement is none
+    and backup.retirement is none
+    and backup.last_day
+      == (if is_expired(was, today) or was.location == location {
+        was.last_day
+      } else {
+        records.last_day_of(was.day, before.places.row(records.reading_of(location))?.period)
+      })
+    and every other_id: Text {
+      if other_id != id { after.backups.row(other_id) == before.backups.row(other_id) }
+    }
+}
+
+// Whether each record that had a failure on this one's record is linked to that place.
+pub spec fn links_failures(
+  before: Logbook,
+  after: Logbook,
+  id: Text,
+  was: Backup,
+  place: Str,
+) -> Bool {
+  every trial_id: Text {
+    if before.trials.row(trial_id) is some(trial)
+        and is_failure(trial)
+        and is_on_record(before, id, was, trial) {
+      is_linked(after, trial.backup_id, was.database_id, was.day, place)
+    }
+  }
+}
+
+// Nobody can make a backup look better by correcting its place. It loses no failure, and isn't
+// proven afterward unless it was before.
+pub proof fn correction_proves_nothing(
+  before: Logbook,
+  after: Logbook,
+  today: Date,
+  id: Text,
+  was: Backup,
+  backup: Backup,
+) {
+  require before.backups.row(id) == was and after.backups.row(id) == backup
+  require follows_correction(before, after, today, id, backup.location)
+  require identical(after.trials, before.trials)
+  require links_failures(before, after, id, was, backup.location)
+
+  claim every trial_id: Text {
+    if before.trials.row(trial_id) is some(trial) and is_on_record(before, id, was, trial) {
+      is_on_record(after, id, backup, trial)
+    }
+  }
+
+  claim if standing(after, today, id, backup) is :proven {
+    standing(before, today, id, was) is :proven
   }
 }

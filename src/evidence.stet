@@ -1,7 +1,7 @@
 // Reads the logbook into the plain values that recovery.stet works on.
 import time { Date }
 import ./brief
-import ./records { Application, Backup, Trial }
+import ./records { Application, Backup, Identity, Trial }
 import ./recovery { Evidence }
 import ./standing { Standing }
 import ./state { Logbook }
@@ -201,9 +201,20 @@ pub fn failures_of(book: Logbook, id: Str, backup: Backup) -> Int {
 pub fn has_failure_from(book: Logbook, database_id: Str, day: Date) -> Bool {
   claim result == brief.has_failure_from(book, database_id, day)
 
-  book.backups.all_with_key(it => it.day, day).to_list().any(((id, backup)) => {
-    backup.database_id == database_id and book.trials_of(id).any(((_, it)) => it.ever_failed())
-  })
+  rows = book.backups.all_with_key(it => it.day, day).to_list()
+  prove every id: Text {
+    if book.backups.row(id)?.day == day { rows.any(row => row.0 == id) }
+  }
+
+  rows.any(((id, backup)) => backup.database_id == database_id and has_failed(book, id))
+}
+
+fn has_failed(book: Logbook, id: Str) -> Bool {
+  claim result == any trial_id: Text {
+    book.trials.row(trial_id) is some(trial) and trial.backup_id == id and brief.is_failure(trial)
+  }
+
+  book.trials_of(id).any(((_, it)) => it.ever_failed())
 }
 
 // An inherited failure that has been corrected to a success stays on record, but proves nothing.
@@ -266,14 +277,42 @@ fn inherited_by(book: Logbook, backup: Backup) -> List<(Text, Trial)> {
   found.filter(((_, trial)) => trial.ever_failed())
 }
 
-// Returns the records of that database and day which are at the backup's place or are linked to it,
-// each once.
+// Returns the records that are at the backup's place or are linked to it, each once.
 fn records_of(book: Logbook, backup: Backup) -> List<(Text, Backup)> {
+  claim every (id, record) in result {
+    book.backups.row(id) == record and brief.is_record_of(book, backup, id, record)
+  }
+
+  claim every id: Text {
+    if book.backups.row(id) is some(record) and brief.is_record_of(book, backup, id, record) {
+      result.any(row => row.0 == id)
+    }
+  }
+
   identity = backup.identity()
   kept_there = book.backups.all_with_key(it => it.identity, identity).to_list()
-  links = book.links.all_with_key(it => it.identity, identity).keys()
-  linked = book.backups.get_all(links.map(link => copy link.3))
-  kept_there + linked.filter(((_, it)) => {
+  elsewhere = linked_to(book, identity).filter(((_, it)) => {
     it.database_id == backup.database_id and it.day == backup.day and it.identity() != identity
   })
+
+  kept_there + elsewhere
+}
+
+fn linked_to(book: Logbook, identity: Identity) -> List<(Text, Backup)> {
+  claim every (id, record) in result {
+    book.backups.row(id) == record
+      and book.links.row((identity.0, identity.1, identity.2, id)) is not none
+  }
+
+  claim every id: Text {
+    if book.backups.row(id) is not none
+        and book.links.row((identity.0, identity.1, identity.2, id)) is not none {
+      result.any(row => row.0 == id)
+    }
+  }
+
+  links = book.links.all_with_key(it => it.identity, identity).to_list()
+  links.map(
+    ((link, _)) => (copy link.3, book.backups.get(link.3) else panic("no backup is deleted"))
+  )
 }

@@ -109,10 +109,6 @@ pub fn Backup.expiry_key(self) -> (Text, Int) {
 // the place before and the place after. Once it's retired, a backup at either inherits from it.
 pub type Link = (Text, Date, Text, Text)
 
-pub fn Backup.link_to(self, record_id: Str) -> Link {
-  (@database_id, @day, reading_of(@location), record_id)
-}
-
 pub data LinkIndexes { identity: store.Index<Identity> }
 
 // A link's row says who made it.

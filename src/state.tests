@@ -315,7 +315,7 @@ test "correcting a place changes no trial" {
 }
 
 test "a failure stays linked to its places" {
-  link = backup_by("ann").link_to("retired")
+  link: Link = ("assays", day(-5), "nas of ann", "retired")
   var before = sample_state()
   before.book.links.put(link, by("ann"))
   expect broken_by("ann", :admin, before, it => it.book.links.remove(link))

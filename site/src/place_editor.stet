@@ -23,6 +23,7 @@ view PlaceForm(backup: Listed, on.close) {
     edits={edit @draft}
     key={backup.id}
     on.submit={
+      // allow(unchecked-edit): this only asks, and saves nothing
       would_expire = await Server.backups.would_expire(backup.id, form)
       if would_expire and not await confirm_expiry() { return }
       await Server.backups.correct_place(backup.id, would_expire, form)
