@@ -26,38 +26,78 @@ A trial that was saved before trials had a day of recording counts as recorded o
 
 ## What's proved
 
-The proofs take Stet's store on trust, and say nothing of a call that panics.
+The proofs take Stet's store on trust, and say nothing of a call that panics. They also rest on these, which are only tested:
+- which spellings are the same name or place
+- working out the team's today from its time zone and the server's clock, which may be wrong
+- that trials' ids are in the order in which they were recorded
 
 ### How the log may change
 `stet prove` shows these for every mutation, including any that's added later. They're about changes, and not about rows that an earlier release saved.
-- Nobody can change a colleague's trial. No trial is deleted, and a correction keeps what it said before. No change takes a trial past 20 corrections.
+
+**Who may do what**
 - Backups are recorded, corrected and retired, trials recorded and withdrawn, and periods changed, under one's own account.
-- No change gives someone a name that reads the same as another person's. Which spellings read the same is only tested.
-- A trial's day of recording is the team's day when it's first recorded, and nothing changes it. No change dates a trial after that day.
-- A new backup isn't retired, corrected or expired, a new trial has no corrections and isn't withdrawn, and a retired or expired backup takes no new trials.
-- A backup is only ever given the last day that its place's period makes it, or none if there's no period. One whose place is corrected is given that place's, unless it has expired. One that has expired keeps its last day, and no change of zone brings it back.
-- No change dates a backup or a trial after today, or moves to a time zone where one would be. No trial is dated before its backup. Working out today's date from the zone is only tested, and nothing stops the server's clock from being set back.
-- No backup is deleted or rewritten, apart from its place and its last day, and only its recorder, a lead or an admin can retire it or correct its place.
-- A change of a backup's place keeps every place that it had before, with who changed it and when. It changes no trial, and never the backup's database, day or recorder. No retired backup is corrected, and none more than 20 times.
-- Only a lead or an admin can change the databases, the applications, the periods or the time zone, or set or remove someone else's name. A database that's needed, or has backups, isn't removed.
+- Nobody can change a colleague's trial.
+- Only its recorder, a lead or an admin can retire a backup or correct its place.
+- Only a lead or an admin can change the databases, the applications, the periods or the time zone, or set or remove someone else's name.
+- Nobody is given another person's name.
+
+**What stays**
+- No trial is deleted, and a correction keeps what it said before.
+- No backup is deleted, or given another database, day or recorder.
+- Correcting a backup's place keeps every place that it had before, with who changed it and when, and changes no trial. A retired backup can't be corrected.
+- A database that's needed, or has backups, isn't removed.
+- A new backup isn't retired, corrected or expired, and a new trial isn't corrected or withdrawn.
+- No trial or backup is corrected past the limit. That the limit is 20 is only tested.
+
+**Days**
+- No backup or trial is dated after today, or left in the future by a change of time zone. No trial is dated before its backup.
+- A trial's day of recording is the team's day when it's first recorded, and never changes. No change dates the trial after that day.
+- When a backup is recorded or corrected, or its last day changes, that day goes by its place's period. With no period it has none.
+- The exception is a backup that has expired. It keeps its last day, and no change of zone brings it back.
+- A retired or expired backup takes no new trials.
 
 ### What the server sends
-It shows these for any saved log, on the team's day by the server's clock. src/brief.stet says what each term means. The proofs end at a query's result, so putting that on the screen is only tested.
-- A backup is proven exactly when it isn't retired or expired, and its latest trial that hasn't been withdrawn worked. That includes the failures of its retired records, which are those at its place or linked to it by a correction, so recording it afresh at the same place sheds none. The latest goes by the day that each trial gives, which its author may correct. Of one day's trials, successes that were written up late come first, and otherwise they go by their ids. That a later trial gets a later id, and which spellings are the same place, are only tested.
-- So a failure is only overtaken by a success from a later day, or one from its day that has a later id and wasn't written up late. A change of zone can do nothing to a standing but expire it, by moving to a later day.
-- The recovery day is the latest day on which every needed database has a proven backup, and there's none only if no day has that. The overview has every application.
+These hold for any saved log. src/brief.stet says what each term means. Putting the answers on the screen is only tested, and so is the person's name beside each backup, trial and correction.
+
+**When a backup is proven**
+- A backup is proven exactly when it isn't retired or expired, and its latest trial worked. Withdrawn trials don't count.
+- It inherits the failures of retired records of its database and day, if they're at its place or a correction has linked them there. So retiring it and recording it again at the same place sheds no failure.
+- Nothing is inherited from a record that isn't retired. If a failed backup is corrected to another place, a new record at its old place starts untested.
+- The latest trial is one from the latest day. Of that day's, successes that were written up late count as the earliest, and otherwise the order of recording decides.
+- So a failure is only overtaken by a success from a later day, or one from its day that was recorded after it and not written up late. This goes by what the trials say now, so correcting a trial can overtake a failure with no new restore.
+- A change of zone changes no backup's standing, except that a move east may expire it.
+
+The answers about applications, below, are proved to follow these rules. The standing on a backup's own screen, in the lists of backups and trials, and under Databases comes from the same code, but passing it on is only tested.
+
+**An application**
+- Its recovery day is the latest day on which every needed database has a proven backup. It has none only if there's no such day. The overview has every application.
 - No expired backup makes a day count, or is offered to restore or test.
-- If the log stays as it is, the recovery day stays the same through exactly the day given, and on the next is the fallback that's given. If no day is given, it stays the same for ever.
-- The backups to restore are exactly the needed databases' proven ones from that day. Each has its own database, day, place and last day, and is marked exactly when it has a failure on record. How many failures is only tested. A database's backups to restore or test are also flagged exactly when any copy from that day has ever failed, even a retired one.
-- The suggested backups are exactly those that could improve the recovery day, under their own days, the latest first. A day is only left out if there are 30 later ones. If all of a day's suggestions come to be proven, that day counts.
-- In the day-by-day log and the strips, a day is proven exactly when it counts, and untested exactly when trials of untested backups could make it count. Each tile of the log leads to its database's best backup from that day, and is flagged exactly when one of that day's copies has failed. Every application has a strip. Which days and columns are shown, and whether any other day is called failed or missing, are only tested.
-- A backup's history has every trial on its record, with what it says, what it said before, whether it's withdrawn and whether it's the latest. Its screen has every application that needs its database, and is right about each one's recovery day, and about whether that rests on the backup or could be improved by it.
+- If the log stays as it is, the recovery day counts through exactly the day given, and then falls back to the one given. If no day is given, it never stops counting.
+- The backups to restore are exactly the needed databases' proven ones from that day.
+- The backups to test are exactly those that could improve the recovery day, by day, the latest first. A day is only left out if there are 30 later ones. If all of a day's come to be proven, that day counts.
+- Each backup to restore or test is sent with its own database, day, place and last day. It's flagged exactly when it or another copy from that day has ever failed, even a retired one. The number of failures is only tested, and **the overview's "Test next" doesn't show the flag** ([REVIEWS.md](REVIEWS.md)).
+- In the day-by-day log and the overview's strips, a day is proven exactly when it counts, and untested exactly when trying its untested backups could make it count. Every application has a strip. Which days and columns are shown, and whether any other day is called failed or missing, are only tested.
+- Each tile of that log leads to its database's best backup from that day, and is flagged exactly when one of that day's copies has failed.
 
-Saving a period gives its last day to each of that place's backups that hasn't expired, and changes no other backup and no trial. The recovery days that a lead is told of beforehand are exactly those that it would change, and are right before and after. How many backups would expire, and that nothing is saved if the answer has changed since, are only tested.
+**A backup's screen**
+- It has each of the backup's own trials and inherited failures: what it says, what it said before, whether it's withdrawn and whether it's the latest. That it has no others is only tested.
+- It has every application that needs the database, with its recovery day, and whether that rests on this backup or could be improved by it.
+- It has every place that the backup had before, and when that was changed.
 
-Correcting a backup's place changes no other backup's record, and only expires it if the call says that this was accepted. Every trial on its record stays there, and it isn't proven afterward unless it was before. Each record whose failure it had is linked to both places, and no change removes a link. Its screen is sent every place that it had before, with the time. The name beside each, the warning that it would expire, and that nothing else is linked are only tested.
+### Changing a period
+- Saving a period sets the last day of each of that place's backups that hasn't expired. It changes no other backup, and no trial.
+- Working out beforehand which recovery days would change, from what and to what, is proved. Showing that to the lead, counting the backups that would expire, and saving nothing if the answer has since changed, are only tested.
 
-The page works out the loss, with code that's proved too. The work lost is the number of days since the recovery day, or unknown if that day is in the future. An application is within its target exactly when it has a recovery day that has come, and can afford that many. It's expiring exactly when that day stops counting at most 3 days from today. Counting and ordering those that need attention is only tested.
+### Correcting a place
+- A correction rewrites no other backup, and only expires this one if the person has accepted that. Warning them and asking is only tested.
+- The backup keeps its trials and its inherited failures, and isn't proven afterward unless it was before. A proven one may become failed, by inheriting a failure at its new place.
+- Each record whose failure it had at the time is linked to both places for good. Once that record is retired, a backup at either place inherits the failure. That nothing else is linked is only tested.
+
+### The work lost
+The page works these out, with code that's proved too. Counting and ordering the applications that need attention is only tested.
+- The work lost is the number of days since the recovery day, or unknown if that day is in the future.
+- An application is within its target exactly when its recovery day has come, and it can afford to lose that many days.
+- It's expiring exactly when its recovery day stops counting at most 3 days from today.
 
 ## What's checked at run time
 
