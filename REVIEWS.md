@@ -31,3 +31,36 @@ Each was seen, and NOTES.md or README.md allows it. The first three can show a d
 - If a place drops off "Places" while a lead has its period's dialog open, the dialog closes, and opens again by itself when the place comes back.
 - A dropped place keeps its spelling. After a backup is corrected to "CLOUD" and away again, a new one at "Cloud" is listed under "CLOUD".
 - A place whose name is just U+3164, U+2800 or a NUL is accepted, though it looks blank.
+
+## January 9, 2027, at b68caa4
+
+A second look at the same code, where the review above didn't go. One more bug, also small. No lost data, panic, or recovery day that breaks the rules was found.
+
+### What was tried
+- **Accounts:** invitations that have expired, or whose sender or invitee is disabled; odd addresses; being demoted or disabled with a page open; a session that ends mid-form, and a colleague who then signs in; mail that's down or half set up.
+- **Pages:** searching for what a row shows; sorting and paging 60 databases; the zone picker; ten minutes offline; a reload mid-form, and after a lost reply; a colleague's change under an open dialog; a browser in another language and zone; a two-digit year.
+- **In Chromium:** pictures of the eight main screens at 1,280 and 390 pixels wide, with twelve databases and long places, and up to 720 random steps as a lead.
+- **Earlier releases:** four were built from the history, and each wrote a log that this one read the same. Each refused to open, and lost nothing, once the log had a period or a correction that it couldn't keep. A second server on the same data didn't start.
+- **Load:** five years of twelve databases, with a trial of every backup (21,900) and 1,825 places. With 30 callers asking every two seconds while trials were recorded, the slowest answer took 0.1 s.
+- **Not tried:** `out/backup`, since `stet deploy docker` needs a tool that wasn't installed.
+
+The cases below start as TICKET.md's do.
+
+### Bugs
+1. **Searching for a backup by the name that the app gives it finds nothing.**
+   - **Input:** Bo's trial of Assays of February 22 fails. Under Trials, two rows now read "Assays, Feb 22, 2027", as does the heading of the backup's screen. Search for that text.
+   - **Right answer:** those two trials, since it's exactly what their rows show. Someone who pastes a backup's name is otherwise led to think that it has no trials, and so no failure.
+   - **What it did:** "No results". "Assays Feb 22, 2027", without the first comma, finds both. Under Backups, "Assays, Feb 22" also finds nothing, and that's how "Test next" writes a name.
+
+### For the owner to decide
+Each was seen, and nothing in NOTES.md or README.md rules it out.
+
+1. **A backup can be retired over a correction that's just been made.** Lena opens "Retire" on Assays of February 22, because there's no such place as "NSA". While she types her reason, Ann corrects it to "NAS". Ten seconds later Lena presses "Retire it", and isn't stopped. That can't be undone: the successful trial no longer counts, and the recovery day goes back to February 10. Had a trial changed its standing in the meantime, she would have been stopped. Should a change of place stop her too?
+2. **Disabling an admin leaves their invitations working.** Eve, an admin, invites a second address of her own as an admin, and is then disabled. Two days later she follows the link, signs in, disables the first admin and enables herself. People lists the invitation, but not who sent it. Should disabling someone end the invitations that they sent?
+
+### Too small to call bugs
+- People cuts off the role, "invited" and "disabled" when the address is long. At 1,280 pixels an admin sees none of them for an invitation to catherine.nguyen@westernminerals.example, and on a phone even ann@example.com's role is hidden.
+- A long database name with no spaces, such as "Block_model_production_archive_2027_north_pit_extension_v2", is drawn over the place in the backups to restore and to test.
+- The search under Backups doesn't look at "Recorded by", though the one under Trials does look at "By".
+- If a lead removes a database that's ticked in an open "Record backups", its box goes but it stays chosen, so the form is refused with "That database has been removed."
+- The zone picker finds nothing for "Perth" with a space before or after it.
