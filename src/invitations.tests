@@ -1,4 +1,5 @@
 // What becomes of an invitation when its sender is disabled or demoted.
+import random
 import server/scenarios { TestClient, anonymous, checkpoint, kill, start, wait }
 import ./account { code_mailed_to, signed_in }
 import ./main { play }
@@ -80,5 +81,122 @@ test "lowering someone's role ends the invitations that they could no longer sen
 
     for code in codes { expect not link_works(code) }
     expect not link_works(cys_code) and link_works(dis_code)
+  })
+}
+
+// ## Any order of events
+
+// `sender` is there until they accept. `code` is that of their latest link, while it should work.
+data Account { role: Role, sender: Text? = none, code: Text? = none, is_disabled: Bool = false }
+
+data Model {
+  accounts: Map<Text, Account>,
+  clients: Map<Text, TestClient>,
+  dead_codes: List<Text> = [],
+}
+
+type Step = invite | invite_again | accept | set_role | disable | enable | withdraw
+
+const steps: List<Step> = [:invite, :invite, :invite_again, :set_role, :set_role] + Step.all
+
+fn pick<T: Copy + Owned>(choices: [T], edit rng: random.Rng) -> T? {
+  copy choices.get(rng.below(max(1, choices.size)))
+}
+
+fn Model.names(self, is_wanted: fn(Account) -> Bool) -> List<Text> {
+  @accounts.keys().filter(name => is_wanted(@accounts[name]))
+}
+
+fn Model.end_link(edit self, name: Str) {
+  if @accounts[name].code.take() is some(code) { @dead_codes.push(code) }
+}
+
+fn Model.end_invitations(edit self, names: [Text]) {
+  for name in names {
+    @end_link(name)
+    _ = @accounts.swap_remove(name)
+  }
+}
+
+// What's refused is left to people.tests.
+fn Model.allows(self, by: Str, step: Step, name: Str, role: Role) -> Bool {
+  other = @accounts.get(name) else Account { role: :engineer }
+  is_inviting = step is :invite | :invite_again
+  if name == by or (is_inviting and other.is_disabled) { return false }
+  @accounts[by].role is :admin
+    or (other.role is :engineer
+      and step is not :set_role
+      and (role is :engineer or not is_inviting))
+}
+
+fn Model.take_step(edit self, new_name: Str, edit rng: random.Rng) {
+  senders = @names(it => it.sender is none and not it.is_disabled and it.role is not :engineer)
+  by = pick(senders, edit rng) else return
+  (staff, role, step) = (copy @clients[by], Role.all[rng.below(3)], steps[rng.below(steps.size)])
+  is_to_invitee = step is :invite_again | :accept | :withdraw or rng.below(4) == 0
+  others = @names(it => (it.sender is not none) == is_to_invitee).filter(it => it != "Admin")
+  name = if step is :invite { Text(new_name) } else { pick(others, edit rng) else return }
+  if not @allows(by, step, name, role) { return }
+  id = listed(staff, name)?.id else ""
+  match step {
+    :invite | :invite_again => {
+      code = invite(staff, name, role)
+      if @accounts.has(name) { @end_link(name) }
+      @accounts[name] = Account { role, sender: by, code }
+    }
+    :accept => if @accounts[name].code is some(code) {
+      expect link_works(code)
+      @accounts[name] = Account { role: @accounts[name].role }
+      @clients[name] = signed_in(name)
+    }
+    :set_role => {
+      staff.send(Server.people.set_role(id, role))
+      if role.rank() < @accounts[name].role.rank() {
+        @end_invitations(@names(it => it.sender == name and (role, it.role) != (:lead, :engineer)))
+      }
+
+      @accounts[name].role = role
+    }
+    :disable => {
+      staff.send(Server.people.set_disabled(id, true))
+      @accounts[name].is_disabled = true
+      @end_link(name)
+      @end_invitations(@names(it => it.sender == name))
+    }
+    :enable => {
+      staff.send(Server.people.set_disabled(id, false))
+      @accounts[name].is_disabled = false
+      if not is_to_invitee { @clients[name] = signed_in(name) }
+    }
+    :withdraw => {
+      staff.send(Server.people.withdraw(id))
+      @end_invitations([name])
+    }
+  }
+}
+
+test "an invitation lasts until it's used or withdrawn, or its sender loses the right" (seed: u32) {
+  set_time_limit(2m)
+  play(() => {
+    admin = signed_in("admin")
+    var model = Model { accounts: Map(), clients: Map() }, rng = random.new(seed)
+    (model.accounts["Admin"], model.clients["Admin"]) = (Account { role: :admin }, copy admin)
+    for name in ["eve", "fay", "gus"] {
+      (model.accounts[name], model.clients[name]) =
+        (Account { role: :admin }, invited(name, :admin).0)
+    }
+
+    for i in 0..120 {
+      model.take_step("new{i}", edit rng)
+      found =
+        admin.send(Server.people.list()).map(it => (copy it.name, it.role.name, it.is_invited))
+      expected = model.accounts.map((name, it) => (copy name, it.role.name, it.sender is not none))
+      expect found.sorted() == expected.sorted()
+    }
+
+    for code in model.dead_codes {
+      wait(5m)  // Only so many links may be tried in an hour.
+      expect not link_works(code)
+    }
   })
 }
