@@ -21,6 +21,11 @@ Each has the answer that the app gives today.
 
 Nobody gets an account without an invitation. No change gives someone another person's name, and nobody who has accepted an invitation is renamed.
 
+### Invitations
+- No invitation outlasts its sender's being disabled, or lowered to a role that couldn't send it. That goes by the role that the invitation has then.
+- Its sender is whoever last sent it, and not someone who only changed its role.
+- Enabling or promoting the sender again brings none back. People who have accepted stay.
+
 ### Recovery
 - A day counts for an application only if every database that it needs has a backup from that very day that hasn't expired, and whose latest trial worked. One such copy is enough, even if another failed.
 - A failure is only overtaken by a success from a later day, or one from its day that was recorded after it and not written up late. A success is *written up late* if the day it was run, as it now reads, is before its day of recording.

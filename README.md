@@ -20,6 +20,8 @@ Open http://127.0.0.1:8081 and sign in with those. Add the databases, then an ap
 
 ## Data from earlier releases
 
+An invitation that an earlier release saved has no known sender, so it stays whoever is disabled or demoted. Look through those under People, and delete each one or send it again.
+
 Backups start with no corrections, and places with no period, so nothing expires until a lead gives one. The release before this one can't open the data once a place has been corrected, nor the one before that once a period has been saved, so take a backup first.
 
 A trial that was saved before trials had a day of recording counts as recorded on the day that it was saved in UTC, or on the day that it first gave if that's later. One that had already been corrected to a still later day keeps that day, and two people who already had one name keep it. Late write-ups that are already saved follow the rule above, so a recovery day may go back when you upgrade. A release from before then can't open the data once this one has saved a trial.

@@ -11,7 +11,7 @@ import server/scenarios { TestClient, anonymous, checkpoint, kill, start }
 import ./account { mailed_code, signed_in }
 import ./backups { Listed }
 import ./main { play_on }
-import ./people
+import ./people { id_of, invited }
 import ./places
 import ./records { Report }
 import ./reset
@@ -70,6 +70,16 @@ test "two people of one name keep it, even when they're invited again, but get n
     expect admin.send(Server.people.invite("Ann", "ann3@example.com", :engineer)) fails e
       and e.message == "Someone else has that name."
     expect admin.send(Server.people.list()).map(it => it.name).sorted() == ["Admin", "Ann", "Ann"]
+  })
+}
+
+test "an earlier release's invitation has no sender, and stays until it's sent again" {
+  play(() => {
+    (admin, (eve, _)) = (returning_admin(), invited("eve", :admin))
+    admin.send(Server.people.invite("Ann", "ann2@example.com", :engineer))
+    eve.send(Server.people.set_disabled(id_of(eve, "admin"), true))
+    expect eve.send(Server.people.list()).filter(it => it.is_invited).map(it => copy it.email)
+      == ["ann@example.com"]
   })
 }
 

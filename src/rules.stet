@@ -9,7 +9,7 @@ pub State is saved_state.Stored {
 
   fn rules(before: State, after: State, edit tx: saved_state.Tx) {
     // A new table won't compile until it's listed here.
-    State { names, book } = after
+    State { names, senders, book } = after
     Logbook { time_zone, databases, applications, places, spellings: _, backups, links, trials } =
       book
     was = before.book
@@ -28,6 +28,10 @@ pub State is saved_state.Stored {
     )
     kept_unshared = tx.keeps_rule("nobody is given another person's name", is_unshared)
     proved require kept_unshared
+
+    is_sender = senders.all_new_values(before.senders, id => copy id, id => id == tx.user_id)
+    kept_sender = tx.keeps_rule("an invitation is sent in one's own name", is_sender)
+    proved require kept_sender
 
     is_same_setup = time_zone == was.time_zone
       and databases.all_changes(was.databases, (_, _, _) => false)

@@ -28,6 +28,12 @@ pub NameIndexes is store.Indexes<Text, UserName> {
   fn add_keys(edit self, _id: Text, name: UserName) { @reading.add(records.reading_of(name)) }
 }
 
+pub data SenderIndexes { sender: store.Index<Text> }
+
+pub SenderIndexes is store.Indexes<Text, Text> {
+  fn add_keys(edit self, _invitee_id: Text, sender_id: Text) { @sender.add(sender_id) }
+}
+
 // Each table's key is its rows' id, apart from a link's. A place's id is the `reading_of` its name.
 pub data Logbook {
   time_zone: Text = "UTC",
@@ -152,6 +158,10 @@ pub fn stamp(tx: saved_state.Tx) -> Stamp {
 pub type State {
   // By user id. Show these to others, and not email addresses.
   pub names: store.Table<Text, UserName, store.InMemory, NameIndexes> = store.Table(),
+
+  // The id of whoever last sent each invitation, by the invitee's id. It stays once they accept.
+  // An invitation from before senders were saved has none.
+  pub senders: store.Table<Text, Text, store.InMemory, SenderIndexes> = store.Table(),
 
   // This is private, so that other modules have to ask access.stet for it.
   book: Logbook = Logbook {},

@@ -71,6 +71,12 @@ test "nobody is given another person's name, but two who already share one can k
   }) == shared
 }
 
+test "an invitation is sent in one's own name" {
+  sender = each("lena", "eve")
+  expect broken_by("lena", :admin, it => it.senders.put("cy", sender))
+    == if sender == "lena" { none } else { "an invitation is sent in one's own name" }
+}
+
 test "only a lead can change the databases" {
   role = each(Role.engineer, Role.lead)
   renamed = Database { ..assays, name: "Lab" }

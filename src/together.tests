@@ -2,7 +2,7 @@
 import calls { Edit, Seen }
 import tasks
 import test_tabs { css }
-import server/scenarios { anonymous, kill, start, wait }
+import server/scenarios { anonymous, checkpoint, kill, start, wait }
 import ./backups { Batch }
 import ./calendar
 import ./databases
@@ -11,6 +11,7 @@ import ./outlook
 import ./people { invited }
 import ./places
 import ./records { Period, Report }
+import ./reset
 import ./standing { Standing }
 import ./team {
   Team, add_backup, add_tested, add_trial, february, find_backup, moving, with_a_slip,
@@ -192,6 +193,40 @@ test "of two admins who disable or demote each other at once, one is left" {
     replies = simulate(only: [], () => tasks.map_index(2, i => requests[i].send()))
     expect replies.count(reply => reply.status() < 300) == 1
     expect replies.all(reply => reply.status() < 500)
+  })
+}
+
+test "an invitation that's sent as its sender is disabled or demoted doesn't outlast that" {
+  play(() => {
+    ((eve, eve_id), admin) = (invited("eve", :admin), account.signed_in("admin"))
+    requests = [
+      eve.new_call(Server.people.invite("Eva", "eva@example.com", :admin)),
+      if each(true, false) {
+        admin.new_call(Server.people.set_disabled(eve_id, true))
+      } else {
+        admin.new_call(Server.people.set_role(eve_id, :lead))
+      },
+    ]
+    replies = simulate(only: [], () => tasks.map_index(2, i => requests[i].send()))
+    expect replies[0].status() < 500 and replies[1].status() < 300
+    expect admin.send(Server.people.list()).map(it => it.name).sorted() == ["Admin", "eve"]
+  })
+}
+
+test "an invitation is either accepted or withdrawn, if its sender is disabled at that moment" {
+  play(() => {
+    ((eve, eve_id), admin) = (invited("eve", :admin), account.signed_in("admin"))
+    since = checkpoint()
+    eve.send(Server.people.invite("Cy", "cy@example.com", :engineer))
+    code = account.mailed_code("cy", since)
+    requests = [
+      anonymous().new_call(Server.reset.set_password(code, "a-password")),
+      admin.new_call(Server.people.set_disabled(eve_id, true)),
+    ]
+    replies = simulate(only: [], () => tasks.map_index(2, i => requests[i].send()))
+    expect replies[0].status() < 500 and replies[1].status() < 300
+    cy = admin.send(Server.people.list()).first_where(it => it.name == "Cy")
+    expect cy?.is_invited == if replies[0].status() < 300 { some(false) } else { none }
   })
 }
 
