@@ -79,6 +79,7 @@ Nobody gets an account without an invitation. No change gives someone another pe
 - A backup's last day, or that it has none, is on its screen and wherever it's offered to restore or test. "Test next" gives that of the copy that it leads to.
 - No two databases have the same name, nor two applications. Names and places are the same if they differ only in capitals, or in what a page doesn't show, such as a second space or a soft hyphen.
 - An invitation is refused if someone else has its name, compared in the same way. People who are disabled, or who haven't accepted, hold their names. Withdrawing an invitation frees its name, and it can be sent again to the same address. Two people who already shared a name keep it.
+- People shows each invitation's role, and its sender if that's known, in full however long its address.
 - An admin who's added from the server's settings is called "Admin", or else the first that's free of "Admin 2", "Admin 3" and so on.
 - A backup can't be recorded twice: two of one database and day have to be kept in different places, unless the first is retired.
 - A correction is refused at the field if that database has another backup from that day there, unless that one is retired. If it would expire the backup at once, the person is told first, and can cancel.

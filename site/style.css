@@ -113,6 +113,11 @@ a.tile:hover { outline: 2px solid var(--foreground) }
 .first-steps li > * { margin: 0 }
 .first-steps svg { width: 1.75rem; height: 1.75rem; color: var(--primary-text) }
 
+/* People. A row's buttons go below its words, sooner than squeeze them. */
+.people > li { flex-wrap: wrap }
+.people > li > div { flex: 1 1 calc(100% - 4rem); min-width: 0; overflow-wrap: anywhere }
+.people small { white-space: normal }
+
 /* Signing in. The panel beside the form ends in beds of rock. */
 .lobby { display: grid; grid-template-columns: 1fr 1fr; min-height: 100dvh }
 .lobby > aside {

@@ -78,8 +78,10 @@ test "an earlier release's invitation has no sender, and stays until it's sent a
     (admin, (eve, _)) = (returning_admin(), invited("eve", :admin))
     admin.send(Server.people.invite("Ann", "ann2@example.com", :engineer))
     eve.send(Server.people.set_disabled(id_of(eve, "admin"), true))
-    expect eve.send(Server.people.list()).filter(it => it.is_invited).map(it => copy it.email)
-      == ["ann@example.com"]
+    expect eve.send(Server.people.list())
+        .filter(it => it.is_invited)
+        .map(it => (copy it.email, copy it.sender))
+      == [("ann@example.com", none)]
   })
 }
 

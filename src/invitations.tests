@@ -1,5 +1,6 @@
 // What becomes of an invitation when its sender is disabled or demoted.
 import random
+import test_tabs { css }
 import server/scenarios { TestClient, anonymous, checkpoint, kill, start, wait }
 import ./account { code_mailed_to, signed_in }
 import ./main { play }
@@ -81,6 +82,29 @@ test "lowering someone's role ends the invitations that they could no longer sen
 
     for code in codes { expect not link_works(code) }
     expect not link_works(cys_code) and link_works(dis_code)
+  })
+}
+
+test "People shows an invitation's role and sender in full, however long its address"
+    with test_tabs {
+  play(() => {
+    (eve, _) = invited("eve", :admin)
+    longest = "{"a".repeat(64)}@{"b".repeat(60)}.{"c".repeat(60)}.example"
+    expect link_works(invite(eve, "Cy", :engineer))
+    _ = (invite(eve, "Eva", :admin, long_address), invite(eve, "W".repeat(100), :lead, longest))
+
+    tab = signed_in("admin").open_tab("/people")
+    for width in [1280, 390] {
+      tab.resize(width, 800)
+      expect not tab.overflows_horizontally(css("html, .list li, .list li > div, .list small"))
+      expect tab.texts(css(".list small")) == [
+        "admin@example.com · admin",
+        "eve@example.com · admin",
+        "cy@example.com · engineer",
+        "{long_address} · admin, invited by eve",
+        "{longest} · lead, invited by eve",
+      ]
+    }
   })
 }
 

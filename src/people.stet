@@ -42,12 +42,14 @@ fn free_admin_name(db: State) -> UserName {
   name
 }
 
+// `sender` is the name of whoever last invited them, until they accept.
 pub data Person {
   key id: Text,
   name: Text,
   email: Text,
   role: Role,
   is_invited: Bool,
+  sender: Text?,
   is_disabled: Bool,
   may_change: Bool,
 }
@@ -59,10 +61,15 @@ export query list(staff: Staff) -> List<Person> {
     email: member.name,
     role: roles.with_rank(member.role),
     is_invited: member.invited,
+    sender: if member.invited { sender_of(database.state(), member.id) } else { none },
     is_disabled: member.disabled,
     may_change: member.role < staff.role
       or (member.role == staff.role and staff.role >= Role.admin.rank() and member.id != staff.id),
   })
+}
+
+fn sender_of(db: State, invitee_id: Str) -> Text? {
+  account.name_of(db, try db.senders.get(invitee_id))
 }
 
 // Adds a member, and mails them a link. Until they've used it, inviting them again sends a new one.

@@ -21,7 +21,7 @@ view PeopleScreen() at "/people" in Shell {
     </hgroup>
   </header>
   <div class="two-columns">
-    <ul class="list">
+    <ul class="list people">
       for person in @everyone { <PersonRow person={person} is_admin={@is_admin}/> }
     </ul>
     <Invitation is_admin={@is_admin}/>
@@ -63,6 +63,7 @@ view PersonRow(person: Person, is_admin: Bool) {
       <small>
         "{person.email} · {person.role.name}"
         if person.is_invited { ", invited" }
+        if person.sender is some(name) { " by {name}" }
         if person.is_disabled { ", disabled" }
       </small>
     </div>
