@@ -14,19 +14,19 @@ import ./team {
 
 with scenarios
 
-fn found(reader: TestClient, id: Str) -> InFull { reader.send(Server.backups.one(id)) }
+pub fn found(reader: TestClient, id: Str) -> InFull { reader.send(Server.backups.one(id)) }
 
 const field = "Where it's kept"
 
-fn submit(tab: BrowserTab, place: Str) {
+pub fn submit(tab: BrowserTab, place: Str) {
   if not tab.is_visible("Save correction") { tab.click("Correct place") }
   tab.type(field, place)
   tab.press_in(field, "enter")
 }
 
-fn facts(tab: BrowserTab) -> List<Text> { tab.texts(css(".facts dd")) }
+pub fn facts(tab: BrowserTab) -> List<Text> { tab.texts(css(".facts dd")) }
 
-fn listed_corrections(tab: BrowserTab) -> List<Text> { tab.texts(css(".corrections p")) }
+pub fn listed_corrections(tab: BrowserTab) -> List<Text> { tab.texts(css(".corrections p")) }
 
 test "a corrected backup is at its new place everywhere, with the same trial" with test_tabs {
   play(() => {

@@ -1,0 +1,91 @@
+// The warning before a correction or a retirement that would turn a backup to "Failed".
+import test_tabs { BrowserTab, css }
+import time { Date }
+import server/scenarios { wait }
+import ./corrections { facts, found, submit }
+import ./main { play }
+import ./outlook
+import ./team { Team, add_backup, add_trial, february, find_backup, with_a_slip }
+
+with scenarios, test_tabs
+
+fn recovery_day(team: Team) -> Date? { team.bo.send(Server.outlook.of(team.model)).recovery_day }
+
+fn open_retire(tab: BrowserTab) {
+  tab.click("Retire")
+  tab.type("Reason", "It's gone")
+}
+
+fn warning(backup: Str) -> Text {
+  "{backup} would be failed, by inheriting a retired record's failure. Only a new trial will prove it."
+}
+
+// Bo had a copy of Assays of February 22 at Tape, which failed on February 26 and was retired.
+fn with_a_failure_at_tape() -> Team {
+  team = with_a_slip()
+  id = add_backup(team.bo, team.assays, february(22), "Tape")
+  _ = add_trial(team.bo, id, :failed, february(26))
+  tab = team.bo.open_tab("/backups/{id}")
+  open_retire(tab)
+  tab.click("Retire it")
+  expect facts(tab)[0] == "Retired 1 failure on record"
+  team
+}
+
+test "someone is told that a correction would fail their backup, and can cancel" {
+  play(() => {
+    team = with_a_failure_at_tape()
+    id = find_backup(team.bo, "Assays", 22, "NSA")
+    before = found(team.bo, id)
+    tab = team.ann.open_tab("/backups/{id}")
+    submit(tab, "Tape")
+    expect tab.is_visible(warning("Assays, Feb 22, 2027 (at Tape)"))
+
+    // So a second Enter doesn't save it unread.
+    expect tab.is_focused("Cancel")
+    tab.click("Cancel")
+    expect found(team.bo, id) == before and before.backup.standing is :proven
+
+    submit(tab, "Tape")
+    tab.click("Save anyway")
+    expect facts(tab)[..2] == ["Failed", "Tape"] and recovery_day(team) == february(10)
+  })
+}
+
+test "there's no warning if the backup has worked since the failure that it would inherit" {
+  play(() => {
+    team = with_a_failure_at_tape()
+    id = find_backup(team.bo, "Assays", 22, "NSA")
+    _ = add_trial(team.ann, id, :worked, february(27))
+    tab = team.ann.open_tab("/backups/{id}")
+    submit(tab, "Tape")
+    expect facts(tab)[..2] == ["Proven 1 failure on record", "Tape"]
+    expect recovery_day(team) == february(22)
+  })
+}
+
+test "someone is told that a retirement would fail a copy, even one that's only just been recorded" {
+  play(() => {
+    team = with_a_slip()
+    old_id = find_backup(team.bo, "Drill holes", 22)
+    _ = add_trial(team.bo, old_id, :failed)
+    tab = team.ann.open_tab("/backups/{old_id}")
+    submit(tab, "Old")
+    expect facts(tab)[..2] == ["Failed", "Old"]
+    open_retire(tab)
+
+    new_id = add_backup(team.bo, team.holes, february(22))
+    _ = add_trial(team.bo, new_id, :worked, february(25))
+    wait(each(0s, 10s))
+    tab.click("Retire it")
+    expect tab.is_visible(warning("Drill holes, Feb 22, 2027 (at NAS)"))
+    tab.click("Cancel")
+    expect found(team.bo, old_id).retirement is none and recovery_day(team) == february(22)
+    expect tab.value("Reason") == "It's gone"
+
+    tab.click("Retire it")
+    tab.click("Retire anyway")
+    expect [old_id, new_id].map(id => found(team.bo, id).backup.standing) == [:retired, :failed]
+    expect recovery_day(team) == february(10) and tab.count(css("dialog[open]")) == 0
+  })
+}
