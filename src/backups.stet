@@ -156,6 +156,14 @@ export mutation correct_place(
       }
   }
 
+  // No backup at all is turned to failed, since nobody has been asked.
+  claim every any_id: Text {
+    (before, after) = ((old db).logbook(user), db.logbook(user))
+    if succeeds {
+      not brief.turns_failed(before, after, before.today(old tx.now), any_id)
+    }
+  }
+
   edit book = db.logbook_to_edit(user)
   today = book.today(tx.now)
   backup = book.backup_to_correct(user, id)
@@ -267,6 +275,14 @@ export mutation retire(
   seen: Seen<Standing>,
   reason: Reason,
 ) {
+  // No backup at all is turned to failed, since nobody has been asked.
+  claim every any_id: Text {
+    (before, after) = ((old db).logbook(user), db.logbook(user))
+    if succeeds {
+      not brief.turns_failed(before, after, before.today(old tx.now), any_id)
+    }
+  }
+
   edit book = db.logbook_to_edit(user)
   var backup = book.backup_to_retire(user, id)
   seen.check_unchanged(evidence.standing_of(book, book.today(tx.now), id, backup))

@@ -460,3 +460,12 @@ pub proof fn correction_proves_nothing(
     standing(before, today, id, was) is :proven
   }
 }
+
+// ## Turning a backup to failed
+
+pub spec fn turns_failed(before: Logbook, after: Logbook, today: Date, id: Text) -> Bool {
+  before.backups.row(id) is some(was)
+    and after.backups.row(id) is some(backup)
+    and standing(before, today, id, was) is not :failed
+    and standing(after, today, id, backup) is :failed
+}
