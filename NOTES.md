@@ -57,12 +57,13 @@ Nobody gets an account without an invitation. No change gives someone another pe
 - No backup or trial is given a day that hasn't come by the server's clock, or left in the future by a change of time zone. No trial is dated before its backup.
 - Every application needs at least one database, and a database can't be removed while it's needed or has backups.
 
-### Correcting a place
+### Correcting a place, and retiring
 - Every place that a backup had before stays on show, with who changed it and when.
 - A correction changes no trial, and never a backup's database, day or recorder. A retired backup can't be corrected.
 - The backup's last day then goes by the new place's period, unless it had already expired.
 - A correction sheds no failure. The backup keeps those that it had inherited, and inherits those of the retired records at its new place.
 - If it has a failure on record when it's corrected, each record that has failed is from then on a record of that database and day at both places. So once that's retired, a backup at either place inherits its failures.
+- No correction of place or retirement turns a backup to failed unless the person has accepted that, for that backup.
 
 ## Other rules
 - "Today" is the day in the team's time zone, which is UTC until a lead chooses another.
@@ -83,6 +84,7 @@ Nobody gets an account without an invitation. No change gives someone another pe
 - An admin who's added from the server's settings is called "Admin", or else the first that's free of "Admin 2", "Admin 3" and so on.
 - A backup can't be recorded twice: two of one database and day have to be kept in different places, unless the first is retired.
 - A correction is refused at the field if that database has another backup from that day there, unless that one is retired. If it would expire the backup at once, the person is told first, and can cancel.
+- Before a correction or a retirement that would turn any backup to "Failed", even an untested one, the person is told each such backup and its place, and that only a new trial will prove it. They can cancel. If another would turn by the time that they accept, nothing is saved, they're told which, and they can try again. If none would, there's no such warning.
 - A backup's place can be corrected 20 times, and it can still be retired after that. A change of spelling counts. Saving exactly the same text changes nothing, and isn't refused at the limit.
 - A backup at another place is another copy, and inherits nothing unless a correction has linked the two. If a copy from that day has failed, even a retired one, the day's tile, the backups to restore or test, and the backup's own screen all flag it.
 - When backups of several databases are recorded together and one is refused, none is saved.

@@ -22,7 +22,7 @@
 .lapse span { display: inline-block }
 .lapse.soon { color: var(--untested); font-weight: 500 }
 
-h1, dialog h2 { overflow-wrap: anywhere }
+h1, dialog :is(h2, p) { overflow-wrap: anywhere }
 .effect p { margin: 0 }
 small.below { display: block; color: var(--muted-foreground); font-weight: normal }
 .choices { display: grid; grid-template-columns: repeat(auto-fill, minmax(11rem, 1fr)); gap: 0.5rem 1rem }

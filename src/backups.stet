@@ -8,6 +8,7 @@ import server/backend { Now, Tx, User }
 import ./account
 import ./brief
 import ./evidence
+import ./failing { Failing }
 import ./records {
   Backup, Link, Location, Period, PlaceCorrection, Reason, Retraction, Stamp, max_corrections,
 }
@@ -131,13 +132,33 @@ export query would_expire(user: User, db: State, now: Now, id: Text, to: Whereab
     and not backup.is_expired(today)
 }
 
-// Expiry can't be undone, so `may_expire` says that the person has been told, and has accepted it.
+// The backups that that correction would turn to failed, found by making it in a copy of the log.
+export query failing_if_corrected(
+  user: User,
+  db: State,
+  now: Now,
+  id: Text,
+  to: Whereabouts,
+) -> List<Failing> {
+  var book = copy db.logbook(user)
+  today = book.today(now)
+  backup = book.backup_to_correct(user, id)
+  if to.location == backup.location { return [] }
+  there = moved(book, today, id, backup, to.location)
+
+  // allow(lost-edit): this only asks
+  save_correction(edit book, today, id, backup, there, Stamp { user_id: user.id, at: now })
+}
+
+// Expiry can't be undone, and only a new trial undoes a failure. So `may_expire` and `may_fail` say
+// what the person has been told, and has accepted.
 export mutation correct_place(
   user: User,
   edit db: State,
   edit tx: Tx,
   id: Text,
   may_expire: Bool,
+  may_fail: List<Failing>,
   change: Edit<Whereabouts>,
 ) -> Whereabouts {
   claim if succeeds {
@@ -156,11 +177,11 @@ export mutation correct_place(
       }
   }
 
-  // No backup at all is turned to failed, since nobody has been asked.
+  // No backup at all is turned to failed, unless the person has accepted that.
   claim every any_id: Text {
     (before, after) = ((old db).logbook(user), db.logbook(user))
-    if succeeds {
-      not brief.turns_failed(before, after, before.today(old tx.now), any_id)
+    if succeeds and brief.turns_failed(before, after, before.today(old tx.now), any_id) {
+      may_fail.any(it => it.id == any_id)
     }
   }
 
@@ -170,16 +191,38 @@ export mutation correct_place(
   Whereabouts { location } = change.over(Whereabouts { location: backup.location })
   if location == backup.location { return Whereabouts { location } }
 
-  var corrected = moved(book, today, id, backup, location)
-  if corrected.is_expired(today) and not backup.is_expired(today) and not may_expire {
+  there = moved(book, today, id, backup, location)
+  if there.is_expired(today) and not backup.is_expired(today) and not may_expire {
     fail calls.invalid("This backup would now expire at once there, so nothing was saved.")
   }
 
-  corrected.corrections.push(PlaceCorrection { was: backup.location, made: state.stamp(tx) })
-  link_failures(edit book, id, backup, location, state.stamp(tx))
-  save_spellings(edit book, id, backup.location, location)
-  book.backups.put(id, corrected)
+  turned = save_correction(edit book, today, id, backup, there, state.stamp(tx))
+  failing.check_accepted(turned, may_fail)
   Whereabouts { location }
+}
+
+// Returns the backups that it has turned to failed.
+fn save_correction(
+  edit book: Logbook,
+  today: Date,
+  id: Str,
+  backup: Backup,
+  there: Backup,
+  made: Stamp,
+) -> List<Failing> {
+  proved require book.backups.row(id) == backup
+  proved require there == Backup { ..backup, location: there.location, last_day: there.last_day }
+  proved require backup.retirement is none and not is_taken(book, id, there)
+  claim if succeeds { failing.are_all(result, old book, book, today) }
+
+  before = copy book
+  var corrected = copy there
+  corrected.corrections.push(PlaceCorrection { was: backup.location, made })
+  link_failures(edit book, id, backup, there.location, made)
+  save_spellings(edit book, id, backup.location, there.location)
+  book.backups.put(id, corrected)
+  proof brief.correction_fails_no_other(before, book, today, id, backup, corrected)
+  failing.among(before, book, today, [(id, corrected)])
 }
 
 // Returns the backup as it would be at that place, or refuses the correction.
@@ -206,6 +249,7 @@ fn link_failures(edit book: Logbook, id: Str, backup: Backup, location: Str, mad
     if (old book).links.row(link) is some(row) { book.links.row(link) == row }
   }
 
+  claim brief.links_no_more(old book, book, id, backup, location)
   claim brief.links_failures(old book, book, id, backup, backup.location)
   claim brief.links_failures(old book, book, id, backup, location)
 
@@ -248,13 +292,17 @@ fn save_spellings(edit book: Logbook, id: Str, was: Str, location: Str) {
   }
 }
 
-fn check_free(book: Logbook, id: Str, backup: Backup) {
-  claim fails == any other_id: Text {
+spec fn is_taken(book: Logbook, id: Str, backup: Backup) -> Bool {
+  any other_id: Text {
     other_id != id
       and book.backups.row(other_id) is some(other)
       and other.retirement is none
       and other.identity() == backup.identity()
   }
+}
+
+fn check_free(book: Logbook, id: Str, backup: Backup) {
+  claim fails == is_taken(book, id, backup)
 
   same = book.backups.all_with_key(it => it.identity, backup.identity()).to_list()
   if same.any(((other_id, other)) => other_id != id and other.retirement is none) {
@@ -265,6 +313,22 @@ fn check_free(book: Logbook, id: Str, backup: Backup) {
   }
 }
 
+// The backups that retiring this one would turn to failed.
+export query failing_if_retired(
+  user: User,
+  db: State,
+  now: Now,
+  id: Text,
+  reason: Reason,
+) -> List<Failing> {
+  var book = copy db.logbook(user)
+  (today, backup) = (book.today(now), book.backup_to_retire(user, id))
+  made = Stamp { user_id: user.id, at: now }
+
+  // allow(lost-edit): this only asks
+  save_retirement(edit book, today, id, backup, Retraction { reason, made })
+}
+
 // For a backup that no longer exists, or never did. `seen` keeps someone from retiring one that a
 // colleague has only just proven.
 export mutation retire(
@@ -273,21 +337,50 @@ export mutation retire(
   edit tx: Tx,
   id: Text,
   seen: Seen<Standing>,
+  may_fail: List<Failing>,
   reason: Reason,
 ) {
-  // No backup at all is turned to failed, since nobody has been asked.
+  // No backup at all is turned to failed, unless the person has accepted that.
   claim every any_id: Text {
     (before, after) = ((old db).logbook(user), db.logbook(user))
-    if succeeds {
-      not brief.turns_failed(before, after, before.today(old tx.now), any_id)
+    if succeeds and brief.turns_failed(before, after, before.today(old tx.now), any_id) {
+      may_fail.any(it => it.id == any_id)
     }
   }
 
   edit book = db.logbook_to_edit(user)
-  var backup = book.backup_to_retire(user, id)
-  seen.check_unchanged(evidence.standing_of(book, book.today(tx.now), id, backup))
-  backup.retirement = Retraction { reason, made: state.stamp(tx) }
-  book.backups.put(id, backup)
+  (today, backup) = (book.today(tx.now), book.backup_to_retire(user, id))
+  seen.check_unchanged(evidence.standing_of(book, today, id, backup))
+  retirement = Retraction { reason, made: state.stamp(tx) }
+  turned = save_retirement(edit book, today, id, backup, retirement)
+  failing.check_accepted(turned, may_fail)
+}
+
+// Returns the backups that it has turned to failed.
+fn save_retirement(
+  edit book: Logbook,
+  today: Date,
+  id: Str,
+  backup: Backup,
+  retirement: Retraction,
+) -> List<Failing> {
+  proved require book.backups.row(id) == backup
+  claim failing.are_all(result, old book, book, today)
+
+  before = copy book
+  book.backups.put(id, Backup { ..backup, retirement })
+
+  // Most have no failure to pass on, which saves reading their copies.
+  if not evidence.has_failed(book, id) { return [] }
+  proof brief.retirement_fails_only_copies(before, book, today, id, backup)
+  same_day = book.backups.all_with_key(it => it.day, backup.day).to_list()
+  copies =
+    same_day.filter(((_, it)) => it.database_id == backup.database_id and it.retirement is none)
+  prove every other_id: Text {
+    if brief.turns_failed(before, book, today, other_id) { same_day.any(row => row.0 == other_id) }
+  }
+
+  failing.among(before, book, today, copies)
 }
 
 // The places that the last hundred backups went to, to save typing them again.

@@ -2,7 +2,7 @@
 // queries are proved to agree with it, so it's written plainly. The only code of theirs that it
 // uses is `reading_of`, which spelling.tests covers.
 import time { Date }
-import ./records { Backup, Period, Trial }
+import ./records { Backup, Link, Period, Trial }
 import ./recovery { Lapse }
 import ./standing { Standing }
 import ./state { Logbook }
@@ -468,4 +468,85 @@ pub spec fn turns_failed(before: Logbook, after: Logbook, today: Date, id: Text)
     and after.backups.row(id) is some(backup)
     and standing(before, today, id, was) is not :failed
     and standing(after, today, id, backup) is :failed
+}
+
+// Whether the only new links are to those two places, of this record or of ones that it already
+// had.
+pub spec fn links_no_more(
+  before: Logbook,
+  after: Logbook,
+  id: Text,
+  was: Backup,
+  place: Str,
+) -> Bool {
+  every link: Link {
+    after.links.row(link) == before.links.row(link)
+      or (before.links.row(link) is none
+        and (link.0, link.1) == (was.database_id, was.day)
+        and (is_kept_at(was, link.2) or records.reading_of(place) == link.2)
+        and (link.3 == id
+          or (before.backups.row(link.3) is some(record)
+            and is_record_of(before, was, link.3, record))))
+  }
+}
+
+pub proof fn correction_fails_no_other(
+  before: Logbook,
+  after: Logbook,
+  today: Date,
+  id: Text,
+  was: Backup,
+  backup: Backup,
+) {
+  require before.backups.row(id) == was and after.backups.row(id) == backup
+  require was.retirement is none and backup.retirement is none
+  require every other_id: Text {
+    if other_id != id { after.backups.row(other_id) == before.backups.row(other_id) }
+  }
+
+  require identical(after.trials, before.trials)
+  require links_no_more(before, after, id, was, backup.location)
+  require every other_id: Text {
+    if other_id != id and before.backups.row(other_id) is some(other) and other.retirement is none {
+      not ((other.database_id, other.day) == (was.database_id, was.day)
+        and is_same_place(other.location, backup.location))
+    }
+  }
+
+  claim every other_id: Text {
+    if turns_failed(before, after, today, other_id) { other_id == id }
+  }
+
+  prove every other_id: Text {
+    every trial: Trial {
+      if other_id != id and before.backups.row(other_id) is some(other) {
+        bears_on(after, other_id, other, trial) == bears_on(before, other_id, other, trial)
+      }
+    }
+  }
+}
+
+pub proof fn retirement_fails_only_copies(
+  before: Logbook,
+  after: Logbook,
+  today: Date,
+  id: Text,
+  was: Backup,
+) {
+  require before.backups.row(id) == was and after.backups.row(id)?.retirement is not none
+  require after.backups.row(id)?.database_id == was.database_id
+    and after.backups.row(id)?.day == was.day
+  require every other_id: Text {
+    if other_id != id { after.backups.row(other_id) == before.backups.row(other_id) }
+  }
+
+  require identical(after.trials, before.trials) and identical(after.links, before.links)
+
+  claim every other_id: Text {
+    if turns_failed(before, after, today, other_id) {
+      after.backups.row(other_id) is some(other)
+        and (other.database_id, other.day) == (was.database_id, was.day)
+        and other.retirement is none
+    }
+  }
 }

@@ -182,7 +182,7 @@ test "only its recorder, a lead or an admin corrects a place, under their own na
   play(() => {
     team = with_a_slip()
     id = find_backup(team.bo, "Assays", 22, "NSA")
-    call = Server.backups.correct_place(id, false, moving("NSA", "NAS"))
+    call = Server.backups.correct_place(id, false, [], moving("NSA", "NAS"))
     expect team.bo.send(call) fails e
       and e.message == "Only a lead, or the person who recorded it, can correct a backup's place."
     expect anonymous().send(call) fails e and e.kind is :signed_out

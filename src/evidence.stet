@@ -209,7 +209,7 @@ pub fn has_failure_from(book: Logbook, database_id: Str, day: Date) -> Bool {
   rows.any(((id, backup)) => backup.database_id == database_id and has_failed(book, id))
 }
 
-fn has_failed(book: Logbook, id: Str) -> Bool {
+pub fn has_failed(book: Logbook, id: Str) -> Bool {
   claim result == any trial_id: Text {
     book.trials.row(trial_id) is some(trial) and trial.backup_id == id and brief.is_failure(trial)
   }

@@ -2,7 +2,7 @@
 import calls { Edit, Seen }
 import test_tabs { css }
 import server/scenarios { TestClient }
-import ./backups
+import ./backups { Whereabouts }
 import ./day_log
 import ./main { play }
 import ./outlook
@@ -174,7 +174,8 @@ test "a backup inherits the failures of the retired records at the place that it
     _ = add_trial(bo, first, :failed)
     retire(ann, first)
     second = add_tested(ann, assays, 25, :worked, "NSA")
-    correct_place(ann, second, "NAS")
+    told = ann.send(Server.backups.failing_if_corrected(second, Whereabouts { location: "NAS" }))
+    correct_place(ann, second, "NAS", may_fail: told)
     expect marks(bo, second) == (:failed, 1)
   })
 }

@@ -5,7 +5,10 @@ import server/scenarios { wait }
 import ./corrections { facts, found, submit }
 import ./main { play }
 import ./outlook
-import ./team { Team, add_backup, add_trial, february, find_backup, with_a_slip }
+import ./team {
+  Team, add_backup, add_tested, add_trial, correct_place, february, find_backup, set_period,
+  with_a_slip,
+}
 
 with scenarios, test_tabs
 
@@ -18,6 +21,10 @@ fn open_retire(tab: BrowserTab) {
 
 fn warning(backup: Str) -> Text {
   "{backup} would be failed, by inheriting a retired record's failure. Only a new trial will prove it."
+}
+
+fn refusal(backups: Str) -> Text {
+  "{backups} would now be failed until there's a new trial, so nothing was saved. Try again if you accept that."
 }
 
 // Bo had a copy of Assays of February 22 at Tape, which failed on February 26 and was retired.
@@ -44,6 +51,8 @@ test "someone is told that a correction would fail their backup, and can cancel"
     // So a second Enter doesn't save it unread.
     expect tab.is_focused("Cancel")
     tab.click("Cancel")
+    expect correct_place(team.ann, id, "Tape", may_expire: each(false, true)) fails e
+      and e.message == refusal("Assays of 2027-02-22 at Tape")
     expect found(team.bo, id) == before and before.backup.standing is :proven
 
     submit(tab, "Tape")
@@ -87,5 +96,51 @@ test "someone is told that a retirement would fail a copy, even one that's only 
     tab.click("Retire anyway")
     expect [old_id, new_id].map(id => found(team.bo, id).backup.standing) == [:retired, :failed]
     expect recovery_day(team) == february(10) and tab.count(css("dialog[open]")) == 0
+  })
+}
+
+test "a backup that would expire at once wouldn't be failed, so there's only that warning" {
+  play(() => {
+    team = with_a_failure_at_tape()
+    set_period(team.lena, "Tape", 3)
+    tab = team.ann.open_tab("/backups/{find_backup(team.bo, "Assays", 22, "NSA")}")
+    submit(tab, "Tape")
+    expect tab.is_visible("This backup would expire at once")
+    tab.click("Save anyway")
+    expect facts(tab)[..2] == ["Expired 1 failure on record", "Tape"]
+  })
+}
+
+test "accepting that one copy will be failed doesn't cover another that's recorded meanwhile" {
+  play(() => {
+    team = Team()
+    longest = "W".repeat(200)
+    id = add_tested(team.ann, team.assays, 29, :failed, "NAS")
+    for place in [longest[..], "Old"] { correct_place(team.ann, id, place) }
+    (first, elsewhere) = (
+      add_backup(team.bo, team.assays, february(29)),
+      add_backup(team.bo, team.assays, february(29), "Tape"),
+    )
+    tab = team.ann.open_tab("/backups/{id}")
+    tab.resize(390, 800)
+    open_retire(tab)
+    tab.click("Retire it")
+    expect tab.is_visible(warning("Assays, Mar 1, 2027 (at NAS)"))
+
+    second = add_backup(team.bo, team.assays, february(29), longest)
+    tab.click("Retire anyway")
+    expect tab.is_visible(
+      refusal("Assays of 2027-03-01 at NAS and Assays of 2027-03-01 at {longest}")
+    )
+    expect found(team.bo, id).retirement is none
+
+    tab.click("Retire it")
+    expect tab.is_visible(
+      "Assays, Mar 1, 2027 (at NAS) and Assays, Mar 1, 2027 (at {longest}) would be failed, by inheriting a retired record's failure. Only a new trial will prove each."
+    )
+    expect not tab.overflows_horizontally(css("dialog[open]"))
+    tab.click("Retire anyway")
+    expect [id, first, second, elsewhere].map(it => found(team.bo, it).backup.standing)
+      == [:retired, :failed, :failed, :untested]
   })
 }

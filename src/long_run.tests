@@ -11,6 +11,7 @@ import ./backups { Whereabouts }
 import ./calendar
 import ./databases
 import ./day_log { Verdict }
+import ./failing { Failing }
 import ./main { play }
 import ./outlook { Copies }
 import ./places
@@ -241,16 +242,35 @@ fn Model.try_out(edit self, person: TestClient, by: Int, of: Kept, outcome: Outc
   })
 }
 
+// Gives the id and place of each backup that's failed, and wasn't before.
+fn Model.failed_since(self, before: Model) -> List<(Text, Text)> {
+  was_failed = before.backups.filter(it => before.standing(it) is :failed).map(it => copy it.id)
+  turned = @backups.filter(it => @standing(it) is :failed and not was_failed.has(it.id))
+  turned.map(it => (copy it.id, copy it.place))
+}
+
+fn named(told: [Failing]) -> List<(Text, Text)> { told.map(it => (copy it.id, copy it.location)) }
+
 fn Model.retire(edit self, person: TestClient, by: Int, at: Int) {
-  backup = copy @backups[at]
+  (before, backup) = (copy self, copy @backups[at])
   is_valid = not backup.is_retired and (by == backup.by or by == lead)
-  person.send(Server.backups.retire(backup.id, Seen.of(@standing(backup)), "Gone")) catch e {
+  seen = Seen.of(@standing(backup))
+  told = person.send(Server.backups.failing_if_retired(backup.id, "Gone")) catch e {
     expect not is_valid and e.kind is :forbidden
+    expect person.send(Server.backups.retire(backup.id, seen, [], "Gone")) fails again
+      and again.kind is :forbidden
     return
   }
 
   expect is_valid
+  if not told.is_empty() {
+    expect person.send(Server.backups.retire(backup.id, seen, told[1..], "Gone")) fails e
+      and e.kind is :invalid
+  }
+
+  person.send(Server.backups.retire(backup.id, seen, told, "Gone"))
   @backups[at].is_retired = true
+  expect named(told) == @failed_since(before)
 }
 
 // What the person is told beforehand has to be what then happens.
@@ -264,13 +284,21 @@ fn Model.correct_place(edit self, person: TestClient, by: Int, at: Int, place: S
   })) catch e {
     expect (is_taken or not may_change) and e.kind == if may_change { :invalid } else { :forbidden }
     expect person.send(
-      Server.backups.correct_place(backup.id, true, moving(backup.place, place))
+      Server.backups.correct_place(backup.id, true, [], moving(backup.place, place))
     ) fails again and again.message == e.message
     return
   }
 
   expect may_change and not is_taken
-  _ = person.send(Server.backups.correct_place(backup.id, told, moving(backup.place, place)))
+  (before, change) = (copy self, moving(backup.place, place))
+  would_fail =
+    person.send(Server.backups.failing_if_corrected(backup.id, Whereabouts { location: place }))
+  if not would_fail.is_empty() {
+    expect person.send(Server.backups.correct_place(backup.id, true, [], change)) fails e
+      and e.kind is :invalid
+  }
+
+  _ = person.send(Server.backups.correct_place(backup.id, told, would_fail, change))
   if place != backup.place {
     failures = @on_record(backup).filter(it => it.has_failed)
     @backups[at] = if @is_expired(backup) { there } else { @with_last_day(there) }
@@ -283,6 +311,7 @@ fn Model.correct_place(edit self, person: TestClient, by: Int, at: Int, place: S
   }
 
   expect told == (@is_expired(@backups[at]) and not @is_expired(backup))
+  expect named(would_fail) == @failed_since(before)
 }
 
 fn Model.correct(edit self, person: TestClient, by: Int, at: Int, outcome: Outcome, day: Int) {

@@ -67,7 +67,7 @@ fn enter(team: Team, backup: PlannedBackup, location: Str) {
 
   if backup.is_retired {
     seen = Seen.of(team.ann.send(Server.backups.one(id)).backup.standing)
-    team.ann.send(Server.backups.retire(id, seen, "Expired"))
+    team.ann.send(Server.backups.retire(id, seen, [], "Expired"))
   }
 }
 

@@ -7,6 +7,7 @@ import ./account { joined }
 import ./applications
 import ./backups { Batch, Whereabouts }
 import ./databases
+import ./failing { Failing }
 import ./people { invited }
 import ./places
 import ./records { Outcome, Period, Report, reading_of }
@@ -78,9 +79,9 @@ pub fn add_tested(
   id
 }
 
-pub fn retire(engineer: TestClient, backup_id: Str) {
+pub fn retire(engineer: TestClient, backup_id: Str, may_fail: List<Failing> = []) {
   seen = Seen.of(engineer.send(Server.backups.one(backup_id)).backup.standing)
-  engineer.send(Server.backups.retire(backup_id, seen, "Expired"))
+  engineer.send(Server.backups.retire(backup_id, seen, may_fail, "Expired"))
 }
 
 pub fn correct_place(
@@ -88,9 +89,12 @@ pub fn correct_place(
   backup_id: Str,
   location: Str,
   may_expire: Bool = false,
+  may_fail: List<Failing> = [],
 ) {
   was = engineer.send(Server.backups.one(backup_id)).backup.location
-  _ = engineer.send(Server.backups.correct_place(backup_id, may_expire, moving(was, location)))
+  _ = engineer.send(
+    Server.backups.correct_place(backup_id, may_expire, may_fail, moving(was, location))
+  )
 }
 
 pub fn moving(from: Str, to: Str) -> Edit<Whereabouts> {

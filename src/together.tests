@@ -14,8 +14,8 @@ import ./records { Period, Report }
 import ./reset
 import ./standing { Standing }
 import ./team {
-  Team, add_backup, add_tested, add_trial, february, find_backup, moving, with_a_slip,
-  with_nas_and_tape,
+  Team, add_backup, add_tested, add_trial, correct_place, february, find_backup, moving,
+  with_a_slip, with_nas_and_tape,
 }
 import ./trials
 import ./account
@@ -96,7 +96,7 @@ test "a backup isn't retired over a failure that's recorded at the same moment" 
     team = Team()
     backup = add_backup(team.ann, team.assays, february(25))
     requests = [
-      team.ann.new_call(Server.backups.retire(backup, Seen.of(Standing.untested), "Expired")),
+      team.ann.new_call(Server.backups.retire(backup, Seen.of(Standing.untested), [], "Expired")),
       team.bo.new_call(Server.trials.record(backup, failure)),
     ]
     replies = simulate(only: [], () => tasks.map_index(2, i => requests[i].send()))
@@ -147,8 +147,8 @@ test "of two corrections of one backup and a new record, all at once, one place 
     id = add_backup(team.ann, team.assays, february(22), "NSA")
     batch = Batch { day: february(22), database_ids: [team.assays], location: "nas" }
     requests = [
-      team.ann.new_call(Server.backups.correct_place(id, false, moving("NSA", "NAS"))),
-      team.lena.new_call(Server.backups.correct_place(id, false, moving("NSA", "Tape"))),
+      team.ann.new_call(Server.backups.correct_place(id, false, [], moving("NSA", "NAS"))),
+      team.lena.new_call(Server.backups.correct_place(id, false, [], moving("NSA", "Tape"))),
       team.bo.new_call(Server.backups.record(batch)),
     ]
     replies = simulate(only: [], () => tasks.map_index(3, i => requests[i].send()))
@@ -168,13 +168,31 @@ test "a correction and a period that are saved at once don't expire a backup una
     seen = Seen.of(team.lena.send(Server.places.effect_of("nas", 6)))
     requests = [
       team.lena.new_call(Server.places.set_period("nas", 6, seen)),
-      team.ann.new_call(Server.backups.correct_place(id, false, moving("NSA", "NAS"))),
+      team.ann.new_call(Server.backups.correct_place(id, false, [], moving("NSA", "NAS"))),
     ]
     replies = simulate(only: [], () => tasks.map_index(2, i => requests[i].send()))
     backup = team.bo.send(Server.backups.one(id)).backup
     has_moved = backup.location == "NAS"
     expect replies.map(reply => reply.status() < 300) == [not has_moved, has_moved]
     expect replies.all(reply => reply.status() < 500) and backup.standing is :proven
+  })
+}
+
+test "a correction and a retirement that are saved at once don't fail a backup unannounced" {
+  play(() => {
+    team = with_a_slip()
+    id = find_backup(team.bo, "Assays", 22, "NSA")
+    tape = add_backup(team.bo, team.assays, february(22), "Tape")
+    _ = add_trial(team.bo, tape, :failed)
+    correct_place(team.bo, tape, "Old")
+    requests = [
+      team.bo.new_call(Server.backups.retire(tape, Seen.of(Standing.failed), [], "Gone")),
+      team.ann.new_call(Server.backups.correct_place(id, false, [], moving("NSA", "Tape"))),
+    ]
+    replies = simulate(only: [], () => tasks.map_index(2, i => requests[i].send()))
+    expect replies.count(reply => reply.status() < 300) == 1
+    expect replies.count(reply => reply.contains("would now be failed")) == 1
+    expect team.bo.send(Server.backups.one(id)).backup.standing is :proven
   })
 }
 
@@ -252,7 +270,7 @@ test "an engineer is told if the backup is retired while their trial is on its w
     tab.click("It worked")
     tab.set_network(:late_request(3s))
     tab.click("Record trial")
-    team.lena.send(Server.backups.retire(backup, Seen.of(Standing.untested), "Expired"))
+    team.lena.send(Server.backups.retire(backup, Seen.of(Standing.untested), [], "Expired"))
     wait(10s)
     expect tab.has_text(css("body"), "This backup has been retired, so it takes no more trials.")
     expect team.bo.send(Server.trials.history(backup)).is_empty()

@@ -17,7 +17,7 @@ def fail(backup):
 
 
 def retire(backup, standing):
-    call("backups/retire", id=backup, seen=standing, reason="Expired")
+    call("backups/retire", id=backup, seen=standing, may_fail=[], reason="Expired")
 
 
 # Each of these returns a backup from its pile, and how many failures that has on record.
@@ -53,8 +53,20 @@ def correct_place_to_the_limit(backup):
     for i in range(20):
         to = {"location": f"{backup} {i}".ljust(200, "\ufdfa")}
         assert timed("backups/would_expire", id=backup, to=to) is False
+        assert timed("backups/failing_if_corrected", id=backup, to=to) == []
         change = {"was": {"location": was}, "now": to}
-        was = timed("backups/correct_place", id=backup, may_expire=False, change=change)["location"]
+        was = timed("backups/correct_place", id=backup, may_expire=False, may_fail=[], change=change)["location"]
+
+
+def retire_onto_copies(backup):
+    """A new copy at each place that it has had inherits all of its failures."""
+    found = call("backups/one", id=backup)
+    database_id = ids[int(found["backup"]["database"].split()[1])]
+    copies = [record([database_id], it["was"])[0] for it in found["corrections"]]
+    turning = [it for it in copies if call("backups/one", id=it)["backup"]["standing"] != "failed"]
+    failing = timed("backups/failing_if_retired", id=backup, reason="Gone")
+    assert [it["id"] for it in failing] == turning
+    timed("backups/retire", id=backup, seen="failed", may_fail=failing, reason="Gone")
 
 
 def read_everything(backup, failures):
@@ -80,9 +92,13 @@ with running() as today:
     ]
     details = {"name": "App", "description": "", "needs": ids, "target_days": 7}
     application = call("applications/add", details=details)
+    piled = []
     for pile in [trials_of_one_backup, records_of_one_backup, copies_from_one_day]:
         print(pile.__name__)
         backup, failures = pile()
         read_everything(backup, failures)
         correct_place_to_the_limit(backup)
         read_everything(backup, failures)
+        piled.append(backup)
+    for backup in piled:
+        retire_onto_copies(backup)

@@ -5,6 +5,7 @@ import ../../src/backups { InFull, Listed, ShownCorrection }
 import ../../src/bearing { Bearing }
 import ../../src/calendar
 import ../../src/trials
+import ./failure_warning { confirm_failing }
 import ./layout { Shell }
 import ./marks { PastFailures, StandingBadge }
 import ./place_editor { CorrectPlace }
@@ -131,7 +132,12 @@ view Retire(backup: Listed) {
     <ReasonDialog
       title="Retire this backup?"
       verb="Retire it"
-      on.confirm={await Server.backups.retire(backup.id, @decision.seen, value)}
+      on.confirm={
+        would_fail = await Server.backups.failing_if_retired(backup.id, value)
+        if not await confirm_failing(would_fail, "Retire anyway") { return }
+        await Server.backups.retire(backup.id, @decision.seen, would_fail, value)
+        @is_asking = false
+      }
       on.close={@is_asking = false}
     >
       "Do this if it has been deleted, or was recorded by mistake. It will stay in the log with its trials, but won't count toward any recovery day. If it's recorded again, its failures go with it. This can't be undone."

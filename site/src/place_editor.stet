@@ -2,6 +2,7 @@
 import editing { Draft }
 import widgets/dialog
 import ../../src/backups { Listed, Whereabouts }
+import ./failure_warning { confirm_failing }
 import ./layout { FormButtons }
 import ./record_backups { LocationField }
 
@@ -26,7 +27,10 @@ view PlaceForm(backup: Listed, on.close) {
       // allow(unchecked-edit): this only asks, and saves nothing
       would_expire = await Server.backups.would_expire(backup.id, form)
       if would_expire and not await confirm_expiry() { return }
-      await Server.backups.correct_place(backup.id, would_expire, form)
+      // allow(unchecked-edit): so does this
+      would_fail = await Server.backups.failing_if_corrected(backup.id, form)
+      if not await confirm_failing(would_fail, "Save anyway") { return }
+      await Server.backups.correct_place(backup.id, would_expire, would_fail, form)
       await on.close()
     }
   >

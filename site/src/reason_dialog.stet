@@ -1,13 +1,10 @@
-// Asks why something should stop counting.
+// Asks why something should stop counting. Its caller closes it once that's saved.
 import widgets/dialog
 import ../../src/records { Reason }
 import ./layout { Field }
 
 pub view ReasonDialog(title: Str, verb: Str, children: view(), on.confirm: Reason, on.close) {
-  fn confirm(reason: Reason) {
-    await on.confirm(reason)
-    await on.close()
-  }
+  fn confirm(reason: Reason) { await on.confirm(reason) }
 
   <dialog.Dialog aria-label={title} on.close={on.close()}>
     <form on.submit={await confirm(form)}>

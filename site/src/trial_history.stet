@@ -88,7 +88,10 @@ view AuthorActions(trial: ShownTrial) {
     <ReasonDialog
       title="Withdraw {@name}?"
       verb="Withdraw it"
-      on.confirm={await Server.trials.withdraw(trial.id, @decision.seen, value)}
+      on.confirm={
+        await Server.trials.withdraw(trial.id, @decision.seen, value)
+        @open = :closed
+      }
       on.close={@open = :closed}
     >
       "It will stay on show, but won't count any more. This can't be undone."
