@@ -12,9 +12,9 @@ import ./team {
 
 with scenarios, test_tabs
 
-fn recovery_day(team: Team) -> Date? { team.bo.send(Server.outlook.of(team.model)).recovery_day }
+pub fn recovery_day(team: Team) -> Date? { team.bo.send(Server.outlook.of(team.model)).recovery_day }
 
-fn open_retire(tab: BrowserTab) {
+pub fn open_retire(tab: BrowserTab) {
   tab.click("Retire")
   tab.type("Reason", "It's gone")
 }
