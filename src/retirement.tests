@@ -4,7 +4,7 @@ import server/scenarios { wait }
 import ./corrections { facts, found }
 import ./failing { open_retire, recovery_day }
 import ./main { play }
-import ./team { correct_place, february, find_backup, with_a_slip }
+import ./team { Team, add_backup, add_trial, correct_place, february, find_backup, with_a_slip }
 
 with scenarios, test_tabs
 
@@ -25,5 +25,58 @@ test "a colleague's correction stops a retirement once, even if it has been put 
 
     tab.click("Retire it")
     expect facts(tab)[0] == "Retired" and recovery_day(team) == february(10)
+  })
+}
+
+// "nsa" only respells the place, and the place that it already has changes nothing.
+table Place | spelling: Str {
+  same      | "NSA"
+  respelt   | "nsa"
+  nas       | "NAS"
+  cloud     | "Cloud"
+}
+
+// A page that's offline doesn't hear of a correction, so only the server can stop it.
+data Meanwhile { places: [Place?; 3], is_online: Bool }
+
+// Returns whether that made any correction.
+fn Meanwhile.happen(self, team: Team, tab: BrowserTab, id: Str) -> Bool {
+  before = found(team.bo, id).corrections
+  if not @is_online { tab.set_network(:offline) }
+  for place in @places.filter_map(it => it) { correct_place(team.ann, id, place.spelling) }
+  wait(5s)
+  tab.set_network(:ok)
+  found(team.bo, id).corrections != before
+}
+
+test "a retirement is stopped exactly if the place has been corrected since its dialog was opened" (
+  at_reason: Meanwhile,
+  at_warning: Meanwhile?,
+) {
+  set_time_limit(2m)
+  play(() => {
+    team = with_a_slip()
+    id = add_backup(team.ann, team.assays, february(25), "Tape")
+    _ = add_trial(team.bo, id, :failed)
+    correct_place(team.ann, id, "NSA")
+
+    // This copy would inherit the failure, which brings the warning.
+    if at_warning is not none { _ = add_backup(team.bo, team.assays, february(25), "Tape") }
+    tab = team.lena.open_tab("/backups/{id}")
+    open_retire(tab)
+    var is_corrected = at_reason.happen(team, tab, id)
+    tab.click("Retire it")
+    if at_warning is some(meanwhile) {
+      if meanwhile.happen(team, tab, id) { is_corrected = true }
+      tab.click("Retire anyway")
+    }
+
+    expect (found(team.bo, id).retirement is none) == is_corrected
+    if is_corrected {
+      expect is_told_of_change(tab)
+      tab.click("Retire it")
+      if at_warning is not none { tab.click("Retire anyway") }
+      expect facts(tab)[0] == "Retired 1 failure on record"
+    }
   })
 }
