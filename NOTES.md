@@ -64,6 +64,7 @@ Nobody gets an account without an invitation. No change gives someone another pe
 - A correction sheds no failure. The backup keeps those that it had inherited, and inherits those of the retired records at its new place.
 - If it has a failure on record when it's corrected, each record that has failed is from then on a record of that database and day at both places. So once that's retired, a backup at either place inherits its failures.
 - No correction of place or retirement turns a backup to failed unless the person has accepted that, for that backup.
+- No backup is retired over a correction that the person hasn't seen.
 
 ## Other rules
 - "Today" is the day in the team's time zone, which is UTC until a lead chooses another.
@@ -90,6 +91,7 @@ Nobody gets an account without an invitation. No change gives someone another pe
 - When backups of several databases are recorded together and one is refused, none is saved.
 - Within a trial's day of recording, a correction may overtake a colleague's failure with no new restore: a success can be moved to a later day, and a failure can become a success. What the trial said before stays on show.
 - A trial's author may correct it 20 times, or withdraw it. Once it has had its 20 corrections, they can still withdraw it, and record another.
+- A retirement is stopped by a change of the backup's standing, and by any correction of its place that the page hadn't shown when the dialog was opened, even one of spelling or one that was put back. The person is told that it has changed, the dialog shows its present place, and they can try again.
 - Retiring a backup and withdrawing a trial each take a reason, and can't be undone. A withdrawn trial doesn't count.
 - An application lists its 30 latest days that untested backups could prove. Earlier ones are marked in its day-by-day log.
 - "Test next" takes two of those days for each application: the latest, and the one that needs the fewest trials. Trials that are closest to proving a day come first, and then those that help more applications.

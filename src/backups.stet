@@ -330,16 +330,23 @@ export query failing_if_retired(
 }
 
 // For a backup that no longer exists, or never did. `seen` keeps someone from retiring one that a
-// colleague has only just proven.
+// colleague has only just proven, and `seen_corrections` one whose place they've corrected. That's
+// a count, since the place itself may have been changed and changed back.
 export mutation retire(
   user: User,
   edit db: State,
   edit tx: Tx,
   id: Text,
   seen: Seen<Standing>,
+  seen_corrections: Seen<Int>,
   may_fail: List<Failing>,
   reason: Reason,
 ) {
+  // rules.stet has each change of place add a correction, and never lets one go.
+  claim if succeeds {
+    (old db).logbook(user).backups.row(id)?.corrections.size == seen_corrections.value
+  }
+
   // No backup at all is turned to failed, unless the person has accepted that.
   claim every any_id: Text {
     (before, after) = ((old db).logbook(user), db.logbook(user))
@@ -351,6 +358,7 @@ export mutation retire(
   edit book = db.logbook_to_edit(user)
   (today, backup) = (book.today(tx.now), book.backup_to_retire(user, id))
   seen.check_unchanged(evidence.standing_of(book, today, id, backup))
+  seen_corrections.check_unchanged(backup.corrections.size)
   retirement = Retraction { reason, made: state.stamp(tx) }
   turned = save_retirement(edit book, today, id, backup, retirement)
   failing.check_accepted(turned, may_fail)

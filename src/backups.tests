@@ -121,14 +121,14 @@ test "only its recorder or a lead retires a backup, once, and knowing its standi
   play(() => {
     team = Team()
     backup = add_backup(team.ann, team.assays, february(25))
-    unaware = Server.backups.retire(backup, Seen.of(Standing.untested), [], "Expired")
+    unaware = Server.backups.retire(backup, Seen.of(Standing.untested), Seen.of(0), [], "Expired")
     expect not team.bo.open_tab("/backups/{backup}").is_visible("Retire")
     expect team.bo.send(unaware) fails e
       and e.message == "Only a lead, or the person who recorded it, can retire a backup."
 
     _ = add_trial(team.bo, backup, :worked)
     expect team.lena.send(unaware) fails e and e.code == "changed_elsewhere"
-    aware = Server.backups.retire(backup, Seen.of(Standing.proven), [], "Expired")
+    aware = Server.backups.retire(backup, Seen.of(Standing.proven), Seen.of(0), [], "Expired")
     team.lena.send(aware)
     expect team.ann.send(aware) fails e and e.message == "That backup has already been retired."
   })

@@ -90,7 +90,7 @@ test "each database shows what needs it, and its latest backups that are still k
 
     team.add_history()
     gone = add_tested(team.ann, team.assays, 29, :worked)
-    team.ann.send(Server.backups.retire(gone, Seen.of(Standing.proven), [], "Deleted"))
+    team.ann.send(Server.backups.retire(gone, Seen.of(Standing.proven), Seen.of(0), [], "Deleted"))
     tab.reload()
     expect tab.texts(css("tbody tr")) == [
       "Assays Resource model Feb 27, 2027 Feb 23, 2027",

@@ -67,7 +67,9 @@ test "a retired backup leaves a gap, and a corrected failure is still flagged" w
   play(() => {
     team = Team()
     retired = add_backup(team.ann, team.holes, february(29))
-    team.ann.send(Server.backups.retire(retired, Seen.of(Standing.untested), [], "Deleted"))
+    team.ann.send(
+      Server.backups.retire(retired, Seen.of(Standing.untested), Seen.of(0), [], "Deleted")
+    )
     id = add_trial(team.ann, add_backup(team.ann, team.assays, february(29)), :failed)
     failure = Report { outcome: :failed, tried_on: february(29), notes: "" }
     _ = team.ann.send(Server.trials.correct(id, Edit.of(failure, Report {

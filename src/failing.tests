@@ -12,7 +12,9 @@ import ./team {
 
 with scenarios, test_tabs
 
-pub fn recovery_day(team: Team) -> Date? { team.bo.send(Server.outlook.of(team.model)).recovery_day }
+pub fn recovery_day(team: Team) -> Date? {
+  team.bo.send(Server.outlook.of(team.model)).recovery_day
+}
 
 pub fn open_retire(tab: BrowserTab) {
   tab.click("Retire")

@@ -254,21 +254,21 @@ fn named(told: [Failing]) -> List<(Text, Text)> { told.map(it => (copy it.id, co
 fn Model.retire(edit self, person: TestClient, by: Int, at: Int) {
   (before, backup) = (copy self, copy @backups[at])
   is_valid = not backup.is_retired and (by == backup.by or by == lead)
-  seen = Seen.of(@standing(backup))
+  (seen, count) = (Seen.of(@standing(backup)), Seen.of(Int(backup.places_before.size)))
   told = person.send(Server.backups.failing_if_retired(backup.id, "Gone")) catch e {
     expect not is_valid and e.kind is :forbidden
-    expect person.send(Server.backups.retire(backup.id, seen, [], "Gone")) fails again
+    expect person.send(Server.backups.retire(backup.id, seen, count, [], "Gone")) fails again
       and again.kind is :forbidden
     return
   }
 
   expect is_valid
   if not told.is_empty() {
-    expect person.send(Server.backups.retire(backup.id, seen, told[1..], "Gone")) fails e
+    expect person.send(Server.backups.retire(backup.id, seen, count, told[1..], "Gone")) fails e
       and e.kind is :invalid
   }
 
-  person.send(Server.backups.retire(backup.id, seen, told, "Gone"))
+  person.send(Server.backups.retire(backup.id, seen, count, told, "Gone"))
   @backups[at].is_retired = true
   expect named(told) == @failed_since(before)
 }

@@ -3,13 +3,12 @@
 import calls { Edit, Seen }
 import time
 import server/scenarios
-import ./backups
 import ./day_log
 import ./main { play }
 import ./outlook
 import ./records { Outcome, Report }
 import ./standing { Standing }
-import ./team { Team, add_backup, add_trial, february }
+import ./team { Team, add_backup, add_trial, february, retire }
 import ./trials
 
 // There are few days and databases, so that backups and trials often coincide.
@@ -65,10 +64,7 @@ fn enter(team: Team, backup: PlannedBackup, location: Str) {
     }
   }
 
-  if backup.is_retired {
-    seen = Seen.of(team.ann.send(Server.backups.one(id)).backup.standing)
-    team.ann.send(Server.backups.retire(id, seen, [], "Expired"))
-  }
+  if backup.is_retired { retire(team.ann, id) }
 }
 
 test "the server reports what a plain model would" (history: History) with scenarios {

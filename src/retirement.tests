@@ -22,9 +22,54 @@ test "a colleague's correction stops a retirement once, even if it has been put 
     tab.click("Retire it")
     expect found(team.bo, id).backup.standing is :proven and recovery_day(team) == february(22)
     expect is_told_of_change(tab)
+    expect tab.has_text(css("dialog[open]"), "kept at “{found(team.bo, id).backup.location}”")
 
     tab.click("Retire it")
     expect facts(tab)[0] == "Retired" and recovery_day(team) == february(10)
+  })
+}
+
+test "so does one that reaches the page with the answer to the person's own save" {
+  play(() => {
+    team = with_a_slip()
+    id = find_backup(team.bo, "Assays", 22, "NSA")
+    tab = team.lena.open_tab("/backups/{id}")
+    tab.click("It worked")
+    tab.set_network(:late_reply(5s))
+    tab.click("Record trial")
+    open_retire(tab)
+    correct_place(team.ann, id, "NAS")
+    wait(10s)
+    tab.click("Retire it")
+    expect found(team.bo, id).retirement is none and is_told_of_change(tab)
+  })
+}
+
+test "a correction that changes the standing too only stops it once" {
+  play(() => {
+    team = with_a_slip()
+    id = find_backup(team.bo, "Assays", 10, "Tape")
+    tab = team.lena.open_tab("/backups/{id}")
+    open_retire(tab)
+    correct_place(team.ann, id, "NAS", may_expire: true)
+    wait(each(10s, 0s))
+    tab.click("Retire it")
+    expect facts(tab)[0] == "Expired" and is_told_of_change(tab)
+    tab.click("Retire it")
+    expect facts(tab)[0] == "Retired"
+  })
+}
+
+test "a correction that the page showed before the dialog was opened doesn't stop it" {
+  play(() => {
+    team = with_a_slip()
+    id = find_backup(team.bo, "Assays", 22, "NSA")
+    tab = team.lena.open_tab("/backups/{id}")
+    correct_place(team.ann, id, "NAS")
+    wait(10s)
+    open_retire(tab)
+    tab.click("Retire it")
+    expect facts(tab)[..2] == ["Retired", "NAS"]
   })
 }
 

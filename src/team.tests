@@ -80,8 +80,9 @@ pub fn add_tested(
 }
 
 pub fn retire(engineer: TestClient, backup_id: Str, may_fail: List<Failing> = []) {
-  seen = Seen.of(engineer.send(Server.backups.one(backup_id)).backup.standing)
-  engineer.send(Server.backups.retire(backup_id, seen, may_fail, "Expired"))
+  found = engineer.send(Server.backups.one(backup_id))
+  (seen, count) = (Seen.of(found.backup.standing), Seen.of(Int(found.corrections.size)))
+  engineer.send(Server.backups.retire(backup_id, seen, count, may_fail, "Expired"))
 }
 
 pub fn correct_place(

@@ -96,7 +96,9 @@ test "a backup isn't retired over a failure that's recorded at the same moment" 
     team = Team()
     backup = add_backup(team.ann, team.assays, february(25))
     requests = [
-      team.ann.new_call(Server.backups.retire(backup, Seen.of(Standing.untested), [], "Expired")),
+      team.ann.new_call(
+        Server.backups.retire(backup, Seen.of(Standing.untested), Seen.of(0), [], "Expired")
+      ),
       team.bo.new_call(Server.trials.record(backup, failure)),
     ]
     replies = simulate(only: [], () => tasks.map_index(2, i => requests[i].send()))
@@ -104,6 +106,25 @@ test "a backup isn't retired over a failure that's recorded at the same moment" 
     is_retired = replies[0].status() < 300
     expect (replies[1].status() < 300) != is_retired and replies.all(reply => reply.status() < 500)
     expect (found.standing, found.failures) == if is_retired { (:retired, 0) } else { (:failed, 1) }
+  })
+}
+
+test "a backup isn't retired over a correction that's saved at the same moment" {
+  play(() => {
+    team = Team()
+    id = add_backup(team.ann, team.assays, february(25), "NSA")
+    requests = [
+      team.lena.new_call(
+        Server.backups.retire(id, Seen.of(Standing.untested), Seen.of(0), [], "No such place")
+      ),
+      team.ann.new_call(Server.backups.correct_place(id, false, [], moving("NSA", "NAS"))),
+    ]
+    replies = simulate(only: [], () => tasks.map_index(2, i => requests[i].send()))
+    found = team.bo.send(Server.backups.one(id)).backup
+    is_retired = replies[0].status() < 300
+    expect (replies[1].status() < 300) != is_retired and replies.all(reply => reply.status() < 500)
+    expect (found.standing, found.location)
+      == if is_retired { (:retired, "NSA") } else { (:untested, "NAS") }
   })
 }
 
@@ -186,7 +207,9 @@ test "a correction and a retirement that are saved at once don't fail a backup u
     _ = add_trial(team.bo, tape, :failed)
     correct_place(team.bo, tape, "Old")
     requests = [
-      team.bo.new_call(Server.backups.retire(tape, Seen.of(Standing.failed), [], "Gone")),
+      team.bo.new_call(
+        Server.backups.retire(tape, Seen.of(Standing.failed), Seen.of(1), [], "Gone")
+      ),
       team.ann.new_call(Server.backups.correct_place(id, false, [], moving("NSA", "Tape"))),
     ]
     replies = simulate(only: [], () => tasks.map_index(2, i => requests[i].send()))
@@ -270,7 +293,9 @@ test "an engineer is told if the backup is retired while their trial is on its w
     tab.click("It worked")
     tab.set_network(:late_request(3s))
     tab.click("Record trial")
-    team.lena.send(Server.backups.retire(backup, Seen.of(Standing.untested), [], "Expired"))
+    team.lena.send(
+      Server.backups.retire(backup, Seen.of(Standing.untested), Seen.of(0), [], "Expired")
+    )
     wait(10s)
     expect tab.has_text(css("body"), "This backup has been retired, so it takes no more trials.")
     expect team.bo.send(Server.trials.history(backup)).is_empty()

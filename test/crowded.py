@@ -17,7 +17,7 @@ def fail(backup):
 
 
 def retire(backup, standing):
-    call("backups/retire", id=backup, seen=standing, may_fail=[], reason="Expired")
+    call("backups/retire", id=backup, seen=standing, seen_corrections=0, may_fail=[], reason="Expired")
 
 
 # Each of these returns a backup from its pile, and how many failures that has on record.
@@ -66,7 +66,7 @@ def retire_onto_copies(backup):
     turning = [it for it in copies if call("backups/one", id=it)["backup"]["standing"] != "failed"]
     failing = timed("backups/failing_if_retired", id=backup, reason="Gone")
     assert [it["id"] for it in failing] == turning
-    timed("backups/retire", id=backup, seen="failed", may_fail=failing, reason="Gone")
+    timed("backups/retire", id=backup, seen="failed", seen_corrections=20, may_fail=failing, reason="Gone")
 
 
 def read_everything(backup, failures):

@@ -1,9 +1,10 @@
 // One backup, with every trial of it and a form for the next.
-import calls
+import calls { Seen }
 import locale
 import ../../src/backups { InFull, Listed, ShownCorrection }
 import ../../src/bearing { Bearing }
 import ../../src/calendar
+import ../../src/records { Reason }
 import ../../src/trials
 import ./failure_warning { confirm_failing }
 import ./layout { Shell }
@@ -28,7 +29,9 @@ view BackupScreen(id: Text) at "/backups/{id}" in Shell {
       <p>"Backup recorded by {@backup.recorded.name} on {locale.date_time(@backup.recorded.at)}"</p>
     </hgroup>
     if @found.may_correct { <CorrectPlace backup={@backup}/> }
-    if @found.may_retire { <Retire backup={@backup}/> }
+    if @found.may_retire {
+      <Retire backup={@backup} corrections={@found.corrections.size}/>
+    }
   </header>
   <Facts found={@found}/>
   <div class="two-columns">
@@ -123,24 +126,52 @@ view Bearings(all: List<Bearing>) {
   </section>
 }
 
-view Retire(backup: Listed) {
+view Retire(backup: Listed, corrections: Int) {
   live decision = calls.deciding_on(backup.standing)
   var is_asking = false
 
-  <button on.click={@is_asking = true}>"Retire"</button>
+  // This isn't part of the decision, which would take a colleague's correction for the person's own
+  // if it came with the answer to a save.
+  var seen_corrections = 0
+
+  fn retire(reason: Reason) {
+    would_fail = await Server.backups.failing_if_retired(backup.id, reason)
+    if not await confirm_failing(would_fail, "Retire anyway") { return }
+    await Server.backups.retire(
+      backup.id,
+      @decision.seen,
+      Seen.of(@seen_corrections),
+      would_fail,
+      reason,
+    ) catch e {
+      // They're about to be told that it has changed, and can then try again.
+      if e.code == "changed_elsewhere" {
+        @seen_corrections = (await Server.backups.one(backup.id)).corrections.size
+      }
+
+      fail e
+    }
+
+    @is_asking = false
+  }
+
+  <button
+    on.click={
+      @seen_corrections = corrections
+      @is_asking = true
+    }
+  >
+    "Retire"
+  </button>
   if @is_asking {
     <ReasonDialog
       title="Retire this backup?"
       verb="Retire it"
-      on.confirm={
-        would_fail = await Server.backups.failing_if_retired(backup.id, value)
-        if not await confirm_failing(would_fail, "Retire anyway") { return }
-        await Server.backups.retire(backup.id, @decision.seen, would_fail, value)
-        @is_asking = false
-      }
+      on.confirm={await retire(value)}
       on.close={@is_asking = false}
     >
-      "Do this if it has been deleted, or was recorded by mistake. It will stay in the log with its trials, but won't count toward any recovery day. If it's recorded again, its failures go with it. This can't be undone."
+      "It's recorded as kept at “{backup.location}”. "
+      "Retire it if it has been deleted, or was recorded by mistake. It will stay in the log with its trials, but won't count toward any recovery day. If it's recorded again, its failures go with it. This can't be undone."
     </ReasonDialog>
   }
 }
