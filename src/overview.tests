@@ -1,9 +1,14 @@
 // The first screen, which draws on outlook.stet and day_log.stet.
+import calls { Seen }
 import test_tabs { css, role }
 import server/scenarios
 import ./account { joined }
 import ./main { play }
-import ./team { Team, add_application, add_backup, add_tested, february }
+import ./records { Report }
+import ./team {
+  Team, add_application, add_backup, add_tested, add_trial, february, retire, with_a_slip,
+}
+import ./trials
 
 with scenarios
 
@@ -94,5 +99,35 @@ test "of trials that are otherwise as useful, the later day's comes first" with 
     )
     expect team.bo.open_tab("/").texts(css(".test-next strong"))
       == ["Surveys, Feb 27", "Drill holes, Feb 20"]
+  })
+}
+
+test "the backup to test next is flagged if it or another copy has failed" with test_tabs {
+  play(() => {
+    team = with_a_slip()
+    _ = add_tested(team.ann, team.holes, 24, :worked)
+    nas = add_backup(team.ann, team.assays, february(24))
+    expect offered(team) == ["At NAS (last day Mar 10, 2027)"]
+
+    trial = add_trial(team.bo, nas, :failed)
+    _ = add_backup(team.ann, team.assays, february(24), "Tape")
+    expect offered(team) == ["At Tape (no last day) another copy has a failure on record"]
+
+    failure = Report { outcome: :failed, tried_on: february(29), notes: "" }
+    team.bo.send(Server.trials.withdraw(trial, Seen.of(failure), "It was Surveys"))
+    expect offered(team) == ["At NAS (last day Mar 10, 2027) 1 failure on record"]
+
+    retire(team.ann, nas)
+    expect offered(team) == ["At Tape (no last day) another copy has a failure on record"]
+  })
+}
+
+// Gives what "Test next" says of each copy that it offers for Assays of February 24.
+fn offered(team: Team) -> List<Text> {
+  team.bo.open_tab("/").texts(css(".test-next li > div")).map(row => {
+    Text(
+      row.strip_prefix("Assays, Feb 24 ")?.strip_suffix(" Would prove that day for Resource model")
+        else row
+    )
   })
 }
