@@ -1,5 +1,5 @@
 // The first screen, which draws on outlook.stet and day_log.stet.
-import calls { Seen }
+import calls { Edit, Seen }
 import test_tabs { css, role }
 import server/scenarios
 import ./account { joined }
@@ -129,5 +129,67 @@ fn offered(team: Team) -> List<Text> {
       row.strip_prefix("Assays, Feb 24 ")?.strip_suffix(" Would prove that day for Resource model")
         else row
     )
+  })
+}
+
+// ## Any copies of one day
+
+// A failure that's taken back stays on record, and leaves its backup untested.
+type Failure = stands | withdrawn | corrected_and_withdrawn
+data PlannedCopy { failures: [Failure?; 2], is_retired: Bool }
+
+fn PlannedCopy.count(self) -> Int { @failures.count(it => it is not none) }
+
+fn PlannedCopy.enter(self, team: Team, place: Str) {
+  id = add_backup(team.ann, team.assays, february(24), place)
+  for failure in @failures.filter_map(it => it) {
+    trial = add_trial(team.bo, id, :failed)
+    var report = Report { outcome: :failed, tried_on: february(29), notes: "" }
+    if failure is :corrected_and_withdrawn {
+      change = Edit.of(report, Report { ..report, outcome: :worked })
+      report = team.bo.send(Server.trials.correct(trial, change))
+    }
+
+    if failure is not :stands {
+      team.bo.send(Server.trials.withdraw(trial, Seen.of(report), "Oops"))
+    }
+  }
+
+  if @is_retired { retire(team.ann, id) }
+}
+
+test "no screen offers a backup to test without a word of its day's failures" (
+  planned: [PlannedCopy?; 4],
+) with test_tabs {
+  set_time_limit(2m)
+  copies = planned.filter_map(it => it)
+  play(() => {
+    team = Team()
+    for i, it in copies { it.enter(team, "Shelf {i}") }
+
+    // These failures are of another database and another day.
+    _ = (
+      add_tested(team.ann, team.holes, 24, :failed),
+      add_tested(team.ann, team.assays, 23, :failed),
+    )
+    _ = add_tested(team.ann, team.holes, 24, :worked, "Tape")
+
+    first = copies.find_where(it => not it.is_retired and not it.failures.has(:stands))
+    at = first else {
+      expect offered(team).is_empty()
+      return
+    }
+
+    has_failed = copies.any(it => it.count() > 0)
+    flag = match copies[at].count() {
+      0 if has_failed => " another copy has a failure on record"
+      0 => ""
+      1 => " 1 failure on record"
+      else => " 2 failures on record"
+    }
+
+    expect offered(team) == ["At Shelf {at} (no last day){flag}"]
+    tab = team.bo.open_tab("/applications/{team.model}")
+    expect tab.has_text(css(".chance li"), " on record") == has_failed
   })
 }
