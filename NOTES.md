@@ -95,6 +95,7 @@ Nobody gets an account without an invitation. No change gives someone another pe
 - Retiring a backup and withdrawing a trial each take a reason, and can't be undone. A withdrawn trial doesn't count.
 - An application lists its 30 latest days that untested backups could prove. Earlier ones are marked in its day-by-day log.
 - "Test next" takes two of those days for each application: the latest, and the one that needs the fewest trials. Trials that are closest to proving a day come first, and then those that help more applications.
+- "Test next" gives the number of failures on record of the copy that it leads to. If that has none and another from that day has, even a retired one, it says "another copy has a failure on record".
 - A trial that has ever said it failed is a "failure on record", even once it's corrected or withdrawn.
 - Someone who has been disabled keeps their name on their trials, which still count. Nobody can correct those.
 - A search goes by its first 20 words. A filter is refused if it's over 50 KB, which is more than a thousand databases.

@@ -77,7 +77,7 @@ The answers about applications, below, are proved to follow these rules. The sta
 - If the log stays as it is, the recovery day counts through exactly the day given, and then falls back to the one given. If no day is given, it never stops counting.
 - The backups to restore are exactly the needed databases' proven ones from that day.
 - The backups to test are exactly those that could improve the recovery day, by day, the latest first. A day is only left out if there are 30 later ones. If all of a day's come to be proven, that day counts.
-- Each backup to restore or test is sent with its own database, day, place and last day. It's flagged exactly when it or another copy from that day has ever failed, even a retired one. The number of failures is only tested, and **the overview's "Test next" doesn't show the flag** ([REVIEWS.md](REVIEWS.md)).
+- Each backup to restore or test is sent with its own database, day, place and last day. It's flagged exactly when it or another copy from that day has ever failed, even a retired one. The number of failures is only tested.
 - In the day-by-day log and the overview's strips, a day is proven exactly when it counts, and untested exactly when trying its untested backups could make it count. Every application has a strip. Which days and columns are shown, and whether any other day is called failed or missing, are only tested.
 - Each tile of that log leads to its database's best backup from that day, and is flagged exactly when one of that day's copies has failed.
 

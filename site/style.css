@@ -108,6 +108,7 @@ a.tile:hover { outline: 2px solid var(--foreground) }
 .strip small { color: var(--muted-foreground) }
 .test-next li > div { flex: 1; min-width: 0 }
 .test-next small { white-space: normal; overflow-wrap: anywhere }
+.test-next .past-failures { display: block; margin: 0 }
 .first-steps { display: grid; grid-template-columns: repeat(auto-fit, minmax(15rem, 1fr)); gap: 1rem; padding: 0; list-style: none }
 .first-steps li { display: grid; align-content: start; gap: 0.5rem; margin: 0 }
 .first-steps li > * { margin: 0 }

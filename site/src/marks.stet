@@ -3,6 +3,7 @@ import icons { Icon }
 import locale
 import time { Date }
 import ../../share/loss { Health, days_lost, is_expiring }
+import ../../src/backups { Listed }
 import ../../src/outlook { Outlook }
 import ../../src/records { Outcome }
 import ../../src/recovery { Lapse }
@@ -46,6 +47,14 @@ pub view PastFailures(standing: Standing, count: Int) {
     <small class="past-failures">
       {count.with_noun("failure on record", "failures on record")}
     </small>
+  }
+}
+
+// For a day that has a failure on record, when none of the copies that are shown has one.
+pub view OtherFailure(has_failure: Bool, shown: List<Listed>) {
+  if has_failure and shown.all(backup => backup.failures == 0) {
+    " "
+    <small class="past-failures">"another copy has a failure on record"</small>
   }
 }
 

@@ -3,7 +3,7 @@ import locale
 import time { Date }
 import ../../share/loss { days_lost }
 import ../../src/outlook { Chance, Copies, Outlook }
-import ./marks { HealthBadges, LapseWarning, PastFailures, days, describe_last_day, work_lost }
+import ./marks { HealthBadges, LapseWarning, OtherFailure, PastFailures, days, describe_last_day, work_lost }
 
 pub view Figures(outlook: Outlook, today: Date) {
   live target = outlook.details.target_days
@@ -113,10 +113,7 @@ pub view CopyList(all: List<Copies>) {
             <small class="last-day">"({describe_last_day(backup.last_day)})"</small>
             <PastFailures standing={backup.standing} count={backup.failures}/>
           }
-          if copies.has_failure and copies.backups.all(backup => backup.failures == 0) {
-            " "
-            <small class="past-failures">"another copy has a failure on record"</small>
-          }
+          <OtherFailure has_failure={copies.has_failure} shown={copies.backups}/>
         </span>
       </li>
     }

@@ -2,7 +2,7 @@
 import locale
 import time { Date }
 import ../../src/outlook { Chance, Copies, Named }
-import ./marks { describe_last_day }
+import ./marks { OtherFailure, PastFailures, describe_last_day }
 
 // One database and day to try, and what that would do for each application.
 data Errand { day: Date, copies: Copies, gains: List<Gain> = [] }
@@ -60,6 +60,8 @@ view ErrandRow(errand: Errand) {
       <strong>{@name}</strong>
       if @offered is some(backup) {
         <small>"At {backup.location} ({describe_last_day(backup.last_day)})"</small>
+        <PastFailures standing={backup.standing} count={backup.failures}/>
+        <OtherFailure has_failure={errand.copies.has_failure} shown={[backup]}/>
       }
       for gain in errand.gains key gain.application { <small>{describe(gain)}</small> }
     </div>
