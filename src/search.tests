@@ -1,8 +1,14 @@
 // Finding a backup by the name that the screens give it.
 import test_tabs { css }
 import server/scenarios { wait }
+import ./backups
 import ./main { play }
-import ./team { add_database, add_tested, add_trial, find_backup, with_a_slip }
+import ./people { invited }
+import ./records { Name }
+import ./trial_log
+import ./team {
+  add_backup, add_database, add_tested, add_trial, february, find_backup, with_a_slip,
+}
 
 test "a backup's name finds it under Backups, and its trials under Trials"
     with scenarios, test_tabs {
@@ -28,4 +34,61 @@ test "a backup's name finds it under Backups, and its trials under Trials"
         == found.flat_map(it => List.filled(trial_count, it.replace(" Feb", ", Feb")))
     }
   })
+}
+
+// ## Any name
+
+// How Chromium writes a day in each region's English, as `locale.date` has it do.
+fn as_written(day: Date) -> List<Text> {
+  (d, dd, year) = (day.day, Int(day.day).zero_pad(2), day.year)
+  (month, mm) = (zone.format("%b", day.start_of_day()), zone.format("%m", day.start_of_day()))
+  longer = month.replace("Sep", "Sept").replace("Jun", "June").replace("Jul", "July")
+  [
+    "{month} {d}, {year}", "{month} {d}", "{d} {longer} {year}", "{d} {longer}",
+    "{dd} {month} {year}", "{dd}-{longer}-{year}", "{dd}-{mm}-{year}", "{dd} {longer},{year}",
+  ]
+}
+
+// A page doesn't show a second space or a zero-width one, so nobody types those.
+table Piece  | saved: Str | seen: Str {
+  word       | "Pit"      | "Pit"
+  accented   | "DÉPÔTΣ"   | "DÉPÔTΣ"
+  number     | "22"       | "22"
+  month      | "Feb"      | "Feb"
+  comma      | ","        | ","
+  bracket    | "("        | "("
+  space      | " "        | " "
+  wide_space | " \u{a0} " | " "
+  zero_width | "\u{200b}" | ""
+}
+
+fn expect_found(name: Name, typed: [Text], days_ago: u16) {
+  play(() => {
+    (lena, _) = invited("lena", :lead)
+    day = february(29 - Int(days_ago))
+    id = add_backup(lena, add_database(lena, name), day)
+    trials = [add_trial(lena, id, :failed), add_trial(lena, id, :worked, day)]
+    for database in typed {
+      for written in as_written(day) {
+        query = Query { search: "{database}, {written}" }
+        expect lena.send(Server.backups.list(query)).rows.map(it => copy it.id) == [id]
+        expect lena.send(Server.trial_log.list(query)).rows.map(it => copy it.id)
+          == trials.reversed()
+      }
+    }
+  })
+}
+
+test "a backup's name finds it, whatever its database is called" (name: Name, days_ago: u16)
+    with scenarios {
+  set_time_limit(2m)
+  expect_found(name, [name], days_ago)
+}
+
+test "and whether it's pasted or typed as it looks" (pieces: [Piece; 9], days_ago: u16)
+    with scenarios {
+  set_time_limit(2m)
+  name = Name.of(pieces.map(it => it.saved).join("")) else return
+  seen = pieces.map(it => it.seen).join("")
+  expect_found(name, [name, seen, seen.trim()], days_ago)
 }
