@@ -98,7 +98,8 @@ Nobody gets an account without an invitation. No change gives someone another pe
 - "Test next" gives the number of failures on record of the copy that it leads to. If that has none and another from that day has, even a retired one, it says "another copy has a failure on record".
 - A trial that has ever said it failed is a "failure on record", even once it's corrected or withdrawn.
 - Someone who has been disabled keeps their name on their trials, which still count. Nobody can correct those.
-- A search goes by its first 20 words. A filter is refused if it's over 50 KB, which is more than a thousand databases.
+- A backup's name, as any screen writes it, finds it under Backups and its trials under Trials, whatever the database is called. More words after it narrow that down.
+- A search goes by its first 20 words, not counting a database's name and comma that it begins with. A filter is refused if it's over 50 KB, which is more than a thousand databases.
 - The time at which something was recorded is shown in the reader's own time zone.
 - A backup's history is in the same order that decides its latest trial. While a failure decides, each late success from that day says why it lost, and that it takes a new trial to prove the backup. A withdrawn trial, or a retired or expired backup, doesn't say that.
 - A backup whose latest trial failed isn't suggested, since it isn't untested. It can still be tried again.

@@ -451,7 +451,7 @@ export query list(user: User, db: State, now: Now, query: Query) -> ServerPage<L
 
 fn matching_ids(book: Logbook, today: Date, query: Query) -> List<Text> {
   (words, database_ids) = (search.words_of(query), query.filter_values("database"))
-  standings = query.filter_values("standing")
+  (by_name, standings) = (search.ByName(book, query), query.filter_values("standing"))
   var ids = List<Text>()
   for row in book.backups.all_by(it => it.day) {
     backup = row.value()
@@ -462,7 +462,7 @@ fn matching_ids(book: Logbook, today: Date, query: Query) -> List<Text> {
     }
 
     text = "{book.database_name(backup.database_id)} {backup.location}"
-    if search.finds(words, text, backup.day) { ids.push(row.key()) }
+    if search.finds(words, text, backup.day) or by_name.finds(backup, backup.location) { ids.push(row.key()) }
   }
 
   ids

@@ -5,6 +5,8 @@ import time { Date }
 import unicode
 import zone
 import extra/data_table { Query }
+import ./records { Backup, reading_of }
+import ./state { Logbook }
 
 const max_words = 20
 const longest_day_word = 20
@@ -34,6 +36,39 @@ pub fn finds(words: [Text], text: Str, day: Date) -> Bool {
     folded.contains(word)
       or (word.size <= longest_day_word and names_day(word.replace(",", ""), day))
   })
+}
+
+// A search that begins as a backup's name does, with its database and a comma. This has the words
+// that follow, by the database's id. They're tried apart from its name, or "Pit 3, Feb 3" would
+// find all of February.
+pub type ByName { words_after: Map<Text, List<Text>> }
+
+pub fn ByName.new(book: Logbook, query: Query) -> ByName {
+  typed = text_search.fold(reading_of(query.search))
+  var words_after = Map<Text, List<Text>>()
+  for row in book.databases.all() {
+    name = text_search.fold(reading_of(row.value().name))
+    rest = typed.strip_prefix(name)?.trim().strip_prefix(",") else continue
+    words_after[row.key()] =
+      words_of(Query { search: rest.split(' ').list().map(plain_day).join(" ") })
+  }
+
+  ByName { words_after }
+}
+
+// `text` is what the row has besides its backup's name.
+pub fn ByName.finds(self, backup: Backup, text: Str) -> Bool {
+  @words_after.get(backup.database_id) is some(words) and finds(words, text, backup.day)
+}
+
+// In some regions a page writes a day as 27-Feb-2027, 27-02-2027 or 27 Feb,2027.
+fn plain_day(word: Str) -> Text {
+  match word.split('-').list() {
+    [day, month, year] if day.size <= 2 => {
+      if month.to_int() is none { "{day} {month} {year}" } else { "{year}-{month}-{day}" }
+    }
+    else => word.replace(",", " ")
+  }
 }
 
 // People type a day as the page shows it, as in "Feb 27, 2027", or as 2027-02-27.

@@ -36,6 +36,28 @@ test "a backup's name finds it under Backups, and its trials under Trials"
   })
 }
 
+test "a name finds no other day's backup, and more words narrow it down" with scenarios {
+  play(() => {
+    (lena, _) = invited("lena", :lead)
+    pit = add_database(lena, "Pit 3")
+    (third, tape) = (add_tested(lena, pit, 3, :worked), add_tested(lena, pit, 3, :worked, "Tape"))
+
+    _ = add_tested(lena, pit, 20, :worked)
+    cases: [(Text, List<Text>)] = [
+      ("Pit 3, Feb 3, 2027", [tape, third]),
+      ("Feb 3, 2027", [tape, third]),
+      ("pit 3, feb 3 tape", [tape]),
+      ("Pit 3, Feb 3, 2026", []),
+    ]
+    for (search, ids) in cases {
+      expect lena.send(Server.backups.list(Query { search })).rows.map(it => copy it.id) == ids
+    }
+
+    trials = lena.send(Server.trial_log.list(Query { search: "Pit 3, Feb 20, 2027" })).rows
+    expect trials.map(it => it.backup_day) == [february(20)]
+  })
+}
+
 // ## Any name
 
 // How Chromium writes a day in each region's English, as `locale.date` has it do.

@@ -32,6 +32,7 @@ export query list(user: User, db: State, now: Now, query: Query) -> ServerPage<E
   book = db.logbook(user)
   today = book.today(now)
   (words, outcomes) = (search.words_of(query), query.filter_values("outcome"))
+  by_name = search.ByName(book, query)
   var found = List<Entry>()
 
   // Working out a standing reads all of its backup's trials, so it's only done once for each.
@@ -45,8 +46,9 @@ export query list(user: User, db: State, now: Now, query: Query) -> ServerPage<E
     }
 
     entry = Entry(db, book, row.key(), trial, backup, standings[id])
-    text = "{entry.database} {entry.engineer} {entry.notes}"
-    if search.finds(words, text, entry.backup_day) or search.finds(words, text, entry.tried_on) {
+    about = "{entry.engineer} {entry.notes}"
+    text = "{entry.database} {about}"
+    if search.finds(words, text, entry.backup_day) or search.finds(words, text, entry.tried_on) or by_name.finds(backup, about) {
       found.push(entry)
     }
   }

@@ -30,6 +30,8 @@ def largest_queries():
     yield {"search": " ".join(f"word{i}" for i in range(150_000))}, False
     yield {"search": "é" * 300_000}, False
     yield {"search": " ".join("," * (90_000 + i) + "x" for i in range(20))}, False
+    yield {"search": "Database 1, " + "x-x-x " * 300_000}, False
+    yield {"search": "\ufdfa" * 300_000}, False
     for field in ["database", "standing", "outcome"]:
         yield {"filter": ",".join(f"{field}:{i}" for i in range(3_600))}, field == "outcome"
     yield {"sort": ",".join(f"field{i}" for i in range(5_000))}, True
@@ -47,6 +49,11 @@ with running() as today:
     assert {it["part"] for it in timed("bearing/of", backup_id=backup)} == {"could_improve"}
     assert timed("backups/list", query={"search": "nas"})["total"] == DAYS * DATABASES
     assert timed("trial_log/list", query={})["total"] == len(range(10, DAYS, 30)) * DATABASES
+
+    tried = today - datetime.timedelta(10)
+    name = {"search": f"Database 0, {tried:%b} {tried.day}, {tried.year}"}
+    assert timed("backups/list", query=name)["total"] == 1
+    assert timed("trial_log/list", query=name)["total"] == 1
 
     for query, finds_all in largest_queries():
         assert timed("backups/list", query=query)["total"] == DAYS * DATABASES * finds_all
