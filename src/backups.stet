@@ -462,7 +462,9 @@ fn matching_ids(book: Logbook, today: Date, query: Query) -> List<Text> {
     }
 
     text = "{book.database_name(backup.database_id)} {backup.location}"
-    if search.finds(words, text, backup.day) or by_name.finds(backup, backup.location) { ids.push(row.key()) }
+    if search.finds(words, text, backup.day) or by_name.finds(backup, backup.location) {
+      ids.push(row.key())
+    }
   }
 
   ids

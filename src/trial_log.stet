@@ -48,7 +48,9 @@ export query list(user: User, db: State, now: Now, query: Query) -> ServerPage<E
     entry = Entry(db, book, row.key(), trial, backup, standings[id])
     about = "{entry.engineer} {entry.notes}"
     text = "{entry.database} {about}"
-    if search.finds(words, text, entry.backup_day) or search.finds(words, text, entry.tried_on) or by_name.finds(backup, about) {
+    if search.finds(words, text, entry.backup_day)
+        or search.finds(words, text, entry.tried_on)
+        or by_name.finds(backup, about) {
       found.push(entry)
     }
   }

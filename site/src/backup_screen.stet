@@ -140,6 +140,7 @@ view Retire(backup: Listed, corrections: Int) {
     await Server.backups.retire(
       backup.id,
       @decision.seen,
+      // allow(unchecked-edit): no refresh changes this var
       Seen.of(@seen_corrections),
       would_fail,
       reason,

@@ -3,7 +3,9 @@ import locale
 import time { Date }
 import ../../share/loss { days_lost }
 import ../../src/outlook { Chance, Copies, Outlook }
-import ./marks { HealthBadges, LapseWarning, OtherFailure, PastFailures, days, describe_last_day, work_lost }
+import ./marks {
+  HealthBadges, LapseWarning, OtherFailure, PastFailures, days, describe_last_day, work_lost,
+}
 
 pub view Figures(outlook: Outlook, today: Date) {
   live target = outlook.details.target_days
