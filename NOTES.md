@@ -1,10 +1,7 @@
 # Notes
 
 ## Open questions
-Each has the answer that the app gives today.
-
-1. **Should correcting an expired backup's place bring it back?** It doesn't. The ticket has its last day go by the new place's period, but no change may make an expired record count again. So its place is corrected, and it keeps its last day. If it does still exist, it has to be retired and recorded again.
-2. **Should a correction leave a failure behind?** It doesn't, or correcting, retiring and recording again could shed a colleague's failure. The cost is that a different backup, at a place that was entered by mistake, may inherit one and need a new trial.
+There are none.
 
 ## Rules that always hold
 
@@ -61,7 +58,8 @@ Nobody gets an account without an invitation. No change gives someone another pe
 - Every place that a backup had before stays on show, with who changed it and when.
 - A correction changes no trial, and never a backup's database, day or recorder. A retired backup can't be corrected.
 - The backup's last day then goes by the new place's period, unless it had already expired.
-- A correction sheds no failure. The backup keeps those that it had inherited, and inherits those of the retired records at its new place.
+- Correcting an expired backup's place doesn't bring it back. It keeps its last day, and if it does still exist, it has to be retired and recorded again.
+- A correction leaves no failure behind. The backup keeps those that it had inherited, and inherits those of the retired records at its new place. So one that's put at the wrong place may inherit a failure, and need a new trial even once it's put back.
 - If it has a failure on record when it's corrected, each record that has failed is from then on a record of that database and day at both places. So once that's retired, a backup at either place inherits its failures.
 - No correction of place or retirement turns a backup to failed unless the person has accepted that, for that backup.
 - No backup is retired over a correction that the person hasn't seen.
@@ -89,7 +87,7 @@ Nobody gets an account without an invitation. No change gives someone another pe
 - A backup's place can be corrected 20 times, and it can still be retired after that. A change of spelling counts. Saving exactly the same text changes nothing, and isn't refused at the limit.
 - A backup at another place is another copy, and inherits nothing unless a correction has linked the two. If a copy from that day has failed, even a retired one, the day's tile, the backups to restore or test, and the backup's own screen all flag it.
 - When backups of several databases are recorded together and one is refused, none is saved.
-- Within a trial's day of recording, a correction may overtake a colleague's failure with no new restore: a success can be moved to a later day, and a failure can become a success. What the trial said before stays on show.
+- A correction of a trial, whenever it's made, may overtake a colleague's failure with no new restore: a success can be moved to a later day, up to its day of recording, and a failure can become a success. What the trial said before stays on show.
 - A trial's author may correct it 20 times, or withdraw it. Once it has had its 20 corrections, they can still withdraw it, and record another.
 - A retirement is stopped by a change of the backup's standing, and by any correction of its place that the page hadn't shown when the dialog was opened, even one of spelling or one that was put back. The person is told that it has changed, the dialog shows its present place, and they can try again.
 - Retiring a backup and withdrawing a trial each take a reason, and can't be undone. A withdrawn trial doesn't count.

@@ -6,11 +6,15 @@ Under Places, a lead can say for how many days each place keeps its backups. The
 
 If a backup was recorded at the wrong place, its recorder or a lead can use "Correct place" on its screen. It keeps its trials and its failures, and its last day then goes by the new place. One that has already expired stays expired, so if it does still exist, retire it and record it again.
 
+A backup inherits the failures of retired records that were kept where it is. So a correction or a retirement can turn one to "Failed", and the person is then asked first.
+
+Disabling someone withdraws the invitations of theirs that haven't been accepted, and lowering their role withdraws those that they could no longer send.
+
 Expiry trusts the server's clock. If that's fast, backups expire early, and if it's slow or is set back, ones that are gone count again. A change of period also goes by the clock to tell which have already expired, so put the clock right first. If one was saved while it was fast, save it again afterward, so that it reaches the backups that it skipped.
 
 The log doesn't know a trial's hour, so a success that's written up after the day it was run counts as that day's earliest trial. A success that really did follow that day's failure, but was written up late, has to be run again.
 
-[NOTES.md](NOTES.md) has the rules, and the questions that are still open.
+[NOTES.md](NOTES.md) has the rules.
 
 ## Starting it
 
@@ -22,7 +26,7 @@ Open http://127.0.0.1:8081 and sign in with those. Add the databases, then an ap
 
 An invitation that an earlier release saved has no known sender, so it stays whoever is disabled or demoted. Look through those under People, and delete each one or send it again.
 
-Backups start with no corrections, and places with no period, so nothing expires until a lead gives one. The release before this one can't open the data once a place has been corrected, nor the one before that once a period has been saved, so take a backup first.
+Backups start with no corrections, and places with no period, so nothing expires until a lead gives one. The release before this one can't open the data once an invitation has been sent, nor earlier ones once a place has been corrected or a period saved, so take a backup first.
 
 A trial that was saved before trials had a day of recording counts as recorded on the day that it was saved in UTC, or on the day that it first gave if that's later. One that had already been corrected to a still later day keeps that day, and two people who already had one name keep it. Late write-ups that are already saved follow the rule above, so a recovery day may go back when you upgrade. A release from before then can't open the data once this one has saved a trial.
 
@@ -37,7 +41,7 @@ The proofs take Stet's store on trust, and say nothing of a call that panics. Th
 `stet prove` shows these for every mutation, including any that's added later. They're about changes, and not about rows that an earlier release saved.
 
 **Who may do what**
-- Backups are recorded, corrected and retired, trials recorded and withdrawn, and periods changed, under one's own account.
+- Backups are recorded, corrected and retired, trials recorded and withdrawn, and periods changed, under one's own account. Nobody else can be saved as an invitation's sender.
 - Nobody can change a colleague's trial.
 - Only its recorder, a lead or an admin can retire a backup or correct its place.
 - Only a lead or an admin can change the databases, the applications, the periods or the time zone, or set or remove someone else's name.
@@ -90,10 +94,13 @@ The answers about applications, below, are proved to follow these rules. The sta
 - Saving a period sets the last day of each of that place's backups that hasn't expired. It changes no other backup, and no trial.
 - Working out beforehand which recovery days would change, from what and to what, is proved. Showing that to the lead, counting the backups that would expire, and saving nothing if the answer has since changed, are only tested.
 
-### Correcting a place
+### Correcting a place, and retiring
 - A correction rewrites no other backup, and only expires this one if the person has accepted that. Warning them and asking is only tested.
 - The backup keeps its trials and its inherited failures, and isn't proven afterward unless it was before. A proven one may become failed, by inheriting a failure at its new place.
 - Each record whose failure it had at the time is linked to both places for good. Once that record is retired, a backup at either place inherits the failure. That nothing else is linked is only tested.
+- No correction or retirement turns any backup to failed, unless the call lists that backup as accepted.
+- A backup is only retired if the call gives the number of corrections that it has.
+- That the page warns of just the backups that would turn, and only sends what the person has seen and accepted, is only tested.
 
 ### The work lost
 The page works these out, with code that's proved too. Counting and ordering the applications that need attention is only tested.
@@ -111,20 +118,20 @@ The page works these out, with code that's proved too. Counting and ordering the
 
 - That the mutations accept what they should and save what was sent, and what their refusals say.
 - That visitors and people who have left see nothing, and that engineers don't see email addresses. The whole team shares the log, so its rows have no owners and don't use `Private`. It's one private field, which src/access.stet hands out only for a signed-in user.
-- Who may invite and disable people, and give roles.
+- Who may invite and disable people, and give roles, and which invitations are then withdrawn. src/invitations.tests compares that with a model, in drawn orders of events. The compiler checks that no other code invites, demotes or disables anyone.
 - Every screen, "Test next", the order of a backup's history and its note on a late success, the searches, the list of places and how each is spelled, each database's latest backups, and that open pages follow when the day turns.
 - Two plain models, against the real server. src/model.tests tries generated histories of one application. src/long_run.tests has three people and three applications, and runs 200 steps in which backups are recorded afresh or have their places corrected, calls are refused, and the needs, the periods, the zone and the day change.
-- That data from an earlier release opens with no periods or corrections, and the day of recording that its trials are given (src/earlier_release.tests and src/records.tests).
+- That data from an earlier release opens with no periods, corrections or senders, and the day of recording that its trials are given (src/earlier_release.tests and src/records.tests).
 - People acting at once, screens that are out of date, lost replies, restarts and a clock that goes back. The gate tries only about ten orders of each race, so run `stet test --for 2m src/together.tests` after changing one.
 - Five years of nightly backups of twelve databases (test/five_years.py), where each screen's answer took under a tenth of a second. To follow the clock, a page that's in view asks again every two seconds. The overview then reads every backup that hasn't expired, which took about 50 ms with no period, and under 10 ms with one of 30 days. The lists of backups and trials read the whole log.
 - Giving a period to a year of those backups (test/a_year_expires.py), which took 0.03 s, and to all five, which took 0.3 s. It rewrites the place's unexpired backups in one change, so the store's limits apply. By hand, 200,000 took 2 s and 400,000 were refused, as were 80,000 at a place with the longest name.
-- The largest searches and filters on that log, and thousands of trials or copies of one backup (test/crowded.py). That corrects each pile's place 20 times, to the longest names, and each correction took under a tenth of a second. Nothing limits how many backups or trials someone may record.
+- The largest searches and filters on that log, and thousands of trials or copies of one backup (test/crowded.py). That corrects each pile's place 20 times, to the longest names, and each correction took under a tenth of a second. It then retires each onto a copy at every one of those places, which took up to 0.15 s. Nothing limits how many backups or trials someone may record.
 
-The gate is `stet prove --thorough`, and then `stet test --thorough --scripts`.
+The gate is `stet prove --thorough`, and then `stet test --thorough --scripts`. Two tests of layout need Chromium.
 
 ## Reading the code
 
-Start with src/records.stet and src/rules.stet, which say what's saved and how it may change. src/brief.stet says what the answers should be. src/standing.stet and src/recovery.stet are the calculation, and src/evidence.stet feeds it from the log. src/effect.stet says what a new period would do. Most other files in src/ export what the screens in site/src/ call.
+Start with src/records.stet and src/rules.stet, which say what's saved and how it may change. src/brief.stet says what the answers should be. src/standing.stet and src/recovery.stet are the calculation, and src/evidence.stet feeds it from the log. src/effect.stet says what a new period would do, and src/failing.stet which backups a correction or a retirement would turn to failed. Most other files in src/ export what the screens in site/src/ call.
 
 The page uses Stet's look, data tables, dialogs, toasts, tooltips and comboboxes. Databases are picked with checkboxes and not a MultiSelect, since there are few of them and a lead needs to see which were left out. The two-week strips are drawn by hand, as there's no part for charts.
 
