@@ -41,7 +41,7 @@ The proofs take Stet's store on trust, and say nothing of a call that panics. Th
 `stet prove` shows these for every mutation, including any that's added later. They're about changes, and not about rows that an earlier release saved.
 
 **Who may do what**
-- Backups are recorded, corrected and retired, trials recorded and withdrawn, and periods changed, under one's own account. Nobody else can be saved as an invitation's sender.
+- Backups are recorded, corrected and retired, trials recorded and withdrawn, and periods changed, under one's own account. Nobody can save someone else as an invitation's sender.
 - Nobody can change a colleague's trial.
 - Only its recorder, a lead or an admin can retire a backup or correct its place.
 - Only a lead or an admin can change the databases, the applications, the periods or the time zone, or set or remove someone else's name.

@@ -214,6 +214,13 @@ fn save_correction(
   proved require there == Backup { ..backup, location: there.location, last_day: there.last_day }
   proved require backup.retirement is none and not is_taken(book, id, there)
   claim if succeeds { failing.are_all(result, old book, book, today) }
+  claim if succeeds {
+    brief.links_failures(old book, book, id, backup, backup.location)
+  }
+
+  claim if succeeds {
+    brief.links_failures(old book, book, id, backup, there.location)
+  }
 
   before = copy book
   var corrected = copy there
