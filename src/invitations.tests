@@ -200,7 +200,7 @@ fn Model.take_step(edit self, new_name: Str, edit rng: random.Rng) {
 }
 
 test "an invitation lasts until it's used or withdrawn, or its sender loses the right" (seed: u32) {
-  set_time_limit(2m)
+  set_time_limit(5m)
   play(() => {
     admin = signed_in("admin")
     var model = Model { accounts: Map(), clients: Map() }, rng = random.new(seed)

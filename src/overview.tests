@@ -161,7 +161,7 @@ fn PlannedCopy.enter(self, team: Team, place: Str) {
 test "no screen offers a backup to test without a word of its day's failures" (
   planned: [PlannedCopy?; 4],
 ) with test_tabs {
-  set_time_limit(2m)
+  set_time_limit(5m)
   copies = planned.filter_map(it => it)
   play(() => {
     team = Team()

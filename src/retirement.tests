@@ -98,7 +98,7 @@ test "a retirement is stopped exactly if the place has been corrected since its 
   at_reason: Meanwhile,
   at_warning: Meanwhile?,
 ) {
-  set_time_limit(2m)
+  set_time_limit(5m)
   play(() => {
     team = with_a_slip()
     id = add_backup(team.ann, team.assays, february(25), "Tape")

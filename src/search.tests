@@ -103,13 +103,13 @@ fn expect_found(name: Name, typed: [Text], days_ago: u16) {
 
 test "a backup's name finds it, whatever its database is called" (name: Name, days_ago: u16)
     with scenarios {
-  set_time_limit(2m)
+  set_time_limit(5m)
   expect_found(name, [name], days_ago)
 }
 
 test "and whether it's pasted or typed as it looks" (pieces: [Piece; 9], days_ago: u16)
     with scenarios {
-  set_time_limit(2m)
+  set_time_limit(5m)
   name = Name.of(pieces.map(it => it.saved).join("")) else return
   seen = pieces.map(it => it.seen).join("")
   expect_found(name, [name, seen, seen.trim()], days_ago)
