@@ -2,7 +2,9 @@ import test_tabs { css, role }
 import server/scenarios
 import ./databases
 import ./main { play }
-import ./team { Team, add_backup, add_trial, february }
+import ./team {
+  Team, add_backup, add_trial, correct_place, february, find_backup, retire, with_a_slip,
+}
 import ./calendar
 
 with scenarios
@@ -131,5 +133,23 @@ test "only its recorder or a lead retires a backup, once, and knowing its standi
     aware = Server.backups.retire(backup, Seen.of(Standing.proven), Seen.of(0), [], "Expired")
     team.lena.send(aware)
     expect team.ann.send(aware) fails e and e.message == "That backup has already been retired."
+  })
+}
+
+test "asking what a change would do is refused as the change is, and being retired is said first" {
+  play(() => {
+    Team { lena, bo, .. } = with_a_slip()
+    (id, to) = (find_backup(bo, "Assays", 22, "NSA"), Whereabouts { location: "NAS" })
+    expect bo.send(Server.backups.failing_if_retired(id, "Gone")) fails e
+      and e.message == "Only a lead, or the person who recorded it, can retire a backup."
+
+    not_his = "Only a lead, or the person who recorded it, can correct a backup's place."
+    expect bo.send(Server.backups.would_expire(id, to)) fails e and e.message == not_his
+    expect bo.send(Server.backups.failing_if_corrected(id, to)) fails e and e.message == not_his
+
+    retire(lena, id)
+    expect retire(bo, id) fails e and e.message == "That backup has already been retired."
+    expect correct_place(bo, id, "NAS") fails e
+      and e.message == "A retired backup can't be corrected."
   })
 }

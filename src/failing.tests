@@ -1,13 +1,16 @@
 // The warning before a correction or a retirement that would turn a backup to "Failed".
+import calls { Seen }
 import test_tabs { BrowserTab, css }
 import time { Date }
 import server/scenarios { wait }
 import ./corrections { facts, found, submit }
 import ./main { play }
 import ./outlook
+import ./records { Report }
+import ./trials
 import ./team {
-  Team, add_backup, add_tested, add_trial, correct_place, february, find_backup, set_period,
-  with_a_slip,
+  Team, add_backup, add_tested, add_trial, correct_place, february, find_backup, march, retire,
+  set_period, with_a_slip,
 }
 
 with scenarios, test_tabs
@@ -144,5 +147,49 @@ test "accepting that one copy will be failed doesn't cover another that's record
     tab.click("Retire anyway")
     expect [id, first, second, elsewhere].map(it => found(team.bo, it).backup.standing)
       == [:retired, :failed, :failed, :untested]
+  })
+}
+
+test "a copy that's corrected to a retired failure's place is failed, until it's tried again" {
+  play(() => {
+    team = with_a_slip()
+    _ = add_tested(team.ann, team.holes, 24, :worked)
+    tape = add_backup(team.bo, team.assays, february(24), "Tape")
+    _ = add_trial(team.bo, tape, :failed, february(26))
+    retire(team.bo, tape)
+    id = add_backup(team.ann, team.assays, february(24), "Cloud")
+    expect team.ann.open_tab("/").texts(css(".test-next li > div")) == [
+      "Assays, Feb 24 At Cloud (no last day) another copy has a failure on record Would prove that day for Resource model",
+    ]
+
+    tab = team.ann.open_tab("/backups/{id}")
+    submit(tab, "tape")
+    expect tab.is_visible(warning("Assays, Feb 24, 2027 (at tape)"))
+    tab.click("Save anyway")
+    expect facts(tab)[..2] == ["Failed", "tape"] and recovery_day(team) == february(22)
+    tab.click("Overview")
+    expect tab.is_visible("No untested backup could improve a recovery day.")
+    tab.click("Places")
+    expect tab.texts(css("tbody strong")) == ["NAS", "NSA", "Tape"]
+
+    _ = add_trial(team.ann, id, :worked, march(1))
+    expect recovery_day(team) == february(24)
+  })
+}
+
+test "there's no warning if the failure that it would inherit has been withdrawn" {
+  play(() => {
+    team = with_a_slip()
+    tape = add_backup(team.bo, team.assays, february(22), "Tape")
+    trial = add_trial(team.bo, tape, :failed, february(26))
+    retire(team.bo, tape)
+    failure = Report { outcome: :failed, tried_on: february(26), notes: "" }
+    team.bo.send(Server.trials.withdraw(trial, Seen.of(failure), "It was Surveys"))
+
+    tab = team.ann.open_tab("/backups/{find_backup(team.bo, "Assays", 22, "NSA")}")
+    submit(tab, "Tape")
+    expect tab.count(css("dialog[open]")) == 0
+    expect facts(tab)[..2] == ["Proven 1 failure on record", "Tape"]
+    expect recovery_day(team) == february(22)
   })
 }

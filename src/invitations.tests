@@ -85,6 +85,22 @@ test "lowering someone's role ends the invitations that they could no longer sen
   })
 }
 
+test "an invitation stays its sender's when someone else changes its role" with test_tabs {
+  play(() => {
+    ((eve, eve_id), (lena, lena_id)) = (invited("eve", :admin), invited("lena", :lead))
+    code = invite(lena, "Di", :engineer)
+    eve.send(Server.people.set_role(listed(eve, "Di")?.id else panic("she's invited"), :lead))
+
+    admin = signed_in("admin")
+    admin.send(Server.people.set_disabled(eve_id, true))
+    expect admin.open_tab("/people").is_visible("di@example.com · lead, invited by lena")
+    admin.send(Server.people.set_role(lena_id, :admin))
+    expect still_invited(admin) == ["Di"]
+    admin.send(Server.people.set_role(lena_id, :lead))
+    expect listed(admin, "Di") is none and not link_works(code)
+  })
+}
+
 test "People shows an invitation's role and sender in full, however long its address"
     with test_tabs {
   play(() => {

@@ -1,7 +1,9 @@
 // Finding a backup by the name that the screens give it.
+import calls { Edit }
 import test_tabs { css }
-import server/scenarios { wait }
+import server/scenarios { TestClient, wait }
 import ./backups
+import ./databases
 import ./main { play }
 import ./people { invited }
 import ./records { Name }
@@ -55,6 +57,38 @@ test "a name finds no other day's backup, and more words narrow it down" with sc
 
     trials = lena.send(Server.trial_log.list(Query { search: "Pit 3, Feb 20, 2027" })).rows
     expect trials.map(it => it.backup_day) == [february(20)]
+  })
+}
+
+// Gives how many rows a search finds under Backups, and how many under Trials.
+fn totals(reader: TestClient, search: Str) -> (Int, Int) {
+  query = Query { search }
+  (reader.send(Server.backups.list(query)).total, reader.send(Server.trial_log.list(query)).total)
+}
+
+test "a backup's name follows its database's" with scenarios {
+  play(() => {
+    team = with_a_slip()
+    was = databases.Details { name: "Assays", description: "" }
+    renaming = Edit.of(was, databases.Details { ..was, name: "Lab results" })
+    _ = team.lena.send(Server.databases.update(team.assays, renaming))
+    expect totals(team.bo, "Lab results, Feb 22, 2027") == (1, 1)
+    expect totals(team.bo, "lab results, 22-Feb-2027") == (1, 1)
+    expect totals(team.bo, "Lab results, 2027-02-22") == (1, 1)
+    expect totals(team.bo, "Lab results, Feb") == (2, 2)
+    expect totals(team.bo, "Assays, Feb 22, 2027") == (0, 0)
+  })
+}
+
+test "the day in a name is the backup's, and with no comma it may be a trial's" with scenarios {
+  play(() => {
+    team = with_a_slip()
+    _ = add_trial(team.bo, find_backup(team.bo, "Assays", 22, "NSA"), :failed, february(26))
+    expect totals(team.bo, "Assays Feb 26") == (0, 1)
+    expect totals(team.bo, "Assays, Feb 26") == (0, 0)
+    expect totals(team.bo, "Assays Feb 22") == (1, 2)
+    expect totals(team.bo, "Assays, Feb 22 Bo") == (0, 1)
+    expect totals(team.bo, "Assays, Feb 22 NSA") == (1, 0)
   })
 }
 
