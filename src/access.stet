@@ -65,36 +65,32 @@ pub fn Logbook.trial_to_change(self, user: User, id: Str) -> Trial {
   trial
 }
 
-// Returns why `user` may not retire a backup, or none if they may.
-pub fn retirement_refusal(user: User, backup: Backup) -> Str? {
+// The same people may make either change to a backup, and only the wording differs.
+pub type BackupChange = correct | retire
+
+table BackupChange.if_retired(self) -> Str {
+  :correct => "A retired backup can't be corrected."
+  :retire  => "That backup has already been retired."
+}
+
+table BackupChange.if_not_theirs(self) -> Str {
+  :correct => "Only a lead, or the person who recorded it, can correct a backup's place."
+  :retire  => "Only a lead, or the person who recorded it, can retire a backup."
+}
+
+// Returns why `user` may not make that change to a backup, or none if they may.
+pub fn backup_refusal(user: User, backup: Backup, change: BackupChange) -> Str? {
   claim (result is none)
     == (backup.retirement is none
       and (backup.recorded.user_id == user.id or user.role >= Role.lead.rank()))
 
-  if backup.retirement is not none { return "That backup has already been retired." }
+  if backup.retirement is not none { return change.if_retired() }
   if backup.recorded.user_id == user.id or user.role >= Role.lead.rank() { return none }
-  "Only a lead, or the person who recorded it, can retire a backup."
+  change.if_not_theirs()
 }
 
-// Returns why `user` may not correct a backup's place, or none if they may.
-pub fn correction_refusal(user: User, backup: Backup) -> Str? {
-  claim (result is none)
-    == (backup.retirement is none
-      and (backup.recorded.user_id == user.id or user.role >= Role.lead.rank()))
-
-  if backup.retirement is not none { return "A retired backup can't be corrected." }
-  if backup.recorded.user_id == user.id or user.role >= Role.lead.rank() { return none }
-  "Only a lead, or the person who recorded it, can correct a backup's place."
-}
-
-pub fn Logbook.backup_to_correct(self, user: User, id: Str) -> Backup {
+pub fn Logbook.backup_to_change(self, user: User, id: Str, change: BackupChange) -> Backup {
   backup = @backup(id)
-  if correction_refusal(user, backup) is some(reason) { fail calls.forbidden(reason) }
-  backup
-}
-
-pub fn Logbook.backup_to_retire(self, user: User, id: Str) -> Backup {
-  backup = @backup(id)
-  if retirement_refusal(user, backup) is some(reason) { fail calls.forbidden(reason) }
+  if backup_refusal(user, backup, change) is some(reason) { fail calls.forbidden(reason) }
   backup
 }

@@ -126,7 +126,7 @@ pub data Whereabouts { location: Location }
 export query would_expire(user: User, db: State, now: Now, id: Text, to: Whereabouts) -> Bool {
   book = db.logbook(user)
   today = book.today(now)
-  backup = book.backup_to_correct(user, id)
+  backup = book.backup_to_change(user, id, :correct)
   to.location != backup.location
     and moved(book, today, id, backup, to.location).is_expired(today)
     and not backup.is_expired(today)
@@ -142,7 +142,7 @@ export query failing_if_corrected(
 ) -> List<Failing> {
   var book = copy db.logbook(user)
   today = book.today(now)
-  backup = book.backup_to_correct(user, id)
+  backup = book.backup_to_change(user, id, :correct)
   if to.location == backup.location { return [] }
   there = moved(book, today, id, backup, to.location)
 
@@ -187,7 +187,7 @@ export mutation correct_place(
 
   edit book = db.logbook_to_edit(user)
   today = book.today(tx.now)
-  backup = book.backup_to_correct(user, id)
+  backup = book.backup_to_change(user, id, :correct)
   Whereabouts { location } = change.over(Whereabouts { location: backup.location })
   if location == backup.location { return Whereabouts { location } }
 
@@ -329,7 +329,7 @@ export query failing_if_retired(
   reason: Reason,
 ) -> List<Failing> {
   var book = copy db.logbook(user)
-  (today, backup) = (book.today(now), book.backup_to_retire(user, id))
+  (today, backup) = (book.today(now), book.backup_to_change(user, id, :retire))
   made = Stamp { user_id: user.id, at: now }
 
   // allow(lost-edit): this only asks
@@ -363,7 +363,7 @@ export mutation retire(
   }
 
   edit book = db.logbook_to_edit(user)
-  (today, backup) = (book.today(tx.now), book.backup_to_retire(user, id))
+  (today, backup) = (book.today(tx.now), book.backup_to_change(user, id, :retire))
   seen.check_unchanged(evidence.standing_of(book, today, id, backup))
   seen_corrections.check_unchanged(backup.corrections.size)
   retirement = Retraction { reason, made: state.stamp(tx) }
@@ -436,8 +436,8 @@ export query one(user: User, db: State, now: Now, id: Text) -> InFull {
     }),
     retirement: backup.retirement.map(retirement => SignedReason(db, retirement)),
     copies,
-    may_correct: state.correction_refusal(user, backup) is none,
-    may_retire: state.retirement_refusal(user, backup) is none,
+    may_correct: state.backup_refusal(user, backup, :correct) is none,
+    may_retire: state.backup_refusal(user, backup, :retire) is none,
   }
 }
 
