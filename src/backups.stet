@@ -23,15 +23,23 @@ import ./signatures { Signature, SignedReason }
 import ./standing { Standing }
 import ./state { Logbook, State }
 
-fn is_in_log(book: Logbook, backup: Backup) -> Bool {
-  claim result == any id: Text {
-    book.backups.row(id) is some(other)
+spec fn is_taken(book: Logbook, id: Str, backup: Backup) -> Bool {
+  any other_id: Text {
+    other_id != id
+      and book.backups.row(other_id) is some(other)
       and other.retirement is none
       and other.identity() == backup.identity()
   }
+}
 
-  book.backups
-    .all_with_key(it => it.identity, backup.identity())
-    .values()
-    .any(it => it.retirement is none)
+// Whether saving `backup` under `id` would put it in the log twice. Neither recording nor
+// correcting may do that.
+fn is_duplicate(book: Logbook, id: Str, backup: Backup) -> Bool {
+  claim result == is_taken(book, id, backup)
+
+  for row in book.backups.all_with_key(it => it.identity, backup.identity()) {
+    if row.key() != id and row.value().retirement is none { return true }
+  }
+
+  false
 }

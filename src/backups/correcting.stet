@@ -3,14 +3,73 @@ part of backups
 
 pub data Whereabouts { location: Location }
 
-// Whether that correction would expire the backup at once. It's refused if the correction would be.
+// A correction that has been allowed, and isn't yet saved. The warnings and the save all start from
+// one of these, so they agree, and are refused alike.
+data Proposal { id: Text, today: Date, was: Backup, there: Backup }
+
+// `choose` is given where the backup is now, and returns where it should be.
+fn Proposal.new<E>(
+  book: Logbook,
+  user: User,
+  now: Moment,
+  id: Str,
+  choose: fn(Whereabouts) -> Whereabouts fails E,
+) -> Proposal {
+  (today, was) = (book.today(now), book.backup_to_change(user, id, :correct))
+  Whereabouts { location } = choose(Whereabouts { location: was.location })
+  if location == was.location { return Proposal { id, today, was, there: was } }
+  if was.corrections.size >= max_corrections {
+    fail calls.invalid(
+      "A backup's place can only be corrected {max_corrections} times. Retire it, and record it again."
+    )
+  }
+
+  var there = Backup { ..was, location }
+  if is_duplicate(book, id, there) {
+    fail calls.invalid(
+      "This database already has another backup from that day there.",
+      field: "location",
+    )
+  }
+
+  // One that has expired keeps its last day, since nothing may bring it back.
+  if not was.is_expired(today) {
+    there.last_day = records.last_day_of(was.day, book.period_at(location))
+  }
+
+  Proposal { id, today, was, there }
+}
+
+fn Proposal.expires_it(self) -> Bool { @there.is_expired(@today) and not @was.is_expired(@today) }
+
+// Returns the backups that it has turned to failed.
+fn Proposal.save(self, edit book: Logbook, made: Stamp) -> List<Failing> {
+  proved require book.backups.row(@id) == @was and @was.retirement is none
+  proved require @there == Backup { ..@was, location: @there.location, last_day: @there.last_day }
+  proved require @there.location == @was.location or not is_taken(book, @id, @there)
+  claim if succeeds { failing.are_all(result, old book, book, @today) }
+  claim if succeeds and @there.location != @was.location {
+    brief.links_failures(old book, book, @id, @was, @was.location)
+  }
+
+  claim if succeeds and @there.location != @was.location {
+    brief.links_failures(old book, book, @id, @was, @there.location)
+  }
+
+  if @there.location == @was.location { return [] }
+  before = copy book
+  var corrected = copy @there
+  corrected.corrections.push(PlaceCorrection { was: @was.location, made })
+  link_failures(edit book, @id, @was, @there.location, made)
+  save_spellings(edit book, @id, @was.location, @there.location)
+  book.backups.put(@id, corrected)
+  proof brief.correction_fails_no_other(before, book, @today, @id, @was, corrected)
+  failing.among(before, book, @today, [(@id, corrected)])
+}
+
+// Whether that correction would expire the backup at once.
 export query would_expire(user: User, db: State, now: Now, id: Text, to: Whereabouts) -> Bool {
-  book = db.logbook(user)
-  today = book.today(now)
-  backup = book.backup_to_change(user, id, :correct)
-  to.location != backup.location
-    and moved(book, today, id, backup, to.location).is_expired(today)
-    and not backup.is_expired(today)
+  Proposal(db.logbook(user), user, now, id, _ => copy to).expires_it()
 }
 
 // The backups that that correction would turn to failed, found by making it in a copy of the log.
@@ -22,13 +81,10 @@ export query failing_if_corrected(
   to: Whereabouts,
 ) -> List<Failing> {
   var book = copy db.logbook(user)
-  today = book.today(now)
-  backup = book.backup_to_change(user, id, :correct)
-  if to.location == backup.location { return [] }
-  there = moved(book, today, id, backup, to.location)
+  proposal = Proposal(book, user, now, id, _ => copy to)
 
   // allow(lost-edit): this only asks
-  save_correction(edit book, today, id, backup, there, Stamp { user_id: user.id, at: now })
+  proposal.save(edit book, Stamp { user_id: user.id, at: now })
 }
 
 // Expiry can't be undone, and only a new trial undoes a failure. So `may_expire` and `may_fail` say
@@ -67,66 +123,14 @@ export mutation correct_place(
   }
 
   edit book = db.logbook_to_edit(user)
-  today = book.today(tx.now)
-  backup = book.backup_to_change(user, id, :correct)
-  Whereabouts { location } = change.over(Whereabouts { location: backup.location })
-  if location == backup.location { return Whereabouts { location } }
-
-  there = moved(book, today, id, backup, location)
-  if there.is_expired(today) and not backup.is_expired(today) and not may_expire {
+  proposal = Proposal(book, user, tx.now, id, saved => change.over(saved))
+  if proposal.expires_it() and not may_expire {
     fail calls.invalid("This backup would now expire at once there, so nothing was saved.")
   }
 
-  turned = save_correction(edit book, today, id, backup, there, state.stamp(tx))
+  turned = proposal.save(edit book, state.stamp(tx))
   failing.check_accepted(turned, may_fail)
-  Whereabouts { location }
-}
-
-// Returns the backups that it has turned to failed.
-fn save_correction(
-  edit book: Logbook,
-  today: Date,
-  id: Str,
-  backup: Backup,
-  there: Backup,
-  made: Stamp,
-) -> List<Failing> {
-  proved require book.backups.row(id) == backup
-  proved require there == Backup { ..backup, location: there.location, last_day: there.last_day }
-  proved require backup.retirement is none and not is_taken(book, id, there)
-  claim if succeeds { failing.are_all(result, old book, book, today) }
-  claim if succeeds {
-    brief.links_failures(old book, book, id, backup, backup.location)
-  }
-
-  claim if succeeds {
-    brief.links_failures(old book, book, id, backup, there.location)
-  }
-
-  before = copy book
-  var corrected = copy there
-  corrected.corrections.push(PlaceCorrection { was: backup.location, made })
-  link_failures(edit book, id, backup, there.location, made)
-  save_spellings(edit book, id, backup.location, there.location)
-  book.backups.put(id, corrected)
-  proof brief.correction_fails_no_other(before, book, today, id, backup, corrected)
-  failing.among(before, book, today, [(id, corrected)])
-}
-
-// Returns the backup as it would be at that place, or refuses the correction.
-fn moved(book: Logbook, today: Date, id: Str, backup: Backup, location: Location) -> Backup {
-  if backup.corrections.size >= max_corrections {
-    fail calls.invalid(
-      "A backup's place can only be corrected {max_corrections} times. Retire it, and record it again."
-    )
-  }
-
-  there = Backup { ..backup, location }
-  check_free(book, id, there)
-
-  // One that has expired keeps its last day, since nothing may bring it back.
-  if backup.is_expired(today) { return there }
-  Backup { ..there, last_day: records.last_day_of(backup.day, book.period_at(location)) }
+  Whereabouts { location: proposal.there.location }
 }
 
 // Otherwise a backup would shed the failures that it has inherited, and one that has failed could
@@ -177,26 +181,5 @@ fn save_spellings(edit book: Logbook, id: Str, was: Str, location: Str) {
     book.spellings.put(to, name)
   } else {
     book.spellings.put(to, unicode.trim(location))
-  }
-}
-
-spec fn is_taken(book: Logbook, id: Str, backup: Backup) -> Bool {
-  any other_id: Text {
-    other_id != id
-      and book.backups.row(other_id) is some(other)
-      and other.retirement is none
-      and other.identity() == backup.identity()
-  }
-}
-
-fn check_free(book: Logbook, id: Str, backup: Backup) {
-  claim fails == is_taken(book, id, backup)
-
-  same = book.backups.all_with_key(it => it.identity, backup.identity()).to_list()
-  if same.any(((other_id, other)) => other_id != id and other.retirement is none) {
-    fail calls.invalid(
-      "This database already has another backup from that day there.",
-      field: "location",
-    )
   }
 }

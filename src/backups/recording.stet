@@ -41,7 +41,7 @@ fn add_all(edit book: Logbook, ids: [Text], batch: Batch, recorded: Stamp, last_
   for i, database_id in database_ids {
     name = book.database(database_id).name
     (id, backup) = (ids[i], Backup { database_id, day, location, recorded, last_day })
-    if is_in_log(book, backup) {
+    if is_duplicate(book, id, backup) {
       fail calls.invalid("That backup of {name} is already in the log, so nothing was recorded.")
     }
 
