@@ -143,4 +143,3 @@ a.tile:hover { outline: 2px solid var(--foreground) }
 .sign-in-again[open] { display: grid; gap: 1rem }
 .sign-in-again > .row { order: -1 }
 .sign-in-again::backdrop { background: var(--background) }
-fieldset[name=code] { display: contents }
