@@ -2,8 +2,8 @@
 // admins can also demote or disable each other. Nobody can change their own, so an admin is always
 // left.
 //
-// Nothing here sets a password or an address, since whoever can do that can sign in as anyone, and
-// read what's private to them. People choose their own passwords, by a link that's mailed to them.
+// Nothing here sets a password or an address, since whoever can do that can sign in as anyone.
+// People choose their own passwords, by a link that's mailed to them.
 import calls
 import server/backend { After, Staff, Tx }
 import server/members

@@ -4,7 +4,7 @@ import calls
 
 pub type Role = engineer | lead | admin
 
-// The gap is for roles that you add later, since a saved rank can't change its meaning.
+// These are saved, so none can be renumbered.
 pub table Role.rank(self) -> Int {
   :engineer => 0
   :lead     => 1
