@@ -1,10 +1,9 @@
 import server/access_test { Customer }
 import server/scenarios { anonymous }
 import server/two_worlds
-import ./account { joined, signed_in }
+import ./helpers { add_application, add_database, add_person, add_tested, set_period, signed_in }
 import ./main { play }
-import ./people { invited }
-import ./team { add_application, add_database, add_tested, set_period }
+import ./people
 
 // The whole team shares one log. This finds each export by itself, and fails if it shows the log to
 // a visitor, or if a role can use more than it should.
@@ -18,7 +17,7 @@ test "each route refuses those who may not use it" with scenarios {
 test "only leads can tell what an engineer's email address is" with scenarios {
   set_time_limit(5m)
   two_worlds.run(play, worlds => {
-    (admin, (bo, _)) = (signed_in("admin"), invited("bo"))
+    (admin, (bo, _)) = (signed_in("admin"), add_person("bo"))
     _ = worlds.secretly_either(
       owner: admin,
       outsiders: [bo, anonymous()],
@@ -49,9 +48,10 @@ const only_for_the_team = """
 
 // This is called for each of two users, on one server, and gives each export something to work on.
 fn set_up_users(name: Str) -> Customer {
-  (user, signed_out, admin) = (joined(name), joined("old-{name}"), signed_in("admin"))
+  (user, signed_out, admin) = (add_person(name).0, add_person("old-{name}").0, signed_in("admin"))
   expect signed_out.post("/_calls/sign_out", "").status() == 204
-  ((lead, _), (leaver, leaver_id)) = (invited("lead-{name}", :lead), invited("left-{name}", :lead))
+  ((lead, _), (leaver, leaver_id)) =
+    (add_person("lead-{name}", :lead), add_person("left-{name}", :lead))
   admin.send(Server.people.set_disabled(leaver_id, true))
 
   database_id = add_database(lead, "Assays of {name}")

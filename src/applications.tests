@@ -1,9 +1,9 @@
 import test_tabs { css }
 import server/scenarios
 import ./databases
+import ./helpers { Team, add_application }
 import ./main { play }
 import ./outlook
-import ./team { Team, add_application }
 
 with scenarios
 

@@ -1,10 +1,10 @@
 import test_tabs { css, role }
 import server/scenarios
 import ./databases
-import ./main { play }
-import ./team {
+import ./helpers {
   Team, add_backup, add_trial, correct_place, february, find_backup, retire, with_a_slip,
 }
+import ./main { play }
 import ./calendar
 
 with scenarios

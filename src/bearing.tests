@@ -1,7 +1,7 @@
 import test_tabs { css }
 import server/scenarios
+import ./helpers { Team, add_application, add_backup, add_tested, february }
 import ./main { play }
-import ./team { Team, add_application, add_backup, add_tested, february }
 
 with scenarios
 

@@ -1,11 +1,11 @@
 import test_tabs { css, role }
 import server/scenarios { kill, move_clock, start, wait }
 import ./backups
-import ./main { play }
-import ./outlook
-import ./team {
+import ./helpers {
   Team, add_backup, add_tested, add_trial, february, retire, set_period, with_nas_and_tape,
 }
+import ./main { play }
+import ./outlook
 
 with scenarios
 

@@ -1,16 +1,15 @@
 // Correcting a backup's place.
 import test_tabs { BrowserTab, css, role }
 import server/scenarios { TestClient, anonymous, checkpoint, kill, move_clock, start, wait }
-import ./account { signed_in }
 import ./backups { InFull }
+import ./helpers {
+  add_backup, add_trial, correct_place, february, find_backup, march, moving, retire, set_period,
+  signed_in, with_a_slip,
+}
 import ./main { play }
 import ./outlook
 import ./trials
 import ./recovery { Lapse }
-import ./team {
-  add_backup, add_trial, correct_place, february, find_backup, march, moving, retire, set_period,
-  with_a_slip,
-}
 
 with scenarios
 

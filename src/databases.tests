@@ -1,17 +1,15 @@
 import test_tabs { css }
 import server/scenarios { anonymous }
-import ./account { joined }
+import ./helpers { Team, add_person, add_tested }
 import ./main { play }
-import ./people { invited }
 import ./standing { Standing }
-import ./team { Team, add_tested }
 import ./backups
 
 with scenarios
 
 test "a lead adds databases, which everyone sees in the order of their names" with test_tabs {
   play(() => {
-    (tab, engineer) = (invited("lena", :lead).0.open_tab("/databases"), joined("ann"))
+    (tab, engineer) = (add_person("lena", :lead).0.open_tab("/databases"), add_person("ann").0)
     expect tab.is_visible("A lead hasn't added any databases yet.")
     for name in ["Drill holes", "assays"] {
       tab.click("Add a database")
@@ -25,7 +23,7 @@ test "a lead adds databases, which everyone sees in the order of their names" wi
 
 test "a second database can't have the first one's name" with test_tabs {
   play(() => {
-    (lead, _) = invited("lena", :lead)
+    (lead, _) = add_person("lena", :lead)
     _ = lead.send(Server.databases.add(Details { name: "Assays", description: "" }))
     tab = lead.open_tab("/databases")
     tab.click("Add a database")
@@ -37,7 +35,7 @@ test "a second database can't have the first one's name" with test_tabs {
 
 test "an engineer can't add a database, and a visitor can't see any" with test_tabs {
   play(() => {
-    ann = joined("ann")
+    ann = add_person("ann").0
     expect not ann.open_tab("/databases").is_visible("Add a database")
     expect ann.send(Server.databases.add(Details { name: "Assays", description: "" })) fails e
       and e.kind is :forbidden
@@ -48,7 +46,7 @@ test "an engineer can't add a database, and a visitor can't see any" with test_t
 
 test "a lead renames a database, and then removes it" with test_tabs {
   play(() => {
-    (lead, _) = invited("lena", :lead)
+    (lead, _) = add_person("lena", :lead)
     _ = lead.send(Server.databases.add(Details { name: "Asays", description: "" }))
     tab = lead.open_tab("/databases")
     tab.click("Edit Asays")
@@ -63,7 +61,7 @@ test "a lead renames a database, and then removes it" with test_tabs {
 
 test "a database isn't edited or removed by an engineer, or from a screen that's out of date" {
   play(() => {
-    ((lead, _), ann) = (invited("lena", :lead), joined("ann"))
+    ((lead, _), ann) = (add_person("lena", :lead), add_person("ann").0)
     (first, second) =
       (Details { name: "Lab", description: "" }, Details { name: "Assays", description: "" })
     id = lead.send(Server.databases.add(first))

@@ -2,9 +2,9 @@ import calls { Edit, Seen }
 import test_tabs { css, role }
 import server/scenarios
 import ./backups
+import ./helpers { Team, add_backup, add_trial, february }
 import ./main { play }
 import ./records { Report }
-import ./team { Team, add_backup, add_trial, february }
 import ./trials
 
 with scenarios

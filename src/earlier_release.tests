@@ -8,14 +8,15 @@ import calls { Edit }
 import time { Date }
 import extra/data_table { Query }
 import server/scenarios { TestClient, anonymous, checkpoint, kill, start }
-import ./account { mailed_code, signed_in }
 import ./backups { Listed }
+import ./helpers {
+  add_person, code_mailed_to, correct_place, follow_link, id_of, set_period, signed_in,
+}
 import ./main { play_on }
-import ./people { id_of, invited }
+import ./people
 import ./places
 import ./records { Report }
 import ./reset
-import ./team { correct_place, set_period }
 import ./trials
 
 with scenarios
@@ -31,7 +32,7 @@ fn play(scene: fn()) {
 fn returning_admin() -> TestClient {
   since = checkpoint()
   anonymous().send(Server.reset.send_link("admin@example.com"))
-  anonymous().send(Server.reset.set_password(mailed_code("admin", since), "a-password"))
+  follow_link(code_mailed_to("admin@example.com", since))
   signed_in("admin")
 }
 
@@ -75,7 +76,7 @@ test "two people of one name keep it, even when they're invited again, but get n
 
 test "an earlier release's invitation has no sender, and stays until it's sent again" {
   play(() => {
-    (admin, (eve, _)) = (returning_admin(), invited("eve", :admin))
+    (admin, (eve, _)) = (returning_admin(), add_person("eve", :admin))
     admin.send(Server.people.invite("Ann", "ann2@example.com", :engineer))
     eve.send(Server.people.set_disabled(id_of(eve, "admin"), true))
     expect eve.send(Server.people.list())

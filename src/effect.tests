@@ -1,13 +1,13 @@
 import calls { Seen }
 import test_tabs { BrowserTab, css }
 import server/scenarios { move_clock, wait }
-import ./account { signed_in }
+import ./helpers {
+  add_application, add_backup, add_tested, february, retire, set_period, signed_in,
+  with_nas_and_tape,
+}
 import ./main { play }
 import ./outlook
 import ./places
-import ./team {
-  add_application, add_backup, add_tested, february, retire, set_period, with_nas_and_tape,
-}
 
 with scenarios
 

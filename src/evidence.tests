@@ -4,10 +4,10 @@ import test_tabs { css }
 import server/scenarios { TestClient }
 import ./backups { Whereabouts }
 import ./day_log
+import ./helpers { Team, add_backup, add_tested, add_trial, correct_place, february, retire }
 import ./main { play }
 import ./outlook
 import ./records { Report }
-import ./team { Team, add_backup, add_tested, add_trial, correct_place, february, retire }
 import ./trials
 
 with scenarios

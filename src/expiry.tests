@@ -3,12 +3,12 @@ import test_tabs { css }
 import server/scenarios { becomes_true, move_clock, set_disk_fault, wait }
 import ./backups
 import ./calendar
-import ./main { play }
-import ./outlook
-import ./team {
+import ./helpers {
   add_backup, add_tested, add_trial, february, find_backup, march, retire, set_period,
   with_nas_and_tape,
 }
+import ./main { play }
+import ./outlook
 
 with scenarios
 

@@ -4,14 +4,14 @@ import test_tabs { BrowserTab, css }
 import time { Date }
 import server/scenarios { wait }
 import ./corrections { facts, found, submit }
+import ./helpers {
+  Team, add_backup, add_tested, add_trial, correct_place, february, find_backup, march, retire,
+  set_period, with_a_slip,
+}
 import ./main { play }
 import ./outlook
 import ./records { Report }
 import ./trials
-import ./team {
-  Team, add_backup, add_tested, add_trial, correct_place, february, find_backup, march, retire,
-  set_period, with_a_slip,
-}
 
 with scenarios, test_tabs
 

@@ -2,25 +2,19 @@
 import random
 import test_tabs { css }
 import server/scenarios { TestClient, anonymous, checkpoint, kill, start, wait }
-import ./account { code_mailed_to, signed_in }
+import ./helpers { add_person, follow_link, id_of, invite, signed_in }
 import ./main { play }
-import ./people { Person, invited }
+import ./people { Person }
 import ./reset
 import ./roles { Role }
+import ./account
 
 with scenarios
 
 const long_address = "catherine.nguyen@westernminerals.example"
 
-// Returns the code in their link.
-fn invite(sender: TestClient, name: Str, role: Role, address: Str? = none) -> Text {
-  (email, since) = (Text(address else "{name.lower_ascii()}@example.com"), checkpoint())
-  sender.send(Server.people.invite(name, email, role))
-  code_mailed_to(email, since)
-}
-
 fn link_works(code: Str) -> Bool {
-  anonymous().send(Server.reset.set_password(code, "a-password")) catch e {
+  follow_link(code) catch e {
     expect e.code == "bad-link"
     return false
   }
@@ -38,7 +32,7 @@ fn still_invited(staff: TestClient) -> List<Text> {
 
 test "disabling someone ends the invitations of theirs that haven't been accepted, for good" {
   play(() => {
-    ((eve, eve_id), (lena, _)) = (invited("eve", :admin), invited("lena", :lead))
+    ((eve, eve_id), (lena, _)) = (add_person("eve", :admin), add_person("lena", :lead))
     evas_code = invite(eve, "Eva", :admin, long_address)
     expect link_works(invite(eve, "Cy", :engineer))
     dis_code = invite(lena, "Di", :engineer)
@@ -66,10 +60,10 @@ test "disabling someone ends the invitations of theirs that haven't been accepte
 
 test "lowering someone's role ends the invitations that they could no longer send" {
   play(() => {
-    ((eve, eve_id), (lena, _)) = (invited("eve", :admin), invited("lena", :lead))
+    ((eve, eve_id), (lena, _)) = (add_person("eve", :admin), add_person("lena", :lead))
     codes = [invite(eve, "Eva", :admin), invite(eve, "Lu", :lead), invite(eve, "Fay", :engineer)]
     (cys_code, _) = (invite(eve, "Cy", :engineer), invite(eve, "Di", :engineer))
-    eve.send(Server.people.set_role(listed(eve, "Fay")?.id else panic("she's invited"), :admin))
+    eve.send(Server.people.set_role(id_of(eve, "Fay"), :admin))
     dis_code = invite(lena, "Di", :engineer)
 
     admin = signed_in("admin")
@@ -87,9 +81,9 @@ test "lowering someone's role ends the invitations that they could no longer sen
 
 test "an invitation stays its sender's when someone else changes its role" with test_tabs {
   play(() => {
-    ((eve, eve_id), (lena, lena_id)) = (invited("eve", :admin), invited("lena", :lead))
+    ((eve, eve_id), (lena, lena_id)) = (add_person("eve", :admin), add_person("lena", :lead))
     code = invite(lena, "Di", :engineer)
-    eve.send(Server.people.set_role(listed(eve, "Di")?.id else panic("she's invited"), :lead))
+    eve.send(Server.people.set_role(id_of(eve, "Di"), :lead))
 
     admin = signed_in("admin")
     admin.send(Server.people.set_disabled(eve_id, true))
@@ -104,7 +98,7 @@ test "an invitation stays its sender's when someone else changes its role" with 
 test "People shows an invitation's role and sender in full, however long its address"
     with test_tabs {
   play(() => {
-    (eve, _) = invited("eve", :admin)
+    (eve, _) = add_person("eve", :admin)
     longest = "{"a".repeat(64)}@{"b".repeat(60)}.{"c".repeat(60)}.example"
     expect link_works(invite(eve, "Cy", :engineer))
     _ = (invite(eve, "Eva", :admin, long_address), invite(eve, "W".repeat(100), :lead, longest))
@@ -223,7 +217,7 @@ test "an invitation lasts until it's used or withdrawn, or its sender loses the 
     (model.accounts["Admin"], model.clients["Admin"]) = (Account { role: :admin }, copy admin)
     for name in ["eve", "fay", "gus"] {
       (model.accounts[name], model.clients[name]) =
-        (Account { role: :admin }, invited(name, :admin).0)
+        (Account { role: :admin }, add_person(name, :admin).0)
     }
 
     for i in 0..120 {

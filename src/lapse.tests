@@ -1,8 +1,10 @@
 // The warning that a recovery day will stop counting.
 import test_tabs { BrowserTab, css }
 import server/scenarios { move_clock, wait }
+import ./helpers {
+  add_application, add_backup, add_tested, february, set_period, with_nas_and_tape,
+}
 import ./main { play }
-import ./team { add_application, add_backup, add_tested, february, set_period, with_nas_and_tape }
 
 with scenarios
 

@@ -12,13 +12,13 @@ import ./calendar
 import ./databases
 import ./day_log { Verdict }
 import ./failing { Failing }
+import ./helpers { Team, add_application, add_backup, add_trial, february, moving }
 import ./main { play }
 import ./outlook { Copies }
 import ./places
 import ./records { Outcome, Period, Report, reading_of }
 import ./recovery { Lapse }
 import ./standing { Standing }
-import ./team { Team, add_application, add_backup, add_trial, february, moving }
 import ./trials
 
 // ## The model

@@ -4,11 +4,11 @@ import calls { Edit, Seen }
 import time
 import server/scenarios
 import ./day_log
+import ./helpers { Team, add_backup, february, retire }
 import ./main { play }
 import ./outlook
 import ./records { Outcome, Report }
 import ./standing { Standing }
-import ./team { Team, add_backup, add_trial, february, retire }
 import ./trials
 
 // There are few days and databases, so that backups and trials often coincide.

@@ -1,8 +1,8 @@
 import calls { Edit }
 import test_tabs { BrowserTab, css }
 import server/scenarios { becomes_true, wait }
+import ./helpers { Team, add_backup, add_tested, add_trial, february }
 import ./main { play }
-import ./team { Team, add_backup, add_tested, add_trial, february }
 
 with scenarios
 

@@ -2,12 +2,12 @@
 import calls { Edit, Seen }
 import test_tabs { css, role }
 import server/scenarios
-import ./account { joined }
+import ./helpers {
+  Team, add_application, add_backup, add_person, add_tested, add_trial, february, retire,
+  with_a_slip,
+}
 import ./main { play }
 import ./records { Report }
-import ./team {
-  Team, add_application, add_backup, add_tested, add_trial, february, retire, with_a_slip,
-}
 import ./trials
 
 with scenarios
@@ -82,7 +82,7 @@ test "the overview says so when all is well" with test_tabs {
 
 test "a new log explains how to begin" with test_tabs {
   play(() => {
-    tab = joined("ann").open_tab("/")
+    tab = add_person("ann").0.open_tab("/")
     expect tab.texts(css("h1")) == ["Nothing is tracked yet"]
       and tab.is_visible("List the databases")
   })

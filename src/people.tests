@@ -1,24 +1,9 @@
 import test_tabs { css, open_tab }
-import server/scenarios { TestClient, anonymous, checkpoint, start, wait }
+import server/scenarios { anonymous, checkpoint, start, wait }
 import ./account
-import ./account { mailed_code, signed_in }
+import ./helpers { add_person, code_mailed_to, follow_link, id_of, invite, signed_in }
 import ./main { play }
-import ./people
-import ./reset
 import ./roles { Role }
-
-// Returns someone whom the admin has invited, and their account's id.
-pub fn invited(name: Str, role: Role = :engineer) -> (TestClient, Text) {
-  (admin, since) = (signed_in("admin"), checkpoint())
-  admin.send(Server.people.invite(name, "{name}@example.com", role))
-  anonymous().send(Server.reset.set_password(mailed_code(name, since), "a-password"))
-  (signed_in(name), id_of(admin, name))
-}
-
-pub fn id_of(staff: TestClient, name: Str) -> Text {
-  everyone = staff.send(Server.people.list())
-  copy (everyone.first_where(it => it.email == "{name}@example.com") else panic("not listed")).id
-}
 
 test "an admin invites someone as a lead, demotes them, and disables them"
     with scenarios, test_tabs {
@@ -29,7 +14,7 @@ test "an admin invites someone as a lead, demotes them, and disables them"
     office.type("Their email", "ann@example.com")
     office.type("Their role", "lead")
     office.click("Invite")
-    anonymous().send(Server.reset.set_password(mailed_code("ann", since), "a-password"))
+    follow_link(code_mailed_to("ann@example.com", since))
 
     ann = signed_in("ann")
     expect ann.send(Server.people.list()).size == 2
@@ -42,7 +27,7 @@ test "an admin invites someone as a lead, demotes them, and disables them"
 
 test "a lead can't give a role, or change their equals or an admin" with scenarios {
   play(() => {
-    ((ann, _), _) = (invited("ann", :lead), invited("bo", :lead))
+    ((ann, _), _) = (add_person("ann", :lead), add_person("bo", :lead))
     inviting = Server.people.invite("cy", "cy@example.com", :lead)
     expect ann.send(inviting) fails e and e.kind is :forbidden
     for person in ann.send(Server.people.list()) {
@@ -53,7 +38,7 @@ test "a lead can't give a role, or change their equals or an admin" with scenari
 
 test "an admin can disable another, even the first, but not themselves" with scenarios {
   play(() => {
-    ((ann, ann_id), first) = (invited("ann", :admin), signed_in("admin"))
+    ((ann, ann_id), first) = (add_person("ann", :admin), signed_in("admin"))
     ann.send(Server.people.set_disabled(id_of(ann, "admin"), true))
     expect first.send(Server.people.list()) fails e and e.kind is :signed_out
     expect ann.send(Server.people.set_disabled(ann_id, true)) fails e and e.kind is :forbidden
@@ -63,18 +48,16 @@ test "an admin can disable another, even the first, but not themselves" with sce
 test "a lead invites, disables and enables an engineer, and can withdraw an invitation"
     with scenarios {
   play(() => {
-    ((lena, _), (_, bo_id)) = (invited("lena", :lead), invited("bo"))
+    ((lena, _), (_, bo_id)) = (add_person("lena", :lead), add_person("bo"))
     lena.send(Server.people.set_disabled(bo_id, true))
     expect anonymous().send(Server.account.sign_in("bo@example.com", "a-password")) fails _
     lena.send(Server.people.set_disabled(bo_id, false))
     expect signed_in("bo").send(Server.account.my_name()) == "bo"
     expect lena.send(Server.people.set_role(bo_id, :lead)) fails e and e.kind is :forbidden
 
-    since = checkpoint()
-    lena.send(Server.people.invite("cy", "cy@example.com", :engineer))
-    code = mailed_code("cy", since)
+    code = invite(lena, "cy")
     lena.send(Server.people.withdraw(id_of(lena, "cy")))
-    expect anonymous().send(Server.reset.set_password(code, "a-password")) fails _
+    expect follow_link(code) fails _
     expect lena.send(Server.people.list()).map(it => it.name).sorted() == ["Admin", "bo", "lena"]
   })
 }
@@ -82,8 +65,8 @@ test "a lead invites, disables and enables an engineer, and can withdraw an invi
 test "a lead can't take over an invitation to an equal or an admin, or rename an engineer"
     with scenarios {
   play(() => {
-    ((lena, _), _, admin) = (invited("lena", :lead), invited("bo"), signed_in("admin"))
-    admin.send(Server.people.invite("cy", "cy@example.com", each(Role.lead, Role.admin)))
+    ((lena, _), _, admin) = (add_person("lena", :lead), add_person("bo"), signed_in("admin"))
+    _ = invite(admin, "cy", each(Role.lead, Role.admin))
     before = admin.send(Server.people.list())
     expect lena.send(Server.people.invite("Mal", "cy@example.com", :engineer)) fails _
     expect lena.send(Server.people.withdraw(id_of(admin, "cy"))) fails e and e.kind is :forbidden
@@ -96,7 +79,7 @@ const name_is_taken = "Someone else has that name."
 
 test "a second Ann isn't invited, even once the first is disabled" with scenarios, test_tabs {
   play(() => {
-    ((lena, _), (_, ann_id)) = (invited("lena", :lead), invited("ann"))
+    ((lena, _), (_, ann_id)) = (add_person("lena", :lead), add_person("ann"))
     lena.send(Server.people.set_disabled(ann_id, each(false, true)))
     (before, since) = (lena.send(Server.people.list()), checkpoint())
     tab = lena.open_tab("/people")
@@ -112,11 +95,9 @@ test "a second Ann isn't invited, even once the first is disabled" with scenario
 
 test "an invitation holds its name until it's withdrawn, and can be sent again" with scenarios {
   play(() => {
-    ((lena, _), _) = (invited("lena", :lead), invited("ann"))
+    ((lena, _), _) = (add_person("lena", :lead), add_person("ann"))
     for _ in 0..2 {
-      since = checkpoint()
-      lena.send(Server.people.invite("Ann K", "annk@example.com", :engineer))
-      expect not mailed_code("annk", since).is_empty()
+      expect not invite(lena, "Ann K", address: "annk@example.com").is_empty()
     }
 
     // Sending it again is no way to take a name.
@@ -134,7 +115,7 @@ test "an invitation holds its name until it's withdrawn, and can be sent again" 
 
 test "each admin who's added from the settings gets the first name that's free" with scenarios {
   play(() => {
-    signed_in("admin").send(Server.people.invite("admin  3", "cy@example.com", :engineer))
+    _ = invite(signed_in("admin"), "admin  3", address: "cy@example.com")
     for (address, name) in [("second", "Admin 2"), ("third", "Admin 4"), ("second", "Admin 2")] {
       start(["ADMIN_EMAIL={address}@example.com"])
       expect signed_in(address).send(Server.account.my_name()) == name

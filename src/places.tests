@@ -2,14 +2,13 @@ import test_tabs { BrowserTab, css }
 import time { Date }
 import extra/data_table { Query }
 import server/scenarios { TestClient, checkpoint, kill, start, wait }
-import ./account { signed_in }
 import ./backups
+import ./helpers {
+  Team, add_backup, correct_place, february, find_backup, march, retire, set_period, signed_in,
+  with_a_slip, with_nas_and_tape,
+}
 import ./main { play }
 import ./outlook
-import ./team {
-  Team, add_backup, correct_place, february, find_backup, march, retire, set_period, with_a_slip,
-  with_nas_and_tape,
-}
 
 with scenarios
 

@@ -1,4 +1,4 @@
-import ./team { february }
+import ./helpers { february }
 
 // This was saved at 23:00 UTC on March 1, which is March 2 in Perth.
 fn saved_earlier(first_given: Int, corrected_to: Int) -> TrialV1 {

@@ -1,4 +1,4 @@
-import ./team { february }
+import ./helpers { february }
 
 fn backup(database_id: Str, day: Int, standing: Standing) -> Evidence {
   Evidence { id: "{database_id} {day}", database_id, day: february(day), standing, last_day: none }

@@ -3,8 +3,8 @@ import test_tabs { BrowserTab, css }
 import server/scenarios { wait }
 import ./corrections { facts, found }
 import ./failing { open_retire, recovery_day }
+import ./helpers { Team, add_backup, add_trial, correct_place, february, find_backup, with_a_slip }
 import ./main { play }
-import ./team { Team, add_backup, add_trial, correct_place, february, find_backup, with_a_slip }
 
 with scenarios, test_tabs
 

@@ -4,13 +4,12 @@ import test_tabs { css }
 import server/scenarios { TestClient, wait }
 import ./backups
 import ./databases
+import ./helpers {
+  add_backup, add_database, add_person, add_tested, add_trial, february, find_backup, with_a_slip,
+}
 import ./main { play }
-import ./people { invited }
 import ./records { Name }
 import ./trial_log
-import ./team {
-  add_backup, add_database, add_tested, add_trial, february, find_backup, with_a_slip,
-}
 
 test "a backup's name finds it under Backups, and its trials under Trials"
     with scenarios, test_tabs {
@@ -40,7 +39,7 @@ test "a backup's name finds it under Backups, and its trials under Trials"
 
 test "a name finds no other day's backup, and more words narrow it down" with scenarios {
   play(() => {
-    (lena, _) = invited("lena", :lead)
+    (lena, _) = add_person("lena", :lead)
     pit = add_database(lena, "Pit 3")
     (third, tape) = (add_tested(lena, pit, 3, :worked), add_tested(lena, pit, 3, :worked, "Tape"))
 
@@ -120,7 +119,7 @@ table Piece  | saved: Str | seen: Str {
 
 fn expect_found(name: Name, typed: [Text], days_ago: u16) {
   play(() => {
-    (lena, _) = invited("lena", :lead)
+    (lena, _) = add_person("lena", :lead)
     day = february(29 - Int(days_ago))
     id = add_backup(lena, add_database(lena, name), day)
     trials = [add_trial(lena, id, :failed), add_trial(lena, id, :worked, day)]

@@ -2,11 +2,12 @@
 import calls { CallError }
 import random
 import unicode
-import server/scenarios { TestClient }
+import server/scenarios
 import ./backups
+import ./helpers {
+  Team, add_application, add_backup, add_database, add_tested, february, invite, retire,
+}
 import ./main { play }
-import ./people
-import ./team { Team, add_application, add_backup, add_database, add_tested, february, retire }
 
 with scenarios
 
@@ -38,10 +39,6 @@ fn is_refused<T>(call: fn() -> T fails CallError) -> Bool {
   false
 }
 
-fn invite(lead: TestClient, name: Str, mailbox: Str) {
-  lead.send(Server.people.invite(name, "{mailbox}@example.com", :engineer))
-}
-
 test "what reads the same is the same database, application, place or person" (seed: u32) {
   set_time_limit(2m)
   play(() => {
@@ -58,8 +55,9 @@ test "what reads the same is the same database, application, place or person" (s
       expect is_refused(() => add_database(lena, second)) == is_same
       expect is_refused(() => add_application(lena, second, [assays])) == is_same
 
-      invite(lena, first, "first-{round}")
-      expect is_refused(() => invite(lena, second, "second-{round}")) == is_same
+      _ = invite(lena, first, address: "first-{round}@example.com")
+      expect is_refused(() => invite(lena, second, address: "second-{round}@example.com"))
+        == is_same
 
       _ = add_backup(ann, assays, february(24), first)
       expect is_refused(() => add_backup(bo, assays, february(24), second)) == is_same

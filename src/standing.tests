@@ -1,5 +1,5 @@
+import ./helpers { february }
 import ./records { Outcome, Report, Retraction, Stamp }
-import ./team { february }
 
 const by_ann = Stamp { user_id: "ann", at: Moment.epoch() }
 const today = february(29)

@@ -2,21 +2,20 @@
 import calls { Edit, Seen }
 import tasks
 import test_tabs { css }
-import server/scenarios { anonymous, checkpoint, kill, start, wait }
+import server/scenarios { anonymous, kill, start, wait }
 import ./backups { Batch }
 import ./calendar
 import ./databases
+import ./helpers {
+  Team, add_backup, add_person, add_tested, add_trial, correct_place, february, find_backup, invite,
+  moving, signed_in, with_a_slip, with_nas_and_tape,
+}
 import ./main { play }
 import ./outlook
-import ./people { invited }
 import ./places
 import ./records { Period, Report }
 import ./reset
 import ./standing { Standing }
-import ./team {
-  Team, add_backup, add_tested, add_trial, correct_place, february, find_backup, moving,
-  with_a_slip, with_nas_and_tape,
-}
 import ./trials
 import ./account
 import ./people
@@ -148,7 +147,7 @@ test "of two leads who change a period at once, just one succeeds" {
   play(() => {
     team = with_nas_and_tape()
     periods: [Period] = [20, 30]
-    leads = [team.lena, account.signed_in("admin")]
+    leads = [team.lena, signed_in("admin")]
     requests = List.filled_by(2, i => {
       seen = Seen.of(leads[i].send(Server.places.effect_of("nas", periods[i])))
       leads[i].new_call(Server.places.set_period("nas", periods[i], seen))
@@ -221,7 +220,7 @@ test "a correction and a retirement that are saved at once don't fail a backup u
 
 test "of two admins who disable or demote each other at once, one is left" {
   play(() => {
-    ((ann, ann_id), (bo, bo_id)) = (invited("ann", :admin), invited("bo", :admin))
+    ((ann, ann_id), (bo, bo_id)) = (add_person("ann", :admin), add_person("bo", :admin))
     is_disabling = each(true, false)
     requests = [(ann, bo_id), (bo, ann_id)].map(((admin, other)) => {
       if is_disabling {
@@ -239,7 +238,7 @@ test "of two admins who disable or demote each other at once, one is left" {
 
 test "an invitation that's sent as its sender is disabled or demoted doesn't outlast that" {
   play(() => {
-    ((eve, eve_id), admin) = (invited("eve", :admin), account.signed_in("admin"))
+    ((eve, eve_id), admin) = (add_person("eve", :admin), signed_in("admin"))
     requests = [
       eve.new_call(Server.people.invite("Eva", "eva@example.com", :admin)),
       if each(true, false) {
@@ -256,10 +255,8 @@ test "an invitation that's sent as its sender is disabled or demoted doesn't out
 
 test "an invitation is either accepted or withdrawn, if its sender is disabled at that moment" {
   play(() => {
-    ((eve, eve_id), admin) = (invited("eve", :admin), account.signed_in("admin"))
-    since = checkpoint()
-    eve.send(Server.people.invite("Cy", "cy@example.com", :engineer))
-    code = account.mailed_code("cy", since)
+    ((eve, eve_id), admin) = (add_person("eve", :admin), signed_in("admin"))
+    code = invite(eve, "Cy")
     requests = [
       anonymous().new_call(Server.reset.set_password(code, "a-password")),
       admin.new_call(Server.people.set_disabled(eve_id, true)),
@@ -273,7 +270,7 @@ test "an invitation is either accepted or withdrawn, if its sender is disabled a
 
 test "of two people who invite the same name at once, just one succeeds" {
   play(() => {
-    ((lena, _), admin) = (invited("lena", :lead), account.signed_in("admin"))
+    ((lena, _), admin) = (add_person("lena", :lead), signed_in("admin"))
     requests = [
       lena.new_call(Server.people.invite("Cy", "cy@example.com", :engineer)),
       admin.new_call(Server.people.invite("Cy", "cyril@example.com", :engineer)),
@@ -342,7 +339,7 @@ test "the log, and the order of one day's trials, last through restarts" {
 
 test "someone who has left is shut out, and their trials still count, under their name" {
   play(() => {
-    (team, (cy, cy_id)) = (Team(), invited("cy"))
+    (team, (cy, cy_id)) = (Team(), add_person("cy"))
     _ = add_tested(cy, team.holes, 25, :worked)
     backup = add_tested(cy, team.assays, 25, :worked)
     team.lena.send(Server.people.set_disabled(cy_id, true))

@@ -1,9 +1,9 @@
 import calls { Edit, Seen }
 import test_tabs { css }
 import server/scenarios
+import ./helpers { Team, add_backup, add_trial, february }
 import ./main { play }
 import ./records { Report }
-import ./team { Team, add_backup, add_trial, february }
 import ./trials
 
 with scenarios

@@ -1,8 +1,7 @@
 import test_tabs { css }
 import server/scenarios { becomes_true }
-import ./account { signed_in }
+import ./helpers { Team, add_backup, add_trial, february, signed_in }
 import ./main { play }
-import ./team { Team, add_backup, add_trial, february }
 
 with scenarios
 

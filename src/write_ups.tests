@@ -5,11 +5,11 @@ import time { Date }
 import server/scenarios { kill, start, wait }
 import ./backups
 import ./calendar
+import ./helpers { Team, add_backup, add_tested, add_trial, february, retire }
 import ./main { play }
 import ./outlook
 import ./records { Report }
 import ./standing { Standing }
-import ./team { Team, add_backup, add_tested, add_trial, february, retire }
 import ./trials
 
 with scenarios

@@ -1,37 +1,78 @@
-// The team that most scenes start with.
+// Every helper that test files share, apart from `play`, which is in main.tests since it runs main.
+//
+// `Server.FILE.NAME(…)` makes the call that the page would. A client's `send` sends it and returns
+// the result, or fails as it would on the page. `post_call` returns the whole reply.
 import calls { Edit, Seen }
+import test_tabs { BrowserTab }
 import time { Date }
 import extra/data_table { Query }
-import server/scenarios { TestClient }
-import ./account { joined }
+import server/scenarios {
+  Checkpoint, TestClient, anonymous, as_user, becomes_true, checkpoint, last_as_reply,
+}
+import ./account
 import ./applications
 import ./backups { Batch, Whereabouts }
 import ./databases
 import ./failing { Failing }
-import ./people { invited }
+import ./people
 import ./places
 import ./records { Outcome, Period, Report, reading_of }
+import ./reset
+import ./roles { Role }
 import ./trials
 
-// Lena is the lead, and Ann and Bo are engineers. The rest are ids. The application "Resource
-// model" needs "Drill holes" and "Assays", and can afford to lose 3 days. Nothing needs "Surveys".
-pub data Team {
-  lena: TestClient,
-  ann: TestClient,
-  bo: TestClient,
-  holes: Text,
-  assays: Text,
-  surveys: Text,
-  model: Text,
+// ## Days
+
+// A scene starts on March 1, 2027, which is `february(29)`.
+pub fn february(day: Int) -> Date {
+  Date.of(2027, 1, 31)?.plus_days(day) else panic("that's a date")
 }
 
-pub fn Team.new(target_days: Int = 3) -> Team {
-  (lena, _) = invited("lena", :lead)
-  (holes, assays) = (add_database(lena, "Drill holes"), add_database(lena, "Assays"))
-  surveys = add_database(lena, "Surveys")
-  model = add_application(lena, "Resource model", [holes, assays], target_days)
-  Team { lena, ann: joined("ann"), bo: joined("bo"), holes, assays, surveys, model }
+pub fn march(day: Int) -> Date { february(28 + day) }
+
+// ## People
+
+// Someone's address is NAME@example.com unless it's given, and every password is "a-password".
+fn address_of(name: Str) -> Text { "{name.lower_ascii()}@example.com" }
+
+// The settings in `play` add an admin, who is `signed_in("admin")`.
+pub fn signed_in(name: Str) -> TestClient {
+  signing_in = Server.account.sign_in(address_of(name), "a-password")
+  as_user(name).with_login(anonymous().post_call(signing_in))
 }
+
+// Returns the code in the link that they're mailed.
+pub fn invite(sender: TestClient, name: Str, role: Role = :engineer, address: Str? = none) -> Text {
+  (email, since) = (Text(address else address_of(name)), checkpoint())
+  sender.send(Server.people.invite(name, email, role))
+  code_mailed_to(email, since)
+}
+
+// Returns the code in the newest mail to that address, which starts with a link that ends in it.
+pub fn code_mailed_to(address: Str, since: Checkpoint) -> Text {
+  to_them: Text = "MAIL {address}"
+  expect becomes_true(20s, () => not since.outgoing_calls(to_them).is_empty())
+  line = copy last_as_reply(since.outgoing_calls(to_them)).body.lines()[0]
+  Text(line.cut('#').1 else panic("a link has a code"))
+}
+
+pub fn follow_link(code: Str) {
+  anonymous().send(Server.reset.set_password(code, "a-password"))
+}
+
+// The admin invites someone, who accepts and signs in. Returns them, and their account's id.
+pub fn add_person(name: Str, role: Role = :engineer) -> (TestClient, Text) {
+  admin = signed_in("admin")
+  follow_link(invite(admin, name, role))
+  (signed_in(name), id_of(admin, name))
+}
+
+pub fn id_of(staff: TestClient, name: Str) -> Text {
+  everyone = staff.send(Server.people.list())
+  copy (everyone.first_where(it => it.email == address_of(name)) else panic("not listed")).id
+}
+
+// ## Changing the log
 
 pub fn add_database(lead: TestClient, name: Str) -> Text {
   lead.send(Server.databases.add(databases.Details { name, description: "" }))
@@ -40,11 +81,6 @@ pub fn add_database(lead: TestClient, name: Str) -> Text {
 pub fn add_application(lead: TestClient, name: Str, needs: [Text], target_days: Int = 3) -> Text {
   details = applications.Details { name, description: "", needs, target_days }
   lead.send(Server.applications.add(details))
-}
-
-// A scene starts on March 1, 2027, which is `february(29)`.
-pub fn february(day: Int) -> Date {
-  Date.of(2027, 1, 31)?.plus_days(day) else panic("that's a date")
 }
 
 pub fn add_backup(
@@ -102,7 +138,12 @@ pub fn moving(from: Str, to: Str) -> Edit<Whereabouts> {
   Edit.of(Whereabouts { location: from }, Whereabouts { location: to })
 }
 
-pub fn march(day: Int) -> Date { february(28 + day) }
+pub fn set_period(lead: TestClient, place: Str, period: Period?) {
+  seen = Seen.of(lead.send(Server.places.effect_of(reading_of(place), period)))
+  lead.send(Server.places.set_period(reading_of(place), period, seen))
+}
+
+// ## Reading the log
 
 // Gives the id of a backup that isn't retired.
 pub fn find_backup(reader: TestClient, database: Str, day: Int, location: Str = "NAS") -> Text {
@@ -111,9 +152,34 @@ pub fn find_backup(reader: TestClient, database: Str, day: Int, location: Str = 
   rows.first_where(it => it.standing is not :retired)?.id else panic("that has been recorded")
 }
 
-pub fn set_period(lead: TestClient, place: Str, period: Period?) {
-  seen = Seen.of(lead.send(Server.places.effect_of(reading_of(place), period)))
-  lead.send(Server.places.set_period(reading_of(place), period, seen))
+// ## On the page
+
+pub fn sign_in_by_form(tab: BrowserTab, name: Str, password: Str) {
+  tab.type("Email", address_of(name))
+  tab.type("Password", password)
+  tab.click("Sign in")
+}
+
+// ## The teams that most scenes start with
+
+// Lena is the lead, and Ann and Bo are engineers. The rest are ids. The application "Resource
+// model" needs "Drill holes" and "Assays", and can afford to lose 3 days. Nothing needs "Surveys".
+pub data Team {
+  lena: TestClient,
+  ann: TestClient,
+  bo: TestClient,
+  holes: Text,
+  assays: Text,
+  surveys: Text,
+  model: Text,
+}
+
+pub fn Team.new(target_days: Int = 3) -> Team {
+  (lena, _) = add_person("lena", :lead)
+  (holes, assays) = (add_database(lena, "Drill holes"), add_database(lena, "Assays"))
+  surveys = add_database(lena, "Surveys")
+  model = add_application(lena, "Resource model", [holes, assays], target_days)
+  Team { lena, ann: add_person("ann").0, bo: add_person("bo").0, holes, assays, surveys, model }
 }
 
 // The resource model can afford to lose 30 days here, and both of its databases have these:
