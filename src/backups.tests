@@ -2,7 +2,7 @@ import test_tabs { css, role }
 import server/scenarios
 import ./databases
 import ./helpers {
-  Team, add_backup, add_trial, correct_place, february, find_backup, retire, with_a_slip,
+  Team, add_backup, add_trial, correct_place, facts, february, find_backup, retire, with_a_slip,
 }
 import ./main { play }
 import ./calendar
@@ -114,8 +114,7 @@ test "a retired backup keeps its trials, takes no more, and can be recorded afre
       and e.message == "This backup has been retired, so it takes no more trials."
 
     tab.visit("/backups/{add_backup(team.ann, team.assays, february(25))}")
-    expect tab.texts(css(".facts dd"))
-      == ["Failed", "NAS", "None", "NAS Retired 1 failure on record"]
+    expect facts(tab) == ["Failed", "NAS", "None", "NAS Retired 1 failure on record"]
   })
 }
 

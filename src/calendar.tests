@@ -1,11 +1,10 @@
 import test_tabs { css, role }
 import server/scenarios { kill, move_clock, start, wait }
-import ./backups
 import ./helpers {
-  Team, add_backup, add_tested, add_trial, february, retire, set_period, with_nas_and_tape,
+  Team, add_backup, add_tested, add_trial, backup_in_full, february, retire, set_period,
+  with_nas_and_tape,
 }
 import ./main { play }
-import ./outlook
 
 with scenarios
 
@@ -60,9 +59,9 @@ test "the zone can't move west while that would put a backup in the future" with
 
     wait(2h)
     team.lena.send(Server.calendar.set_zone("Pacific/Pago_Pago"))
-    expect team.bo.send(Server.outlook.of(team.model)).recovery_day == february(29)
+    expect team.recovery_day() == february(29)
     _ = add_trial(team.bo, backup, :failed, team.bo.send(Server.calendar.today()))
-    expect team.bo.send(Server.outlook.of(team.model)).recovery_day is none
+    expect team.recovery_day() is none
   })
 }
 
@@ -84,16 +83,16 @@ test "a move east may expire a backup, and the move back waits until it's expire
     team = with_nas_and_tape()
     set_period(team.lena, "NAS", 7)
     move_clock(11h)
-    expect team.bo.send(Server.outlook.of(team.model)).recovery_day == february(22)
+    expect team.recovery_day() == february(22)
     team.lena.send(Server.calendar.set_zone("Australia/Perth"))
-    expect team.bo.send(Server.outlook.of(team.model)).recovery_day == february(10)
+    expect team.recovery_day() == february(10)
     expect team.lena.send(Server.calendar.set_zone("UTC")) fails e
       and e.message
         == "It's still 2027-03-01 there, so a backup that has expired would come back. Try again once that zone has caught up."
 
     move_clock(4h + 30m)
     team.lena.send(Server.calendar.set_zone("UTC"))
-    expect team.bo.send(Server.outlook.of(team.model)).recovery_day == february(10)
+    expect team.recovery_day() == february(10)
   })
 }
 
@@ -149,7 +148,7 @@ test "of one day's trials the last recorded decides, even if the clock went back
     move_clock(-2h)
     start([])
     _ = add_trial(team.bo, backup, :failed)
-    expect team.bo.send(Server.backups.one(backup)).backup.standing is :failed
+    expect backup_in_full(team.bo, backup).backup.standing is :failed
   })
 }
 
@@ -161,10 +160,10 @@ test "a lead can be rid of a success that a fast clock left in the future, and k
     _ = add_trial(team.ann, backup, :worked, february(31))
     move_clock(-48h)
     _ = add_trial(team.bo, backup, :failed)
-    expect team.bo.send(Server.backups.one(backup)).backup.failures == 1
+    expect backup_in_full(team.bo, backup).backup.failures == 1
 
     retire(team.lena, backup)
     afresh = add_backup(team.lena, team.assays, february(25))
-    expect team.bo.send(Server.backups.one(afresh)).backup.standing is :failed
+    expect backup_in_full(team.bo, afresh).backup.standing is :failed
   })
 }

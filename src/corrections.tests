@@ -1,10 +1,10 @@
 // Correcting a backup's place.
 import test_tabs { BrowserTab, css, role }
 import server/scenarios { TestClient, anonymous, checkpoint, kill, move_clock, start, wait }
-import ./backups { InFull }
+import ./backups
 import ./helpers {
-  add_backup, add_trial, correct_place, february, find_backup, march, moving, retire, set_period,
-  signed_in, with_a_slip,
+  add_backup, add_trial, backup_in_full, correct_place, correct_place_by_form, facts, february,
+  find_backup, march, moving, place_field, retire, set_period, signed_in, with_a_slip,
 }
 import ./main { play }
 import ./outlook
@@ -13,19 +13,7 @@ import ./recovery { Lapse }
 
 with scenarios
 
-pub fn found(reader: TestClient, id: Str) -> InFull { reader.send(Server.backups.one(id)) }
-
-const field = "Where it's kept"
-
-pub fn submit(tab: BrowserTab, place: Str) {
-  if not tab.is_visible("Save correction") { tab.click("Correct place") }
-  tab.type(field, place)
-  tab.press_in(field, "enter")
-}
-
-pub fn facts(tab: BrowserTab) -> List<Text> { tab.texts(css(".facts dd")) }
-
-pub fn listed_corrections(tab: BrowserTab) -> List<Text> { tab.texts(css(".corrections p")) }
+fn listed_corrections(tab: BrowserTab) -> List<Text> { tab.texts(css(".corrections p")) }
 
 test "a corrected backup is at its new place everywhere, with the same trial" with test_tabs {
   play(() => {
@@ -34,8 +22,8 @@ test "a corrected backup is at its new place everywhere, with the same trial" wi
     history = team.bo.send(Server.trials.history(id))
     tab = team.ann.open_tab("/backups/{id}")
     tab.click("Correct place")
-    expect tab.value(field) == "NSA"
-    tab.type(field, "na")
+    expect tab.value(place_field) == "NSA"
+    tab.type(place_field, "na")
     tab.click(role(:option, "NAS"))
     tab.click("Save correction")
     expect not tab.is_visible("Save correction")
@@ -67,7 +55,7 @@ test "only its recorder and the leads are offered a correction, until it's retir
     address = "/backups/{find_backup(team.bo, "Assays", 22, "NSA")}"
     expect not team.bo.open_tab(address).is_visible("Correct place")
     tab = team.lena.open_tab(address)
-    submit(tab, "NAS")
+    correct_place_by_form(tab, "NAS")
     expect listed_corrections(tab) == ["Changed from “NSA” by lena on Mar 1, 2027, 9:00 AM"]
     expect tab.is_visible("Backup recorded by ann on Mar 1, 2027, 9:00 AM")
 
@@ -83,21 +71,21 @@ test "someone is told that a backup would expire at once, and can cancel" with t
   play(() => {
     team = with_a_slip()
     id = find_backup(team.bo, "Assays", 10, "Tape")
-    before = found(team.bo, id)
+    before = backup_in_full(team.bo, id)
     tab = team.ann.open_tab("/backups/{id}")
-    submit(tab, "NAS")
+    correct_place_by_form(tab, "NAS")
     expect tab.is_visible("This backup would expire at once")
 
     // So a second Enter doesn't save it unread.
     expect tab.is_focused("Cancel")
     tab.click("Cancel")
-    expect found(team.bo, id) == before and tab.value(field) == "NAS"
+    expect backup_in_full(team.bo, id) == before and tab.value(place_field) == "NAS"
     tab.click("Cancel")
     expect facts(tab) == ["Proven", "Tape", "None"]
 
-    submit(tab, "NAS")
+    correct_place_by_form(tab, "NAS")
     tab.click("Save anyway")
-    expect facts(tab) == ["Expired", "NAS", "Feb 24, 2027"] and not tab.is_visible(field)
+    expect facts(tab) == ["Expired", "NAS", "Feb 24, 2027"] and not tab.is_visible(place_field)
     expect not tab.screen().contains("may not have been saved")
     overview = team.bo.send(Server.outlook.of(team.model))
     expect overview.recovery_day == february(22)
@@ -105,7 +93,7 @@ test "someone is told that a backup would expire at once, and can cancel" with t
 
     tab.click("Correct place")
     expect tab.has_text(css("dialog[open]"), "stays expired wherever it's kept")
-    submit(tab, "Tape")
+    correct_place_by_form(tab, "Tape")
     expect facts(tab) == ["Expired", "Tape", "Feb 24, 2027"]
   })
 }
@@ -115,12 +103,12 @@ test "a colleague's correction isn't overwritten by one that waited at the warni
     team = with_a_slip()
     id = find_backup(team.bo, "Assays", 10, "Tape")
     tab = team.ann.open_tab("/backups/{id}")
-    submit(tab, "NAS")
+    correct_place_by_form(tab, "NAS")
     correct_place(team.lena, id, "Cloud")
     wait(each(0s, 5s))
     tab.click("Save anyway")
-    expect found(team.bo, id).backup.location == "Cloud"
-    expect tab.value(field) == "NAS" and tab.has_text(css("dialog[open]"), "Cloud")
+    expect backup_in_full(team.bo, id).backup.location == "Cloud"
+    expect tab.value(place_field) == "NAS" and tab.has_text(css("dialog[open]"), "Cloud")
   })
 }
 
@@ -134,15 +122,15 @@ test "a blank is refused at the field, and so is another copy's place until that
       (" nas ", "This database already has another backup from that day there."),
       (" ", "Say where it's kept, in up to 200 characters."),
     ] {
-      submit(tab, typed)
-      expect tab.attribute(field, "aria-invalid") == "true"
+      correct_place_by_form(tab, typed)
+      expect tab.attribute(place_field, "aria-invalid") == "true"
       expect tab.texts(css(".field-error")) == [message]
     }
 
     tab.click("Cancel")
     expect listed_corrections(tab).is_empty()
     retire(team.ann, untried)
-    submit(tab, "NAS")
+    correct_place_by_form(tab, "NAS")
     expect facts(tab) == ["Proven", "NAS", "Mar 8, 2027", "NAS Retired"]
   })
 }
@@ -152,23 +140,23 @@ test "a spelling is a correction, the same text isn't, and there can be 20" with
     team = with_a_slip()
     tab = team.ann.open_tab("/backups/{find_backup(team.bo, "Drill holes", 22)}")
     for _ in 0..2 {
-      submit(tab, "nas")
+      correct_place_by_form(tab, "nas")
       expect facts(tab) == ["Proven", "nas", "Mar 8, 2027"] and listed_corrections(tab).size == 1
     }
 
     spellings = ["NAS", "nas"]
-    for i in 0..19 { submit(tab, spellings[i % 2]) }
+    for i in 0..19 { correct_place_by_form(tab, spellings[i % 2]) }
     all = List.filled_by(
       20,
       i => "Changed from “{spellings[i % 2]}” by ann on Mar 1, 2027, 9:00 AM",
     )
     expect listed_corrections(tab) == all.reversed()
 
-    submit(tab, "nas")
+    correct_place_by_form(tab, "nas")
     expect tab.is_visible(
       "A backup's place can only be corrected 20 times. Retire it, and record it again."
     )
-    submit(tab, "NAS")
+    correct_place_by_form(tab, "NAS")
     expect not tab.is_visible("Save correction")
     tab.click("Retire")
     tab.type("Reason", "Too many slips")
@@ -189,9 +177,9 @@ test "only its recorder, a lead or an admin corrects a place, under their own na
     correct_place(team.lena, id, "NAS")
     correct_place(signed_in("admin"), id, "Cloud")
     correct_place(team.ann, id, "Tape")
-    expect found(team.bo, id).corrections.map(it => "{it.signature.name}: {it.was}")
+    expect backup_in_full(team.bo, id).corrections.map(it => "{it.signature.name}: {it.was}")
       == ["lena: NSA", "Admin: NAS", "ann: Cloud"]
-    expect found(team.bo, id).backup.recorded.name == "ann"
+    expect backup_in_full(team.bo, id).backup.recorded.name == "ann"
 
     retire(team.ann, id)
     expect correct_place(each(team.ann, team.lena), id, "NAS") fails e
@@ -204,17 +192,17 @@ test "a correction only expires a backup once that has been accepted, and not on
     team = with_a_slip()
     id = add_backup(team.ann, team.assays, february(15), "Tape")
     correct_place(team.ann, id, "NAS")
-    expect found(team.bo, id).backup.last_day == march(1)
+    expect backup_in_full(team.bo, id).backup.last_day == march(1)
     correct_place(team.ann, id, "Tape")
-    expect found(team.bo, id).backup.last_day is none
+    expect backup_in_full(team.bo, id).backup.last_day is none
 
     move_clock(15h)
-    before = found(team.bo, id)
+    before = backup_in_full(team.bo, id)
     expect correct_place(team.ann, id, "NAS") fails e
       and e.message == "This backup would now expire at once there, so nothing was saved."
-    expect found(team.bo, id) == before
+    expect backup_in_full(team.bo, id) == before
     correct_place(team.ann, id, "NAS", may_expire: true)
-    expect found(team.bo, id).backup.standing is :expired
+    expect backup_in_full(team.bo, id).backup.standing is :expired
   })
 }
 
@@ -229,10 +217,10 @@ test "an expired backup's place can be corrected, and that doesn't bring it back
 
     place = each("nas", "NSA", "Cloud")
     correct_place(team.ann, id, place)
-    backup = found(team.bo, id).backup
+    backup = backup_in_full(team.bo, id).backup
     expect (backup.location, backup.standing, backup.last_day, backup.failures)
       == (place, :expired, february(28), 1)
-    expect team.bo.send(Server.outlook.of(team.model)).recovery_day == february(10)
+    expect team.recovery_day() == february(10)
   })
 }
 
@@ -245,7 +233,7 @@ test "a corrected backup follows its new place's period from then on, and not it
     expect add_backup(team.ann, team.holes, february(22), "NSA") fails e and e.kind is :invalid
     set_period(team.lena, "NSA", 20)
     set_period(team.lena, "NAS", 1)
-    expect found(team.bo, id).backup.last_day == march(14)
+    expect backup_in_full(team.bo, id).backup.last_day == march(14)
   })
 }
 

@@ -2,7 +2,7 @@ import calls { Edit, Seen }
 import test_tabs { css, role }
 import server/scenarios
 import ./backups
-import ./helpers { Team, add_backup, add_trial, february }
+import ./helpers { Team, add_backup, add_trial, facts, february }
 import ./main { play }
 import ./records { Report }
 import ./trials
@@ -39,7 +39,7 @@ test "each day says what keeps it from counting" with test_tabs {
 
     // Of a database's copies, the tile leads to the one that works.
     tab.click("Drill holes, Feb 23, 2027: Proven, with a failure on record")
-    expect tab.texts(css(".facts dd")) == ["Proven", "Tape", "None", "NAS Failed"]
+    expect facts(tab) == ["Proven", "Tape", "None", "NAS Failed"]
   })
 }
 

@@ -10,7 +10,8 @@ import extra/data_table { Query }
 import server/scenarios { TestClient, anonymous, checkpoint, kill, start }
 import ./backups { Listed }
 import ./helpers {
-  add_person, code_mailed_to, correct_place, follow_link, id_of, set_period, signed_in,
+  add_person, backup_in_full, code_mailed_to, correct_place, follow_link, id_of, set_period,
+  signed_in,
 }
 import ./main { play_on }
 import ./people
@@ -102,11 +103,11 @@ test "an earlier release's backups have no corrections, and can be given one" {
   play(() => {
     admin = returning_admin()
     id = copy backups_of(admin)[2].id
-    expect admin.send(Server.backups.one(id)).corrections.is_empty()
+    expect backup_in_full(admin, id).corrections.is_empty()
     correct_place(admin, id, "Tape")
     kill()
     start([])
-    found = admin.send(Server.backups.one(id))
+    found = backup_in_full(admin, id)
     expect found.corrections.map(it => copy it.was) == ["Late"] and found.backup.standing is :failed
     expect admin.send(Server.places.list()).map(it => copy it.name) == ["Moved", "On time", "Tape"]
   })

@@ -34,7 +34,7 @@ test "a lead is told what a period would do, and can cancel" with test_tabs {
 
     _ = propose(tab, "NAS", "6")
     tab.click("Save")
-    expect team.bo.send(Server.outlook.of(team.model)).recovery_day == february(10)
+    expect team.recovery_day() == february(10)
     expect propose(tab, "NAS", "") == [
       "Change NAS from 6 days to no period?",
       "No backup would expire at once.",
@@ -74,7 +74,7 @@ test "a period isn't saved if it would no longer do what the lead was told" {
 
     expect team.lena.send(Server.places.set_period("nas", 7, seen)) fails e
       and e.code == "changed_elsewhere"
-    expect team.bo.send(Server.outlook.of(team.model)).recovery_day == february(22)
+    expect team.recovery_day() == february(22)
   })
 }
 

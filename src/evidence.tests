@@ -1,34 +1,30 @@
 // What a backup that's recorded afresh owes to the trials of its retired records.
 import calls { Edit, Seen }
 import test_tabs { css }
-import server/scenarios { TestClient }
+import server/scenarios
 import ./backups { Whereabouts }
 import ./day_log
-import ./helpers { Team, add_backup, add_tested, add_trial, correct_place, february, retire }
+import ./helpers {
+  Team, add_backup, add_tested, add_trial, correct_place, february, retire, standing_and_failures,
+}
 import ./main { play }
-import ./outlook
 import ./records { Report }
 import ./trials
 
 with scenarios
 
-// Gives a backup's standing, and how many failures it has on record.
-fn marks(reader: TestClient, id: Str) -> (Standing, Int) {
-  listed = reader.send(Server.backups.one(id)).backup
-  (listed.standing, listed.failures)
-}
-
 test "a colleague's failure can't be shed by retiring the backup and recording it again"
     with test_tabs {
   play(() => {
-    Team { ann, bo, holes, assays, model, .. } = Team()
+    team = Team()
+    Team { ann, bo, holes, assays, model, .. } = team
     _ = add_tested(ann, holes, 25, :worked)
     first = add_backup(ann, assays, february(25), "NAS")
     _ = add_trial(bo, first, :failed, february(29), "Truncated")
     retire(ann, first)
     second = add_backup(ann, assays, february(25), "nas ")
     _ = add_trial(ann, second, :worked, february(28))
-    expect bo.send(Server.outlook.of(model)).recovery_day is none
+    expect team.recovery_day() is none
     expect bo.send(Server.day_log.of(model, february(25))).days[0].verdict is :failed
 
     tab = ann.open_tab("/backups/{second}")
@@ -54,7 +50,7 @@ test "nor by typing its place with a second space, which the page doesn't show" 
     retire(ann, first)
     second = add_backup(ann, assays, february(25), "Perth  NAS")
     _ = add_trial(ann, second, :worked, february(28))
-    expect marks(bo, second) == (:failed, 1)
+    expect standing_and_failures(bo, second) == (:failed, 1)
   })
 }
 
@@ -63,12 +59,12 @@ test "failures are inherited through any number of retirements, and successes ne
     Team { ann, bo, assays, .. } = Team()
     retire(ann, add_tested(ann, assays, 25, :worked))
     second = add_backup(ann, assays, february(25))
-    expect marks(bo, second) == (:untested, 0)
+    expect standing_and_failures(bo, second) == (:untested, 0)
 
     _ = (add_trial(bo, second, :failed, february(26)), add_trial(ann, second, :worked))
     retire(ann, second)
     retire(ann, add_backup(ann, assays, february(25)))
-    expect marks(bo, add_backup(ann, assays, february(25))) == (:failed, 1)
+    expect standing_and_failures(bo, add_backup(ann, assays, february(25))) == (:failed, 1)
   })
 }
 
@@ -79,9 +75,9 @@ test "a backup of another place, day or database inherits nothing" {
     failed = add_backup(ann, assays, february(25))
     _ = add_trial(bo, failed, :failed)
     retire(ann, failed)
-    expect marks(bo, tape) == (:proven, 0)
-    expect marks(bo, add_backup(ann, assays, february(26))) == (:untested, 0)
-    expect marks(bo, add_backup(ann, holes, february(25))) == (:untested, 0)
+    expect standing_and_failures(bo, tape) == (:proven, 0)
+    expect standing_and_failures(bo, add_backup(ann, assays, february(26))) == (:untested, 0)
+    expect standing_and_failures(bo, add_backup(ann, holes, february(25))) == (:untested, 0)
   })
 }
 
@@ -125,7 +121,7 @@ test "an inherited failure that its author takes back stays on record, and decid
       })))
     }
 
-    expect marks(ann, second) == (:untested, 1)
+    expect standing_and_failures(ann, second) == (:untested, 1)
     expect ann.send(Server.trials.history(second)).map(it => (it.id, it.is_latest)) == [(id, false)]
   })
 }
@@ -141,15 +137,15 @@ test "a correction keeps an inherited failure, and so does recording the backup 
     longest = "\u{fdfa}".repeat(200)
     for place in ["nas", "Cloud", "NAS", "Tape", longest[..]] {
       correct_place(ann, second, place)
-      expect marks(bo, second) == (:failed, 1)
+      expect standing_and_failures(bo, second) == (:failed, 1)
     }
 
     retire(ann, second)
     third = add_tested(ann, assays, 25, :worked, longest)
-    expect marks(bo, third) == (:failed, 1)
+    expect standing_and_failures(bo, third) == (:failed, 1)
     expect bo.send(Server.trials.history(third))[0].id == failure
     _ = add_trial(ann, third, :worked)
-    expect marks(bo, third) == (:proven, 1)
+    expect standing_and_failures(bo, third) == (:proven, 1)
   })
 }
 
@@ -159,11 +155,13 @@ test "a failure can't be shed by moving its backup aside, retiring it and record
     first = add_backup(ann, assays, february(25))
     _ = add_trial(bo, first, :failed)
     correct_place(ann, first, "Bin")
-    expect marks(bo, first) == (:failed, 1)
+    expect standing_and_failures(bo, first) == (:failed, 1)
     retire(ann, first)
-    expect marks(bo, add_tested(ann, assays, 25, :worked, each("NAS", "Bin"))) == (:failed, 1)
-    expect marks(bo, add_backup(ann, assays, february(25), "Tape")) == (:untested, 0)
-    expect marks(bo, add_backup(ann, assays, february(26))) == (:untested, 0)
+    expect standing_and_failures(bo, add_tested(ann, assays, 25, :worked, each("NAS", "Bin")))
+      == (:failed, 1)
+    expect standing_and_failures(bo, add_backup(ann, assays, february(25), "Tape"))
+      == (:untested, 0)
+    expect standing_and_failures(bo, add_backup(ann, assays, february(26))) == (:untested, 0)
   })
 }
 
@@ -176,7 +174,7 @@ test "a backup inherits the failures of the retired records at the place that it
     second = add_tested(ann, assays, 25, :worked, "NSA")
     told = ann.send(Server.backups.failing_if_corrected(second, Whereabouts { location: "NAS" }))
     correct_place(ann, second, "NAS", may_fail: told)
-    expect marks(bo, second) == (:failed, 1)
+    expect standing_and_failures(bo, second) == (:failed, 1)
   })
 }
 
@@ -189,6 +187,6 @@ test "a backup that was moved before anything failed shares no failures with its
     (broken, sound) = each((tape, nas), (nas, tape))
     _ = add_trial(bo, broken, :failed)
     retire(ann, broken)
-    expect marks(bo, sound) == (:proven, 0)
+    expect standing_and_failures(bo, sound) == (:proven, 0)
   })
 }

@@ -1,11 +1,10 @@
 // What becomes of a backup once its last day has passed.
 import test_tabs { css }
 import server/scenarios { becomes_true, move_clock, set_disk_fault, wait }
-import ./backups
 import ./calendar
 import ./helpers {
-  add_backup, add_tested, add_trial, february, find_backup, march, retire, set_period,
-  with_nas_and_tape,
+  add_backup, add_tested, add_trial, backup_in_full, facts, february, find_backup, march, retire,
+  set_period, with_nas_and_tape,
 }
 import ./main { play }
 import ./outlook
@@ -46,7 +45,7 @@ test "a backup expires on time even while nothing can be saved" {
     set_disk_fault(:full)
     move_clock(15h)
     expect team.lena.post_call(Server.calendar.set_zone("Europe/London")).status() == 507
-    expect team.bo.send(Server.outlook.of(team.model)).recovery_day == february(10)
+    expect team.recovery_day() == february(10)
   })
 }
 
@@ -71,7 +70,7 @@ test "an expired backup takes no new trials, but an old one can be corrected" wi
     tab.click("Withdraw your trial of Feb 22, 2027")
     tab.type("Reason", "It was Surveys")
     tab.click("Withdraw it")
-    expect tab.count(css(".withdrawn")) == 1 and tab.texts(css(".facts dd"))[0] == "Expired"
+    expect tab.count(css(".withdrawn")) == 1 and facts(tab)[0] == "Expired"
   })
 }
 
@@ -134,20 +133,20 @@ test "an expired backup keeps its failure, and is only recorded again once it's 
     set_period(team.lena, "NAS", 30)
     tab = team.lena.open_tab("/applications/{team.model}")
     tab.click("Assays, Feb 24, 2027: Expired, with a failure on record")
-    expect tab.texts(css(".facts dd"))[0] == "Expired 1 failure on record"
+    expect facts(tab)[0] == "Expired 1 failure on record"
     expect tab.texts(css(".history .summary")) == ["Failed Mar 1, 2027, by bo Latest"]
     expect add_backup(team.lena, team.assays, february(24)) fails e
       and e.message == "That backup of Assays is already in the log, so nothing was recorded."
 
     for id in [assays, holes] { retire(team.lena, id) }
-    expect becomes_true(5s, () => tab.texts(css(".facts dd"))[0] == "Retired 1 failure on record")
+    expect becomes_true(5s, () => facts(tab)[0] == "Retired 1 failure on record")
     afresh = [(team.assays, 24), (team.holes, 22)].map(((database_id, day)) => {
-      team.bo.send(Server.backups.one(add_backup(team.lena, database_id, february(day)))).backup
+      backup_in_full(team.bo, add_backup(team.lena, database_id, february(day))).backup
     })
 
     expect afresh.map(it => (it.standing, it.last_day))
       == [(:failed, march(26)), (:untested, march(24))]
-    expect team.bo.send(Server.outlook.of(team.model)).recovery_day == february(10)
+    expect team.recovery_day() == february(10)
   })
 }
 
@@ -180,7 +179,7 @@ test "a backup's last day is shown on its screen, and wherever it's offered" wit
       "Drill holes, Feb 24 At NAS (last day Mar 3, 2027) One of 2 trials for Resource model",
     ]
     tab.click("Record a trial of Assays, Feb 24")
-    expect tab.texts(css(".facts dd")) == ["Untested", "NAS", "Mar 3, 2027"]
+    expect facts(tab) == ["Untested", "NAS", "Mar 3, 2027"]
   })
 }
 

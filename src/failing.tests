@@ -1,28 +1,16 @@
 // The warning before a correction or a retirement that would turn a backup to "Failed".
 import calls { Seen }
 import test_tabs { BrowserTab, css }
-import time { Date }
 import server/scenarios { wait }
-import ./corrections { facts, found, submit }
 import ./helpers {
-  Team, add_backup, add_tested, add_trial, correct_place, february, find_backup, march, retire,
-  set_period, with_a_slip,
+  Team, add_backup, add_tested, add_trial, backup_in_full, correct_place, correct_place_by_form,
+  facts, february, find_backup, march, open_retire_dialog, retire, set_period, with_a_slip,
 }
 import ./main { play }
-import ./outlook
 import ./records { Report }
 import ./trials
 
 with scenarios, test_tabs
-
-pub fn recovery_day(team: Team) -> Date? {
-  team.bo.send(Server.outlook.of(team.model)).recovery_day
-}
-
-pub fn open_retire(tab: BrowserTab) {
-  tab.click("Retire")
-  tab.type("Reason", "It's gone")
-}
 
 fn warning(backup: Str) -> Text {
   "{backup} would be failed, by inheriting a retired record's failure. Only a new trial will prove it."
@@ -38,7 +26,7 @@ fn with_a_failure_at_tape() -> Team {
   id = add_backup(team.bo, team.assays, february(22), "Tape")
   _ = add_trial(team.bo, id, :failed, february(26))
   tab = team.bo.open_tab("/backups/{id}")
-  open_retire(tab)
+  open_retire_dialog(tab)
   tab.click("Retire it")
   expect facts(tab)[0] == "Retired 1 failure on record"
   team
@@ -48,9 +36,9 @@ test "someone is told that a correction would fail their backup, and can cancel"
   play(() => {
     team = with_a_failure_at_tape()
     id = find_backup(team.bo, "Assays", 22, "NSA")
-    before = found(team.bo, id)
+    before = backup_in_full(team.bo, id)
     tab = team.ann.open_tab("/backups/{id}")
-    submit(tab, "Tape")
+    correct_place_by_form(tab, "Tape")
     expect tab.is_visible(warning("Assays, Feb 22, 2027 (at Tape)"))
 
     // So a second Enter doesn't save it unread.
@@ -58,11 +46,11 @@ test "someone is told that a correction would fail their backup, and can cancel"
     tab.click("Cancel")
     expect correct_place(team.ann, id, "Tape", may_expire: each(false, true)) fails e
       and e.message == refusal("Assays of 2027-02-22 at Tape")
-    expect found(team.bo, id) == before and before.backup.standing is :proven
+    expect backup_in_full(team.bo, id) == before and before.backup.standing is :proven
 
-    submit(tab, "Tape")
+    correct_place_by_form(tab, "Tape")
     tab.click("Save anyway")
-    expect facts(tab)[..2] == ["Failed", "Tape"] and recovery_day(team) == february(10)
+    expect facts(tab)[..2] == ["Failed", "Tape"] and team.recovery_day() == february(10)
   })
 }
 
@@ -72,9 +60,9 @@ test "there's no warning if the backup has worked since the failure that it woul
     id = find_backup(team.bo, "Assays", 22, "NSA")
     _ = add_trial(team.ann, id, :worked, february(27))
     tab = team.ann.open_tab("/backups/{id}")
-    submit(tab, "Tape")
+    correct_place_by_form(tab, "Tape")
     expect facts(tab)[..2] == ["Proven 1 failure on record", "Tape"]
-    expect recovery_day(team) == february(22)
+    expect team.recovery_day() == february(22)
   })
 }
 
@@ -84,9 +72,9 @@ test "someone is told that a retirement would fail a copy, even one that's only 
     old_id = find_backup(team.bo, "Drill holes", 22)
     _ = add_trial(team.bo, old_id, :failed)
     tab = team.ann.open_tab("/backups/{old_id}")
-    submit(tab, "Old")
+    correct_place_by_form(tab, "Old")
     expect facts(tab)[..2] == ["Failed", "Old"]
-    open_retire(tab)
+    open_retire_dialog(tab)
 
     new_id = add_backup(team.bo, team.holes, february(22))
     _ = add_trial(team.bo, new_id, :worked, february(25))
@@ -94,13 +82,15 @@ test "someone is told that a retirement would fail a copy, even one that's only 
     tab.click("Retire it")
     expect tab.is_visible(warning("Drill holes, Feb 22, 2027 (at NAS)"))
     tab.click("Cancel")
-    expect found(team.bo, old_id).retirement is none and recovery_day(team) == february(22)
+    expect backup_in_full(team.bo, old_id).retirement is none
+      and team.recovery_day() == february(22)
     expect tab.value("Reason") == "It's gone"
 
     tab.click("Retire it")
     tab.click("Retire anyway")
-    expect [old_id, new_id].map(id => found(team.bo, id).backup.standing) == [:retired, :failed]
-    expect recovery_day(team) == february(10) and tab.count(css("dialog[open]")) == 0
+    expect [old_id, new_id].map(id => backup_in_full(team.bo, id).backup.standing)
+      == [:retired, :failed]
+    expect team.recovery_day() == february(10) and tab.count(css("dialog[open]")) == 0
   })
 }
 
@@ -109,7 +99,7 @@ test "a backup that would expire at once wouldn't be failed, so there's only tha
     team = with_a_failure_at_tape()
     set_period(team.lena, "Tape", 3)
     tab = team.ann.open_tab("/backups/{find_backup(team.bo, "Assays", 22, "NSA")}")
-    submit(tab, "Tape")
+    correct_place_by_form(tab, "Tape")
     expect tab.is_visible("This backup would expire at once")
     tab.click("Save anyway")
     expect facts(tab)[..2] == ["Expired 1 failure on record", "Tape"]
@@ -128,7 +118,7 @@ test "accepting that one copy will be failed doesn't cover another that's record
     )
     tab = team.ann.open_tab("/backups/{id}")
     tab.resize(390, 800)
-    open_retire(tab)
+    open_retire_dialog(tab)
     tab.click("Retire it")
     expect tab.is_visible(warning("Assays, Mar 1, 2027 (at NAS)"))
 
@@ -137,7 +127,7 @@ test "accepting that one copy will be failed doesn't cover another that's record
     expect tab.is_visible(
       refusal("Assays of 2027-03-01 at NAS and Assays of 2027-03-01 at {longest}")
     )
-    expect found(team.bo, id).retirement is none
+    expect backup_in_full(team.bo, id).retirement is none
 
     tab.click("Retire it")
     expect tab.is_visible(
@@ -145,7 +135,7 @@ test "accepting that one copy will be failed doesn't cover another that's record
     )
     expect not tab.overflows_horizontally(css("dialog[open]"))
     tab.click("Retire anyway")
-    expect [id, first, second, elsewhere].map(it => found(team.bo, it).backup.standing)
+    expect [id, first, second, elsewhere].map(it => backup_in_full(team.bo, it).backup.standing)
       == [:retired, :failed, :failed, :untested]
   })
 }
@@ -163,17 +153,17 @@ test "a copy that's corrected to a retired failure's place is failed, until it's
     ]
 
     tab = team.ann.open_tab("/backups/{id}")
-    submit(tab, "tape")
+    correct_place_by_form(tab, "tape")
     expect tab.is_visible(warning("Assays, Feb 24, 2027 (at tape)"))
     tab.click("Save anyway")
-    expect facts(tab)[..2] == ["Failed", "tape"] and recovery_day(team) == february(22)
+    expect facts(tab)[..2] == ["Failed", "tape"] and team.recovery_day() == february(22)
     tab.click("Overview")
     expect tab.is_visible("No untested backup could improve a recovery day.")
     tab.click("Places")
     expect tab.texts(css("tbody strong")) == ["NAS", "NSA", "Tape"]
 
     _ = add_trial(team.ann, id, :worked, march(1))
-    expect recovery_day(team) == february(24)
+    expect team.recovery_day() == february(24)
   })
 }
 
@@ -187,9 +177,9 @@ test "there's no warning if the failure that it would inherit has been withdrawn
     team.bo.send(Server.trials.withdraw(trial, Seen.of(failure), "It was Surveys"))
 
     tab = team.ann.open_tab("/backups/{find_backup(team.bo, "Assays", 22, "NSA")}")
-    submit(tab, "Tape")
+    correct_place_by_form(tab, "Tape")
     expect tab.count(css("dialog[open]")) == 0
     expect facts(tab)[..2] == ["Proven 1 failure on record", "Tape"]
-    expect recovery_day(team) == february(22)
+    expect team.recovery_day() == february(22)
   })
 }

@@ -3,7 +3,8 @@
 // `Server.FILE.NAME(…)` makes the call that the page would. A client's `send` sends it and returns
 // the result, or fails as it would on the page. `post_call` returns the whole reply.
 import calls { Edit, Seen }
-import test_tabs { BrowserTab }
+import random
+import test_tabs { BrowserTab, css }
 import time { Date }
 import extra/data_table { Query }
 import server/scenarios {
@@ -11,14 +12,16 @@ import server/scenarios {
 }
 import ./account
 import ./applications
-import ./backups { Batch, Whereabouts }
+import ./backups { Batch, InFull, Whereabouts }
 import ./databases
 import ./failing { Failing }
+import ./outlook
 import ./people
 import ./places
 import ./records { Outcome, Period, Report, reading_of }
 import ./reset
 import ./roles { Role }
+import ./standing { Standing }
 import ./trials
 
 // ## Days
@@ -116,7 +119,7 @@ pub fn add_tested(
 }
 
 pub fn retire(engineer: TestClient, backup_id: Str, may_fail: List<Failing> = []) {
-  found = engineer.send(Server.backups.one(backup_id))
+  found = backup_in_full(engineer, backup_id)
   (seen, count) = (Seen.of(found.backup.standing), Seen.of(Int(found.corrections.size)))
   engineer.send(Server.backups.retire(backup_id, seen, count, may_fail, "Expired"))
 }
@@ -128,7 +131,7 @@ pub fn correct_place(
   may_expire: Bool = false,
   may_fail: List<Failing> = [],
 ) {
-  was = engineer.send(Server.backups.one(backup_id)).backup.location
+  was = backup_in_full(engineer, backup_id).backup.location
   _ = engineer.send(
     Server.backups.correct_place(backup_id, may_expire, may_fail, moving(was, location))
   )
@@ -152,6 +155,14 @@ pub fn find_backup(reader: TestClient, database: Str, day: Int, location: Str = 
   rows.first_where(it => it.standing is not :retired)?.id else panic("that has been recorded")
 }
 
+pub fn backup_in_full(reader: TestClient, id: Str) -> InFull { reader.send(Server.backups.one(id)) }
+
+// Gives a backup's standing, and how many failures it has on record.
+pub fn standing_and_failures(reader: TestClient, id: Str) -> (Standing, Int) {
+  listed = backup_in_full(reader, id).backup
+  (listed.standing, listed.failures)
+}
+
 // ## On the page
 
 pub fn sign_in_by_form(tab: BrowserTab, name: Str, password: Str) {
@@ -159,6 +170,28 @@ pub fn sign_in_by_form(tab: BrowserTab, name: Str, password: Str) {
   tab.type("Password", password)
   tab.click("Sign in")
 }
+
+// Gives the top of a backup's screen: its standing, its place, its last day, and any other copies.
+pub fn facts(tab: BrowserTab) -> List<Text> { tab.texts(css(".facts dd")) }
+
+pub const place_field = "Where it's kept"
+
+// Opens the dialog if it isn't open, and sends it. Any warning is left for the test to answer.
+pub fn correct_place_by_form(tab: BrowserTab, place: Str) {
+  if not tab.is_visible("Save correction") { tab.click("Correct place") }
+  tab.type(place_field, place)
+  tab.press_in(place_field, "enter")
+}
+
+// This also gives a reason, so that it only remains to press "Retire it".
+pub fn open_retire_dialog(tab: BrowserTab) {
+  tab.click("Retire")
+  tab.type("Reason", "It's gone")
+}
+
+// ## Drawing at random
+
+pub fn pick(choices: [Text], edit rng: random.Rng) -> Text { choices[rng.below(choices.size)] }
 
 // ## The teams that most scenes start with
 
@@ -181,6 +214,9 @@ pub fn Team.new(target_days: Int = 3) -> Team {
   model = add_application(lena, "Resource model", [holes, assays], target_days)
   Team { lena, ann: add_person("ann").0, bo: add_person("bo").0, holes, assays, surveys, model }
 }
+
+// Gives the resource model's.
+pub fn Team.recovery_day(self) -> Date? { @bo.send(Server.outlook.of(@model)).recovery_day }
 
 // The resource model can afford to lose 30 days here, and both of its databases have these:
 //

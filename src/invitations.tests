@@ -2,7 +2,7 @@
 import random
 import test_tabs { css }
 import server/scenarios { TestClient, anonymous, checkpoint, kill, start, wait }
-import ./helpers { add_person, follow_link, id_of, invite, signed_in }
+import ./helpers { add_person, follow_link, id_of, invite, pick, signed_in }
 import ./main { play }
 import ./people { Person }
 import ./reset
@@ -133,10 +133,6 @@ type Step = invite | invite_again | accept | set_role | disable | enable | withd
 
 const steps: List<Step> = [:invite, :invite, :invite_again, :set_role, :set_role] + Step.all
 
-fn pick<T: Copy + Owned>(choices: [T], edit rng: random.Rng) -> T? {
-  copy choices.get(rng.below(max(1, choices.size)))
-}
-
 fn Model.names(self, is_wanted: fn(Account) -> Bool) -> List<Text> {
   @accounts.keys().filter(name => is_wanted(@accounts[name]))
 }
@@ -165,11 +161,13 @@ fn Model.allows(self, by: Str, step: Step, name: Str, role: Role) -> Bool {
 
 fn Model.take_step(edit self, new_name: Str, edit rng: random.Rng) {
   senders = @names(it => it.sender is none and not it.is_disabled and it.role is not :engineer)
-  by = pick(senders, edit rng) else return
+  if senders.is_empty() { return }
+  by = pick(senders, edit rng)
   (staff, role, step) = (copy @clients[by], Role.all[rng.below(3)], steps[rng.below(steps.size)])
   is_to_invitee = step is :invite_again | :accept | :withdraw or rng.below(4) == 0
   others = @names(it => (it.sender is not none) == is_to_invitee).filter(it => it != "Admin")
-  name = if step is :invite { Text(new_name) } else { pick(others, edit rng) else return }
+  if step is not :invite and others.is_empty() { return }
+  name = if step is :invite { Text(new_name) } else { pick(others, edit rng) }
   if not @allows(by, step, name, role) { return }
   id = listed(staff, name)?.id else ""
   match step {

@@ -12,7 +12,7 @@ import ./calendar
 import ./databases
 import ./day_log { Verdict }
 import ./failing { Failing }
-import ./helpers { Team, add_application, add_backup, add_trial, february, moving }
+import ./helpers { Team, add_application, add_backup, add_trial, backup_in_full, february, moving }
 import ./main { play }
 import ./outlook { Copies }
 import ./places
@@ -447,7 +447,7 @@ test "the server agrees with a plain model through a long run" (seed: u32) with 
     }
 
     for backup in model.backups {
-      found = team.ann.send(Server.backups.one(backup.id))
+      found = backup_in_full(team.ann, backup.id)
       listed = found.backup
       expect listed.location == backup.place
       expect found.corrections.map(it => copy it.was) == backup.places_before

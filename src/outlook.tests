@@ -118,11 +118,11 @@ test "of one day's trials the last recorded decides, unless it's a late success"
     backup = add_tested(team.ann, team.assays, 20, :worked)
     _ = add_trial(team.bo, backup, :failed, february(25))
     _ = add_trial(team.ann, backup, :worked, february(24))
-    expect team.bo.send(Server.outlook.of(team.model)).recovery_day is none
+    expect team.recovery_day() is none
     _ = add_trial(team.ann, backup, :worked, february(25))
-    expect team.bo.send(Server.outlook.of(team.model)).recovery_day is none
+    expect team.recovery_day() is none
     _ = add_trial(team.bo, backup, :failed, february(29))
     _ = add_trial(team.ann, backup, :worked, february(29))
-    expect team.bo.send(Server.outlook.of(team.model)).recovery_day == february(20)
+    expect team.recovery_day() == february(20)
   })
 }

@@ -4,8 +4,8 @@ import extra/data_table { Query }
 import server/scenarios { TestClient, checkpoint, kill, start, wait }
 import ./backups
 import ./helpers {
-  Team, add_backup, correct_place, february, find_backup, march, retire, set_period, signed_in,
-  with_a_slip, with_nas_and_tape,
+  Team, add_backup, backup_in_full, correct_place, february, find_backup, march, retire, set_period,
+  signed_in, with_a_slip, with_nas_and_tape,
 }
 import ./main { play }
 import ./outlook
@@ -94,7 +94,7 @@ test "a place that's left with no backups is only listed while it has a period" 
     team = with_a_slip()
     id = find_backup(team.bo, "Drill holes", 22)
     correct_place(team.ann, id, "Cloud")
-    backup = team.bo.send(Server.backups.one(id)).backup
+    backup = backup_in_full(team.bo, id).backup
     expect backup.standing is :proven and backup.last_day is none
     overview = team.bo.send(Server.outlook.of(team.model))
     expect overview.recovery_day == february(22) and overview.lapse is none

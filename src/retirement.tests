@@ -1,9 +1,10 @@
 // Retiring a backup that a colleague has just changed.
 import test_tabs { BrowserTab, css }
 import server/scenarios { wait }
-import ./corrections { facts, found }
-import ./failing { open_retire, recovery_day }
-import ./helpers { Team, add_backup, add_trial, correct_place, february, find_backup, with_a_slip }
+import ./helpers {
+  Team, add_backup, add_trial, backup_in_full, correct_place, facts, february, find_backup,
+  open_retire_dialog, with_a_slip,
+}
 import ./main { play }
 
 with scenarios, test_tabs
@@ -15,17 +16,21 @@ test "a colleague's correction stops a retirement once, even if it has been put 
     team = with_a_slip()
     id = find_backup(team.bo, "Assays", 22, "NSA")
     tab = team.lena.open_tab("/backups/{id}")
-    open_retire(tab)
+    open_retire_dialog(tab)
     correct_place(team.ann, id, "NAS")
     if each(false, true) { correct_place(team.ann, id, "NSA") }
     wait(each(10s, 0s))
     tab.click("Retire it")
-    expect found(team.bo, id).backup.standing is :proven and recovery_day(team) == february(22)
+    expect backup_in_full(team.bo, id).backup.standing is :proven
+      and team.recovery_day() == february(22)
     expect is_told_of_change(tab)
-    expect tab.has_text(css("dialog[open]"), "kept at “{found(team.bo, id).backup.location}”")
+    expect tab.has_text(
+      css("dialog[open]"),
+      "kept at “{backup_in_full(team.bo, id).backup.location}”",
+    )
 
     tab.click("Retire it")
-    expect facts(tab)[0] == "Retired" and recovery_day(team) == february(10)
+    expect facts(tab)[0] == "Retired" and team.recovery_day() == february(10)
   })
 }
 
@@ -37,11 +42,11 @@ test "so does one that reaches the page with the answer to the person's own save
     tab.click("It worked")
     tab.set_network(:late_reply(5s))
     tab.click("Record trial")
-    open_retire(tab)
+    open_retire_dialog(tab)
     correct_place(team.ann, id, "NAS")
     wait(10s)
     tab.click("Retire it")
-    expect found(team.bo, id).retirement is none and is_told_of_change(tab)
+    expect backup_in_full(team.bo, id).retirement is none and is_told_of_change(tab)
   })
 }
 
@@ -50,7 +55,7 @@ test "a correction that changes the standing too only stops it once" {
     team = with_a_slip()
     id = find_backup(team.bo, "Assays", 10, "Tape")
     tab = team.lena.open_tab("/backups/{id}")
-    open_retire(tab)
+    open_retire_dialog(tab)
     correct_place(team.ann, id, "NAS", may_expire: true)
     wait(each(10s, 0s))
     tab.click("Retire it")
@@ -67,7 +72,7 @@ test "a correction that the page showed before the dialog was opened doesn't sto
     tab = team.lena.open_tab("/backups/{id}")
     correct_place(team.ann, id, "NAS")
     wait(10s)
-    open_retire(tab)
+    open_retire_dialog(tab)
     tab.click("Retire it")
     expect facts(tab)[..2] == ["Retired", "NAS"]
   })
@@ -86,12 +91,12 @@ data Meanwhile { places: [Place?; 3], is_online: Bool }
 
 // Returns whether that made any correction.
 fn Meanwhile.happen(self, team: Team, tab: BrowserTab, id: Str) -> Bool {
-  before = found(team.bo, id).corrections
+  before = backup_in_full(team.bo, id).corrections
   if not @is_online { tab.set_network(:offline) }
   for place in @places.filter_map(it => it) { correct_place(team.ann, id, place.spelling) }
   wait(5s)
   tab.set_network(:ok)
-  found(team.bo, id).corrections != before
+  backup_in_full(team.bo, id).corrections != before
 }
 
 test "a retirement is stopped exactly if the place has been corrected since its dialog was opened" (
@@ -108,7 +113,7 @@ test "a retirement is stopped exactly if the place has been corrected since its 
     // This copy would inherit the failure, which brings the warning.
     if at_warning is not none { _ = add_backup(team.bo, team.assays, february(25), "Tape") }
     tab = team.lena.open_tab("/backups/{id}")
-    open_retire(tab)
+    open_retire_dialog(tab)
     var is_corrected = at_reason.happen(team, tab, id)
     tab.click("Retire it")
     if at_warning is some(meanwhile) {
@@ -116,7 +121,7 @@ test "a retirement is stopped exactly if the place has been corrected since its 
       tab.click("Retire anyway")
     }
 
-    expect (found(team.bo, id).retirement is none) == is_corrected
+    expect (backup_in_full(team.bo, id).retirement is none) == is_corrected
     if is_corrected {
       expect is_told_of_change(tab)
       tab.click("Retire it")

@@ -3,9 +3,9 @@ import calls { CallError }
 import random
 import unicode
 import server/scenarios
-import ./backups
 import ./helpers {
-  Team, add_application, add_backup, add_database, add_tested, february, invite, retire,
+  Team, add_application, add_backup, add_database, add_tested, backup_in_full, february, invite,
+  pick, retire,
 }
 import ./main { play }
 
@@ -16,8 +16,6 @@ const readings: List<List<Text>> = [["dépôt", "nas"], ["dépôtnas"], ["depot"
 
 const gaps: List<Text> = [" ", "  ", "\t", "\u{a0}", " \u{200e} "]
 const unseen: List<Text> = ["", "\u{200b}", "\u{ad}"]
-
-fn pick(choices: [Text], edit rng: random.Rng) -> Text { choices[rng.below(choices.size)] }
 
 fn typed(words: [Text], edit rng: random.Rng) -> Text {
   var text = if rng.below(2) == 0 { pick(gaps, edit rng) } else { "" }
@@ -63,7 +61,7 @@ test "what reads the same is the same database, application, place or person" (s
       expect is_refused(() => add_backup(bo, assays, february(24), second)) == is_same
 
       retire(ann, add_tested(ann, assays, 25, :failed, first))
-      afresh = bo.send(Server.backups.one(add_backup(ann, assays, february(25), second))).backup
+      afresh = backup_in_full(bo, add_backup(ann, assays, february(25), second)).backup
       expect afresh.standing == if is_same { :failed } else { :untested }
     }
   })

@@ -7,8 +7,8 @@ import ./backups { Batch }
 import ./calendar
 import ./databases
 import ./helpers {
-  Team, add_backup, add_person, add_tested, add_trial, correct_place, february, find_backup, invite,
-  moving, signed_in, with_a_slip, with_nas_and_tape,
+  Team, add_backup, add_person, add_tested, add_trial, backup_in_full, correct_place, february,
+  find_backup, invite, moving, signed_in, with_a_slip, with_nas_and_tape,
 }
 import ./main { play }
 import ./outlook
@@ -37,8 +37,7 @@ test "two trials that are recorded at once are both kept, and the one shown as l
 
     [latest, other] = team.lena.send(Server.trials.history(backup)) else panic("two were sent")
     expect latest.is_latest and latest.report.outcome != other.report.outcome
-    expect (team.lena.send(Server.outlook.of(team.model)).recovery_day == february(25))
-      == (latest.report.outcome is :worked)
+    expect (team.recovery_day() == february(25)) == (latest.report.outcome is :worked)
   })
 }
 
@@ -101,7 +100,7 @@ test "a backup isn't retired over a failure that's recorded at the same moment" 
       team.bo.new_call(Server.trials.record(backup, failure)),
     ]
     replies = simulate(only: [], () => tasks.map_index(2, i => requests[i].send()))
-    found = team.lena.send(Server.backups.one(backup)).backup
+    found = backup_in_full(team.lena, backup).backup
     is_retired = replies[0].status() < 300
     expect (replies[1].status() < 300) != is_retired and replies.all(reply => reply.status() < 500)
     expect (found.standing, found.failures) == if is_retired { (:retired, 0) } else { (:failed, 1) }
@@ -119,7 +118,7 @@ test "a backup isn't retired over a correction that's saved at the same moment" 
       team.ann.new_call(Server.backups.correct_place(id, false, [], moving("NSA", "NAS"))),
     ]
     replies = simulate(only: [], () => tasks.map_index(2, i => requests[i].send()))
-    found = team.bo.send(Server.backups.one(id)).backup
+    found = backup_in_full(team.bo, id).backup
     is_retired = replies[0].status() < 300
     expect (replies[1].status() < 300) != is_retired and replies.all(reply => reply.status() < 500)
     expect (found.standing, found.location)
@@ -172,7 +171,7 @@ test "of two corrections of one backup and a new record, all at once, one place 
       team.bo.new_call(Server.backups.record(batch)),
     ]
     replies = simulate(only: [], () => tasks.map_index(3, i => requests[i].send()))
-    found = team.bo.send(Server.backups.one(id))
+    found = backup_in_full(team.bo, id)
     is_at_nas = found.backup.location == "NAS"
     expect replies.map(reply => reply.status() < 300) == [is_at_nas, not is_at_nas, not is_at_nas]
     expect replies.all(reply => reply.status() < 500)
@@ -191,7 +190,7 @@ test "a correction and a period that are saved at once don't expire a backup una
       team.ann.new_call(Server.backups.correct_place(id, false, [], moving("NSA", "NAS"))),
     ]
     replies = simulate(only: [], () => tasks.map_index(2, i => requests[i].send()))
-    backup = team.bo.send(Server.backups.one(id)).backup
+    backup = backup_in_full(team.bo, id).backup
     has_moved = backup.location == "NAS"
     expect replies.map(reply => reply.status() < 300) == [not has_moved, has_moved]
     expect replies.all(reply => reply.status() < 500) and backup.standing is :proven
@@ -214,7 +213,7 @@ test "a correction and a retirement that are saved at once don't fail a backup u
     replies = simulate(only: [], () => tasks.map_index(2, i => requests[i].send()))
     expect replies.count(reply => reply.status() < 300) == 1
     expect replies.count(reply => reply.contains("would now be failed")) == 1
-    expect team.bo.send(Server.backups.one(id)).backup.standing is :proven
+    expect backup_in_full(team.bo, id).backup.standing is :proven
   })
 }
 
@@ -333,7 +332,7 @@ test "the log, and the order of one day's trials, last through restarts" {
     start([])
     expect add_trial(same_call, backup, :failed) == id
     expect team.bo.send(Server.trials.history(backup)).map(it => it.corrections.size) == [0, 1]
-    expect team.bo.send(Server.outlook.of(team.model)).recovery_day == february(23)
+    expect team.recovery_day() == february(23)
   })
 }
 
@@ -349,7 +348,7 @@ test "someone who has left is shut out, and their trials still count, under thei
     ) fails _
     expect team.lena.send(Server.people.withdraw(cy_id)) fails _
     expect team.ann.send(Server.trials.history(backup))[0].recorded.name == "cy"
-    expect team.ann.send(Server.outlook.of(team.model)).recovery_day == february(25)
+    expect team.recovery_day() == february(25)
   })
 }
 

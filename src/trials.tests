@@ -1,6 +1,6 @@
 import test_tabs { css }
 import server/scenarios { becomes_true }
-import ./helpers { Team, add_backup, add_trial, february, signed_in }
+import ./helpers { Team, add_backup, add_trial, facts, february, signed_in }
 import ./main { play }
 
 with scenarios
@@ -11,14 +11,14 @@ test "a failure stays in sight after a colleague's success" with test_tabs {
     backup = add_backup(team.ann, team.assays, february(25))
     _ = add_trial(team.ann, backup, :failed, february(26), "Checksum mismatch")
     (tab, list) = (team.bo.open_tab("/backups/{backup}"), team.ann.open_tab("/backups"))
-    expect tab.texts(css(".facts dd"))[0] == "Failed"
+    expect facts(tab)[0] == "Failed"
 
     tab.click("It worked")
     tab.click("Record trial")
     expect tab.texts(css(".history .summary"))
       == ["Worked Mar 1, 2027, by bo Latest", "Failed Feb 26, 2027, by ann"]
     expect tab.is_visible("Checksum mismatch")
-    expect tab.texts(css(".facts dd"))[0] == "Proven 1 failure on record"
+    expect facts(tab)[0] == "Proven 1 failure on record"
     expect becomes_true(10s, () => list.texts(css("td")).has("Proven 1 failure on record"))
   })
 }
@@ -76,7 +76,7 @@ test "an engineer corrects their trial, and the failure that it reported stays o
     expect leads.texts(css(".amendment")) == [
       "Until it was corrected on Mar 1, 2027, 9:00 AM, this said: Failed on Feb 26, 2027 Checksum mismatch",
     ]
-    expect leads.texts(css(".facts dd"))[0] == "Proven 1 failure on record"
+    expect facts(leads)[0] == "Proven 1 failure on record"
   })
 }
 
@@ -93,7 +93,7 @@ test "an engineer withdraws their trial, and the one before it decides again" wi
     expect tab.texts(css(".history .summary"))
       == ["Worked Feb 27, 2027, by ann", "Failed Feb 26, 2027, by bo Latest"]
     expect tab.is_visible("Withdrawn on Mar 1, 2027, 9:00 AM, so it doesn't count: It was Surveys")
-    expect tab.texts(css(".facts dd"))[0] == "Failed" and tab.count(css(".history button")) == 0
+    expect facts(tab)[0] == "Failed" and tab.count(css(".history button")) == 0
   })
 }
 
