@@ -15,8 +15,9 @@ import ./account
 import ./brief
 import ./evidence
 import ./failing { Failing }
+import ./inheritance
 import ./records {
-  Backup, Link, Location, Period, PlaceCorrection, Reason, Retraction, Stamp, max_corrections,
+  Backup, Location, Period, PlaceCorrection, Reason, Retraction, Stamp, max_corrections,
 }
 import ./search
 import ./signatures { Signature, SignedReason }

@@ -159,7 +159,7 @@ fn best_of(book: Logbook, today: Date, known: [Evidence], database_id: Str, day:
 
   copies = known.filter(backup => backup.database_id == database_id)
   best = try copies.min_by(backup => Int(backup.standing))
-  has_failure = evidence.has_failure_from(book, database_id, day)
+  has_failure = evidence.any_copy_has_own_failure(book, database_id, day)
   Cell { backup_id: best.id, standing: best.standing, has_failure }
 }
 

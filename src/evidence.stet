@@ -1,7 +1,8 @@
 // Reads the logbook into the plain values that recovery.stet works on.
 import time { Date }
 import ./brief
-import ./records { Application, Backup, Identity, Trial }
+import ./inheritance
+import ./records { Application, Backup }
 import ./recovery { Evidence }
 import ./standing { Standing }
 import ./state { Logbook }
@@ -176,7 +177,7 @@ fn weigh(book: Logbook, today: Date, id: Str, backup: Backup) -> Evidence {
 pub fn standing_of(book: Logbook, today: Date, id: Str, backup: Backup) -> Standing {
   claim result == brief.standing(book, today, id, backup)
 
-  weighed = trials_to_weigh(book, id, backup)
+  weighed = inheritance.own_and_inherited_to_weigh(book, id, backup)
   trials = weighed.map(((_, trial)) => copy trial)
 
   // The list and the log agree on which trial is the latest.
@@ -191,14 +192,9 @@ pub fn standing_of(book: Logbook, today: Date, id: Str, backup: Backup) -> Stand
   Standing(backup, trials, today)
 }
 
-pub fn failures_of(book: Logbook, id: Str, backup: Backup) -> Int {
-  claim (result > 0) == brief.has_failure(book, id, backup)
-
-  trials_on_record(book, id, backup).count(((_, trial)) => trial.ever_failed())
-}
-
 // This goes by the database and the day alone, so no choice of a place's name can hide a failure.
-pub fn has_failure_from(book: Logbook, database_id: Str, day: Date) -> Bool {
+// It counts retired records too, so any failure that a copy inherits is found as its record's own.
+pub fn any_copy_has_own_failure(book: Logbook, database_id: Str, day: Date) -> Bool {
   claim result == brief.has_failure_from(book, database_id, day)
 
   rows = book.backups.all_with_key(it => it.day, day).to_list()
@@ -206,113 +202,13 @@ pub fn has_failure_from(book: Logbook, database_id: Str, day: Date) -> Bool {
     if book.backups.row(id)?.day == day { rows.any(row => row.0 == id) }
   }
 
-  rows.any(((id, backup)) => backup.database_id == database_id and has_failed(book, id))
+  rows.any(((id, backup)) => backup.database_id == database_id and has_own_failure(book, id))
 }
 
-pub fn has_failed(book: Logbook, id: Str) -> Bool {
+pub fn has_own_failure(book: Logbook, id: Str) -> Bool {
   claim result == any trial_id: Text {
     book.trials.row(trial_id) is some(trial) and trial.backup_id == id and brief.is_failure(trial)
   }
 
-  book.trials_of(id).any(((_, it)) => it.ever_failed())
-}
-
-// An inherited failure that has been corrected to a success stays on record, but proves nothing.
-pub fn trials_to_weigh(book: Logbook, id: Str, backup: Backup) -> List<(Text, Trial)> {
-  claim book.are_trials(result, trial => brief.bears_on(book, id, backup, trial))
-  claim state.is_in_order(result)
-
-  all = trials_on_record(book, id, backup)
-  all.filter(((_, trial)) => trial.backup_id == id or trial.report.outcome is :failed)
-}
-
-// Returns a backup's own trials, and the failures that it inherits from its retired records.
-pub fn trials_on_record(book: Logbook, id: Str, backup: Backup) -> List<(Text, Trial)> {
-  claim book.are_trials(result, trial => brief.is_on_record(book, id, backup, trial))
-  claim state.is_in_order(result)
-
-  var found = book.trials_of(id)
-
-  // Most have nothing to inherit, and it's quicker to count an index's rows than to walk them.
-  if backup.retirement is none and book.backups.count_by(it => it.retired, backup.day) > 0 {
-    found.append(inherited_by(book, backup))
-    found.sort_by(((trial_id, _)) => trial_id[..])
-  }
-
-  found
-}
-
-fn inherited_by(book: Logbook, backup: Backup) -> List<(Text, Trial)> {
-  claim book.are_trials(
-    result,
-    trial => brief.is_of_earlier_record(book, backup, trial) and brief.is_failure(trial),
-  )
-
-  same = records_of(book, backup)
-  var found = List<(Text, Trial)>()
-  for done, (id, other) in same {
-    invariant every (key, trial) in found {
-      book.trials.row(key) == trial and brief.is_of_earlier_record(book, backup, trial)
-    }
-
-    invariant every key: Text {
-      if book.trials.row(key) is some(trial)
-          and brief.is_of_earlier_record(book, backup, trial)
-          and same[..done].any(row => row.0 == trial.backup_id) {
-        found.any(row => row.0 == key)
-      }
-    }
-
-    if backup.retirement is none and other.retirement is not none {
-      found.append(book.trials_of(id))
-    }
-  }
-
-  prove every key: Text {
-    if book.trials.row(key) is some(trial) and brief.is_of_earlier_record(book, backup, trial) {
-      same.any(row => row.0 == trial.backup_id)
-    }
-  }
-
-  found.filter(((_, trial)) => trial.ever_failed())
-}
-
-// Returns the records that are at the backup's place or are linked to it, each once.
-fn records_of(book: Logbook, backup: Backup) -> List<(Text, Backup)> {
-  claim every (id, record) in result {
-    book.backups.row(id) == record and brief.is_record_of(book, backup, id, record)
-  }
-
-  claim every id: Text {
-    if book.backups.row(id) is some(record) and brief.is_record_of(book, backup, id, record) {
-      result.any(row => row.0 == id)
-    }
-  }
-
-  identity = backup.identity()
-  kept_there = book.backups.all_with_key(it => it.identity, identity).to_list()
-  elsewhere = linked_to(book, identity).filter(((_, it)) => {
-    it.database_id == backup.database_id and it.day == backup.day and it.identity() != identity
-  })
-
-  kept_there + elsewhere
-}
-
-fn linked_to(book: Logbook, identity: Identity) -> List<(Text, Backup)> {
-  claim every (id, record) in result {
-    book.backups.row(id) == record
-      and book.links.row((identity.0, identity.1, identity.2, id)) is not none
-  }
-
-  claim every id: Text {
-    if book.backups.row(id) is not none
-        and book.links.row((identity.0, identity.1, identity.2, id)) is not none {
-      result.any(row => row.0 == id)
-    }
-  }
-
-  links = book.links.all_with_key(it => it.identity, identity).to_list()
-  links.map(
-    ((link, _)) => (copy link.3, book.backups.get(link.3) else panic("no backup is deleted"))
-  )
+  book.own_trials_of(id).any(((_, it)) => it.ever_failed())
 }

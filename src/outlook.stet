@@ -289,7 +289,7 @@ fn by_database(
   all = databases.map(((id, name)) => Copies {
     database: name,
     backups: listed_of(db, book, today, found, id),
-    has_failure: evidence.has_failure_from(book, id, day),
+    has_failure: evidence.any_copy_has_own_failure(book, id, day),
   })
 
   prove every it in found { databases.any(database => database.0 == it.database_id) }

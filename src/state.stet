@@ -142,7 +142,7 @@ pub spec fn is_in_order(trials: [(Text, Trial)]) -> Bool {
 }
 
 // Returns a backup's own trials, each with its id.
-pub fn Logbook.trials_of(self, backup_id: Str) -> List<(Text, Trial)> {
+pub fn Logbook.own_trials_of(self, backup_id: Str) -> List<(Text, Trial)> {
   claim @are_trials(result, trial => trial.backup_id == backup_id) and is_in_order(result)
 
   @trials.all_with_key(it => it.backup, backup_id).to_list()

@@ -3,7 +3,7 @@ import calls { Edit, Seen }
 import time { Date }
 import server/backend { Tx, User }
 import ./brief
-import ./evidence
+import ./inheritance
 import ./records { Backup, Correction, Reason, Report, Retraction, Trial, max_corrections }
 import ./signatures { Signature, SignedReason }
 import ./standing
@@ -45,9 +45,9 @@ export query history(user: User, db: State, backup_id: Text) -> List<ShownTrial>
 
   book = db.logbook(user)
   backup = book.backup(backup_id)
-  weighed = evidence.trials_to_weigh(book, backup_id, backup)
+  weighed = inheritance.own_and_inherited_to_weigh(book, backup_id, backup)
   latest = standing.latest(weighed.map(((_, trial)) => copy trial)).map(at => copy weighed[at])
-  all = evidence.trials_on_record(book, backup_id, backup)
+  all = inheritance.own_and_inherited_trials(book, backup_id, backup)
   all.sorted_by(((_, trial)) => trial.rank()).reversed().map(((id, trial)) => {
     could_prove =
       backup.retirement is none and trial.backup_id == backup_id and trial.withdrawal is none

@@ -60,7 +60,7 @@ fn Proposal.save(self, edit book: Logbook, made: Stamp) -> List<Failing> {
   before = copy book
   var corrected = copy @there
   corrected.corrections.push(PlaceCorrection { was: @was.location, made })
-  link_failures(edit book, @id, @was, @there.location, made)
+  inheritance.link_failures(edit book, @id, @was, @there.location, made)
   save_spellings(edit book, @id, @was.location, @there.location)
   book.backups.put(@id, corrected)
   proof brief.correction_fails_no_other(before, book, @today, @id, @was, corrected)
@@ -131,43 +131,6 @@ export mutation correct_place(
   turned = proposal.save(edit book, state.stamp(tx))
   failing.check_accepted(turned, may_fail)
   Whereabouts { location: proposal.there.location }
-}
-
-// Otherwise a backup would shed the failures that it has inherited, and one that has failed could
-// be moved aside, retired and recorded afresh.
-fn link_failures(edit book: Logbook, id: Str, backup: Backup, location: Str, made: Stamp) {
-  claim identical(book, Logbook { ..old book, links: book.links })
-  claim every link: Link {
-    if (old book).links.row(link) is some(row) { book.links.row(link) == row }
-  }
-
-  claim brief.links_no_more(old book, book, id, backup, location)
-  claim brief.links_failures(old book, book, id, backup, backup.location)
-  claim brief.links_failures(old book, book, id, backup, location)
-
-  spec before = book
-  (from, to) = (records.reading_of(backup.location), records.reading_of(location))
-  trials = evidence.trials_on_record(book, id, backup)
-  for done, (_, trial) in trials {
-    invariant every link: Link {
-      if before.links.row(link) is some(row) { book.links.row(link) == row }
-    }
-
-    invariant every (_, it) in trials[..done] {
-      if it.ever_failed() {
-        book.links.row((backup.database_id, backup.day, from, it.backup_id)) is not none
-          and book.links.row((backup.database_id, backup.day, to, it.backup_id)) is not none
-      }
-    }
-
-    if not trial.ever_failed() { continue }
-    add_link(edit book, (backup.database_id, backup.day, from, trial.backup_id), made)
-    add_link(edit book, (backup.database_id, backup.day, to, trial.backup_id), made)
-  }
-}
-
-fn add_link(edit book: Logbook, link: Link, made: Stamp) {
-  if not book.links.has(link) { book.links.insert(link, made) }
 }
 
 // A place isn't respelled by a backup that comes or goes, and may still be listed once all have

@@ -39,7 +39,7 @@ pub fn listed(db: State, book: Logbook, today: Date, id: Str) -> Listed {
     location: backup.location,
     last_day: backup.last_day,
     standing: evidence.standing_of(book, today, id, backup),
-    failures: evidence.failures_of(book, id, backup),
+    failures: inheritance.count_own_and_inherited_failures(book, id, backup),
     recorded: Signature(db, backup.recorded),
   }
 }

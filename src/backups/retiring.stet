@@ -67,7 +67,7 @@ fn save_retirement(
   book.backups.put(id, Backup { ..backup, retirement })
 
   // Most have no failure to pass on, which saves reading their copies.
-  if not evidence.has_failed(book, id) { return [] }
+  if not evidence.has_own_failure(book, id) { return [] }
   proof brief.retirement_fails_only_copies(before, book, today, id, backup)
   same_day = book.backups.all_with_key(it => it.day, backup.day).to_list()
   copies =
