@@ -2,7 +2,7 @@
 // queries are proved to agree with it, so it's written plainly. The only code of theirs that it
 // uses is `reading_of`, which spelling.tests covers.
 import time { Date }
-import ./records { Backup, Link, Period, Trial }
+import ./records { Backup, LinkKey, Period, Trial }
 import ./recovery { Lapse }
 import ./standing { Standing }
 import ./state { Logbook }
@@ -479,14 +479,15 @@ pub spec fn links_no_more(
   was: Backup,
   place: Str,
 ) -> Bool {
-  every link: Link {
-    after.links.row(link) == before.links.row(link)
-      or (before.links.row(link) is none
-        and (link.0, link.1) == (was.database_id, was.day)
-        and (is_kept_at(was, link.2) or records.reading_of(place) == link.2)
-        and (link.3 == id
-          or (before.backups.row(link.3) is some(record)
-            and is_record_of(before, was, link.3, record))))
+  every key: LinkKey {
+    (database_id, day, place_id, record_id) = key
+    after.links.row(key) == before.links.row(key)
+      or (before.links.row(key) is none
+        and (database_id, day) == (was.database_id, was.day)
+        and (is_kept_at(was, place_id) or records.reading_of(place) == place_id)
+        and (record_id == id
+          or (before.backups.row(record_id) is some(record)
+            and is_record_of(before, was, record_id, record))))
   }
 }
 

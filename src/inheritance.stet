@@ -17,7 +17,7 @@
 // So a correction or a retirement can turn a backup to failed, which failing.stet asks about first.
 // brief.stet states these rules apart from this code, which is proved to follow them.
 import ./brief
-import ./records { Backup, Identity, Link, Stamp, Trial }
+import ./records { Backup, Identity, Link, LinkKey, Location, Stamp, Trial }
 import ./state { Logbook }
 
 // ## What a backup has on record
@@ -112,33 +112,36 @@ fn records_at_or_linked_to(book: Logbook, backup: Backup) -> List<(Text, Backup)
   kept_there + elsewhere
 }
 
+spec fn has_link(book: Logbook, identity: Identity, record_id: Text) -> Bool {
+  book.links.row(Link { identity, record_id }.key()) is not none
+}
+
 fn records_linked_to(book: Logbook, identity: Identity) -> List<(Text, Backup)> {
   claim every (id, record) in result {
-    book.backups.row(id) == record
-      and book.links.row((identity.0, identity.1, identity.2, id)) is not none
+    book.backups.row(id) == record and has_link(book, identity, id)
   }
 
   claim every id: Text {
-    if book.backups.row(id) is not none
-        and book.links.row((identity.0, identity.1, identity.2, id)) is not none {
+    if book.backups.row(id) is not none and has_link(book, identity, id) {
       result.any(row => row.0 == id)
     }
   }
 
-  links = book.links.all_with_key(it => it.identity, identity).to_list()
-  links.map(
-    ((link, _)) => (copy link.3, book.backups.get(link.3) else panic("no backup is deleted"))
-  )
+  book.links.all_with_key(it => it.identity, identity).keys().map(key => {
+    Link { record_id, .. } = Link.from_key(key)
+    record = book.backups.get(record_id) else panic("no backup is deleted")
+    (record_id, record)
+  })
 }
 
 // ## Saving links
 
 // For a backup that's about to be corrected to `location`. Each record that gives it a failure,
 // whether that's its own or a retired one, is linked to the place before and the place after.
-pub fn link_failures(edit book: Logbook, id: Str, backup: Backup, location: Str, made: Stamp) {
+pub fn link_failures(edit book: Logbook, id: Str, backup: Backup, location: Location, made: Stamp) {
   claim identical(book, Logbook { ..old book, links: book.links })
-  claim every link: Link {
-    if (old book).links.row(link) is some(row) { book.links.row(link) == row }
+  claim every key: LinkKey {
+    if (old book).links.row(key) is some(row) { book.links.row(key) == row }
   }
 
   claim brief.links_no_more(old book, book, id, backup, location)
@@ -146,26 +149,26 @@ pub fn link_failures(edit book: Logbook, id: Str, backup: Backup, location: Str,
   claim brief.links_failures(old book, book, id, backup, location)
 
   spec before = book
-  (from, to) = (records.reading_of(backup.location), records.reading_of(location))
+  (from, to) = (backup.identity(), Backup { ..backup, location }.identity())
   trials = own_and_inherited_trials(book, id, backup)
   for done, (_, trial) in trials {
-    invariant every link: Link {
-      if before.links.row(link) is some(row) { book.links.row(link) == row }
+    invariant every key: LinkKey {
+      if before.links.row(key) is some(row) { book.links.row(key) == row }
     }
 
     invariant every (_, it) in trials[..done] {
       if it.ever_failed() {
-        book.links.row((backup.database_id, backup.day, from, it.backup_id)) is not none
-          and book.links.row((backup.database_id, backup.day, to, it.backup_id)) is not none
+        has_link(book, from, it.backup_id) and has_link(book, to, it.backup_id)
       }
     }
 
     if not trial.ever_failed() { continue }
-    add_link(edit book, (backup.database_id, backup.day, from, trial.backup_id), made)
-    add_link(edit book, (backup.database_id, backup.day, to, trial.backup_id), made)
+    add_link(edit book, Link { identity: from, record_id: trial.backup_id }, made)
+    add_link(edit book, Link { identity: to, record_id: trial.backup_id }, made)
   }
 }
 
 fn add_link(edit book: Logbook, link: Link, made: Stamp) {
-  if not book.links.has(link) { book.links.insert(link, made) }
+  key = link.key()
+  if not book.links.has(key) { book.links.insert(key, made) }
 }

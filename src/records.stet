@@ -105,15 +105,27 @@ pub fn Backup.expiry_key(self) -> (Text, Int) {
   (@database_id, (@last_day else end_of_calendar).day_number())
 }
 
-// An identity, and then the id of a record that has failed. A correction links each such record to
-// the place before and the place after. Once it's retired, a backup at either inherits from it.
-pub type Link = (Text, Date, Text, Text)
+// Says that a record which has failed also counts as one of that identity. See inheritance.stet.
+pub data Link { identity: Identity, record_id: Text }
+
+// A link is saved as this flat key, and a key of another type would need a migration.
+pub type LinkKey = (Text, Date, Text, Text)
+
+pub fn Link.key(self) -> LinkKey {
+  (database_id, day, place_id) = @identity
+  (database_id, day, place_id, @record_id)
+}
+
+pub fn Link.from_key(take key: LinkKey) -> Link {
+  (database_id, day, place_id, record_id) = take key
+  Link { identity: (database_id, day, place_id), record_id }
+}
 
 pub data LinkIndexes { identity: store.Index<Identity> }
 
 // A link's row says who made it.
-pub LinkIndexes is store.Indexes<Link, Stamp> {
-  fn add_keys(edit self, link: Link, _made: Stamp) { @identity.add((link.0, link.1, link.2)) }
+pub LinkIndexes is store.Indexes<LinkKey, Stamp> {
+  fn add_keys(edit self, key: LinkKey, _made: Stamp) { @identity.add(Link.from_key(key).identity) }
 }
 
 pub data BackupIndexes {

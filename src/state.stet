@@ -14,7 +14,7 @@ import server/store
 import ./brief
 import ./records {
   Application, ApplicationIndexes, Backup, BackupIndexes, Correction, Database, DatabaseIndexes,
-  Link, LinkIndexes, Period, Place, PlaceCorrection, Stamp, Trial, TrialIndexes,
+  LinkIndexes, LinkKey, Period, Place, PlaceCorrection, Stamp, Trial, TrialIndexes,
 }
 import ./roles { Role }
 
@@ -43,7 +43,7 @@ pub data Logbook {
   // of the places that corrections have touched
   spellings: store.Table<Text, Text> = store.Table(),
   backups: store.Table<Text, Backup, store.InMemory, BackupIndexes> = store.Table(),
-  links: store.Table<Link, Stamp, store.InMemory, LinkIndexes> = store.Table(),
+  links: store.Table<LinkKey, Stamp, store.InMemory, LinkIndexes> = store.Table(),
   trials: store.Table<Text, Trial, store.InMemory, TrialIndexes> = store.Table(),
 }
 

@@ -321,7 +321,7 @@ test "correcting a place changes no trial" {
 }
 
 test "a failure stays linked to its places" {
-  link: Link = ("assays", day(-5), "nas of ann", "retired")
+  link: LinkKey = ("assays", day(-5), "nas of ann", "retired")
   var before = sample_state()
   before.book.links.put(link, by("ann"))
   expect broken_by("ann", :admin, before, it => it.book.links.remove(link))
