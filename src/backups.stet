@@ -19,7 +19,7 @@ import ./inheritance
 import ./records {
   Backup, Location, Period, PlaceCorrection, Reason, Retraction, Stamp, max_corrections,
 }
-import ./search
+import ./search { Search }
 import ./signatures { Signature, SignedReason }
 import ./standing { Standing }
 import ./state { Logbook, State }

@@ -1,6 +1,7 @@
 // Finding a backup by the name that the screens give it.
 import calls { Edit }
 import test_tabs { css }
+import zone
 import server/scenarios { TestClient, wait }
 import ./backups
 import ./databases

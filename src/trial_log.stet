@@ -6,7 +6,7 @@ import server/backend { Now, User }
 import ./account
 import ./evidence
 import ./records { Backup, Outcome, Trial }
-import ./search
+import ./search { Search }
 import ./standing { Standing }
 import ./state { Logbook, State }
 
@@ -31,8 +31,7 @@ export query list(user: User, db: State, now: Now, query: Query) -> ServerPage<E
   search.check_size(query)
   book = db.logbook(user)
   today = book.today(now)
-  (words, outcomes) = (search.words_of(query), query.filter_values("outcome"))
-  by_name = search.ByName(book, query)
+  (wanted, outcomes) = (Search(book, query), query.filter_values("outcome"))
   var found = List<Entry>()
 
   // Working out a standing reads all of its backup's trials, so it's only done once for each.
@@ -46,13 +45,7 @@ export query list(user: User, db: State, now: Now, query: Query) -> ServerPage<E
     }
 
     entry = Entry(db, book, row.key(), trial, backup, standings[id])
-    about = "{entry.engineer} {entry.notes}"
-    text = "{entry.database} {about}"
-    if search.finds(words, text, entry.backup_day)
-        or search.finds(words, text, entry.tried_on)
-        or by_name.finds(backup, about) {
-      found.push(entry)
-    }
+    if wanted.finds(backup, "{entry.engineer} {entry.notes}", entry.tried_on) { found.push(entry) }
   }
 
   query.page_of(found)

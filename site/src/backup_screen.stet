@@ -1,6 +1,7 @@
 // One backup, with every trial of it and a form for the next.
 import calls { Seen }
 import locale
+import ../../share/backup_name
 import ../../src/backups { InFull, Listed, ShownCorrection }
 import ../../src/bearing { Bearing }
 import ../../src/calendar
@@ -20,7 +21,7 @@ view BackupScreen(id: Text) at "/backups/{id}" in Shell {
   live bearings = await Server.bearing.of(id)
   live today = await Server.calendar.today()
   live backup = @found.backup
-  live name = "{@backup.database}, {locale.date(@backup.day)}"
+  live name = backup_name.write(@backup.database, @backup.day)
 
   <title>{@name}</title>
   <header>

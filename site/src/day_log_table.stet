@@ -4,6 +4,7 @@ import icons { Icon }
 import locale
 import time { Date }
 import extra/data_table { column }
+import ../../share/backup_name
 import ../../src/day_log { Cell, Day, DayLog }
 import ../../src/standing { Standing }
 import ./marks { StandingIcon, word_for }
@@ -19,7 +20,7 @@ pub view DayLogTable(id: Text, log: DayLog, recovery_day: Date?) {
     <data_table.Table table={@table} label="Day by day" cards={false}>
       view cell(row, field) {
         if field.to_int() is some(position) {
-          name = "{log.databases.get(position) else ""}, {locale.date(row.day)}"
+          name = backup_name.write(log.databases.get(position) else "", row.day)
           <Tile cell={row.cells.get(position) else none} name={name}/>
         } else if field == "day" {
           <span class="weekday">{locale.date(row.day, :short_weekday)}</span>

@@ -1,6 +1,7 @@
 // The parts of an application's screen that say where it stands.
 import locale
 import time { Date }
+import ../../share/backup_name
 import ../../share/loss { days_lost }
 import ../../src/outlook { Chance, Copies, Outlook }
 import ./marks {
@@ -107,7 +108,7 @@ pub view CopyList(all: List<Copies>) {
             if i > 0 { " or " }
             <a
               href="/backups/{backup.id}"
-              aria-label="{backup.database}, {locale.date(backup.day)}, at {backup.location}"
+              aria-label="{backup_name.write(backup.database, backup.day)}, at {backup.location}"
             >
               {backup.location}
             </a>

@@ -1,6 +1,6 @@
 // The trials that would do the most good, across all of the applications.
-import locale
 import time { Date }
+import ../../share/backup_name
 import ../../src/outlook { Chance, Copies, Named }
 import ./marks { OtherFailure, PastFailures, describe_last_day }
 
@@ -52,7 +52,7 @@ pub view TestNext(all: List<Named>) {
 }
 
 view ErrandRow(errand: Errand) {
-  live name = "{errand.copies.database}, {locale.date(errand.day, :month_and_day)}"
+  live name = backup_name.write_without_year(errand.copies.database, errand.day)
   live offered = errand.copies.backups.first()
 
   <li>

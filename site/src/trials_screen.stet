@@ -1,6 +1,7 @@
 // Every trial in the log, to search and filter.
 import locale
 import extra/data_table { DataTable, FilterOption, Query, column }
+import ../../share/backup_name
 import ../../src/trial_log { Entry }
 import ./layout { Shell }
 import ./marks { OutcomeBadge, word_for }
@@ -50,7 +51,7 @@ view TrialsScreen(
       match field {
         "database" => {
           <a class="row-link" href="/backups/{entry.backup_id}">
-            "{entry.database}, {locale.date(entry.backup_day)}"
+            {backup_name.write(entry.database, entry.backup_day)}
           </a>
         }
         "outcome" => <Result entry={entry}/>

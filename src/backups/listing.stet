@@ -103,8 +103,8 @@ export query list(user: User, db: State, now: Now, query: Query) -> ServerPage<L
 }
 
 fn matching_ids(book: Logbook, today: Date, query: Query) -> List<Text> {
-  (words, database_ids) = (search.words_of(query), query.filter_values("database"))
-  (by_name, standings) = (search.ByName(book, query), query.filter_values("standing"))
+  (database_ids, standings) = (query.filter_values("database"), query.filter_values("standing"))
+  wanted = Search(book, query)
   var ids = List<Text>()
   for row in book.backups.all_by(it => it.day) {
     backup = row.value()
@@ -114,10 +114,7 @@ fn matching_ids(book: Logbook, today: Date, query: Query) -> List<Text> {
       continue
     }
 
-    text = "{book.database_name(backup.database_id)} {backup.location}"
-    if search.finds(words, text, backup.day) or by_name.finds(backup, backup.location) {
-      ids.push(row.key())
-    }
+    if wanted.finds(backup, backup.location) { ids.push(row.key()) }
   }
 
   ids
