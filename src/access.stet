@@ -30,22 +30,6 @@ pub fn Logbook.backup(self, id: Str) -> Backup {
   @backups.get(id) else fail calls.not_found("There's no such backup.")
 }
 
-pub fn Logbook.place_name(self, id: Str) -> Text {
-  @listed_name(id) else fail calls.not_found("No backup is kept there.")
-}
-
-// A place is listed while it has a backup or a period. It goes by the spelling of its first backup,
-// until a correction saves its spelling.
-pub fn Logbook.listed_name(self, id: Str) -> Text? {
-  first = @first_backup_at(id)
-  if first is none and @places.get(id)?.period is none { return none }
-  @spellings.get(id) else first.map(((_, backup)) => unicode.trim(backup.location))
-}
-
-pub fn Logbook.first_backup_at(self, place_id: Str) -> (Text, Backup)? {
-  @backups.all_with_key(it => it.kept_at, place_id).limit(1).to_list().first()
-}
-
 // Returns why `user` may not correct or withdraw a trial, or none if they may. The page is told
 // this too, so it offers only what the server would allow.
 pub fn trial_refusal(user: User, trial: Trial) -> Str? {

@@ -16,6 +16,7 @@ import ./brief
 import ./evidence
 import ./failing { Failing }
 import ./inheritance
+import ./place_names
 import ./records {
   Backup, Location, Period, PlaceCorrection, Reason, Retraction, Stamp, max_corrections,
 }

@@ -6,7 +6,8 @@ import time { Date }
 import server/backend { Now, Staff, Tx, User }
 import ./brief
 import ./effect { Effect }
-import ./records { Backup, Period, Place, last_day_of, reading_of }
+import ./place_names
+import ./records { Backup, Period, Place, last_day_of }
 import ./signatures { Signature }
 import ./state { Logbook, State }
 
@@ -14,26 +15,14 @@ pub data Listed { key id: Text, name: Text, period: Period?, changed: Signature?
 
 pub Listed is fields.Fields
 
-// Gives each place that has a backup or a period, in the order of their names.
+// Gives them in the order of their names.
 export query list(user: User, db: State) -> List<Listed> {
   book = db.logbook(user)
-  var ids = List<Text>()
-  while place_after(book, ids.last()) is some(id) { ids.push(id) }
-  for (id, place) in book.places.all().to_list() {
-    if place.period is not none and book.first_backup_at(id) is none { ids.push(id) }
-  }
-
-  ids.sorted().map(id => {
+  place_names.all_listed(book).map(((id, name)) => {
     saved = book.places.get(id)
     changed = saved.map(place => Signature(db, place.changed))
-    Listed { id, name: book.place_name(id), period: saved?.period, changed }
+    Listed { id, name, period: saved?.period, changed }
   })
-}
-
-// This skips the rest of a place's backups without reading them.
-fn place_after(book: Logbook, id: Text?) -> Text? {
-  next = try book.backups.all_by(it => it.kept_at).after(id).limit(1).values().first()
-  reading_of(next.location)
 }
 
 export query effect_of(
@@ -66,7 +55,7 @@ export mutation set_period(
   }
 
   edit book = db.logbook_to_edit(User.of_staff(lead))
-  _ = book.place_name(place_id)
+  place_names.check_listed(book, place_id)
   today = book.today(tx.now)
   seen.check_unchanged(Effect(book, today, place_id, period))
   if period != book.places.get(place_id)?.period {

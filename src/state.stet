@@ -6,7 +6,6 @@ part rules
 import calls
 import time { Date }
 import tzdata
-import unicode
 import server/backend { Staff, User }
 import server/members
 import server/saved_state
@@ -40,7 +39,7 @@ pub data Logbook {
   databases: store.Table<Text, Database, store.InMemory, DatabaseIndexes> = store.Table(),
   applications: store.Table<Text, Application, store.InMemory, ApplicationIndexes> = store.Table(),
   places: store.Table<Text, Place> = store.Table(),
-  // of the places that corrections have touched
+  // of the places that corrections have touched (place_names.stet)
   spellings: store.Table<Text, Text> = store.Table(),
   backups: store.Table<Text, Backup, store.InMemory, BackupIndexes> = store.Table(),
   links: store.Table<LinkKey, Stamp, store.InMemory, LinkIndexes> = store.Table(),

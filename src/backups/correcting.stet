@@ -61,7 +61,7 @@ fn Proposal.save(self, edit book: Logbook, made: Stamp) -> List<Failing> {
   var corrected = copy @there
   corrected.corrections.push(PlaceCorrection { was: @was.location, made })
   inheritance.link_failures(edit book, @id, @was, @there.location, made)
-  save_spellings(edit book, @id, @was.location, @there.location)
+  place_names.save_spellings(edit book, @id, @was.location, @there.location)
   book.backups.put(@id, corrected)
   proof brief.correction_fails_no_other(before, book, @today, @id, @was, corrected)
   failing.among(before, book, @today, [(@id, corrected)])
@@ -131,18 +131,4 @@ export mutation correct_place(
   turned = proposal.save(edit book, state.stamp(tx))
   failing.check_accepted(turned, may_fail)
   Whereabouts { location: proposal.there.location }
-}
-
-// A place isn't respelled by a backup that comes or goes, and may still be listed once all have
-// gone. Correcting the spelling on its first backup does respell it.
-fn save_spellings(edit book: Logbook, id: Str, was: Str, location: Str) {
-  claim identical(book, Logbook { ..old book, spellings: book.spellings })
-
-  (from, to) = (records.reading_of(was), records.reading_of(location))
-  book.spellings.put(from, book.place_name(from))
-  if book.listed_name(to) is some(name) and book.first_backup_at(to)?.0 != id {
-    book.spellings.put(to, name)
-  } else {
-    book.spellings.put(to, unicode.trim(location))
-  }
 }
