@@ -112,8 +112,10 @@ fn records_at_or_linked_to(book: Logbook, backup: Backup) -> List<(Text, Backup)
   kept_there + elsewhere
 }
 
+// This doesn't use `Link.key`, so that the claims check that too.
 spec fn has_link(book: Logbook, identity: Identity, record_id: Text) -> Bool {
-  book.links.row(Link { identity, record_id }.key()) is not none
+  (database_id, day, place_id) = identity
+  book.links.row((database_id, day, place_id, record_id)) is not none
 }
 
 fn records_linked_to(book: Logbook, identity: Identity) -> List<(Text, Backup)> {
