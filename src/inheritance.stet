@@ -129,11 +129,14 @@ fn records_linked_to(book: Logbook, identity: Identity) -> List<(Text, Backup)> 
     }
   }
 
-  book.links.all_with_key(it => it.identity, identity).keys().map(key => {
+  var found = List<(Text, Backup)>()
+  for key in book.links.all_with_key(it => it.identity, identity).keys() {
     Link { record_id, .. } = Link.from_key(key)
     record = book.backups.get(record_id) else panic("no backup is deleted")
-    (record_id, record)
-  })
+    found.push((record_id, record))
+  }
+
+  found
 }
 
 // ## Saving links
@@ -170,7 +173,7 @@ pub fn link_failures(edit book: Logbook, id: Str, backup: Backup, location: Loca
   }
 }
 
-fn add_link(edit book: Logbook, link: Link, made: Stamp) {
+fn add_link(edit book: Logbook, take link: Link, made: Stamp) {
   key = link.key()
   if not book.links.has(key) { book.links.insert(key, made) }
 }

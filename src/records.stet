@@ -111,9 +111,9 @@ pub data Link { identity: Identity, record_id: Text }
 // A link is saved as this flat key, and a key of another type would need a migration.
 pub type LinkKey = (Text, Date, Text, Text)
 
-pub fn Link.key(self) -> LinkKey {
-  (database_id, day, place_id) = @identity
-  (database_id, day, place_id, @record_id)
+pub fn Link.key(take self) -> LinkKey {
+  Link { identity: (database_id, day, place_id), record_id } = take self
+  (database_id, day, place_id, record_id)
 }
 
 pub fn Link.from_key(take key: LinkKey) -> Link {
