@@ -22,7 +22,7 @@ Each subject has one heading. Its rules under **Always** must always hold. Those
 - No change gives someone another person's name, and nobody who has accepted an invitation is renamed.
 
 **Also**
-- People who are disabled, or who haven't accepted, hold their names too. An invitation can be sent again to the same address, and withdrawing it frees its name.
+- An invitation is refused if someone else has its name, even someone who's disabled or hasn't accepted. It can be sent again to the same address, and withdrawing it frees its name.
 - Someone who has been disabled keeps their name on their trials, which still count.
 - People shows each invitation's role, and its sender if that's known, in full however long its address.
 
@@ -41,7 +41,7 @@ Each subject has one heading. Its rules under **Always** must always hold. Those
 - A change of time zone changes no backup's standing, except that a move east may expire one. It never brings an expired one back, even if that's retired.
 
 **Also**
-- A change of zone that would break either of those rules is refused, until that zone has caught up.
+- A change of zone that would break either of those rules is refused, until that zone has caught up with the log's last day, and with every expiry.
 - A success that a fast clock dated in the future stands until it's corrected or withdrawn, or its backup is retired. A failure from an earlier day is shown, but doesn't decide.
 - The time at which something was recorded is shown in the reader's own time zone.
 
@@ -62,7 +62,7 @@ Each subject has one heading. Its rules under **Always** must always hold. Those
 - No trial is deleted, and a correction keeps what it said before. So a failure stays visible after a later success.
 - A new trial has no corrections and isn't withdrawn.
 - A trial's *day of recording* is the team's day when it was first recorded, and never changes. No change dates the trial after that day, though a correction that leaves its day alone isn't refused for that.
-- The latest trial is one from the latest day. Of that day's, the successes that were *written up late* count as the earliest, and otherwise the order of recording decides. A success is written up late if the day it was run, as it now reads, is before its day of recording.
+- The latest trial is one from the latest day. Of that day's, the successes that were *written up late* count as the earliest, and otherwise the order of recording decides. A success is written up late if the day it was run, as it now reads, is before its day of recording. So a failure is only overtaken by a success from a later day, or an on-time one from its day that was recorded after it.
 
 **Also**
 - Withdrawing a trial takes a reason, and can't be undone. A trial that has had all of its corrections can still be withdrawn.
@@ -70,7 +70,7 @@ Each subject has one heading. Its rules under **Always** must always hold. Those
 
 ## Recovery
 **Always**
-- A day counts for an application only if every database that it needs has a proven backup from that very day. One such copy is enough, even if another failed.
+- A day counts for an application only if every database that it needs has a backup from that very day that isn't retired or expired, and whose latest trial worked. One such copy is enough, even if another failed.
 - An application's recovery day is the latest day that counts, and the work lost is the number of days from then to today. If no day counts, the app says so and shows no figure. If a wrong clock has left that day in the future, the loss is unknown, and the application needs attention.
 - An untested backup could improve the recovery day if it's from a later day, its database isn't yet proven for that day, and every other needed database has a proven or untested backup from that day. No other backup is suggested.
 
